@@ -11,3 +11,25 @@ pub type Time = i32 where 0 <= it <= max_time
 
 // A Time, or `never_reached`.
 pub type Arrival = i32 where 0 <= it <= never_reached
+
+pub const mm_per_km = 1_000_000
+pub const max_distance = 100_000 * mm_per_km
+
+// Millimeters along the route.
+pub type Distance = Int where 0 <= it <= max_distance
+
+// Rounds to meters, and leaves off trailing zeros.
+pub fn km_text(distance: Distance) -> Text { thousandths_text((distance + 500) / 1000) }
+
+pub fn seconds_text(ms: Size) -> Text { thousandths_text(ms) }
+
+fn thousandths_text(n: Size) -> Text {
+  if n % 1000 == 0 { return "{n / 1000}" }
+  fraction = (n % 1000).zero_pad(3)
+  "{n / 1000}.{fraction.trim_suffix("0").trim_suffix("0")}"
+}
+
+expect km_text(12_500_000) == "12.5"
+expect km_text(9_999_500) == "10"
+expect seconds_text(10_050) == "10.05"
+expect seconds_text(7) == "0.007"
