@@ -1,0 +1,107 @@
+// Reads a route file, which has one instruction on each line.
+import ./input { invalid, parse_fixed, read_km, read_seconds }
+import ./penalty { Cap, Grace, Rate, Rules, Tariff }
+import ./route { Route, Spacing, Zone }
+import ./schedule { Schedule, Speed }
+import ./units { km_text }
+
+// What the lines so far have said.
+type Draft {
+  schedule: Schedule,
+  zones: List<Zone> = [],
+  spacing: Spacing? = none,
+  early: Tariff? = none,
+  late: Tariff? = none,
+  grace: Grace? = none,
+}
+
+table Instruction | form: Str {
+  speed           | "speed KMH to KM"
+  marks           | "marks every KM"
+  neutral         | "neutral KM to KM"
+  early           | "early POINTS cap POINTS"
+  late            | "late POINTS cap POINTS"
+  grace           | "grace SECONDS"
+}
+
+pub fn parse(bytes: [u8]) -> Route {
+  var draft = Draft { schedule: Schedule.new() }
+  for index, text in input.read_text(bytes).lines() {
+    (before_comment, _) = text.cut('#')
+    words = before_comment.words().list()
+    if not words.is_empty() { draft.add(words, index + 1) }
+  }
+
+  finish = draft.schedule.finish
+  if finish == 0 { fail missing(:speed) }
+  spacing = draft.spacing else fail missing(:marks)
+  early = draft.early else fail missing(:early)
+  late = draft.late else fail missing(:late)
+  if draft.zones.any(zone => zone.from > finish) {
+    fail invalid(none, "a neutral zone starts after the finish, which is at km {km_text(finish)}")
+  }
+
+  Route.new(Rules { early, late, grace: draft.grace else 0 }, draft.schedule, spacing, draft.zones)
+}
+
+fn missing(instruction: Instruction) -> input.Invalid {
+  invalid(none, "the route needs a line like '{instruction.form}'")
+}
+
+fn Draft.add(edit self, words: [Str], line: Int) {
+  match words {
+    ["speed", kmh, "to", km] => @add_section(kmh, km, line)
+    ["neutral", from, "to", to] => {
+      zone = Zone { from: read_km(from, line), to: read_km(to, line) }
+      if zone.to < zone.from { fail invalid(line, "the neutral zone ends before it starts") }
+      @zones.push(zone)
+    }
+    ["marks", "every", km] => {
+      spacing = Spacing.of(read_km(km, line))
+        else fail invalid(line, "marks must be at least 0.001 km apart")
+      set_once(edit @spacing, spacing, line)
+    }
+    ["early", rate, "cap", cap] => set_once(edit @early, read_tariff(rate, cap, line), line)
+    ["late", rate, "cap", cap] => set_once(edit @late, read_tariff(rate, cap, line), line)
+    ["grace", seconds] => {
+      grace = Grace.of(read_seconds(seconds, line))
+        else fail invalid(line, "the grace can't be over 3600 seconds")
+      set_once(edit @grace, grace, line)
+    }
+    else => {
+      instruction = Instruction.from_name(words[0])
+        else fail invalid(line, "expected speed, marks, neutral, early, late or grace")
+      fail invalid(line, "expected '{instruction.form}'")
+    }
+  }
+}
+
+fn Draft.add_section(edit self, kmh: Str, km: Str, line: Int) {
+  speed = parse_speed(kmh) else fail invalid(line, "a speed must be from 0.001 to 1000 km/h")
+  to = read_km(km, line)
+  if to <= @schedule.finish {
+    fail invalid(line, "this section must end after km {km_text(@schedule.finish)}")
+  }
+
+  if not @schedule.extend(speed, to) {
+    fail invalid(line, "the route can't take over 1000000 seconds")
+  }
+}
+
+fn parse_speed(kmh: Str) -> Speed? { Speed.of(try parse_fixed(kmh, 3)) }
+
+fn read_tariff(rate: Str, cap: Str, line: Int) -> Tariff {
+  parse_tariff(rate, cap) else fail invalid(
+    line,
+    "points must be whole numbers, up to 1000 for a second and 1000000 for the cap",
+  )
+}
+
+fn parse_tariff(rate: Str, cap: Str) -> Tariff? {
+  Tariff { rate: try Rate.of(try rate.parse_digits(10)), cap: try Cap.of(try cap.parse_digits(10)) }
+}
+
+fn set_once<T: Plain>(edit setting: T?, value: T, line: Int) {
+  if setting is not none { fail invalid(line, "an earlier line has already set this") }
+  setting = value
+}

@@ -1,0 +1,62 @@
+const sample = """
+  # Out to the mill
+  speed 36 to 2
+  speed 72 to 4.5  # the main road
+
+  marks every 1
+  neutral 2 to 3
+  early 2 cap 60
+  late 1 cap 40
+  """
+
+fn problem(text: Str) -> Text {
+  _ = parse(text) catch e { return "{e.line else 0}: {e.problem}" }
+  "accepted"
+}
+
+test "a route has evenly spaced marks, and one at the finish" {
+  route = parse(sample)
+  expect route.marks == [1_000_000, 2_000_000, 3_000_000, 4_000_000, 4_500_000]
+  expect route.due == [100_000, 200_000, 250_000, 300_000, 325_000]
+  expect route.rules
+    == Rules { early: Tariff { rate: 2, cap: 60 }, late: Tariff { rate: 1, cap: 40 } }
+  expect parse(sample.replace("every 1", "every 1.5")).marks == [1_500_000, 3_000_000, 4_500_000]
+  expect parse(sample.replace("every 1", "every 9")).marks == [4_500_000]
+}
+
+test "a neutral zone includes its ends, and zones may overlap in any order" {
+  expect parse(sample).is_scoring == [true, false, false, true, true]
+  expect parse(sample + "\nneutral 4.2 to 9\nneutral 1.000001 to 2.5").is_scoring
+    == [true, false, false, true, false]
+}
+
+test "a file from Windows is read" {
+  expect parse("\u{feff}" + sample.replace("\n", "\r\n") + "\r\ngrace 1.5\r\n").rules.grace == 1500
+}
+
+test "a bad line is refused by its number" {
+  (line, expected) = each(
+    ("sped 50 to 9", "expected speed, marks, neutral, early, late or grace"),
+    ("speed 50 9", "expected 'speed KMH to KM'"),
+    ("speed 0 to 9", "a speed must be from 0.001 to 1000 km/h"),
+    ("speed 50 to 4.5", "this section must end after km 4.5"),
+    ("speed 0.001 to 9", "the route can't take over 1000000 seconds"),
+    ("neutral 3 to 2", "the neutral zone ends before it starts"),
+    ("marks every 0", "marks must be at least 0.001 km apart"),
+    ("late 1 cap 40", "an earlier line has already set this"),
+    (
+      "late 1.5 cap 4",
+      "points must be whole numbers, up to 1000 for a second and 1000000 for the cap",
+    ),
+    ("grace 3601", "the grace can't be over 3600 seconds"),
+  )
+
+  expect problem("{sample}\n{line}") == "9: {expected}"
+}
+
+test "an incomplete route is refused" {
+  expect problem("") == "0: the route needs a line like 'speed KMH to KM'"
+  expect problem(sample.replace("marks", "#")) == "0: the route needs a line like 'marks every KM'"
+  expect problem(sample + "\nneutral 20 to 30")
+    == "0: a neutral zone starts after the finish, which is at km 4.5"
+}
