@@ -1,0 +1,78 @@
+// These tests run the real main on a simulated machine.
+import server/scenarios { CommandResult, run_command, write_file }
+
+// The marks are due at 100, 200, 300 and 400 seconds, and the second is neutral.
+const short_route = """
+  speed 36 to 4
+  marks every 1
+  neutral 1.5 to 2.5
+  early 2 cap 60
+  late 1 cap 40
+  """
+
+fn with_rally(scene: fn()) {
+  files: List<(Str, [u8])> = [
+    ("route.txt", short_route),
+    ("alvis.csv", "seconds,km\n100,1\n250,2\n300,3\n400,4\n"),
+    ("riley.csv", "97,1\n200,2\n305.5,3\n490,4\n"),
+    ("mg.csv", "100,1\n289,2.9\n"),
+  ]
+
+  scenarios.run(main, autostart: false, files: files, scene)
+}
+
+test "prints the standings and a note to each crew" with scenarios {
+  expected = """
+    4 km, 4 marks (1 neutral)
+
+    Place  Car    Total  Early  Late  Gaps
+        1  alvis      0      0     0     0
+        2  riley     51      6    45     0
+        3  mg       100      0     0   100
+
+    alvis
+
+    riley
+      Most early: 3 s at km 1.
+      Most late: 90 s at km 4.
+
+    mg
+      Gaps in the log: 2 marks, charged for the worst that could have happened there.
+
+    """
+
+  with_rally(() => {
+    expect run_command("route.txt mg.csv riley.csv alvis.csv") == CommandResult { stdout: expected }
+  })
+}
+
+test "cars with equal totals share a place, in order of name" with scenarios {
+  with_rally(() => {
+    write_file("ac.csv", "100,1\n300,3\n400,4\n")
+    expect run_command("route.txt riley.csv alvis.csv ac.csv").stdout.lines()[3..6] == [
+      "    1  ac         0      0     0     0",
+      "    1  alvis      0      0     0     0",
+      "    3  riley     51      6    45     0",
+    ]
+  })
+}
+
+test "one bad file stops the standings" with scenarios {
+  with_rally(() => {
+    write_file("bad.csv", "1,2\n2,1\n")
+    expect run_command("route.txt alvis.csv bad.csv")
+      == CommandResult { exit_code: 1, stderr: "rally: bad.csv:2: the distance goes backward\n" }
+    expect run_command("route.txt mg.csv old/mg.log")
+      == CommandResult { exit_code: 1, stderr: "rally: old/mg.log: car mg already has a log\n" }
+    expect run_command("route.txt alvis.csv x.csv")
+      == CommandResult { exit_code: 2, stderr: "rally: \"x.csv\": no such file or folder\n" }
+    expect run_command("route.txt").exit_code == 2
+  })
+}
+
+test "a car is named after its log" {
+  expect car_name("logs.2027/07-riley.csv") == "07-riley"
+  expect car_name("mg") == "mg"
+  expect car_name("logs/.mg") == ".mg"
+  expect car_name("a\nb.csv") == "a\u{fffd}b"
+}

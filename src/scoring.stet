@@ -1,0 +1,31 @@
+// Scores one car, and places the cars against each other.
+import ./car_log { CarLog }
+import ./kernel
+import ./penalty { Passings, Tally }
+import ./route { Route }
+
+pub data Scorecard { car: Text, tally: Tally }
+
+pub fn score(route: Route, car: Str, log: CarLog) -> Scorecard {
+  times = log.align(route.marks)
+  passings = Passings {
+    is_scoring: route.is_scoring,
+    due: route.due,
+    left: times.left,
+    reached: times.reached,
+  }
+
+  Scorecard { car, tally: kernel.tally(route.rules, passings) }
+}
+
+// Equal totals share a place. A tie-break on worst deviations would reward hiding one in a gap.
+pub fn places(totals: [Int]) -> List<Int> {
+  claim result.size == totals.size
+  claim every i in 0..totals.size {
+    every j in 0..totals.size { (totals[i] < totals[j]) == (result[i] < result[j]) }
+  }
+
+  totals.map(total => 1 + totals.count(other => other < total))
+}
+
+expect places([30, 10, 30, 45]) == [2, 1, 2, 4]
