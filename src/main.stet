@@ -3,6 +3,8 @@ import cores
 import io
 import printf
 import system
+import ./delays { Delays }
+import ./delays_file
 import ./input { Invalid }
 import ./log_file
 import ./report
@@ -11,13 +13,14 @@ import ./scoring
 
 // Scores a regularity rally, and prints the standings and a note to each crew.
 data Options {
-  route: cli.File,  // the set speeds, marks, neutral zones and penalties
-  logs: Logs,       // a file of "seconds,km" lines for each car, named after the car
+  route: cli.File,    // the set speeds, marks, neutral zones and penalties
+  logs: Logs,         // a file of "seconds,km" lines for each car, named after the car
+  delays: cli.File?,  // a CSV file with the columns ticket, car, km, seconds and decision
 }
 
 type Logs = List<cli.File> where it.size > 0
 
-Options is cli.Cli { route as "ROUTE", logs as "LOG" }
+Options is cli.Cli { route as "ROUTE", logs as "LOG", delays as "--delays FILE" }
 
 // A file that was read, but can't be used.
 data Refused { message: Text }
@@ -54,10 +57,17 @@ fn car_names(logs: [cli.File]) -> Set<Text> {
 
 fn score_rally(options: Options) -> Text {
   route = load(options.route, bytes => route_file.parse(bytes))
-  _ = car_names(options.logs)
+  cars = car_names(options.logs)
+  delays = if options.delays is some(file) {
+    load(file, bytes => delays_file.parse(bytes, route, cars))
+  } else {
+    Map<Text, Delays>()
+  }
+
   cards = cores.map(options.logs, file => {
     log = load(file, bytes => log_file.parse(bytes))
-    scoring.score(route, car_name(file.text()), log)
+    car = car_name(file.text())
+    scoring.score(route, car, log, delays.get(car) else Delays.new())
   })
 
   report.text(route, cards)

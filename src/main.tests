@@ -57,6 +57,17 @@ test "cars with equal totals share a place, in order of name" with scenarios {
   })
 }
 
+test "an approved delay is credited once" with scenarios {
+  with_rally(() => {
+    line = "T1,riley,3.5,88,approved\n"
+    write_file("delays.csv", "ticket,car,km,seconds,decision\n{line}{line}")
+    stdout = run_command("route.txt riley.csv alvis.csv --delays delays.csv").stdout
+    expect stdout.lines()[3..5]
+      == ["    1  alvis      0      0     0     0", "    2  riley     13      6     7     0"]
+    expect stdout.contains("  Approved delays: 88 s credited.\n")
+  })
+}
+
 test "one bad file stops the standings" with scenarios {
   with_rally(() => {
     write_file("bad.csv", "1,2\n2,1\n")

@@ -37,6 +37,10 @@ fn crew_note(route: Route, card: Scorecard) -> List<Text> {
   tally = card.tally
   if tally.worst_early is some(worst) { lines.push("Most early: {deviation_text(route, worst)}.") }
   if tally.worst_late is some(worst) { lines.push("Most late: {deviation_text(route, worst)}.") }
+  if card.credited_ms > 0 {
+    lines.push("Approved delays: {seconds_text(card.credited_ms)} s credited.")
+  }
+
   if tally.gap_marks > 0 {
     marks = tally.gap_marks.with_noun("mark", "marks")
     lines.push("Gaps in the log: {marks}, charged for the worst that could have happened there.")

@@ -1,21 +1,27 @@
 // Scores one car, and places the cars against each other.
 import ./car_log { CarLog }
+import ./delays { Delays }
 import ./kernel
 import ./penalty { Passings, Tally }
 import ./route { Route }
 
-pub data Scorecard { car: Text, tally: Tally }
+pub data Scorecard { car: Text, tally: Tally, credited_ms: Int }
 
-pub fn score(route: Route, car: Str, log: CarLog) -> Scorecard {
+pub fn score(route: Route, car: Str, log: CarLog, delays: Delays) -> Scorecard {
+  due = delays.due_times(route)
   times = log.align(route.marks)
   passings = Passings {
     is_scoring: route.is_scoring,
-    due: route.due,
+    due,
     left: times.left,
     reached: times.reached,
   }
 
-  Scorecard { car, tally: kernel.tally(route.rules, passings) }
+  Scorecard {
+    car,
+    tally: kernel.tally(route.rules, passings),
+    credited_ms: delays.credit_at(route.schedule.finish),
+  }
 }
 
 // Equal totals share a place. A tie-break on worst deviations would reward hiding one in a gap.

@@ -1,0 +1,50 @@
+// One car's documented delays, and the schedule that they leave it with.
+import ./input { invalid }
+import ./route { Route }
+import ./units { Distance, Time }
+
+// The ticket is what identifies a delay, since both a marshal and the crew may have filed it.
+pub data Delay { ticket: Text, at: Distance, ms: Time, is_approved: Bool }
+
+pub type Delays { pub readonly filed: List<Delay> = [] }
+  // No ticket is on file twice.
+  claim every j in 0..@filed.size {
+    every i in 0..j { @filed[i].ticket != @filed[j].ticket }
+  }
+
+pub fn Delays.new() -> Delays { Delays {} }
+
+// Filing the same delay again changes nothing. Whatever may or may not be a repeat is refused.
+pub fn Delays.file(edit self, take delay: Delay, line: Int) {
+  claim if (old @filed).has(old delay) { succeeds and @filed == old @filed }
+  claim if succeeds and not (old @filed).has(old delay) { @filed == old @filed + [old delay] }
+
+  if @filed.has(delay) { return }
+  if @filed.any(other => other.ticket == delay.ticket) {
+    fail invalid(line, "an earlier line has this ticket and car, with other details")
+  }
+
+  if delay.is_approved and @filed.any(other => other.is_approved and other.at == delay.at) {
+    fail invalid(line, "this car already has an approved delay at this place, on another ticket")
+  }
+
+  @filed.push(delay)
+}
+
+// The milliseconds that the car is allowed by the time that it gets to `distance`.
+pub fn Delays.credit_at(self, distance: Distance) -> Int {
+  @filed.sum(delay => if delay.is_approved and delay.at <= distance { Int(delay.ms) } else { 0 })
+}
+
+// When the car is due at each mark. The last of these must fit in a Time.
+pub fn Delays.due_times(self, route: Route) -> List<Time> {
+  claim result.size == route.marks.size
+  claim every i in 0..route.marks.size {
+    result[i] - route.due[i]
+      == @filed
+        .filter(delay => delay.is_approved and delay.at <= route.marks[i])
+        .sum(delay => delay.ms)
+  }
+
+  List.filled_by(route.marks.size, i => Time(route.due[i] + @credit_at(route.marks[i])))
+}

@@ -1,0 +1,63 @@
+import ./route_file
+
+const header = "ticket,car,km,seconds,decision\n"
+
+// Without delays, the marks are due at 100, 200 and 300 seconds.
+fn due_seconds(text: Str, car: Str) -> List<Int> {
+  route = route_file.parse("speed 36 to 3\nmarks every 1\nearly 1 cap 9\nlate 1 cap 9")
+  by_car = parse(text, route, Set.of<Text>(["mg", "ac"]))
+  (by_car.get(car) else Delays.new()).due_times(route).map(ms => Int(ms) / 1000)
+}
+
+fn problem(text: Str) -> Text {
+  _ = due_seconds(text, "mg") catch e { return "{e.line else 0}: {e.problem}" }
+  "accepted"
+}
+
+test "a delay moves its own car's marks from that place on" {
+  text = header + "T2,mg,2.5,7,approved\nT1,mg,2,30,approved\n"
+  expect due_seconds(text, "mg") == [100, 230, 337]
+  expect due_seconds(text, "ac") == [100, 200, 300]
+}
+
+test "a delay that's filed twice is credited once" {
+  text = header + "T1,mg,2,30,approved\nT1,ac,2,20,approved\n T1 ,mg,2.0,30.0,Approved\n"
+  expect due_seconds(text, "mg") == [100, 230, 330]
+  expect due_seconds(text, "ac") == [100, 220, 320]
+}
+
+test "a rejected delay isn't credited, and doesn't block an appeal" {
+  text = header + "T1,mg,2,30,rejected\n"
+  expect due_seconds(text, "mg") == [100, 200, 300]
+  expect due_seconds(text + "T2,mg,2,10,approved\n", "mg") == [100, 210, 310]
+}
+
+test "columns are found by name, and others are ignored" {
+  text = "Car,Why,Ticket,Decision,Seconds,km\r\nmg,\"sheep, many\",T1,approved,30,0\r\n"
+  expect due_seconds(text, "mg") == [130, 230, 330]
+  expect due_seconds("", "mg") == [100, 200, 300]
+}
+
+test "a doubtful line is refused" {
+  (line, expected) = each(
+    ("T1,mg,2,31,approved", "an earlier line has this ticket and car, with other details"),
+    ("T1,mg,2,30,rejected", "an earlier line has this ticket and car, with other details"),
+    (
+      "t1,mg,2,30,approved",
+      "this car already has an approved delay at this place, on another ticket",
+    ),
+    ("T2,MG,1,30,approved", "there's no log for the car 'MG'"),
+    (",mg,1,30,approved", "a delay needs a ticket"),
+    ("T2,mg,3.1,30,approved", "the delay is after the finish"),
+    ("T2,mg,1,30,pending", "the decision must be approved or rejected"),
+    ("T2,mg,1,999671,approved", "with its delays, a car can't take over 1000000 seconds"),
+  )
+
+  expect problem("{header}T1,mg,2,30,approved\n{line}\n") == "3: {expected}"
+}
+
+test "a file of the wrong shape is refused" {
+  expect problem("car,km\nmg,1\n") == "0: the header has no 'ticket' column"
+  expect problem(header + "T1,mg\n").starts_with("2: ")
+  expect problem("T1,mg,2,30,approved\n") == "0: the header has no 'ticket' column"
+}
