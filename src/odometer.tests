@@ -1,0 +1,30 @@
+// The set speed is 36 km/h to km 30, and then 72 km/h to km 60.
+fn two_speeds() -> Schedule {
+  var schedule = Schedule.new()
+  expect schedule.extend(36_000, 30_000_000) and schedule.extend(72_000, 60_000_000)
+  schedule
+}
+
+test "an odometer that reads high makes a crew late" {
+  schedule = two_speeds()
+  expect Miscalibration { habit: :by_landmark, ppm: percent }.drift_at(schedule, 40_000_000)
+    == 35_000
+  expect Miscalibration { habit: :by_odometer, ppm: percent }.drift_at(schedule, 40_000_000)
+    == 20_000
+  expect Miscalibration { habit: :by_odometer, ppm: -percent }.drift_at(schedule, 10_000_000)
+    == -10_000
+}
+
+test "the error is found, even beside a mistake that's never made up" {
+  schedule = two_speeds()
+  actual = Miscalibration { habit: each(Habit.all), ppm: each(-87_000, -4000, 12_345) }
+  lost_ms = each(0, 90_000)
+  seen = List.filled_by(60, i => {
+    at = (i + 1) * 1_000_000
+    Observation { at, off: actual.drift_at(schedule, at) + if i >= 20 { lost_ms } else { 0 } }
+  })
+
+  found = best_fit(schedule, seen)
+  expect found.habit == actual.habit
+  expect (found.ppm - actual.ppm).abs() < percent / 20
+}
