@@ -31,12 +31,15 @@ test "prints the standings and a note to each crew" with scenarios {
         3  mg       100      0     0   100
 
     alvis
+      Too few marks were timed to tell an odometer error from mistakes.
 
     riley
+      Too few marks were timed to tell an odometer error from mistakes.
       Most early: 3 s at km 1.
       Most late: 90 s at km 4.
 
     mg
+      Too few marks were timed to tell an odometer error from mistakes.
       Gaps in the log: 2 marks, charged for the worst that could have happened there.
 
     """
@@ -65,6 +68,30 @@ test "an approved delay is credited once" with scenarios {
     expect stdout.lines()[3..5]
       == ["    1  alvis      0      0     0     0", "    2  riley     13      6     7     0"]
     expect stdout.contains("  Approved delays: 88 s credited.\n")
+  })
+}
+
+// A log with a reading at each of 12 km, which is `late(km)` seconds behind 36 km/h.
+fn log_text(late: fn(Int) -> Int) -> Text {
+  List.filled_by(12, i => "{(i + 1) * 100 + late(i + 1)},{i + 1}\n").join("")
+}
+
+test "each crew is told what its errors resemble" with scenarios {
+  with_rally(() => {
+    write_file("long.txt", "speed 36 to 12\nmarks every 1\nearly 1 cap 99\nlate 1 cap 99")
+    write_file("a.csv", log_text(_ => 0))
+    write_file("b.csv", log_text(km => -2 * km))
+    write_file("c.csv", log_text(km => if km is 3 | 8 | 9 { 20 } else { 0 }))
+    write_file("d.csv", log_text(km => 3 * km + if km == 5 { 40 } else { 0 }))
+    write_file("e.csv", log_text(km => if km % 2 == 0 { 9 } else { -9 }))
+    stdout = run_command("long.txt a.csv b.csv c.csv d.csv e.csv").stdout
+    expect stdout.contains("\na\n  Close to the schedule at every timed mark.\n")
+    expect stdout.contains("\nb\n  Looks like a miscalibrated odometer, reading about 2.00% low.\n")
+    expect stdout.contains(
+      "\nc\n  Looks like isolated mistakes: off schedule at km 3, km 8 to 9.\n"
+    )
+    expect stdout.contains("3.00% high.\n  Also isolated mistakes: off schedule at km 5.\n")
+    expect stdout.contains("\ne\n  Looks like an uneven pace")
   })
 }
 

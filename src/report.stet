@@ -1,9 +1,13 @@
 // Writes the standings, and a note to each crew.
 import unicode
+import ./diagnosis { Diagnosis, Stretch }
 import ./penalty { Deviation }
 import ./route { Route }
 import ./scoring { Scorecard }
 import ./units { km_text, seconds_text }
+
+// A note lists this many of a crew's mistakes, and counts the rest.
+const listed_stretches = 4
 
 pub fn text(route: Route, take cards: List<Scorecard>) -> Text {
   cards.sort_by(card => (card.tally.total(), card.car[..]))
@@ -33,7 +37,7 @@ fn standings(cards: [Scorecard]) -> Text {
 }
 
 fn crew_note(route: Route, card: Scorecard) -> List<Text> {
-  var lines = List<Text>()
+  var lines = advice(card.diagnosis)
   tally = card.tally
   if tally.worst_early is some(worst) { lines.push("Most early: {deviation_text(route, worst)}.") }
   if tally.worst_late is some(worst) { lines.push("Most late: {deviation_text(route, worst)}.") }
@@ -47,6 +51,35 @@ fn crew_note(route: Route, card: Scorecard) -> List<Text> {
   }
 
   lines
+}
+
+fn advice(found: Diagnosis?) -> List<Text> {
+  diagnosis =
+    found else return ["Too few marks were timed to tell an odometer error from mistakes."]
+  ppm = diagnosis.odometer_ppm else return match diagnosis.driving {
+    :steady => ["Close to the schedule at every timed mark."]
+    :mistakes(stretches) => ["Looks like isolated mistakes: {stretches_text(stretches)}."]
+    :uneven => ["Looks like an uneven pace, not an odometer error or isolated mistakes."]
+  }
+
+  percent = (F64(ppm.abs()) / 10_000.0).to_fixed(2)
+  odometer = "Looks like a miscalibrated odometer, reading about {percent}% {if ppm > 0 { "high" } else { "low" }}."
+  match diagnosis.driving {
+    :steady => [odometer]
+    :mistakes(stretches) => [odometer, "Also isolated mistakes: {stretches_text(stretches)}."]
+    :uneven => [odometer, "The pace was also uneven."]
+  }
+}
+
+fn stretches_text(stretches: [Stretch]) -> Text {
+  listed = stretches.first_items(listed_stretches).map(stretch => stretch_text(stretch))
+  others = stretches.size - listed.size
+  "off schedule at {listed.join(", ")}{if others > 0 { " and {others} more" } else { "" }}"
+}
+
+fn stretch_text(stretch: Stretch) -> Text {
+  from = "km {km_text(stretch.from)}"
+  if stretch.from == stretch.to { from } else { "{from} to {km_text(stretch.to)}" }
 }
 
 fn deviation_text(route: Route, deviation: Deviation) -> Text {

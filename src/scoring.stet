@@ -1,11 +1,12 @@
 // Scores one car, and places the cars against each other.
 import ./car_log { CarLog }
 import ./delays { Delays }
+import ./diagnosis { Diagnosis, diagnose }
 import ./kernel
 import ./penalty { Passings, Tally }
 import ./route { Route }
 
-pub data Scorecard { car: Text, tally: Tally, credited_ms: Int }
+pub data Scorecard { car: Text, tally: Tally, credited_ms: Int, diagnosis: Diagnosis? }
 
 pub fn score(route: Route, car: Str, log: CarLog, delays: Delays) -> Scorecard {
   due = delays.due_times(route)
@@ -21,6 +22,7 @@ pub fn score(route: Route, car: Str, log: CarLog, delays: Delays) -> Scorecard {
     car,
     tally: kernel.tally(route.rules, passings),
     credited_ms: delays.credit_at(route.schedule.finish),
+    diagnosis: diagnose(route, passings),
   }
 }
 
