@@ -1,5 +1,7 @@
 // The vector version of the tally. It works in 32-bit lanes, a block of marks at a time.
 import ./penalty { Deviation, Grace, Passings, Rules, Tally, Tariff, gap_margin, plain_tally }
+import ./tally_spec { Side, charge, column_sum, deviation, has_sums, is_tally, is_worst }
+import ./units { never_reached }
 
 // A block's points fit in a u32, even if every mark costs the largest cap.
 const block_marks = 1024
@@ -14,8 +16,57 @@ data Block {
   worst_late: i32,
 }
 
+// The block's sums are those of the marks in `from..to`.
+spec fn adds_up(
+  rules: Rules,
+  passings: Passings,
+  from: Int,
+  to: Int,
+  early: Int,
+  late: Int,
+  gap: Int,
+  gap_marks: Int,
+) -> Bool {
+  early
+      == column_sum(rules, passings, :early_points, to)
+        - column_sum(rules, passings, :early_points, from)
+    and late
+      == column_sum(rules, passings, :late_points, to)
+        - column_sum(rules, passings, :late_points, from)
+    and gap
+      == column_sum(rules, passings, :gap_points, to)
+        - column_sum(rules, passings, :gap_points, from)
+    and gap_marks
+      == column_sum(rules, passings, :gap_marks, to) - column_sum(rules, passings, :gap_marks, from)
+}
+
+// `ms` is the largest deviation in `from..to`, or 0 if that's larger.
+spec fn is_peak(rules: Rules, passings: Passings, side: Side, from: Int, to: Int, ms: Int) -> Bool {
+  ms >= 0
+    and (every i in from..to { deviation(rules, passings, side, i) <= ms })
+    and (ms == 0 or any i in from..to { deviation(rules, passings, side, i) == ms })
+}
+
+// `worst` has the largest deviation in the first `marks` marks, and the first block that it's in.
+spec fn is_worst_block(
+  rules: Rules,
+  passings: Passings,
+  side: Side,
+  marks: Int,
+  worst: Deviation?,
+) -> Bool {
+  found = worst else return every i in 0..marks { deviation(rules, passings, side, i) <= 0 }
+  found.ms > 0
+    and (any i in found.mark..min(found.mark + block_marks, marks) {
+      deviation(rules, passings, side, i) == found.ms
+    })
+    and (every i in 0..marks { deviation(rules, passings, side, i) <= found.ms })
+    and (every i in 0..found.mark { deviation(rules, passings, side, i) < found.ms })
+}
+
 inline fn lane_points(tariff: Tariff, off: i32, grace: Grace) -> u32 {
-  require off <= 2_100_000_000
+  require off <= never_reached
+  claim result == charge(tariff, off - grace)
 
   seconds = u32(max(off, grace) - grace) / 1000
   min(seconds * u32(tariff.rate), u32(tariff.cap))
@@ -24,10 +75,20 @@ inline fn lane_points(tariff: Tariff, off: i32, grace: Grace) -> u32 {
 // Every `if` in this loop only chooses between values, which keeps it vectorized.
 simd fn tally_block(rules: Rules, passings: Passings, from: Size, to: Size) -> Block {
   require from <= to <= passings.due.size, to - from <= block_marks
+  claim adds_up(
+    rules, passings, from, to, result.early_points, result.late_points, result.gap_points,
+    result.gap_marks,
+  )
+  claim is_peak(rules, passings, :early, from, to, result.worst_early)
+  claim is_peak(rules, passings, :late, from, to, result.worst_late)
 
   var early_sum: u32 = 0, late_sum: u32 = 0, gap_sum: u32 = 0, gap_marks: u32 = 0
   var worst_early: i32 = 0, worst_late: i32 = 0
   for mark in from..to {
+    invariant adds_up(rules, passings, from, mark, early_sum, late_sum, gap_sum, gap_marks)
+    invariant is_peak(rules, passings, :early, from, mark, worst_early)
+    invariant is_peak(rules, passings, :late, from, mark, worst_late)
+
     early = passings.due[mark] - passings.left[mark]
     late = passings.reached[mark] - passings.due[mark]
     early_points = lane_points(rules.early, early, rules.grace)
@@ -55,13 +116,23 @@ simd fn tally_block(rules: Rules, passings: Passings, from: Size, to: Size) -> B
 }
 
 // Turns the start of the block that holds a deviation into its mark.
-simd fn locate(rules: Rules, passings: Passings, in_block: Deviation, is_early: Bool) -> Deviation {
+simd fn locate(rules: Rules, passings: Passings, in_block: Deviation, side: Side) -> Deviation {
+  proved require is_worst_block(rules, passings, side, passings.due.size, in_block)
+  claim is_worst(rules, passings, side, passings.due.size, result)
+
   var first: u32 = block_marks
   from = in_block.mark
   for mark in from..min(from + block_marks, passings.due.size) {
+    invariant every i in from..min(from + first, mark) {
+      deviation(rules, passings, side, i) != in_block.ms
+    }
+
+    invariant first == block_marks
+      or (from + first < mark and deviation(rules, passings, side, from + first) == in_block.ms)
+
     early = passings.due[mark] - passings.left[mark]
     late = passings.reached[mark] - passings.due[mark]
-    off = if is_early { early } else { late }
+    off = if side == :early { early } else { late }
     is_wide = passings.reached[mark] - passings.left[mark] > rules.grace + gap_margin
     is_match = passings.is_scoring[mark] & (not is_wide) & (off == in_block.ms)
     first = min(first, if is_match { u32(mark - from) } else { block_marks })
@@ -71,12 +142,22 @@ simd fn locate(rules: Rules, passings: Passings, in_block: Deviation, is_early: 
 }
 
 pub fn tally(rules: Rules, passings: Passings) -> Tally {
-  tested claim same as plain_tally
+  claim same as plain_tally
+  claim is_tally(rules, passings, passings.due.size, result)
 
   // Until the loop ends, a worst deviation's mark is the first of its block.
-  var sum = Tally {}
-  for from in 0..passings.due.size by block_marks {
-    block = tally_block(rules, passings, from, min(from + block_marks, passings.due.size))
+  var sum = Tally {}, from: Size = 0
+  while from < passings.due.size {
+    invariant from <= passings.due.size and has_sums(rules, passings, from, sum)
+    invariant is_worst_block(rules, passings, :early, from, sum.worst_early)
+    invariant is_worst_block(rules, passings, :late, from, sum.worst_late)
+
+    to = min(from + block_marks, passings.due.size)
+    block = tally_block(rules, passings, from, to)
+
+    // These sums can't overflow unless the plain version's do.
+    proof tally_spec.sums_only_grow(rules, passings, to, passings.due.size)
+    prove has_sums(rules, passings, passings.due.size, plain_tally(rules, passings))
     sum.early_points += block.early_points
     sum.late_points += block.late_points
     sum.gap_points += block.gap_points
@@ -88,15 +169,13 @@ pub fn tally(rules: Rules, passings: Passings) -> Tally {
     if block.worst_late > (sum.worst_late?.ms else 0) {
       sum.worst_late = Deviation { mark: from, ms: block.worst_late }
     }
+
+    from = to
   }
 
-  if sum.worst_early is some(worst) {
-    sum.worst_early = locate(rules, passings, worst, is_early: true)
-  }
+  if sum.worst_early is some(worst) { sum.worst_early = locate(rules, passings, worst, :early) }
 
-  if sum.worst_late is some(worst) {
-    sum.worst_late = locate(rules, passings, worst, is_early: false)
-  }
+  if sum.worst_late is some(worst) { sum.worst_late = locate(rules, passings, worst, :late) }
 
   sum
 }

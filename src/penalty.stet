@@ -1,4 +1,5 @@
 // What a car is charged at each mark, and the plain version of adding that up.
+import ./tally_spec { is_tally }
 import ./units { Arrival, Time }
 
 // These limits let a mark's points, and a block of them, fit in a 32-bit vector lane.
@@ -53,8 +54,12 @@ pub fn Rules.is_gap(self, left: Time, reached: Arrival) -> Bool {
 // `reached`, whichever costs more. If those cost the same, it counts as late. A mark in a gap is
 // charged in the same way, but it's counted apart, since it says nothing of how the car was driven.
 pub fn plain_tally(rules: Rules, passings: Passings) -> Tally {
+  claim is_tally(rules, passings, passings.due.size, result)
+
   var tally = Tally {}
   for mark in 0..passings.due.size {
+    invariant is_tally(rules, passings, mark, tally)
+
     if not passings.is_scoring[mark] { continue }
 
     early = Int(passings.due[mark]) - passings.left[mark]

@@ -1,0 +1,90 @@
+// What a tally must be. The plain version and the vector one are both proved to give this.
+import ./penalty { Deviation, Passings, Rules, Tally, Tariff }
+
+pub type Side = early | late
+pub type Column = early_points | late_points | gap_points | gap_marks
+
+// The most milliseconds by which the car can have been early, or late, at a mark.
+spec fn off(passings: Passings, side: Side, mark: Int) -> Int {
+  if not (0 <= mark < passings.due.size) { return 0 }
+  match side {
+    :early => passings.due[mark] - passings.left[mark]
+    :late => passings.reached[mark] - passings.due[mark]
+  }
+}
+
+spec fn scores(passings: Passings, mark: Int) -> Bool {
+  0 <= mark < passings.due.size and passings.is_scoring[mark]
+}
+
+spec fn is_gap(rules: Rules, passings: Passings, mark: Int) -> Bool {
+  off(passings, :early, mark) + off(passings, :late, mark) > rules.grace + 2000
+}
+
+pub spec fn charge(tariff: Tariff, beyond_grace: Int) -> Int {
+  min(max(beyond_grace, 0) / 1000 * tariff.rate, tariff.cap)
+}
+
+// What one mark adds to a column.
+pub spec fn entry(rules: Rules, passings: Passings, column: Column, mark: Int) -> Int {
+  if not scores(passings, mark) { return 0 }
+  early = charge(rules.early, off(passings, :early, mark) - rules.grace)
+  late = charge(rules.late, off(passings, :late, mark) - rules.grace)
+  in_gap = is_gap(rules, passings, mark)
+  match column {
+    :early_points => if not in_gap and early > late { early } else { 0 }
+    :late_points => if not in_gap and early <= late { late } else { 0 }
+    :gap_points => if in_gap { max(early, late) } else { 0 }
+    :gap_marks => if in_gap { 1 } else { 0 }
+  }
+}
+
+// A column's sum over the first `marks` marks.
+pub spec fn column_sum(rules: Rules, passings: Passings, column: Column, marks: Int) -> Int {
+  if marks <= 0 { return 0 }
+  column_sum(rules, passings, column, marks - 1) + entry(rules, passings, column, marks - 1)
+}
+
+// No mark takes points off.
+pub proof fn sums_only_grow(rules: Rules, passings: Passings, fewer: Int, more: Int) {
+  require 0 <= fewer <= more
+  claim every column: Column {
+    column_sum(rules, passings, column, fewer) <= column_sum(rules, passings, column, more)
+  }
+
+  if fewer < more { sums_only_grow(rules, passings, fewer, more - 1) }
+}
+
+pub spec fn has_sums(rules: Rules, passings: Passings, marks: Int, tally: Tally) -> Bool {
+  tally.early_points == column_sum(rules, passings, :early_points, marks)
+    and tally.late_points == column_sum(rules, passings, :late_points, marks)
+    and tally.gap_points == column_sum(rules, passings, :gap_points, marks)
+    and tally.gap_marks == column_sum(rules, passings, :gap_marks, marks)
+}
+
+// Only a mark that scores and isn't in a gap can have a deviation.
+pub spec fn deviation(rules: Rules, passings: Passings, side: Side, mark: Int) -> Int {
+  is_timed = scores(passings, mark) and not is_gap(rules, passings, mark)
+  if is_timed { off(passings, side, mark) } else { 0 }
+}
+
+// `worst` is the first of the largest deviations in the first `marks` marks.
+pub spec fn is_worst(
+  rules: Rules,
+  passings: Passings,
+  side: Side,
+  marks: Int,
+  worst: Deviation?,
+) -> Bool {
+  found = worst else return every i in 0..marks { deviation(rules, passings, side, i) <= 0 }
+  found.mark < marks
+    and 0 < found.ms == deviation(rules, passings, side, found.mark)
+    and (every i in 0..marks { deviation(rules, passings, side, i) <= found.ms })
+    and (every i in 0..found.mark { deviation(rules, passings, side, i) < found.ms })
+}
+
+pub spec fn is_tally(rules: Rules, passings: Passings, marks: Int, tally: Tally) -> Bool {
+  has_sums(rules, passings, marks, tally)
+    and is_worst(rules, passings, :early, marks, tally.worst_early)
+    and is_worst(rules, passings, :late, marks, tally.worst_late)
+}
