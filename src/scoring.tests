@@ -1,0 +1,106 @@
+// These tests go from the text of the three files to a score.
+import ./delays_file
+import ./log_file
+import ./route_file
+
+// Everything is in whole meters and half seconds, so that readings, zones and delays often fall
+// exactly on a mark.
+type Few = Int where 0 <= it <= 6
+type Meters = Int where 0 <= it <= 21
+type Ticket = Int where 0 <= it <= 2
+
+// The car goes on by `meters` in `half_seconds`, and the reading at the end of that may be lost.
+data Move { half_seconds: Few, meters: Few, is_lost: Bool }
+
+data Rally {
+  early_rate: Few,
+  late_rate: Few,
+  early_cap: Meters,
+  late_cap: Meters,
+  grace: Ticket,
+  zones: List<(Meters, Few)>,
+  delay_places: [Few; 3],
+  delay_seconds: [Few; 3],
+  filed: List<Ticket>,  // Tickets 0 and 1 are approved, and 2 is rejected.
+  moves: List<Move>,
+}
+
+// The set speed is 2 meters a second for 10 meters, and then 1 to the finish at 21.
+const model_marks = [2, 4, 6, 8, 10, 12, 14, 16, 18, 20, 21]
+
+fn km(meters: Int) -> Text { "{meters / 1000}.{(meters % 1000).zero_pad(3)}" }
+
+fn Rally.delay_place(self, ticket: Ticket) -> Int { 7 * ticket + @delay_places[ticket] }
+
+// Each reading's milliseconds and meters.
+fn Rally.readings(self, with_lost: Bool) -> List<(Int, Int)> {
+  var readings = List<(Int, Int)>(), ms = 0, meters = 0
+  for move in @moves {
+    ms += 500 * move.half_seconds
+    meters += move.meters
+    if with_lost or not move.is_lost { readings.push((ms, meters)) }
+  }
+
+  readings
+}
+
+fn Rally.real_total(self, with_lost: Bool) -> Int {
+  var route_text = "speed 7.2 to 0.01\nspeed 3.6 to 0.021\nmarks every 0.002\ngrace {@grace}\n"
+  route_text.add("early {@early_rate} cap {@early_cap}\nlate {@late_rate} cap {@late_cap}\n")
+  for (from, length) in @zones {
+    route_text.add("neutral {km(from)} to {km(from + length)}\n")
+  }
+
+  var delays_text = "ticket,car,km,seconds,decision\nT0,rival,0,50,approved\n"
+  for ticket in @filed {
+    decision = if ticket == 2 { "rejected" } else { "approved" }
+    delays_text.add("T{ticket},mg,{km(@delay_place(ticket))},{@delay_seconds[ticket]},{decision}\n")
+  }
+
+  var log_text = ""
+  for (ms, meters) in @readings(with_lost) { log_text.add("{F64(ms) / 1000.0},{km(meters)}\n") }
+
+  route = route_file.parse(route_text)
+  by_car = delays_file.parse(delays_text, route, Set.of<Text>(["mg", "rival"]))
+  score(route, "mg", log_file.parse(log_text), by_car.get("mg") else Delays.new()).tally.total()
+}
+
+// README.md's rules, worked out slowly and with none of the program's code.
+fn Rally.model_total(self, with_lost: Bool) -> Int {
+  readings = @readings(with_lost)
+  var total = 0
+  for mark in model_marks {
+    if @zones.any(((from, length)) => from <= mark <= from + length) { continue }
+
+    var due = if mark <= 10 { 500 * mark } else { 5000 + 1000 * (mark - 10) }
+    for ticket in 0..2 {
+      if @filed.has(ticket) and @delay_place(ticket) <= mark {
+        due += 1000 * @delay_seconds[ticket]
+      }
+    }
+
+    soonest = readings.filter(reading => reading.1 <= mark).map(reading => reading.0).max() else 0
+    latest =
+      readings.filter(reading => reading.1 >= mark).map(reading => reading.0).min() else (1 << 40)
+    early = min(((due - soonest) / 1000 - @grace) * @early_rate, @early_cap)
+    late = min(((latest - due) / 1000 - @grace) * @late_rate, @late_cap)
+    total += max(max(early, late), 0)
+  }
+
+  total
+}
+
+test "a score matches a slow model, with or without gaps" (rally: Rally) {
+  expect rally.real_total(with_lost: true) == rally.model_total(with_lost: true)
+  expect rally.real_total(with_lost: false) == rally.model_total(with_lost: false)
+}
+
+test "losing lines of a log never lowers its score" (rally: Rally) {
+  expect rally.real_total(with_lost: false) >= rally.real_total(with_lost: true)
+}
+
+test "a punctual car that logs once a second scores nothing" {
+  route = route_file.parse("speed 47 to 3\nmarks every 0.07\nearly 2 cap 60\nlate 1 cap 60")
+  text = List.filled_by(232, second => "{second},{F64(second) * 47.0 / 3600.0}\n").join("")
+  expect score(route, "mg", log_file.parse(text), Delays.new()).tally.total() == 0
+}
