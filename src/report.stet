@@ -13,7 +13,7 @@ pub fn text(route: Route, take cards: List<Scorecard>) -> Text {
   cards.sort_by(card => (card.tally.total(), card.car[..]))
   neutral = route.is_scoring.count(is_scoring => not is_scoring)
   var out = "{km_text(route.schedule.finish)} km, {route.marks.size.with_noun("mark", "marks")}"
-  out.add(if neutral > 0 { " ({neutral} neutral)\n\n" } else { "\n\n" })
+  out.add(if neutral > 0 { " ({neutral.with_commas()} neutral)\n\n" } else { "\n\n" })
   out.add(standings(cards))
   for card in cards {
     out.add("\n{card.car}\n")

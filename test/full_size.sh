@@ -1,0 +1,50 @@
+#!/bin/sh
+# Scores a long day through the built program: 500 km with a mark every meter, for eight cars that
+# log ten times a second. The expected points are worked out here by hand.
+set -eu
+
+cat > route.txt <<END
+speed 36 to 500
+marks every 0.001
+neutral 100.001 to 200
+early 2 cap 60
+late 1 cap 40
+END
+
+# Writes a log of a car that covers a meter in $1 seconds, and starts $2 seconds late.
+drive() {
+  awk -v pace="$1" -v late="$2" 'BEGIN {
+    for (m = 1; m <= 500000; m++) printf "%.3f,%.3f\n", m * pace + late, m / 1000
+  }'
+}
+
+drive 0.1 0 > punctual.csv
+drive 0.1 7 > late.csv
+drive 0.1 900 > capped.csv
+drive 0.101 0 > drifting.csv
+cp capped.csv delayed.csv
+head -n 400000 punctual.csv > retired.csv
+sed 1001,1029d punctual.csv > gappy.csv
+: > absent.csv
+printf 'ticket,car,km,seconds,decision\nT1,delayed,0,900,approved\nT1,delayed,0,900,approved\n' > delays
+
+"$PROGRAM" route.txt --delays delays ./*.csv > out
+
+expect_line() {
+  grep -qE -- "$1" out || { echo "expected '$1' in:"; cat out; exit 1; }
+}
+
+expect_line '^500 km, 500,000 marks \(100,000 neutral\)$'
+expect_line '^ +1 +delayed +0 +0 +0 +0$'
+expect_line '^ +1 +punctual +0 +0 +0 +0$'
+
+# The gap lasts 3 s. Its first 19 marks cost 2 points each, and its last 10 cost 4.
+expect_line '^ +3 +gappy +78 +0 +0 +78$'
+expect_line ' late +2800000 +0 +2800000 +0$'
+expect_line ' capped +16000000 +0 +16000000 +0$'
+
+# A mark after a log's end costs 60, except in the first 30 s, when the car can't have been that
+# early. That saves 20 points at each of 209 marks, and 900 over the next 90.
+expect_line ' retired +5994920 +0 +0 +5994920$'
+expect_line ' absent +23994920 +0 +0 +23994920$'
+expect_line 'miscalibrated odometer, reading about 1.00% high'
