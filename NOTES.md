@@ -19,3 +19,22 @@ SPEC.md is a brief, so these were decided here. The owner may want them otherwis
 4. My approved delay is credited once, however often it was filed, and to nobody else.
 5. Nobody gets a better score by losing or deleting part of a log.
 6. Nobody with more points is placed ahead of me, or level with me.
+
+## Other rules
+- Times are rounded to milliseconds and distances to millimeters, half up.
+- So that the scoring fits in 32-bit lanes, a time or a schedule with its delays is at most 1,000,000 s,
+  a rate 1,000 points a second, a cap 1,000,000 points and the grace 3,600 s. A distance is at most
+  100,000 km, a speed is from 0.001 to 1,000 km/h, and marks are at least a meter apart.
+- A log whose time or distance goes backward is refused. Either may stand still.
+- A car that stands on a mark at the time that it's due is on time there.
+- Every car is taken to be at the start at time 0. A mark that its log never reaches costs the late cap,
+  or more if the car could have been early enough. A car with an empty log is placed like any other.
+- Two logs with the same car name are refused.
+- A delay is refused if its car has no log, if it's after the finish, if its ticket is on file for that
+  car with other details, or if it and another ticket are both approved for that car at the same place.
+- A neutral zone may run past the finish, but one that starts after it is refused.
+- Cars that share a place are listed by name, and the next place is skipped.
+- Worst deviations and advice leave out neutral marks and marks in gaps. Of two equal deviations, the
+  first is shown.
+- Advice needs six timed marks, and overlooks errors of up to 3 s plus the grace. It looks for odometer
+  errors of up to about 20%, and says so if the pace was too uneven to resemble either cause.
