@@ -15,7 +15,7 @@ SPEC.md is a brief, so these were decided here. The owner may want them otherwis
 ## Rules that must always hold
 1. My penalty is a whole number, and exactly what the plain version of the scoring gives.
 2. No mark costs me more than the cap, and none takes points off.
-3. Nothing that I do at a mark inside a neutral zone is held against me.
+3. A mark inside a neutral zone never costs me points.
 4. My approved delay is credited once, however often it was filed, and to nobody else.
 5. Nobody gets a better score by losing or deleting part of a log.
 6. Nobody with more points is placed ahead of me, or level with me.
