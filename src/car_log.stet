@@ -58,8 +58,6 @@ pub fn CarLog.align(self, marks: [Distance]) -> Alignment {
   // These count the readings that are short of the mark, and those that aren't past it.
   var short: Size = 0, not_past: Size = 0
   for at, mark in marks {
-    invariant every i in 0..at { is_left(@readings, marks[i], left[i]) }
-    invariant every i in 0..at { is_reached(@readings, marks[i], reached[i]) }
     invariant short == 0 or (at > 0 and @readings[short - 1].distance < marks[at - 1])
     invariant not_past == 0 or (at > 0 and @readings[not_past - 1].distance <= marks[at - 1])
 

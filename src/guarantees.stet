@@ -23,8 +23,12 @@ pub proof fn a_gap_never_helps(
 
   due = delays.due_times(route)
   (narrow, wide) = (full.align(route.marks), gappy.align(route.marks))
-  prove every i in 0..route.marks.size { wide.left[i] <= narrow.left[i] }
-  prove every i in 0..route.marks.size { wide.reached[i] >= narrow.reached[i] }
+
+  // With fewer readings, the times around each mark can only be further apart.
+  prove every i in 0..route.marks.size {
+    wide.left[i] <= narrow.left[i] and wide.reached[i] >= narrow.reached[i]
+  }
+
   wider_costs_more(
     route.rules,
     Passings { is_scoring: route.is_scoring, due, left: narrow.left, reached: narrow.reached },

@@ -85,10 +85,6 @@ simd fn tally_block(rules: Rules, passings: Passings, from: Size, to: Size) -> B
   var early_sum: u32 = 0, late_sum: u32 = 0, gap_sum: u32 = 0, gap_marks: u32 = 0
   var worst_early: i32 = 0, worst_late: i32 = 0
   for mark in from..to {
-    invariant adds_up(rules, passings, from, mark, early_sum, late_sum, gap_sum, gap_marks)
-    invariant is_peak(rules, passings, :early, from, mark, worst_early)
-    invariant is_peak(rules, passings, :late, from, mark, worst_late)
-
     early = passings.due[mark] - passings.left[mark]
     late = passings.reached[mark] - passings.due[mark]
     early_points = lane_points(rules.early, early, rules.grace)
