@@ -6,7 +6,14 @@ pub type Speed = Int where 1 <= it <= 1_000_000
 
 // Start times are in nanoseconds, so that rounding doesn't build up over many sections.
 type Nanoseconds = Int where 0 <= it <= max_time * 1_000_000
-data Section { from: Distance, start: Nanoseconds, speed: Speed }
+
+// A millimeter takes this many milliseconds at a meter an hour.
+const slowest_pace = 3600
+
+// The time at a distance is `(offset + slowest_pace * distance) / speed` milliseconds. The offset
+// takes in the section's start and the rounding, so that a time costs one 64-bit division.
+pub type Section { from: Distance, speed: Speed, offset: Offset }
+type Offset = Int where -(1 << 50) <= it <= 1 << 50
 
 pub type Schedule {
   sections: List<Section> = [],
@@ -20,16 +27,16 @@ pub fn Schedule.new() -> Schedule { Schedule {} }
 pub fn Schedule.extend(edit self, speed: Speed, to: Distance) -> Bool {
   require to > @finish
 
-  section = Section { from: @finish, start: @finish_time, speed }
-  @finish_time = Nanoseconds.of(section.nanoseconds_to(to)) else return false
-  @sections.push(section)
+  start = i128(@finish_time)
+  end = start + i128(to - @finish) * slowest_pace * 1_000_000 / speed
+  @finish_time = Nanoseconds.of(end) else return false
+  offset = Int((start + 500_000) * speed / 1_000_000) - slowest_pace * @finish
+  @sections.push(Section { from: @finish, speed, offset })
   @finish = to
   true
 }
 
-fn Section.nanoseconds_to(self, distance: Distance) -> i128 {
-  @start + i128(distance - @from) * 3_600_000_000 / @speed
-}
+fn Section.time_at(self, distance: Distance) -> Int { (@offset + slowest_pace * distance) / @speed }
 
 fn Schedule.section_at(self, distance: Distance) -> Section {
   after = @sections.partition_point(section => section.from < distance)
@@ -40,7 +47,7 @@ fn Schedule.section_at(self, distance: Distance) -> Section {
 pub fn Schedule.time_at(self, distance: Distance) -> Int {
   require @finish > 0
 
-  Int((@section_at(distance).nanoseconds_to(distance) + 500_000) / 1_000_000)
+  @section_at(distance).time_at(distance)
 }
 
 test "each section starts when the one before it ends" {
@@ -60,4 +67,29 @@ test "a route can't take longer than a Time" {
   var schedule = Schedule.new()
   expect not schedule.extend(1, max_distance)
   expect schedule.extend(36_000, 10_000_000_000) and not schedule.extend(36_000, 10_000_000_001)
+}
+
+// Works the time out in nanoseconds, from each section's speed and length.
+fn plain_time_at(sections: [(Speed, Int)], distance: Distance) -> Int {
+  var nanoseconds = i128(0), rest = distance
+  for i, (speed, length) in sections {
+    driven = if i == sections.size - 1 { rest } else { min(rest, length) }
+    nanoseconds += i128(driven) * 3_600_000_000 / speed
+    rest -= driven
+  }
+
+  Int((nanoseconds + 500_000) / 1_000_000)
+}
+
+test "times are those that nanoseconds give" (drawn: List<(Speed, u32)>, far: Distance, near: u32) {
+  var schedule = Schedule.new(), sections = List<(Speed, Int)>()
+  for (speed, size) in drawn {
+    to = Distance.of(schedule.finish + size + 1) else break
+    if schedule.extend(speed, to) { sections.push((speed, Int(size) + 1)) }
+  }
+
+  if sections.is_empty() { return }
+  for distance in [0, far, far % schedule.finish, Int(near), schedule.finish] {
+    expect schedule.time_at(distance) == plain_time_at(sections, distance)
+  }
 }
