@@ -1,6 +1,6 @@
 // Judges whether a car's errors look like a miscalibrated odometer or like isolated mistakes.
-import ./odometer { Miscalibration, Observation }
-import ./penalty { Passings }
+import ./lateness { Lateness }
+import ./odometer { Bounds, Miscalibration, Observation }
 import ./route { Route }
 import ./schedule { Schedule }
 import ./units { Distance }
@@ -22,50 +22,48 @@ const wobble = 3000
 // Trends are judged on about this many marks, spread evenly over the route.
 const sample_size = 128
 
+// Mistakes are looked for in this many marks at a time, which are halved down to `fewest_halved`.
+const judged_together = 128
+const fewest_halved = 8
+
 // Returns none if too few marks were timed.
-pub fn diagnose(route: Route, passings: Passings) -> Diagnosis? {
-  seen = observe(route, passings)
-  if seen.size < fewest_marks { return none }
+pub fn diagnose(route: Route, lateness: Lateness) -> Diagnosis? {
+  whole = lateness.spread(0, lateness.size())
+  if whole.timed < fewest_marks { return none }
 
   tolerance = Int(route.rules.grace) + wobble
-  if seen.all(observation => observation.off.abs() <= tolerance) {
+  if max(-whole.least, whole.most) <= tolerance {
     return Diagnosis { odometer_ppm: none, driving: :steady }
   }
 
-  sampled = sample(seen)
-  fit = odometer.best_fit(route.schedule, sampled)
-  if explains(fit, route.schedule, sampled, tolerance) {
-    Diagnosis {
-      odometer_ppm: fit.ppm,
-      driving: judge_driving(fit, route.schedule, seen, tolerance),
-    }
-  } else {
-    accurate = Miscalibration { habit: :by_landmark, ppm: 0 }
-    Diagnosis {
-      odometer_ppm: none,
-      driving: judge_driving(accurate, route.schedule, seen, tolerance),
-    }
+  sampled = sample(route, lateness, whole.timed)
+  best = odometer.best_fit(route.schedule, sampled)
+  is_odometer = explains(best, route.schedule, sampled, tolerance)
+  fit = if is_odometer { best } else { Miscalibration { habit: :by_landmark, ppm: 0 } }
+  var judge = Judge { route, lateness, fit, tolerance }
+  for from in 0..lateness.size() by judged_together {
+    judge.add_marks(from, min(from + judged_together, lateness.size()))
+  }
+
+  Diagnosis {
+    odometer_ppm: if is_odometer { fit.ppm } else { none },
+    driving: judge.verdict(sampled, whole.timed),
   }
 }
 
-// The likeliest deviation at each mark that scores and isn't in a gap.
-fn observe(route: Route, passings: Passings) -> List<Observation> {
-  var seen = List<Observation>()
-  for mark, at in route.marks {
-    (left, reached) = (passings.left[mark], passings.reached[mark])
-    if not passings.is_scoring[mark] or route.rules.is_gap(left, reached) { continue }
-
-    due = Int(passings.due[mark])
-    time = if left <= reached { (Int(left) + reached) / 2 } else { due.clamp(reached, left) }
-    seen.push(Observation { at, off: time - due })
+// Takes marks evenly from the `timed` ones, with the first and the last.
+fn sample(route: Route, lateness: Lateness, timed: Size) -> List<Observation> {
+  size = min(timed, sample_size)
+  var sampled = List<Observation>(), mark: Size = 0, passed = 0
+  for i in 0..size {
+    nth = i * (timed - 1) / (size - 1)
+    mark = lateness.nth_timed(mark, nth - passed)
+    passed = nth
+    off = lateness.at(mark) else panic("the mark was timed")
+    sampled.push(Observation { at: route.marks[mark], off })
   }
 
-  seen
-}
-
-fn sample(seen: [Observation]) -> List<Observation> {
-  size = min(seen.size, sample_size)
-  List.filled_by(size, i => seen[i * (seen.size - 1) / (size - 1)])
+  sampled
 }
 
 fn explains(fit: Miscalibration, schedule: Schedule, seen: [Observation], tolerance: Int) -> Bool {
@@ -85,37 +83,70 @@ fn explains(fit: Miscalibration, schedule: Schedule, seen: [Observation], tolera
   is_large and (removes_trend or removes_errors) and not is_staircase
 }
 
-fn judge_driving(
+// Goes along the route, and finds where a car was off its schedule by more than `fit` explains.
+type Judge {
+  route: read Route,
+  lateness: read Lateness,
   fit: Miscalibration,
-  schedule: Schedule,
-  seen: [Observation],
   tolerance: Int,
-) -> Driving {
-  var stretches = List<Stretch>(), is_off = false, off_marks = 0
-  for observation in seen {
-    drift = if fit.ppm == 0 { 0 } else { fit.drift_at(schedule, observation.at) }
+  stretches: List<Stretch> = [],
+  is_off: Bool = false,
+  off_marks: Int = 0,
+}
 
-    // The fit is an estimate, so it's allowed a tenth of its drift. A stretch only ends well inside
-    // the limit, so that a car that hovers around it isn't charged with many mistakes.
-    limit = tolerance + drift.abs() / 10
-    was_off = is_off
-    is_off = (observation.off - drift).abs() > if was_off { limit / 2 } else { limit }
-    if not is_off { continue }
+// The fit is an estimate, so it's allowed a tenth of its drift. A stretch only ends well inside the
+// limit, so that a car that hovers around it isn't charged with many mistakes.
+fn Judge.limit(self, drift: Int) -> Int {
+  limit = @tolerance + drift.abs() / 10
+  if @is_off { limit / 2 } else { limit }
+}
 
-    off_marks += 1
-    if not was_off {
-      stretches.push(Stretch { from: observation.at, to: observation.at })
-    }
-
-    stretches[stretches.size - 1].to = observation.at
+// Takes the marks all together if it's plain that no stretch starts or ends among them.
+fn Judge.add_marks(edit self, from: Size, to: Size) {
+  if to - from < fewest_halved {
+    for mark in from..to { @add_mark(mark) }
+    return
   }
 
-  if stretches.is_empty() { return :steady }
+  if @fit.drift_range(@route.schedule, @route.marks[from], @route.marks[to - 1]) is some(drift) {
+    offs = @lateness.spread(from, to)
+    if offs.timed == 0 { return }
+    residuals = Bounds { least: offs.least - drift.most, most: offs.most - drift.least }
+    if not @is_off and residuals.largest_size() <= @limit(drift.smallest_size()) { return }
+    if @is_off and residuals.smallest_size() > @limit(drift.largest_size()) {
+      @lengthen_stretch(@lateness.last_timed(to), offs.timed)
+      return
+    }
+  }
+
+  middle = (from + to) / 2
+  @add_marks(from, middle)
+  @add_marks(middle, to)
+}
+
+fn Judge.add_mark(edit self, mark: Size) {
+  off = @lateness.at(mark) else return
+  at = @route.marks[mark]
+  drift = if @fit.ppm == 0 { 0 } else { @fit.drift_at(@route.schedule, at) }
+  was_off = @is_off
+  @is_off = (off - drift).abs() > @limit(drift)
+  if not @is_off { return }
+  if not was_off { @stretches.push(Stretch { from: at, to: at }) }
+  @lengthen_stretch(mark, 1)
+}
+
+fn Judge.lengthen_stretch(edit self, last_mark: Size, timed_marks: Int) {
+  @stretches[@stretches.size - 1].to = @route.marks[last_mark]
+  @off_marks += timed_marks
+}
+
+fn Judge.verdict(take self, sampled: [Observation], timed: Int) -> Driving {
+  if @stretches.is_empty() { return :steady }
 
   // Mistakes are isolated if they're brief, or if the car holds its pace between them.
-  are_brief = 3 * off_marks <= seen.size
-  holds_pace = median(odometer.changes(fit.residuals(schedule, sample(seen)))) <= tolerance / 2
-  if are_brief or holds_pace { :mistakes(stretches) } else { :uneven }
+  are_brief = 3 * @off_marks <= timed
+  holds_pace = median(odometer.changes(@fit.residuals(@route.schedule, sampled))) <= @tolerance / 2
+  if are_brief or holds_pace { :mistakes(@stretches) } else { :uneven }
 }
 
 // How much a deviation changes from each mark to the next.

@@ -1,4 +1,6 @@
 import random
+import ./odometer { Habit }
+import ./penalty { Passings }
 import ./route_file
 import ./units { Arrival, Time }
 
@@ -24,8 +26,16 @@ fn crew(off: fn(Int, Int) -> Int) -> Diagnosis {
   })
 
   reached = left.map(time => Arrival(time + 1000))
-  diagnose(route, Passings { is_scoring: route.is_scoring, due: route.due, left, reached })
+  checked_diagnosis(route, Passings { is_scoring: route.is_scoring, due: route.due, left, reached })
     else panic("every mark was timed")
+}
+
+fn checked_diagnosis(route: Route, passings: Passings) -> Diagnosis? {
+  var lateness = Lateness.new(route.marks.size)
+  lateness.add(route.rules, passings)
+  found = diagnose(route, lateness)
+  expect found == plain_diagnose(route, passings)
+  found
 }
 
 fn mistakes(kms: [(Int, Int)]) -> Driving {
@@ -74,4 +84,108 @@ test "an odometer error and a mistake are both reported" {
 test "a pace that swings all day is neither" {
   expect crew((meters, _) => (meters % 7000 - 3500).abs() * 8 - 14_000)
     == Diagnosis { odometer_ppm: none, driving: :uneven }
+}
+
+// The crew's error wanders across the limits, and it has gaps, and stops on marks.
+test "any crew gets the plain version's diagnosis" (seed: u64) {
+  var rng = random.new(seed), text = "marks every 0.05\nearly 1 cap 9\nlate 1 cap 9\n", km = 0
+  for _ in 0..1 + rng.below(6) {
+    km += 1 + rng.below(15)
+    text.add("speed {5 + rng.below(90)}.{rng.below(1000)} to {km}\n")
+  }
+
+  text.add("neutral {rng.below(km)} to {km - rng.below(2)}\ngrace {rng.below(3)}")
+  route = route_file.parse(text)
+  ppm = [0, 1000, 50_000][rng.below(3)] * (rng.below(201) - 100) / 100
+  actual = Miscalibration { habit: Habit.all[rng.below(2)], ppm }
+  stride = [1, 30, 300][rng.below(3)]
+  var left = List<Time>(), reached = List<Arrival>(), error = 0, width = 100
+  for i, due in route.due {
+    error += rng.below(2 * stride + 1) - stride
+    if rng.below(200) == 0 { error = [0, 1500, 3000, -3000, 40_000][rng.below(5)] }
+    if rng.below(60) == 0 { width = [0, 101, 1000, 2001, 9000, -700][rng.below(6)] }
+    time = max(due + actual.drift_at(route.schedule, route.marks[i]) + error, 700)
+    left.push(Time(time))
+    reached.push(Arrival(time + width))
+  }
+
+  passings = Passings { is_scoring: route.is_scoring, due: route.due, left, reached }
+  _ = checked_diagnosis(route, passings)
+}
+
+// The plain version, which lists the timed marks and looks at every one.
+fn plain_diagnose(route: Route, passings: Passings) -> Diagnosis? {
+  seen = observe(route, passings)
+  if seen.size < fewest_marks { return none }
+
+  tolerance = Int(route.rules.grace) + wobble
+  if seen.all(observation => observation.off.abs() <= tolerance) {
+    return Diagnosis { odometer_ppm: none, driving: :steady }
+  }
+
+  sampled = plain_sample(seen)
+  fit = odometer.best_fit(route.schedule, sampled)
+  if explains(fit, route.schedule, sampled, tolerance) {
+    Diagnosis {
+      odometer_ppm: fit.ppm,
+      driving: judge_driving(fit, route.schedule, seen, tolerance),
+    }
+  } else {
+    accurate = Miscalibration { habit: :by_landmark, ppm: 0 }
+    Diagnosis {
+      odometer_ppm: none,
+      driving: judge_driving(accurate, route.schedule, seen, tolerance),
+    }
+  }
+}
+
+// The likeliest deviation at each mark that scores and isn't in a gap.
+fn observe(route: Route, passings: Passings) -> List<Observation> {
+  var seen = List<Observation>()
+  for mark, at in route.marks {
+    (left, reached) = (passings.left[mark], passings.reached[mark])
+    if not passings.is_scoring[mark] or route.rules.is_gap(left, reached) { continue }
+
+    due = Int(passings.due[mark])
+    time = if left <= reached { (Int(left) + reached) / 2 } else { due.clamp(reached, left) }
+    seen.push(Observation { at, off: time - due })
+  }
+
+  seen
+}
+
+fn plain_sample(seen: [Observation]) -> List<Observation> {
+  size = min(seen.size, sample_size)
+  List.filled_by(size, i => seen[i * (seen.size - 1) / (size - 1)])
+}
+
+fn judge_driving(
+  fit: Miscalibration,
+  schedule: Schedule,
+  seen: [Observation],
+  tolerance: Int,
+) -> Driving {
+  var stretches = List<Stretch>(), is_off = false, off_marks = 0
+  for observation in seen {
+    drift = if fit.ppm == 0 { 0 } else { fit.drift_at(schedule, observation.at) }
+
+    limit = tolerance + drift.abs() / 10
+    was_off = is_off
+    is_off = (observation.off - drift).abs() > if was_off { limit / 2 } else { limit }
+    if not is_off { continue }
+
+    off_marks += 1
+    if not was_off {
+      stretches.push(Stretch { from: observation.at, to: observation.at })
+    }
+
+    stretches[stretches.size - 1].to = observation.at
+  }
+
+  if stretches.is_empty() { return :steady }
+
+  are_brief = 3 * off_marks <= seen.size
+  holds_pace =
+    median(odometer.changes(fit.residuals(schedule, plain_sample(seen)))) <= tolerance / 2
+  if are_brief or holds_pace { :mistakes(stretches) } else { :uneven }
 }

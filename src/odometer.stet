@@ -22,11 +22,41 @@ const widest_percent = 20
 pub fn Miscalibration.drift_at(self, schedule: Schedule, at: Distance) -> Int {
   match @habit {
     :by_landmark => schedule.time_at(at) * @ppm / million
-    :by_odometer => {
-      shown = min(at + at * @ppm / million, max_distance)
-      schedule.time_at(shown) - schedule.time_at(at)
-    }
+    :by_odometer => schedule.time_at(@shown(at)) - schedule.time_at(at)
   }
+}
+
+fn Miscalibration.shown(self, at: Distance) -> Distance {
+  min(at + at * @ppm / million, max_distance)
+}
+
+// The least and the most that some numbers can be.
+pub data Bounds { least: Int, most: Int }
+
+pub fn Bounds.smallest_size(self) -> Int { max(max(@least, -@most), 0) }
+
+pub fn Bounds.largest_size(self) -> Int { max(-@least, @most) }
+
+// Bounds the drift at every place from `from` to `to`, by that at the two ends. Returns none if the
+// drift may turn between them.
+pub fn Miscalibration.drift_range(
+  self,
+  schedule: Schedule,
+  from: Distance,
+  to: Distance,
+) -> Bounds? {
+  if @ppm == 0 { return Bounds { least: 0, most: 0 } }
+
+  var rounding = 0
+  if @habit == :by_odometer {
+    if @shown(to) == max_distance or schedule.steady_pace(from, to) is none { return none }
+
+    // The drift is a straight line, but for the rounding of two times and of the distance shown.
+    rounding = 2 + try schedule.steady_pace(@shown(from), @shown(to))
+  }
+
+  (first, last) = (@drift_at(schedule, from), @drift_at(schedule, to))
+  Bounds { least: min(first, last) - rounding, most: max(first, last) + rounding }
 }
 
 // The deviations that are left once this error's drift is taken out.

@@ -1,3 +1,5 @@
+import ./schedule { Speed }
+
 // The set speed is 36 km/h to km 30, and then 72 km/h to km 60.
 fn two_speeds() -> Schedule {
   var schedule = Schedule.new()
@@ -27,4 +29,17 @@ test "the error is found, even beside a mistake that's never made up" {
   found = best_fit(schedule, seen)
   expect found.habit == actual.habit
   expect (found.ppm - actual.ppm).abs() < percent / 20
+}
+
+type Ppm = Int where -210_000 <= it <= 210_000
+
+test "the drift stays within its range" (speeds: [Speed; 3], habit: Habit, ppm: Ppm, a: u8, b: u8) {
+  var schedule = Schedule.new()
+  for i, speed in speeds { expect schedule.extend(speed, 100 * (i + 1)) }
+  error = Miscalibration { habit, ppm }
+  (from, to) = (Int(a), Int(a) + b / 4)
+  bounds = error.drift_range(schedule, from, to) else return
+  for at in from..=to {
+    expect bounds.least <= error.drift_at(schedule, at) <= bounds.most
+  }
 }

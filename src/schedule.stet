@@ -12,7 +12,7 @@ const slowest_pace = 3600
 
 // The time at a distance is `(offset + slowest_pace * distance) / speed` milliseconds. The offset
 // takes in the section's start and the rounding, so that a time costs one 64-bit division.
-pub type Section { from: Distance, speed: Speed, offset: Offset }
+type Section { from: Distance, speed: Speed, offset: Offset }
 type Offset = Int where -(1 << 50) <= it <= 1 << 50
 
 pub type Schedule {
@@ -48,6 +48,13 @@ pub fn Schedule.time_at(self, distance: Distance) -> Int {
   require @finish > 0
 
   @section_at(distance).time_at(distance)
+}
+
+// The milliseconds that a millimeter takes between two places, rounded up. Returns none if a new
+// section starts between them.
+pub fn Schedule.steady_pace(self, from: Distance, to: Distance) -> Int? {
+  section = @section_at(to)
+  if section.from < from or section.from == 0 { slowest_pace.ceil_div(section.speed) } else { none }
 }
 
 test "each section starts when the one before it ends" {

@@ -3,6 +3,7 @@ import ./car_log { CarLog }
 import ./delays { Delays }
 import ./diagnosis { Diagnosis, diagnose }
 import ./kernel
+import ./lateness { Lateness }
 import ./penalty { Passings, Tally }
 import ./route { Route }
 
@@ -18,11 +19,13 @@ pub fn score(route: Route, car: Str, log: CarLog, delays: Delays) -> Scorecard {
     reached: times.reached,
   }
 
+  var lateness = Lateness.new(route.marks.size)
+  lateness.add(route.rules, passings)
   Scorecard {
     car,
     tally: kernel.tally(route.rules, passings),
     credited_ms: delays.credit_at(route.schedule.finish),
-    diagnosis: diagnose(route, passings),
+    diagnosis: diagnose(route, lateness),
   }
 }
 
