@@ -4,6 +4,11 @@ import ./units { Arrival, Distance, Time, never_reached }
 
 pub data Reading { time: Time, distance: Distance }
 
+pub inline fn Reading.check_follows(self, last: Reading, line: Int) {
+  if @time < last.time { fail invalid(line, "the time goes backward") }
+  if @distance < last.distance { fail invalid(line, "the distance goes backward") }
+}
+
 pub type CarLog { pub readonly readings: List<Reading> = [] }
   claim every j in 0..@readings.size {
     every i in 0..j {
@@ -14,11 +19,7 @@ pub type CarLog { pub readonly readings: List<Reading> = [] }
 pub fn CarLog.new() -> CarLog { CarLog {} }
 
 pub fn CarLog.add(edit self, reading: Reading, line: Int) {
-  if @readings.last() is some(last) {
-    if reading.time < last.time { fail invalid(line, "the time goes backward") }
-    if reading.distance < last.distance { fail invalid(line, "the distance goes backward") }
-  }
-
+  if @readings.last() is some(last) { reading.check_follows(last, line) }
   @readings.push(reading)
 }
 

@@ -48,3 +48,23 @@ pub fn Delays.due_times(self, route: Route) -> List<Time> {
 
   List.filled_by(route.marks.size, i => Time(route.due[i] + @credit_at(route.marks[i])))
 }
+
+// Replaces `due` with the due times at the marks in `from..to`. `due_times` is the plain version.
+pub simd fn Delays.write_due_times(self, route: Route, from: Size, to: Size, edit due: List<Time>) {
+  require from <= to <= route.due.size
+
+  due.clear()
+  var start = from
+  while start < to {
+    // The credit is the same up to the next approved delay.
+    place = route.marks[start]
+    var end = to
+    for delay in @filed {
+      if delay.is_approved and delay.at > place { end = min(end, route.marks_before(delay.at)) }
+    }
+
+    credit = Time(@credit_at(place))
+    for time in route.due[start..end] { due.push(Time(time + credit)) }
+    start = end
+  }
+}

@@ -6,10 +6,14 @@ import system
 import ./delays { Delays }
 import ./delays_file
 import ./input { Invalid }
-import ./log_file
+import ./log_reader
 import ./report
+import ./route { Route }
 import ./route_file
-import ./scoring
+import ./scoring { Scorecard }
+
+// A log is read this much at a time, so that it's parsed while it's still in the cache.
+const piece_bytes = 64 * 1024
 
 // Scores a regularity rally, and prints the standings and a note to each crew.
 data Options {
@@ -27,9 +31,29 @@ data Refused { message: Text }
 
 fn load<T: Owned>(file: cli.File, parse: fn([u8]) -> T fails Invalid) -> T {
   bytes = io.read(file.path())
-  parse(bytes) catch e {
-    place = if e.line is some(line) { "{file.text()}:{line}" } else { "{file.text()}" }
-    fail Refused { message: "{place}: {e.problem}" }
+  parse(bytes) catch e { fail refusal(file, e) }
+}
+
+fn refusal(file: cli.File, fault: Invalid) -> Refused {
+  place = if fault.line is some(line) { "{file.text()}:{line}" } else { "{file.text()}" }
+  Refused { message: "{place}: {fault.problem}" }
+}
+
+fn score_log(file: cli.File, route: Route, car: Str, delays: Delays) -> Scorecard {
+  log = io.open(file.path())
+  log.fail_if_changed(() => {
+    log_reader.score(
+      route,
+      car,
+      delays,
+      piece_bytes,
+      (at, edit piece) => log.read_at(at, edit piece),
+    )
+  }) catch _ {
+    // It may be a pipe, or have changed as it was read. Reading it whole copes with both, and meets
+    // any real fault again.
+    bytes = log.read_all()
+    log_reader.score_bytes(route, car, delays, bytes, piece_bytes) catch e { fail refusal(file, e) }
   }
 }
 
@@ -65,9 +89,8 @@ fn score_rally(options: Options) -> Text {
   }
 
   cards = cores.map(options.logs, file => {
-    log = load(file, bytes => log_file.parse(bytes))
     car = car_name(file.text())
-    scoring.score(route, car, log, delays.get(car) else Delays.new())
+    score_log(file, route, car, delays.get(car) else Delays.new())
   })
 
   report.text(route, cards)

@@ -43,3 +43,8 @@ pub fn Route.new(
   is_scoring = marks.map(mark => not zones.any(zone => zone.from <= mark <= zone.to))
   Route { rules, schedule, zones, marks, due, is_scoring }
 }
+
+// How many marks are short of `distance`.
+pub fn Route.marks_before(self, distance: Distance) -> Size {
+  @marks.partition_point(mark => mark < distance)
+}

@@ -9,6 +9,7 @@ import ./route { Route }
 
 pub data Scorecard { car: Text, tally: Tally, credited_ms: Int, diagnosis: Diagnosis? }
 
+// The plain version, which the guarantees are proved of. The program runs `log_reader.score`.
 pub fn score(route: Route, car: Str, log: CarLog, delays: Delays) -> Scorecard {
   due = delays.due_times(route)
   times = log.align(route.marks)

@@ -1,0 +1,82 @@
+// Scores a log's text a piece at a time.
+import ./delays { Delays }
+import ./log_file { byte_order_mark, read_line }
+import ./quick_line { margin, quick_line }
+import ./route { Route }
+import ./scoring { Scorecard }
+import ./tracker { Tracker }
+
+pub type PieceSize = Int where 1 <= it <= 1 << 20
+
+// `read_at` fills a piece from an offset in the log. It returns how many bytes it read, which is
+// fewer than fit only at the end.
+pub fn score<E>(
+  route: Route,
+  car: Str,
+  delays: Delays,
+  piece_size: PieceSize,
+  read_at: fn(Int, edit [u8]) -> Int fails E,
+) -> Scorecard {
+  var reader = Reader { tracker: Tracker.new(route, delays) }
+  var piece = List.filled(piece_size, u8(0)), at = 0
+  loop {
+    size = read_at(at, edit piece)
+    is_last = size < piece.size
+    used = reader.add(piece[..size], is_last)
+    if is_last { return reader.tracker.finish(car) }
+
+    // The next piece starts with what was left of this one, and has to hold a whole line.
+    at += used
+    if used == 0 { piece.grow_by(piece.size, 0) }
+  }
+}
+
+// Scores a log that's already in memory.
+pub fn score_bytes(
+  route: Route,
+  car: Str,
+  delays: Delays,
+  bytes: [u8],
+  piece_size: PieceSize,
+) -> Scorecard {
+  score(route, car, delays, piece_size, (at, edit piece) => {
+    part = bytes[at..].first_items(piece.size)
+    piece[..part.size].copy_from(part)
+    part.size
+  })
+}
+
+fn plain_score_bytes(route: Route, car: Str, delays: Delays, bytes: [u8]) -> Scorecard {
+  scoring.score(route, car, log_file.parse(bytes), delays)
+}
+
+type Reader { tracker: Tracker, lines_read: Int = 0 }
+
+// Reads whole lines from the start of `text`, and returns how many bytes they took. Unless the log
+// ends here, it leaves the last few, which the next piece can read more quickly.
+fn Reader.add(edit self, text: [u8], is_last: Bool) -> Size {
+  stop = if is_last { text.size } else { text.size - margin }
+  var at: Size = 0
+  while at < stop {
+    line = @lines_read + 1
+    if quick_line(text, at) is some((reading, next)) {
+      @tracker.add(reading, line)
+      at = next
+    } else {
+      end = at + text[at..].find_or_end('\n')
+      if end == text.size and not is_last { break }
+      start = if line == 1 and text.starts_with(byte_order_mark) {
+        byte_order_mark.size
+      } else {
+        at
+      }
+
+      if read_line(text[start..end], line) is some(reading) { @tracker.add(reading, line) }
+      at = end + 1
+    }
+
+    @lines_read = line
+  }
+
+  at
+}

@@ -1,0 +1,111 @@
+import random
+import ./delays { Delay }
+import ./route_file
+import ./units { Time }
+
+// The scorecard or the refusal must be the plain version's.
+fn expect_as_plain(route: Route, delays: Delays, bytes: [u8], piece_size: PieceSize) {
+  plain = plain_score_bytes(route, "mg", delays, bytes) catch e {
+    _ = score_bytes(route, "mg", delays, bytes, piece_size) catch other {
+      expect other == e
+      return
+    }
+
+    panic("a bad log was accepted")
+  }
+
+  expect score_bytes(route, "mg", delays, bytes, piece_size) == plain
+}
+
+// A car that's late or early at every mark, so that a wrong time is likely to change its points.
+fn route_of(km: Str, spacing: Str) -> Route {
+  route_file.parse("speed 50 to {km}\nmarks every {spacing}\nearly 3 cap 9000\nlate 2 cap 9000")
+}
+
+test "a log can be cut anywhere" {
+  route = route_of("0.1", "0.01")
+  long = "0".repeat(150)
+  text = each(
+    "\u{feff}Seconds, km\r\n0,0\r\n\r\n 1.5 , 0.02\r\n{long}4,0.02\n9,0.05{long}\n12,0.1",
+    "\u{feff}1,0.01\n{"5,0.03\n".repeat(30)}\u{feff}6,0.04\n",
+    "\n".repeat(100) + "seconds,km\n",
+    "{"5,0.03\n".repeat(30)}4,0.03\n",
+    "",
+  )
+
+  for size in 1..=text.size + 1 { expect_as_plain(route, Delays.new(), text, size) }
+}
+
+// How a logger writes one of its columns.
+data Column { places: Int, width: Int, drops_zeros: Bool }
+
+fn any_column(edit rng: random.Rng, usual_places: [Int]) -> Column {
+  Column {
+    places: if rng.below(5) == 0 { rng.below(10) } else { pick(edit rng, usual_places) },
+    width: if rng.below(5) == 0 { rng.below(10) } else { 0 },
+    drops_zeros: rng.below(10) == 0,
+  }
+}
+
+fn Column.text(self, billionths: Int) -> Text {
+  whole = (billionths / 1_000_000_000).zero_pad(@width)
+  digits = (billionths % 1_000_000_000).zero_pad(9)
+  fraction = if @drops_zeros { digits[..@places].trim_end_chars("0") } else { digits[..@places] }
+  if fraction.is_empty() { whole } else { "{whole}.{fraction}" }
+}
+
+fn pick<T: Copy>(edit rng: random.Rng, choices: [T]) -> T { choices[rng.below(choices.size)] }
+
+// A drive with changes of speed, stops and gaps. Its step is counted in microns.
+fn any_log(edit rng: random.Rng, lines: Int) -> List<u8> {
+  (seconds, km) = (any_column(edit rng, [1, 2, 3]), any_column(edit rng, [3, 4, 5, 6]))
+  ending = pick(edit rng, ["\n", "\r\n"])
+  var text = if rng.below(2) == 0 { "seconds,km{ending}" } else { "" }
+  var time = pick(edit rng, [0, 0, 0, 90, 9990, 99_900]) * 1_000_000_000, distance = 0
+  var step = 1_388_889
+  for _ in 0..lines {
+    text.add("{seconds.text(time)},{km.text(distance)}{ending}")
+    if rng.below(50) == 0 {
+      step = pick(edit rng, [0, 400_000, 1_000_000, 1_388_889, 2_000_000, 4_999_600, 9_000_000])
+    }
+
+    ticks = if rng.below(400) == 0 { rng.below(300) } else { 1 }
+    time += ticks * (100_000_000 + rng.below(2) * rng.below(900_000_000))
+    distance += ticks * step
+  }
+
+  text.into_bytes()
+}
+
+fn any_route(edit rng: random.Rng) -> Route {
+  km = pick(edit rng, ["0.5", "1.0005", "3", "11"])
+  route_of(km, pick(edit rng, [
+    "0.001", "0.01", "0.01", "0.01", "0.02", "0.025", "0.1", "0.0123", "1",
+  ]))
+}
+
+fn any_delays(edit rng: random.Rng, route: Route) -> Delays {
+  var delays = Delays.new()
+  for ticket in 0..rng.below(4) {
+    at = pick(edit rng, route.marks) - rng.below(2)
+    delay = Delay { ticket: "T{ticket}", at, ms: Time(rng.below(9000)), is_approved: ticket != 1 }
+    if not delays.filed.any(other => other.at == at) { delays.file(delay, 1) }
+  }
+
+  delays
+}
+
+test "any drive is scored as the plain version does" (seed: u64) {
+  var rng = random.new(seed)
+  route = any_route(edit rng)
+  log = any_log(edit rng, pick(edit rng, [30, 500, 2500]))
+  expect_as_plain(route, any_delays(edit rng, route), log, pick(edit rng, [100, 1000, 1 << 16]))
+}
+
+test "a damaged log is scored or refused as the plain version does" (seed: u64) {
+  var rng = random.new(seed)
+  route = any_route(edit rng)
+  var log = any_log(edit rng, 300)
+  log[rng.below(log.size)] = pick(edit rng, "0123456789 ,./:\r\n".bytes)
+  expect_as_plain(route, Delays.new(), log, pick(edit rng, [1000, 1 << 16]))
+}

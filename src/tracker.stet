@@ -1,0 +1,112 @@
+// Scores a car as its readings come, without keeping them. `scoring.score` is the plain version.
+import ./car_log { Reading }
+import ./delays { Delays }
+import ./diagnosis { diagnose }
+import ./kernel
+import ./lateness { Lateness }
+import ./penalty { Deviation, Passings, Tally }
+import ./route { Route }
+import ./scoring { Scorecard }
+import ./units { Arrival, Distance, Time, max_distance, never_reached }
+
+// Marks are tallied once this many are waiting, while their times are still in the cache.
+const batch_marks = 2048
+
+pub type Tracker {
+  route: read Route,
+  delays: read Delays,
+
+  // Before the first reading, the car is at the start.
+  pub readonly last: Reading = Reading { time: 0, distance: 0 },
+
+  // The places of the last mark that the car has reached and of the next, or places that it can't
+  // be at if there are none.
+  last_mark: Int = -1,
+  next_mark: Int,
+
+  // The times at the marks that are reached, but not yet tallied. The last can still be left later.
+  left: List<Time> = [],
+  reached: List<Arrival> = [],
+  due: List<Time> = [],  // Scratch space for `tally_waiting`.
+  tally: Tally = Tally {},
+  lateness: Lateness,
+}
+
+pub fn Tracker.new(route: Route, delays: Delays) -> Tracker {
+  Tracker { route, delays, next_mark: route.marks[0], lateness: Lateness.new(route.marks.size) }
+}
+
+pub inline fn Tracker.add(edit self, reading: Reading, line: Int) {
+  reading.check_follows(@last, line)
+  if reading.distance >= @next_mark {
+    @pass_marks(reading)
+  } else if reading.distance == @last_mark {
+    @left[@left.size - 1] = reading.time
+  }
+
+  @last = reading
+}
+
+fn Tracker.pass_marks(edit self, reading: Reading) {
+  while @next_mark <= reading.distance {
+    @pass_mark(if @next_mark == reading.distance { reading.time } else { @last.time }, reading.time)
+  }
+}
+
+inline fn Tracker.pass_mark(edit self, left: Time, reached: Arrival) {
+  if @left.size >= batch_marks { @tally_waiting() }
+  @left.push(left)
+  @reached.push(reached)
+  @last_mark = @next_mark
+  @next_mark = @route.marks.get(@marks_reached()) else max_distance + 1
+}
+
+fn Tracker.marks_reached(self) -> Size { @lateness.size() + @left.size }
+
+fn Tracker.tally_waiting(edit self) {
+  (from, to) = (@lateness.size(), @marks_reached())
+  @delays.write_due_times(@route, from, to, edit @due)
+  passings = Passings {
+    is_scoring: @route.is_scoring[from..to],
+    due: @due,
+    left: @left,
+    reached: @reached,
+  }
+
+  @tally = joined(@tally, kernel.tally(@route.rules, passings), from)
+  @lateness.add(@route.rules, passings)
+  @left.clear()
+  @reached.clear()
+}
+
+// `later` is the tally of the marks from `from` on, which it counts from 0.
+fn joined(earlier: Tally, later: Tally, from: Size) -> Tally {
+  Tally {
+    early_points: earlier.early_points + later.early_points,
+    late_points: earlier.late_points + later.late_points,
+    gap_points: earlier.gap_points + later.gap_points,
+    gap_marks: earlier.gap_marks + later.gap_marks,
+    worst_early: worse(earlier.worst_early, later.worst_early, from),
+    worst_late: worse(earlier.worst_late, later.worst_late, from),
+  }
+}
+
+fn worse(earlier: Deviation?, later: Deviation?, from: Size) -> Deviation? {
+  if later is some(found) and found.ms > (earlier?.ms else 0) {
+    return Deviation { mark: from + found.mark, ms: found.ms }
+  }
+
+  earlier
+}
+
+// The log has ended, so the marks that remain were never reached.
+pub fn Tracker.finish(edit self, car: Str) -> Scorecard {
+  while @marks_reached() < @route.marks.size { @pass_mark(@last.time, never_reached) }
+  @tally_waiting()
+  Scorecard {
+    car,
+    tally: @tally,
+    credited_ms: @delays.credit_at(@route.schedule.finish),
+    diagnosis: diagnose(@route, @lateness),
+  }
+}
