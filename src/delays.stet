@@ -38,15 +38,15 @@ pub fn Delays.credit_at(self, distance: Distance) -> Int {
 
 // When the car is due at each mark. The last of these must fit in a Time.
 pub fn Delays.due_times(self, route: Route) -> List<Time> {
-  claim result.size == route.marks.size
-  claim every i in 0..route.marks.size {
+  claim result.size == route.mark_count()
+  claim every i in 0..route.mark_count() {
     result[i] - route.due[i]
       == @filed
-        .filter(delay => delay.is_approved and delay.at <= route.marks[i])
+        .filter(delay => delay.is_approved and delay.at <= route.mark(i))
         .sum(delay => delay.ms)
   }
 
-  List.filled_by(route.marks.size, i => Time(route.due[i] + @credit_at(route.marks[i])))
+  List.filled_by(route.mark_count(), i => Time(route.due[i] + @credit_at(route.mark(i))))
 }
 
 // Replaces `due` with the due times at the marks in `from..to`. `due_times` is the plain version.
@@ -57,7 +57,7 @@ pub simd fn Delays.write_due_times(self, route: Route, from: Size, to: Size, edi
   var start = from
   while start < to {
     // The credit is the same up to the next approved delay.
-    place = route.marks[start]
+    place = route.mark(start)
     var end = to
     for delay in @filed {
       if delay.is_approved and delay.at > place { end = min(end, route.marks_before(delay.at)) }

@@ -60,7 +60,7 @@ fn sample(route: Route, lateness: Lateness, timed: Size) -> List<Observation> {
     mark = lateness.nth_timed(mark, nth - passed)
     passed = nth
     off = lateness.at(mark) else panic("the mark was timed")
-    sampled.push(Observation { at: route.marks[mark], off })
+    sampled.push(Observation { at: route.mark(mark), off })
   }
 
   sampled
@@ -108,7 +108,7 @@ fn Judge.add_marks(edit self, from: Size, to: Size) {
     return
   }
 
-  if @fit.drift_range(@route.schedule, @route.marks[from], @route.marks[to - 1]) is some(drift) {
+  if @fit.drift_range(@route.schedule, @route.mark(from), @route.mark(to - 1)) is some(drift) {
     offs = @lateness.spread(from, to)
     if offs.timed == 0 { return }
     residuals = Bounds { least: offs.least - drift.most, most: offs.most - drift.least }
@@ -126,7 +126,7 @@ fn Judge.add_marks(edit self, from: Size, to: Size) {
 
 fn Judge.add_mark(edit self, mark: Size) {
   off = @lateness.at(mark) else return
-  at = @route.marks[mark]
+  at = @route.mark(mark)
   drift = if @fit.ppm == 0 { 0 } else { @fit.drift_at(@route.schedule, at) }
   was_off = @is_off
   @is_off = (off - drift).abs() > @limit(drift)
@@ -136,7 +136,7 @@ fn Judge.add_mark(edit self, mark: Size) {
 }
 
 fn Judge.lengthen_stretch(edit self, last_mark: Size, timed_marks: Int) {
-  @stretches[@stretches.size - 1].to = @route.marks[last_mark]
+  @stretches[@stretches.size - 1].to = @route.mark(last_mark)
   @off_marks += timed_marks
 }
 

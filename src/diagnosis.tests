@@ -20,8 +20,8 @@ const hills = """
 fn crew(off: fn(Int, Int) -> Int) -> Diagnosis {
   route = route_file.parse(hills)
   var rng = random.new(1)
-  left = List.filled_by(route.marks.size, i => {
-    time = route.due[i] + off(route.marks[i] / 1000, route.due[i]) + rng.below(1001) - 500
+  left = List.filled_by(route.mark_count(), i => {
+    time = route.due[i] + off(route.mark(i) / 1000, route.due[i]) + rng.below(1001) - 500
     Time(time / 1000 * 1000)
   })
 
@@ -31,7 +31,7 @@ fn crew(off: fn(Int, Int) -> Int) -> Diagnosis {
 }
 
 fn checked_diagnosis(route: Route, passings: Passings) -> Diagnosis? {
-  var lateness = Lateness.new(route.marks.size)
+  var lateness = Lateness.new(route.mark_count())
   lateness.add(route.rules, passings)
   found = diagnose(route, lateness)
   expect found == plain_diagnose(route, passings)
@@ -104,7 +104,7 @@ test "any crew gets the plain version's diagnosis" (seed: u64) {
     error += rng.below(2 * stride + 1) - stride
     if rng.below(200) == 0 { error = [0, 1500, 3000, -3000, 40_000][rng.below(5)] }
     if rng.below(60) == 0 { width = [0, 101, 1000, 2001, 9000, -700][rng.below(6)] }
-    time = max(due + actual.drift_at(route.schedule, route.marks[i]) + error, 700)
+    time = max(due + actual.drift_at(route.schedule, route.mark(i)) + error, 700)
     left.push(Time(time))
     reached.push(Arrival(time + width))
   }
@@ -142,7 +142,7 @@ fn plain_diagnose(route: Route, passings: Passings) -> Diagnosis? {
 // The likeliest deviation at each mark that scores and isn't in a gap.
 fn observe(route: Route, passings: Passings) -> List<Observation> {
   var seen = List<Observation>()
-  for mark, at in route.marks {
+  for mark, at in route.marks() {
     (left, reached) = (passings.left[mark], passings.reached[mark])
     if not passings.is_scoring[mark] or route.rules.is_gap(left, reached) { continue }
 

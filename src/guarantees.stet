@@ -22,10 +22,10 @@ pub proof fn a_gap_never_helps(
   }
 
   due = delays.due_times(route)
-  (narrow, wide) = (full.align(route.marks), gappy.align(route.marks))
+  (narrow, wide) = (full.align(route.marks()), gappy.align(route.marks()))
 
   // With fewer readings, the times around each mark can only be further apart.
-  prove every i in 0..route.marks.size {
+  prove every i in 0..route.mark_count() {
     wide.left[i] <= narrow.left[i] and wide.reached[i] >= narrow.reached[i]
   }
 
@@ -33,7 +33,7 @@ pub proof fn a_gap_never_helps(
     route.rules,
     Passings { is_scoring: route.is_scoring, due, left: narrow.left, reached: narrow.reached },
     Passings { is_scoring: route.is_scoring, due, left: wide.left, reached: wide.reached },
-    route.marks.size,
+    route.mark_count(),
   )
 }
 
@@ -45,10 +45,10 @@ pub proof fn neutral_marks_never_score(
   one: CarLog,
   other: CarLog,
 ) {
-  require every i, mark in route.marks {
+  require every i, mark in route.marks() {
     (any zone in route.zones { zone.from <= mark <= zone.to })
-      or (one.align(route.marks).left[i] == other.align(route.marks).left[i]
-        and one.align(route.marks).reached[i] == other.align(route.marks).reached[i])
+      or (one.align(route.marks()).left[i] == other.align(route.marks()).left[i]
+        and one.align(route.marks()).reached[i] == other.align(route.marks()).reached[i])
   }
 
   claim if score(route, car, one, delays) returns one_card {
@@ -58,11 +58,11 @@ pub proof fn neutral_marks_never_score(
   }
 
   due = delays.due_times(route)
-  (a, b) = (one.align(route.marks), other.align(route.marks))
+  (a, b) = (one.align(route.marks()), other.align(route.marks()))
   first = Passings { is_scoring: route.is_scoring, due, left: a.left, reached: a.reached }
   second = Passings { is_scoring: route.is_scoring, due, left: b.left, reached: b.reached }
-  wider_costs_more(route.rules, first, second, route.marks.size)
-  wider_costs_more(route.rules, second, first, route.marks.size)
+  wider_costs_more(route.rules, first, second, route.mark_count())
+  wider_costs_more(route.rules, second, first, route.mark_count())
 }
 
 // Each mark adds from nothing up to the larger cap, and a neutral one adds nothing.

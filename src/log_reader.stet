@@ -39,6 +39,8 @@ pub fn score_bytes(
   bytes: [u8],
   piece_size: PieceSize,
 ) -> Scorecard {
+  tested claim same as plain_score_bytes
+
   score(route, car, delays, piece_size, (at, edit piece) => {
     part = bytes[at..].first_items(piece.size)
     piece[..part.size].copy_from(part)

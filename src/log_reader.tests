@@ -87,7 +87,7 @@ fn any_route(edit rng: random.Rng) -> Route {
 fn any_delays(edit rng: random.Rng, route: Route) -> Delays {
   var delays = Delays.new()
   for ticket in 0..rng.below(4) {
-    at = pick(edit rng, route.marks) - rng.below(2)
+    at = pick(edit rng, route.marks()) - rng.below(2)
     delay = Delay { ticket: "T{ticket}", at, ms: Time(rng.below(9000)), is_approved: ticket != 1 }
     if not delays.filed.any(other => other.at == at) { delays.file(delay, 1) }
   }

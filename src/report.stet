@@ -12,7 +12,7 @@ const listed_stretches = 4
 pub fn text(route: Route, take cards: List<Scorecard>) -> Text {
   cards.sort_by(card => (card.tally.total(), card.car[..]))
   neutral = route.is_scoring.count(is_scoring => not is_scoring)
-  var out = "{km_text(route.schedule.finish)} km, {route.marks.size.with_noun("mark", "marks")}"
+  var out = "{km_text(route.schedule.finish)} km, {route.mark_count().with_noun("mark", "marks")}"
   out.add(if neutral > 0 { " ({neutral.with_commas()} neutral)\n\n" } else { "\n\n" })
   out.add(standings(cards))
   for card in cards {
@@ -83,5 +83,5 @@ fn stretch_text(stretch: Stretch) -> Text {
 }
 
 fn deviation_text(route: Route, deviation: Deviation) -> Text {
-  "{seconds_text(deviation.ms)} s at km {km_text(route.marks[deviation.mark])}"
+  "{seconds_text(deviation.ms)} s at km {km_text(route.mark(deviation.mark))}"
 }

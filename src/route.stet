@@ -9,25 +9,35 @@ pub data Zone { from: Distance, to: Distance }
 // At least a meter, which is as finely as a mark's place is printed.
 pub type Spacing = Distance where it >= 1000
 
+// There's a mark at each multiple of `spacing`, and one at the finish.
 pub type Route {
   pub readonly rules: Rules,
   pub readonly schedule: Schedule,
   pub readonly zones: List<Zone>,
-  pub readonly marks: List<Distance>,
+  pub readonly spacing: Spacing,
   pub readonly due: List<Time>,
   pub readonly is_scoring: List<Bool>,
 }
-  claim @due.size == @marks.size and @is_scoring.size == @marks.size
-  claim every j in 0..@marks.size {
-    every i in 0..j { @marks[i] <= @marks[j] }
-  }
+  claim @schedule.finish > 0
+  claim @due.size == marks_short_of(@schedule.finish, @spacing) + 1
+  claim @is_scoring.size == @due.size
 
   // A mark scores unless it's inside a neutral zone.
-  claim every i in 0..@marks.size {
-    @is_scoring[i] == every zone in @zones { @marks[i] < zone.from or @marks[i] > zone.to }
+  claim every i in 0..@due.size {
+    @is_scoring[i] == is_outside(@zones, place(i, @spacing, @schedule.finish))
   }
 
-// There's a mark at each multiple of `spacing`, and one at the finish.
+spec fn is_outside(zones: [Zone], mark: Int) -> Bool {
+  every zone in zones { mark < zone.from or mark > zone.to }
+}
+
+fn place(mark: Size, spacing: Spacing, finish: Distance) -> Distance {
+  min((mark + 1) * spacing, finish)
+}
+
+// How many multiples of `spacing` lie between the start and `distance`, without either.
+fn marks_short_of(distance: Int, spacing: Spacing) -> Size { max(distance - 1, 0) / spacing }
+
 pub fn Route.new(
   rules: Rules,
   take schedule: Schedule,
@@ -38,13 +48,35 @@ pub fn Route.new(
   claim result.zones == old zones
 
   finish = schedule.finish
-  marks = List.filled_by(finish.ceil_div(spacing), i => Distance(min((i + 1) * spacing, finish)))
-  due = marks.map(mark => Time(schedule.time_at(mark)))
-  is_scoring = marks.map(mark => not zones.any(zone => zone.from <= mark <= zone.to))
-  Route { rules, schedule, zones, marks, due, is_scoring }
+  count = marks_short_of(finish, spacing) + 1
+  due = schedule.times_at(count, mark => place(mark, spacing, finish))
+  var is_scoring = List.filled(count, true)
+  for zone in zones {
+    from = if zone.from > finish { count } else { marks_short_of(zone.from, spacing) }
+    to = if zone.to >= finish { count } else { marks_short_of(zone.to + 1, spacing) }
+    if from < to { is_scoring[from..to].fill(false) }
+  }
+
+  Route { rules, schedule, zones, spacing, due, is_scoring }
+}
+
+pub fn Route.mark_count(self) -> Size { @due.size }
+
+// Where the mark with this index is.
+pub fn Route.mark(self, index: Size) -> Distance { place(index, @spacing, @schedule.finish) }
+
+// Only the plain version lists the marks.
+pub fn Route.marks(self) -> List<Distance> {
+  claim result.size == @due.size
+  claim every i in 0..result.size { result[i] == @mark(i) }
+  claim every j in 0..result.size {
+    every i in 0..j { result[i] <= result[j] }
+  }
+
+  List.filled_by(@due.size, i => @mark(i))
 }
 
 // How many marks are short of `distance`.
 pub fn Route.marks_before(self, distance: Distance) -> Size {
-  @marks.partition_point(mark => mark < distance)
+  if distance > @schedule.finish { @due.size } else { marks_short_of(distance, @spacing) }
 }

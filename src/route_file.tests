@@ -16,12 +16,12 @@ fn problem(text: Str) -> Text {
 
 test "a route has evenly spaced marks, and one at the finish" {
   route = parse(sample)
-  expect route.marks == [1_000_000, 2_000_000, 3_000_000, 4_000_000, 4_500_000]
+  expect route.marks() == [1_000_000, 2_000_000, 3_000_000, 4_000_000, 4_500_000]
   expect route.due == [100_000, 200_000, 250_000, 300_000, 325_000]
   expect route.rules
     == Rules { early: Tariff { rate: 2, cap: 60 }, late: Tariff { rate: 1, cap: 40 } }
-  expect parse(sample.replace("every 1", "every 1.5")).marks == [1_500_000, 3_000_000, 4_500_000]
-  expect parse(sample.replace("every 1", "every 9")).marks == [4_500_000]
+  expect parse(sample.replace("every 1", "every 1.5")).marks() == [1_500_000, 3_000_000, 4_500_000]
+  expect parse(sample.replace("every 1", "every 9")).marks() == [4_500_000]
 }
 
 test "a neutral zone includes its ends, and zones may overlap in any order" {

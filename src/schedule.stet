@@ -1,5 +1,5 @@
 // When a car that holds the set speeds gets to each place on the route.
-import ./units { Distance, max_distance, max_time }
+import ./units { Distance, Time, max_distance, max_time }
 
 // Meters an hour.
 pub type Speed = Int where 1 <= it <= 1_000_000
@@ -48,6 +48,18 @@ pub fn Schedule.time_at(self, distance: Distance) -> Int {
   require @finish > 0
 
   @section_at(distance).time_at(distance)
+}
+
+// The times at `count` places on the route, which must be in order.
+pub inline fn Schedule.times_at(self, count: Size, place: fn(Size) -> Distance) -> List<Time> {
+  claim result.size == count
+
+  var section: Size = 0
+  List.filled_by(count, i => {
+    distance = place(i)
+    while section + 1 < @sections.size and @sections[section + 1].from < distance { section += 1 }
+    Time(@sections[section].time_at(distance))
+  })
 }
 
 // The milliseconds that a millimeter takes between two places, rounded up. Returns none if a new

@@ -12,7 +12,7 @@ pub data Scorecard { car: Text, tally: Tally, credited_ms: Int, diagnosis: Diagn
 // The plain version, which the guarantees are proved of. The program runs `log_reader.score`.
 pub fn score(route: Route, car: Str, log: CarLog, delays: Delays) -> Scorecard {
   due = delays.due_times(route)
-  times = log.align(route.marks)
+  times = log.align(route.marks())
   passings = Passings {
     is_scoring: route.is_scoring,
     due,
@@ -20,7 +20,7 @@ pub fn score(route: Route, car: Str, log: CarLog, delays: Delays) -> Scorecard {
     reached: times.reached,
   }
 
-  var lateness = Lateness.new(route.marks.size)
+  var lateness = Lateness.new(route.mark_count())
   lateness.add(route.rules, passings)
   Scorecard {
     car,

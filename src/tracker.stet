@@ -33,7 +33,7 @@ pub type Tracker {
 }
 
 pub fn Tracker.new(route: Route, delays: Delays) -> Tracker {
-  Tracker { route, delays, next_mark: route.marks[0], lateness: Lateness.new(route.marks.size) }
+  Tracker { route, delays, next_mark: route.mark(0), lateness: Lateness.new(route.mark_count()) }
 }
 
 pub inline fn Tracker.add(edit self, reading: Reading, line: Int) {
@@ -58,7 +58,11 @@ inline fn Tracker.pass_mark(edit self, left: Time, reached: Arrival) {
   @left.push(left)
   @reached.push(reached)
   @last_mark = @next_mark
-  @next_mark = @route.marks.get(@marks_reached()) else max_distance + 1
+  @next_mark = if @last_mark == @route.schedule.finish {
+    max_distance + 1
+  } else {
+    @route.mark(@marks_reached())
+  }
 }
 
 fn Tracker.marks_reached(self) -> Size { @lateness.size() + @left.size }
@@ -101,7 +105,7 @@ fn worse(earlier: Deviation?, later: Deviation?, from: Size) -> Deviation? {
 
 // The log has ended, so the marks that remain were never reached.
 pub fn Tracker.finish(edit self, car: Str) -> Scorecard {
-  while @marks_reached() < @route.marks.size { @pass_mark(@last.time, never_reached) }
+  while @marks_reached() < @route.mark_count() { @pass_mark(@last.time, never_reached) }
   @tally_waiting()
   Scorecard {
     car,

@@ -1,0 +1,29 @@
+type Meters = Int where 1 <= it <= 40
+
+// An end of a zone is on a whole meter, or a millimeter to either side.
+type Nudge = Int where -1 <= it <= 1
+
+test "marks are placed, timed and made neutral one by one" (
+  lengths: [Meters; 3],
+  every_meters: Meters,
+  ends: List<(Meters, Nudge, Meters, Nudge)>,
+) {
+  var schedule = Schedule.new()
+  for i, length in lengths {
+    expect schedule.extend(7000 * (i + 1), schedule.finish + 500 * length)
+  }
+
+  zones = ends.map(((from, a, to, b)) => Zone { from: 1000 * from + a, to: 1000 * to + b })
+  tariff = penalty.Tariff { rate: 1, cap: 1 }
+  route = Route.new(Rules { early: tariff, late: tariff }, schedule, 1000 * every_meters, zones)
+
+  var marks = List<Distance>()
+  for at in 1000 * every_meters..schedule.finish by 1000 * every_meters { marks.push(at) }
+  marks.push(schedule.finish)
+  expect route.marks() == marks
+  expect route.due == marks.map(mark => Time(schedule.time_at(mark)))
+  expect route.is_scoring == marks.map(mark => not zones.any(zone => zone.from <= mark <= zone.to))
+  for zone in zones {
+    expect route.marks_before(zone.from) == marks.count(mark => mark < zone.from)
+  }
+}
