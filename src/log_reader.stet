@@ -1,10 +1,16 @@
 // Scores a log's text a piece at a time.
 import ./delays { Delays }
+import ./layout { Layout }
 import ./log_file { byte_order_mark, read_line }
 import ./quick_line { margin, quick_line }
 import ./route { Route }
+import ./run { add_run }
 import ./scoring { Scorecard }
 import ./tracker { Tracker }
+
+// A run of fewer bytes isn't worth looking for.
+const shortest_run = 256
+const longest_pause = 1024
 
 pub type PieceSize = Int where 1 <= it <= 1 << 20
 
@@ -52,18 +58,27 @@ fn plain_score_bytes(route: Route, car: Str, delays: Delays, bytes: [u8]) -> Sco
   scoring.score(route, car, log_file.parse(bytes), delays)
 }
 
-type Reader { tracker: Tracker, lines_read: Int = 0 }
+type Reader {
+  tracker: Tracker,
+  lines_read: Int = 0,
+  layout: Layout? = none,
+
+  // Where runs keep turning out short, more and more lines are read singly before the next try.
+  pause: Int = 0,
+  next_try: Int = 0,
+}
 
 // Reads whole lines from the start of `text`, and returns how many bytes they took. Unless the log
 // ends here, it leaves the last few, which the next piece can read more quickly.
 fn Reader.add(edit self, text: [u8], is_last: Bool) -> Size {
-  stop = if is_last { text.size } else { text.size - margin }
+  stop = if is_last { text.size } else { text.size - 2 * margin }
   var at: Size = 0
   while at < stop {
     line = @lines_read + 1
     if quick_line(text, at) is some((reading, next)) {
       @tracker.add(reading, line)
-      at = next
+      @lines_read = line
+      at = if line < @next_try { next } else { next + @add_run_after(text[at..], next - at) }
     } else {
       end = at + text[at..].find_or_end('\n')
       if end == text.size and not is_last { break }
@@ -74,11 +89,26 @@ fn Reader.add(edit self, text: [u8], is_last: Bool) -> Size {
       }
 
       if read_line(text[start..end], line) is some(reading) { @tracker.add(reading, line) }
+      @lines_read = line
       at = end + 1
     }
-
-    @lines_read = line
   }
 
   at
+}
+
+// The first `width` bytes of `text` are the line that was just read. Adds any run of lines like it,
+// and returns their size.
+fn Reader.add_run_after(edit self, text: [u8], width: Size) -> Size {
+  if text.size < shortest_run { return 0 }
+  if not (@layout is some(known) and known.fits(text[..width])) {
+    @layout = Layout.of_line(text[..width])
+  }
+
+  layout = @layout else panic("it was just set")
+  size = add_run(edit @tracker, layout, text)
+  @lines_read += size / width
+  @pause = if size < shortest_run { min(2 * @pause + 1, longest_pause) } else { 0 }
+  @next_try = @lines_read + @pause
+  size
 }

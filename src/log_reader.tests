@@ -109,3 +109,13 @@ test "a damaged log is scored or refused as the plain version does" (seed: u64) 
   log[rng.below(log.size)] = pick(edit rng, "0123456789 ,./:\r\n".bytes)
   expect_as_plain(route, Delays.new(), log, pick(edit rng, [1000, 1 << 16]))
 }
+
+test "a number that's out of range is refused in the middle of a run" {
+  log = if each(true, false) {
+    List.filled_by(200, i => "{(999_900 + i).zero_pad(7)},1\n")
+  } else {
+    List.filled_by(200, i => "1,{(99_900 + i).zero_pad(6)}\n")
+  }
+
+  expect_as_plain(route_of("2", "0.1"), Delays.new(), log.join(""), 1 << 16)
+}

@@ -50,7 +50,7 @@ inline fn leading_digits(word: u64) -> (u64, Size) {
 
 // The number whose digits are a word's bytes, the lowest byte first. Each step joins pairs of
 // groups.
-inline fn eight_digits(values: u64) -> Int {
+pub inline fn eight_digits(values: u64) -> Int {
   twos = ((values *% (10 * 256 + 1)) >> 8) & 0x00ff_00ff_00ff_00ff
   fours = ((twos *% (100 * 65_536 + 1)) >> 16) & 0x0000_ffff_0000_ffff
   Int((fours *% (10_000 * 4_294_967_296 + 1)) >> 32)

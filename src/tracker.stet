@@ -38,6 +38,11 @@ pub fn Tracker.new(route: Route, delays: Delays) -> Tracker {
 
 pub inline fn Tracker.add(edit self, reading: Reading, line: Int) {
   reading.check_follows(@last, line)
+  @add_in_order(reading)
+}
+
+// Adds a reading that's known to follow the last.
+pub inline fn Tracker.add_in_order(edit self, reading: Reading) {
   if reading.distance >= @next_mark {
     @pass_marks(reading)
   } else if reading.distance == @last_mark {
@@ -45,6 +50,14 @@ pub inline fn Tracker.add(edit self, reading: Reading, line: Int) {
   }
 
   @last = reading
+}
+
+pub fn Tracker.is_on_mark(self) -> Bool { @last.distance == @last_mark }
+
+// Where the car leaves the mark that it's on, or reaches the next. Of the readings that are short
+// of this, only the last affects the score.
+pub fn Tracker.next_change(self) -> Int {
+  if @is_on_mark() { @last_mark + 1 } else { @next_mark }
 }
 
 fn Tracker.pass_marks(edit self, reading: Reading) {
