@@ -10,40 +10,72 @@ type WholeDigits = Int where 1 <= it <= 8
 type Width = Int where 4 <= it <= 64
 
 // Where a number is in its line. If it has no places, `point` is its end.
-data Column { start: Offset, whole: WholeDigits, point: Offset, places: Offset, place_bits: u64 }
+pub data Column {
+  start: Offset,
+  whole: WholeDigits,
+  point: Offset,
+  places: Offset,
+  place_bits: u64,
+}
+
+// A run is taken this many bytes at a time, so that it stays in the nearest cache.
+pub const longest_run = 32 * 1024
+
+// The marks are at multiples of a unit, such as 10 m. A *step* is where the km's digits down to
+// that unit change. Each of these is where those digits end, in the line before a step.
+pub type Steps = [u16; longest_run / 4]
 
 pub type Layout {
   pub readonly width: Width,
-  seconds: Column,
+  pub readonly seconds: Column,
   km: Column,
+
+  // The km's digits for less than a unit start here, and these bits of a word hold their values.
+  pub readonly below_unit: Offset,
+  pub readonly below_unit_bits: u64,
 
   // The rest describe a block, which is as many lines as fit in 64 bytes.
   block_size: Width,
   least: [u8; 64],  // The least that each byte can be,
   range: [u8; 64],  // and how much more.
-  in_number: u64,   // A bit for each byte of a number.
+  in_number: u64,   // A bit for each byte of a number,
+  in_units: u64,    // and for each byte of a km down to its unit.
 }
 
-// `line` must be one that `quick_line` accepts, with its line ending.
-pub fn Layout.of_line(line: [u8]) -> Layout {
+// `line` must be one that `quick_line` accepts, with its line ending. The unit is 10^-unit_places
+// km.
+pub fn Layout.of_line(line: [u8], unit_places: Int) -> Layout {
   comma = line.find_or_end(',')
+  km = Column.of_number(line, comma + 1, line.trim_end().size)
+  below_unit = km.point + if km.places == 0 { 0 } else { 1 + min(unit_places, km.places) }
   block_size = 64 / line.size * line.size
-  var least = [u8(0); 64], range = [u8(255); 64], in_number: u64 = 0
-  for at in 0..block_size {
-    byte = line[at % line.size]
-    (least[at], range[at]) = if byte.is_digit() { ('0', 9) } else { (byte, 0) }
-    if byte.is_digit() or byte == '.' { in_number |= u64(1) << at }
+  var least = [u8(0); 64], range = [u8(255); 64], in_number: u64 = 0, in_units: u64 = 0
+  for start in 0..block_size by line.size {
+    for offset, byte in line {
+      at = start + offset
+      (least[at], range[at]) = if byte.is_digit() { ('0', 9) } else { (byte, 0) }
+      if byte.is_digit() or byte == '.' { in_number |= u64(1) << at }
+      if comma < offset < below_unit { in_units |= u64(1) << at }
+    }
   }
 
   Layout {
     width: line.size,
     seconds: Column.of_number(line, 0, comma),
-    km: Column.of_number(line, comma + 1, line.trim_end().size),
+    km,
+    below_unit,
+    below_unit_bits: digit_bits((km.places - unit_places).clamp(0, 8)),
     block_size,
     least,
     range,
     in_number,
+    in_units,
   }
+}
+
+// Whether a line's digits are its exact time and distance, and the time's fit in one word.
+pub fn Layout.is_compact(self) -> Bool {
+  @km.places <= 6 and @seconds.places <= 3 and @seconds.whole + @seconds.places <= 8
 }
 
 fn Column.of_number(line: [u8], start: Size, end: Size) -> Column {
@@ -53,7 +85,7 @@ fn Column.of_number(line: [u8], start: Size, end: Size) -> Column {
 }
 
 // Takes the values of this many digits from the start of a word.
-fn digit_bits(digits: Int) -> u64 {
+pub fn digit_bits(digits: Int) -> u64 {
   if digits == 0 { 0 } else { u64(0x0f0f_0f0f_0f0f_0f0f) >> (64 - 8 * digits) }
 }
 
@@ -67,10 +99,15 @@ pub fn Layout.fits(self, line: [u8]) -> Bool {
 }
 
 // The first line of `text` must fit. Returns the size of the lines after it that fit too, with no
-// number less than the one above it. The last few of them may be left out.
-pub simd fn Layout.ordered_size(self, text: [u8]) -> Size {
-  var at: Size = 0
-  while at + @width + 64 <= text.size {
+// number less than the one above it, and how many steps it wrote. The last few lines may be left
+// out.
+pub simd fn Layout.scan(self, text: [u8], edit steps: Steps) -> (Size, Size) {
+  require text.size <= longest_run
+
+  after_units = (@in_units <<% 1) & ~@in_units
+  last_block = text.size - 64 - @width
+  var at: Size = 0, count: Size = 0
+  while at <= last_block {
     var above = [u8(0); 64], block = [u8(0); 64]
     for k in 0..64 { above[k] = text[at + k] }
     for k in 0..64 { block[k] = text[at + @width + k] }
@@ -81,10 +118,23 @@ pub simd fn Layout.ordered_size(self, text: [u8]) -> Size {
     // A digit may only fall after one that rose. This sum carries from a rise to its number's end,
     // which clears the bits of the digits that fell on the way.
     if misfits | (falls & @in_number & (rises +% @in_number)) != 0 { break }
+
+    // This sum carries out of each line's units if they rose. Most blocks have one step or none,
+    // which can't be predicted, so the first is written either way.
+    var stepped = ((rises & @in_units) +% @in_units) & after_units
+    steps[count] = u16(at + stepped.trailing_zeros())
+    count += Int(stepped != 0)
+    stepped = masks.clear_first_set_bit(stepped)
+    while stepped != 0 {
+      steps[count] = u16(at + stepped.trailing_zeros())
+      count += 1
+      stepped = masks.clear_first_set_bit(stepped)
+    }
+
     at += @block_size
   }
 
-  at
+  (at, count)
 }
 
 // These read the line that starts at `line`. It must fit, and its numbers must be in range.

@@ -1,10 +1,9 @@
 // Scores a log's text a piece at a time.
 import ./delays { Delays }
-import ./layout { Layout }
 import ./log_file { byte_order_mark, read_line }
-import ./quick_line { margin, quick_line }
+import ./quick_line { quick_line }
 import ./route { Route }
-import ./run { add_run }
+import ./run { RunReader }
 import ./scoring { Scorecard }
 import ./tracker { Tracker }
 
@@ -23,7 +22,7 @@ pub fn score<E>(
   piece_size: PieceSize,
   read_at: fn(Int, edit [u8]) -> Int fails E,
 ) -> Scorecard {
-  var reader = Reader { tracker: Tracker.new(route, delays) }
+  var reader = Reader { tracker: Tracker.new(route, delays), runs: RunReader.new(route.spacing) }
   var piece = List.filled(piece_size, u8(0)), at = 0
   loop {
     size = read_at(at, edit piece)
@@ -61,7 +60,7 @@ fn plain_score_bytes(route: Route, car: Str, delays: Delays, bytes: [u8]) -> Sco
 type Reader {
   tracker: Tracker,
   lines_read: Int = 0,
-  layout: Layout? = none,
+  runs: RunReader,
 
   // Where runs keep turning out short, more and more lines are read singly before the next try.
   pause: Int = 0,
@@ -71,7 +70,7 @@ type Reader {
 // Reads whole lines from the start of `text`, and returns how many bytes they took. Unless the log
 // ends here, it leaves the last few, which the next piece can read more quickly.
 fn Reader.add(edit self, text: [u8], is_last: Bool) -> Size {
-  stop = if is_last { text.size } else { text.size - 2 * margin }
+  stop = if is_last { text.size } else { text.size - shortest_run }
   var at: Size = 0
   while at < stop {
     line = @lines_read + 1
@@ -101,12 +100,7 @@ fn Reader.add(edit self, text: [u8], is_last: Bool) -> Size {
 // and returns their size.
 fn Reader.add_run_after(edit self, text: [u8], width: Size) -> Size {
   if text.size < shortest_run { return 0 }
-  if not (@layout is some(known) and known.fits(text[..width])) {
-    @layout = Layout.of_line(text[..width])
-  }
-
-  layout = @layout else panic("it was just set")
-  size = add_run(edit @tracker, layout, text)
+  size = @runs.add(edit @tracker, text, width)
   @lines_read += size / width
   @pause = if size < shortest_run { min(2 * @pause + 1, longest_pause) } else { 0 }
   @next_try = @lines_read + @pause

@@ -3,7 +3,7 @@ import ./car_log { Reading }
 import ./units { Distance, Time }
 
 // A line is only read if this many bytes are left.
-pub const margin = 64
+const margin = 64
 
 // Reads a line as a logger writes it, and returns where the next one starts. Anything else, valid
 // or not, is left to `log_file.read_line`.

@@ -13,7 +13,7 @@ import ./units { Arrival, Distance, Time, max_distance, never_reached }
 const batch_marks = 2048
 
 pub type Tracker {
-  route: read Route,
+  pub readonly route: read Route,
   delays: read Delays,
 
   // Before the first reading, the car is at the start.
@@ -22,7 +22,7 @@ pub type Tracker {
   // The places of the last mark that the car has reached and of the next, or places that it can't
   // be at if there are none.
   last_mark: Int = -1,
-  next_mark: Int,
+  pub readonly next_mark: Int,
 
   // The times at the marks that are reached, but not yet tallied. The last can still be left later.
   left: List<Time> = [],
@@ -70,7 +70,19 @@ inline fn Tracker.pass_mark(edit self, left: Time, reached: Arrival) {
   if @left.size >= batch_marks { @tally_waiting() }
   @left.push(left)
   @reached.push(reached)
-  @last_mark = @next_mark
+  @note_marks_reached()
+}
+
+// Passes as many marks as `write` adds times for, to each of two lists. The car must have left the
+// last mark before these, and the caller then adds a reading that's short of the next.
+pub inline fn Tracker.pass_several(edit self, write: fn(edit List<Time>, edit List<Arrival>)) {
+  if @left.size >= batch_marks { @tally_waiting() }
+  write(edit @left, edit @reached)
+  @note_marks_reached()
+}
+
+inline fn Tracker.note_marks_reached(edit self) {
+  @last_mark = @route.mark(@marks_reached() - 1)
   @next_mark = if @last_mark == @route.schedule.finish {
     max_distance + 1
   } else {
