@@ -49,11 +49,9 @@ pub fn Delays.due_times(self, route: Route) -> List<Time> {
   List.filled_by(route.mark_count(), i => Time(route.due[i] + @credit_at(route.mark(i))))
 }
 
-// Replaces `due` with the due times at the marks in `from..to`. `due_times` is the plain version.
-pub simd fn Delays.write_due_times(self, route: Route, from: Size, to: Size, edit due: List<Time>) {
-  require from <= to <= route.due.size
-
-  due.clear()
+// Writes the due times at the marks from `from` on. `due_times` is the plain version.
+pub simd fn Delays.write_due_times(self, route: Route, from: Size, edit due: [Time]) {
+  to = from + due.size
   var start = from
   while start < to {
     // The credit is the same up to the next approved delay.
@@ -64,7 +62,7 @@ pub simd fn Delays.write_due_times(self, route: Route, from: Size, to: Size, edi
     }
 
     credit = Time(@credit_at(place))
-    for time in route.due[start..end] { due.push(Time(time + credit)) }
+    for i, time in route.due[start..end] { due[start - from + i] = Time(time + credit) }
     start = end
   }
 }

@@ -25,12 +25,15 @@ pub fn Lateness.at(self, mark: Size) -> Int? {
 // Adds the next marks.
 pub simd fn Lateness.add(edit self, rules: Rules, passings: Passings) {
   widest = rules.grace + gap_margin
+  from = @by_mark.size
+  @by_mark.grow_by(passings.due.size, 0)
+  edit added = @by_mark[from..from + passings.due.size]
   for mark in 0..passings.due.size {
     (left, reached, due) = (passings.left[mark], passings.reached[mark], passings.due[mark])
     middle = i32((u32(left) + u32(reached)) / 2)
     time = if left <= reached { middle } else { min(max(due, reached), left) }
     is_timed = passings.is_scoring[mark] & (reached - left <= widest)
-    @by_mark.push(if is_timed { time - due } else { untimed })
+    added[mark] = if is_timed { time - due } else { untimed }
   }
 }
 

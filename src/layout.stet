@@ -10,13 +10,7 @@ type WholeDigits = Int where 1 <= it <= 8
 type Width = Int where 4 <= it <= 64
 
 // Where a number is in its line. If it has no places, `point` is its end.
-pub data Column {
-  start: Offset,
-  whole: WholeDigits,
-  point: Offset,
-  places: Offset,
-  place_bits: u64,
-}
+data Column { start: Offset, whole: WholeDigits, point: Offset, places: Offset, place_bits: u64 }
 
 // A run is taken this many bytes at a time, so that it stays in the nearest cache.
 pub const longest_run = 32 * 1024
@@ -25,10 +19,18 @@ pub const longest_run = 32 * 1024
 // that unit change. Each of these is where those digits end, in the line before a step.
 pub type Steps = [u16; longest_run / 4]
 
+type TimeOffset = u8 where it < 16
+pub type TimeOrder = [TimeOffset; 16]
+
 pub type Layout {
   pub readonly width: Width,
-  pub readonly seconds: Column,
+  seconds: Column,
   km: Column,
+
+  // In a compact layout, these are where a line has each of the eight digits of its milliseconds,
+  // and for eight such times, the bits to keep of those bytes. None are kept if it lacks the digit.
+  pub readonly time_order: TimeOrder,
+  pub readonly time_bits: [u16; 32],
 
   // The km's digits for less than a unit start here, and these bits of a word hold their values.
   pub readonly below_unit: Offset,
@@ -59,10 +61,23 @@ pub fn Layout.of_line(line: [u8], unit_places: Int) -> Layout {
     }
   }
 
+  seconds = Column.of_number(line, 0, comma)
+  var time_order: TimeOrder = [0; 16], time_bits = [u16(0); 32]
+  for digit in 0..8 {
+    at = seconds.point + digit - if digit < 5 { 5 } else { 4 }
+    if not (0 <= at < comma) { continue }
+    time_order[digit] = TimeOffset(at)
+    for time in 0..8 {
+      time_bits[4 * time + digit / 2] |= u16(0x0f) << (8 * (digit % 2))
+    }
+  }
+
   Layout {
     width: line.size,
-    seconds: Column.of_number(line, 0, comma),
+    seconds,
     km,
+    time_order,
+    time_bits,
     below_unit,
     below_unit_bits: digit_bits((km.places - unit_places).clamp(0, 8)),
     block_size,
@@ -75,7 +90,7 @@ pub fn Layout.of_line(line: [u8], unit_places: Int) -> Layout {
 
 // Whether a line's digits are its exact time and distance, and the time's fit in one word.
 pub fn Layout.is_compact(self) -> Bool {
-  @km.places <= 6 and @seconds.places <= 3 and @seconds.whole + @seconds.places <= 8
+  @km.places <= 6 and @seconds.places <= 3 and @seconds.whole <= 5
 }
 
 fn Column.of_number(line: [u8], start: Size, end: Size) -> Column {
@@ -85,7 +100,7 @@ fn Column.of_number(line: [u8], start: Size, end: Size) -> Column {
 }
 
 // Takes the values of this many digits from the start of a word.
-pub fn digit_bits(digits: Int) -> u64 {
+fn digit_bits(digits: Int) -> u64 {
   if digits == 0 { 0 } else { u64(0x0f0f_0f0f_0f0f_0f0f) >> (64 - 8 * digits) }
 }
 
@@ -122,11 +137,11 @@ pub simd fn Layout.scan(self, text: [u8], edit steps: Steps) -> (Size, Size) {
     // This sum carries out of each line's units if they rose. Most blocks have one step or none,
     // which can't be predicted, so the first is written either way.
     var stepped = ((rises & @in_units) +% @in_units) & after_units
-    steps[count] = u16(at + stepped.trailing_zeros())
+    steps[count] = u16.wrap(at + stepped.trailing_zeros() - @below_unit)
     count += Int(stepped != 0)
     stepped = masks.clear_first_set_bit(stepped)
     while stepped != 0 {
-      steps[count] = u16(at + stepped.trailing_zeros())
+      steps[count] = u16.wrap(at + stepped.trailing_zeros() - @below_unit)
       count += 1
       stepped = masks.clear_first_set_bit(stepped)
     }

@@ -11,8 +11,8 @@ fn Layout.scanned(self, text: [u8]) -> (Size, List<u16>) {
 test "a step is noted where the km passes into another unit" {
   text =
     "1,0.98\n2,0.99\n3,1.00\n4,1.09\n5,1.10\n6,1.10\n7,3.11\n8,3.19\n9,3.19\n9,3.20\n" + spare[..8]
-  expect Layout.of_line("1,0.98\n", 1).scanned(text) == (63, [12, 26, 40, 61])
-  expect Layout.of_line("1,0.98\n", 0).scanned(text) == (63, [11, 39])
+  expect Layout.of_line("1,0.98\n", 1).scanned(text) == (63, [7, 21, 35, 56])
+  expect Layout.of_line("1,0.98\n", 0).scanned(text) == (63, [7, 35])
 }
 
 test "a logger's lines are taken in blocks" {

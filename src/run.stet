@@ -1,17 +1,19 @@
 // Scores a run of lines that share a layout. Only those on either side of a mark are read.
-import hint
 import ./car_log { Reading }
-import ./layout { Layout, Steps, digit_bits, longest_run }
-import ./quick_line { eight_digits, quick_line }
+import ./layout { Layout, Steps, TimeOrder, longest_run }
+import ./quick_line { quick_line }
 import ./route { Spacing }
-import ./tracker { Tracker }
-import ./units { Time, mm_per_km }
+import ./tracker { Tracker, several }
+import ./units { Arrival, Distance, Time, mm_per_km }
 
 // A run stops this many bytes short of its text's end, so that words can be read around any line.
 const spare = 128
 
-// The most marks whose times are gathered at once.
-const gathered_marks = 512
+// Eight digits for each of several times: five for the seconds, and three for the milliseconds.
+type TimeDigits = [u8; 8 * several]
+
+// How many units lie between two marks.
+type Apart = Distance where it >= 1
 
 pub type RunReader {
   // The largest power of ten up to a km that the marks are multiples of, and its places in km.
@@ -19,10 +21,8 @@ pub type RunReader {
   unit_places: Int,
   layout: Layout,
   steps: Steps = [0; longest_run / 4],
-
-  // The digits of the times at some marks.
-  left: [u64; gathered_marks] = [0; gathered_marks],
-  reached: [u64; gathered_marks] = [0; gathered_marks],
+  left: TimeDigits = [0; 8 * several],
+  reached: TimeDigits = [0; 8 * several],
 }
 
 pub fn RunReader.new(spacing: Spacing) -> RunReader {
@@ -84,7 +84,7 @@ fn RunReader.count_off_marks(
   steps: Size,
 ) {
   // This ends the lines of the last unit.
-  @steps[steps] = u16(last_line + @layout.below_unit)
+  @steps[steps] = u16(last_line)
   if tracker.is_on_mark() {
     tracker.add_in_order(@layout.reading(text, last_on_unit(@layout, text, 0, @steps[0])))
   }
@@ -92,66 +92,118 @@ fn RunReader.count_off_marks(
   apart = tracker.route.spacing / @unit
   var first = (tracker.next_mark - 1) / @unit - tracker.last.distance / @unit
   while first < steps {
-    count = min((steps - first).ceil_div(apart), gathered_marks)
-    gather_times(@layout, text, @steps[first..], apart, edit @left[..count], edit @reached[..count])
-    tracker.pass_several((edit left, edit reached) => {
-      push_times(@layout, @left[..count], time => left.push(time))
-      push_times(@layout, @reached[..count], time => reached.push(time))
+    count = min((steps - first).ceil_div(apart), several)
+    if gather_times(@layout, text, @steps[first..], apart, count, edit @left, edit @reached) {
+      @gather_stops(text, first, apart, count)
+    }
+
+    tracker.pass_several(count, (edit left, edit reached) => {
+      convert_times(@layout, @left, @reached, count, edit left, edit reached)
     })
 
     first += count * apart
   }
 }
 
-// A mark is reached by the line after its step. It's left at the line before, or if the car was
-// exactly on the mark, at the last line that says so.
-fn gather_times(
+// A mark is reached at the line after its step. It's left at the line before, unless the car was
+// exactly on it. Returns true if the car may have stayed on a mark for more than a line.
+simd fn gather_times(
   layout: Layout,
   text: [u8],
   steps: [u16],
-  apart: Size,
-  edit left: [u64],
-  edit reached: [u64],
-) {
-  require left.size == reached.size, layout.width <= 32, layout.below_unit <= 32
+  apart: Apart,
+  count: Size,
+  edit left: TimeDigits,
+  edit reached: TimeDigits,
+) -> Bool {
+  require count <= several, layout.width <= 32, layout.below_unit <= 32, text.size >= spare
 
-  hint.no_inline()
-
-  whole_bits = digit_bits(layout.seconds.whole)
-  place_bits = layout.seconds.place_bits <<% (8 * min(layout.seconds.whole, 7))
   (width, below_unit, below_bits) = (layout.width, layout.below_unit, layout.below_unit_bits)
-  var step: Size = 0
-  for mark in 0..left.size {
-    before = steps[step] - below_unit
-    near = text[before..before + spare]
-    past = near.load_le64(width + below_unit) & below_bits
-    next_past = near.load_le64(2 * width + below_unit) & below_bits
-    early = (near.load_le64(0) & whole_bits) | (near.load_le64(1) & place_bits)
-    late = (near.load_le64(width) & whole_bits) | (near.load_le64(width + 1) & place_bits)
-    reached[mark] = late
-    left[mark] = if past == 0 { late } else { early }
-    if past | next_past == 0 {
-      line = last_on_unit(layout, text, before + width, steps[step + 1])
-      left[mark] = (text.load_le64(line) & whole_bits) | (text.load_le64(line + 1) & place_bits)
-    }
-
+  order = layout.time_order
+  last_start = text.size - spare
+  var least_past = u64.max_value(), step = 0
+  for mark in 0..count {
+    before = Int(steps[step])
+    if before > last_start { panic("a run stops short of its text's end") }
+    after = before + width
+    past = text.load_le64(after + below_unit) & below_bits
+    least_past = min(least_past, past | (text.load_le64(after + below_unit + width) & below_bits))
+    copy_time(text, after, order, edit reached, mark)
+    copy_time(text, if past == 0 { after } else { before }, order, edit left, mark)
     step += apart
   }
+
+  least_past == 0
 }
 
-// The line at `first` is at a whole unit. Returns the last that's still there, before `next_step`.
+// Mends the times at which the marks were left, where the car stayed on them.
+simd fn RunReader.gather_stops(edit self, text: [u8], first: Size, apart: Apart, count: Size) {
+  for mark in 0..count {
+    step = first + mark * apart
+    after = @steps[step] + @layout.width
+    if text.load_le64(after + @layout.below_unit) & @layout.below_unit_bits != 0 { continue }
+    line = last_on_unit(@layout, text, after, @steps[step + 1])
+    copy_time(text, line, @layout.time_order, edit @left, mark)
+  }
+}
+
+inline fn copy_time(
+  text: [u8],
+  line: Size,
+  order: TimeOrder,
+  edit digits: TimeDigits,
+  index: Size,
+) {
+  require line + 16 <= text.size, index < several
+
+  var bytes = [u8(0); 16], picked = [u8(0); 16]
+  for k in 0..16 { bytes[k] = text[line + k] }
+  for k in 0..16 { picked[k] = bytes[order[k]] }
+  for k in 0..8 { digits[8 * index + k] = picked[k] }
+}
+
+// The line at `first` is at a whole unit. Returns the last that's still there, up to `next_step`.
 inline fn last_on_unit(layout: Layout, text: [u8], first: Size, next_step: Size) -> Size {
-  var at = first + layout.below_unit
-  while at < next_step and text.load_le64(at + layout.width) & layout.below_unit_bits == 0 {
-    at += layout.width
+  var line = first
+  while line < next_step
+      and text.load_le64(line + layout.width + layout.below_unit) & layout.below_unit_bits == 0 {
+    line += layout.width
   }
 
-  at - layout.below_unit
+  line
 }
 
-// Each word starts with a time's digits, without the point.
-simd fn push_times(layout: Layout, words: [u64], push: fn(Time)) {
-  shift = 8 * (8 - layout.seconds.whole - layout.seconds.places)
-  scale = u32(10.pow(3 - layout.seconds.places))
-  for word in words { push(Time(u32.wrap(eight_digits(word <<% shift)) *% scale)) }
+// Converts at least `count` times of each kind.
+simd fn convert_times(
+  layout: Layout,
+  left_digits: TimeDigits,
+  reached_digits: TimeDigits,
+  count: Size,
+  edit left: [Time],
+  edit reached: [Arrival],
+) {
+  require count <= several, left.size == several, reached.size == several
+
+  for group in 0..count.ceil_div(8) {
+    at = 8 * group
+    (lefts, reacheds) =
+      (eight_times(layout, left_digits, at), eight_times(layout, reached_digits, at))
+    for k in 0..8 { left[at + k] = Time(lefts[k]) }
+    for k in 0..8 { reached[at + k] = Arrival(reacheds[k]) }
+  }
+}
+
+// Each step joins pairs of groups of digits.
+inline fn eight_times(layout: Layout, digits: TimeDigits, first: Size) -> [i32; 8] {
+  require first + 8 <= several
+
+  var twos = [i16(0); 32], fours = [i32(0); 16], times = [i32(0); 8]
+  for k in 0..32 {
+    pair = digits.load_le16(8 * first + 2 * k) & layout.time_bits[k]
+    twos[k] = i16((pair *% (10 * 256 + 1)) >> 8)
+  }
+
+  for k in 0..16 { fours[k] = i32(twos[2 * k]) * 100 + i32(twos[2 * k + 1]) }
+  for k in 0..8 { times[k] = fours[2 * k] * 10_000 + fours[2 * k + 1] }
+  times
 }

@@ -12,6 +12,10 @@ import ./units { Arrival, Distance, Time, max_distance, never_reached }
 // Marks are tallied once this many are waiting, while their times are still in the cache.
 const batch_marks = 2048
 
+// The most marks that `pass_several` takes.
+pub const several = 256
+const room = batch_marks + several
+
 pub type Tracker {
   pub readonly route: read Route,
   delays: read Delays,
@@ -25,9 +29,10 @@ pub type Tracker {
   pub readonly next_mark: Int,
 
   // The times at the marks that are reached, but not yet tallied. The last can still be left later.
-  left: List<Time> = [],
-  reached: List<Arrival> = [],
-  due: List<Time> = [],  // Scratch space for `tally_waiting`.
+  waiting: Size = 0,
+  left: [Time; room] = [0; room],
+  reached: [Arrival; room] = [0; room],
+  due: [Time; room] = [0; room],  // Scratch space for `tally_waiting`.
   tally: Tally = Tally {},
   lateness: Lateness,
 }
@@ -46,7 +51,7 @@ pub inline fn Tracker.add_in_order(edit self, reading: Reading) {
   if reading.distance >= @next_mark {
     @pass_marks(reading)
   } else if reading.distance == @last_mark {
-    @left[@left.size - 1] = reading.time
+    @left[@waiting - 1] = reading.time
   }
 
   @last = reading
@@ -67,21 +72,25 @@ fn Tracker.pass_marks(edit self, reading: Reading) {
 }
 
 inline fn Tracker.pass_mark(edit self, left: Time, reached: Arrival) {
-  if @left.size >= batch_marks { @tally_waiting() }
-  @left.push(left)
-  @reached.push(reached)
-  @note_marks_reached()
+  if @waiting >= batch_marks { @tally_waiting() }
+  (@left[@waiting], @reached[@waiting]) = (left, reached)
+  @note_marks_reached(1)
 }
 
-// Passes as many marks as `write` adds times for, to each of two lists. The car must have left the
-// last mark before these, and the caller then adds a reading that's short of the next.
-pub inline fn Tracker.pass_several(edit self, write: fn(edit List<Time>, edit List<Arrival>)) {
-  if @left.size >= batch_marks { @tally_waiting() }
-  write(edit @left, edit @reached)
-  @note_marks_reached()
+// Passes `count` marks. `write` gets room for the times at `several`, and fills in at least these.
+// The car must have left the mark before them, and the next reading must be short of the mark
+// after.
+pub inline fn Tracker.pass_several(edit self, count: Size, write: fn(edit [Time], edit [Arrival])) {
+  require 1 <= count <= several
+
+  if @waiting >= batch_marks { @tally_waiting() }
+  at = @waiting
+  write(edit @left[at..at + several], edit @reached[at..at + several])
+  @note_marks_reached(count)
 }
 
-inline fn Tracker.note_marks_reached(edit self) {
+inline fn Tracker.note_marks_reached(edit self, count: Size) {
+  @waiting += count
   @last_mark = @route.mark(@marks_reached() - 1)
   @next_mark = if @last_mark == @route.schedule.finish {
     max_distance + 1
@@ -90,22 +99,21 @@ inline fn Tracker.note_marks_reached(edit self) {
   }
 }
 
-fn Tracker.marks_reached(self) -> Size { @lateness.size() + @left.size }
+fn Tracker.marks_reached(self) -> Size { @lateness.size() + @waiting }
 
 fn Tracker.tally_waiting(edit self) {
   (from, to) = (@lateness.size(), @marks_reached())
-  @delays.write_due_times(@route, from, to, edit @due)
+  @delays.write_due_times(@route, from, edit @due[..@waiting])
   passings = Passings {
     is_scoring: @route.is_scoring[from..to],
-    due: @due,
-    left: @left,
-    reached: @reached,
+    due: @due[..@waiting],
+    left: @left[..@waiting],
+    reached: @reached[..@waiting],
   }
 
   @tally = joined(@tally, kernel.tally(@route.rules, passings), from)
   @lateness.add(@route.rules, passings)
-  @left.clear()
-  @reached.clear()
+  @waiting = 0
 }
 
 // `later` is the tally of the marks from `from` on, which it counts from 0.
