@@ -67,48 +67,76 @@ pub fn Miscalibration.residuals(self, schedule: Schedule, seen: [Observation]) -
 // How much a deviation changes over each sixteenth of the route. A mistake spoils only the few
 // changes that span it, even if its time is never made up, while a bad odometer is in all of them.
 pub fn changes(offs: [Int]) -> List<Int> {
-  lag = offs.size.ceil_div(16)
+  lag = change_lag(offs.size)
   List.filled_by(offs.size - lag, i => (offs[i + lag] - offs[i]).abs())
 }
 
-// Changes under a second count by their squares, which averages out the logger's noise. Larger ones
-// count only by their size, so that a mistake doesn't drag the fit.
-fn Miscalibration.misfit(self, schedule: Schedule, seen: [Observation]) -> F64 {
-  var sum = 0.0
-  for ms in changes(@residuals(schedule, seen)) {
-    sum += (F64(ms) * F64(ms) + 1000.0 * 1000.0).sqrt()
-  }
-
-  sum
-}
+fn change_lag(observations: Size) -> Size { observations.ceil_div(16) }
 
 pub fn best_fit(schedule: Schedule, seen: [Observation]) -> Miscalibration {
-  best_of(schedule, seen, Habit.all.map(habit => best_fit_for(schedule, seen, habit)))
+  var fitter = Fitter {
+    schedule,
+    points: seen.map(observation => Point { observation, due: schedule.time_at(observation.at) }),
+  }
+
+  (landmark, odometer) = (fitter.best_fit_for(:by_landmark), fitter.best_fit_for(:by_odometer))
+  if odometer.misfit < landmark.misfit { odometer.error } else { landmark.error }
 }
 
-// Tries each whole percent, and then closes in on the best by halves.
-fn best_fit_for(schedule: Schedule, seen: [Observation], habit: Habit) -> Miscalibration {
-  grid = List.filled_by(2 * widest_percent + 1, i => Miscalibration {
-    habit,
-    ppm: (i - widest_percent) * percent,
-  })
+data Fit { error: Miscalibration, misfit: F64 }
 
-  var best = best_of(schedule, seen, grid), step = percent / 2
+// An observation and its scheduled time. The rest is from the last error that was tried on it.
+data Point { observation: Observation, due: Int, shown_section: Size = 0, residual: Int = 0 }
+
+type Fitter { schedule: read Schedule, points: List<Point> }
+
+// Tries each whole percent, and then closes in on the best by halves. Of percents that fit equally
+// well, it takes the lowest. Small ones are tried first, as they're the likeliest to cut others
+// short.
+fn Fitter.best_fit_for(edit self, habit: Habit) -> Fit {
+  var best = @fit(Miscalibration { habit, ppm: 0 }, F64.infinity())
+  for size in 1..=widest_percent {
+    lower = @fit(Miscalibration { habit, ppm: -size * percent }, best.misfit)
+    if lower.misfit <= best.misfit { best = lower }
+    higher = @fit(Miscalibration { habit, ppm: size * percent }, best.misfit)
+    if higher.misfit < best.misfit { best = higher }
+  }
+
+  var step = percent / 2
   while step > 0 {
-    lower = Miscalibration { habit, ppm: best.ppm - step }
-    higher = Miscalibration { habit, ppm: best.ppm + step }
-    best = best_of(schedule, seen, [best, lower, higher])
+    for ppm in [best.error.ppm - step, best.error.ppm + step] {
+      tried = @fit(Miscalibration { habit, ppm }, best.misfit)
+      if tried.misfit < best.misfit { best = tried }
+    }
+
     step /= 2
   }
 
   best
 }
 
-fn best_of(
-  schedule: Schedule,
-  seen: [Observation],
-  candidates: [Miscalibration],
-) -> Miscalibration {
-  candidates.min_by(candidate => candidate.misfit(schedule, seen))
-    else panic("there's always a candidate")
+// Adds up the `changes` in the residuals, but stops once they're over `limit`. Changes under a
+// second count by their squares, which averages out the logger's noise. Larger ones count only by
+// their size, so that a mistake doesn't drag the fit.
+fn Fitter.fit(edit self, error: Miscalibration, limit: F64) -> Fit {
+  lag = change_lag(@points.size)
+  var misfit = 0.0
+  for i in 0..@points.size {
+    edit point = @points[i]
+    drift = match error.habit {
+      :by_landmark => point.due * error.ppm / million
+      :by_odometer => {
+        @schedule.time_near(error.shown(point.observation.at), edit point.shown_section) - point.due
+      }
+    }
+
+    residual = point.observation.off - drift
+    point.residual = residual
+    if i < lag { continue }
+    change = F64(residual - @points[i - lag].residual)
+    misfit += (change * change + 1000.0 * 1000.0).sqrt()
+    if misfit > limit { break }
+  }
+
+  Fit { error, misfit }
 }

@@ -1,3 +1,4 @@
+import random
 import ./schedule { Speed }
 
 // The set speed is 36 km/h to km 30, and then 72 km/h to km 60.
@@ -42,4 +43,58 @@ test "the drift stays within its range" (speeds: [Speed; 3], habit: Habit, ppm: 
   for at in from..=to {
     expect bounds.least <= error.drift_at(schedule, at) <= bounds.most
   }
+}
+
+// The marks may be so close together that many errors fit equally well.
+test "the fit is the plain version's" (seed: u64, habit: Habit, ppm: Ppm) {
+  var rng = random.new(seed)
+  schedule = two_speeds()
+  (apart, noise) = ([1, 1000, 400_000][rng.below(3)], [1, 500, 60_000][rng.below(3)])
+  seen = List.filled_by(6 + rng.below(40), i => {
+    at = 20_000_000 + i * apart
+    Observation { at, off: Miscalibration { habit, ppm }.drift_at(schedule, at) + rng.below(noise) }
+  })
+
+  expect best_fit(schedule, seen) == plain_best_fit(schedule, seen)
+}
+
+// The plain version, which works out every candidate's misfit in full.
+fn Miscalibration.misfit(self, schedule: Schedule, seen: [Observation]) -> F64 {
+  var sum = 0.0
+  for ms in changes(@residuals(schedule, seen)) {
+    sum += (F64(ms) * F64(ms) + 1000.0 * 1000.0).sqrt()
+  }
+
+  sum
+}
+
+fn plain_best_fit(schedule: Schedule, seen: [Observation]) -> Miscalibration {
+  best_of(schedule, seen, Habit.all.map(habit => plain_best_fit_for(schedule, seen, habit)))
+}
+
+// Tries each whole percent, and then closes in on the best by halves.
+fn plain_best_fit_for(schedule: Schedule, seen: [Observation], habit: Habit) -> Miscalibration {
+  grid = List.filled_by(2 * widest_percent + 1, i => Miscalibration {
+    habit,
+    ppm: (i - widest_percent) * percent,
+  })
+
+  var best = best_of(schedule, seen, grid), step = percent / 2
+  while step > 0 {
+    lower = Miscalibration { habit, ppm: best.ppm - step }
+    higher = Miscalibration { habit, ppm: best.ppm + step }
+    best = best_of(schedule, seen, [best, lower, higher])
+    step /= 2
+  }
+
+  best
+}
+
+fn best_of(
+  schedule: Schedule,
+  seen: [Observation],
+  candidates: [Miscalibration],
+) -> Miscalibration {
+  candidates.min_by(candidate => candidate.misfit(schedule, seen))
+    else panic("there's always a candidate")
 }

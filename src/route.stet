@@ -49,7 +49,11 @@ pub fn Route.new(
 
   finish = schedule.finish
   count = marks_short_of(finish, spacing) + 1
-  due = schedule.times_at(count, mark => place(mark, spacing, finish))
+  var section: Size = 0
+  due = List.filled_by(
+    count,
+    i => Time(schedule.time_near(place(i, spacing, finish), edit section)),
+  )
   var is_scoring = List.filled(count, true)
   for zone in zones {
     from = if zone.from > finish { count } else { marks_short_of(zone.from, spacing) }

@@ -1,5 +1,5 @@
 // When a car that holds the set speeds gets to each place on the route.
-import ./units { Distance, Time, max_distance, max_time }
+import ./units { Distance, max_distance, max_time }
 
 // Meters an hour.
 pub type Speed = Int where 1 <= it <= 1_000_000
@@ -38,10 +38,11 @@ pub fn Schedule.extend(edit self, speed: Speed, to: Distance) -> Bool {
 
 fn Section.time_at(self, distance: Distance) -> Int { (@offset + slowest_pace * distance) / @speed }
 
-fn Schedule.section_at(self, distance: Distance) -> Section {
-  after = @sections.partition_point(section => section.from < distance)
-  @sections[max(after - 1, 0)]
+fn Schedule.section_index(self, distance: Distance) -> Size {
+  max(@sections.partition_point(section => section.from < distance) - 1, 0)
 }
+
+fn Schedule.section_at(self, distance: Distance) -> Section { @sections[@section_index(distance)] }
 
 // The scheduled time in milliseconds, to the nearest one. Past the finish, the last speed goes on.
 pub fn Schedule.time_at(self, distance: Distance) -> Int {
@@ -50,16 +51,12 @@ pub fn Schedule.time_at(self, distance: Distance) -> Int {
   @section_at(distance).time_at(distance)
 }
 
-// The times at `count` places on the route, which must be in order.
-pub inline fn Schedule.times_at(self, count: Size, place: fn(Size) -> Distance) -> List<Time> {
-  claim result.size == count
-
-  var section: Size = 0
-  List.filled_by(count, i => {
-    distance = place(i)
-    while section + 1 < @sections.size and @sections[section + 1].from < distance { section += 1 }
-    Time(@sections[section].time_at(distance))
-  })
+// The same as `time_at`, but quicker if `section` is the index of the one that `distance` is in.
+// It's left as that, for the next call.
+pub inline fn Schedule.time_near(self, distance: Distance, edit section: Size) -> Int {
+  is_past = section + 1 < @sections.size and @sections[section + 1].from < distance
+  if is_past or distance <= @sections[section].from { section = @section_index(distance) }
+  @sections[section].time_at(distance)
 }
 
 // The milliseconds that a millimeter takes between two places, rounded up. Returns none if a new
@@ -108,7 +105,9 @@ test "times are those that nanoseconds give" (drawn: List<(Speed, u32)>, far: Di
   }
 
   if sections.is_empty() { return }
+  var section: Size = 0
   for distance in [0, far, far % schedule.finish, Int(near), schedule.finish] {
     expect schedule.time_at(distance) == plain_time_at(sections, distance)
+    expect schedule.time_near(distance, edit section) == plain_time_at(sections, distance)
   }
 }
