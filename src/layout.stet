@@ -1,5 +1,7 @@
 // A logger mostly writes line after line with its digits in the same places. Such lines are in
 // order if their text is, so they can be checked 64 bytes at a time without reading their numbers.
+part run_scan
+
 import masks
 import ./car_log { Reading }
 import ./quick_line { eight_digits }
@@ -8,16 +10,10 @@ import ./units { Distance, Time }
 type Offset = Int where 0 <= it < 64
 type WholeDigits = Int where 1 <= it <= 8
 type Width = Int where 4 <= it <= 64
+type BlockLines = Int where 1 <= it <= 4
 
 // Where a number is in its line. If it has no places, `point` is its end.
 data Column { start: Offset, whole: WholeDigits, point: Offset, places: Offset, place_bits: u64 }
-
-// A run is taken this many bytes at a time, so that it stays in the nearest cache.
-pub const longest_run = 32 * 1024
-
-// The marks are at multiples of a unit, such as 10 m. A *step* is where the km's digits down to
-// that unit change. Each of these is where those digits end, in the line before a step.
-pub type Steps = [u16; longest_run / 4]
 
 type TimeOffset = u8 where it < 16
 pub type TimeOrder = [TimeOffset; 16]
@@ -32,16 +28,20 @@ pub type Layout {
   pub readonly time_order: TimeOrder,
   pub readonly time_bits: [u16; 32],
 
-  // The km's digits for less than a unit start here, and these bits of a word hold their values.
+  // The marks are at multiples of a *unit*, such as 10 m, and a *step* is a line that's in a later
+  // unit than the one above it. The km's digits for less than a unit start here, and these bits of
+  // a word hold their values.
   pub readonly below_unit: Offset,
   pub readonly below_unit_bits: u64,
 
-  // The rest describe a block, which is as many lines as fit in 64 bytes.
+  // The rest describe a block, which is up to four lines that fit in 64 bytes.
+  block_lines: BlockLines,
   block_size: Width,
   least: [u8; 64],  // The least that each byte can be,
   range: [u8; 64],  // and how much more.
   in_number: u64,   // A bit for each byte of a number,
   in_units: u64,    // and for each byte of a km down to its unit.
+  gatherer: u64,    // See `lines_stepped`.
 }
 
 // `line` must be one that `quick_line` accepts, with its line ending. The unit is 10^-unit_places
@@ -50,9 +50,12 @@ pub fn Layout.of_line(line: [u8], unit_places: Int) -> Layout {
   comma = line.find_or_end(',')
   km = Column.of_number(line, comma + 1, line.trim_end().size)
   below_unit = km.point + if km.places == 0 { 0 } else { 1 + min(unit_places, km.places) }
-  block_size = 64 / line.size * line.size
+  block_lines = min(64 / line.size, 4)
   var least = [u8(0); 64], range = [u8(255); 64], in_number: u64 = 0, in_units: u64 = 0
-  for start in 0..block_size by line.size {
+  var gatherer: u64 = 0
+  for nth in 0..block_lines {
+    start = nth * line.size
+    gatherer |= u64(1) << (64 - block_lines + nth - (start + below_unit))
     for offset, byte in line {
       at = start + offset
       (least[at], range[at]) = if byte.is_digit() { ('0', 9) } else { (byte, 0) }
@@ -80,11 +83,13 @@ pub fn Layout.of_line(line: [u8], unit_places: Int) -> Layout {
     time_bits,
     below_unit,
     below_unit_bits: digit_bits((km.places - unit_places).clamp(0, 8)),
-    block_size,
+    block_lines,
+    block_size: block_lines * line.size,
     least,
     range,
     in_number,
     in_units,
+    gatherer,
   }
 }
 
@@ -111,45 +116,6 @@ pub fn Layout.fits(self, line: [u8]) -> Bool {
   }
 
   true
-}
-
-// The first line of `text` must fit. Returns the size of the lines after it that fit too, with no
-// number less than the one above it, and how many steps it wrote. The last few lines may be left
-// out.
-pub simd fn Layout.scan(self, text: [u8], edit steps: Steps) -> (Size, Size) {
-  require text.size <= longest_run
-
-  after_units = (@in_units <<% 1) & ~@in_units
-  last_block = text.size - 64 - @width
-  var at: Size = 0, count: Size = 0
-  while at <= last_block {
-    var above = [u8(0); 64], block = [u8(0); 64]
-    for k in 0..64 { above[k] = text[at + k] }
-    for k in 0..64 { block[k] = text[at + @width + k] }
-    misfits = masks.bitmask_x64(k => block[k] -% @least[k] > @range[k])
-    rises = masks.bitmask_x64(k => block[k] > above[k])
-    falls = masks.bitmask_x64(k => block[k] < above[k])
-
-    // A digit may only fall after one that rose. This sum carries from a rise to its number's end,
-    // which clears the bits of the digits that fell on the way.
-    if misfits | (falls & @in_number & (rises +% @in_number)) != 0 { break }
-
-    // This sum carries out of each line's units if they rose. Most blocks have one step or none,
-    // which can't be predicted, so the first is written either way.
-    var stepped = ((rises & @in_units) +% @in_units) & after_units
-    steps[count] = u16.wrap(at + stepped.trailing_zeros() - @below_unit)
-    count += Int(stepped != 0)
-    stepped = masks.clear_first_set_bit(stepped)
-    while stepped != 0 {
-      steps[count] = u16.wrap(at + stepped.trailing_zeros() - @below_unit)
-      count += 1
-      stepped = masks.clear_first_set_bit(stepped)
-    }
-
-    at += @block_size
-  }
-
-  (at, count)
 }
 
 // These read the line that starts at `line`. It must fit, and its numbers must be in range.

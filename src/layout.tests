@@ -9,33 +9,33 @@ fn Layout.scanned(self, text: [u8]) -> (Size, List<u16>) {
 }
 
 test "a step is noted where the km passes into another unit" {
-  text =
-    "1,0.98\n2,0.99\n3,1.00\n4,1.09\n5,1.10\n6,1.10\n7,3.11\n8,3.19\n9,3.19\n9,3.20\n" + spare[..8]
-  expect Layout.of_line("1,0.98\n", 1).scanned(text) == (63, [7, 21, 35, 56])
-  expect Layout.of_line("1,0.98\n", 0).scanned(text) == (63, [7, 35])
+  kms = ["0.98", "0.99", "1.00", "1.09", "1.10", "1.10", "3.11", "3.19", "3.20"]
+  text = kms.map(km => "1,{km}\n").join("") + spare
+  expect Layout.of_line("1,0.98\n", 1).scanned(text) == (56, [7, 21, 35, 49])
+  expect Layout.of_line("1,0.98\n", 0).scanned(text) == (56, [7, 35])
 }
 
 test "a logger's lines are taken in blocks" {
   line =
     each("7,0\n", "12.5,0.250\n", "10062.7,141.03721\r\n", "00000001.0005,2.{"4".repeat(16)}\n")
   layout = Layout.of_line(line, 2)
-  text = line.repeat(1 + 3 * (64 / line.size)) + spare
-  expect layout.scanned(text).0 == 3 * layout.block_size
+  text = line.repeat(1 + 70 * layout.block_lines) + spare
+  expect layout.scanned(text).0 == 70 * layout.block_size
   expect [layout.reading(text, line.size)] == log_file.parse(line).readings
 }
 
 test "a changed byte ends the run, unless the plain reader accepts it" {
-  lines = List.filled_by(7, i => "{18 + i / 2}.{i % 2 * 5},{3 + i / 4}.{i * 25 % 100 / 10}9\r\n")
+  lines = List.filled_by(5, i => "{18 + i / 2}.{i % 2 * 5},{3 + i / 4}.{i * 25 % 100 / 10}9\r\n")
   layout = Layout.of_line(lines[0], 2)
-  at = each(layout.width..6 * layout.width)
+  at = each(layout.width..5 * layout.width)
   var text = concat([lines.join(""), spare])
-  expect layout.scanned(text).0 == 5 * layout.width
+  expect layout.scanned(text).0 == 4 * layout.width
   for byte in 0..256 {
     text[at] = u8(byte)
-    block = text[..6 * layout.width]
+    block = text[..5 * layout.width]
     readings = log_file.parse(block).readings catch _ { [] }
     fits = block.chunks(layout.width).all(line => layout.fits(line))
-    expect (layout.scanned(text).0 > 0) == (fits and readings.size == 6)
+    expect (layout.scanned(text).0 > 0) == (fits and readings.size == 5)
     if fits {
       for i, reading in readings { expect layout.reading(text, i * layout.width) == reading }
     }
