@@ -1,5 +1,5 @@
 // Judges whether a car's errors look like a miscalibrated odometer or like isolated mistakes.
-import ./lateness { Lateness }
+import ./lateness { Lateness, Offs, Spread, block_marks, spread_of, untimed }
 import ./odometer { Bounds, Miscalibration, Observation }
 import ./route { Route }
 import ./schedule { Schedule }
@@ -22,17 +22,16 @@ const wobble = 3000
 // Trends are judged on about this many marks, spread evenly over the route.
 const sample_size = 128
 
-// Mistakes are looked for in this many marks at a time, which are halved down to `fewest_halved`.
-const judged_together = 128
+// A block's marks are halved in the search for mistakes, until there are fewer than this.
 const fewest_halved = 8
 
 // Returns none if too few marks were timed.
 pub fn diagnose(route: Route, lateness: Lateness) -> Diagnosis? {
-  whole = lateness.spread(0, lateness.size())
+  whole = lateness.whole_spread()
   if whole.timed < fewest_marks { return none }
 
   tolerance = Int(route.rules.grace) + wobble
-  if max(-whole.least, whole.most) <= tolerance {
+  if -tolerance <= whole.least and whole.most <= tolerance {
     return Diagnosis { odometer_ppm: none, driving: :steady }
   }
 
@@ -41,10 +40,7 @@ pub fn diagnose(route: Route, lateness: Lateness) -> Diagnosis? {
   is_odometer = explains(best, route.schedule, sampled, tolerance)
   fit = if is_odometer { best } else { Miscalibration { habit: :by_landmark, ppm: 0 } }
   var judge = Judge { route, lateness, fit, tolerance }
-  for from in 0..lateness.size() by judged_together {
-    judge.add_marks(from, min(from + judged_together, lateness.size()))
-  }
-
+  for block in 0..lateness.block_count() { judge.add_block(block) }
   Diagnosis {
     odometer_ppm: if is_odometer { fit.ppm } else { none },
     driving: judge.verdict(sampled, whole.timed),
@@ -54,16 +50,36 @@ pub fn diagnose(route: Route, lateness: Lateness) -> Diagnosis? {
 // Takes marks evenly from the `timed` ones, with the first and the last.
 fn sample(route: Route, lateness: Lateness, timed: Size) -> List<Observation> {
   size = min(timed, sample_size)
-  var sampled = List<Observation>(), mark: Size = 0, passed = 0
+  var sampled = List<Observation>(), block: Size = 0, passed = 0
   for i in 0..size {
     nth = i * (timed - 1) / (size - 1)
-    mark = lateness.nth_timed(mark, nth - passed)
-    passed = nth
-    off = lateness.at(mark) else panic("the mark was timed")
-    sampled.push(Observation { at: route.mark(mark), off })
+    while passed + lateness.spread(block).timed <= nth {
+      passed += lateness.spread(block).timed
+      block += 1
+    }
+
+    offs = lateness.unpack(block)
+    k = if lateness.spread(block).timed == block_marks {
+      nth - passed
+    } else {
+      nth_timed(offs, nth - passed)
+    }
+
+    sampled.push(Observation { at: route.mark(block * block_marks + k), off: offs[k] })
   }
 
   sampled
+}
+
+fn nth_timed(offs: Offs, nth: Int) -> Size {
+  var passed = 0
+  for k, off in offs {
+    if off == untimed { continue }
+    if passed == nth { return k }
+    passed += 1
+  }
+
+  panic("the block has that many timed marks")
 }
 
 fn explains(fit: Miscalibration, schedule: Schedule, seen: [Observation], tolerance: Int) -> Bool {
@@ -101,31 +117,45 @@ fn Judge.limit(self, drift: Int) -> Int {
   if @is_off { limit / 2 } else { limit }
 }
 
-// Takes the marks all together if it's plain that no stretch starts or ends among them.
-fn Judge.add_marks(edit self, from: Size, to: Size) {
-  if to - from < fewest_halved {
-    for mark in from..to { @add_mark(mark) }
-    return
-  }
+fn Judge.add_block(edit self, block: Size) {
+  from = block * block_marks
+  size = min(block_marks, @route.mark_count() - from)
+  spread = @lateness.spread(block)
 
-  if @fit.drift_range(@route.schedule, @route.mark(from), @route.mark(to - 1)) is some(drift) {
-    offs = @lateness.spread(from, to)
-    if offs.timed == 0 { return }
-    residuals = Bounds { least: offs.least - drift.most, most: offs.most - drift.least }
-    if not @is_off and residuals.largest_size() <= @limit(drift.smallest_size()) { return }
-    if @is_off and residuals.smallest_size() > @limit(drift.largest_size()) {
-      @lengthen_stretch(@lateness.last_timed(to), offs.timed)
-      return
-    }
-  }
-
-  middle = (from + to) / 2
-  @add_marks(from, middle)
-  @add_marks(middle, to)
+  // Most blocks needn't be unpacked.
+  if not @is_off and @stays_as_it_is(from, size, spread) { return }
+  @add_marks(from, @lateness.unpack(block)[..size], spread)
 }
 
-fn Judge.add_mark(edit self, mark: Size) {
-  off = @lateness.at(mark) else return
+// `offs` are the deviations at the marks from `from` on.
+fn Judge.add_marks(edit self, from: Size, offs: [i32], spread: Spread) {
+  if offs.size < fewest_halved {
+    for k, off in offs {
+      if off != untimed { @add_mark(from + k, off) }
+    }
+  } else if not @stays_as_it_is(from, offs.size, spread) {
+    half = offs.size / 2
+    @add_marks(from, offs[..half], spread_of(offs[..half]))
+    @add_marks(from + half, offs[half..], spread_of(offs[half..]))
+  } else if @is_off and offs.find_last_where(off => off != untimed) is some(last) {
+    @lengthen_stretch(from + last, spread.timed)
+  }
+}
+
+// Whether it's plain that no stretch starts or ends among these marks.
+fn Judge.stays_as_it_is(self, from: Size, size: Size, spread: Spread) -> Bool {
+  if spread.timed == 0 { return true }
+  (first, last) = (@route.mark(from), @route.mark(from + size - 1))
+  drift = @fit.drift_range(@route.schedule, first, last) else return false
+  residuals = Bounds { least: spread.least - drift.most, most: spread.most - drift.least }
+  if @is_off {
+    residuals.smallest_size() > @limit(drift.largest_size())
+  } else {
+    residuals.largest_size() <= @limit(drift.smallest_size())
+  }
+}
+
+fn Judge.add_mark(edit self, mark: Size, off: Int) {
   at = @route.mark(mark)
   drift = if @fit.ppm == 0 { 0 } else { @fit.drift_at(@route.schedule, at) }
   was_off = @is_off

@@ -1,71 +1,112 @@
-// How late a car was at each mark, in a column that vector code can sum up.
+// How late a car was at each mark. It's all that is kept of a log, so it's packed in blocks.
 import ./penalty { Passings, Rules, gap_margin }
 
-// Stands for a mark that's neutral or in a gap. It's less than any real deviation.
-const untimed: i32 = -2_147_483_648
+pub const block_marks = 128
 
-// The likeliest deviation in milliseconds at each mark so far, which is negative if it's early.
-pub type Lateness { by_mark: List<i32> }
+// Stands for a mark that's neutral, in a gap or past the finish. It's less than any real deviation.
+pub const untimed: i32 = -2_147_483_648
+
+// The likeliest deviation in milliseconds at each mark of a block, which is negative if it's early.
+pub type Offs = [i32; block_marks]
 
 // How many of some marks were timed, and if any were, the range of their deviations.
-pub data Spread { timed: Int, least: Int, most: Int }
+pub data Spread { timed: u32, least: i32, most: i32 }
+
+// Each deviation is kept as a code that's 1 for its block's least, or 0 if it's untimed. A block
+// only has the codes' high halves if they span over a minute.
+type Halves = [u16; block_marks]
+data Block { spread: Spread, high_index: u32? }
+
+pub type Lateness { blocks: List<Block>, low: List<Halves>, high: List<Halves> = [] }
 
 pub fn Lateness.new(marks: Size) -> Lateness {
-  var by_mark = List<i32>()
-  by_mark.reserve(marks)
-  Lateness { by_mark }
+  var lateness = Lateness { blocks: [], low: [] }
+  lateness.blocks.reserve(marks.ceil_div(block_marks))
+  lateness.low.reserve(marks.ceil_div(block_marks))
+  lateness
 }
 
-pub fn Lateness.size(self) -> Size { @by_mark.size }
+pub fn Lateness.block_count(self) -> Size { @blocks.size }
 
-pub fn Lateness.at(self, mark: Size) -> Int? {
-  if @by_mark[mark] == untimed { none } else { Int(@by_mark[mark]) }
+pub fn Lateness.spread(self, block: Size) -> Spread { @blocks[block].spread }
+
+pub fn Lateness.whole_spread(self) -> Spread {
+  var whole = Spread { timed: 0, least: i32.max_value(), most: untimed }
+  for Block { spread, .. } in @blocks {
+    whole.timed += spread.timed
+    (whole.least, whole.most) = (min(whole.least, spread.least), max(whole.most, spread.most))
+  }
+
+  whole
 }
 
-// Adds the next marks.
+// Adds the next marks. They must make whole blocks, unless they're the last.
 pub simd fn Lateness.add(edit self, rules: Rules, passings: Passings) {
   widest = rules.grace + gap_margin
-  from = @by_mark.size
-  @by_mark.grow_by(passings.due.size, 0)
-  edit added = @by_mark[from..from + passings.due.size]
-  for mark in 0..passings.due.size {
-    (left, reached, due) = (passings.left[mark], passings.reached[mark], passings.due[mark])
-    middle = i32((u32(left) + u32(reached)) / 2)
-    time = if left <= reached { middle } else { min(max(due, reached), left) }
-    is_timed = passings.is_scoring[mark] & (reached - left <= widest)
-    added[mark] = if is_timed { time - due } else { untimed }
+  var offs: Offs = [0; block_marks]
+  for from in 0..passings.due.size by block_marks {
+    size = min(passings.due.size - from, block_marks)
+    for k in 0..size {
+      mark = from + k
+      (left, reached, due) = (passings.left[mark], passings.reached[mark], passings.due[mark])
+      middle = i32((u32(left) + u32(reached)) / 2)
+      time = if left <= reached { middle } else { min(max(due, reached), left) }
+      is_timed = passings.is_scoring[mark] & (reached - left <= widest)
+      offs[k] = if is_timed { time - due } else { untimed }
+    }
+
+    for k in size..block_marks { offs[k] = untimed }
+    @add_block(offs)
   }
 }
 
-pub simd fn Lateness.spread(self, from: Size, to: Size) -> Spread {
-  require from <= to <= @by_mark.size, to - from < 1 << 31
+inline fn Lateness.add_block(edit self, offs: Offs) {
+  spread = spread_of(offs)
+  var block = Block { spread, high_index: none }
+  @low.push(halves(offs, spread.least, 0))
+  if Int(spread.most) - spread.least >= 65_535 {
+    block.high_index = u32(@high.size)
+    @high.push(halves(offs, spread.least, 16))
+  }
+
+  @blocks.push(block)
+}
+
+// A code always fits in a u32, so it's exact when it's worked out in one.
+inline fn halves(offs: Offs, least: i32, shift: Int) -> Halves {
+  require 0 <= shift <= 16
+
+  var packed: Halves = [0; block_marks]
+  for k, off in offs {
+    code = if off == untimed { 0 } else { u32.wrap(off) -% u32.wrap(least) +% 1 }
+    packed[k] = u16.wrap(code >> shift)
+  }
+
+  packed
+}
+
+pub simd fn Lateness.unpack(self, block: Size) -> Offs {
+  Block { spread, high_index } = @blocks[block]
+  low = @low[block]
+  high: Halves = if high_index is some(index) { @high[index] } else { [0; block_marks] }
+  var offs: Offs = [0; block_marks]
+  for k in 0..block_marks {
+    code = u32(low[k]) | (u32(high[k]) << 16)
+    offs[k] = if code == 0 { untimed } else { i32.wrap(code +% u32.wrap(spread.least) -% 1) }
+  }
+
+  offs
+}
+
+pub inline fn spread_of(offs: [i32]) -> Spread {
+  require offs.size <= block_marks
 
   var timed: u32 = 0, least = i32.max_value(), most = untimed
-  for off in @by_mark[from..to] {
+  for off in offs {
     timed += if off != untimed { 1 } else { 0 }
     least = min(least, if off != untimed { off } else { i32.max_value() })
     most = max(most, off)
   }
 
   Spread { timed, least, most }
-}
-
-// The first mark from `from` on that's timed, once `skipped` timed ones have been passed over.
-pub fn Lateness.nth_timed(self, from: Size, skipped: Size) -> Size {
-  // At least as many marks lie ahead as there are timed ones to pass, so they're counted together.
-  var mark = from, rest = skipped
-  while rest > 0 {
-    to = mark + rest
-    rest -= @spread(mark, to).timed
-    mark = to
-    while @by_mark[mark] == untimed { mark += 1 }
-  }
-
-  while @by_mark[mark] == untimed { mark += 1 }
-  mark
-}
-
-// The last timed mark before `to`.
-pub fn Lateness.last_timed(self, to: Size) -> Size {
-  @by_mark[..to].find_last_where(off => off != untimed) else panic("a mark was timed")
 }

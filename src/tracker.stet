@@ -3,14 +3,14 @@ import ./car_log { Reading }
 import ./delays { Delays }
 import ./diagnosis { diagnose }
 import ./kernel
-import ./lateness { Lateness }
+import ./lateness { Lateness, block_marks }
 import ./penalty { Deviation, Passings, Tally }
 import ./route { Route }
 import ./scoring { Scorecard }
 import ./units { Arrival, Distance, Time, max_distance, never_reached }
 
-// Marks are tallied once this many are waiting, while their times are still in the cache.
-const batch_marks = 2048
+// Marks are tallied this many at a time, while their times are still in the cache.
+const batch_marks = 16 * block_marks
 
 // The most marks that `pass_several` takes.
 pub const several = 256
@@ -33,6 +33,7 @@ pub type Tracker {
   left: [Time; room] = [0; room],
   reached: [Arrival; room] = [0; room],
   due: [Time; room] = [0; room],  // Scratch space for `tally_waiting`.
+  tallied: Size = 0,
   tally: Tally = Tally {},
   lateness: Lateness,
 }
@@ -72,7 +73,7 @@ fn Tracker.pass_marks(edit self, reading: Reading) {
 }
 
 inline fn Tracker.pass_mark(edit self, left: Time, reached: Arrival) {
-  if @waiting >= batch_marks { @tally_waiting() }
+  if @waiting >= batch_marks { @tally_waiting(batch_marks) }
   (@left[@waiting], @reached[@waiting]) = (left, reached)
   @note_marks_reached(1)
 }
@@ -83,7 +84,7 @@ inline fn Tracker.pass_mark(edit self, left: Time, reached: Arrival) {
 pub inline fn Tracker.pass_several(edit self, count: Size, write: fn(edit [Time], edit [Arrival])) {
   require 1 <= count <= several
 
-  if @waiting >= batch_marks { @tally_waiting() }
+  if @waiting >= batch_marks { @tally_waiting(batch_marks) }
   at = @waiting
   write(edit @left[at..at + several], edit @reached[at..at + several])
   @note_marks_reached(count)
@@ -99,21 +100,24 @@ inline fn Tracker.note_marks_reached(edit self, count: Size) {
   }
 }
 
-fn Tracker.marks_reached(self) -> Size { @lateness.size() + @waiting }
+fn Tracker.marks_reached(self) -> Size { @tallied + @waiting }
 
-fn Tracker.tally_waiting(edit self) {
-  (from, to) = (@lateness.size(), @marks_reached())
-  @delays.write_due_times(@route, from, edit @due[..@waiting])
+fn Tracker.tally_waiting(edit self, count: Size) {
+  (from, to) = (@tallied, @tallied + count)
+  @delays.write_due_times(@route, from, edit @due[..count])
   passings = Passings {
     is_scoring: @route.is_scoring[from..to],
-    due: @due[..@waiting],
-    left: @left[..@waiting],
-    reached: @reached[..@waiting],
+    due: @due[..count],
+    left: @left[..count],
+    reached: @reached[..count],
   }
 
   @tally = joined(@tally, kernel.tally(@route.rules, passings), from)
   @lateness.add(@route.rules, passings)
-  @waiting = 0
+  @tallied += count
+  @waiting -= count
+  @left.copy_items(count, 0, @waiting)
+  @reached.copy_items(count, 0, @waiting)
 }
 
 // `later` is the tally of the marks from `from` on, which it counts from 0.
@@ -139,7 +143,7 @@ fn worse(earlier: Deviation?, later: Deviation?, from: Size) -> Deviation? {
 // The log has ended, so the marks that remain were never reached.
 pub fn Tracker.finish(edit self, car: Str) -> Scorecard {
   while @marks_reached() < @route.mark_count() { @pass_mark(@last.time, never_reached) }
-  @tally_waiting()
+  @tally_waiting(@waiting)
   Scorecard {
     car,
     tally: @tally,

@@ -1,0 +1,20 @@
+import ./penalty { Tariff }
+import ./units { Arrival, Time, max_time }
+
+test "deviations are unpacked as they were, however far apart they are" {
+  apart = each(0, 65_534, 65_535, 65_536, max_time)
+  size = each(1, block_marks, 2 * block_marks + 5)
+  due = List.filled_by(size, i => Time(if i % 7 == 6 { apart } else { 0 }))
+  left = List.filled_by(size, i => Time(if i % 7 == 3 and i > block_marks { apart } else { 0 }))
+  is_scoring = List.filled_by(size, i => i % 5 != 4)
+  tariff = Tariff { rate: 1, cap: 1 }
+  var lateness = Lateness.new(size)
+  reached = left.map(time => Arrival(time))
+  lateness.add(Rules { early: tariff, late: tariff }, Passings { is_scoring, due, left, reached })
+
+  expect lateness.whole_spread().timed == is_scoring.count(scores => scores)
+  for mark in 0..lateness.block_count() * block_marks {
+    off = if mark < size and is_scoring[mark] { left[mark] - due[mark] } else { untimed }
+    expect lateness.unpack(mark / block_marks)[mark % block_marks] == off
+  }
+}
