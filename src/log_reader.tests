@@ -119,3 +119,36 @@ test "a number that's out of range is refused in the middle of a run" {
 
   expect_as_plain(route_of("2", "0.1"), Delays.new(), log.join(""), 1 << 16)
 }
+
+// It's slow enough to step at each meter, and stands on or just past every 512th mark, some of
+// which end a batch.
+test "a long, steady log is counted off over several batches of marks" {
+  (places, offset) = (each(3, 6), each(0, 1))
+  (seconds, km) = (
+    Column { places: 2, width: 0, drops_zeros: false },
+    Column { places, width: 0, drops_zeros: false },
+  )
+
+  var text = "", microns = 0
+  for tick in 0..9000 {
+    text.add("{seconds.text(tick * 70_000_000)},{km.text(microns)}\n")
+    is_waiting = microns % 512_000_000 == offset * 1_600_000 and tick % 150 != 0
+    if not is_waiting { microns += 800_000 }
+  }
+
+  expect_as_plain(route_of("6", "0.001"), Delays.new(), text, 1 << 16)
+}
+
+test "a run can be made of the shortest lines" {
+  text = List.filled_by(10, i => "{i},{i}\n").join("") + "9,9\n".repeat(5000)
+  expect_as_plain(route_of("11", "1"), Delays.new(), text, 1 << 16)
+}
+
+test "a logger's lines are read in runs" {
+  route = route_of("9", "0.01")
+  delays = Delays.new()
+  text = List.filled_by(500, i => "{100 + i}.5,1.{(i * 13).zero_pad(4)}\r\n").join("")
+  var reader = Reader { tracker: Tracker.new(route, delays), runs: RunReader.new(route.spacing) }
+  expect reader.add(text, is_last: false) > text.size - shortest_run
+  expect reader.pause == 0 and reader.next_try == reader.lines_read
+}

@@ -1,6 +1,7 @@
 // These tests go from the text of the three files to a score.
 import ./delays_file
 import ./log_file
+import ./log_reader
 import ./route_file
 
 // Everything is in whole meters and half seconds, so that readings, zones and delays often fall
@@ -62,7 +63,10 @@ fn Rally.real_total(self, with_lost: Bool) -> Int {
 
   route = route_file.parse(route_text)
   by_car = delays_file.parse(delays_text, route, Set.of<Text>(["mg", "rival"]))
-  score(route, "mg", log_file.parse(log_text), by_car.get("mg") else Delays.new()).tally.total()
+  delays = by_car.get("mg") else Delays.new()
+  card = log_reader.score_bytes(route, "mg", delays, log_text, 1024)
+  expect card == score(route, "mg", log_file.parse(log_text), delays)
+  card.tally.total()
 }
 
 // README.md's rules, worked out slowly and with none of the program's code.

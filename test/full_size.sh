@@ -48,3 +48,7 @@ expect_line ' capped +16000000 +0 +16000000 +0$'
 expect_line ' retired +5994920 +0 +0 +5994920$'
 expect_line ' absent +23994920 +0 +0 +23994920$'
 expect_line 'miscalibrated odometer, reading about 1.00% high'
+
+# A log that comes through a pipe gets the same score.
+"$PROGRAM" route.txt gappy.csv | sed 's/gappy/stdin/' > from_file
+cat gappy.csv | "$PROGRAM" route.txt /dev/stdin | cmp - from_file
