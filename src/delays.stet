@@ -56,11 +56,12 @@ pub simd fn Delays.write_due_times(self, route: Route, from: Size, edit due: [Ti
   while start < to {
     // The credit is the same up to the next approved delay.
     place = route.mark(start)
-    var end = to
+    var change = route.schedule.finish + 1
     for delay in @filed {
-      if delay.is_approved and delay.at > place { end = min(end, route.marks_before(delay.at)) }
+      if delay.is_approved and delay.at > place { change = min(change, delay.at) }
     }
 
+    end = if change > route.schedule.finish { to } else { min(to, route.marks_before(change)) }
     credit = Time(@credit_at(place))
     for i, time in route.due[start..end] { due[start - from + i] = Time(time + credit) }
     start = end
