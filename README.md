@@ -53,22 +53,37 @@ Where those two readings are more than 2 seconds plus the grace apart, the mark'
 Gaps. Fewest points wins, and equal totals share a place.
 
 ## What's proved, and what's tested
-Proved, for every route, log and list of delays once it has been read:
-- The vector code gives exactly the plain version's points and worst deviations.
+There are two versions of the scoring. The plain one, `scoring.score`, reads a whole log and then scores
+it. The program runs a fast one, `log_reader.score`, which scores a log as it reads it. **That the two
+give the same scorecard, or refuse the same line, is only tested,** on generated and damaged logs.
+
+Proved of the plain version, for every route, log and list of delays once it has been read:
 - A mark adds from 0 points up to the larger cap.
 - A car's times at marks inside a neutral zone have no effect on its total.
 - Removing any readings from a log never lowers its total.
-- A car never has a ticket on file twice, filing the same delay again changes nothing, and its due times
-  move by exactly its approved delays so far. That a delay goes to the right car, and that those due
-  times are the ones scored, is only tested.
+- A car's due times move by exactly its approved delays so far. That a delay goes to the right car, and
+  that those due times are the ones scored, is only tested.
+
+Proved of code that the program runs:
+- Given the times at some marks, the vector tally gives exactly the plain tally's points and worst
+  deviations. The program tallies a batch of marks at a time. Finding their times and due times, and
+  adding up the batches, is only tested.
+- A car never has a ticket on file twice, and filing the same delay again changes nothing.
 - Given the totals, one car's place is ahead of another's exactly when it has fewer points.
 
-Only tested: reading the files, including the fast log reader against a plain one; placing the marks and
-working out their scheduled times; the printed report; and the advice to crews, which is an estimate and
-never affects a score. Whole scores are also compared with a slow, separate model. The proofs cover
-runs that finish: overflows and indexes that aren't proved safe are checked at run time.
+Also only tested: reading the files; placing the marks and working out their scheduled times; the printed
+report; and the advice to crews, which is an estimate and never affects a score. Whole scores are also
+compared with a slow, separate model, and the advice with a plain version. The proofs cover runs that
+finish: overflows and indexes that aren't proved safe are checked at run time.
 
 ## Speed
-On four cores, 200 cars that each log ten times a second for ten hours (1.2 GB), with 50,000 marks, are
-scored in 0.4 s. Most of that is reading the logs. The AVX2 tally takes 0.6 ns a mark, which is 11 times
-as fast as the plain version.
+`bench/club_day.sh DIR` writes a large club's long day: 200 cars that each log ten times a second for ten
+hours (1.2 GB), with 50,000 marks. On four cores with AVX-512, and the files in the system's cache, that's
+scored in 0.07 s and 4.6 MB. Just reading the files takes 0.05 s. With AVX2 it takes 0.08 s.
+
+It's quickest when a logger writes a fixed number of places and no spaces. Such lines are checked as text,
+64 bytes at a time, and only the times beside each mark are read as numbers. That takes about twice as
+long if the marks are 25 m or a mile apart, say, and not a round number. Logs whose lines keep changing in
+shape are read a line at a time, which takes 6 to 11 times as long.
+
+A log isn't kept in memory, unless it comes through a pipe, changes while it's read, or has a mistake.
