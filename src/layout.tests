@@ -15,6 +15,11 @@ test "a step is noted where the km passes into another unit" {
   expect Layout.of_line("1,0.98\n", 0).scanned(text) == (56, [7, 35])
 }
 
+test "no step is noted after a run's end" {
+  text = List.filled_by(13, i => "{if i == 6 { 0 } else { 1 }},{10 + i}\n").join("") + spare
+  expect Layout.of_line("1,10\n", 0).scanned(text) == (20, [0, 5, 10, 15])
+}
+
 test "a logger's lines are taken in blocks" {
   line =
     each("7,0\n", "12.5,0.250\n", "10062.7,141.03721\r\n", "00000001.0005,2.{"4".repeat(16)}\n")

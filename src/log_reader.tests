@@ -1,5 +1,6 @@
 import random
 import ./delays { Delay }
+import ./penalty { Deviation }
 import ./route_file
 import ./units { Time }
 
@@ -17,9 +18,13 @@ fn expect_as_plain(route: Route, delays: Delays, bytes: [u8], piece_size: PieceS
   expect score_bytes(route, "mg", delays, bytes, piece_size) == plain
 }
 
-// A car that's late or early at every mark, so that a wrong time is likely to change its points.
-fn route_of(km: Str, spacing: Str) -> Route {
-  route_file.parse("speed 50 to {km}\nmarks every {spacing}\nearly 3 cap 9000\nlate 2 cap 9000")
+// An early car's points come from when it left each mark, and a late one's from when it got there.
+const slow_kmh = "2"
+const fast_kmh = "900"
+
+fn route_of(km: Str, spacing: Str, kmh: Str = "50") -> Route {
+  tariffs = "early 3 cap 900000\nlate 2 cap 900000"
+  route_file.parse("speed {kmh} to {km}\nmarks every {spacing}\n{tariffs}")
 }
 
 test "a log can be cut anywhere" {
@@ -79,9 +84,8 @@ fn any_log(edit rng: random.Rng, lines: Int) -> List<u8> {
 
 fn any_route(edit rng: random.Rng) -> Route {
   km = pick(edit rng, ["0.5", "1.0005", "3", "11"])
-  route_of(km, pick(edit rng, [
-    "0.001", "0.01", "0.01", "0.01", "0.02", "0.025", "0.1", "0.0123", "1",
-  ]))
+  spacings = ["0.001", "0.01", "0.01", "0.01", "0.02", "0.025", "0.1", "0.0123", "1"]
+  route_of(km, pick(edit rng, spacings), pick(edit rng, [slow_kmh, slow_kmh, "10", fast_kmh]))
 }
 
 fn any_delays(edit rng: random.Rng, route: Route) -> Delays {
@@ -136,7 +140,7 @@ test "a long, steady log is counted off over several batches of marks" {
     if not is_waiting { microns += 800_000 }
   }
 
-  expect_as_plain(route_of("6", "0.001"), Delays.new(), text, 1 << 16)
+  expect_as_plain(route_of("6", "0.001", each(slow_kmh, fast_kmh)), Delays.new(), text, 1 << 16)
 }
 
 test "a run can be made of the shortest lines" {
@@ -151,4 +155,24 @@ test "a logger's lines are read in runs" {
   var reader = Reader { tracker: Tracker.new(route, delays), runs: RunReader.new(route.spacing) }
   expect reader.add(text, is_last: false) > text.size - shortest_run
   expect reader.pause == 0 and reader.next_try == reader.lines_read
+}
+
+test "every line that rounds to a mark is on it, wherever a run ends" {
+  (short, on, beyond) =
+    each(("0.0099", "0.0100", "0.0111"), ("0.0099994", "0.0099995", "0.0111111"))
+  standing = each(1, 2, 40)
+  text = List.filled_by(120, i => {
+    "{100 + i},{if i < 40 { short } else if i < 40 + standing { on } else { beyond }}\n"
+  })
+
+  // The car is early at the first speed, and late at the second.
+  route = route_of("2", "0.01", each("0.1", "50"))
+  for size in 300..1500 by 100 { expect_as_plain(route, Delays.new(), text.join(""), size) }
+}
+
+test "of equal deviations in two batches, the first is shown" {
+  text = List.filled_by(3000, i => "{i + 8},{(i + 1) / 1000}.{((i + 1) % 1000).zero_pad(3)}\n")
+  route = route_file.parse("speed 3.6 to 3\nmarks every 0.001\nearly 1 cap 9\nlate 1 cap 9")
+  card = score_bytes(route, "mg", Delays.new(), text.join(""), 1 << 16)
+  expect card.tally.worst_late == Deviation { mark: 0, ms: 7000 }
 }
