@@ -61,7 +61,7 @@ pub simd fn Delays.write_due_times(self, route: Route, from: Size, edit due: [Ti
       if delay.is_approved and delay.at > place { change = min(change, delay.at) }
     }
 
-    end = if change > route.schedule.finish { to } else { min(to, route.marks_before(change)) }
+    end = min(to, route.marks_before(change))
     credit = Time(@credit_at(place))
     for i, time in route.due[start..end] { due[start - from + i] = Time(time + credit) }
     start = end

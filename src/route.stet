@@ -18,10 +18,9 @@ pub type Route {
   pub readonly due: List<Time>,
   pub readonly is_scoring: List<Bool>,
 }
-  claim @schedule.finish > 0
-  claim @due.size == marks_short_of(@schedule.finish, @spacing) + 1
-  claim @is_scoring.size == @due.size
-
+  where schedule.finish > 0
+    and due.size == marks_short_of(schedule.finish, spacing) + 1
+    and is_scoring.size == due.size
   // A mark scores unless it's inside a neutral zone.
   claim every i in 0..@due.size {
     @is_scoring[i] == is_outside(@zones, place(i, @spacing, @schedule.finish))
@@ -81,6 +80,6 @@ pub fn Route.marks(self) -> List<Distance> {
 }
 
 // How many marks are short of `distance`.
-pub fn Route.marks_before(self, distance: Distance) -> Size {
+pub fn Route.marks_before(self, distance: Int) -> Size {
   if distance > @schedule.finish { @due.size } else { marks_short_of(distance, @spacing) }
 }
