@@ -1,6 +1,6 @@
 // A route's marks, with the time that's due at each and whether it scores.
 import ./penalty { Rules }
-import ./schedule { Schedule }
+import ./schedule { Schedule, is_scheduled_time }
 import ./units { Distance, Time }
 
 // A neutral zone includes both of its ends.
@@ -21,12 +21,24 @@ pub type Route {
   where schedule.finish > 0
     and due.size == marks_short_of(schedule.finish, spacing) + 1
     and is_scoring.size == due.size
-  // A mark scores unless it's inside a neutral zone.
-  claim every i in 0..@due.size {
-    @is_scoring[i] == is_outside(@zones, place(i, @spacing, @schedule.finish))
-  }
+  // A mark is due when the set speeds bring a car there.
+  claim every i in 0..@due.size { is_scheduled_time(@schedule.legs, @place_of(i), @due[i]) }
 
-spec fn is_outside(zones: [Zone], mark: Int) -> Bool {
+  // A mark scores unless it's inside a neutral zone.
+  claim every i in 0..@due.size { @is_scoring[i] == is_outside(@zones, @place_of(i)) }
+
+// Where a mark has to be: at a multiple of the spacing, or for the last, at the finish.
+pub spec fn Route.place_of(self, mark: Int) -> Int {
+  if mark < @due.size - 1 { (mark + 1) * @spacing } else { @schedule.finish }
+}
+
+// Each multiple of the spacing that's short of the finish has its mark, and no other does.
+pub proof fn no_mark_is_missing_or_extra(route: Route, multiple: Int) {
+  require multiple >= 1
+  claim (multiple * route.spacing < route.schedule.finish) == (multiple < route.due.size)
+}
+
+pub spec fn is_outside(zones: [Zone], mark: Int) -> Bool {
   every zone in zones { mark < zone.from or mark > zone.to }
 }
 
@@ -44,7 +56,9 @@ pub fn Route.new(
   take zones: List<Zone>,
 ) -> Route {
   require schedule.finish > 0
-  claim result.zones == old zones
+  claim never panics
+  claim result.rules == rules and result.spacing == spacing and result.zones == old zones
+  claim identical(result.schedule, old schedule)
 
   finish = schedule.finish
   count = marks_short_of(finish, spacing) + 1
@@ -66,12 +80,16 @@ pub fn Route.new(
 pub fn Route.mark_count(self) -> Size { @due.size }
 
 // Where the mark with this index is.
-pub fn Route.mark(self, index: Size) -> Distance { place(index, @spacing, @schedule.finish) }
+pub fn Route.mark(self, index: Size) -> Distance {
+  claim result == @place_of(index)
+
+  place(index, @spacing, @schedule.finish)
+}
 
 // Only the plain version lists the marks.
 pub fn Route.marks(self) -> List<Distance> {
   claim result.size == @due.size
-  claim every i in 0..result.size { result[i] == @mark(i) }
+  claim every i in 0..result.size { result[i] == @place_of(i) }
   claim every j in 0..result.size {
     every i in 0..j { result[i] <= result[j] }
   }
@@ -81,5 +99,8 @@ pub fn Route.marks(self) -> List<Distance> {
 
 // How many marks are short of `distance`.
 pub fn Route.marks_before(self, distance: Int) -> Size {
+  claim result <= @due.size
+  claim every i in 0..@due.size { (i < result) == (@place_of(i) < distance) }
+
   if distance > @schedule.finish { @due.size } else { marks_short_of(distance, @spacing) }
 }

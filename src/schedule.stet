@@ -19,19 +19,62 @@ pub type Schedule {
   sections: List<Section> = [],
   pub readonly finish: Distance = 0,
   finish_time: Nanoseconds = 0,
+  pub readonly legs: ProofOnly<List<Leg>> = proof_only([]),
+}
+  // The legs run from the start to the finish, end to end.
+  claim (@finish == 0) == (@legs.size == 0)
+  claim @legs.size == 0 or (@legs[0].from == 0 and @legs[@legs.size - 1].to == @finish)
+  claim every i in 1..@legs.size { @legs[i].from == @legs[i - 1].to }
+  claim every leg in @legs { leg.from < leg.to <= @finish }
+  claim every j in 0..@legs.size {
+    every i in 0..j { @legs[i].to <= @legs[j].from }
+  }
+  claim @sections.size == @legs.size and @finish_time == nanoseconds_for(@legs)
+  claim every i in 0..@legs.size { @sections[i].is_for(@legs[i], nanoseconds_for(@legs[..i])) }
+
+// One `speed` line of a route.
+pub data Leg { from: Distance, to: Distance, speed: Speed }
+
+spec fn Leg.nanoseconds_to(self, distance: Int) -> Int {
+  (distance - @from) * 3_600_000_000 / @speed
 }
 
-pub fn Schedule.new() -> Schedule { Schedule {} }
+spec fn nanoseconds_for(legs: [Leg]) -> Int { legs.sum(leg => leg.nanoseconds_to(leg.to)) }
+
+// `ms` is the time for the earlier legs and for the part of its own up to `distance`, each at its
+// set speed, to the nearest millisecond.
+pub spec fn is_scheduled_time(legs: [Leg], distance: Int, ms: Int) -> Bool {
+  any i in 0..legs.size {
+    legs[i].from < distance <= legs[i].to
+      and ms
+        == (nanoseconds_for(legs[..i]) + legs[i].nanoseconds_to(distance) + 500_000) / 1_000_000
+  }
+}
+
+spec fn Section.is_for(self, leg: Leg, start: Int) -> Bool {
+  @from == leg.from
+    and @speed == leg.speed
+    and start >= 0
+    and @offset == (start + 500_000) * @speed / 1_000_000 - 3600 * @from
+}
+
+pub fn Schedule.new() -> Schedule {
+  claim result.legs == []
+
+  Schedule {}
+}
 
 // Adds a section from the current finish to `to`. Returns false if the route would take too long.
 pub fn Schedule.extend(edit self, speed: Speed, to: Distance) -> Bool {
   require to > @finish
+  claim @legs == if result { old @legs + [Leg { from: old @finish, to, speed }] } else { old @legs }
 
   start = i128(@finish_time)
   end = start + i128(to - @finish) * slowest_pace * 1_000_000 / speed
   @finish_time = Nanoseconds.of(end) else return false
   offset = Int((start + 500_000) * speed / 1_000_000) - slowest_pace * @finish
   @sections.push(Section { from: @finish, speed, offset })
+  @legs = proof_only(@legs + [Leg { from: @finish, to, speed }])
   @finish = to
   true
 }
@@ -54,9 +97,24 @@ pub fn Schedule.time_at(self, distance: Distance) -> Int {
 // The same as `time_at`, but quicker if `section` is the index of the one that `distance` is in.
 // It's left as that, for the next call.
 pub inline fn Schedule.time_near(self, distance: Distance, edit section: Size) -> Int {
+  claim if 0 < distance <= @finish { is_scheduled_time(@legs, distance, result) }
+
   is_past = section + 1 < @sections.size and @sections[section + 1].from < distance
   if is_past or distance <= @sections[section].from { section = @section_index(distance) }
+  spec leg = @legs[section]
+  prove if 0 < distance <= @finish { leg.from < distance <= leg.to }
+  proof one_division_is_enough(
+    nanoseconds_for(@legs[..section]) + 500_000,
+    max(distance - leg.from, 0),
+    leg.speed,
+  )
   @sections[section].time_at(distance)
+}
+
+proof fn one_division_is_enough(start: Int, length: Int, speed: Int) {
+  require start >= 0, length >= 0, speed > 0
+  claim (start * speed / 1_000_000 + 3600 * length) / speed
+    == (start + length * 3_600_000_000 / speed) / 1_000_000
 }
 
 // The milliseconds that a millimeter takes between two places, rounded up. Returns none if a new
