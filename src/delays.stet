@@ -31,8 +31,14 @@ pub fn Delays.file(edit self, take delay: Delay, line: Int) {
   @filed.push(delay)
 }
 
+pub spec fn Delays.approved_up_to(self, place: Int) -> Int {
+  @filed.filter(delay => delay.is_approved and delay.at <= place).sum(delay => delay.ms)
+}
+
 // The milliseconds that the car is allowed by the time that it gets to `distance`.
 pub fn Delays.credit_at(self, distance: Distance) -> Int {
+  claim result == @approved_up_to(distance)
+
   @filed.sum(delay => if delay.is_approved and delay.at <= distance { Int(delay.ms) } else { 0 })
 }
 
@@ -40,10 +46,7 @@ pub fn Delays.credit_at(self, distance: Distance) -> Int {
 pub fn Delays.due_times(self, route: Route) -> List<Time> {
   claim result.size == route.mark_count()
   claim every i in 0..route.mark_count() {
-    result[i] - route.due[i]
-      == @filed
-        .filter(delay => delay.is_approved and delay.at <= route.mark(i))
-        .sum(delay => delay.ms)
+    result[i] == route.due[i] + @approved_up_to(route.place_of(i))
   }
 
   List.filled_by(route.mark_count(), i => Time(route.due[i] + @credit_at(route.mark(i))))
@@ -51,17 +54,27 @@ pub fn Delays.due_times(self, route: Route) -> List<Time> {
 
 // Writes the due times at the marks from `from` on. `due_times` is the plain version.
 pub simd fn Delays.write_due_times(self, route: Route, from: Size, edit due: [Time]) {
+  claim every i in 0..due.size {
+    due[i] == route.due[from + i] + @approved_up_to(route.place_of(from + i))
+  }
+
   to = from + due.size
   var start = from
   while start < to {
     // The credit is the same up to the next approved delay.
     place = route.mark(start)
     var change = route.schedule.finish + 1
-    for delay in @filed {
+    for seen, delay in @filed {
+      invariant change > place
+      invariant every other in @filed[..seen] {
+        if other.is_approved and other.at > place { other.at >= change }
+      }
+
       if delay.is_approved and delay.at > place { change = min(change, delay.at) }
     }
 
     end = min(to, route.marks_before(change))
+    prove every i in start..end { @approved_up_to(route.place_of(i)) == @approved_up_to(place) }
     credit = Time(@credit_at(place))
     for i, time in route.due[start..end] { due[start - from + i] = Time(time + credit) }
     start = end

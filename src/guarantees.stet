@@ -1,96 +1,125 @@
-// The promises to a crew, proved of `scoring.score` as a whole. Nothing here is built.
-import ./car_log { CarLog }
+// The promises to a crew. They hold of any tally that `is_score`. Nothing here is built.
+import ./car_log { Reading }
 import ./delays { Delays }
-import ./penalty { Passings, Rules }
+import ./penalty { Rules, Tally }
 import ./route { Route }
-import ./scoring { score }
-import ./tally_spec { column_sum, entry }
+import ./score_spec { is_score, left_time, passings_of, reached_time }
+import ./tally_spec { Passing, column_sum }
+
+// So two versions of the scoring that both give a score give the same one.
+pub proof fn a_log_has_one_score(
+  route: Route,
+  delays: Delays,
+  log: [Reading],
+  one: Tally,
+  other: Tally,
+) {
+  require is_score(route, delays, log, one), is_score(route, delays, log, other)
+  claim one == other
+}
 
 // `gappy` is `full` with any of its readings missing.
 pub proof fn a_gap_never_helps(
   route: Route,
-  car: Str,
   delays: Delays,
-  full: CarLog,
-  gappy: CarLog,
+  full: [Reading],
+  full_tally: Tally,
+  gappy: [Reading],
+  gappy_tally: Tally,
 ) {
-  require every reading in gappy.readings { full.readings.has(reading) }
-  claim if score(route, car, gappy, delays) returns gappy_card {
-    if score(route, car, full, delays) returns full_card {
-      gappy_card.tally.total() >= full_card.tally.total()
-    }
-  }
+  require is_score(route, delays, full, full_tally), is_score(route, delays, gappy, gappy_tally)
+  require every reading in gappy { full.has(reading) }
+  claim gappy_tally.points() >= full_tally.points()
 
-  due = delays.due_times(route)
-  (narrow, wide) = (full.align(route.marks()), gappy.align(route.marks()))
+  (narrow, wide) = (passings_of(route, delays, full), passings_of(route, delays, gappy))
 
   // With fewer readings, the times around each mark can only be further apart.
-  prove every i in 0..route.mark_count() {
-    wide.left[i] <= narrow.left[i] and wide.reached[i] >= narrow.reached[i]
+  prove every i in 0..route.due.size {
+    wide[i].left <= narrow[i].left and wide[i].reached >= narrow[i].reached
   }
 
-  wider_costs_more(
-    route.rules,
-    Passings { is_scoring: route.is_scoring, due, left: narrow.left, reached: narrow.reached },
-    Passings { is_scoring: route.is_scoring, due, left: wide.left, reached: wide.reached },
-    route.mark_count(),
-  )
+  wider_costs_more(route.rules, narrow, wide, route.due.size)
 }
 
 // Two cars that differ only at marks inside neutral zones get the same points.
 pub proof fn neutral_marks_never_score(
   route: Route,
-  car: Str,
   delays: Delays,
-  one: CarLog,
-  other: CarLog,
+  one: [Reading],
+  one_tally: Tally,
+  other: [Reading],
+  other_tally: Tally,
 ) {
-  require every i, mark in route.marks() {
+  require is_score(route, delays, one, one_tally), is_score(route, delays, other, other_tally)
+  require every i in 0..route.due.size {
+    mark = route.place_of(i)
     (any zone in route.zones { zone.from <= mark <= zone.to })
-      or (one.align(route.marks()).left[i] == other.align(route.marks()).left[i]
-        and one.align(route.marks()).reached[i] == other.align(route.marks()).reached[i])
+      or (left_time(one, mark) == left_time(other, mark)
+        and reached_time(one, mark) == reached_time(other, mark))
   }
 
-  claim if score(route, car, one, delays) returns one_card {
-    if score(route, car, other, delays) returns other_card {
-      one_card.tally.total() == other_card.tally.total()
+  claim one_tally.points() == other_tally.points()
+
+  (first, second) = (passings_of(route, delays, one), passings_of(route, delays, other))
+  wider_costs_more(route.rules, first, second, route.due.size)
+  wider_costs_more(route.rules, second, first, route.due.size)
+}
+
+// A car isn't charged for an approved delay: if that's all that it lost, it pays nothing.
+pub proof fn a_punctual_car_pays_nothing(
+  route: Route,
+  delays: Delays,
+  log: [Reading],
+  tally: Tally,
+) {
+  require is_score(route, delays, log, tally)
+  require every i in 0..route.due.size {
+    any reading in log {
+      reading.distance == route.place_of(i)
+        and reading.time == route.due[i] + delays.approved_up_to(reading.distance)
     }
   }
 
-  due = delays.due_times(route)
-  (a, b) = (one.align(route.marks()), other.align(route.marks()))
-  first = Passings { is_scoring: route.is_scoring, due, left: a.left, reached: a.reached }
-  second = Passings { is_scoring: route.is_scoring, due, left: b.left, reached: b.reached }
-  wider_costs_more(route.rules, first, second, route.mark_count())
-  wider_costs_more(route.rules, second, first, route.mark_count())
+  claim tally.points() == 0
+
+  on_time_is_free(route.rules, passings_of(route, delays, log), route.due.size)
 }
 
 // Each mark adds from nothing up to the larger cap, and a neutral one adds nothing.
-pub proof fn a_mark_is_capped(rules: Rules, passings: Passings, mark: Size) {
-  require mark < passings.due.size
+pub proof fn a_mark_is_capped(rules: Rules, passings: [Passing], mark: Size) {
+  require mark < passings.size
   claim 0
     <= total_to(rules, passings, mark + 1) - total_to(rules, passings, mark)
-    <= if passings.is_scoring[mark] { max(rules.early.cap, rules.late.cap) } else { 0 }
+    <= if passings[mark].is_scoring { max(rules.early.cap, rules.late.cap) } else { 0 }
 }
 
 // The points for the first `marks` marks.
-spec fn total_to(rules: Rules, passings: Passings, marks: Int) -> Int {
+spec fn total_to(rules: Rules, passings: [Passing], marks: Int) -> Int {
   column_sum(rules, passings, :early_points, marks)
     + column_sum(rules, passings, :late_points, marks)
     + column_sum(rules, passings, :gap_points, marks)
 }
 
-proof fn wider_costs_more(rules: Rules, narrow: Passings, wide: Passings, marks: Int) {
-  require 0 <= marks <= narrow.due.size,
-    wide.due == narrow.due,
-    wide.is_scoring == narrow.is_scoring
+proof fn wider_costs_more(rules: Rules, narrow: [Passing], wide: [Passing], marks: Int) {
+  require 0 <= marks <= narrow.size == wide.size
   require every i in 0..marks {
-    if narrow.is_scoring[i] {
-      wide.left[i] <= narrow.left[i] and wide.reached[i] >= narrow.reached[i]
+    wide[i].due == narrow[i].due and wide[i].is_scoring == narrow[i].is_scoring
+  }
+
+  require every i in 0..marks {
+    if narrow[i].is_scoring {
+      wide[i].left <= narrow[i].left and wide[i].reached >= narrow[i].reached
     }
   }
 
   claim total_to(rules, wide, marks) >= total_to(rules, narrow, marks)
 
   if marks > 0 { wider_costs_more(rules, narrow, wide, marks - 1) }
+}
+
+proof fn on_time_is_free(rules: Rules, passings: [Passing], marks: Int) {
+  require every passing in passings { passing.reached <= passing.due <= passing.left }
+  claim total_to(rules, passings, marks) == 0
+
+  if marks > 0 { on_time_is_free(rules, passings, marks - 1) }
 }

@@ -1,6 +1,6 @@
 // The vector version of the tally. It works in 32-bit lanes, a block of marks at a time.
 import ./penalty { Deviation, Grace, Passings, Rules, Tally, Tariff, gap_margin, plain_tally }
-import ./tally_spec { Side, charge, column_sum, deviation, has_sums, is_tally, is_worst }
+import ./tally_spec { Passing, Side, charge, column_sum, deviation, has_sums, is_tally, is_worst }
 import ./units { never_reached }
 
 // A block's points fit in a u32, even if every mark costs the largest cap.
@@ -19,7 +19,7 @@ data Block {
 // The block's sums are those of the marks in `from..to`.
 spec fn adds_up(
   rules: Rules,
-  passings: Passings,
+  passings: [Passing],
   from: Int,
   to: Int,
   early: Int,
@@ -41,7 +41,14 @@ spec fn adds_up(
 }
 
 // `ms` is the largest deviation in `from..to`, or 0 if that's larger.
-spec fn is_peak(rules: Rules, passings: Passings, side: Side, from: Int, to: Int, ms: Int) -> Bool {
+spec fn is_peak(
+  rules: Rules,
+  passings: [Passing],
+  side: Side,
+  from: Int,
+  to: Int,
+  ms: Int,
+) -> Bool {
   ms >= 0
     and (every i in from..to { deviation(rules, passings, side, i) <= ms })
     and (ms == 0 or any i in from..to { deviation(rules, passings, side, i) == ms })
@@ -50,7 +57,7 @@ spec fn is_peak(rules: Rules, passings: Passings, side: Side, from: Int, to: Int
 // `worst` has the largest deviation in the first `marks` marks, and the first block that it's in.
 spec fn is_worst_block(
   rules: Rules,
-  passings: Passings,
+  passings: [Passing],
   side: Side,
   marks: Int,
   worst: Deviation?,
@@ -76,11 +83,17 @@ inline fn lane_points(tariff: Tariff, off: i32, grace: Grace) -> u32 {
 simd fn tally_block(rules: Rules, passings: Passings, from: Size, to: Size) -> Block {
   require from <= to <= passings.due.size, to - from <= block_marks
   claim adds_up(
-    rules, passings, from, to, result.early_points, result.late_points, result.gap_points,
+    rules,
+    passings.rows(),
+    from,
+    to,
+    result.early_points,
+    result.late_points,
+    result.gap_points,
     result.gap_marks,
   )
-  claim is_peak(rules, passings, :early, from, to, result.worst_early)
-  claim is_peak(rules, passings, :late, from, to, result.worst_late)
+  claim is_peak(rules, passings.rows(), :early, from, to, result.worst_early)
+  claim is_peak(rules, passings.rows(), :late, from, to, result.worst_late)
 
   var early_sum: u32 = 0, late_sum: u32 = 0, gap_sum: u32 = 0, gap_marks: u32 = 0
   var worst_early: i32 = 0, worst_late: i32 = 0
@@ -113,18 +126,19 @@ simd fn tally_block(rules: Rules, passings: Passings, from: Size, to: Size) -> B
 
 // Turns the start of the block that holds a deviation into its mark.
 simd fn locate(rules: Rules, passings: Passings, in_block: Deviation, side: Side) -> Deviation {
-  proved require is_worst_block(rules, passings, side, passings.due.size, in_block)
-  claim is_worst(rules, passings, side, passings.due.size, result)
+  proved require is_worst_block(rules, passings.rows(), side, passings.due.size, in_block)
+  claim is_worst(rules, passings.rows(), side, passings.due.size, result)
 
   var first: u32 = block_marks
   from = in_block.mark
   for mark in from..min(from + block_marks, passings.due.size) {
     invariant every i in from..min(from + first, mark) {
-      deviation(rules, passings, side, i) != in_block.ms
+      deviation(rules, passings.rows(), side, i) != in_block.ms
     }
 
     invariant first == block_marks
-      or (from + first < mark and deviation(rules, passings, side, from + first) == in_block.ms)
+      or (from + first < mark
+        and deviation(rules, passings.rows(), side, from + first) == in_block.ms)
 
     early = passings.due[mark] - passings.left[mark]
     late = passings.reached[mark] - passings.due[mark]
@@ -139,21 +153,21 @@ simd fn locate(rules: Rules, passings: Passings, in_block: Deviation, side: Side
 
 pub fn tally(rules: Rules, passings: Passings) -> Tally {
   claim same as plain_tally
-  claim is_tally(rules, passings, passings.due.size, result)
+  claim is_tally(rules, passings.rows(), passings.due.size, result)
 
   // Until the loop ends, a worst deviation's mark is the first of its block.
   var sum = Tally {}, from: Size = 0
   while from < passings.due.size {
-    invariant from <= passings.due.size and has_sums(rules, passings, from, sum)
-    invariant is_worst_block(rules, passings, :early, from, sum.worst_early)
-    invariant is_worst_block(rules, passings, :late, from, sum.worst_late)
+    invariant from <= passings.due.size and has_sums(rules, passings.rows(), from, sum)
+    invariant is_worst_block(rules, passings.rows(), :early, from, sum.worst_early)
+    invariant is_worst_block(rules, passings.rows(), :late, from, sum.worst_late)
 
     to = min(from + block_marks, passings.due.size)
     block = tally_block(rules, passings, from, to)
 
     // These sums can't overflow unless the plain version's do.
-    proof tally_spec.sums_only_grow(rules, passings, to, passings.due.size)
-    prove has_sums(rules, passings, passings.due.size, plain_tally(rules, passings))
+    proof tally_spec.sums_only_grow(rules, passings.rows(), to, passings.due.size)
+    prove has_sums(rules, passings.rows(), passings.due.size, plain_tally(rules, passings))
     sum.early_points += block.early_points
     sum.late_points += block.late_points
     sum.gap_points += block.gap_points

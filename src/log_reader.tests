@@ -114,6 +114,16 @@ test "a damaged log is scored or refused as the plain version does" (seed: u64) 
   expect_as_plain(route, Delays.new(), log, pick(edit rng, [1000, 1 << 16]))
 }
 
+test "any bytes are scored or refused as the plain version does" (
+  seed: u64,
+  bytes: List<u8>,
+  piece_size: PieceSize,
+) {
+  var rng = random.new(seed)
+  route = route_of("3", "0.1")
+  expect_as_plain(route, any_delays(edit rng, route), bytes, piece_size)
+}
+
 test "a number that's out of range is refused in the middle of a run" {
   log = if each(true, false) {
     List.filled_by(200, i => "{(999_900 + i).zero_pad(7)},1\n")

@@ -1,5 +1,5 @@
 // What a car is charged at each mark, and the plain version of adding that up.
-import ./tally_spec { is_tally }
+import ./tally_spec { Passing, is_tally }
 import ./units { Arrival, Time }
 
 // These limits let a mark's points, and a block of them, fit in a 32-bit vector lane.
@@ -23,6 +23,15 @@ pub data Passings {
   reached: [Arrival],  // The log shows that the car had got to the mark by this time.
 } where due.size == is_scoring.size and left.size == due.size and reached.size == due.size
 
+pub spec fn Passings.rows(self) -> [Passing] {
+  range_list(0, @due.size).map(i => Passing {
+    is_scoring: @is_scoring[i],
+    due: @due[i],
+    left: @left[i],
+    reached: @reached[i],
+  })
+}
+
 // How many milliseconds a car was off its schedule, at the mark with this index.
 pub data Deviation { mark: Size, ms: Int }
 
@@ -35,7 +44,14 @@ pub data Tally {
   worst_late: Deviation? = none,
 }
 
-pub fn Tally.total(self) -> Int { @early_points + @late_points + @gap_points }
+pub fn Tally.total(self) -> Int {
+  claim result == @points()
+
+  @early_points + @late_points + @gap_points
+}
+
+// The total that the guarantees are about.
+pub spec fn Tally.points(self) -> Int { @early_points + @late_points + @gap_points }
 
 // The points for being `off` milliseconds early or late. A negative number costs nothing.
 pub fn Tariff.points(self, off: Int, grace: Grace) -> Int {
@@ -54,11 +70,11 @@ pub fn Rules.is_gap(self, left: Time, reached: Arrival) -> Bool {
 // `reached`, whichever costs more. If those cost the same, it counts as late. A mark in a gap is
 // charged in the same way, but it's counted apart, since it says nothing of how the car was driven.
 pub fn plain_tally(rules: Rules, passings: Passings) -> Tally {
-  claim is_tally(rules, passings, passings.due.size, result)
+  claim is_tally(rules, passings.rows(), passings.due.size, result)
 
   var tally = Tally {}
   for mark in 0..passings.due.size {
-    invariant is_tally(rules, passings, mark, tally)
+    invariant is_tally(rules, passings.rows(), mark, tally)
 
     if not passings.is_scoring[mark] { continue }
 

@@ -1,16 +1,32 @@
 // Scores one car, and places the cars against each other.
-import ./car_log { CarLog }
+import ./car_log { CarLog, Reading }
 import ./delays { Delays }
 import ./diagnosis { Diagnosis, diagnose }
 import ./kernel
 import ./lateness { Lateness }
 import ./penalty { Passings, Tally }
 import ./route { Route }
+import ./score_spec { is_score, passings_of }
 
 pub data Scorecard { car: Text, tally: Tally, credited_ms: Int, diagnosis: Diagnosis? }
 
-// The plain version, which the guarantees are proved of. The program runs `log_reader.score`.
+// This covers all of a card but its advice.
+pub spec fn Scorecard.is_for(
+  self,
+  route: Route,
+  car: Str,
+  delays: Delays,
+  readings: [Reading],
+) -> Bool {
+  @car == car
+    and is_score(route, delays, readings, @tally)
+    and @credited_ms == delays.approved_up_to(route.schedule.finish)
+}
+
+// The plain version. The program runs `log_reader`'s.
 pub fn score(route: Route, car: Str, log: CarLog, delays: Delays) -> Scorecard {
+  claim result.is_for(route, car, delays, log.readings)
+
   due = delays.due_times(route)
   times = log.align(route.marks())
   passings = Passings {
@@ -20,6 +36,7 @@ pub fn score(route: Route, car: Str, log: CarLog, delays: Delays) -> Scorecard {
     reached: times.reached,
   }
 
+  prove passings.rows() == passings_of(route, delays, log.readings)
   var lateness = Lateness.new(route.mark_count())
   lateness.add(route.rules, passings)
   Scorecard {

@@ -1,23 +1,26 @@
 // What a tally must be. The plain version and the vector one are both proved to give this.
-import ./penalty { Deviation, Passings, Rules, Tally, Tariff }
+import ./penalty { Deviation, Rules, Tally, Tariff }
 
 pub type Side = early | late
 pub type Column = early_points | late_points | gap_points | gap_marks
 
+// One car at one mark. See `Passings`, which has the same in columns.
+pub spec data Passing { is_scoring: Bool, due: Int, left: Int, reached: Int }
+
 // The most milliseconds by which the car can have been early, or late, at a mark.
-spec fn off(passings: Passings, side: Side, mark: Int) -> Int {
-  if not (0 <= mark < passings.due.size) { return 0 }
+spec fn off(passings: [Passing], side: Side, mark: Int) -> Int {
+  if not (0 <= mark < passings.size) { return 0 }
   match side {
-    :early => passings.due[mark] - passings.left[mark]
-    :late => passings.reached[mark] - passings.due[mark]
+    :early => passings[mark].due - passings[mark].left
+    :late => passings[mark].reached - passings[mark].due
   }
 }
 
-spec fn scores(passings: Passings, mark: Int) -> Bool {
-  0 <= mark < passings.due.size and passings.is_scoring[mark]
+spec fn scores(passings: [Passing], mark: Int) -> Bool {
+  0 <= mark < passings.size and passings[mark].is_scoring
 }
 
-spec fn is_gap(rules: Rules, passings: Passings, mark: Int) -> Bool {
+spec fn is_gap(rules: Rules, passings: [Passing], mark: Int) -> Bool {
   off(passings, :early, mark) + off(passings, :late, mark) > rules.grace + 2000
 }
 
@@ -26,7 +29,7 @@ pub spec fn charge(tariff: Tariff, beyond_grace: Int) -> Int {
 }
 
 // What one mark adds to a column.
-pub spec fn entry(rules: Rules, passings: Passings, column: Column, mark: Int) -> Int {
+pub spec fn entry(rules: Rules, passings: [Passing], column: Column, mark: Int) -> Int {
   if not scores(passings, mark) { return 0 }
   early = charge(rules.early, off(passings, :early, mark) - rules.grace)
   late = charge(rules.late, off(passings, :late, mark) - rules.grace)
@@ -40,13 +43,13 @@ pub spec fn entry(rules: Rules, passings: Passings, column: Column, mark: Int) -
 }
 
 // A column's sum over the first `marks` marks.
-pub spec fn column_sum(rules: Rules, passings: Passings, column: Column, marks: Int) -> Int {
+pub spec fn column_sum(rules: Rules, passings: [Passing], column: Column, marks: Int) -> Int {
   if marks <= 0 { return 0 }
   column_sum(rules, passings, column, marks - 1) + entry(rules, passings, column, marks - 1)
 }
 
 // No mark takes points off.
-pub proof fn sums_only_grow(rules: Rules, passings: Passings, fewer: Int, more: Int) {
+pub proof fn sums_only_grow(rules: Rules, passings: [Passing], fewer: Int, more: Int) {
   require 0 <= fewer <= more
   claim every column: Column {
     column_sum(rules, passings, column, fewer) <= column_sum(rules, passings, column, more)
@@ -55,7 +58,7 @@ pub proof fn sums_only_grow(rules: Rules, passings: Passings, fewer: Int, more: 
   if fewer < more { sums_only_grow(rules, passings, fewer, more - 1) }
 }
 
-pub spec fn has_sums(rules: Rules, passings: Passings, marks: Int, tally: Tally) -> Bool {
+pub spec fn has_sums(rules: Rules, passings: [Passing], marks: Int, tally: Tally) -> Bool {
   tally.early_points == column_sum(rules, passings, :early_points, marks)
     and tally.late_points == column_sum(rules, passings, :late_points, marks)
     and tally.gap_points == column_sum(rules, passings, :gap_points, marks)
@@ -63,7 +66,7 @@ pub spec fn has_sums(rules: Rules, passings: Passings, marks: Int, tally: Tally)
 }
 
 // Only a mark that scores and isn't in a gap can have a deviation.
-pub spec fn deviation(rules: Rules, passings: Passings, side: Side, mark: Int) -> Int {
+pub spec fn deviation(rules: Rules, passings: [Passing], side: Side, mark: Int) -> Int {
   is_timed = scores(passings, mark) and not is_gap(rules, passings, mark)
   if is_timed { off(passings, side, mark) } else { 0 }
 }
@@ -71,7 +74,7 @@ pub spec fn deviation(rules: Rules, passings: Passings, side: Side, mark: Int) -
 // `worst` is the first of the largest deviations in the first `marks` marks.
 pub spec fn is_worst(
   rules: Rules,
-  passings: Passings,
+  passings: [Passing],
   side: Side,
   marks: Int,
   worst: Deviation?,
@@ -83,7 +86,7 @@ pub spec fn is_worst(
     and (every i in 0..found.mark { deviation(rules, passings, side, i) < found.ms })
 }
 
-pub spec fn is_tally(rules: Rules, passings: Passings, marks: Int, tally: Tally) -> Bool {
+pub spec fn is_tally(rules: Rules, passings: [Passing], marks: Int, tally: Tally) -> Bool {
   has_sums(rules, passings, marks, tally)
     and is_worst(rules, passings, :early, marks, tally.worst_early)
     and is_worst(rules, passings, :late, marks, tally.worst_late)
