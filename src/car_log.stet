@@ -4,6 +4,10 @@ import ./units { Arrival, Distance, Time, never_reached }
 
 pub data Reading { time: Time, distance: Distance }
 
+pub spec fn Reading.follows(self, earlier: Reading) -> Bool {
+  earlier.time <= @time and earlier.distance <= @distance
+}
+
 pub inline fn Reading.check_follows(self, last: Reading, line: Int) {
   if @time < last.time { fail invalid(line, "the time goes backward") }
   if @distance < last.distance { fail invalid(line, "the distance goes backward") }

@@ -3,7 +3,7 @@ import ./car_log { Reading }
 import ./delays { Delays }
 import ./penalty { Rules, Tally }
 import ./route { Route }
-import ./score_spec { is_score, left_time, passings_of, reached_time }
+import ./score_spec { is_score, left_time, passings_of, reached_time, times_of }
 import ./tally_spec { Passing, column_sum }
 
 // So two versions of the scoring that both give a score give the same one.
@@ -31,7 +31,10 @@ pub proof fn a_gap_never_helps(
   require every reading in gappy { full.has(reading) }
   claim gappy_tally.points() >= full_tally.points()
 
-  (narrow, wide) = (passings_of(route, delays, full), passings_of(route, delays, gappy))
+  (narrow, wide) = (
+    passings_of(route, delays, times_of(route, full)),
+    passings_of(route, delays, times_of(route, gappy)),
+  )
 
   // With fewer readings, the times around each mark can only be further apart.
   prove every i in 0..route.due.size {
@@ -60,7 +63,10 @@ pub proof fn neutral_marks_never_score(
 
   claim one_tally.points() == other_tally.points()
 
-  (first, second) = (passings_of(route, delays, one), passings_of(route, delays, other))
+  (first, second) = (
+    passings_of(route, delays, times_of(route, one)),
+    passings_of(route, delays, times_of(route, other)),
+  )
   wider_costs_more(route.rules, first, second, route.due.size)
   wider_costs_more(route.rules, second, first, route.due.size)
 }
@@ -82,7 +88,7 @@ pub proof fn a_punctual_car_pays_nothing(
 
   claim tally.points() == 0
 
-  on_time_is_free(route.rules, passings_of(route, delays, log), route.due.size)
+  on_time_is_free(route.rules, passings_of(route, delays, times_of(route, log)), route.due.size)
 }
 
 // Each mark adds from nothing up to the larger cap, and a neutral one adds nothing.

@@ -29,7 +29,15 @@ pub type Route {
 
 // Where a mark has to be: at a multiple of the spacing, or for the last, at the finish.
 pub spec fn Route.place_of(self, mark: Int) -> Int {
+  claim if mark >= 0 { 0 < result <= @schedule.finish }
+  claim (result == @schedule.finish) == (mark >= @due.size - 1)
+
   if mark < @due.size - 1 { (mark + 1) * @spacing } else { @schedule.finish }
+}
+
+pub proof fn marks_are_in_order(route: Route, earlier: Int, later: Int) {
+  about route.place_of(earlier), route.place_of(later)
+  claim if 0 <= earlier < later < route.due.size { route.place_of(earlier) < route.place_of(later) }
 }
 
 // Each multiple of the spacing that's short of the finish has its mark, and no other does.

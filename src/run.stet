@@ -1,9 +1,10 @@
 // Scores a run of lines that share a layout. Only those on either side of a mark are read.
 import ./car_log { Reading }
 import ./layout { Layout, Steps, TimeOrder, longest_run }
+import ./mark_sheet { several }
 import ./quick_line { quick_line }
 import ./route { Spacing }
-import ./tracker { Tracker, several }
+import ./tracker { Tracker }
 import ./units { Arrival, Distance, Time, mm_per_km }
 
 // A run stops this many bytes short of its text's end, so that words can be read around any line.
@@ -43,7 +44,7 @@ pub fn RunReader.add(edit self, edit tracker: Tracker, text: [u8], width: Size) 
   // If the car took one step for each unit, the steps can be counted off to find the marks. The
   // finish may not be at a whole unit.
   is_regular = steps == last.distance / @unit - tracker.last.distance / @unit
-  if is_regular and @layout.is_compact() and last.distance < tracker.route.schedule.finish {
+  if is_regular and @layout.is_compact() and last.distance < tracker.sheet.route.schedule.finish {
     @count_off_marks(edit tracker, text, size, steps)
   } else {
     search_for_marks(edit tracker, @layout, text, size, last)
@@ -89,7 +90,7 @@ fn RunReader.count_off_marks(
     tracker.add_in_order(@layout.reading(text, last_on_unit(@layout, text, 0, @steps[0])))
   }
 
-  apart = tracker.route.spacing / @unit
+  apart = tracker.sheet.route.spacing / @unit
   var first = (tracker.next_mark - 1) / @unit - tracker.last.distance / @unit
   while first < steps {
     count = min((steps - first).ceil_div(apart), several)

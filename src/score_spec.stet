@@ -7,13 +7,32 @@ import ./tally_spec { Passing, is_tally }
 import ./units { never_reached }
 
 pub spec fn is_score(route: Route, delays: Delays, readings: [Reading], tally: Tally) -> Bool {
-  is_tally(route.rules, passings_of(route, delays, readings), route.due.size, tally)
+  passings = passings_of(route, delays, times_of(route, readings))
+  is_tally(route.rules, passings, route.due.size, tally)
 }
 
-pub spec fn passings_of(route: Route, delays: Delays, readings: [Reading]) -> [Passing] {
-  range_list(0, route.due.size).map(mark => Passing {
+// When a car left a mark, and when it reached it, as far as its log shows.
+pub spec data Times { left: Int, reached: Int }
+
+pub spec fn passings_of(route: Route, delays: Delays, times: [Times]) -> [Passing] {
+  require times.size <= route.due.size
+
+  range_list(0, times.size).map(mark => passing_at(route, delays, mark, times[mark]))
+}
+
+pub spec fn passing_at(route: Route, delays: Delays, mark: Int, times: Times) -> Passing {
+  require 0 <= mark < route.due.size
+
+  Passing {
     is_scoring: is_outside(route.zones, route.place_of(mark)),
     due: route.due[mark] + delays.approved_up_to(route.place_of(mark)),
+    left: times.left,
+    reached: times.reached,
+  }
+}
+
+pub spec fn times_of(route: Route, readings: [Reading]) -> [Times] {
+  range_list(0, route.due.size).map(mark => Times {
     left: left_time(readings, route.place_of(mark)),
     reached: reached_time(readings, route.place_of(mark)),
   })

@@ -6,7 +6,7 @@ import ./kernel
 import ./lateness { Lateness }
 import ./penalty { Passings, Tally }
 import ./route { Route }
-import ./score_spec { is_score, passings_of }
+import ./score_spec { is_score, passings_of, times_of }
 
 pub data Scorecard { car: Text, tally: Tally, credited_ms: Int, diagnosis: Diagnosis? }
 
@@ -36,7 +36,7 @@ pub fn score(route: Route, car: Str, log: CarLog, delays: Delays) -> Scorecard {
     reached: times.reached,
   }
 
-  prove passings.rows() == passings_of(route, delays, log.readings)
+  prove passings.rows() == passings_of(route, delays, times_of(route, log.readings))
   var lateness = Lateness.new(route.mark_count())
   lateness.add(route.rules, passings)
   Scorecard {

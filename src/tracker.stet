@@ -1,61 +1,80 @@
 // Scores a car as its readings come, without keeping them. `scoring.score` is the plain version.
-import ./car_log { Reading }
+import ./car_log { Reading, is_left, is_reached }
 import ./delays { Delays }
 import ./diagnosis { diagnose }
-import ./kernel
-import ./lateness { Lateness, block_marks }
-import ./penalty { Deviation, Passings, Tally }
+import ./mark_sheet { MarkSheet, several }
 import ./route { Route }
+import ./score_spec { Times, times_of }
 import ./scoring { Scorecard }
-import ./units { Arrival, Distance, Time, max_distance, never_reached }
+import ./units { Arrival, Time, max_distance, never_reached }
 
-// Marks are tallied this many at a time, while their times are still in the cache.
-const batch_marks = 16 * block_marks
-
-// The most marks that `pass_several` takes.
-pub const several = 256
-const room = batch_marks + several
+// Before the first reading, the car is at the start.
+const at_start = Reading { time: 0, distance: 0 }
 
 pub type Tracker {
-  pub readonly route: read Route,
-  delays: read Delays,
-
-  // Before the first reading, the car is at the start.
-  pub readonly last: Reading = Reading { time: 0, distance: 0 },
+  pub readonly last: Reading = at_start,
 
   // The places of the last mark that the car has reached and of the next, or places that it can't
   // be at if there are none.
   last_mark: Int = -1,
   pub readonly next_mark: Int,
+  pub readonly sheet: MarkSheet,
+  pub readonly readings: ProofOnly<List<Reading>> = proof_only([]),
+}
+  claim every method {
+    identical(@sheet.route, old @sheet.route) and identical(@sheet.delays, old @sheet.delays)
+  }
 
-  // The times at the marks that are reached, but not yet tallied. The last can still be left later.
-  waiting: Size = 0,
-  left: [Time; room] = [0; room],
-  reached: [Arrival; room] = [0; room],
-  due: [Time; room] = [0; room],  // Scratch space for `tally_waiting`.
-  tallied: Size = 0,
-  tally: Tally = Tally {},
-  lateness: Lateness,
+// The sheet has just the marks that the car has reached, with the times that its readings give.
+pub spec fn Tracker.is_up_to_date(self) -> Bool {
+  @knows_its_marks()
+    and @last_mark <= @last.distance < @next_mark
+    and @last == (@readings.last() else at_start)
+    and (every reading in @readings { @last.follows(reading) })
+    and every i in 0..@sheet.times.size {
+      is_left(@readings, @sheet.route.place_of(i), @sheet.times[i].left)
+        and is_reached(@readings, @sheet.route.place_of(i), @sheet.times[i].reached)
+    }
+}
+
+spec fn Tracker.knows_its_marks(self) -> Bool {
+  (route, reached) = (@sheet.route, @sheet.times.size)
+  reached <= route.due.size
+    and @last_mark == (if reached == 0 { -1 } else { route.place_of(reached - 1) })
+    and @next_mark
+      == if reached == route.due.size { max_distance + 1 } else { route.place_of(reached) }
 }
 
 pub fn Tracker.new(route: Route, delays: Delays) -> Tracker {
-  Tracker { route, delays, next_mark: route.mark(0), lateness: Lateness.new(route.mark_count()) }
+  claim result.is_up_to_date() and result.readings == []
+  claim identical(result.sheet.route, route) and identical(result.sheet.delays, delays)
+
+  Tracker { next_mark: route.mark(0), sheet: MarkSheet.new(route, delays) }
 }
 
 pub inline fn Tracker.add(edit self, reading: Reading, line: Int) {
+  claim succeeds == reading.follows(old @last)
+  claim if succeeds and (old self).is_up_to_date() {
+    @is_up_to_date() and @readings == old @readings + [reading]
+  }
+
   reading.check_follows(@last, line)
   @add_in_order(reading)
 }
 
 // Adds a reading that's known to follow the last.
 pub inline fn Tracker.add_in_order(edit self, reading: Reading) {
+  claim @readings == old @readings + [reading]
+  claim if (old self).is_up_to_date() and reading.follows(old @last) { @is_up_to_date() }
+
   if reading.distance >= @next_mark {
     @pass_marks(reading)
   } else if reading.distance == @last_mark {
-    @left[@waiting - 1] = reading.time
+    @sheet.leave_last_at(reading.time)
   }
 
   @last = reading
+  @readings = proof_only(@readings + [reading])
 }
 
 pub fn Tracker.is_on_mark(self) -> Bool { @last.distance == @last_mark }
@@ -66,88 +85,83 @@ pub fn Tracker.next_change(self) -> Int {
   if @is_on_mark() { @last_mark + 1 } else { @next_mark }
 }
 
+// The sheet is `before`, and then marks that the car passed on its way from `@last` to `distance`,
+// where it was at `time`.
+spec fn Tracker.has_passed(self, before: [Times], distance: Int, time: Int) -> Bool {
+  @knows_its_marks()
+    and @last_mark <= distance
+    and before.is_prefix_of(@sheet.times)
+    and every i in before.size..@sheet.times.size {
+      @sheet.times[i].reached == time
+        and @sheet.times[i].left
+          == if @sheet.route.place_of(i) == distance { time } else { @last.time }
+    }
+}
+
 fn Tracker.pass_marks(edit self, reading: Reading) {
+  spec is_sound = (old self).knows_its_marks() and old @last_mark <= reading.distance
+  claim @last == old @last and @readings == old @readings and reading.distance < @next_mark
+  claim if is_sound {
+    @has_passed(old @sheet.times, reading.distance, reading.time)
+  }
+
   while @next_mark <= reading.distance {
+    invariant if is_sound {
+      @has_passed(old @sheet.times, reading.distance, reading.time)
+    }
+
     @pass_mark(if @next_mark == reading.distance { reading.time } else { @last.time }, reading.time)
   }
 }
 
 inline fn Tracker.pass_mark(edit self, left: Time, reached: Arrival) {
-  if @waiting >= batch_marks { @tally_waiting(batch_marks) }
-  (@left[@waiting], @reached[@waiting]) = (left, reached)
-  @note_marks_reached(1)
+  claim @sheet.times == old @sheet.times + [Times { left, reached }]
+  claim @last == old @last and @readings == old @readings
+  claim if @sheet.times.size <= @sheet.route.due.size { @knows_its_marks() }
+
+  @sheet.add(left, reached)
+  @find_marks()
 }
 
-// Passes `count` marks. `write` gets room for the times at `several`, and fills in at least these.
-// The car must have left the mark before them, and the next reading must be short of the mark
-// after.
+// Passes `count` marks, whose times are written as for `MarkSheet.add_several`. The car must have
+// left the mark before them, and the next reading must be short of the mark after.
 pub inline fn Tracker.pass_several(edit self, count: Size, write: fn(edit [Time], edit [Arrival])) {
   require 1 <= count <= several
 
-  if @waiting >= batch_marks { @tally_waiting(batch_marks) }
-  at = @waiting
-  write(edit @left[at..at + several], edit @reached[at..at + several])
-  @note_marks_reached(count)
+  @sheet.add_several(count, write)
+  @find_marks()
 }
 
-inline fn Tracker.note_marks_reached(edit self, count: Size) {
-  @waiting += count
-  @last_mark = @route.mark(@marks_reached() - 1)
-  @next_mark = if @last_mark == @route.schedule.finish {
+inline fn Tracker.find_marks(edit self) {
+  @last_mark = @sheet.route.mark(@sheet.size() - 1)
+  @next_mark = if @last_mark == @sheet.route.schedule.finish {
     max_distance + 1
   } else {
-    @route.mark(@marks_reached())
+    @sheet.route.mark(@sheet.size())
   }
-}
-
-fn Tracker.marks_reached(self) -> Size { @tallied + @waiting }
-
-fn Tracker.tally_waiting(edit self, count: Size) {
-  (from, to) = (@tallied, @tallied + count)
-  @delays.write_due_times(@route, from, edit @due[..count])
-  passings = Passings {
-    is_scoring: @route.is_scoring[from..to],
-    due: @due[..count],
-    left: @left[..count],
-    reached: @reached[..count],
-  }
-
-  @tally = joined(@tally, kernel.tally(@route.rules, passings), from)
-  @lateness.add(@route.rules, passings)
-  @tallied += count
-  @waiting -= count
-  @left.copy_items(count, 0, @waiting)
-  @reached.copy_items(count, 0, @waiting)
-}
-
-// `later` is the tally of the marks from `from` on, which it counts from 0.
-fn joined(earlier: Tally, later: Tally, from: Size) -> Tally {
-  Tally {
-    early_points: earlier.early_points + later.early_points,
-    late_points: earlier.late_points + later.late_points,
-    gap_points: earlier.gap_points + later.gap_points,
-    gap_marks: earlier.gap_marks + later.gap_marks,
-    worst_early: worse(earlier.worst_early, later.worst_early, from),
-    worst_late: worse(earlier.worst_late, later.worst_late, from),
-  }
-}
-
-fn worse(earlier: Deviation?, later: Deviation?, from: Size) -> Deviation? {
-  if later is some(found) and found.ms > (earlier?.ms else 0) {
-    return Deviation { mark: from + found.mark, ms: found.ms }
-  }
-
-  earlier
 }
 
 // The log has ended, so the marks that remain were never reached.
 pub fn Tracker.finish(edit self, car: Str) -> Scorecard {
-  while @marks_reached() < @route.mark_count() { @pass_mark(@last.time, never_reached) }
-  @tally_waiting(@waiting)
+  spec is_sound = (old self).is_up_to_date()
+  claim if is_sound {
+    result.is_for(@sheet.route, car, @sheet.delays, old @readings)
+  }
+
+  while @sheet.size() < @sheet.route.mark_count() {
+    invariant if is_sound {
+      @has_passed(old @sheet.times, max_distance + 1, never_reached)
+    }
+
+    @pass_mark(@last.time, never_reached)
+  }
+
+  prove if is_sound { @sheet.times == times_of(@sheet.route, @readings) }
+  tally = @sheet.final_tally()
   Scorecard {
     car,
-    tally: @tally,
-    credited_ms: @delays.credit_at(@route.schedule.finish),
-    diagnosis: diagnose(@route, @lateness),
+    tally,
+    credited_ms: @sheet.delays.credit_at(@sheet.route.schedule.finish),
+    diagnosis: diagnose(@sheet.route, @sheet.lateness),
   }
 }
