@@ -1,14 +1,25 @@
 // Reads a car's log, which has a line of "seconds,km" for each reading.
 import ./car_log { CarLog, Reading }
 import ./input { invalid, read_km, read_seconds }
+import ./log_spec {
+  are_valid, faults_last, is_log, is_skipped, lines_of, reading_on, readings_in, readings_on,
+}
 
 pub const byte_order_mark = "\u{feff}"
 
 // The plain version, which `log_reader` is tested against.
 pub fn parse(bytes: [u8]) -> CarLog {
+  claim succeeds == is_log(bytes)
+  claim if succeeds { result.readings == readings_in(bytes) }
+
+  spec lines = lines_of(bytes)
   var log = CarLog.new(), line = 0
   for text in (bytes.strip_prefix(byte_order_mark) else bytes).split('\n') {
+    invariant 0 <= line <= lines.size and _rest.remaining() == lines[line..]
+    invariant are_valid(lines[..line]) and log.readings == readings_on(lines[..line])
+
     line += 1
+    proof faults_last(lines, line)
     if read_line(text, line) is some(reading) { log.add(reading, line) }
   }
 
@@ -18,6 +29,9 @@ pub fn parse(bytes: [u8]) -> CarLog {
 // Returns none for a blank line or the header. Only this one header is skipped, since another may
 // mean that the columns are swapped or in other units.
 pub fn read_line(text: [u8], line: Int) -> Reading? {
+  claim succeeds == (reading_on(text) is not none or is_skipped(text, is_first: line == 1))
+  claim if succeeds { result == reading_on(text) }
+
   if text.trim().is_empty() { return none }
   (first, some(second)) = text.cut(',') else fail invalid(line, "expected 'seconds,km'")
   (seconds, km) = (first.trim(), second.trim())
