@@ -1,0 +1,109 @@
+// Ties the places of a line's digits to its reading, for the quick readers. Nothing here is built.
+import ./input { Scale, digit_at, eight_places, number_in, scaled }
+import ./log_spec { reading_on }
+import ./units { max_distance, max_time }
+
+// Where a line has its two numbers, and its size with its ending. A number with no point has that
+// at its end.
+pub spec data Shape { point: Int, comma: Int, km_point: Int, end: Int, width: Int }
+
+pub spec fn Shape.is_sound(self) -> Bool {
+  are_number_places(0, @point, @comma)
+    and are_number_places(@comma + 1, @km_point, @end)
+    and @end < @width <= @end + 2
+}
+
+pub spec fn are_number_places(start: Int, point: Int, end: Int) -> Bool {
+  start < point <= start + 8 and (end == point or point + 1 < end <= point + 17)
+}
+
+pub spec fn is_number(text: [u8], start: Int, point: Int, end: Int) -> Bool {
+  0 <= start
+    and end <= text.size
+    and are_number_places(start, point, end)
+    and every i in start..end {
+      if i == point { text[i] == '.' } else { '0' <= text[i] <= '9' }
+    }
+}
+
+// The line that starts at `at` has this shape.
+pub spec fn Shape.fits(self, text: [u8], at: Int) -> Bool {
+  @is_sound()
+    and 0 <= at <= text.size - @width
+    and is_number(text, at, at + @point, at + @comma)
+    and text[at + @comma] == ','
+    and is_number(text, at + @comma + 1, at + @km_point, at + @end)
+    and (@width == @end + 1 or text[at + @end] == '\r')
+    and text[at + @width - 1] == '\n'
+}
+
+// `at..next` is one whole line, as a logger writes it.
+pub spec fn is_quick(text: [u8], at: Int, next: Int) -> Bool {
+  claim if result {
+    0 <= at < next <= text.size
+      and '0' <= text[at] <= '9'
+      and text[next - 1] == '\n'
+      and not text[at..next - 1].has('\n')
+  }
+
+  any shape: Shape { shape.fits(text, at) and next == at + shape.width }
+}
+
+pub spec fn number_at(text: [u8], start: Int, point: Int, end: Int, scale: Scale) -> Int {
+  opaque
+
+  claim result >= 0
+
+  whole = eight_places(text, point - 8, start, point)
+  scaled(whole, eight_places(text, point + 1, point + 1, end), scale)
+}
+
+pub spec fn Shape.time(self, text: [u8], at: Int) -> Int {
+  number_at(text, at, at + @point, at + @comma, 1000)
+}
+
+pub spec fn Shape.distance(self, text: [u8], at: Int) -> Int {
+  number_at(text, at + @comma + 1, at + @km_point, at + @end, 1_000_000)
+}
+
+// A line that fits a shape has the reading that its digits there give, if that's in range.
+pub proof fn shape_gives_reading(shape: Shape, text: [u8], at: Int) {
+  require shape.fits(text, at)
+
+  spec line = text[at..at + shape.width - 1]
+  claim if reading_on(line) is some(reading) {
+    reading.time == shape.time(text, at) and reading.distance == shape.distance(text, at)
+  } else {
+    shape.time(text, at) > max_time or shape.distance(text, at) > max_distance
+  }
+
+  (comma, end) = (at + shape.comma, at + shape.end)
+  prove line.find(',') == shape.comma
+  prove line[..shape.comma].trim() == text[at..comma]
+  prove line[shape.comma + 1..].trim() == text[comma + 1..end]
+  places_give_number(text, at, at + shape.point, comma, 1000)
+  places_give_number(text, comma + 1, at + shape.km_point, end, 1_000_000)
+  unfold reading_on(line)
+}
+
+proof fn places_give_number(text: [u8], start: Int, point: Int, end: Int, scale: Scale) {
+  require is_number(text, start, point, end)
+  claim number_in(text[start..end], scale) == number_at(text, start, point, end, scale)
+
+  (whole, after_point) = text[start..end].cut('.')
+  fraction = after_point else ['0']
+  prove text[start..end].find('.') == if point < end { some(point - start) } else { none }
+  prove whole == text[start..point]
+  prove if point < end { fraction == text[point + 1..end] }
+  prove eight_places(fraction, 0, 0, fraction.size) == eight_places(text, point + 1, point + 1, end)
+  whole_fits_eight_places(text, start, point)
+  unfold number_at(text, start, point, end, scale)
+}
+
+proof fn whole_fits_eight_places(text: [u8], start: Int, point: Int) {
+  require 0 <= start <= point <= text.size, point <= start + 8
+  require every i in start..point { '0' <= text[i] <= '9' }
+  claim value_of_digits(text[start..point], 10) == eight_places(text, point - 8, start, point)
+
+  if start < point { whole_fits_eight_places(text, start, point - 1) }
+}
