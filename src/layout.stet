@@ -1,15 +1,18 @@
 // A logger mostly writes line after line with its digits in the same places. Such lines are in
 // order if their text is, so they can be checked 64 bytes at a time without reading their numbers.
-part run_scan
+part run_scan, proofs/layout
 
 import masks
 import ./car_log { Reading }
-import ./quick_line { eight_digits }
+import ./input { Scale, digit_at }
+import ./line_shape { Shape, fits_byte_by_byte, is_number, is_quick, number_at }
+import ./quick_line { eight_digits, has_digits, whole_number, word_gives_whole }
 import ./units { Distance, Time }
 
 type Offset = Int where 0 <= it < 64
 type WholeDigits = Int where 1 <= it <= 8
 type Width = Int where 4 <= it <= 64
+pub type UnitPlaces = Int where 0 <= it <= 6
 type BlockLines = Int where 1 <= it <= 4
 
 // Where a number is in its line. If it has no places, `point` is its end.
@@ -33,6 +36,7 @@ pub type Layout {
   // a word hold their values.
   pub readonly below_unit: Offset,
   pub readonly below_unit_bits: u64,
+  pub readonly unit_places: UnitPlaces,
 
   // The rest describe a block, which is up to four lines that fit in 64 bytes.
   block_lines: BlockLines,
@@ -43,10 +47,27 @@ pub type Layout {
   in_units: u64,    // and for each byte of a km down to its unit.
   gatherer: u64,    // See `lines_stepped`.
 }
+  claim @has_sound_columns()
+  claim @block_lines == min(64 / @width, 4) and @block_size == @block_lines * @width
+  claim every nth in 0..@block_lines {
+    every at in nth * @width..nth * @width + @width {
+      describes(@shape(), @below_unit, at - nth * @width, at, @least, @range, @in_number, @in_units)
+    }
+  }
 
-// `line` must be one that `quick_line` accepts, with its line ending. The unit is 10^-unit_places
-// km.
-pub fn Layout.of_line(line: [u8], unit_places: Int) -> Layout {
+  claim every at in @block_size..64 { not has_bit(@in_units, at) }
+  claim @gatherer == gatherer_for(@block_lines, @block_lines, @width, @below_unit)
+  claim picks_time(@seconds.point, @km.start - 1, @time_order, @time_bits, 8)
+
+// The unit is 10^-unit_places km.
+pub fn Layout.of_line(line: [u8], unit_places: UnitPlaces) -> Layout {
+  proved require is_quick(line, 0, line.size)
+  claim result.shape().fits(line, 0) and result.width == line.size
+  claim result.unit_places == unit_places
+
+  spec shape = shape_of(line)
+  proof line_has_its_shape(line)
+  proof fits_byte_by_byte(shape, line, 0)
   comma = line.find_or_end(',')
   km = Column.of_number(line, comma + 1, line.trim_end().size)
   below_unit = km.point + if km.places == 0 { 0 } else { 1 + min(unit_places, km.places) }
@@ -54,10 +75,42 @@ pub fn Layout.of_line(line: [u8], unit_places: Int) -> Layout {
   var least = [u8(0); 64], range = [u8(255); 64], in_number: u64 = 0, in_units: u64 = 0
   var gatherer: u64 = 0
   for nth in 0..block_lines {
+    invariant gatherer == gatherer_for(nth, block_lines, line.size, below_unit)
+    invariant every at in nth * line.size..64 {
+      not has_bit(in_number, at) and not has_bit(in_units, at)
+    }
+
+    invariant every done in 0..nth {
+      every at in done * line.size..done * line.size + line.size {
+        describes(shape, below_unit, at - done * line.size, at, least, range, in_number, in_units)
+      }
+    }
+
     start = nth * line.size
+    spec before = (least, range, in_number, in_units)
     gatherer |= u64(1) << (64 - block_lines + nth - (start + below_unit))
     for offset, byte in line {
+      invariant every i in start + offset..64 {
+        not has_bit(in_number, i) and not has_bit(in_units, i)
+      }
+
+      invariant every i in start..start + offset {
+        describes(shape, below_unit, i - start, i, least, range, in_number, in_units)
+      }
+
+      invariant every i in 0..start {
+        least[i] == before.0[i]
+          and range[i] == before.1[i]
+          and has_bit(in_number, i) == has_bit(before.2, i)
+          and has_bit(in_units, i) == has_bit(before.3, i)
+      }
+
       at = start + offset
+      proof {
+        sets_one_bit(in_number, at)
+        sets_one_bit(in_units, at)
+      }
+
       (least[at], range[at]) = if byte.is_digit() { ('0', 9) } else { (byte, 0) }
       if byte.is_digit() or byte == '.' { in_number |= u64(1) << at }
       if comma < offset < below_unit { in_units |= u64(1) << at }
@@ -65,16 +118,7 @@ pub fn Layout.of_line(line: [u8], unit_places: Int) -> Layout {
   }
 
   seconds = Column.of_number(line, 0, comma)
-  var time_order: TimeOrder = [0; 16], time_bits = [u16(0); 32]
-  for digit in 0..8 {
-    at = seconds.point + digit - if digit < 5 { 5 } else { 4 }
-    if not (0 <= at < comma) { continue }
-    time_order[digit] = TimeOffset(at)
-    for time in 0..8 {
-      time_bits[4 * time + digit / 2] |= u16(0x0f) << (8 * (digit % 2))
-    }
-  }
-
+  (time_order, time_bits) = time_picker(seconds.point, comma)
   Layout {
     width: line.size,
     seconds,
@@ -83,6 +127,7 @@ pub fn Layout.of_line(line: [u8], unit_places: Int) -> Layout {
     time_bits,
     below_unit,
     below_unit_bits: digit_bits((km.places - unit_places).clamp(0, 8)),
+    unit_places,
     block_lines,
     block_size: block_lines * line.size,
     least,
@@ -91,6 +136,28 @@ pub fn Layout.of_line(line: [u8], unit_places: Int) -> Layout {
     in_units,
     gatherer,
   }
+}
+
+fn time_picker(point: Offset, comma: Size) -> (TimeOrder, [u16; 32]) {
+  claim picks_time(point, comma, result.0, result.1, 8)
+
+  var order: TimeOrder = [0; 16], bits = [u16(0); 32]
+  for digit in 0..8 {
+    invariant picks_time(point, comma, order, bits, digit)
+
+    at = point + digit - if digit < 5 { 5 } else { 4 }
+    if not (0 <= at < comma) { continue }
+    order[digit] = TimeOffset(at)
+    for time in 0..8 {
+      invariant every k in 0..32 {
+        bits[k] == pair_bits(point, comma, k % 4, if k / 4 < time { digit + 1 } else { digit })
+      }
+
+      bits[4 * time + digit / 2] |= if digit % 2 == 0 { 0x000f } else { 0x0f00 }
+    }
+  }
+
+  (order, bits)
 }
 
 // Whether a line's digits are its exact time and distance, and the time's fit in one word.
@@ -106,30 +173,54 @@ fn Column.of_number(line: [u8], start: Size, end: Size) -> Column {
 
 // Takes the values of this many digits from the start of a word.
 fn digit_bits(digits: Int) -> u64 {
+  require 0 <= digits <= 8
+  claim are_digit_bits(result, digits)
+
   if digits == 0 { 0 } else { u64(0x0f0f_0f0f_0f0f_0f0f) >> (64 - 8 * digits) }
 }
 
 pub fn Layout.fits(self, line: [u8]) -> Bool {
+  claim if result { line.size == @width and @shape().fits(line, 0) }
+
   if line.size != @width { return false }
   for at, byte in line {
     if byte -% @least[at] > @range[at] { return false }
   }
 
+  proof fits_byte_by_byte(@shape(), line, 0)
   true
 }
 
 // These read the line that starts at `line`. It must fit, and its numbers must be in range.
 pub inline fn Layout.distance(self, text: [u8], line: Size) -> Distance {
+  claim if @shape().fits(text, line) { result == @shape().distance(text, line) }
+
   @km.number(text, line, 1_000_000)
 }
 
 pub inline fn Layout.reading(self, text: [u8], line: Size) -> Reading {
+  claim if @shape().fits(text, line) {
+    result.time == @shape().time(text, line) and result.distance == @shape().distance(text, line)
+  }
+
   Reading { time: Time(@seconds.number(text, line, 1000)), distance: @distance(text, line) }
 }
 
-inline fn Column.number(self, text: [u8], line: Size, scale: Int) -> Int {
-  whole = (text.load_le64(line + @start) & 0x0f0f_0f0f_0f0f_0f0f) <<% (64 - 8 * @whole)
+inline fn Column.number(self, text: [u8], line: Size, scale: Scale) -> Int {
+  spec is_there = @is_sound() and is_number(text, line + @start, line + @point, line + @end())
+  claim if is_there {
+    result == number_at(text, line + @start, line + @point, line + @end(), scale)
+  }
+
+  whole = text.load_le64(line + @start) & 0x0f0f_0f0f_0f0f_0f0f
   fraction = text.load_le64(line + @point + 1) & @place_bits
+  proof if is_there {
+    bits_keep_digits(text, line + @start, 0x0f0f_0f0f_0f0f_0f0f, 8)
+    word_gives_whole(whole, text, line + @start, @whole)
+    bits_keep_digits(text, line + @point + 1, @place_bits, @places)
+    prove has_digits(fraction, text, line + @point + 1, @places)
+  }
+
   step = 100_000_000 / scale
-  eight_digits(whole) * scale + (eight_digits(fraction) + step / 2) / step
+  whole_number(whole, @whole) * scale + (eight_digits(fraction) + step / 2) / step
 }

@@ -37,6 +37,26 @@ pub spec fn Shape.fits(self, text: [u8], at: Int) -> Bool {
     and text[at + @width - 1] == '\n'
 }
 
+pub spec fn Shape.has_digit_at(self, offset: Int) -> Bool {
+  0 <= offset < @end and offset != @point and offset != @comma and offset != @km_point
+}
+
+// The line with this shape whose digits are all 0.
+pub spec fn Shape.least_at(self, offset: Int) -> u8 {
+  if @has_digit_at(offset) { return '0' }
+  if offset == @comma { return ',' }
+  if offset < @end { '.' } else if offset < @width - 1 { '\r' } else { '\n' }
+}
+
+pub spec fn Shape.allows(self, offset: Int, byte: u8) -> Bool {
+  if @has_digit_at(offset) { '0' <= byte <= '9' } else { byte == @least_at(offset) }
+}
+
+pub proof fn fits_byte_by_byte(shape: Shape, text: [u8], at: Int) {
+  require shape.is_sound(), 0 <= at <= text.size - shape.width
+  claim shape.fits(text, at) == every i in at..at + shape.width { shape.allows(i - at, text[i]) }
+}
+
 // `at..next` is one whole line, as a logger writes it.
 pub spec fn is_quick(text: [u8], at: Int, next: Int) -> Bool {
   claim if result {
@@ -106,4 +126,13 @@ proof fn whole_fits_eight_places(text: [u8], start: Int, point: Int) {
   claim value_of_digits(text[start..point], 10) == eight_places(text, point - 8, start, point)
 
   if start < point { whole_fits_eight_places(text, start, point - 1) }
+}
+
+pub proof fn quick_in_part(text: [u8], at: Int, next: Int, end: Int) {
+  require is_quick(text, at, next), next <= end <= text.size
+  claim is_quick(text[at..end], 0, next - at)
+
+  prove every shape: Shape {
+    if shape.fits(text, at) and next == at + shape.width { shape.fits(text[at..end], 0) }
+  }
 }

@@ -1,5 +1,6 @@
 // Scores a log's text a piece at a time.
 import ./delays { Delays }
+import ./line_shape { is_quick, quick_in_part }
 import ./log_file { byte_order_mark, read_line }
 import ./quick_line { quick_line }
 import ./route { Route }
@@ -77,6 +78,7 @@ fn Reader.add(edit self, text: [u8], is_last: Bool) -> Size {
     if quick_line(text, at) is some((reading, next)) {
       @tracker.add(reading, line)
       @lines_read = line
+      proof quick_in_part(text, at, next, text.size)
       at = if line < @next_try { next } else { next + @add_run_after(text[at..], next - at) }
     } else {
       end = at + text[at..].find_or_end('\n')
@@ -99,6 +101,8 @@ fn Reader.add(edit self, text: [u8], is_last: Bool) -> Size {
 // The first `width` bytes of `text` are the line that was just read. Adds any run of lines like it,
 // and returns their size.
 fn Reader.add_run_after(edit self, text: [u8], width: Size) -> Size {
+  proved require is_quick(text, 0, width)
+
   if text.size < shortest_run { return 0 }
   size = @runs.add(edit @tracker, text, width)
   @lines_read += size / width

@@ -1,6 +1,7 @@
 // Scores a run of lines that share a layout. Only those on either side of a mark are read.
 import ./car_log { Reading }
 import ./layout { Layout, Steps, TimeOrder, longest_run }
+import ./line_shape { Shape, is_quick }
 import ./mark_sheet { several }
 import ./quick_line { quick_line }
 import ./route { Spacing }
@@ -17,9 +18,8 @@ type TimeDigits = [u8; 8 * several]
 type Apart = Distance where it >= 1
 
 pub type RunReader {
-  // The largest power of ten up to a km that the marks are multiples of, and its places in km.
+  // The largest power of ten up to a km that the marks are multiples of.
   unit: Int,
-  unit_places: Int,
   layout: Layout,
   steps: Steps = [0; longest_run / 4],
   left: TimeDigits = [0; 8 * several],
@@ -29,13 +29,20 @@ pub type RunReader {
 pub fn RunReader.new(spacing: Spacing) -> RunReader {
   var unit = mm_per_km, unit_places = 0
   while spacing % unit != 0 { (unit, unit_places) = (unit / 10, unit_places + 1) }
-  RunReader { unit, unit_places, layout: Layout.of_line("0,0\n", unit_places) }
+  prove Shape { point: 1, comma: 1, km_point: 3, end: 3, width: 4 }.fits("0,0\n", 0)
+  RunReader { unit, layout: Layout.of_line("0,0\n", unit_places) }
 }
 
 // The first `width` bytes of `text` are the line of the tracker's last reading. Adds the lines
 // after it, for as long as they're like it and plainly valid, and returns their size.
 pub fn RunReader.add(edit self, edit tracker: Tracker, text: [u8], width: Size) -> Size {
-  if not @layout.fits(text[..width]) { @layout = Layout.of_line(text[..width], @unit_places) }
+  proved require is_quick(text, 0, width)
+
+  proof line_shape.quick_in_part(text, 0, width, width)
+  if not @layout.fits(text[..width]) {
+    @layout = Layout.of_line(text[..width], @layout.unit_places)
+  }
+
   (size, steps) = @layout.scan(text[..min(text.size - spare, longest_run)], edit @steps)
 
   // If the last line's numbers are in range, then so are the others'.
