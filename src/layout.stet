@@ -1,10 +1,12 @@
 // A logger mostly writes line after line with its digits in the same places. Such lines are in
 // order if their text is, so they can be checked 64 bytes at a time without reading their numbers.
-part run_scan, proofs/layout
+part run_scan, proofs/layout, proofs/run_scan
 
+import lemmas
 import masks
 import ./car_log { Reading }
 import ./input { Scale, digit_at }
+import ./line_order { change_at, has_rise, is_in_order }
 import ./line_shape { Shape, fits_byte_by_byte, is_number, is_quick, number_at }
 import ./quick_line { eight_digits, has_digits, whole_number, word_gives_whole }
 import ./units { Distance, Time }

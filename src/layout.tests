@@ -4,7 +4,7 @@ const spare = " ".repeat(64)
 
 fn Layout.scanned(self, text: [u8]) -> (Size, List<u16>) {
   var steps: Steps = [0; longest_run / 4]
-  (size, count) = @scan(text, edit steps)
+  (size, count) = @scan(text, text.size, edit steps)
   (size, copy steps[..count])
 }
 

@@ -43,7 +43,7 @@ pub fn RunReader.add(edit self, edit tracker: Tracker, text: [u8], width: Size) 
     @layout = Layout.of_line(text[..width], @layout.unit_places)
   }
 
-  (size, steps) = @layout.scan(text[..min(text.size - spare, longest_run)], edit @steps)
+  (size, steps) = @layout.scan(text, min(text.size - spare, longest_run), edit @steps)
 
   // If the last line's numbers are in range, then so are the others'.
   (last, _) = quick_line(text, size) else return 0
