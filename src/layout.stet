@@ -6,7 +6,10 @@ import lemmas
 import masks
 import ./car_log { Reading }
 import ./input { Scale, digit_at }
-import ./line_order { change_at, has_rise, is_in_order }
+import ./line_order {
+  UnitPlaces, change_at, has_rise, is_in_order, km_splits_at_unit, text_order_is_number_order,
+  unit_of,
+}
 import ./line_shape { Shape, fits_byte_by_byte, is_number, is_quick, number_at }
 import ./quick_line { eight_digits, has_digits, whole_number, word_gives_whole }
 import ./units { Distance, Time }
@@ -14,7 +17,6 @@ import ./units { Distance, Time }
 type Offset = Int where 0 <= it < 64
 type WholeDigits = Int where 1 <= it <= 8
 type Width = Int where 4 <= it <= 64
-pub type UnitPlaces = Int where 0 <= it <= 6
 type BlockLines = Int where 1 <= it <= 4
 
 // Where a number is in its line. If it has no places, `point` is its end.

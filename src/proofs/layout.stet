@@ -125,6 +125,82 @@ proof fn only_shape(shape: Shape, line: [u8]) {
   prove line[shape.comma + 1..shape.end].find_or_end('.') == shape.km_point - shape.comma - 1
 }
 
+pub spec fn Layout.unit(self) -> Int { unit_of(@unit_places) }
+
+// What a scan finds in the text of a line and the next is true of their numbers.
+pub proof fn next_line_follows(layout: Layout, text: [u8], line: Int) {
+  require layout.goes_on(text, line)
+
+  spec shape = layout.shape()
+  spec at = line * layout.width
+  spec next = at + layout.width
+  claim shape.fits(text, at) and shape.fits(text, next)
+  claim shape.time(text, at) <= shape.time(text, next)
+  claim shape.distance(text, at) <= shape.distance(text, next)
+  claim if layout.is_compact() {
+    layout.is_before_step(text, line)
+      == (shape.distance(text, at) / layout.unit() < shape.distance(text, next) / layout.unit())
+  }
+
+  unfold layout.goes_on(text, line)
+  unfold layout.is_before_step(text, line)
+  (width, comma, point, end) = (layout.width, at + shape.comma, at + shape.km_point, at + shape.end)
+  text_order_is_number_order(text, at, at + shape.point, comma, comma, width, 1000)
+  text_order_is_number_order(text, comma + 1, point, end, end, width, 1_000_000)
+  if layout.is_compact() {
+    text_order_is_number_order(
+      text,
+      comma + 1,
+      point,
+      at + layout.below_unit,
+      end,
+      width,
+      1_000_000,
+    )
+    digits_give_units(layout, text, at)
+    digits_give_units(layout, text, next)
+  }
+}
+
+proof fn digits_give_units(layout: Layout, text: [u8], at: Int) {
+  spec shape = layout.shape()
+  spec distance = shape.distance(text, at)
+  spec cut = at + layout.below_unit
+
+  require layout.is_compact(), shape.fits(text, at)
+
+  claim distance / layout.unit() * layout.unit()
+    == number_at(text, at + shape.comma + 1, at + shape.km_point, cut, 1_000_000)
+  claim (distance % layout.unit() == 0) == every i in cut..at + shape.end { text[i] == '0' }
+
+  km_splits_at_unit(
+    text,
+    at + shape.comma + 1,
+    at + shape.km_point,
+    at + shape.end,
+    layout.unit_places,
+  )
+  cases layout.unit_places
+}
+
+// The run reader's test of whether the line at `at` is at a whole unit.
+pub spec fn Layout.is_at_unit(self, text: [u8], at: Int) -> Bool {
+  0 <= at + @below_unit <= text.size - 8
+    and text.load_le64(at + @below_unit) & @below_unit_bits == 0
+}
+
+pub proof fn word_shows_whole_unit(layout: Layout, text: [u8], at: Int) {
+  require layout.is_compact(), layout.shape().fits(text, at), at + 64 <= text.size
+  claim layout.is_at_unit(text, at) == (layout.shape().distance(text, at) % layout.unit() == 0)
+
+  (cut, end) = (at + layout.below_unit, at + layout.shape().end)
+  word = text.load_le64(cut) & layout.below_unit_bits
+  digits_give_units(layout, text, at)
+  bits_keep_digits(text, cut, layout.below_unit_bits, end - cut)
+  prove (word == 0) == every k in 0..8 { byte_of(word, k) == 0 } by bits
+  prove every i in cut..end { (text[i] == '0') == (byte_of(word, i - cut) == 0) }
+}
+
 proof fn sets_one_bit(mask: u64, at: Int) {
   require 0 <= at < 64
   claim every k in 0..64 {
