@@ -1,10 +1,14 @@
 // Scores a run of lines that share a layout. Only those on either side of a mark are read.
+part proofs/run_times
+
 import ./car_log { Reading }
-import ./layout { Layout, Steps, TimeOrder, longest_run }
-import ./line_shape { Shape, is_quick }
+import ./input { digit_at }
+import ./layout { Layout, Steps, TimeOrder, longest_run, time_digit_offset }
+import ./line_shape { Shape, is_quick, number_at }
 import ./mark_sheet { several }
 import ./quick_line { quick_line }
 import ./route { Spacing }
+import ./score_spec { Times }
 import ./tracker { Tracker }
 import ./units { Arrival, Distance, Time, mm_per_km }
 
@@ -101,16 +105,51 @@ fn RunReader.count_off_marks(
   var first = (tracker.next_mark - 1) / @unit - tracker.last.distance / @unit
   while first < steps {
     count = min((steps - first).ceil_div(apart), several)
-    if gather_times(@layout, text, @steps[first..], apart, count, edit @left, edit @reached) {
-      @gather_stops(text, first, apart, count)
-    }
-
-    tracker.pass_several(count, (edit left, edit reached) => {
-      convert_times(@layout, @left, @reached, count, edit left, edit reached)
-    })
-
+    @pass_steps(edit tracker, text, first, apart, count)
     first += count * apart
   }
+}
+
+// Passes `count` marks, which are at the step `first` and at those `apart` from it.
+inline fn RunReader.pass_steps(
+  edit self,
+  edit tracker: Tracker,
+  text: [u8],
+  first: Size,
+  apart: Apart,
+  count: Size,
+) {
+  claim identical(@layout, old @layout) and @steps == old @steps and @unit == old @unit
+  claim tracker.has_more_marks(old tracker, count)
+  claim every mark in 0..count {
+    are_step_times(
+      @layout,
+      text,
+      @steps,
+      first + mark * apart,
+      tracker.sheet.times[old tracker.sheet.times.size + mark],
+    )
+  }
+
+  steps = @steps[first..]
+  if gather_times(@layout, text, steps, apart, count, edit @left, edit @reached) {
+    gather_stops(@layout, text, steps, apart, count, edit @left)
+  }
+
+  prove every mark in 0..count {
+    has_time(@layout, @left, mark, text, leaving_line(@layout, text, @steps, first + mark * apart))
+      and has_time(
+        @layout,
+        @reached,
+        mark,
+        text,
+        reaching_line(@layout, @steps, first + mark * apart),
+      )
+  }
+
+  tracker.pass_several(count, (edit left, edit reached) => {
+    convert_times(@layout, @left, @reached, count, edit left, edit reached)
+  })
 }
 
 // A mark is reached at the line after its step. It's left at the line before, unless the car was
@@ -125,12 +164,19 @@ simd fn gather_times(
   edit reached: TimeDigits,
 ) -> Bool {
   require count <= several, layout.width <= 32, layout.below_unit <= 32, text.size >= spare
+  claim every mark in 0..count { is_gathered(layout, text, steps, apart, mark, left, reached) }
+  claim result or every mark in 0..count { not may_stay(layout, text, steps, mark * apart) }
 
   (width, below_unit, below_bits) = (layout.width, layout.below_unit, layout.below_unit_bits)
   order = layout.time_order
   last_start = text.size - spare
   var least_past = u64.max_value(), step = 0
   for mark in 0..count {
+    invariant step == mark * apart
+    invariant every done in 0..mark { is_gathered(layout, text, steps, apart, done, left, reached) }
+    invariant least_past == 0
+      or every done in 0..mark { not may_stay(layout, text, steps, done * apart) }
+
     before = Int(steps[step])
     if before > last_start { panic("a run stops short of its text's end") }
     after = before + width
@@ -145,13 +191,36 @@ simd fn gather_times(
 }
 
 // Mends the times at which the marks were left, where the car stayed on them.
-simd fn RunReader.gather_stops(edit self, text: [u8], first: Size, apart: Apart, count: Size) {
+simd fn gather_stops(
+  layout: Layout,
+  text: [u8],
+  steps: [u16],
+  apart: Apart,
+  count: Size,
+  edit left: TimeDigits,
+) {
+  proved require every mark in 0..count {
+    has_time(layout, left, mark, text, passing_line(layout, text, steps, mark * apart))
+  }
+
+  claim every mark in 0..count {
+    has_time(layout, left, mark, text, leaving_line(layout, text, steps, mark * apart))
+  }
+
   for mark in 0..count {
-    step = first + mark * apart
-    after = @steps[step] + @layout.width
-    if text.load_le64(after + @layout.below_unit) & @layout.below_unit_bits != 0 { continue }
-    line = last_on_unit(@layout, text, after, @steps[step + 1])
-    copy_time(text, line, @layout.time_order, edit @left, mark)
+    invariant every done in 0..mark {
+      has_time(layout, left, done, text, leaving_line(layout, text, steps, done * apart))
+    }
+
+    invariant every later in mark..count {
+      has_time(layout, left, later, text, passing_line(layout, text, steps, later * apart))
+    }
+
+    step = mark * apart
+    after = steps[step] + layout.width
+    if text.load_le64(after + layout.below_unit) & layout.below_unit_bits != 0 { continue }
+    line = last_on_unit(layout, text, after, steps[step + 1])
+    copy_time(text, line, layout.time_order, edit left, mark)
   }
 }
 
@@ -163,6 +232,8 @@ inline fn copy_time(
   index: Size,
 ) {
   require line + 16 <= text.size, index < several
+  claim every k in 0..8 { digits[8 * index + k] == text[line + order[k]] }
+  claim every i in 0..digits.size { i / 8 == index or digits[i] == (old digits)[i] }
 
   var bytes = [u8(0); 16], picked = [u8(0); 16]
   for k in 0..16 { bytes[k] = text[line + k] }
@@ -172,9 +243,14 @@ inline fn copy_time(
 
 // The line at `first` is at a whole unit. Returns the last that's still there, up to `next_step`.
 inline fn last_on_unit(layout: Layout, text: [u8], first: Size, next_step: Size) -> Size {
+  claim result == last_at_unit(layout, text, first, next_step)
+
   var line = first
   while line < next_step
       and text.load_le64(line + layout.width + layout.below_unit) & layout.below_unit_bits == 0 {
+    invariant last_at_unit(layout, text, line, next_step)
+      == last_at_unit(layout, text, first, next_step)
+
     line += layout.width
   }
 
@@ -191,8 +267,16 @@ simd fn convert_times(
   edit reached: [Arrival],
 ) {
   require count <= several, left.size == several, reached.size == several
+  claim every i in 0..count {
+    left[i] == time_of(layout, left_digits, i) and reached[i] == time_of(layout, reached_digits, i)
+  }
 
   for group in 0..count.ceil_div(8) {
+    invariant every i in 0..8 * group {
+      left[i] == time_of(layout, left_digits, i)
+        and reached[i] == time_of(layout, reached_digits, i)
+    }
+
     at = 8 * group
     (lefts, reacheds) =
       (eight_times(layout, left_digits, at), eight_times(layout, reached_digits, at))
@@ -204,9 +288,15 @@ simd fn convert_times(
 // Each step joins pairs of groups of digits.
 inline fn eight_times(layout: Layout, digits: TimeDigits, first: Size) -> [i32; 8] {
   require first + 8 <= several
+  claim every k in 0..8 { result[k] == time_of(layout, digits, first + k) }
 
   var twos = [i16(0); 32], fours = [i32(0); 16], times = [i32(0); 8]
   for k in 0..32 {
+    invariant every done in 0..k {
+      twos[done] == pair_of(layout, digits, first + done / 4, done % 4)
+    }
+
+    proof product_joins_pair(layout, digits, first, k)
     pair = digits.load_le16(8 * first + 2 * k) & layout.time_bits[k]
     twos[k] = i16((pair *% (10 * 256 + 1)) >> 8)
   }

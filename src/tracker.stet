@@ -21,9 +21,11 @@ pub type Tracker {
   pub readonly sheet: MarkSheet,
   pub readonly readings: ProofOnly<List<Reading>> = proof_only([]),
 }
-  claim every method {
-    identical(@sheet.route, old @sheet.route) and identical(@sheet.delays, old @sheet.delays)
-  }
+  claim every method { @is_for(old @sheet.route, old @sheet.delays) }
+
+pub spec fn Tracker.is_for(self, route: Route, delays: Delays) -> Bool {
+  identical(@sheet.route, route) and identical(@sheet.delays, delays)
+}
 
 // The sheet has just the marks that the car has reached, with the times that its readings give.
 pub spec fn Tracker.is_up_to_date(self) -> Bool {
@@ -46,8 +48,7 @@ spec fn Tracker.knows_its_marks(self) -> Bool {
 }
 
 pub fn Tracker.new(route: Route, delays: Delays) -> Tracker {
-  claim result.is_up_to_date() and result.readings == []
-  claim identical(result.sheet.route, route) and identical(result.sheet.delays, delays)
+  claim result.is_up_to_date() and result.readings == [] and result.is_for(route, delays)
 
   Tracker { next_mark: route.mark(0), sheet: MarkSheet.new(route, delays) }
 }
@@ -121,6 +122,16 @@ inline fn Tracker.pass_mark(edit self, left: Time, reached: Arrival) {
 
   @sheet.add(left, reached)
   @find_marks()
+}
+
+// It's `before` with `count` more marks on its sheet.
+pub spec fn Tracker.has_more_marks(self, before: Tracker, count: Int) -> Bool {
+  @is_for(before.sheet.route, before.sheet.delays)
+    and @last == before.last
+    and @readings == before.readings
+    and @sheet.times.size == before.sheet.times.size + count
+    and before.sheet.times.is_prefix_of(@sheet.times)
+    and if @sheet.times.size <= @sheet.route.due.size { @knows_its_marks() }
 }
 
 // Passes `count` marks, whose times are written as for `MarkSheet.add_several`. The car must have
