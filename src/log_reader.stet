@@ -4,7 +4,7 @@ import ./line_shape { is_quick, quick_in_part }
 import ./log_file { byte_order_mark, read_line }
 import ./quick_line { quick_line }
 import ./route { Route }
-import ./run { RunReader }
+import ./run { RunReader, is_line_for }
 import ./scoring { Scorecard }
 import ./tracker { Tracker }
 
@@ -67,6 +67,7 @@ type Reader {
   pause: Int = 0,
   next_try: Int = 0,
 }
+  claim @tracker.is_up_to_date() and @tracker.sheet.route.spacing % @runs.unit == 0
 
 // Reads whole lines from the start of `text`, and returns how many bytes they took. Unless the log
 // ends here, it leaves the last few, which the next piece can read more quickly.
@@ -101,7 +102,7 @@ fn Reader.add(edit self, text: [u8], is_last: Bool) -> Size {
 // The first `width` bytes of `text` are the line that was just read. Adds any run of lines like it,
 // and returns their size.
 fn Reader.add_run_after(edit self, text: [u8], width: Size) -> Size {
-  proved require is_quick(text, 0, width)
+  proved require @tracker.readings.size > 0, is_line_for(text, 0, width, @tracker.last)
 
   if text.size < shortest_run { return 0 }
   size = @runs.add(edit @tracker, text, width)

@@ -12,7 +12,9 @@ const margin = 64
 // or not, is left to `log_file.read_line`.
 pub inline fn quick_line(text: [u8], at: Size) -> (Reading, Size)? {
   claim if result is some((reading, next)) {
-    is_quick(text, at, next) and reading_on(text[at..next - 1]) == reading
+    at + margin <= text.size
+      and is_quick(text, at, next)
+      and reading_on(text[at..next - 1]) == reading
   }
 
   // Each number is read from three words at most, with a separator after it.

@@ -1,16 +1,21 @@
 // Scores a run of lines that share a layout. Only those on either side of a mark are read.
-part proofs/run_times
+part proofs/run, proofs/run_times
 
-import ./car_log { Reading }
+import ./car_log { Reading, is_left, is_reached }
 import ./input { digit_at }
-import ./layout { Layout, Steps, TimeOrder, longest_run, time_digit_offset }
-import ./line_shape { Shape, is_quick, number_at }
+import ./layout {
+  Layout, Steps, TimeOrder, longest_run, next_line_follows, time_digit_offset,
+  word_shows_whole_unit,
+}
+import ./line_order { unit_of }
+import ./line_shape { Shape, is_quick, number_at, quick_in_part, shape_gives_reading }
+import ./log_spec { reading_on }
 import ./mark_sheet { several }
 import ./quick_line { quick_line }
 import ./route { Spacing }
 import ./score_spec { Times }
-import ./tracker { Tracker }
-import ./units { Arrival, Distance, Time, mm_per_km }
+import ./tracker { Tracker, ends_with, passed_marks_stand }
+import ./units { Arrival, Distance, Time, max_distance, max_time, mm_per_km }
 
 // A run stops this many bytes short of its text's end, so that words can be read around any line.
 const spare = 128
@@ -23,26 +28,51 @@ type Apart = Distance where it >= 1
 
 pub type RunReader {
   // The largest power of ten up to a km that the marks are multiples of.
-  unit: Int,
+  pub readonly unit: Int,
   layout: Layout,
   steps: Steps = [0; longest_run / 4],
   left: TimeDigits = [0; 8 * several],
   reached: TimeDigits = [0; 8 * several],
 }
+  claim @unit == @layout.unit()
 
 pub fn RunReader.new(spacing: Spacing) -> RunReader {
+  claim spacing % result.unit == 0
+
   var unit = mm_per_km, unit_places = 0
-  while spacing % unit != 0 { (unit, unit_places) = (unit / 10, unit_places + 1) }
+  while spacing % unit != 0 {
+    invariant 0 <= unit_places <= 6 and unit == unit_of(unit_places)
+
+    (unit, unit_places) = (unit / 10, unit_places + 1)
+  }
+
   prove Shape { point: 1, comma: 1, km_point: 3, end: 3, width: 4 }.fits("0,0\n", 0)
   RunReader { unit, layout: Layout.of_line("0,0\n", unit_places) }
+}
+
+// `text` starts with a line of this width for each of these readings, which are in order.
+pub spec fn starts_with_run(text: [u8], width: Int, readings: [Reading]) -> Bool {
+  every line in 0..readings.size {
+    is_line_for(text, line * width, width, readings[line])
+      and (line == 0 or readings[line].follows(readings[line - 1]))
+  }
+}
+
+pub spec fn is_line_for(text: [u8], at: Int, width: Int, reading: Reading) -> Bool {
+  is_quick(text, at, at + width) and reading_on(text[at..at + width - 1]) == reading
 }
 
 // The first `width` bytes of `text` are the line of the tracker's last reading. Adds the lines
 // after it, for as long as they're like it and plainly valid, and returns their size.
 pub fn RunReader.add(edit self, edit tracker: Tracker, text: [u8], width: Size) -> Size {
-  proved require is_quick(text, 0, width)
+  proved require tracker.is_up_to_date(), tracker.sheet.route.spacing % @unit == 0
+  proved require tracker.readings.size > 0, is_line_for(text, 0, width, tracker.last)
+  claim @unit == old @unit and tracker.is_for(old tracker.sheet.route, old tracker.sheet.delays)
+  claim tracker.is_up_to_date() and (old tracker.readings).is_prefix_of(tracker.readings)
+  claim result == (tracker.readings.size - old tracker.readings.size) * width
+  claim starts_with_run(text, width, tracker.readings[old tracker.readings.size - 1..])
 
-  proof line_shape.quick_in_part(text, 0, width, width)
+  proof quick_in_part(text, 0, width, width)
   if not @layout.fits(text[..width]) {
     @layout = Layout.of_line(text[..width], @layout.unit_places)
   }
@@ -50,18 +80,30 @@ pub fn RunReader.add(edit self, edit tracker: Tracker, text: [u8], width: Size) 
   (size, steps) = @layout.scan(text, min(text.size - spare, longest_run), edit @steps)
 
   // If the last line's numbers are in range, then so are the others'.
-  (last, _) = quick_line(text, size) else return 0
+  (last, next) = quick_line(text, size) else return 0
+  spec run = Run.of_text(@layout, text, size / width, tracker.readings[..tracker.readings.size - 1])
+  proof {
+    quick_line_has_numbers(@layout, text, 0, width, tracker.last)
+    quick_line_has_numbers(@layout, text, size, next, last)
+    scan_gives_run(@layout, text, size / width, run.earlier, tracker.last, last)
+    prove tracker.readings == run.up_to(0)
+  }
 
   // If the car took one step for each unit, the steps can be counted off to find the marks. The
   // finish may not be at a whole unit.
   is_regular = steps == last.distance / @unit - tracker.last.distance / @unit
   if is_regular and @layout.is_compact() and last.distance < tracker.sheet.route.schedule.finish {
-    @count_off_marks(edit tracker, text, size, steps)
+    // This ends the lines of the last unit.
+    @steps[steps] = u16(size)
+    proof regular_steps_end_units(run, @layout, text, @steps, steps)
+    @count_off_marks(edit tracker, text, steps, proof_only(run))
   } else {
-    search_for_marks(edit tracker, @layout, text, size, last)
+    search_for_marks(edit tracker, @layout, text, size, last, proof_only(run))
   }
 
-  tracker.add_in_order(last)
+  proof line_is_in_run(run, @layout, text, run.last_line())
+  tracker.skip_to(last, proof_only(run.log()))
+  prove tracker.readings[run.earlier.size..] == run.readings
   size
 }
 
@@ -72,42 +114,143 @@ fn search_for_marks(
   text: [u8],
   last_line: Size,
   last: Reading,
+  run: ProofOnly<Run>,
 ) {
+  proved require run.is_in(layout, text), run.is_read_to(tracker, 0)
+  proved require last_line == run.last_line() * layout.width, last == run.last()
+  claim tracker.is_for(old tracker.sheet.route, old tracker.sheet.delays)
+  claim tracker.is_behind(run.log()) and tracker.last_mark <= last.distance < tracker.next_change()
+
   var line: Size = 0, stride = 0
+  spec var number = 0
+  spec var stride_lines = 0
+  proof tracker_is_behind(run, layout, text, tracker, 0)
   while tracker.next_change() <= last.distance {
-    place = tracker.next_change()
+    invariant tracker.is_for(old tracker.sheet.route, old tracker.sheet.delays)
+    invariant run.is_read_to(tracker, number) and line == number * layout.width
+    invariant stride_lines >= 0 and stride == stride_lines * layout.width
+
+    proof tracker_is_behind(run, layout, text, tracker, number)
 
     // The car probably took as many lines to get there as it did last time.
-    var found = if tracker.is_on_mark() { line } else { min(line + stride, last_line) }
-    while layout.distance(text, found) < place { found += layout.width }
-    while layout.distance(text, found - layout.width) >= place { found -= layout.width }
-    if not tracker.is_on_mark() { stride = found - line }
-    tracker.add_in_order(layout.reading(text, found - layout.width))
+    guess = if tracker.is_on_mark() { line } else { min(line + stride, last_line) }
+    spec guessed = if tracker.is_on_mark() {
+      number
+    } else {
+      min(number + stride_lines, run.last_line())
+    }
+
+    prove guess == guessed * layout.width
+    found = first_line_at(layout, text, tracker.next_change(), guess, run, proof_only(guessed))
+    spec found_number = found / layout.width
+    prove found_number > number
+    if not tracker.is_on_mark() {
+      stride = found - line
+      spec stride_lines = found_number - number
+    }
+
+    proof {
+      line_is_in_run(run, layout, text, found_number - 1)
+      line_is_in_run(run, layout, text, found_number)
+      prove tracker.is_behind(run.up_to(found_number - 1))
+    }
+
+    tracker.skip_to(
+      layout.reading(text, found - layout.width),
+      proof_only(run.up_to(found_number - 1)),
+    )
     tracker.add_in_order(layout.reading(text, found))
     line = found
+    spec number = found_number
   }
+
+  proof tracker_is_behind(run, layout, text, tracker, number)
+}
+
+// Where the first line that isn't short of `place` starts. The search starts at `guess`.
+inline fn first_line_at(
+  layout: Layout,
+  text: [u8],
+  place: Int,
+  guess: Size,
+  run: ProofOnly<Run>,
+  guessed: ProofOnly<Int>,
+) -> Size {
+  proved require run.is_in(layout, text), run.distance(0) < place <= run.last().distance
+  proved require 0 <= guessed <= run.last_line(), guess == guessed * layout.width
+  claim result == result / layout.width * layout.width
+    and 0 < result / layout.width <= run.last_line()
+  claim run.distance(result / layout.width - 1) < place <= run.distance(result / layout.width)
+
+  var found = guess
+  spec var number = guessed
+  proof line_is_in_run(run, layout, text, number)
+  while layout.distance(text, found) < place {
+    invariant 0 <= number <= run.last_line() and found == number * layout.width
+    invariant run.has_line(layout, text, number, found)
+
+    found += layout.width
+    spec number += 1
+    proof line_is_in_run(run, layout, text, number)
+  }
+
+  proof line_is_in_run(run, layout, text, number - 1)
+  while layout.distance(text, found - layout.width) >= place {
+    invariant 0 < number <= run.last_line() and found == number * layout.width
+    invariant run.has_line(layout, text, number - 1, found - layout.width)
+      and place <= run.distance(number)
+
+    found -= layout.width
+    spec number -= 1
+    proof line_is_in_run(run, layout, text, number - 1)
+  }
+
+  prove found / layout.width == number
+  found
 }
 
 fn RunReader.count_off_marks(
   edit self,
   edit tracker: Tracker,
   text: [u8],
-  last_line: Size,
   steps: Size,
+  run: ProofOnly<Run>,
 ) {
-  // This ends the lines of the last unit.
-  @steps[steps] = u16(last_line)
+  proved require run.has_steps(@layout, text, @steps, steps), run.is_read_to(tracker, 0)
+  proved require tracker.sheet.route.spacing % @unit == 0
+  proved require run.last().distance < tracker.sheet.route.schedule.finish
+  claim identical(@layout, old @layout)
+    and tracker.is_for(old tracker.sheet.route, old tracker.sheet.delays)
+  claim tracker.agrees_with(run.log())
+    and tracker.last_mark <= run.last().distance < tracker.next_mark
+
+  proof tracker_is_behind(run, @layout, text, tracker, 0)
   if tracker.is_on_mark() {
-    tracker.add_in_order(@layout.reading(text, last_on_unit(@layout, text, 0, @steps[0])))
+    line = last_on_unit(@layout, text, 0, @steps[0])
+    spec number = line / @layout.width
+    proof stay_on_mark_ends(run, @layout, text, @steps, steps, tracker)
+    proof line_is_in_run(run, @layout, text, number)
+    tracker.skip_to(@layout.reading(text, line), proof_only(run.up_to(number)))
   }
 
+  proof passed_marks_stand(tracker, run.log())
   apart = tracker.sheet.route.spacing / @unit
   var first = (tracker.next_mark - 1) / @unit - tracker.last.distance / @unit
+  proof first_step_is_found(run, @unit, steps, tracker, first)
   while first < steps {
+    invariant identical(@layout, old @layout) and @steps == old @steps
+    invariant tracker.is_for(old tracker.sheet.route, old tracker.sheet.delays)
+    invariant run.is_counted_to(@unit, steps, tracker, first)
+
     count = min((steps - first).ceil_div(apart), several)
+    prove first + (count - 1) * apart < steps
+    spec before = tracker
     @pass_steps(edit tracker, text, first, apart, count)
+    proof marks_are_counted(run, @layout, text, @steps, steps, before, tracker, first, apart, count)
     first += count * apart
   }
+
+  proof no_mark_is_left(run, @unit, steps, tracker, first)
 }
 
 // Passes `count` marks, which are at the step `first` and at those `apart` from it.

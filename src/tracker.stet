@@ -16,7 +16,7 @@ pub type Tracker {
 
   // The places of the last mark that the car has reached and of the next, or places that it can't
   // be at if there are none.
-  last_mark: Int = -1,
+  pub readonly last_mark: Int = -1,
   pub readonly next_mark: Int,
   pub readonly sheet: MarkSheet,
   pub readonly readings: ProofOnly<List<Reading>> = proof_only([]),
@@ -29,14 +29,20 @@ pub spec fn Tracker.is_for(self, route: Route, delays: Delays) -> Bool {
 
 // The sheet has just the marks that the car has reached, with the times that its readings give.
 pub spec fn Tracker.is_up_to_date(self) -> Bool {
-  @knows_its_marks()
+  @agrees_with(@readings)
+    and ends_with(@readings, @last)
     and @last_mark <= @last.distance < @next_mark
-    and @last == (@readings.last() else at_start)
-    and (every reading in @readings { @last.follows(reading) })
-    and every i in 0..@sheet.times.size {
-      is_left(@readings, @sheet.route.place_of(i), @sheet.times[i].left)
-        and is_reached(@readings, @sheet.route.place_of(i), @sheet.times[i].reached)
-    }
+}
+
+pub spec fn ends_with(readings: [Reading], last: Reading) -> Bool {
+  last == (readings.last() else at_start) and every reading in readings { last.follows(reading) }
+}
+
+pub spec fn Tracker.agrees_with(self, readings: [Reading]) -> Bool {
+  @knows_its_marks() and every i in 0..@sheet.times.size {
+    is_left(readings, @sheet.route.place_of(i), @sheet.times[i].left)
+      and is_reached(readings, @sheet.route.place_of(i), @sheet.times[i].reached)
+  }
 }
 
 spec fn Tracker.knows_its_marks(self) -> Bool {
@@ -54,19 +60,18 @@ pub fn Tracker.new(route: Route, delays: Delays) -> Tracker {
 }
 
 pub inline fn Tracker.add(edit self, reading: Reading, line: Int) {
+  proved require @is_up_to_date()
   claim succeeds == reading.follows(old @last)
-  claim if succeeds and (old self).is_up_to_date() {
-    @is_up_to_date() and @readings == old @readings + [reading]
-  }
+  claim @is_up_to_date()
+    and @readings == if succeeds { old @readings + [reading] } else { old @readings }
 
   reading.check_follows(@last, line)
   @add_in_order(reading)
 }
 
-// Adds a reading that's known to follow the last.
 pub inline fn Tracker.add_in_order(edit self, reading: Reading) {
-  claim @readings == old @readings + [reading]
-  claim if (old self).is_up_to_date() and reading.follows(old @last) { @is_up_to_date() }
+  proved require @is_up_to_date(), reading.follows(@last)
+  claim @is_up_to_date() and @readings == old @readings + [reading]
 
   if reading.distance >= @next_mark {
     @pass_marks(reading)
@@ -76,6 +81,35 @@ pub inline fn Tracker.add_in_order(edit self, reading: Reading) {
 
   @last = reading
   @readings = proof_only(@readings + [reading])
+}
+
+// Goes on to the last of `readings` without reading the others. Either those can't affect the
+// score, or their times are already on the sheet.
+pub inline fn Tracker.skip_to(edit self, last: Reading, readings: ProofOnly<List<Reading>>) {
+  proved require ends_with(readings, last), @last_mark <= last.distance < @next_mark
+  proved require @agrees_with(readings) or (@is_behind(readings) and last.distance < @next_change())
+  claim @is_up_to_date() and @readings == readings
+
+  if last.distance == @last_mark { @sheet.leave_last_at(last.time) }
+  @last = last
+  @readings = readings
+}
+
+// It's up to date with the first of these readings, and the rest follow them.
+pub spec fn Tracker.is_behind(self, readings: [Reading]) -> Bool {
+  @is_up_to_date()
+    and @readings.is_prefix_of(readings)
+    and every i in @readings.size..readings.size { readings[i].follows(@last) }
+}
+
+// Readings that are past a mark don't change its times.
+pub proof fn passed_marks_stand(tracker: Tracker, readings: [Reading]) {
+  require tracker.is_behind(readings)
+  require every i in tracker.readings.size..readings.size {
+    readings[i].distance > tracker.last_mark
+  }
+
+  claim tracker.agrees_with(readings)
 }
 
 pub fn Tracker.is_on_mark(self) -> Bool { @last.distance == @last_mark }
