@@ -162,7 +162,7 @@ test "a logger's lines are read in runs" {
   route = route_of("9", "0.01")
   delays = Delays.new()
   text = List.filled_by(500, i => "{100 + i}.5,1.{(i * 13).zero_pad(4)}\r\n").join("")
-  var reader = Reader { tracker: Tracker.new(route, delays), runs: RunReader.new(route.spacing) }
+  var reader = Reader.new(route, delays)
   expect reader.add(text, is_last: false) > text.size - shortest_run
   expect reader.pause == 0 and reader.next_try == reader.lines_read
 }

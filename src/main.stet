@@ -6,7 +6,8 @@ import system
 import ./delays { Delays }
 import ./delays_file
 import ./input { Invalid }
-import ./log_reader
+import ./log_reader { LogReader }
+import ./log_spec { is_log, readings_in }
 import ./report
 import ./route { Route }
 import ./route_file
@@ -39,17 +40,35 @@ fn refusal(file: cli.File, fault: Invalid) -> Refused {
   Refused { message: "{place}: {fault.problem}" }
 }
 
+fn score_file(log: io.File, route: Route, car: Str, delays: Delays) -> Scorecard {
+  claim every text: List<u8> {
+    if succeeds and io.holds(log.name, text) {
+      is_log(text) and result.is_for(route, car, delays, readings_in(text))
+    }
+  }
+
+  var reader = LogReader.new(route, delays, piece_bytes)
+  while not reader.is_done {
+    invariant every text: List<u8> {
+      if io.holds(log.name, text) { reader.is_reading(route, delays, text) }
+    }
+
+    reader.read_piece((at, edit piece) => log.read_at(at, edit piece))
+  }
+
+  reader.finish(car)
+}
+
 fn score_log(file: cli.File, route: Route, car: Str, delays: Delays) -> Scorecard {
+  claim never uses files except [files.read]
+  claim every text: List<u8> {
+    if succeeds and io.holds(file.path().display(), text) {
+      is_log(text) and result.is_for(route, car, delays, readings_in(text))
+    }
+  }
+
   log = io.open(file.path())
-  log.fail_if_changed(() => {
-    log_reader.score(
-      route,
-      car,
-      delays,
-      piece_bytes,
-      (at, edit piece) => log.read_at(at, edit piece),
-    )
-  }) catch _ {
+  log.fail_if_changed(() => score_file(log, route, car, delays)) catch _ {
     // It may be a pipe, or have changed as it was read. Reading it whole copes with both, and meets
     // any real fault again.
     bytes = log.read_all()

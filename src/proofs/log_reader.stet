@@ -1,0 +1,149 @@
+// How a log's meaning grows, a line at a time.
+part of log_reader
+
+// `text` is the whole lines at the start of a log, and has these readings.
+spec fn are_lines_of(text: [u8], readings: [Reading]) -> Bool {
+  opaque
+
+  has_ended(text) and is_log(text) and readings_in(text) == readings
+}
+
+spec fn has_ended(text: [u8]) -> Bool { text.size == 0 or text[text.size - 1] == '\n' }
+
+// Whether a log could be the one that has been read so far.
+spec fn may_be(log: [u8], so_far: [u8], is_all: Bool) -> Bool {
+  if is_all { log == so_far } else { so_far.is_prefix_of(log) }
+}
+
+spec fn content(before: [u8], line: [u8]) -> [u8] {
+  if before.size == 0 { unmarked(line) } else { line }
+}
+
+spec fn may_come_next(before: [u8], readings: [Reading], line: [u8]) -> Bool {
+  may_follow(readings, content(before, line), is_first: before.size == 0)
+}
+
+proof fn blank_line_is_skipped() {
+  claim reading_on([]) is none and is_skipped([], true) and is_skipped([], false)
+}
+
+proof fn no_lines_are_a_log() {
+  claim are_lines_of([], [])
+
+  blank_line_is_skipped()
+  prove lines_of([]) == [[]]
+}
+
+proof fn lines_join(first: [u8], rest: [u8]) {
+  claim lines_of(first + ['\n'] + rest) == lines_of(first) + rest.parts('\n')
+
+  prove unmarked(first + ['\n'] + rest) == unmarked(first) + ['\n'] + rest
+
+  parts_join(unmarked(first), '\n', rest)
+}
+
+proof fn line_joins(first: [u8], line: [u8]) {
+  require not line.has('\n')
+
+  spec whole = first + ['\n'] + line
+  claim is_log(whole) == (is_log(first) and may_follow(readings_in(first), line, is_first: false))
+  claim readings_in(whole) == with_line(readings_in(first), line)
+
+  lines_join(first, line)
+  parts_one(line, '\n')
+  prove lines_of(whole)[..lines_of(whole).size - 1] == lines_of(first)
+}
+
+proof fn ending_changes_nothing(text: [u8]) {
+  claim is_log(text + ['\n']) == is_log(text) and readings_in(text + ['\n']) == readings_in(text)
+
+  blank_line_is_skipped()
+  line_joins(text, [])
+}
+
+proof fn last_ending_is_optional(text: [u8], readings: [Reading]) {
+  claim if are_lines_of(text, readings) or are_lines_of(text + ['\n'], readings) {
+    is_log(text) and readings_in(text) == readings
+  }
+
+  ending_changes_nothing(text)
+}
+
+proof fn one_more_line(before: [u8], readings: [Reading], line: [u8]) {
+  require are_lines_of(before, readings), not line.has('\n')
+  claim is_log(before + line) == may_come_next(before, readings, line)
+  claim if may_come_next(before, readings, line) {
+    are_lines_of(before + line + ['\n'], with_line(readings, content(before, line)))
+  }
+
+  unfold are_lines_of(before, readings)
+  ending_changes_nothing(before + line)
+  if before.size == 0 {
+    no_lines_are_a_log()
+    prove readings == [] and before + line == line
+    parts_one(unmarked(line), '\n')
+  } else {
+    first = before[..before.size - 1]
+    prove before == first + ['\n']
+    ending_changes_nothing(first)
+    line_joins(first, line)
+  }
+}
+
+// If the line at `at..end` of a piece is refused, so is any log that has it there.
+proof fn a_bad_line_spoils(
+  start: [u8],
+  text: [u8],
+  at: Int,
+  end: Int,
+  is_last: Bool,
+  readings: [Reading],
+) {
+  require 0 <= at <= end <= text.size, if end == text.size { is_last } else { text[end] == '\n' }
+
+  spec before = start + text[..at]
+
+  require are_lines_of(before, readings), not text[at..end].has('\n')
+
+  claim may_come_next(before, readings, text[at..end]) or every log: List<u8> {
+    if may_be(log, start + text, is_last) { not is_log(log) }
+  }
+
+  one_more_line(before, readings, text[at..end])
+  bad = before + text[at..end]
+  prove bad == start + text[..end]
+  prove every log: List<u8> {
+    if may_be(log, start + text, is_last) and is_log(log) { is_log(bad) }
+  } by {
+    if end < text.size {
+      prove log == bad + ['\n'] + log[bad.size + 1..]
+      lines_join(bad, log[bad.size + 1..])
+      faults_last(lines_of(log), lines_of(bad).size)
+    }
+  }
+}
+
+// The first of a run's lines is already among those `before`.
+proof fn more_lines(
+  before: [u8],
+  readings: [Reading],
+  text: [u8],
+  width: Int,
+  run: [Reading],
+  lines: Int,
+) {
+  require before.size > 0, are_lines_of(before, readings)
+  require starts_with_run(text, width, run), 0 <= lines < run.size, readings.last() == run[0]
+  claim 0 < width <= width + lines * width <= text.size
+  claim are_lines_of(before + text[width..width + lines * width], readings + run[1..lines + 1])
+
+  at = lines * width
+  prove is_line_for(text, at, width, run[lines])
+  if lines > 0 {
+    more_lines(before, readings, text, width, run, lines - 1)
+    one_more_line(before + text[width..at], readings + run[1..lines], text[at..at + width - 1])
+    prove before + text[width..at] + text[at..at + width - 1] + ['\n']
+      == before + text[width..width + at]
+    prove readings + run[1..lines] + [run[lines]] == readings + run[1..lines + 1]
+  }
+}
