@@ -12,7 +12,11 @@ pub type Delays { pub readonly filed: List<Delay> = [] }
     every i in 0..j { @filed[i].ticket != @filed[j].ticket }
   }
 
-pub fn Delays.new() -> Delays { Delays {} }
+pub fn Delays.new() -> Delays {
+  claim result.filed.is_empty()
+
+  Delays {}
+}
 
 // Filing the same delay again changes nothing. Whatever may or may not be a repeat is refused.
 pub fn Delays.file(edit self, take delay: Delay, line: Int) {

@@ -4,7 +4,7 @@ import io
 import printf
 import system
 import ./delays { Delays }
-import ./delays_file
+import ./delays_file { delays_of }
 import ./input { Invalid }
 import ./log_reader { LogReader }
 import ./log_spec { is_log, readings_in }
@@ -98,6 +98,26 @@ fn car_names(logs: [cli.File]) -> Set<Text> {
   cars
 }
 
+// Each card is the score of its own log, with the delays of the car that the log is named after.
+fn score_logs(logs: [cli.File], route: Route, delays: Map<Text, Delays>) -> List<Scorecard> {
+  claim if succeeds { result.size == logs.size }
+  claim if succeeds {
+    every i, file in logs {
+      every text: List<u8> {
+        car = car_name(file.text())
+        if io.holds(file.path().display(), text) {
+          is_log(text) and result[i].is_for(route, car, delays_of(delays, car), readings_in(text))
+        }
+      }
+    }
+  }
+
+  cores.map(logs, file => {
+    car = car_name(file.text())
+    score_log(file, route, car, delays.get(car) else Delays.new())
+  })
+}
+
 fn score_rally(options: Options) -> Text {
   route = load(options.route, bytes => route_file.parse(bytes))
   cars = car_names(options.logs)
@@ -107,12 +127,7 @@ fn score_rally(options: Options) -> Text {
     Map<Text, Delays>()
   }
 
-  cards = cores.map(options.logs, file => {
-    car = car_name(file.text())
-    score_log(file, route, car, delays.get(car) else Delays.new())
-  })
-
-  report.text(route, cards)
+  report.text(route, score_logs(options.logs, route, delays))
 }
 
 fn main() -> u8 {
