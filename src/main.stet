@@ -119,6 +119,21 @@ fn score_logs(logs: [cli.File], route: Route, delays: Map<Text, Delays>) -> List
 }
 
 fn score_rally(options: Options) -> Text {
+  // All the logs are scored, on the route and with the delays that were read,
+  claim before score_logs(logs, route, delays) {
+    identical(logs, options.logs)
+      and (last route_file.parse returned parsed and identical(parsed, route))
+      and if options.delays is none {
+        delays.is_empty()
+      } else {
+        last delays_file.parse returned filed and identical(filed, delays)
+      }
+  }
+
+  // and the report is of those scores.
+  claim before report.text(_, cards) { last score_logs returned scored and scored == cards }
+  claim if succeeds { last report.text returned text and text == result }
+
   route = load(options.route, bytes => route_file.parse(bytes))
   cars = car_names(options.logs)
   delays = if options.delays is some(file) {
@@ -131,6 +146,8 @@ fn score_rally(options: Options) -> Text {
 }
 
 fn main() -> u8 {
+  claim after score_rally(_) returned text { io.write_stdout(text.bytes) called }
+
   options = cli.read<Options>("rally") catch e { return cli.report(e) }
   results = score_rally(options) catch e {
     return match e {

@@ -1,7 +1,7 @@
 // Writes the standings, and a note to each crew.
 import unicode
 import ./diagnosis { Diagnosis, Stretch }
-import ./penalty { Deviation }
+import ./penalty { Deviation, Tally }
 import ./route { Route }
 import ./scoring { Scorecard }
 import ./units { km_text, seconds_text }
@@ -9,31 +9,88 @@ import ./units { km_text, seconds_text }
 // A note lists this many of a crew's mistakes, and counts the rest.
 const listed_stretches = 4
 
+const headings: List<Text> = ["Place", "Car", "Total", "Early", "Late", "Gaps"]
+
 pub fn text(route: Route, take cards: List<Scorecard>) -> Text {
+  // It has standings with every card once, and the fewest points first.
+  claim standings.calls.size == 1
+  claim any standings(ranked) returned table {
+    is_permutation(ranked, old cards) and is_ranked(ranked) and result.contains(table)
+  }
+
   cards.sort_by(card => (card.tally.total(), card.car[..]))
+  heading = summary(route)
+  printed = standings(cards)
+  out = heading + printed + crew_notes(route, cards)
+  prove appears_at(out, printed, heading.size)
+  out
+}
+
+fn summary(route: Route) -> Text {
   neutral = route.is_scoring.count(is_scoring => not is_scoring)
-  var out = "{km_text(route.schedule.finish)} km, {route.mark_count().with_noun("mark", "marks")}"
-  out.add(if neutral > 0 { " ({neutral.with_commas()} neutral)\n\n" } else { "\n\n" })
-  out.add(standings(cards))
+  size = "{km_text(route.schedule.finish)} km, {route.mark_count().with_noun("mark", "marks")}"
+  if neutral > 0 { "{size} ({neutral.with_commas()} neutral)\n\n" } else { "{size}\n\n" }
+}
+
+spec fn is_ranked(cards: [Scorecard]) -> Bool {
+  every i in 1..cards.size { cards[i - 1].tally.points() <= cards[i].tally.points() }
+}
+
+fn standings(cards: [Scorecard]) -> Text {
+  claim any unicode.format_table(rows, _) returned table {
+    table == result and are_standings(rows, cards)
+  }
+
+  var rows: List<List<Text>> = [headings]
+  totals = cards.map(card => card.tally.total())
+  prove totals == cards.map(card => card.tally.points())
+  places = scoring.places(totals)
+  for i, place in places {
+    invariant rows.size == i + 1 and rows[0] == headings
+    invariant every done in 0..i { is_row(rows[done + 1], cards[done], places[done]) }
+
+    rows.push(row_for(cards[i], place))
+  }
+
+  unicode.format_table(rows, [:right, :left, :right, :right, :right, :right])
+}
+
+fn row_for(card: Scorecard, place: Int) -> List<Text> {
+  claim is_row(result, card, place)
+
+  Tally { early_points, late_points, gap_points, .. } = card.tally
+  ["{place}", card.car, "{card.tally.total()}", "{early_points}", "{late_points}", "{gap_points}"]
+}
+
+// Under the headings there's a row for each card. Its place comes after the cars with fewer points.
+spec fn are_standings(rows: [List<Text>], cards: [Scorecard]) -> Bool {
+  rows.size == cards.size + 1 and rows[0] == headings and every i, card in cards {
+    is_row(rows[i + 1], card, 1 + cards.count(other => other.tally.points() < card.tally.points()))
+  }
+}
+
+spec fn is_row(row: [Text], card: Scorecard, place: Int) -> Bool {
+  shows(row, "Place", signed_decimal(place))
+    and shows(row, "Car", card.car)
+    and shows(row, "Total", signed_decimal(card.tally.points()))
+    and shows(row, "Early", signed_decimal(card.tally.early_points))
+    and shows(row, "Late", signed_decimal(card.tally.late_points))
+    and shows(row, "Gaps", signed_decimal(card.tally.gap_points))
+}
+
+spec fn shows(row: [Text], heading: Str, cell: [u8]) -> Bool {
+  row.size == headings.size
+    and any column in 0..row.size { headings[column] == heading and row[column].bytes == cell }
+}
+
+fn crew_notes(route: Route, cards: [Scorecard]) -> Text {
+  var out = ""
   for card in cards {
     out.add("\n{card.car}\n")
     for line in crew_note(route, card) { out.add("  {line}\n") }
   }
 
   out
-}
-
-fn standings(cards: [Scorecard]) -> Text {
-  var rows: List<List<Text>> = [["Place", "Car", "Total", "Early", "Late", "Gaps"]]
-  for i, place in scoring.places(cards.map(card => card.tally.total())) {
-    tally = cards[i].tally
-    points = [tally.total(), tally.early_points, tally.late_points, tally.gap_points]
-    var row: List<Text> = ["{place}", cards[i].car]
-    for number in points { row.push("{number}") }
-    rows.push(row)
-  }
-
-  unicode.format_table(rows, [:right, :left, :right, :right, :right, :right])
 }
 
 fn crew_note(route: Route, card: Scorecard) -> List<Text> {

@@ -50,6 +50,7 @@ pub fn score(route: Route, car: Str, log: CarLog, delays: Delays) -> Scorecard {
 // Equal totals share a place. A tie-break on worst deviations would reward hiding one in a gap.
 pub fn places(totals: [Int]) -> List<Int> {
   claim result.size == totals.size
+  claim every i in 0..totals.size { result[i] == 1 + totals.count(other => other < totals[i]) }
   claim every i in 0..totals.size {
     every j in 0..totals.size { (totals[i] < totals[j]) == (result[i] < result[j]) }
   }
