@@ -1,6 +1,7 @@
 // These tests run the real main on a simulated machine.
 import sim
 import server/scenarios { CommandResult, run_command, write_file }
+import ./rally_model { Rally, without_advice }
 
 // The marks are due at 100, 200, 300 and 400 seconds, and the second is neutral.
 const short_route = """
@@ -69,6 +70,19 @@ test "an approved delay is credited once" with scenarios {
     expect stdout.lines()[3..5]
       == ["    1  alvis      0      0     0     0", "    2  riley     13      6     7     0"]
     expect stdout.contains("  Approved delays: 88 s credited.\n")
+  })
+}
+
+test "any rally's standings and notes match a slow model" (seed: u64) with scenarios {
+  rally = Rally.of_seed(seed)
+  with_rally(() => {
+    write_file("route.txt", rally.route_text())
+    write_file("delays", rally.delays_text())
+    for car in rally.cars { write_file("{car.name}.log", car.log_text()) }
+    logs = rally.cars.map(car => "{car.name}.log").join(" ")
+    result = run_command("route.txt {logs} --delays delays")
+    expect result.exit_code == 0 and result.stderr == ""
+    expect without_advice(result.stdout) == rally.report()
   })
 }
 

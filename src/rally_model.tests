@@ -1,0 +1,199 @@
+// Makes up a whole rally, and works out its report from README.md and NOTES.md. It uses none of the
+// program's code, so it also covers reading the route and the delays, and the crews' notes.
+import random
+
+// Distances are in meters, speeds in meters an hour and times in milliseconds.
+data Leg { from: Int, to: Int, speed: Int }
+data Tariff { rate: Int, cap: Int }
+data Delay { at: Int, ms: Int, is_approved: Bool, times_filed: Int }
+data Reading { ms: Int, at: Int }
+
+pub type Car { pub name: Text, delays: List<Delay>, readings: List<Reading> = [] }
+
+pub type Rally {
+  legs: List<Leg>,
+  finish: Int,
+  spacing: Int,
+  zones: List<(Int, Int)>,
+  early: Tariff,
+  late: Tariff,
+  grace: Int,
+  pub cars: List<Car> = [],
+}
+
+pub fn Rally.of_seed(seed: u64) -> Rally {
+  var rng = random.new(seed), legs = List<Leg>(), finish = 0
+  for _ in 0..=rng.below(4) {
+    to = finish + 1 + rng.below(40)
+    legs.push(Leg { from: finish, to, speed: 3000 + rng.below(20_000) })
+    finish = to
+  }
+
+  var rally = Rally {
+    legs,
+    finish,
+    spacing: 1 + rng.below(12),
+    zones: List.filled_by(rng.below(3), _ => {
+      from = rng.below(finish + 1)
+      (from, from + rng.below(15))
+    }),
+    early: Tariff { rate: rng.below(4), cap: rng.below(30) },
+    late: Tariff { rate: rng.below(4), cap: rng.below(30) },
+    grace: 750 * rng.below(3),
+  }
+
+  for name in ["mg", "ac", "riley", "bristol"].first_items(1 + rng.below(4)) {
+    rally.cars.push(rally.any_car(edit rng, name))
+  }
+
+  rally
+}
+
+// The car wanders about its schedule, with stops and gaps. It may retire or drive past the finish.
+fn Rally.any_car(self, edit rng: random.Rng, name: Str) -> Car {
+  places = Set.of(List.filled_by(rng.below(4), _ => rng.below(@finish + 1)))
+  delays = places.keys().map(at => Delay {
+    at,
+    ms: rng.below(9000),
+    is_approved: rng.below(3) > 0,
+    times_filed: 1 + rng.below(2),
+  })
+
+  var car = Car { name, delays }, at = 0, ms = 0, off = 0
+  end = if rng.below(4) == 0 { rng.below(@finish) } else { @finish + 5 }
+  while at < end {
+    off += 500 * (rng.below(5) - 2)
+    ms = max(ms, @due(car, at) + off)
+    car.readings.push(Reading { ms, at })
+    at += if rng.below(30) == 0 { rng.below(20) } else { rng.below(2) }
+  }
+
+  car
+}
+
+fn Rally.due(self, car: Car, at: Int) -> Int {
+  nanoseconds =
+    @legs.sum(leg => (at.clamp(leg.from, leg.to) - leg.from) * 3_600_000_000_000 / leg.speed)
+  (nanoseconds + 500_000) / 1_000_000 + car.credit(at)
+}
+
+fn Car.credit(self, at: Int) -> Int {
+  @delays.filter(delay => delay.is_approved and delay.at <= at).sum(delay => delay.ms)
+}
+
+fn fixed(thousandths: Int) -> Text { "{thousandths / 1000}.{(thousandths % 1000).zero_pad(3)}" }
+
+fn short(thousandths: Int) -> Text { fixed(thousandths).trim_end_chars("0").trim_suffix(".") }
+
+pub fn Rally.route_text(self) -> Text {
+  var text = "marks every {short(@spacing)}\ngrace {short(@grace)}\n"
+  text.add("early {@early.rate} cap {@early.cap}\nlate {@late.rate} cap {@late.cap}\n")
+  for leg in @legs { text.add("speed {short(leg.speed)} to {short(leg.to)}\n") }
+  for (from, to) in @zones { text.add("neutral {short(from)} to {short(to)}\n") }
+  text
+}
+
+// The cars' tickets have the same names, and those that are filed again come at the end.
+pub fn Rally.delays_text(self) -> Text {
+  var text = "ticket,car,km,seconds,decision\n"
+  for round in 0..2 {
+    for car in @cars {
+      for ticket, delay in car.delays {
+        if round >= delay.times_filed { continue }
+        decision = if delay.is_approved { "approved" } else { "rejected" }
+        text.add("T{ticket},{car.name},{short(delay.at)},{short(delay.ms)},{decision}\n")
+      }
+    }
+  }
+
+  text
+}
+
+pub fn Car.log_text(self) -> Text {
+  @readings.map(reading => "{fixed(reading.ms)},{fixed(reading.at)}\n").join("")
+}
+
+data Worst { ms: Int = 0, at: Int = 0 }
+
+data Card {
+  early: Int = 0,
+  late: Int = 0,
+  gaps: Int = 0,
+  gap_marks: Int = 0,
+  most_early: Worst = Worst {},
+  most_late: Worst = Worst {},
+}
+
+fn Card.total(self) -> Int { @early + @late + @gaps }
+
+fn Rally.marks(self) -> List<Int> {
+  List.filled_by(@finish, i => i + 1).filter(at => at % @spacing == 0 or at == @finish)
+}
+
+fn Rally.is_neutral(self, at: Int) -> Bool { @zones.any(((from, to)) => from <= at <= to) }
+
+fn Rally.card(self, car: Car) -> Card {
+  var card = Card {}
+  for at in @marks().filter(mark => not @is_neutral(mark)) {
+    soonest = car.readings.last_where(reading => reading.at <= at)?.ms else 0
+    latest = car.readings.first_where(reading => reading.at >= at)?.ms else (1 << 40)
+    (ahead, behind) = (@due(car, at) - soonest, latest - @due(car, at))
+    early = ((ahead - @grace) / 1000 * @early.rate).clamp(0, @early.cap)
+    late = ((behind - @grace) / 1000 * @late.rate).clamp(0, @late.cap)
+    if latest - soonest > 2000 + @grace {
+      card.gaps += max(early, late)
+      card.gap_marks += 1
+      continue
+    }
+
+    if early > late { card.early += early } else { card.late += late }
+    if ahead > card.most_early.ms { card.most_early = Worst { ms: ahead, at } }
+    if behind > card.most_late.ms { card.most_late = Worst { ms: behind, at } }
+  }
+
+  card
+}
+
+fn Rally.note(self, car: Car) -> List<Text> {
+  card = @card(car)
+  var lines: List<Text> = ["", car.name]
+  for (side, worst) in [("early", card.most_early), ("late", card.most_late)] {
+    if worst.ms > 0 {
+      lines.push("Most {side}: {short(worst.ms)} s at km {short(worst.at)}.")
+    }
+  }
+
+  credit = car.credit(@finish)
+  if credit > 0 { lines.push("Approved delays: {short(credit)} s credited.") }
+  if card.gap_marks > 0 {
+    marks = card.gap_marks.with_noun("mark", "marks")
+    lines.push("Gaps in the log: {marks}, charged for the worst that could have happened there.")
+  }
+
+  lines
+}
+
+// The report, in the form that `without_advice` gives.
+pub fn Rally.report(self) -> List<Text> {
+  neutral = @marks().count(at => @is_neutral(at))
+  var heading = "{short(@finish)} km, {@marks().size.with_noun("mark", "marks")}"
+  if neutral > 0 { heading.add(" ({neutral} neutral)") }
+  var lines: List<Text> = [heading, "", "Place Car Total Early Late Gaps"]
+  totals = Map.of(@cars, car => (car.name, @card(car).total()))
+  ranked = @cars.sorted_by(car => (totals[car.name], car.name[..]))
+  for car in ranked {
+    card = @card(car)
+    place = 1 + totals.values().count(total => total < card.total())
+    lines.push("{place} {car.name} {card.total()} {card.early} {card.late} {card.gaps}")
+  }
+
+  lines + ranked.flat_map(car => @note(car))
+}
+
+// A report's other lines, with one space between their words.
+pub fn without_advice(report: Str) -> List<Text> {
+  openings = ["Too few marks", "Close to the", "Looks like", "Also isolated", "The pace was"]
+  report.lines()
+    .map(line => line.words().list().join(" "))
+    .filter(line => not openings.any(opening => line.starts_with(opening)))
+}
