@@ -47,6 +47,22 @@ test "nothing in a neutral zone is a mistake" {
     == Diagnosis { odometer_ppm: none, driving: :steady }
 }
 
+// Diagnoses a car that's this late at each km, with a grace of 2 s.
+fn exactly(offs: [Int]) -> Diagnosis? {
+  route =
+    route_file.parse("speed 36 to {offs.size}\nmarks every 1\nearly 1 cap 9\nlate 1 cap 9\ngrace 2")
+  left = List.filled_by(offs.size, i => Time(route.due[i] + offs[i]))
+  reached = left.map(time => Arrival(time))
+  checked_diagnosis(route, Passings { is_scoring: route.is_scoring, due: route.due, left, reached })
+}
+
+test "advice needs six marks, and overlooks 3 s beyond the grace" {
+  expect exactly([0, 0, 9000, 0, 0]) is none
+  expect exactly([0, 0, 5000, 0, -5000, 0]) == Diagnosis { odometer_ppm: none, driving: :steady }
+  expect exactly([0, 0, each(5001, -5001), 0, 0, 0])
+    == Diagnosis { odometer_ppm: none, driving: mistakes([(3, 3)]) }
+}
+
 test "a steady drift is the odometer" {
   ppm = each(-50_000, -2000, 1500, 10_000)
   found = crew((_, due) => due * ppm / 1_000_000)

@@ -123,6 +123,32 @@ test "one bad file stops the standings" with scenarios {
   })
 }
 
+test "a bad route or list of delays is refused by its name" with scenarios {
+  with_rally(() => {
+    write_file("latin.txt", [u8(0xe9)])
+    expect run_command("latin.txt mg.csv")
+      == CommandResult { exit_code: 1, stderr: "rally: latin.txt: the file isn't UTF-8 text\n" }
+    write_file("delays.csv", "ticket,car,km,seconds,decision\nT1,riley,3.5,88,approved\n")
+    expect run_command("route.txt mg.csv --delays delays.csv") == CommandResult {
+      exit_code: 1,
+      stderr: "rally: delays.csv:2: there's no log for the car 'riley'\n",
+    }
+  })
+}
+
+// The delay is at the finish, and makes the car due there at the latest time that there is.
+test "the longest route is scored under the harshest rules" with scenarios {
+  with_rally(() => {
+    tariffs = "early 1000 cap 1000000\nlate 1000 cap 1000000\ngrace 3600"
+    write_file("far.txt", "speed 1000 to 100000\nmarks every 10000\n{tariffs}")
+    write_file("delays.csv", "ticket,car,km,seconds,decision\nT1,ac,100000,640000,approved\n")
+    write_file("ac.csv", List.filled_by(101, i => "1000000,{(1000 * i).zero_pad(6)}\n").join(""))
+    result = run_command("far.txt ac.csv --delays delays.csv")
+    expect result.exit_code == 0
+    expect without_advice(result.stdout)[3] == "1 ac 9000000 0 9000000 0"
+  })
+}
+
 // A log whose two halves are read in different pieces.
 fn long_log(first: Str, second: Str) -> Text {
   "{first}{"150,1.5\n".repeat(piece_bytes / 8)}{second}"

@@ -54,9 +54,30 @@ test "a bad line is refused by its number" {
   expect problem("{sample}\n{line}") == "9: {expected}"
 }
 
+test "a route may go up to each limit, and not past it" {
+  (line, form, last, beyond) = each(
+    ("speed 36", "speed N", "1000", "1000.001"),
+    ("speed 36 to 2", "speed N to 0.1", "0.001", "0.0004"),
+    ("every 1", "every N", "0.001", "0.000999"),
+    ("early 2", "early N", "1000", "1001"),
+    ("cap 40", "cap N", "1000000", "1000001"),
+    ("neutral 2 to 3", "grace N", "3600", "3600.001"),
+    ("neutral 2 to 3", "neutral N to 9", "4.5", "4.500001"),
+    ("neutral 2 to 3", "neutral 2 to N", "2", "1.999999"),
+  )
+
+  expect parse(sample.replace(line, form.replace("N", last))) succeeds
+  expect problem(sample.replace(line, form.replace("N", beyond))) != "accepted"
+}
+
 test "an incomplete route is refused" {
   expect problem("") == "0: the route needs a line like 'speed KMH to KM'"
   expect problem(sample.replace("marks", "#")) == "0: the route needs a line like 'marks every KM'"
+  for side in ["early", "late"] {
+    expect problem(sample.replace(side, "#"))
+      == "0: the route needs a line like '{side} POINTS cap POINTS'"
+  }
+
   expect problem(sample + "\nneutral 20 to 30")
     == "0: a neutral zone starts after the finish, which is at km 4.5"
 }
