@@ -2,7 +2,6 @@
 // order if their text is, so they can be checked 64 bytes at a time without reading their numbers.
 part run_scan, proofs/layout, proofs/run_scan
 
-import lemmas
 import masks
 import ./car_log { Reading }
 import ./input { Scale, digit_at }

@@ -70,11 +70,7 @@ pub fn Route.new(
 
   finish = schedule.finish
   count = marks_short_of(finish, spacing) + 1
-  var section: Size = 0
-  due = List.filled_by(
-    count,
-    i => Time(schedule.time_near(place(i, spacing, finish), edit section)),
-  )
+  due = scheduled_times(schedule, spacing, count)
   var is_scoring = List.filled(count, true)
   for zone in zones {
     from = if zone.from > finish { count } else { marks_short_of(zone.from, spacing) }
@@ -83,6 +79,20 @@ pub fn Route.new(
   }
 
   Route { rules, schedule, zones, spacing, due, is_scoring }
+}
+
+fn scheduled_times(schedule: Schedule, spacing: Spacing, count: Size) -> List<Time> {
+  require schedule.finish > 0
+  claim result.size == count
+  claim every i in 0..count {
+    is_scheduled_time(schedule.legs, min((i + 1) * spacing, schedule.finish), result[i])
+  }
+
+  var section: Size = 0
+  List.filled_by(
+    count,
+    i => Time(schedule.time_near(place(i, spacing, schedule.finish), edit section)),
+  )
 }
 
 pub fn Route.mark_count(self) -> Size { @due.size }

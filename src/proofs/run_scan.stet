@@ -395,7 +395,7 @@ proof fn product_gathers(carries: u64, lines: BlockLines, width: Width, below: O
   c = lines > 2 and has_bit(carries, 2 * width + below)
   d = lines > 3 and has_bit(carries, 3 * width + below)
   carry_word_bits(a, b, c, d, width, below)
-  lemmas.same_bits_are_equal(carries, carry_word(a, b, c, d, width, below))
+  bits_decide_word(carries, carry_word(a, b, c, d, width, below))
   product_adds_shifts(carries, lines, width, below)
   shifts_gather(a, b, c, d, lines, width, below)
   carry_word_bits(a, b, c, d, 1, 0)
@@ -599,4 +599,9 @@ proof fn only_zero_has_no_bits(mask: u64) {
 proof fn lowest_bit_is_first(mask: u64) {
   require mask != 0
   claim has_bit(mask, mask.trailing_zeros()) and not has_any_bit(mask, 0, mask.trailing_zeros())
+}
+
+proof fn bits_decide_word(one: u64, other: u64) {
+  require every k in 0..64 { has_bit(one, k) == has_bit(other, k) }
+  claim one == other by bits
 }
