@@ -78,7 +78,6 @@ pub simd fn Delays.write_due_times(self, route: Route, from: Size, edit due: [Ti
     }
 
     end = min(to, route.marks_before(change))
-    prove every i in start..end { @approved_up_to(route.place_of(i)) == @approved_up_to(place) }
     credit = Time(@credit_at(place))
     for i, time in route.due[start..end] { due[start - from + i] = Time(time + credit) }
     start = end

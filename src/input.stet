@@ -72,7 +72,6 @@ pub fn parse_fixed(text: [u8], places: Int) -> Int? {
   for place in 0..places {
     invariant units == with_digits(start, fraction, place)
 
-    proof digits_only_add(start, fraction, place + 1, places)
     digit = if place < fraction.size { fraction[place] - '0' } else { 0 }
     units = try (try units.checked_mul(10)).checked_add(digit)
   }
@@ -87,19 +86,12 @@ spec fn with_digits(whole: Int, fraction: [u8], count: Int) -> Int {
   10 * with_digits(whole, fraction, count - 1) + digit_at(fraction, count - 1, 0, fraction.size)
 }
 
-proof fn digits_only_add(whole: Int, fraction: [u8], fewer: Int, more: Int) {
-  require whole >= 0, 0 <= fewer <= more
-  claim with_digits(whole, fraction, fewer) <= with_digits(whole, fraction, more)
-}
-
 proof fn digits_make_the_number(whole: Int, fraction: [u8]) {
   spec places = eight_places(fraction, 0, 0, fraction.size)
   claim scaled(whole, places, 1000)
     == with_digits(whole, fraction, 3) + digit_at(fraction, 3, 0, fraction.size) / 5
   claim scaled(whole, places, 1_000_000)
     == with_digits(whole, fraction, 6) + digit_at(fraction, 6, 0, fraction.size) / 5
-
-  unfold with_digits(whole, fraction, 6) 7
 }
 
 pub fn read_km(text: [u8], line: Int) -> Distance {

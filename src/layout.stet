@@ -4,7 +4,7 @@ part run_scan, proofs/layout, proofs/run_scan
 
 import masks
 import ./car_log { Reading }
-import ./input { Scale, digit_at }
+import ./input { Scale }
 import ./line_order {
   UnitPlaces, change_at, has_rise, is_in_order, km_splits_at_unit, text_order_is_number_order,
   unit_of,
@@ -90,7 +90,6 @@ pub fn Layout.of_line(line: [u8], unit_places: UnitPlaces) -> Layout {
     }
 
     start = nth * line.size
-    spec before = (least, range, in_number, in_units)
     gatherer |= u64(1) << (64 - block_lines + nth - (start + below_unit))
     for offset, byte in line {
       invariant every i in start + offset..64 {
@@ -101,18 +100,7 @@ pub fn Layout.of_line(line: [u8], unit_places: UnitPlaces) -> Layout {
         describes(shape, below_unit, i - start, i, least, range, in_number, in_units)
       }
 
-      invariant every i in 0..start {
-        least[i] == before.0[i]
-          and range[i] == before.1[i]
-          and has_bit(in_number, i) == has_bit(before.2, i)
-          and has_bit(in_units, i) == has_bit(before.3, i)
-      }
-
       at = start + offset
-      proof {
-        sets_one_bit(in_number, at)
-        sets_one_bit(in_units, at)
-      }
 
       (least[at], range[at]) = if byte.is_digit() { ('0', 9) } else { (byte, 0) }
       if byte.is_digit() or byte == '.' { in_number |= u64(1) << at }
@@ -146,8 +134,6 @@ fn time_picker(point: Offset, comma: Size) -> (TimeOrder, [u16; 32]) {
 
   var order: TimeOrder = [0; 16], bits = [u16(0); 32]
   for digit in 0..8 {
-    invariant picks_time(point, comma, order, bits, digit)
-
     at = point + digit - if digit < 5 { 5 } else { 4 }
     if not (0 <= at < comma) { continue }
     order[digit] = TimeOffset(at)
@@ -218,7 +204,6 @@ inline fn Column.number(self, text: [u8], line: Size, scale: Scale) -> Int {
   whole = text.load_le64(line + @start) & 0x0f0f_0f0f_0f0f_0f0f
   fraction = text.load_le64(line + @point + 1) & @place_bits
   proof if is_there {
-    bits_keep_digits(text, line + @start, 0x0f0f_0f0f_0f0f_0f0f, 8)
     word_gives_whole(whole, text, line + @start, @whole)
     bits_keep_digits(text, line + @point + 1, @place_bits, @places)
     prove has_digits(fraction, text, line + @point + 1, @places)

@@ -39,14 +39,10 @@ pub proof fn text_order_is_number_order(
   }
 
   rise = first_change(text, start, cut, width)
-  prove if rise < cut { change_at(text, rise, width) > 0 and rise != point }
   first_rise_decides(text, point - 8, start, point, width, rise)
   if rise > point {
     first_rise_decides(text, point + 1, point + 1, cut, width, rise)
   }
-
-  unfold number_at(text, start, point, cut, scale)
-  unfold number_at(text, start + width, point + width, cut + width, scale)
 }
 
 spec fn first_change(text: [u8], from: Int, to: Int, width: Int) -> Int {
@@ -71,10 +67,6 @@ proof fn first_rise_decides(text: [u8], first: Int, from: Int, to: Int, width: I
 
   prove every i in first..min(rise, first + 8) {
     digit_at(text, i, from, to) == digit_at(text, i + width, from + width, to + width)
-  }
-
-  prove if rise < to {
-    digit_at(text, rise, from, to) < digit_at(text, rise + width, from + width, to + width)
   }
 }
 
@@ -105,15 +97,9 @@ pub proof fn km_splits_at_unit(text: [u8], start: Int, point: Int, end: Int, pla
   claim whole_units % unit_of(places) == 0 and 0 <= rest < unit_of(places)
   claim (rest == 0) == every i in cut..end { text[i] == '0' }
 
-  unfold number_at(text, start, point, cut, 1_000_000)
-  unfold number_at(text, start, point, end, 1_000_000)
   first = point + 1
   prove every i in first..first + 8 {
     digit_at(text, i, first, cut)
       == if i < first + places { digit_at(text, i, first, end) } else { 0 }
   }
-
-  prove (every i in cut..end { text[i] == '0' })
-    == every k in 0..6 { k < places or digit_at(text, first + k, first, end) == 0 }
-  cases places
 }

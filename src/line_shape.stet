@@ -1,5 +1,5 @@
 // Ties the places of a line's digits to its reading, for the quick readers. Nothing here is built.
-import ./input { Scale, digit_at, eight_places, number_in, scaled }
+import ./input { Scale, eight_places, number_in, scaled }
 import ./log_spec { reading_on }
 import ./units { max_distance, max_time }
 
@@ -98,12 +98,9 @@ pub proof fn shape_gives_reading(shape: Shape, text: [u8], at: Int) {
   }
 
   (comma, end) = (at + shape.comma, at + shape.end)
-  prove line.find(',') == shape.comma
   prove line[..shape.comma].trim() == text[at..comma]
   prove line[shape.comma + 1..].trim() == text[comma + 1..end]
   places_give_number(text, at, at + shape.point, comma, 1000)
-  places_give_number(text, comma + 1, at + shape.km_point, end, 1_000_000)
-  unfold reading_on(line)
 }
 
 proof fn places_give_number(text: [u8], start: Int, point: Int, end: Int, scale: Scale) {
@@ -112,12 +109,9 @@ proof fn places_give_number(text: [u8], start: Int, point: Int, end: Int, scale:
 
   (whole, after_point) = text[start..end].cut('.')
   fraction = after_point else ['0']
-  prove text[start..end].find('.') == if point < end { some(point - start) } else { none }
   prove whole == text[start..point]
-  prove if point < end { fraction == text[point + 1..end] }
   prove eight_places(fraction, 0, 0, fraction.size) == eight_places(text, point + 1, point + 1, end)
   whole_fits_eight_places(text, start, point)
-  unfold number_at(text, start, point, end, scale)
 }
 
 proof fn whole_fits_eight_places(text: [u8], start: Int, point: Int) {
@@ -131,8 +125,4 @@ proof fn whole_fits_eight_places(text: [u8], start: Int, point: Int) {
 pub proof fn quick_in_part(text: [u8], at: Int, next: Int, end: Int) {
   require is_quick(text, at, next), next <= end <= text.size
   claim is_quick(text[at..end], 0, next - at)
-
-  prove every shape: Shape {
-    if shape.fits(text, at) and next == at + shape.width { shape.fits(text[at..end], 0) }
-  }
 }

@@ -3,12 +3,9 @@ part proofs/log_reader
 
 import ./car_log { Reading }
 import ./delays { Delays }
-import ./line_shape { is_quick, quick_in_part }
+import ./line_shape { quick_in_part }
 import ./log_file { byte_order_mark, read_line }
-import ./log_spec {
-  are_valid, faults_last, is_log, is_skipped, lines_of, may_follow, reading_on, readings_in,
-  readings_on, unmarked, with_line,
-}
+import ./log_spec { faults_last, is_log, lines_of, may_follow, readings_in, unmarked, with_line }
 import ./quick_line { quick_line }
 import ./route { Route }
 import ./run { RunReader, is_line_for, starts_with_run }
@@ -60,13 +57,6 @@ fn LogReader.add_piece(edit self, size: Int) {
   claim every log: List<u8> {
     if (old self).has_read(log) and is_piece_of(log, old @at, old @piece, size) {
       if succeeds { @has_read(log) } else { not is_log(log) }
-    }
-  }
-
-  spec so_far = @lines.done + @piece[..size]
-  prove every log: List<u8> {
-    if @has_read(log) and is_piece_of(log, @at, @piece, size) {
-      may_be(log, so_far, size < @piece.size)
     }
   }
 
@@ -175,11 +165,9 @@ fn Reader.add(edit self, text: [u8], is_last: Bool) -> Size {
     if quick_line(text, at) is some((reading, next)) {
       proof a_bad_line_spoils(old @done, text, at, next - 1, is_last, @tracker.readings)
       proof one_more_line(before, @tracker.readings, text[at..next - 1])
-      prove content(before, text[at..next - 1]) == text[at..next - 1]
       @tracker.add(reading, @lines_read + 1)
       @lines_read += 1
       @done = proof_only(before + text[at..next - 1] + ['\n'])
-      prove @done == old @done + text[..next]
       proof quick_in_part(text, at, next, text.size)
       at = if @lines_read < @next_try { next } else { next + @add_run_after(text[at..], next - at) }
     } else {
@@ -204,7 +192,6 @@ inline fn Reader.add_any_line(edit self, line: [u8]) {
   proof one_more_line(@done, @tracker.readings, line)
   number = @lines_read + 1
   text = if number == 1 { line.strip_prefix(byte_order_mark) else line } else { line }
-  prove text == content(@done, line)
   if read_line(text, number) is some(reading) { @tracker.add(reading, number) }
   @lines_read = number
   @done = proof_only(@done + line + ['\n'])
@@ -222,7 +209,6 @@ fn Reader.add_run_after(edit self, text: [u8], width: Size) -> Size {
   size = @runs.add(edit @tracker, text, width)
   spec run = @tracker.readings[old @tracker.readings.size - 1..]
   proof more_lines(@done, old @tracker.readings, text, width, run, run.size - 1)
-  prove @tracker.readings == old @tracker.readings + run[1..]
   @done = proof_only(@done + text[width..width + size])
   @lines_read += size / width
   @pause = if size < shortest_run { min(2 * @pause + 1, longest_pause) } else { 0 }

@@ -92,7 +92,6 @@ pub fn MarkSheet.final_tally(edit self) -> Tally {
   claim is_tally(@route.rules, passings_of(@route, @delays, @times), @times.size, result)
 
   @tally_waiting(@waiting)
-  prove @done == passings_of(@route, @delays, @times)
   @tally
 }
 

@@ -66,10 +66,7 @@ inline fn leading_digits(text: [u8], at: Size) -> (u64, Size) {
   claim result.1 <= 8 and every i in at..at + result.1 { '0' <= text[i] <= '9' }
   claim has_digits(result.0, text, at, result.1)
 
-  proof loaded_word_has_bytes(text, at)
-  found = digits_of_word(text.load_le64(at))
-  prove every i in at..at + 8 { text[i] == byte_of(text.load_le64(at), i - at) }
-  found
+  digits_of_word(text.load_le64(at))
 }
 
 // The word has the values of `count` digits from `at` on, and then zeros.

@@ -64,6 +64,8 @@ pub fn Route.new(
   take zones: List<Zone>,
 ) -> Route {
   require schedule.finish > 0
+
+  // So the `where` on a Route's sizes never fails. It's kept because optimized tests go by it.
   claim never panics
   claim result.rules == rules and result.spacing == spacing and result.zones == old zones
   claim identical(result.schedule, old schedule)

@@ -8,7 +8,7 @@ import ./layout {
   word_shows_whole_unit,
 }
 import ./line_order { unit_of }
-import ./line_shape { Shape, is_quick, number_at, quick_in_part, shape_gives_reading }
+import ./line_shape { Shape, is_quick, quick_in_part, shape_gives_reading }
 import ./log_spec { reading_on }
 import ./mark_sheet { several }
 import ./quick_line { quick_line }
@@ -126,7 +126,6 @@ fn search_for_marks(
   spec var stride_lines = 0
   proof tracker_is_behind(run, layout, text, tracker, 0)
   while tracker.next_change() <= last.distance {
-    invariant tracker.is_for(old tracker.sheet.route, old tracker.sheet.delays)
     invariant run.is_read_to(tracker, number) and line == number * layout.width
     invariant stride_lines >= 0 and stride == stride_lines * layout.width
 
@@ -140,7 +139,6 @@ fn search_for_marks(
       min(number + stride_lines, run.last_line())
     }
 
-    prove guess == guessed * layout.width
     found = first_line_at(layout, text, tracker.next_change(), guess, run, proof_only(guessed))
     spec found_number = found / layout.width
     prove found_number > number
@@ -163,8 +161,6 @@ fn search_for_marks(
     line = found
     spec number = found_number
   }
-
-  proof tracker_is_behind(run, layout, text, tracker, number)
 }
 
 // Where the first line that isn't short of `place` starts. The search starts at `guess`.
@@ -184,17 +180,14 @@ inline fn first_line_at(
 
   var found = guess
   spec var number = guessed
-  proof line_is_in_run(run, layout, text, number)
   while layout.distance(text, found) < place {
     invariant 0 <= number <= run.last_line() and found == number * layout.width
     invariant run.has_line(layout, text, number, found)
 
     found += layout.width
     spec number += 1
-    proof line_is_in_run(run, layout, text, number)
   }
 
-  proof line_is_in_run(run, layout, text, number - 1)
   while layout.distance(text, found - layout.width) >= place {
     invariant 0 < number <= run.last_line() and found == number * layout.width
     invariant run.has_line(layout, text, number - 1, found - layout.width)
@@ -202,10 +195,8 @@ inline fn first_line_at(
 
     found -= layout.width
     spec number -= 1
-    proof line_is_in_run(run, layout, text, number - 1)
   }
 
-  prove found / layout.width == number
   found
 }
 
@@ -238,19 +229,15 @@ fn RunReader.count_off_marks(
   var first = (tracker.next_mark - 1) / @unit - tracker.last.distance / @unit
   proof first_step_is_found(run, @unit, steps, tracker, first)
   while first < steps {
-    invariant identical(@layout, old @layout) and @steps == old @steps
-    invariant tracker.is_for(old tracker.sheet.route, old tracker.sheet.delays)
+    // The marks so far have their times, and `first` is the step of the next.
     invariant run.is_counted_to(@unit, steps, tracker, first)
 
     count = min((steps - first).ceil_div(apart), several)
-    prove first + (count - 1) * apart < steps
     spec before = tracker
     @pass_steps(edit tracker, text, first, apart, count)
     proof marks_are_counted(run, @layout, text, @steps, steps, before, tracker, first, apart, count)
     first += count * apart
   }
-
-  proof no_mark_is_left(run, @unit, steps, tracker, first)
 }
 
 // Passes `count` marks, which are at the step `first` and at those `apart` from it.
@@ -415,11 +402,6 @@ simd fn convert_times(
   }
 
   for group in 0..count.ceil_div(8) {
-    invariant every i in 0..8 * group {
-      left[i] == time_of(layout, left_digits, i)
-        and reached[i] == time_of(layout, reached_digits, i)
-    }
-
     at = 8 * group
     (lefts, reacheds) =
       (eight_times(layout, left_digits, at), eight_times(layout, reached_digits, at))

@@ -71,30 +71,27 @@ pub simd fn Layout.scan(self, text: [u8], size: Size, edit steps: Steps) -> (Siz
   var at: Size = 0, is_good = true
   spec var lines = 0
   while is_good and at + @width + 64 <= size {
-    invariant lines >= 0 and at == lines * @width and @shape().fits(text, at)
-    invariant lines <= @group_start(groups)
     invariant if is_good and at + @width + 64 <= size { lines == @group_start(groups) }
-    invariant every line in 0..lines { @goes_on(text, line) }
-    invariant @are_groups(text, stepped, groups, lines)
+
+    // The run goes on as far as `at`, and the groups have its steps so far.
+    invariant lines >= 0
+      and at == lines * @width
+      and (every line in 0..lines { @goes_on(text, line) })
+      and @are_groups(text, stepped, groups, lines)
 
     var blocks = min((size - 64 - @width - at) / @block_size + 1, batch_blocks)
-    prove blocks == batch_blocks or at + blocks * @block_size + @width + 64 > size
     var faults = @compare(text, at, blocks, edit rises, edit falls)
     faults |= @disorders(rises, falls)
     is_good = faults == 0
-    spec (compared, all_rises) = (blocks, rises)
+    spec compared = blocks
     if not is_good {
       blocks = @good_blocks(text, at, rises, falls)
       prove blocks < compared
       rises[blocks..].fill(0)
     }
 
-    prove every block in 0..blocks { rises[block] == all_rises[block] }
-    prove every block in 0..blocks { @is_good(text, at, block, all_rises, falls) }
-
     spec end = lines + blocks * @block_lines
     proof batch_is_good(self, text, at, lines, blocks, rises, falls)
-    proof groups_stay(self, text, stepped, groups, lines, end)
     @add_groups(rises, edit stepped, groups)
     proof groups_are_added(self, text, stepped, groups, end, rises)
     groups += batch_groups
@@ -102,7 +99,6 @@ pub simd fn Layout.scan(self, text: [u8], size: Size, edit steps: Steps) -> (Siz
     spec lines = end
   }
 
-  prove at / @width == lines
   (at, @list_steps(stepped, groups, edit steps, proof_only(text), proof_only(lines)))
 }
 
@@ -129,9 +125,6 @@ inline fn Layout.compare(
   var most = [u8(0); 64], at = from
   for nth in 0..blocks {
     invariant at == @block_start(from, nth)
-    invariant every done in 0..nth {
-      @are_changes(text, @block_start(from, done), rises[done], falls[done])
-    }
 
     invariant (every k in 0..64 { most[k] <= @range[k] })
       == every done in 0..nth { @block_fits(text, @block_start(from, done)) }
@@ -148,7 +141,6 @@ inline fn Layout.compare(
 
     rises[nth] = masks.bitmask_x64(k => block[k] > above[k])
     falls[nth] = masks.bitmask_x64(k => block[k] < above[k])
-    prove @are_changes(text, at, rises[nth], falls[nth])
     text.prefetch(at + prefetched_bytes)
     at += @block_size
   }
@@ -189,7 +181,6 @@ fn Layout.good_blocks(self, text: [u8], from: Size, rises: Masks, falls: Masks) 
 
     at = from + @width + block * @block_size
     misfits = masks.bitmask_x64(k => text[at + k] -% @least[k] > @range[k])
-    proof only_zero_has_no_bits(misfits)
     prove every k in 0..64 {
       has_bit(misfits, k) != @byte_fits(text, @block_start(from, block), k)
     }
@@ -241,7 +232,6 @@ inline fn Layout.list_steps(
   var count: Size = 0
   for group, lines in stepped[..groups] {
     invariant count == @steps_up_to(text, min(@group_start(group), end)) and count <= steps.size
-    invariant every i in 0..count { @is_step(text, i, steps[i], end) }
 
     start = group * group_blocks * @block_size
     spec first = @group_start(group)
@@ -249,23 +239,19 @@ inline fn Layout.list_steps(
     var rest = lines
     spec var from = 0
     while rest != 0 {
-      invariant 0 <= from <= group_blocks * @block_lines
       invariant every k in 0..64 { has_bit(rest, k) == (k >= from and has_bit(lines, k)) }
       invariant count == @steps_up_to(text, min(first + from, end)) and count <= steps.size
-      invariant every i in 0..count { @is_step(text, i, steps[i], end) }
 
       line = rest.trailing_zeros()
       proof lowest_bit_is_first(rest)
       proof no_steps_between(self, text, lines, first, end, from, line)
       prove (start + line * @width) / @width == first + line
       steps[count] = u16(start + line * @width)
-      prove @is_step(text, count, steps[count], end)
       count += 1
       rest = masks.clear_first_set_bit(rest)
       spec from = line + 1
     }
 
-    proof only_zero_has_no_bits(rest)
     proof no_steps_between(self, text, lines, first, end, from, group_blocks * @block_lines)
   }
 

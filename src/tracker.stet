@@ -141,10 +141,6 @@ fn Tracker.pass_marks(edit self, reading: Reading) {
   }
 
   while @next_mark <= reading.distance {
-    invariant if is_sound {
-      @has_passed(old @sheet.times, reading.distance, reading.time)
-    }
-
     @pass_mark(if @next_mark == reading.distance { reading.time } else { @last.time }, reading.time)
   }
 }

@@ -107,22 +107,6 @@ spec fn shape_of(line: [u8]) -> Shape {
 proof fn line_has_its_shape(line: [u8]) {
   require is_quick(line, 0, line.size)
   claim shape_of(line).fits(line, 0)
-
-  prove every shape: Shape {
-    if shape.fits(line, 0) and shape.width == line.size { shape_of(line) == shape }
-  } by {
-    only_shape(shape, line)
-  }
-}
-
-proof fn only_shape(shape: Shape, line: [u8]) {
-  require shape.fits(line, 0), shape.width == line.size
-  claim shape_of(line) == shape
-
-  prove line.find_or_end(',') == shape.comma
-  prove line.trim_end().size == shape.end
-  prove line[..shape.comma].find_or_end('.') == shape.point
-  prove line[shape.comma + 1..shape.end].find_or_end('.') == shape.km_point - shape.comma - 1
 }
 
 pub spec fn Layout.unit(self) -> Int { unit_of(@unit_places) }
@@ -142,8 +126,6 @@ pub proof fn next_line_follows(layout: Layout, text: [u8], line: Int) {
       == (shape.distance(text, at) / layout.unit() < shape.distance(text, next) / layout.unit())
   }
 
-  unfold layout.goes_on(text, line)
-  unfold layout.is_before_step(text, line)
   (width, comma, point, end) = (layout.width, at + shape.comma, at + shape.km_point, at + shape.end)
   text_order_is_number_order(text, at, at + shape.point, comma, comma, width, 1000)
   text_order_is_number_order(text, comma + 1, point, end, end, width, 1_000_000)
@@ -180,7 +162,6 @@ proof fn digits_give_units(layout: Layout, text: [u8], at: Int) {
     at + shape.end,
     layout.unit_places,
   )
-  cases layout.unit_places
 }
 
 // The run reader's test of whether the line at `at` is at a whole unit.
@@ -198,14 +179,6 @@ pub proof fn word_shows_whole_unit(layout: Layout, text: [u8], at: Int) {
   digits_give_units(layout, text, at)
   bits_keep_digits(text, cut, layout.below_unit_bits, end - cut)
   prove (word == 0) == every k in 0..8 { byte_of(word, k) == 0 } by bits
-  prove every i in cut..end { (text[i] == '0') == (byte_of(word, i - cut) == 0) }
-}
-
-proof fn sets_one_bit(mask: u64, at: Int) {
-  require 0 <= at < 64
-  claim every k in 0..64 {
-    has_bit(mask | (u64(1) <<% at), k) == (has_bit(mask, k) or k == at)
-  }
 }
 
 proof fn bits_keep_digits(text: [u8], at: Int, bits: u64, digits: Int) {

@@ -23,23 +23,12 @@ spec fn may_come_next(before: [u8], readings: [Reading], line: [u8]) -> Bool {
   may_follow(readings, content(before, line), is_first: before.size == 0)
 }
 
-proof fn blank_line_is_skipped() {
-  claim reading_on([]) is none and is_skipped([], true) and is_skipped([], false)
-}
-
-proof fn no_lines_are_a_log() {
-  claim are_lines_of([], [])
-
-  blank_line_is_skipped()
-  prove lines_of([]) == [[]]
-}
+proof fn no_lines_are_a_log() { claim are_lines_of([], []) }
 
 proof fn lines_join(first: [u8], rest: [u8]) {
   claim lines_of(first + ['\n'] + rest) == lines_of(first) + rest.parts('\n')
 
   prove unmarked(first + ['\n'] + rest) == unmarked(first) + ['\n'] + rest
-
-  parts_join(unmarked(first), '\n', rest)
 }
 
 proof fn line_joins(first: [u8], line: [u8]) {
@@ -51,13 +40,11 @@ proof fn line_joins(first: [u8], line: [u8]) {
 
   lines_join(first, line)
   parts_one(line, '\n')
-  prove lines_of(whole)[..lines_of(whole).size - 1] == lines_of(first)
 }
 
 proof fn ending_changes_nothing(text: [u8]) {
   claim is_log(text + ['\n']) == is_log(text) and readings_in(text + ['\n']) == readings_in(text)
 
-  blank_line_is_skipped()
   line_joins(text, [])
 }
 
@@ -76,15 +63,12 @@ proof fn one_more_line(before: [u8], readings: [Reading], line: [u8]) {
     are_lines_of(before + line + ['\n'], with_line(readings, content(before, line)))
   }
 
-  unfold are_lines_of(before, readings)
   ending_changes_nothing(before + line)
   if before.size == 0 {
     no_lines_are_a_log()
-    prove readings == [] and before + line == line
     parts_one(unmarked(line), '\n')
   } else {
     first = before[..before.size - 1]
-    prove before == first + ['\n']
     ending_changes_nothing(first)
     line_joins(first, line)
   }
@@ -111,12 +95,10 @@ proof fn a_bad_line_spoils(
 
   one_more_line(before, readings, text[at..end])
   bad = before + text[at..end]
-  prove bad == start + text[..end]
   prove every log: List<u8> {
     if may_be(log, start + text, is_last) and is_log(log) { is_log(bad) }
   } by {
     if end < text.size {
-      prove log == bad + ['\n'] + log[bad.size + 1..]
       lines_join(bad, log[bad.size + 1..])
       faults_last(lines_of(log), lines_of(bad).size)
     }
@@ -142,8 +124,5 @@ proof fn more_lines(
   if lines > 0 {
     more_lines(before, readings, text, width, run, lines - 1)
     one_more_line(before + text[width..at], readings + run[1..lines], text[at..at + width - 1])
-    prove before + text[width..at] + text[at..at + width - 1] + ['\n']
-      == before + text[width..width + at]
-    prove readings + run[1..lines] + [run[lines]] == readings + run[1..lines + 1]
   }
 }

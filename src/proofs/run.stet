@@ -67,10 +67,6 @@ proof fn quick_line_has_numbers(layout: Layout, text: [u8], at: Int, next: Int, 
   require layout.shape().fits(text, at), is_line_for(text, at, next - at, reading)
   claim has_reading(layout, text, at, reading)
 
-  prove is_quick(text, at, at + layout.width)
-  prove every i in at..next - 1 { text[at..next - 1][i - at] != '\n' }
-  prove next == at + layout.width
-
   shape_gives_reading(layout.shape(), text, at)
 }
 
@@ -136,8 +132,6 @@ proof fn line_is_in_run(run: Run, layout: Layout, text: [u8], line: Int) {
   claim run.has_line(layout, text, line, line * layout.width)
     and line * layout.width + 64 <= text.size
   claim ends_with(run.up_to(line), run.readings[line])
-
-  unfold run.has_lines(layout, text)
 }
 
 proof fn tracker_is_behind(run: Run, layout: Layout, text: [u8], tracker: Tracker, line: Int) {
@@ -193,8 +187,6 @@ proof fn steps_count_units(run: Run, layout: Layout, text: [u8], line: Int) {
   line_is_in_run(run, layout, text, end)
   later_line_follows(layout, text, 0, line)
   later_line_follows(layout, text, line, end)
-  prove run.distance(0) / layout.unit() + layout.steps_up_to(text, line)
-    == run.distance(line) / layout.unit()
 }
 
 proof fn regular_steps_end_units(run: Run, layout: Layout, text: [u8], steps: [u16], count: Int) {
@@ -210,12 +202,7 @@ proof fn regular_steps_end_units(run: Run, layout: Layout, text: [u8], steps: [u
 
   claim run.has_steps(layout, text, steps, count)
 
-  steps_count_units(run, layout, text, end)
-  prove steps[count] / layout.width == end
-  prove run.ends_unit(layout, count, steps[count], is_last: true)
   prove every nth in 0..count { run.ends_unit(layout, nth, steps[nth], is_last: false) } by {
-    prove layout.is_step(text, nth, steps[nth], end)
-    steps_count_units(run, layout, text, steps[nth] / layout.width)
     steps_count_units(run, layout, text, steps[nth] / layout.width + 1)
   }
 }
@@ -248,7 +235,6 @@ proof fn stay_ends(run: Run, layout: Layout, text: [u8], nth: Int, line: Int, en
 
   prove line * layout.width / layout.width == line
   if line < end {
-    prove line * layout.width < end * layout.width
     at_unit_is_at_start(run, layout, text, nth, line + 1)
     if run.distance(line + 1) == place { stay_ends(run, layout, text, nth, line + 1, end) }
   }
@@ -284,8 +270,6 @@ proof fn stay_on_mark_ends(
   apart = tracker.sheet.route.spacing / unit
   prove run.distance(0) == marks * apart * unit
   prove run.distance(0) / unit == marks * apart
-  prove run.ends_unit(layout, 0, steps[0], is_last: count == 0)
-  unfold run.ends_unit(layout, 0, steps[0], is_last: count == 0)
   stay_ends(run, layout, text, 0, 0, steps[0] / layout.width)
 }
 
@@ -307,10 +291,7 @@ proof fn step_gives_times(
 
   (before, end) = (steps[step] / layout.width, steps[step + 1] / layout.width)
   prove run.ends_unit(layout, step, steps[step], is_last: false)
-  unfold run.ends_unit(layout, step, steps[step], is_last: false)
   prove run.ends_unit(layout, step + 1, steps[step + 1], is_last: step + 1 == count)
-  unfold run.ends_unit(layout, step + 1, steps[step + 1], is_last: step + 1 == count)
-  prove reaching_line(layout, steps, step) == (before + 1) * layout.width
   reaching_line_gives_time(run, layout, text, place, before + 1, times.reached)
   at_unit_is_at_start(run, layout, text, step + 1, before + 1)
   if run.distance(before + 1) == place { stay_ends(run, layout, text, step + 1, before + 1, end) }
@@ -337,9 +318,6 @@ proof fn reaching_line_gives_time(
     run.distance(line - 1) < place <= run.distance(line)
   require layout.is_compact(), is_time_on(layout, text, line * layout.width, time)
   claim is_reached(run.log(), place, time)
-
-  line_is_in_run(run, layout, text, line)
-  prove run.log()[run.earlier.size + line].time == time
 }
 
 proof fn leaving_line_gives_time(
@@ -353,9 +331,6 @@ proof fn leaving_line_gives_time(
   require run.is_in(layout, text), run.leaves_at(layout.width, place, at)
   require layout.is_compact(), is_time_on(layout, text, at, time)
   claim is_left(run.log(), place, time)
-
-  line_is_in_run(run, layout, text, at / layout.width)
-  prove run.log()[run.earlier.size + at / layout.width].time == time
 }
 
 // The tracker's marks are right so far, and its next is at this step, or after the run.
@@ -381,12 +356,9 @@ proof fn first_step_is_found(run: Run, unit: Int, count: Int, tracker: Tracker, 
 
   claim run.is_counted_to(unit, count, tracker, step)
 
-  if tracker.next_mark == route.schedule.finish {
-    prove step >= count
-  } else {
+  if tracker.next_mark == route.schedule.finish {} else {
     units = (tracker.sheet.times.size + 1) * (route.spacing / unit)
     prove tracker.next_mark == units * unit
-    prove (tracker.next_mark - 1) / unit == units - 1
   }
 }
 
@@ -415,8 +387,6 @@ proof fn marks_are_counted(
   claim run.is_counted_to(layout.unit(), count, after, first + marks * apart)
 
   (route, unit) = (before.sheet.route, layout.unit())
-  prove run.unit_start(unit, first + 1) == (passed + 1) * route.spacing
-  prove run.unit_start(unit, first + marks * apart + 1) == (passed + marks + 1) * route.spacing
   prove run.unit_start(unit, first + (marks - 1) * apart + 1) == (passed + marks) * route.spacing
   step_gives_times(
     run,
@@ -432,8 +402,6 @@ proof fn marks_are_counted(
     is_left(run.log(), route.place_of(i), after.sheet.times[i].left)
       and is_reached(run.log(), route.place_of(i), after.sheet.times[i].reached)
   } by {
-    prove 0 <= (i - passed) * apart <= (marks - 1) * apart
-    prove run.unit_start(unit, first + (i - passed) * apart + 1) == route.place_of(i)
     step_gives_times(
       run,
       layout,
@@ -444,13 +412,4 @@ proof fn marks_are_counted(
       after.sheet.times[i],
     )
   }
-}
-
-proof fn no_mark_is_left(run: Run, unit: Int, count: Int, tracker: Tracker, step: Int) {
-  require run.is_in_unit(unit, run.last_line(), count),
-    run.is_counted_to(unit, count, tracker, step),
-    step >= count
-  claim run.last().distance < tracker.next_mark
-
-  prove run.unit_start(unit, count + 1) <= run.unit_start(unit, step + 1)
 }

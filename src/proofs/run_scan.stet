@@ -92,8 +92,6 @@ proof fn batch_is_good(
 
   blocks_are_good(layout, text, first, blocks, rises, falls)
   prove layout.lines_stepped(0) == 0
-  only_zero_has_no_bits(0)
-  prove layout.are_batch_steps(text, rises, first, end) by { cases layout.block_lines }
 }
 
 proof fn blocks_are_good(
@@ -123,8 +121,6 @@ proof fn blocks_are_good(
   if blocks > 0 {
     blocks_are_good(layout, text, first, blocks - 1, rises, falls)
     last = first + (blocks - 1) * layout.block_lines
-    prove last * layout.width == layout.block_start(from, blocks - 1)
-    prove last + layout.block_lines == end
     block_is_good(layout, text, last, rises[blocks - 1], falls[blocks - 1])
   }
 }
@@ -206,7 +202,6 @@ proof fn line_is_good(layout: Layout, text: [u8], first: Int, rises: u64, falls:
     masks_at(layout, nth, k - start)
   }
 
-  prove change_at(text, above + start + shape.comma, width) == 0
   number_is_in_order(layout, text, above, rises, falls, start, start + shape.comma)
   number_is_in_order(layout, text, above, rises, falls, start + shape.comma + 1, start + shape.end)
   units_carry(layout, text, above, rises, falls, start + shape.comma + 1, start + layout.below_unit)
@@ -227,13 +222,9 @@ proof fn next_line_fits(layout: Layout, text: [u8], above: Int, nth: Int) {
   spec at = above + nth * layout.width + layout.width
   claim layout.shape().fits(text, at)
 
-  prove 0 <= nth * layout.width <= 64 - layout.width
-  prove layout.byte_fits(text, above, 0) and layout.byte_fits(text, above, 63)
   prove every i in at..at + layout.width { layout.shape().allows(i - at, text[i]) } by {
     prove layout.byte_fits(text, above, i - above - layout.width)
   }
-
-  fits_byte_by_byte(layout.shape(), text, at)
 }
 
 spec fn has_bits(mask: u64, from: Int, to: Int) -> Bool {
@@ -262,8 +253,6 @@ proof fn number_is_in_order(
       and change_at(text, above + from - 1, layout.width) == 0)
   claim is_in_order(text, above + from, above + to, layout.width)
 
-  unfold layout.are_changes(text, above, rises, falls)
-  prove not has_bit(rises, from - 1)
   prove every i in above + from..above + to {
     if change_at(text, i, layout.width) < 0 { has_rise(text, above + from, i, layout.width) }
   } by {
@@ -293,7 +282,6 @@ proof fn units_carry(
   claim has_bit(carries_of(rises, layout.in_units), to)
     == has_rise(text, above + from, above + to, layout.width)
 
-  unfold layout.are_changes(text, above, rises, falls)
   prove every i in above + from..above + to {
     (change_at(text, i, layout.width) > 0) == has_bit(rises, i - above)
   }
@@ -309,7 +297,6 @@ proof fn rise_carries_out(mask: u64, rises: u64, from: Int, to: Int) {
   claim has_bit(carries_of(rises, mask), to) == has_any_bit(rises, from, to)
 
   rise_carries_on(mask, rises, from, to)
-  one_bit_adds(mask, rises, to)
 }
 
 spec fn carries_into(mask: u64, rises: u64, k: Int) -> Bool {
@@ -318,22 +305,10 @@ spec fn carries_into(mask: u64, rises: u64, k: Int) -> Bool {
   has_bit(((rises & mask) +% mask) ^ (rises & mask) ^ mask, k)
 }
 
-proof fn one_bit_adds(mask: u64, rises: u64, k: Int) {
-  require 0 < k < 64
-  claim if not has_bit(mask, k) {
-    has_bit(carries_of(rises, mask), k) == carries_into(mask, rises, k)
-  } by bits
-
-  claim carries_into(mask, rises, k)
-    == (has_bit(mask, k - 1)
-      and (has_bit(rises, k - 1) or carries_into(mask, rises, k - 1))) by bits
-}
-
 proof fn rise_carries_on(mask: u64, rises: u64, from: Int, to: Int) {
   require 0 < from <= to < 64, has_bits(mask, from, to), not has_bit(mask, from - 1)
   claim carries_into(mask, rises, to) == has_any_bit(rises, from, to)
 
-  one_bit_adds(mask, rises, to)
   if from < to { rise_carries_on(mask, rises, from, to - 1) }
 }
 
@@ -345,7 +320,6 @@ proof fn carries_are_gathered(layout: Layout, rises: u64) {
 
   (carries, lines, width, below) =
     (carries_of(rises, layout.in_units), layout.block_lines, layout.width, layout.below_unit)
-  carries_follow_mask(layout.in_units, rises)
   prove every k in 0..64 {
     if has_bit(carries, k) { is_carry_place(k, lines, width, below) }
   } by {
@@ -360,16 +334,8 @@ proof fn units_end_at_carry_place(layout: Layout, k: Int) {
   claim is_carry_place(k, layout.block_lines, layout.width, layout.below_unit)
 
   (nth, offset) = ((k - 1) / layout.width, (k - 1) % layout.width)
-  prove k - 1 < layout.block_size
   masks_at(layout, nth, offset)
   masks_at(layout, nth, offset + 1)
-  cases nth
-}
-
-proof fn carries_follow_mask(mask: u64, rises: u64) {
-  claim every k in 0..64 {
-    if has_bit(carries_of(rises, mask), k) { has_bit(mask, k - 1) and not has_bit(mask, k) }
-  } by bits
 }
 
 spec fn is_carry_place(k: Int, lines: Int, width: Int, below: Int) -> Bool {
@@ -394,7 +360,6 @@ proof fn product_gathers(carries: u64, lines: BlockLines, width: Width, below: O
   b = lines > 1 and has_bit(carries, width + below)
   c = lines > 2 and has_bit(carries, 2 * width + below)
   d = lines > 3 and has_bit(carries, 3 * width + below)
-  carry_word_bits(a, b, c, d, width, below)
   bits_decide_word(carries, carry_word(a, b, c, d, width, below))
   product_adds_shifts(carries, lines, width, below)
   shifts_gather(a, b, c, d, lines, width, below)
@@ -432,7 +397,6 @@ proof fn bit_adds_a_shift(word: u64, factor: u64, is_set: Bool, at: Int) {
   bit = bit_if(is_set, at)
   prove factor | bit == factor + bit
   prove word *% bit == shifted_if(is_set, word, at)
-  prove Int(word) * Int(factor | bit) == Int(word) * factor + Int(word) * bit
 }
 
 // A word with a bit for each of four lines that has a carry.
@@ -473,21 +437,6 @@ proof fn carry_word_bits(a: Bool, b: Bool, c: Bool, d: Bool, width: Int, below: 
   } by bits
 }
 
-proof fn groups_stay(
-  layout: Layout,
-  text: [u8],
-  stepped: Groups,
-  groups: Int,
-  lines: Int,
-  end: Int,
-) {
-  require layout.group_start(groups) == lines <= end,
-    layout.are_groups(text, stepped, groups, lines)
-  claim layout.are_groups(text, stepped, groups, end)
-
-  cases layout.block_lines
-}
-
 proof fn groups_are_added(
   layout: Layout,
   text: [u8],
@@ -521,7 +470,6 @@ proof fn groups_are_added(
       group_blocks * (group - first),
       group_blocks,
     )
-    cases layout.block_lines
   }
 }
 
@@ -545,7 +493,6 @@ proof fn blocks_are_gathered(
     min(line + blocks * layout.block_lines, end),
   )
 
-  only_zero_has_no_bits(0)
   if blocks > 0 {
     blocks_are_gathered(layout, text, rises, first, end, block, blocks - 1)
     (last, shift) =
@@ -556,15 +503,7 @@ proof fn blocks_are_gathered(
       line + shift,
       min(line + shift + layout.block_lines, end),
     )
-    shifted_bits_join(layout.gathered(rises, block, blocks - 1), last, shift)
   }
-}
-
-proof fn shifted_bits_join(low: u64, high: u64, shift: Int) {
-  require 0 <= shift < 64
-  claim every k in 0..64 {
-    has_bit(low | (high <<% shift), k) == (has_bit(low, k) or has_bit(high, k - shift))
-  } by bits
 }
 
 proof fn no_steps_between(
@@ -587,7 +526,6 @@ proof fn no_steps_between(
     == layout.steps_up_to(text, min(first + from, end))
 
   if from < to {
-    prove not has_bit(bits, to - 1)
     no_steps_between(layout, text, bits, first, end, from, to - 1)
   }
 }

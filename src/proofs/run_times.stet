@@ -99,9 +99,7 @@ proof fn product_joins_pair(layout: Layout, digits: TimeDigits, first: Int, k: I
   claim (pair *% (10 * 256 + 1)) >> 8 == pair_of(layout, digits, first + k / 4, k % 4)
 
   at = 8 * first + 2 * k
-  prove digits.load_le16(at) == Int(digits[at]) + 256 * Int(digits[at + 1])
   product_joins_nibbles(digits.load_le16(at), layout.time_bits[k])
-  unfold pair_of(layout, digits, first + k / 4, k % 4)
 }
 
 proof fn product_joins_nibbles(word: u16, bits: u16) {
@@ -122,15 +120,9 @@ proof fn digits_give_time(layout: Layout, digits: TimeDigits, index: Int, text: 
       and layout.is_compact()
       and shape.fits(text, line) {
     (point, comma) = (line + shape.point, line + shape.comma)
-    prove every k in 0..5 {
-      time_digit(layout, digits, index, k) == digit_at(text, point + k - 5, line, point)
-    }
 
     prove every k in 5..8 {
       time_digit(layout, digits, index, k) == digit_at(text, point + k - 4, point + 1, comma)
     }
-
-    unfold number_at(text, line, point, comma, 1000)
-    unfold time_of(layout, digits, index) 2
   }
 }
