@@ -67,6 +67,11 @@ fn score_log(file: cli.File, route: Route, car: Str, delays: Delays) -> Scorecar
     }
   }
 
+  // A good log is never refused.
+  claim every text: List<u8> {
+    if io.holds(file.path().display(), text) and is_log(text) { never fails Refused }
+  }
+
   log = io.open(file.path())
   log.fail_if_changed(() => score_file(log, route, car, delays)) catch _ {
     // It may be a pipe, or have changed as it was read. Reading it whole copes with both, and meets
@@ -131,7 +136,12 @@ fn score_rally(options: Options) -> Text {
   }
 
   // and the report is of those scores.
-  claim before report.text(_, cards) { last score_logs returned scored and scored == cards }
+  claim before report.text(route, cards) {
+    last score_logs(_, scored_on, _) returned scored
+      and scored == cards
+      and identical(scored_on, route)
+  }
+
   claim if succeeds { last report.text returned text and text == result }
 
   route = load(options.route, bytes => route_file.parse(bytes))
