@@ -53,28 +53,37 @@ Where those two readings are more than 2 seconds plus the grace apart, the mark'
 Gaps. Fewest points wins, and equal totals share a place.
 
 ## What's proved, and what's tested
-There are two versions of the scoring. The plain one, `scoring.score`, reads a whole log and then scores
-it. The program runs a fast one, `log_reader.score`, which scores a log as it reads it. **That the two
-give the same scorecard, or refuse the same line, is only tested,** on generated and damaged logs.
+`src/log_spec.stet` says what a log's text means, and `src/score_spec.stet` and `src/tally_spec.stet` what
+its score must be. The fast code that the program runs and the plain version are both proved to give that.
 
-Proved of the plain version, for every route, log and list of delays once it has been read:
+Proved, for every log, and for every route and list of delays once their lines have been read:
+- A car's points in each column, its worst deviations and its credit are those that the rules give for the
+  text of its log, and so exactly the plain version's. A log is refused if it has a mistake, and only then.
+  Both assume that the file doesn't change while it's read.
+- The marks are at each multiple of the spacing before the finish, and at the finish. Each is due when the
+  set speeds bring a car there, plus that car's approved delays so far.
 - A mark adds from 0 points up to the larger cap.
 - A car's times at marks inside a neutral zone have no effect on its total.
-- Removing any readings from a log never lowers its total.
-- A car's due times move by exactly its approved delays so far. That a delay goes to the right car, and
-  that those due times are the ones scored, is only tested.
+- Removing any whole readings from a log never lowers its total. A line that's cut short is a different
+  reading, which this doesn't cover (see NOTES.md).
+- A car that's logged on every mark at the moment it's due pays nothing.
+- A car is scored with the delays on the lines that name it, and no others. No ticket counts twice.
+- The standings have one row for each car, fewest points first, with its own name and points under the
+  right headings. Its place is one more than the number of cars with fewer points. This proof stops at
+  the table's cells, which a library lays out.
 
-Proved of code that the program runs:
-- Given the times at some marks, the vector tally gives exactly the plain tally's points and worst
-  deviations. The program tallies a batch of marks at a time. Finding their times and due times, and
-  adding up the batches, is only tested.
-- A car never has a ticket on file twice, and filing the same delay again changes nothing.
-- Given the totals, one car's place is ahead of another's exactly when it has fewer points.
-
-Also only tested: reading the files; placing the marks and working out their scheduled times; the printed
-report; and the advice to crews, which is an estimate and never affects a score. Whole scores are also
-compared with a slow, separate model, and the advice with a plain version. The proofs cover runs that
-finish: overflows and indexes that aren't proved safe are checked at run time.
+Only tested:
+- Reading the command line, the route file and the lines of the delays file, refusing bad ones, and naming
+  a car after its log.
+- The line number and the reason that are given when a log is refused.
+- The report's first line, the order of cars that share a place, and the notes to the crews. The whole
+  report but its advice is compared with a slow, separate model, on made-up rallies.
+- The advice, which is an estimate and never affects a score. It's compared with a plain version.
+- A log that changes while it's read is scored as it was or as it is, and not as a mix. A change is noticed
+  by the file's size and time, so one that keeps both is missed.
+- The exit codes, with reads and writes that fail.
+- That a run finishes. The proofs cover those that do. Overflows and indexes that aren't proved safe are
+  checked at run time.
 
 ## Speed
 `bench/club_day.sh DIR` writes a large club's long day: 200 cars that each log ten times a second for ten
