@@ -73,6 +73,16 @@ test "an approved delay is credited once" with scenarios {
   })
 }
 
+test "a second list of delays is refused, so that the first isn't lost" with scenarios {
+  with_rally(() => {
+    write_file("marshals.csv", "ticket,car,km,seconds,decision\nT1,riley,3.5,88,approved\n")
+    write_file("crews.csv", "ticket,car,km,seconds,decision\n")
+    result = run_command("route.txt riley.csv --delays marshals.csv --delays crews.csv")
+    expect result.exit_code == 2 and result.stdout == ""
+    expect result.stderr.contains("put all the delays in one file")
+  })
+}
+
 test "any rally's standings and notes match a slow model" (seed: u64) with scenarios {
   rally = Rally.of_seed(seed)
   with_rally(() => {
