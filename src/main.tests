@@ -133,6 +133,28 @@ test "one bad file stops the standings" with scenarios {
   })
 }
 
+// How a file is named after the route.
+type Argument = log | delays | joined_delays
+
+test "no file on the command line goes unread" (arguments: [Argument; 4], bad: u8) with scenarios {
+  with_rally(() => {
+    var command = "route.txt mg.csv"
+    for i, argument in arguments {
+      // An empty file is a good log, and a good list of delays.
+      write_file("{i}.csv", if i == bad % arguments.size { "nonsense\n" } else { "" })
+      command.add(match argument {
+        :log => " {i}.csv"
+        :delays => " --delays {i}.csv"
+        :joined_delays => " --delays={i}.csv"
+      })
+    }
+
+    result = run_command(command)
+    expect result.stdout == ""
+    expect result.exit_code == if arguments.count(argument => argument != :log) > 1 { 2 } else { 1 }
+  })
+}
+
 test "a bad route or list of delays is refused by its name" with scenarios {
   with_rally(() => {
     write_file("latin.txt", [u8(0xe9)])
