@@ -40,7 +40,7 @@ if its output was lost. One bad file stops the whole run, so the standings are n
 along the route. It may begin with the header `seconds,km`. The distance should be the true one, from
 the club's logger and not the crew's odometer. `logs/7-riley.csv` is the log of the car `7-riley`.
 
-**The delays** are CSV, with the columns `ticket`, `car`, `km`, `seconds` and `decision`, which is
+**The delays** are one CSV file, with the columns `ticket`, `car`, `km`, `seconds` and `decision`, which is
 `approved` or `rejected`. An approved delay moves that car's schedule back from that km on. A line that
 repeats a ticket for the same car is counted once.
 

@@ -158,7 +158,7 @@ fn score_rally(options: Options) -> Text {
 fn main() -> u8 {
   claim after score_rally(_) returned text { io.write_stdout(text.bytes) called }
 
-  options = cli.read<Options>("rally") catch e { return cli.report(e) }
+  options = cli.read<Options>("rally", reject_repeats: true) catch e { return cli.report(e) }
   results = score_rally(options) catch e {
     return match e {
       Refused(refused) => io.report(1, "rally: {system.unquoted_line(refused.message)}")

@@ -79,7 +79,7 @@ test "a second list of delays is refused, so that the first isn't lost" with sce
     write_file("crews.csv", "ticket,car,km,seconds,decision\n")
     result = run_command("route.txt riley.csv --delays marshals.csv --delays crews.csv")
     expect result.exit_code == 2 and result.stdout == ""
-    expect result.stderr.contains("put all the delays in one file")
+    expect result.stderr.contains("--delays was given twice")
   })
 }
 
