@@ -26,6 +26,15 @@ test "a delay that's filed twice is credited once" {
   expect due_seconds(text, "ac") == [100, 220, 320]
 }
 
+test "a ticket is the same in either case, and with any space around it" {
+  ticket = each("t\u{e9}1", "TE\u{301}1", "T\u{c9}1\u{a0}")
+  first = header + "T\u{c9}1,mg,2,30,approved\n"
+  details = each("2.1,30,approved", "2,30,rejected")
+  expect problem("{first}{ticket},mg,{details}\n")
+    == "3: an earlier line has this ticket and car, with other details"
+  expect due_seconds("{first}{ticket},mg,2,30,approved\n", "mg") == [100, 230, 330]
+}
+
 test "a rejected delay isn't credited, and doesn't block an appeal" {
   text = header + "T1,mg,2,30,rejected\n"
   expect due_seconds(text, "mg") == [100, 200, 300]
