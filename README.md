@@ -42,7 +42,7 @@ the club's logger and not the crew's odometer. `logs/7-riley.csv` is the log of 
 
 **The delays** are one CSV file, with the columns `ticket`, `car`, `km`, `seconds` and `decision`, which is
 `approved` or `rejected`. An approved delay moves that car's schedule back from that km on. A line that
-repeats a ticket for the same car is counted once.
+repeats a ticket for the same car is counted once. `T1` and `t1` are the same ticket.
 
 ## Scoring
 A mark is charged for the worst time that the log allows: as early as the last reading that isn't past

@@ -1,5 +1,6 @@
 // Reads the stewards' list of delays, which is CSV with a header.
 import csv
+import unicode
 import ./delays { Delay, Delays }
 import ./input { invalid, read_km, read_seconds }
 import ./route { Route }
@@ -58,7 +59,7 @@ fn read_row(reader: csv.Reader, route: Route, cars: Set<Text>) -> Row {
   line = reader.line
   car = cell(reader, "car")
   if not cars.has(car) { fail invalid(line, "there's no log for the car '{car}'") }
-  ticket = cell(reader, "ticket")
+  ticket = unicode.name_key(cell(reader, "ticket"))
   if ticket.is_empty() { fail invalid(line, "a delay needs a ticket") }
   at = read_km(cell(reader, "km"), line)
   if at > route.schedule.finish { fail invalid(line, "the delay is after the finish") }

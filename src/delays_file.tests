@@ -52,7 +52,7 @@ test "a doubtful line is refused" {
     ("T1,mg,2,31,approved", "an earlier line has this ticket and car, with other details"),
     ("T1,mg,2,30,rejected", "an earlier line has this ticket and car, with other details"),
     (
-      "t1,mg,2,30,approved",
+      "T2,mg,2,30,approved",
       "this car already has an approved delay at this place, on another ticket",
     ),
     ("T2,MG,1,30,approved", "there's no log for the car 'MG'"),
