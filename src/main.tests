@@ -120,6 +120,18 @@ test "each crew is told what its errors resemble" with scenarios {
   })
 }
 
+// The car passes the finish at 380 to 400 s, so it may have been 20 s early.
+test "a log that's cut off in its last line is refused" with scenarios {
+  with_rally(() => {
+    write_file("ac.csv", "100,1\n300,3\n380,3.9\n400,4.05\n")
+    expect without_advice(run_command("route.txt ac.csv").stdout)[3] == "1 ac 40 0 0 40"
+    write_file("ac.csv", "100,1\n300,3\n380,3.9\n400,4.0")
+    problem = "the last line may be cut off: end it with a line break if it's whole, or delete it"
+    expect run_command("route.txt ac.csv")
+      == CommandResult { exit_code: 1, stderr: "rally: ac.csv:4: {problem}\n" }
+  })
+}
+
 test "one bad file stops the standings" with scenarios {
   with_rally(() => {
     write_file("bad.csv", "1,2\n2,1\n")
