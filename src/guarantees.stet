@@ -1,6 +1,7 @@
 // The promises to a crew. They hold of any tally that `is_score`. Nothing here is built.
 import ./car_log { Reading }
 import ./delays { Delays }
+import ./log_spec { is_log, readings_in }
 import ./penalty { Rules, Tally }
 import ./route { Route }
 import ./score_spec { is_score, left_time, passings_of, reached_time, times_of }
@@ -42,6 +43,23 @@ pub proof fn a_gap_never_helps(
   }
 
   wider_costs_more(route.rules, narrow, wide, route.due.size)
+}
+
+// A log that's cut off after any byte is either refused, or scores no better than the whole.
+pub proof fn a_cut_never_helps(
+  route: Route,
+  delays: Delays,
+  full: [u8],
+  full_tally: Tally,
+  cut: [u8],
+  cut_tally: Tally,
+) {
+  require cut.is_prefix_of(full), is_log(full), is_log(cut)
+  require is_score(route, delays, readings_in(full), full_tally)
+  require is_score(route, delays, readings_in(cut), cut_tally)
+  claim cut_tally.points() >= full_tally.points()
+
+  a_gap_never_helps(route, delays, readings_in(full), full_tally, readings_in(cut), cut_tally)
 }
 
 // Two cars that differ only at marks inside neutral zones get the same points.
