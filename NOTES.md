@@ -3,9 +3,9 @@
 ## Open questions
 SPEC.md is a brief, so these were decided here. The owner may want them otherwise.
 
-- **Should a last line with no line ending be refused?** It isn't, since hand-written logs often end so.
-  But a line that was cut off looks the same, and that can break rule 5. If `100,1.05` is cut to `100,1.0`,
-  the car seems to be on the km 1 mark at 100 s, when it may have passed it early. Refusing would close this.
+- **Should a log's last reading need a line ending?** It does, though a hand-written log may well lack one.
+  A line that was cut off looks the same, and accepting it would break rule 5. If `100,1.05` is cut to
+  `100,1.0`, the car seems to be on the km 1 mark at 100 s, when it may have passed it early.
 - **Should times between two readings be interpolated?** They aren't. Interpolation would let a crew
   delete a bad minute and be scored as if it had driven smoothly. A mark is charged for the worst time
   that the readings on either side of it allow. A punctual car that logs once a second pays nothing for

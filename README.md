@@ -39,6 +39,7 @@ if its output was lost. One bad file stops the whole run, so the standings are n
 **A log** has a line such as `37.5,0.5` for each reading: seconds since the car's own start, and km
 along the route. It may begin with the header `seconds,km`. The distance should be the true one, from
 the club's logger and not the crew's odometer. `logs/7-riley.csv` is the log of the car `7-riley`.
+The last reading needs a line ending like the others, or the log is refused as one that may be cut off.
 
 **The delays** are one CSV file, with the columns `ticket`, `car`, `km`, `seconds` and `decision`, which is
 `approved` or `rejected`. An approved delay moves that car's schedule back from that km on. A line that
@@ -64,8 +65,8 @@ Proved, for every log, and for every route and list of delays once their lines h
   set speeds bring a car there, plus that car's approved delays so far.
 - A mark adds from 0 points up to the larger cap.
 - A car's times at marks inside a neutral zone have no effect on its total.
-- Removing any whole readings from a log never lowers its total. A line that's cut short is a different
-  reading, which this doesn't cover (see NOTES.md).
+- Removing any whole readings from a log never lowers its total. A log that's cut off at any point is
+  either refused, or scores no better. A line whose digits were edited can't be told from a true one.
 - A car that's logged on every mark at the moment it's due pays nothing.
 - A car is scored with the delays on the lines that name it, and no others. No ticket counts twice.
 - The standings have one row for each car, fewest points first, with its own name and points under the

@@ -1,7 +1,7 @@
 // The promises to a crew. They hold of any tally that `is_score`. Nothing here is built.
 import ./car_log { Reading }
 import ./delays { Delays }
-import ./log_spec { is_log, readings_in }
+import ./log_spec { a_cut_adds_no_reading, is_log, readings_in }
 import ./penalty { Rules, Tally }
 import ./route { Route }
 import ./score_spec { is_score, left_time, passings_of, reached_time, times_of }
@@ -59,6 +59,7 @@ pub proof fn a_cut_never_helps(
   require is_score(route, delays, readings_in(cut), cut_tally)
   claim cut_tally.points() >= full_tally.points()
 
+  a_cut_adds_no_reading(full, cut)
   a_gap_never_helps(route, delays, readings_in(full), full_tally, readings_in(cut), cut_tally)
 }
 

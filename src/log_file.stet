@@ -13,16 +13,17 @@ pub fn parse(bytes: [u8]) -> CarLog {
   claim if succeeds { result.readings == readings_in(bytes) }
 
   spec lines = lines_of(bytes)
-  var log = CarLog.new(), line = 0
-  for text in (bytes.strip_prefix(byte_order_mark) else bytes).split('\n') {
-    invariant 0 <= line <= lines.size and _rest.remaining() == lines[line..]
-    invariant are_valid(lines[..line]) and log.readings == readings_on(lines[..line])
+  texts = (bytes.strip_prefix(byte_order_mark) else bytes).split('\n').list()
+  var log = CarLog.new()
+  for index, text in texts[..texts.size - 1] {
+    invariant are_valid(lines[..index]) and log.readings == readings_on(lines[..index])
 
-    line += 1
+    line = index + 1
     proof faults_last(lines, line)
     if read_line(text, line) is some(reading) { log.add(reading, line) }
   }
 
+  check_unended(texts[texts.size - 1], texts.size)
   log
 }
 
@@ -40,4 +41,16 @@ pub fn read_line(text: [u8], line: Int) -> Reading? {
   }
 
   Reading { time: read_seconds(seconds, line), distance: read_km(km, line) }
+}
+
+// `text` is what follows a log's last line ending. A reading there is refused, since "9,1.0" may be
+// what's left of "9,1.05", and could earn a better score.
+pub fn check_unended(text: [u8], line: Int) {
+  claim succeeds == (reading_on(text) is none and is_skipped(text, is_first: line == 1))
+
+  if read_line(text, line) is none { return }
+  fail invalid(
+    line,
+    "the last line may be cut off: end it with a line break if it's whole, or delete it",
+  )
 }

@@ -4,7 +4,7 @@ fn problem(text: Str) -> Text {
 }
 
 test "a log may have a header, blank lines, spaces and Windows line endings" {
-  expect parse("\u{feff}Seconds, km\r\n0,0\r\n\r\n 1.5 , 0.02\r\n2,0.02").readings == [
+  expect parse("\u{feff}Seconds, km\r\n0,0\r\n\r\n 1.5 , 0.02\r\n2,0.02\n ").readings == [
     Reading { time: 0, distance: 0 },
     Reading { time: 1500, distance: 20_000 },
     Reading { time: 2000, distance: 20_000 },
@@ -23,4 +23,5 @@ test "a bad line is refused by its number" {
   expect problem("1,1\n1000001,2\n") == "2: {bad_time}"
   expect problem("1,1\n0.999,2\n") == "2: the time goes backward"
   expect problem("1,1\n2,0.999999\n") == "2: the distance goes backward"
+  expect problem("1,1\n2,1").starts_with("2: the last line may be cut off")
 }

@@ -4,8 +4,11 @@ part proofs/log_reader
 import ./car_log { Reading }
 import ./delays { Delays }
 import ./line_shape { quick_in_part }
-import ./log_file { byte_order_mark, read_line }
-import ./log_spec { faults_last, is_log, lines_of, may_follow, readings_in, unmarked, with_line }
+import ./log_file { byte_order_mark, check_unended, read_line }
+import ./log_spec {
+  faults_last, has_valid_lines, is_cut_off, is_log, lines_join, lines_of, may_follow, reading_on,
+  readings_in, unmarked, with_line,
+}
 import ./quick_line { quick_line }
 import ./route { Route }
 import ./run { RunReader, is_line_for, starts_with_run }
@@ -125,7 +128,7 @@ type Reader {
   pause: Int = 0,
   next_try: Int = 0,
 
-  // The lines so far. Each has an ending here, even if the log's last has none.
+  // The lines so far, each with its ending.
   done: ProofOnly<List<u8>> = proof_only([]),
 }
   claim @tracker.is_up_to_date() and @tracker.sheet.route.spacing % @runs.unit == 0
@@ -155,15 +158,11 @@ fn Reader.add(edit self, text: [u8], is_last: Bool) -> Size {
   stop = if is_last { text.size } else { text.size - shortest_run }
   var at: Size = 0
   while at < stop {
-    invariant if at <= text.size {
-      @done == old @done + text[..at]
-    } else {
-      is_last and @done == so_far + ['\n']
-    }
+    invariant at <= text.size and @done == old @done + text[..at]
 
     spec before = @done
     if quick_line(text, at) is some((reading, next)) {
-      proof a_bad_line_spoils(old @done, text, at, next - 1, is_last, @tracker.readings)
+      proof a_bad_line_spoils(old @done, text, at, next - 1, @tracker.readings)
       proof one_more_line(before, @tracker.readings, text[at..next - 1])
       @tracker.add(reading, @lines_read + 1)
       @lines_read += 1
@@ -172,14 +171,18 @@ fn Reader.add(edit self, text: [u8], is_last: Bool) -> Size {
       at = if @lines_read < @next_try { next } else { next + @add_run_after(text[at..], next - at) }
     } else {
       end = at + text[at..].find_or_end('\n')
-      if end == text.size and not is_last { break }
-      proof a_bad_line_spoils(old @done, text, at, end, is_last, @tracker.readings)
+      if end == text.size { break }
+      proof a_bad_line_spoils(old @done, text, at, end, @tracker.readings)
       @add_any_line(text[at..end])
       at = end + 1
     }
   }
 
-  proof last_ending_is_optional(so_far, @tracker.readings)
+  if is_last {
+    proof the_log_ends(@done, @tracker.readings, text[at..])
+    check_unended(@without_mark(text[at..]), @lines_read + 1)
+  }
+
   at
 }
 
@@ -191,10 +194,14 @@ inline fn Reader.add_any_line(edit self, line: [u8]) {
 
   proof one_more_line(@done, @tracker.readings, line)
   number = @lines_read + 1
-  text = if number == 1 { line.strip_prefix(byte_order_mark) else line } else { line }
-  if read_line(text, number) is some(reading) { @tracker.add(reading, number) }
+  if read_line(@without_mark(line), number) is some(reading) { @tracker.add(reading, number) }
   @lines_read = number
   @done = proof_only(@done + line + ['\n'])
+}
+
+// Only the first line may begin with a byte-order mark.
+inline fn Reader.without_mark(self, line: [u8]) -> [u8] {
+  if @lines_read == 0 { line.strip_prefix(byte_order_mark) else line } else { line }
 }
 
 // The first `width` bytes of `text` are the line that was just read. Adds any run of lines like it,

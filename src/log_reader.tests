@@ -31,7 +31,10 @@ test "a log can be cut anywhere" {
   route = route_of("0.1", "0.01")
   long = "0".repeat(150)
   text = each(
+    "\u{feff}Seconds, km\r\n0,0\r\n\r\n 1.5 , 0.02\r\n{long}4,0.02\n9,0.05{long}\n12,0.1\n",
     "\u{feff}Seconds, km\r\n0,0\r\n\r\n 1.5 , 0.02\r\n{long}4,0.02\n9,0.05{long}\n12,0.1",
+    "\u{feff}1,0.01",
+    "\u{feff}seconds,km",
     "\u{feff}1,0.01\n{"5,0.03\n".repeat(30)}\u{feff}6,0.04\n",
     "\n".repeat(100) + "seconds,km\n",
     "{"5,0.03\n".repeat(30)}4,0.03\n",

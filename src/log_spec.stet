@@ -3,7 +3,14 @@ import ./car_log { Reading }
 import ./input { number_in }
 import ./units { max_distance, max_time }
 
-pub spec fn is_log(text: [u8]) -> Bool { are_valid(lines_of(text)) }
+pub spec fn is_log(text: [u8]) -> Bool { has_valid_lines(text) and not is_cut_off(text) }
+
+pub spec fn has_valid_lines(text: [u8]) -> Bool { are_valid(lines_of(text)) }
+
+// Its last reading has no line ending, so it may have lost some digits.
+pub spec fn is_cut_off(text: [u8]) -> Bool {
+  lines_of(text).last() is some(last) and reading_on(last) is not none
+}
 
 pub spec fn readings_in(text: [u8]) -> [Reading] { readings_on(lines_of(text)) }
 
@@ -63,4 +70,32 @@ pub proof fn faults_last(lines: [[u8]], count: Int) {
   claim if are_valid(lines) { are_valid(lines[..count]) }
 
   if count < lines.size { faults_last(lines[..lines.size - 1], count) }
+}
+
+pub proof fn lines_join(first: [u8], rest: [u8]) {
+  claim lines_of(first + ['\n'] + rest) == lines_of(first) + rest.parts('\n')
+
+  prove unmarked(first + ['\n'] + rest) == unmarked(first) + ['\n'] + rest
+}
+
+// Unless it ends in the middle of a reading, the start of a log has only that log's readings.
+pub proof fn a_cut_adds_no_reading(full: [u8], cut: [u8]) {
+  require cut.is_prefix_of(full), not is_cut_off(cut)
+  claim readings_in(cut).is_prefix_of(readings_in(full))
+
+  if cut.find_last('\n') is some(end) {
+    lines_join(cut[..end], cut[end + 1..])
+    parts_one(cut[end + 1..], '\n')
+    lines_join(cut[..end], full[end + 1..])
+    readings_last(lines_of(full), lines_of(cut[..end]).size)
+  } else {
+    parts_one(unmarked(cut), '\n')
+  }
+}
+
+proof fn readings_last(lines: [[u8]], count: Int) {
+  require 0 <= count <= lines.size
+  claim readings_on(lines[..count]).is_prefix_of(readings_on(lines))
+
+  if count < lines.size { readings_last(lines[..lines.size - 1], count) }
 }

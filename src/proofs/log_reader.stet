@@ -5,7 +5,7 @@ part of log_reader
 spec fn are_lines_of(text: [u8], readings: [Reading]) -> Bool {
   opaque
 
-  has_ended(text) and is_log(text) and readings_in(text) == readings
+  has_ended(text) and has_valid_lines(text) and readings_in(text) == readings
 }
 
 spec fn has_ended(text: [u8]) -> Bool { text.size == 0 or text[text.size - 1] == '\n' }
@@ -25,17 +25,12 @@ spec fn may_come_next(before: [u8], readings: [Reading], line: [u8]) -> Bool {
 
 proof fn no_lines_are_a_log() { claim are_lines_of([], []) }
 
-proof fn lines_join(first: [u8], rest: [u8]) {
-  claim lines_of(first + ['\n'] + rest) == lines_of(first) + rest.parts('\n')
-
-  prove unmarked(first + ['\n'] + rest) == unmarked(first) + ['\n'] + rest
-}
-
 proof fn line_joins(first: [u8], line: [u8]) {
   require not line.has('\n')
 
   spec whole = first + ['\n'] + line
-  claim is_log(whole) == (is_log(first) and may_follow(readings_in(first), line, is_first: false))
+  claim has_valid_lines(whole)
+    == (has_valid_lines(first) and may_follow(readings_in(first), line, is_first: false))
   claim readings_in(whole) == with_line(readings_in(first), line)
 
   lines_join(first, line)
@@ -43,22 +38,15 @@ proof fn line_joins(first: [u8], line: [u8]) {
 }
 
 proof fn ending_changes_nothing(text: [u8]) {
-  claim is_log(text + ['\n']) == is_log(text) and readings_in(text + ['\n']) == readings_in(text)
+  claim has_valid_lines(text + ['\n']) == has_valid_lines(text)
+    and readings_in(text + ['\n']) == readings_in(text)
 
   line_joins(text, [])
 }
 
-proof fn last_ending_is_optional(text: [u8], readings: [Reading]) {
-  claim if are_lines_of(text, readings) or are_lines_of(text + ['\n'], readings) {
-    is_log(text) and readings_in(text) == readings
-  }
-
-  ending_changes_nothing(text)
-}
-
 proof fn one_more_line(before: [u8], readings: [Reading], line: [u8]) {
   require are_lines_of(before, readings), not line.has('\n')
-  claim is_log(before + line) == may_come_next(before, readings, line)
+  claim has_valid_lines(before + line) == may_come_next(before, readings, line)
   claim if may_come_next(before, readings, line) {
     are_lines_of(before + line + ['\n'], with_line(readings, content(before, line)))
   }
@@ -74,34 +62,42 @@ proof fn one_more_line(before: [u8], readings: [Reading], line: [u8]) {
   }
 }
 
+// `rest` is what follows the last line ending.
+proof fn the_log_ends(before: [u8], readings: [Reading], rest: [u8]) {
+  require are_lines_of(before, readings), not rest.has('\n')
+  claim has_valid_lines(before + rest) == may_come_next(before, readings, rest)
+  claim is_cut_off(before + rest) == (reading_on(content(before, rest)) is not none)
+  claim if is_log(before + rest) { readings_in(before + rest) == readings }
+
+  one_more_line(before, readings, rest)
+  ending_changes_nothing(before + rest)
+  if before.size == 0 {
+    parts_one(unmarked(rest), '\n')
+  } else {
+    lines_join(before[..before.size - 1], rest)
+    parts_one(rest, '\n')
+  }
+}
+
 // If the line at `at..end` of a piece is refused, so is any log that has it there.
-proof fn a_bad_line_spoils(
-  start: [u8],
-  text: [u8],
-  at: Int,
-  end: Int,
-  is_last: Bool,
-  readings: [Reading],
-) {
-  require 0 <= at <= end <= text.size, if end == text.size { is_last } else { text[end] == '\n' }
+proof fn a_bad_line_spoils(start: [u8], text: [u8], at: Int, end: Int, readings: [Reading]) {
+  require 0 <= at <= end < text.size, text[end] == '\n'
 
   spec before = start + text[..at]
 
   require are_lines_of(before, readings), not text[at..end].has('\n')
 
   claim may_come_next(before, readings, text[at..end]) or every log: List<u8> {
-    if may_be(log, start + text, is_last) { not is_log(log) }
+    if (start + text).is_prefix_of(log) { not has_valid_lines(log) }
   }
 
   one_more_line(before, readings, text[at..end])
   bad = before + text[at..end]
   prove every log: List<u8> {
-    if may_be(log, start + text, is_last) and is_log(log) { is_log(bad) }
+    if (start + text).is_prefix_of(log) and has_valid_lines(log) { has_valid_lines(bad) }
   } by {
-    if end < text.size {
-      lines_join(bad, log[bad.size + 1..])
-      faults_last(lines_of(log), lines_of(bad).size)
-    }
+    lines_join(bad, log[bad.size + 1..])
+    faults_last(lines_of(log), lines_of(bad).size)
   }
 }
 
