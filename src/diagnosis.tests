@@ -91,6 +91,14 @@ test "nor is time that's lost again and again" {
   expect crew((meters, _) => meters / (km_apart * 1000) * 60_000).odometer_ppm is none
 }
 
+test "nor is time that's lost once and then made up" {
+  // The crew loses three minutes at km 10, and wins back 3 s in each km.
+  found =
+    crew((meters, _) => if meters < 10_000 { 0 } else { max(180_000 - 3 * (meters - 10_000), 0) })
+  expect found.odometer_ppm is none
+  expect found.driving is :mistakes([Stretch { from: 10_000_000, to: 69_000_000..=70_000_000 }])
+}
+
 test "an odometer error and a mistake are both reported" {
   found = crew((meters, due) => due / 100 + if 50_000 <= meters <= 53_000 { 60_000 } else { 0 })
   expect found.odometer_ppm is some(9800..=10_200)
