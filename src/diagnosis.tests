@@ -99,6 +99,37 @@ test "nor is time that's lost once and then made up" {
   expect found.driving is :mistakes([Stretch { from: 10_000_000, to: 69_000_000..=70_000_000 }])
 }
 
+// A crew is put `ms` off its schedule at a place, and then works its way back at any rate.
+data Mistake { meters: Int, ms: Int, ms_per_km: Int }
+
+fn any_mistake(edit rng: random.Rng) -> Mistake {
+  // A crew can't gain much time before it has gone a few km.
+  meters = if rng.below(5) == 0 { 0 } else { rng.below(79_000) }
+  is_early = meters > 5000 and rng.below(2) == 0
+  ms = 20_000 + rng.below(280_000)
+  Mistake { meters, ms: if is_early { -ms } else { ms }, ms_per_km: rng.below(3500) }
+}
+
+fn Mistake.off_at(self, meters: Int) -> Int {
+  if meters < @meters { return 0 }
+  @ms.sign() * max(@ms.abs() - (meters - @meters) * @ms_per_km / 1000, 0)
+}
+
+test "any one mistake is called a mistake, however slowly it's made up" (seed: u64) {
+  var rng = random.new(seed)
+  mistake = any_mistake(edit rng)
+  found = crew((meters, _) => mistake.off_at(meters))
+  expect found.odometer_ppm is none and found.driving is :mistakes(_)
+}
+
+test "any odometer that's well out is found, even beside lost time" (seed: u64) {
+  var rng = random.new(seed)
+  ppm = (10_000 + rng.below(140_000)) * (2 * rng.below(2) - 1)
+  (lost_at, lost_ms) = (20_000 + rng.below(60_000), rng.below(2) * rng.below(300_000))
+  found = crew((meters, due) => due * ppm / 1_000_000 + if meters < lost_at { 0 } else { lost_ms })
+  expect found.odometer_ppm is some(estimate) and (estimate - ppm).abs() < 2000
+}
+
 test "an odometer error and a mistake are both reported" {
   found = crew((meters, due) => due / 100 + if 50_000 <= meters <= 53_000 { 60_000 } else { 0 })
   expect found.odometer_ppm is some(9800..=10_200)
