@@ -41,3 +41,5 @@ SPEC.md is a brief, so these were decided here. The owner may want them otherwis
   first is shown.
 - Advice needs six timed marks, and overlooks errors of up to 3 s plus the grace. It looks for odometer
   errors of up to about 20%, and says so if the pace was too uneven to resemble either cause.
+- Making up time after a mistake is part of that mistake. An odometer is only said to read high if the car
+  was late somewhere, and low if it was early. So a bad one can go unnoticed behind a larger mistake.

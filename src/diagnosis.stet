@@ -85,18 +85,49 @@ fn nth_timed(offs: Offs, nth: Int) -> Size {
 fn explains(fit: Miscalibration, schedule: Schedule, seen: [Observation], tolerance: Int) -> Bool {
   offs = seen.map(observation => observation.off)
   residuals = fit.residuals(schedule, seen)
-  is_large = seen.any(observation => fit.drift_at(schedule, observation.at).abs() > tolerance)
 
-  // A bare majority isn't enough, since a pace that swings both ways has one.
+  // An odometer that reads high has to have made the car late, and a low one early.
+  is_large = seen.any(observation => {
+    drift = fit.drift_at(schedule, observation.at)
+    drift.abs() > tolerance and observation.off * drift.sign() > tolerance
+  })
+
+  // The fit must halve most changes, and also most of those in which no time was being made up.
   (before, after) = (odometer.changes(offs), odometer.changes(residuals))
-  var halved = 0
-  for i, change in before { halved += Int(2 * after[i] < change) }
-  removes_trend = 5 * halved > 3 * before.size
+  var halved = List<Bool>(), halved_otherwise = List<Bool>()
+  for i, change in before {
+    is_halved = 2 * after[i] < change
+    halved.push(is_halved)
+    if not is_making_up(offs, i, tolerance) { halved_otherwise.push(is_halved) }
+  }
+
+  removes_trend = are_most(halved) and are_most(halved_otherwise)
   removes_errors = 10 * count_beyond(residuals, tolerance) < count_beyond(offs, tolerance)
 
   // Many lost minutes also add up to a trend, but the car holds its pace between them.
   is_staircase = median(steps(residuals)) > median(steps(offs)) + tolerance / 2
   is_large and (removes_trend or removes_errors) and not is_staircase
+}
+
+// A bare majority isn't enough, since a pace that swings both ways has one.
+fn are_most(votes: [Bool]) -> Bool { 5 * votes.count(vote => vote) > 3 * votes.size }
+
+// Whether the car was on its way back to its schedule over this one of its `odometer.changes`. That
+// looks like a drift, but it's what a crew does after a mistake.
+fn is_making_up(offs: [Int], change: Size, tolerance: Int) -> Bool {
+  (from, to) = (offs[change], offs[change + odometer.change_lag(offs.size)])
+  from.abs() > tolerance and -tolerance <= to * from.sign() < from.abs()
+}
+
+// Whether a car keeps to the set speeds between its mistakes, or leaves them only to make up time.
+fn holds_pace(offs: [Int], tolerance: Int) -> Bool {
+  changes = odometer.changes(offs)
+  var slips = 0
+  for i, change in changes {
+    slips += Int(change > tolerance / 2 and not is_making_up(offs, i, tolerance))
+  }
+
+  median(changes) <= tolerance / 2 or 4 * slips <= changes.size
 }
 
 // Goes along the route, and finds where a car was off its schedule by more than `fit` explains.
@@ -175,8 +206,8 @@ fn Judge.verdict(take self, sampled: [Observation], timed: Int) -> Driving {
 
   // Mistakes are isolated if they're brief, or if the car holds its pace between them.
   are_brief = 3 * @off_marks <= timed
-  holds_pace = median(odometer.changes(@fit.residuals(@route.schedule, sampled))) <= @tolerance / 2
-  if are_brief or holds_pace { :mistakes(@stretches) } else { :uneven }
+  residuals = @fit.residuals(@route.schedule, sampled)
+  if are_brief or holds_pace(residuals, @tolerance) { :mistakes(@stretches) } else { :uneven }
 }
 
 // How much a deviation changes from each mark to the next.

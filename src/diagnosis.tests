@@ -122,6 +122,16 @@ test "any one mistake is called a mistake, however slowly it's made up" (seed: u
   expect found.odometer_ppm is none and found.driving is :mistakes(_)
 }
 
+test "nor is it the odometer if the crew makes up a little too much" {
+  found = crew((meters, _) => if meters < 10_000 {
+    0
+  } else {
+    max(180_000 - 3 * (meters - 10_000), -6000)
+  })
+
+  expect found.odometer_ppm is none and found.driving is :mistakes(_)
+}
+
 test "any odometer that's well out is found, even beside lost time" (seed: u64) {
   var rng = random.new(seed)
   ppm = (10_000 + rng.below(140_000)) * (2 * rng.below(2) - 1)
@@ -240,7 +250,6 @@ fn judge_driving(
   if stretches.is_empty() { return :steady }
 
   are_brief = 3 * off_marks <= seen.size
-  holds_pace =
-    median(odometer.changes(fit.residuals(schedule, plain_sample(seen)))) <= tolerance / 2
-  if are_brief or holds_pace { :mistakes(stretches) } else { :uneven }
+  residuals = fit.residuals(schedule, plain_sample(seen))
+  if are_brief or holds_pace(residuals, tolerance) { :mistakes(stretches) } else { :uneven }
 }

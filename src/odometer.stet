@@ -71,7 +71,7 @@ pub fn changes(offs: [Int]) -> List<Int> {
   List.filled_by(offs.size - lag, i => (offs[i + lag] - offs[i]).abs())
 }
 
-fn change_lag(observations: Size) -> Size { observations.ceil_div(16) }
+pub fn change_lag(observations: Size) -> Size { observations.ceil_div(16) }
 
 pub fn best_fit(schedule: Schedule, seen: [Observation]) -> Miscalibration {
   var fitter = Fitter {
