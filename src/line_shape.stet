@@ -111,15 +111,6 @@ proof fn places_give_number(text: [u8], start: Int, point: Int, end: Int, scale:
   fraction = after_point else ['0']
   prove whole == text[start..point]
   prove eight_places(fraction, 0, 0, fraction.size) == eight_places(text, point + 1, point + 1, end)
-  whole_fits_eight_places(text, start, point)
-}
-
-proof fn whole_fits_eight_places(text: [u8], start: Int, point: Int) {
-  require 0 <= start <= point <= text.size, point <= start + 8
-  require every i in start..point { '0' <= text[i] <= '9' }
-  claim value_of_digits(text[start..point], 10) == eight_places(text, point - 8, start, point)
-
-  if start < point { whole_fits_eight_places(text, start, point - 1) }
 }
 
 pub proof fn quick_in_part(text: [u8], at: Int, next: Int, end: Int) {

@@ -85,11 +85,8 @@ pub proof fn a_cut_adds_no_reading(full: [u8], cut: [u8]) {
 
   if cut.find_last('\n') is some(end) {
     lines_join(cut[..end], cut[end + 1..])
-    parts_one(cut[end + 1..], '\n')
     lines_join(cut[..end], full[end + 1..])
     readings_last(lines_of(full), lines_of(cut[..end]).size)
-  } else {
-    parts_one(unmarked(cut), '\n')
   }
 }
 

@@ -2,7 +2,6 @@
 part proofs/run, proofs/run_times
 
 import ./car_log { Reading, is_left, is_reached }
-import ./input { digit_at }
 import ./layout {
   Layout, Steps, TimeOrder, longest_run, next_line_follows, time_digit_offset,
   word_shows_whole_unit,

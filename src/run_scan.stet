@@ -147,7 +147,6 @@ inline fn Layout.compare(
 
   for nth in blocks..batch_blocks { (rises[nth], falls[nth]) = (0, 0) }
   misfits = masks.bitmask_x64(k => most[k] > @range[k])
-  proof only_zero_has_no_bits(misfits)
   misfits
 }
 
@@ -177,6 +176,7 @@ fn Layout.good_blocks(self, text: [u8], from: Size, rises: Masks, falls: Masks) 
 
   var block: Size = 0
   loop {
+    // The search stops at the first fault, so every block before this one is good.
     invariant every done in 0..block { @is_good(text, from, done, rises, falls) }
 
     at = from + @width + block * @block_size

@@ -57,7 +57,6 @@ proof fn one_more_line(before: [u8], readings: [Reading], line: [u8]) {
     parts_one(unmarked(line), '\n')
   } else {
     first = before[..before.size - 1]
-    ending_changes_nothing(first)
     line_joins(first, line)
   }
 }
@@ -71,12 +70,7 @@ proof fn the_log_ends(before: [u8], readings: [Reading], rest: [u8]) {
 
   one_more_line(before, readings, rest)
   ending_changes_nothing(before + rest)
-  if before.size == 0 {
-    parts_one(unmarked(rest), '\n')
-  } else {
-    lines_join(before[..before.size - 1], rest)
-    parts_one(rest, '\n')
-  }
+  if before.size > 0 { lines_join(before[..before.size - 1], rest) }
 }
 
 // If the line at `at..end` of a piece is refused, so is any log that has it there.

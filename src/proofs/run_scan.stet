@@ -530,10 +530,6 @@ proof fn no_steps_between(
   }
 }
 
-proof fn only_zero_has_no_bits(mask: u64) {
-  claim (mask == 0) == every k in 0..64 { not has_bit(mask, k) }
-}
-
 proof fn lowest_bit_is_first(mask: u64) {
   require mask != 0
   claim has_bit(mask, mask.trailing_zeros()) and not has_any_bit(mask, 0, mask.trailing_zeros())

@@ -114,15 +114,4 @@ proof fn digits_give_time(layout: Layout, digits: TimeDigits, index: Int, text: 
   claim if has_time(layout, digits, index, text, line) {
     is_time_on(layout, text, line, time_of(layout, digits, index))
   }
-
-  shape = layout.shape()
-  if has_time(layout, digits, index, text, line)
-      and layout.is_compact()
-      and shape.fits(text, line) {
-    (point, comma) = (line + shape.point, line + shape.comma)
-
-    prove every k in 5..8 {
-      time_digit(layout, digits, index, k) == digit_at(text, point + k - 4, point + 1, comma)
-    }
-  }
 }
