@@ -8,8 +8,17 @@ SPEC.md is a brief, so these were decided here. The owner may want them otherwis
   `100,1.0`, the car seems to be on the km 1 mark at 100 s, when it may have passed it early.
 - **Should times between two readings be interpolated?** They aren't. Interpolation would let a crew
   delete a bad minute and be scored as if it had driven smoothly. A mark is charged for the worst time
-  that the readings on either side of it allow. A punctual car that logs once a second pays nothing for
-  that, but a slower logger costs points unless the route's `grace` covers its interval.
+  that the readings on either side of it allow. A punctual car that logs once a second pays only where
+  rounding to milliseconds makes it a whole second, at about one mark in 1,000. A slower logger costs
+  points unless the route's `grace` covers its interval.
+- **Should one hold-up that's filed under two tickets be caught?** Only if both give the same km. `T1` at
+  km 2 and `T2` or `T01` at km 2.1 are both credited, since they may be two delays.
+- **Should a cell of the delays file be allowed to span lines?** It may, as in any CSV. But if two lines each
+  have a bare `"` as a ditto mark for their reason, they're read as one, and the second delay is lost.
+- **Should a mark that's all but on the finish be dropped?** It isn't, so the finish can be charged twice.
+  A tenth of a mile, 0.1609344 km, is rounded to the millimeter, and ten miles then has 101 marks.
+- **Should a log whose distance goes backward be scored?** It's refused, and that stops the whole run, even
+  if it's a GPS wobble or a car that backed out of a wrong turning.
 - **Does a delay's credit last to the finish?** It does. The car's schedule moves back from the place
   of the delay, so a crew that also makes the time up is scored as early.
 - **Does the clock stop in a neutral zone?** It doesn't. The set speed still applies there, and time
@@ -24,11 +33,11 @@ SPEC.md is a brief, so these were decided here. The owner may want them otherwis
 6. Nobody with more points is placed ahead of me, or level with me.
 
 ## Other rules
-- Times are rounded to milliseconds and distances to millimeters, half up.
+- Times are rounded to milliseconds, distances to millimeters and speeds to 0.001 km/h, half up.
 - So that the scoring fits in 32-bit lanes, a time or a schedule with its delays is at most 1,000,000 s,
   a rate 1,000 points a second, a cap 1,000,000 points and the grace 3,600 s. A distance is at most
-  100,000 km, a speed is from 0.001 to 1,000 km/h, and marks are at least a meter apart.
-- A log whose time or distance goes backward is refused. Either may stand still.
+  100,000 km, a speed is from 0.001 to 1,000 km/h, and the marks' spacing is at least a meter.
+- A log whose time goes backward is refused too. Its time or its distance may stand still.
 - A car that stands on a mark at the time that it's due is on time there.
 - Every car is taken to be at the start at time 0. A mark that its log never reaches costs the late cap,
   or more if the car could have been early enough. A car with an empty log is placed like any other.
@@ -38,7 +47,7 @@ SPEC.md is a brief, so these were decided here. The owner may want them otherwis
 - A neutral zone may run past the finish, but one that starts after it is refused.
 - Cars that share a place are listed by name, and the next place is skipped.
 - Worst deviations and advice leave out neutral marks and marks in gaps. Of two equal deviations, the
-  first is shown.
+  first is shown. Each is the worst that the log allows, so a punctual car shows up to its logger's interval.
 - Advice needs six timed marks, and overlooks errors of up to 3 s plus the grace. It looks for odometer
   errors of up to about 20%, and says so if the pace was too uneven to resemble either cause.
 - Making up time after a mistake is part of that mistake. An odometer is only said to read high if the car

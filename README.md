@@ -68,18 +68,20 @@ Proved, for every log, and for every route and list of delays once their lines h
 - Removing any whole readings from a log never lowers its total. A log that's cut off at any point is
   either refused, or scores no better. A line whose digits were edited can't be told from a true one.
 - A car that's logged on every mark at the moment it's due pays nothing.
-- A car is scored with the delays on the lines that name it, and no others. No ticket counts twice.
+- A car is scored with the delays on the lines that name it, and no others. No ticket counts twice for it.
+  A delay is known by its ticket, so one that's filed under two can count twice (see NOTES.md).
 - The standings have one row for each car, fewest points first, with its own name and points under the
   right headings. Its place is one more than the number of cars with fewer points. This proof stops at
   the table's cells, which a library lays out.
 
 Only tested:
-- Reading the command line, the route file and the lines of the delays file, refusing bad ones, and naming
-  a car after its log.
+- Reading the command line, the route file and the lines of the delays file, refusing bad ones, naming a
+  car after its log, and taking `T1` and `t1` for one ticket.
 - The line number and the reason that are given when a log is refused.
 - The report's first line, the order of cars that share a place, and the notes to the crews. The whole
   report but its advice is compared with a slow, separate model, on made-up rallies.
-- The advice, which is an estimate and never affects a score. It's compared with a plain version.
+- The advice, which is an estimate and never affects a score. It's tried on made-up crews with a known
+  mistake or odometer error. With only a few marks, or a drift as small as the crew's wobble, it can be wrong.
 - A log that changes while it's read is scored as it was or as it is, and not as a mix. A change is noticed
   by the file's size and time, so one that keeps both is missed.
 - The exit codes, with reads and writes that fail.
