@@ -3,26 +3,10 @@
 ## Open questions
 SPEC.md is a brief, so these were decided here. The owner may want them otherwise.
 
-- **Should a log's last reading need a line ending?** It does, though a hand-written log may well lack one.
-  A line that was cut off looks the same, and accepting it would break rule 5. If `100,1.05` is cut to
-  `100,1.0`, the car seems to be on the km 1 mark at 100 s, when it may have passed it early.
-- **Should times between two readings be interpolated?** They aren't. Interpolation would let a crew
-  delete a bad minute and be scored as if it had driven smoothly. A mark is charged for the worst time
-  that the readings on either side of it allow. A punctual car that logs once a second pays only where
-  rounding to milliseconds makes it a whole second, at about one mark in 1,000. A slower logger costs
-  points unless the route's `grace` covers its interval.
-- **Should one hold-up that's filed under two tickets be caught?** Only if both give the same km. `T1` at
-  km 2 and `T2` or `T01` at km 2.1 are both credited, since they may be two delays.
 - **Should a cell of the delays file be allowed to span lines?** It may, as in any CSV. But if two lines each
   have a bare `"` as a ditto mark for their reason, they're read as one, and the second delay is lost.
 - **Should a mark that's all but on the finish be dropped?** It isn't, so the finish can be charged twice.
   A tenth of a mile, 0.1609344 km, is rounded to the millimeter, and ten miles then has 101 marks.
-- **Should a log whose distance goes backward be scored?** It's refused, and that stops the whole run, even
-  if it's a GPS wobble or a car that backed out of a wrong turning.
-- **Does a delay's credit last to the finish?** It does. The car's schedule moves back from the place
-  of the delay, so a crew that also makes the time up is scored as early.
-- **Does the clock stop in a neutral zone?** It doesn't. The set speed still applies there, and time
-  that is lost inside a zone counts at the marks after it.
 
 ## Rules that must always hold
 1. My penalty is a whole number, and exactly what the plain version of the scoring gives.
@@ -37,13 +21,24 @@ SPEC.md is a brief, so these were decided here. The owner may want them otherwis
 - So that the scoring fits in 32-bit lanes, a time or a schedule with its delays is at most 1,000,000 s,
   a rate 1,000 points a second, a cap 1,000,000 points and the grace 3,600 s. A distance is at most
   100,000 km, a speed is from 0.001 to 1,000 km/h, and the marks' spacing is at least a meter.
-- A log whose time goes backward is refused too. Its time or its distance may stand still.
+- A log whose time or distance goes backward is refused, even for a GPS wobble or a car that backed out of
+  a wrong turning. Its time or its distance may stand still.
+- A log whose last reading has no line ending is refused, even if it's whole. A line that was cut off looks
+  the same, and accepting `100,1.0` for `100,1.05` would break rule 5.
+- Times between two readings aren't interpolated, or a crew could delete a bad minute and be scored as if
+  it had driven smoothly.
 - A car that stands on a mark at the time that it's due is on time there.
 - Every car is taken to be at the start at time 0. A mark that its log never reaches costs the late cap,
   or more if the car could have been early enough. A car with an empty log is placed like any other.
 - Two logs with the same car name are refused.
 - A delay is refused if its car has no log, if it's after the finish, if its ticket is on file for that
   car with other details, or if it and another ticket are both approved for that car at the same place.
+- Two approved tickets at different places are two delays, however close. If they're for one hold-up, it's
+  for the stewards to reject one.
+- A delay moves only the marks at or after its km, to the millimeter.
+- A delay's credit lasts to the finish, so a crew that also makes the time up is scored as early.
+- The clock runs in a neutral zone. The set speed still applies there, and time that's lost inside a zone
+  counts at the marks after it.
 - A neutral zone may run past the finish, but one that starts after it is refused.
 - Cars that share a place are listed by name, and the next place is skipped.
 - Worst deviations and advice leave out neutral marks and marks in gaps. Of two equal deviations, the

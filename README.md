@@ -49,6 +49,8 @@ repeats a ticket for the same car is counted once. `T1` and `t1` are the same ti
 A mark is charged for the worst time that the log allows: as early as the last reading that isn't past
 it, or as late as the first that isn't short of it, whichever costs more. That's why a gap can't help.
 So log at least once a second, or exactly at the marks, or set a `grace` as long as the logger's interval.
+Times aren't interpolated, so even a punctual car that logs once a second can pay at a rare mark, about one
+in 1,000, where rounding to milliseconds makes it a whole second. `grace 1` prevents that.
 
 Where those two readings are more than 2 seconds plus the grace apart, the mark's points are shown under
 Gaps. Fewest points wins, and equal totals share a place.
