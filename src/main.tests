@@ -73,6 +73,23 @@ test "an approved delay is credited once" with scenarios {
   })
 }
 
+test "ditto marks are refused, so that the delay between them isn't lost" with scenarios {
+  delays = """
+    ticket,car,km,seconds,decision,reason
+    T1,alvis,1.5,30,approved,level crossing
+    T2,mg,1.5,30,approved,"
+    T3,riley,1.5,30,approved,"
+
+    """
+
+  with_rally(() => {
+    write_file("delays.csv", delays)
+    problem = "a quote isn't closed on this line, and a cell can't run over a line break"
+    expect run_command("route.txt alvis.csv mg.csv riley.csv --delays delays.csv")
+      == CommandResult { exit_code: 1, stderr: "rally: delays.csv:3: {problem}\n" }
+  })
+}
+
 test "a second list of delays is refused, so that the first isn't lost" with scenarios {
   with_rally(() => {
     write_file("marshals.csv", "ticket,car,km,seconds,decision\nT1,riley,3.5,88,approved\n")
