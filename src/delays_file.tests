@@ -47,6 +47,50 @@ test "columns are found by name, and others are ignored" {
   expect due_seconds("", "mg") == [100, 200, 300]
 }
 
+test "a cell may have commas and doubled quotes" {
+  lines = [
+    "ticket,car,km,seconds,decision,reason\n",
+    `T1,ac,1.5,30,approved,"ford, 6"" deep"` + "\r\n",
+    `T2,mg,1.5,30,approved,""""` + "\r\n",
+    `T3,mg,2.5,7,approved,""""` + "\r\n",
+  ]
+
+  expect due_seconds(lines.join(""), "ac") == [100, 230, 330]
+  expect due_seconds(lines.join(""), "mg") == [100, 230, 337]
+}
+
+// What a steward may write in a column that isn't read, and whether it leaves a quote open.
+table Remark   | written: Str       | is_open: Bool {
+  plain        | "gate"             | false
+  blank        | ""                 | false
+  quoted       | `"ford, 6"" deep"` | false
+  quoted_ditto | `""""`             | false
+  ditto        | `"`                | true
+  unfinished   | `"sheep, and`      | true
+  three_quotes | `"""`              | true
+}
+
+test "every line is credited, or else the first that leaves a quote open is refused" (
+  remarks: [Remark; 4],
+  column: u8,
+  is_ended: Bool,
+) {
+  ending = each("\n", "\r\n", "\n\n")
+  var lines = List<Text>()
+  for i, line in [header.trim(), "A,mg,1,1,approved", "B,mg,2,2,approved", "C,mg,3,4,approved"] {
+    var cells = line.split(',').list()
+    cells.insert(column % 6, remarks[i].written)
+    lines.push(cells.join(","))
+  }
+
+  text = lines.join(ending) + if is_ended { ending } else { "" }
+  if remarks.find_where(remark => remark.is_open) is some(first) {
+    expect problem(text).starts_with("{1 + first * ending.count("\n")}: a quote isn't closed")
+  } else {
+    expect due_seconds(text, "mg") == [101, 203, 307]
+  }
+}
+
 test "a doubtful line is refused" {
   (line, expected) = each(
     ("T1,mg,2,31,approved", "an earlier line has this ticket and car, with other details"),
