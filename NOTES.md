@@ -3,8 +3,6 @@
 ## Open questions
 SPEC.md is a brief, so these were decided here. The owner may want them otherwise.
 
-- **Should a cell of the delays file be allowed to span lines?** It may, as in any CSV. But if two lines each
-  have a bare `"` as a ditto mark for their reason, they're read as one, and the second delay is lost.
 - **Should a mark that's all but on the finish be dropped?** It isn't, so the finish can be charged twice.
   A tenth of a mile, 0.1609344 km, is rounded to the millimeter, and ten miles then has 101 marks.
 
@@ -15,6 +13,7 @@ SPEC.md is a brief, so these were decided here. The owner may want them otherwis
 4. My approved delay is credited once, however often it was filed, and to nobody else.
 5. Nobody gets a better score by losing or deleting part of a log.
 6. Nobody with more points is placed ahead of me, or level with me.
+7. If standings are printed, no line of the delays file was swallowed by another, so my approved delay is in them.
 
 ## Other rules
 - Times are rounded to milliseconds, distances to millimeters and speeds to 0.001 km/h, half up.
@@ -31,6 +30,8 @@ SPEC.md is a brief, so these were decided here. The owner may want them otherwis
 - Every car is taken to be at the start at time 0. A mark that its log never reaches costs the late cap,
   or more if the car could have been early enough. A car with an empty log is placed like any other.
 - Two logs with the same car name are refused.
+- Each row of the delays file, the header too, is one line. A cell that runs over a line break, even a lone
+  CR, is refused in any column, by the line where its row begins. Only the file's first mistake is named.
 - A delay is refused if its car has no log, if it's after the finish, if its ticket is on file for that
   car with other details, or if it and another ticket are both approved for that car at the same place.
 - Two approved tickets at different places are two delays, however close. If they're for one hold-up, it's

@@ -44,6 +44,8 @@ The last reading needs a line ending like the others, or the log is refused as o
 **The delays** are one CSV file, with the columns `ticket`, `car`, `km`, `seconds` and `decision`, which is
 `approved` or `rejected`. An approved delay moves that car's schedule back from that km on. A line that
 repeats a ticket for the same car is counted once. `T1` and `t1` are the same ticket.
+Each row is one line. A quoted cell may have commas and doubled quotes, but one that runs over a line break
+is refused, and so is a bare `"` as a ditto mark.
 
 ## Scoring
 A mark is charged for the worst time that the log allows: as early as the last reading that isn't past

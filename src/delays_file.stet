@@ -1,4 +1,4 @@
-// Reads the stewards' list of delays, which is CSV with a header.
+// Reads the stewards' list of delays, which is CSV with a header. Each row is one line.
 import csv
 import unicode
 import ./delays { Delay, Delays }
@@ -18,53 +18,86 @@ pub spec fn delays_of(by_car: Map<Text, Delays>, car: Str) -> Delays {
 // Returns the delays of each car that has any. A car that's not in `cars` is refused, so that a
 // misspelled name can't lose a crew its credit.
 pub fn parse(bytes: [u8], route: Route, cars: Set<Text>) -> Map<Text, Delays> {
-  // A car's delays are those on the lines that name it, and no others.
+  // No line is lost,
+  claim if succeeds {
+    last input.read_text(bytes) returned text and are_read(text.lines(), text.lines().size)
+  }
+
+  // and a car's delays are those on the lines that name it, and no others.
   claim if succeeds { has_the_rows(result) }
 
+  lines = input.read_text(bytes).lines()
   var by_car = Map<Text, Delays>()
-  {
-    var reader = csv.named_reader(input.read_text(bytes), ',')
-    reader.rename_columns(name => name.trim().lower_ascii())
+  header = lines.find_where(text => not text.is_empty()) else return by_car
+  names = read_header(lines[header], header + 1)
+  for index, text in lines {
+    invariant are_read(lines, index) and has_the_rows(by_car)
 
-    // This is checked first, or a lone delay with no header would be taken for one.
-    for column in columns {
-      if not reader.names.is_empty() and not reader.names.has(column) {
-        fail invalid(none, "the header has no '{column}' column")
-      }
-    }
-
-    while reader.next() {
-      invariant has_the_rows(by_car)
-
-      row = read_row(reader, route, cars)
-      file_row(row, reader.line, route, edit by_car)
-    }
-  } catch csv.ParseError(e) {
-    fail invalid(e.line, "{e.kind.message()}")
+    if index <= header or text.is_empty() { continue }
+    line = index + 1
+    file_row(read_row(text, line, names, route, cars), line, route, edit by_car)
   }
 
   by_car
 }
 
+// Each of the first `count` lines was read as a row of its own, unless it's empty or the header.
+spec fn are_read(lines: [Str], count: Int) -> Bool {
+  every i, line in lines[..count] {
+    line.is_empty()
+      or (every earlier in lines[..i] { earlier.is_empty() })
+      or any read_row(text) returned _ { text == line }
+  }
+}
+
 spec fn has_the_rows(by_car: Map<Text, Delays>) -> Bool {
-  (every read_row(_, _, _) returned row { delays_of(by_car, row.car).filed.has(row.delay) })
+  (every read_row returned row { delays_of(by_car, row.car).filed.has(row.delay) })
     and every filed: Row {
       if delays_of(by_car, filed.car).filed.has(filed.delay) {
-        any read_row(_, _, _) returned row { row == filed }
+        any read_row returned row { row == filed }
       }
     }
 }
 
-fn read_row(reader: csv.Reader, route: Route, cars: Set<Text>) -> Row {
-  line = reader.line
-  car = cell(reader, "car")
+// The CSV reader is given one line at a time, since an open quote, such as a ditto mark, would make
+// it take in the lines after it. A CR on its own is a line break to some editors.
+fn read_cells(text: Str, line: Int) -> List<Text> {
+  rows = csv.rows(text, ',') catch e { fail malformed(line, e.kind) }
+  cells = rows.first() else []
+  if cells.any(value => value.has('\r')) { fail malformed(line, :unclosed_quote) }
+  cells
+}
+
+fn malformed(line: Int, kind: csv.ErrorKind) -> input.Invalid {
+  if kind is not :unclosed_quote { return invalid(line, "{kind.message()}") }
+  invalid(line, "a quote isn't closed on this line, and a cell can't run over a line break")
+}
+
+// Returns the names of the columns.
+fn read_header(text: Str, line: Int) -> List<Text> {
+  names = read_cells(text, line).map(name => name.trim().lower_ascii())
+  given = names.filter(name => not name.is_empty())
+  if Set.of(given).size < given.size { fail malformed(line, :duplicate_column) }
+
+  // This can't wait for a row, or a lone delay with no header would be taken for one.
+  for column in columns {
+    if not names.has(column) { fail invalid(none, "the header has no '{column}' column") }
+  }
+
+  names
+}
+
+fn read_row(text: Str, line: Int, names: [Text], route: Route, cars: Set<Text>) -> Row {
+  cells = read_cells(text, line)
+  if cells.size != names.size { fail malformed(line, :wrong_cell_count) }
+  car = cell(names, cells, "car")
   if not cars.has(car) { fail invalid(line, "there's no log for the car '{car}'") }
-  ticket = unicode.name_key(cell(reader, "ticket"))
+  ticket = unicode.name_key(cell(names, cells, "ticket"))
   if ticket.is_empty() { fail invalid(line, "a delay needs a ticket") }
-  at = read_km(cell(reader, "km"), line)
+  at = read_km(cell(names, cells, "km"), line)
   if at > route.schedule.finish { fail invalid(line, "the delay is after the finish") }
-  ms = read_seconds(cell(reader, "seconds"), line)
-  is_approved = match cell(reader, "decision").lower_ascii() {
+  ms = read_seconds(cell(names, cells, "seconds"), line)
+  is_approved = match cell(names, cells, "decision").lower_ascii() {
     "approved" => true
     "rejected" => false
     else => fail invalid(line, "the decision must be approved or rejected")
@@ -89,6 +122,6 @@ fn file_row(row: Row, line: Int, route: Route, edit by_car: Map<Text, Delays>) {
   }
 }
 
-fn cell(reader: csv.Reader, column: Str) -> Str {
-  (reader.get(column) else panic("the header has every column")).trim()
+fn cell(names: [Text], cells: [Text], column: Str) -> Str {
+  cells[names.find(column) else panic("the header has every column")].trim()
 }

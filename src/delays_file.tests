@@ -59,6 +59,12 @@ test "a cell may have commas and doubled quotes" {
   expect due_seconds(lines.join(""), "mg") == [100, 230, 337]
 }
 
+test "a cell can't run over a line break, even if that was meant" {
+  reason = "\"sheep,{each("\n", "\r\n", "\r")}and then a gate\""
+  expect problem("\n{header.trim()},reason\nT1,mg,2,30,approved,{reason}\n")
+    == "3: a quote isn't closed on this line, and a cell can't run over a line break"
+}
+
 // What a steward may write in a column that isn't read, and whether it leaves a quote open.
 table Remark   | written: Str       | is_open: Bool {
   plain        | "gate"             | false
@@ -112,5 +118,9 @@ test "a doubtful line is refused" {
 test "a file of the wrong shape is refused" {
   expect problem("car,km\nmg,1\n") == "0: the header has no 'ticket' column"
   expect problem(header + "T1,mg\n").starts_with("2: ")
+  expect problem(header + "T1,mg,2,30,approved,gate\n").starts_with("2: ")
+  expect problem(header + "T\"1,mg,2,30,approved\n\"\n").starts_with("2: ")
+  expect problem("\n KM,{header}").starts_with("2: ")
+  expect problem(",,{header}") == "accepted"
   expect problem("T1,mg,2,30,approved\n") == "0: the header has no 'ticket' column"
 }
