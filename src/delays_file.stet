@@ -2,9 +2,9 @@
 import csv
 import unicode
 import ./delays { Delay, Delays }
-import ./input { invalid, read_km, read_seconds }
+import ./input { invalid, number_in, read_km, read_seconds }
 import ./route { Route }
-import ./units { max_time }
+import ./units { max_time, mm_per_km }
 
 const columns: List<Text> = ["ticket", "car", "km", "seconds", "decision"]
 
@@ -88,6 +88,15 @@ fn read_header(text: Str, line: Int) -> List<Text> {
 }
 
 fn read_row(text: Str, line: Int, names: [Text], route: Route, cars: Set<Text>) -> Row {
+  // The delay is exactly as its line gives it, to the millimeter and the millisecond.
+  claim if succeeds {
+    last read_cells(text) returned cells
+      and result.car == cell(names, cells, "car")
+      and number_in(cell(names, cells, "km"), mm_per_km) == result.delay.at
+      and number_in(cell(names, cells, "seconds"), 1000) == Int(result.delay.ms)
+      and result.delay.is_approved == (cell(names, cells, "decision").lower_ascii() == "approved")
+  }
+
   cells = read_cells(text, line)
   if cells.size != names.size { fail malformed(line, :wrong_cell_count) }
   car = cell(names, cells, "car")

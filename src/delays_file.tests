@@ -20,6 +20,11 @@ test "a delay moves its own car's marks from that place on" {
   expect due_seconds(text, "ac") == [100, 200, 300]
 }
 
+test "a delay's place counts to the millimeter" {
+  (km, second_due) = each(("1.999999", 230), ("2", 230), ("2.000001", 200), ("2.0004", 200))
+  expect due_seconds("{header}T1,mg,{km},30,approved\n", "mg") == [100, second_due, 330]
+}
+
 test "a delay that's filed twice is credited once" {
   text = header + "T1,mg,2,30,approved\nT1,ac,2,20,approved\n T1 ,mg,2.0,30.0,Approved\n"
   expect due_seconds(text, "mg") == [100, 230, 330]
@@ -108,6 +113,7 @@ test "a doubtful line is refused" {
     ("T2,MG,1,30,approved", "there's no log for the car 'MG'"),
     (",mg,1,30,approved", "a delay needs a ticket"),
     ("T2,mg,3.1,30,approved", "the delay is after the finish"),
+    ("T2,mg,3.000001,30,approved", "the delay is after the finish"),
     ("T2,mg,1,30,pending", "the decision must be approved or rejected"),
     ("T2,mg,1,999671,approved", "with its delays, a car can't take over 1000000 seconds"),
   )
