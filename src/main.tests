@@ -100,6 +100,24 @@ test "a second list of delays is refused, so that the first isn't lost" with sce
   })
 }
 
+// The report on a car with this log, on a route with these lines.
+fn run_one_car(route: Str, log: Str) -> List<Text> {
+  write_file("route.txt", "{route}\nearly 2 cap 60\nlate 1 cap 60\n")
+  write_file("mg.csv", log)
+  without_advice(run_command("route.txt mg.csv").stdout)
+}
+
+// The fifth tenth of a mile is 2 mm short of the finish, where the car is 10 s late.
+test "the finish is charged once" with scenarios {
+  tenths = "16.093,0.160934\n32.187,0.321868\n48.28,0.482802\n64.374,0.643736\n"
+  log = "{tenths}90,0.8\n90.467,0.804672\n"
+  with_rally(() => {
+    lines = run_one_car("speed 36 to 0.804672\nmarks every 0.1609344", log)
+    expect lines[0] == "0.805 km, 5 marks" and lines[3] == "1 mg 10 0 10 0"
+    expect lines[6..] == ["Most late: 10 s at km 0.805."]
+  })
+}
+
 test "any rally's standings and notes match a slow model" (seed: u64) with scenarios {
   rally = Rally.of_seed(seed)
   with_rally(() => {
