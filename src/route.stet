@@ -40,6 +40,15 @@ pub proof fn marks_are_in_order(route: Route, earlier: Int, later: Int) {
   claim if 0 <= earlier < later < route.due.size { route.place_of(earlier) < route.place_of(later) }
 }
 
+// So no place is charged twice, and the finish is always a mark.
+pub proof fn marks_are_a_meter_apart(route: Route) {
+  claim every j in 0..route.due.size {
+    every i in 0..j { route.place_of(j) - route.place_of(i) >= 1000 }
+  }
+
+  claim route.due.size > 0 and route.place_of(route.due.size - 1) == route.schedule.finish
+}
+
 // Each multiple of the spacing that's short of the finish has its mark, and no other does.
 pub proof fn no_mark_is_missing_or_extra(route: Route, multiple: Int) {
   require multiple >= 1
