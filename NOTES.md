@@ -1,10 +1,7 @@
 # Notes
 
 ## Open questions
-SPEC.md is a brief, so these were decided here. The owner may want them otherwise.
-
-- **Should a mark that's all but on the finish be dropped?** It isn't, so the finish can be charged twice.
-  A tenth of a mile, 0.1609344 km, is rounded to the millimeter, and ten miles then has 101 marks.
+None.
 
 ## Rules that must always hold
 1. My penalty is a whole number, and exactly what the plain version of the scoring gives.
@@ -14,6 +11,7 @@ SPEC.md is a brief, so these were decided here. The owner may want them otherwis
 5. Nobody gets a better score by losing or deleting part of a log.
 6. Nobody with more points is placed ahead of me, or level with me.
 7. If standings are printed, no line of the delays file was swallowed by another, so my approved delay is in them.
+8. No two marks are less than a meter apart, and the finish is always one of them.
 
 ## Other rules
 - Times are rounded to milliseconds, distances to millimeters and speeds to 0.001 km/h, half up.
@@ -40,6 +38,8 @@ SPEC.md is a brief, so these were decided here. The owner may want them otherwis
 - A delay's credit lasts to the finish, so a crew that also makes the time up is scored as early.
 - The clock runs in a neutral zone. The set speed still applies there, and time that's lost inside a zone
   counts at the marks after it.
+- A multiple of the spacing that's less than a meter short of the finish isn't counted, scored or used for
+  advice. One that's exactly a meter short is a mark. The finish is neutral only if it's itself in a zone.
 - A neutral zone may run past the finish, but one that starts after it is refused.
 - Cars that share a place are listed by name, and the next place is skipped.
 - Worst deviations and advice leave out neutral marks and marks in gaps. Of two equal deviations, the

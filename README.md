@@ -36,6 +36,10 @@ if its output was lost. One bad file stops the whole run, so the standings are n
 | `neutral 6 to 7` | Optional, any number. Marks from km 6 to km 7, inclusive, don't score. |
 | `grace 1.5` | Optional. The first 1.5 seconds early or late are free. |
 
+A multiple of the spacing that's less than a meter short of the finish isn't a mark. The spacing is rounded
+to the millimeter, so thousands of marks can drift by more than a meter. With a tenth of a mile, 0.1609344,
+that takes 2,500 marks, and from then on the one that was meant for the finish is a mark of its own.
+
 **A log** has a line such as `37.5,0.5` for each reading: seconds since the car's own start, and km
 along the route. It may begin with the header `seconds,km`. The distance should be the true one, from
 the club's logger and not the crew's odometer. `logs/7-riley.csv` is the log of the car `7-riley`.
@@ -65,8 +69,9 @@ Proved, for every log, and for every route and list of delays once their lines h
 - A car's points in each column, its worst deviations and its credit are those that the rules give for the
   text of its log, and so exactly the plain version's. A log is refused if it has a mistake, and only then.
   Both assume that the file doesn't change while it's read.
-- The marks are at each multiple of the spacing before the finish, and at the finish. Each is due when the
-  set speeds bring a car there, plus that car's approved delays so far.
+- The marks are at the finish, and at each multiple of the spacing that's a meter or more before it. No two
+  are less than a meter apart. Each is due when the set speeds bring a car there, plus that car's approved
+  delays so far.
 - A mark adds from 0 points up to the larger cap.
 - A car's times at marks inside a neutral zone have no effect on its total.
 - Removing any whole readings from a log never lowers its total. A log that's cut off at any point is

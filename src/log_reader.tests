@@ -156,6 +156,13 @@ test "a long, steady log is counted off over several batches of marks" {
   expect_as_plain(route_of("6", "0.001", each(slow_kmh, fast_kmh)), Delays.new(), text, 1 << 16)
 }
 
+test "a multiple of the spacing in the last meter isn't counted off as a mark" {
+  // The car stands at km 0.3 for the rest of a run.
+  drive = List.filled_by(800, i => "{100 + i},0.{min(i, 300).zero_pad(3)}\n").join("")
+  route = route_of(each("0.300001", "0.300999", "0.301"), "0.01", each(slow_kmh, fast_kmh))
+  expect_as_plain(route, Delays.new(), drive + each("", "990,0.302\n"), 1 << 16)
+}
+
 test "a run can be made of the shortest lines" {
   text = List.filled_by(10, i => "{i},{i}\n").join("") + "9,9\n".repeat(5000)
   expect_as_plain(route_of("11", "1"), Delays.new(), text, 1 << 16)

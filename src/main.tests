@@ -118,6 +118,23 @@ test "the finish is charged once" with scenarios {
   })
 }
 
+test "a mark that's exactly a meter short of the finish stays" with scenarios {
+  with_rally(() => {
+    lines = run_one_car("speed 36 to 3.001\nmarks every 1", "100,1\n200,2\n307,3\n307.1,3.001\n")
+    expect lines[0] == "3.001 km, 4 marks" and lines[3] == "1 mg 14 0 14 0"
+    expect lines[6..] == ["Most late: 7 s at km 3."]
+  })
+}
+
+test "the finish isn't made neutral by a zone that ends just short of it" with scenarios {
+  route = "speed 36 to 3.000999\nmarks every 1\nneutral 2 to 3"
+  with_rally(() => {
+    lines = run_one_car(route, "100,1\n200,2\n307,3\n307.1,3.000999\n")
+    expect lines[0] == "3.001 km, 3 marks (1 neutral)" and lines[3] == "1 mg 7 0 7 0"
+    expect lines[6..] == ["Most late: 7 s at km 3.001."]
+  })
+}
+
 test "any rally's standings and notes match a slow model" (seed: u64) with scenarios {
   rally = Rally.of_seed(seed)
   with_rally(() => {

@@ -2,7 +2,7 @@
 // program's code, so it also covers reading the route and the delays, and the crews' notes.
 import random
 
-// Distances are in meters, speeds in meters an hour and times in milliseconds.
+// Distances are in millimeters, speeds in meters an hour and times in milliseconds.
 data Leg { from: Int, to: Int, speed: Int }
 data Tariff { rate: Int, cap: Int }
 data Delay { at: Int, ms: Int, is_approved: Bool, times_filed: Int }
@@ -21,10 +21,21 @@ pub type Rally {
   pub cars: List<Car> = [],
 }
 
+const meter = 1000
+
+// A whole number of meters below `meters`, which is sometimes off by a millimeter.
+fn any_distance(edit rng: random.Rng, meters: Int) -> Int {
+  meter * rng.below(meters) + [0, 0, 0, 0, 1, meter - 1][rng.below(6)]
+}
+
+fn any_place(edit rng: random.Rng, finish: Int) -> Int {
+  min(any_distance(edit rng, finish / meter + 1), finish)
+}
+
 pub fn Rally.of_seed(seed: u64) -> Rally {
   var rng = random.new(seed), legs = List<Leg>(), finish = 0
   for _ in 0..=rng.below(4) {
-    to = finish + 1 + rng.below(40)
+    to = finish + meter + any_distance(edit rng, 40)
     legs.push(Leg { from: finish, to, speed: 3000 + rng.below(20_000) })
     finish = to
   }
@@ -32,10 +43,10 @@ pub fn Rally.of_seed(seed: u64) -> Rally {
   var rally = Rally {
     legs,
     finish,
-    spacing: 1 + rng.below(12),
+    spacing: meter + any_distance(edit rng, 12),
     zones: List.filled_by(rng.below(3), _ => {
-      from = rng.below(finish + 1)
-      (from, from + rng.below(15))
+      from = any_place(edit rng, finish)
+      (from, from + any_distance(edit rng, 15))
     }),
     early: Tariff { rate: rng.below(4), cap: rng.below(30) },
     late: Tariff { rate: rng.below(4), cap: rng.below(30) },
@@ -51,7 +62,7 @@ pub fn Rally.of_seed(seed: u64) -> Rally {
 
 // The car wanders about its schedule, with stops and gaps. It may retire or drive past the finish.
 fn Rally.any_car(self, edit rng: random.Rng, name: Str) -> Car {
-  places = Set.of(List.filled_by(rng.below(4), _ => rng.below(@finish + 1)))
+  places = Set.of(List.filled_by(rng.below(4), _ => any_place(edit rng, @finish)))
   delays = places.keys().map(at => Delay {
     at,
     ms: rng.below(9000),
@@ -60,12 +71,12 @@ fn Rally.any_car(self, edit rng: random.Rng, name: Str) -> Car {
   })
 
   var car = Car { name, delays }, at = 0, ms = 0, off = 0
-  end = if rng.below(4) == 0 { rng.below(@finish) } else { @finish + 5 }
+  end = if rng.below(4) == 0 { rng.below(@finish) } else { @finish + 5 * meter }
   while at < end {
     off += 500 * (rng.below(5) - 2)
     ms = max(ms, @due(car, at) + off)
     car.readings.push(Reading { ms, at })
-    at += if rng.below(30) == 0 { rng.below(20) } else { rng.below(2) }
+    at += meter * if rng.below(30) == 0 { rng.below(20) } else { rng.below(2) }
   }
 
   car
@@ -73,7 +84,7 @@ fn Rally.any_car(self, edit rng: random.Rng, name: Str) -> Car {
 
 fn Rally.due(self, car: Car, at: Int) -> Int {
   nanoseconds =
-    @legs.sum(leg => (at.clamp(leg.from, leg.to) - leg.from) * 3_600_000_000_000 / leg.speed)
+    @legs.sum(leg => (at.clamp(leg.from, leg.to) - leg.from) * 3_600_000_000 / leg.speed)
   (nanoseconds + 500_000) / 1_000_000 + car.credit(at)
 }
 
@@ -85,11 +96,15 @@ fn fixed(thousandths: Int) -> Text { "{thousandths / 1000}.{(thousandths % 1000)
 
 fn short(thousandths: Int) -> Text { fixed(thousandths).trim_end_chars("0").trim_suffix(".") }
 
+fn exact_km(mm: Int) -> Text { "{mm / 1_000_000}.{(mm % 1_000_000).zero_pad(6)}" }
+
+fn shown_km(mm: Int) -> Text { short((mm + meter / 2) / meter) }
+
 pub fn Rally.route_text(self) -> Text {
-  var text = "marks every {short(@spacing)}\ngrace {short(@grace)}\n"
+  var text = "marks every {exact_km(@spacing)}\ngrace {short(@grace)}\n"
   text.add("early {@early.rate} cap {@early.cap}\nlate {@late.rate} cap {@late.cap}\n")
-  for leg in @legs { text.add("speed {short(leg.speed)} to {short(leg.to)}\n") }
-  for (from, to) in @zones { text.add("neutral {short(from)} to {short(to)}\n") }
+  for leg in @legs { text.add("speed {short(leg.speed)} to {exact_km(leg.to)}\n") }
+  for (from, to) in @zones { text.add("neutral {exact_km(from)} to {exact_km(to)}\n") }
   text
 }
 
@@ -101,7 +116,7 @@ pub fn Rally.delays_text(self) -> Text {
       for ticket, delay in car.delays {
         if round >= delay.times_filed { continue }
         decision = if delay.is_approved { "approved" } else { "rejected" }
-        text.add("T{ticket},{car.name},{short(delay.at)},{short(delay.ms)},{decision}\n")
+        text.add("T{ticket},{car.name},{exact_km(delay.at)},{short(delay.ms)},{decision}\n")
       }
     }
   }
@@ -110,7 +125,7 @@ pub fn Rally.delays_text(self) -> Text {
 }
 
 pub fn Car.log_text(self) -> Text {
-  @readings.map(reading => "{fixed(reading.ms)},{fixed(reading.at)}\n").join("")
+  @readings.map(reading => "{fixed(reading.ms)},{fixed(reading.at / meter)}\n").join("")
 }
 
 data Worst { ms: Int = 0, at: Int = 0 }
@@ -127,7 +142,8 @@ data Card {
 fn Card.total(self) -> Int { @early + @late + @gaps }
 
 fn Rally.marks(self) -> List<Int> {
-  List.filled_by(@finish, i => i + 1).filter(at => at % @spacing == 0 or at == @finish)
+  multiples = List.filled_by(@finish / @spacing, i => (i + 1) * @spacing)
+  multiples.filter(at => @finish - at >= meter) + [@finish]
 }
 
 fn Rally.is_neutral(self, at: Int) -> Bool { @zones.any(((from, to)) => from <= at <= to) }
@@ -159,7 +175,7 @@ fn Rally.note(self, car: Car) -> List<Text> {
   var lines: List<Text> = ["", car.name]
   for (side, worst) in [("early", card.most_early), ("late", card.most_late)] {
     if worst.ms > 0 {
-      lines.push("Most {side}: {short(worst.ms)} s at km {short(worst.at)}.")
+      lines.push("Most {side}: {short(worst.ms)} s at km {shown_km(worst.at)}.")
     }
   }
 
@@ -176,7 +192,7 @@ fn Rally.note(self, car: Car) -> List<Text> {
 // The report, in the form that `without_advice` gives.
 pub fn Rally.report(self) -> List<Text> {
   neutral = @marks().count(at => @is_neutral(at))
-  var heading = "{short(@finish)} km, {@marks().size.with_noun("mark", "marks")}"
+  var heading = "{shown_km(@finish)} km, {@marks().size.with_noun("mark", "marks")}"
   if neutral > 0 { heading.add(" ({neutral} neutral)") }
   var lines: List<Text> = [heading, "", "Place Car Total Early Late Gaps"]
   totals = Map.of(@cars, car => (car.name, @card(car).total()))

@@ -1,15 +1,15 @@
 // A route's marks, with the time that's due at each and whether it scores.
 import ./penalty { Rules }
 import ./schedule { Schedule, is_scheduled_time }
-import ./units { Distance, Time }
+import ./units { Distance, Time, mm_per_meter }
 
 // A neutral zone includes both of its ends.
 pub data Zone { from: Distance, to: Distance }
 
 // At least a meter, which is as finely as a mark's place is printed.
-pub type Spacing = Distance where it >= 1000
+pub type Spacing = Distance where it >= mm_per_meter
 
-// There's a mark at each multiple of `spacing`, and one at the finish.
+// There's a mark at the finish, and at each multiple of `spacing` that's a meter or more before it.
 pub type Route {
   pub readonly rules: Rules,
   pub readonly schedule: Schedule,
@@ -19,7 +19,7 @@ pub type Route {
   pub readonly is_scoring: List<Bool>,
 }
   where schedule.finish > 0
-    and due.size == marks_short_of(schedule.finish, spacing) + 1
+    and due.size == count_marks(spacing, schedule.finish)
     and is_scoring.size == due.size
   // A mark is due when the set speeds bring a car there.
   claim every i in 0..@due.size { is_scheduled_time(@schedule.legs, @place_of(i), @due[i]) }
@@ -49,22 +49,32 @@ pub proof fn marks_are_a_meter_apart(route: Route) {
   claim route.due.size > 0 and route.place_of(route.due.size - 1) == route.schedule.finish
 }
 
-// Each multiple of the spacing that's short of the finish has its mark, and no other does.
+// Each multiple of the spacing that's a meter or more before the finish is a mark, and no other is.
 pub proof fn no_mark_is_missing_or_extra(route: Route, multiple: Int) {
   require multiple >= 1
-  claim (multiple * route.spacing < route.schedule.finish) == (multiple < route.due.size)
+  claim (multiple * route.spacing <= route.schedule.finish - 1000) == (multiple < route.due.size)
 }
 
 pub spec fn is_outside(zones: [Zone], mark: Int) -> Bool {
   every zone in zones { mark < zone.from or mark > zone.to }
 }
 
+// The multiples of the spacing are marks up to here. One after that would charge the finish twice.
+pub fn spaced_up_to(finish: Distance) -> Int { finish - mm_per_meter }
+
 fn place(mark: Size, spacing: Spacing, finish: Distance) -> Distance {
-  min((mark + 1) * spacing, finish)
+  multiple = (mark + 1) * spacing
+  if multiple <= spaced_up_to(finish) { multiple } else { finish }
 }
 
-// How many multiples of `spacing` lie between the start and `distance`, without either.
-fn marks_short_of(distance: Int, spacing: Spacing) -> Size { max(distance - 1, 0) / spacing }
+fn count_marks(spacing: Spacing, finish: Distance) -> Size {
+  max(spaced_up_to(finish), 0) / spacing + 1
+}
+
+fn marks_short_of(distance: Int, spacing: Spacing, finish: Distance) -> Size {
+  if distance > finish { return count_marks(spacing, finish) }
+  max(min(distance - 1, spaced_up_to(finish)), 0) / spacing
+}
 
 pub fn Route.new(
   rules: Rules,
@@ -80,12 +90,12 @@ pub fn Route.new(
   claim identical(result.schedule, old schedule)
 
   finish = schedule.finish
-  count = marks_short_of(finish, spacing) + 1
+  count = count_marks(spacing, finish)
   due = scheduled_times(schedule, spacing, count)
   var is_scoring = List.filled(count, true)
   for zone in zones {
-    from = if zone.from > finish { count } else { marks_short_of(zone.from, spacing) }
-    to = if zone.to >= finish { count } else { marks_short_of(zone.to + 1, spacing) }
+    from = marks_short_of(zone.from, spacing, finish)
+    to = marks_short_of(zone.to + 1, spacing, finish)
     if from < to { is_scoring[from..to].fill(false) }
   }
 
@@ -96,7 +106,7 @@ fn scheduled_times(schedule: Schedule, spacing: Spacing, count: Size) -> List<Ti
   require schedule.finish > 0
   claim result.size == count
   claim every i in 0..count {
-    is_scheduled_time(schedule.legs, min((i + 1) * spacing, schedule.finish), result[i])
+    is_scheduled_time(schedule.legs, place(i, spacing, schedule.finish), result[i])
   }
 
   var section: Size = 0
@@ -131,5 +141,5 @@ pub fn Route.marks_before(self, distance: Int) -> Size {
   claim result <= @due.size
   claim every i in 0..@due.size { (i < result) == (@place_of(i) < distance) }
 
-  if distance > @schedule.finish { @due.size } else { marks_short_of(distance, @spacing) }
+  marks_short_of(distance, @spacing, @schedule.finish)
 }

@@ -1,16 +1,18 @@
 type Meters = Int where 1 <= it <= 40
 
-// An end of a zone is on a whole meter, or a millimeter to either side.
+// A zone's end is on a whole meter and the finish on a half, or a millimeter to either side.
 type Nudge = Int where -1 <= it <= 1
 
 test "marks are placed, timed and made neutral one by one" (
   lengths: [Meters; 3],
+  finish_nudge: Nudge,
   every_meters: Meters,
   ends: List<(Meters, Nudge, Meters, Nudge)>,
 ) {
   var schedule = Schedule.new()
   for i, length in lengths {
-    expect schedule.extend(7000 * (i + 1), schedule.finish + 500 * length)
+    nudge = if i == lengths.size - 1 { finish_nudge } else { 0 }
+    expect schedule.extend(7000 * (i + 1), schedule.finish + 500 * length + nudge)
   }
 
   zones = ends.map(((from, a, to, b)) => Zone { from: 1000 * from + a, to: 1000 * to + b })
@@ -19,6 +21,7 @@ test "marks are placed, timed and made neutral one by one" (
 
   var marks = List<Distance>()
   for at in 1000 * every_meters..schedule.finish by 1000 * every_meters { marks.push(at) }
+  marks.retain(at => schedule.finish - at >= 1000)
   marks.push(schedule.finish)
   expect route.marks() == marks
   expect route.due == marks.map(mark => Time(schedule.time_at(mark)))

@@ -11,7 +11,7 @@ import ./line_shape { Shape, is_quick, quick_in_part, shape_gives_reading }
 import ./log_spec { reading_on }
 import ./mark_sheet { several }
 import ./quick_line { quick_line }
-import ./route { Spacing }
+import ./route { Spacing, spaced_up_to }
 import ./score_spec { Times }
 import ./tracker { Tracker, ends_with, passed_marks_stand }
 import ./units { Arrival, Distance, Time, max_distance, max_time, mm_per_km }
@@ -88,10 +88,11 @@ pub fn RunReader.add(edit self, edit tracker: Tracker, text: [u8], width: Size) 
     prove tracker.readings == run.up_to(0)
   }
 
-  // If the car took one step for each unit, the steps can be counted off to find the marks. The
-  // finish may not be at a whole unit.
+  // If the car took one step for each unit, the steps can be counted off to find the marks. That
+  // stops near the finish, where the marks are no longer the multiples of the spacing.
   is_regular = steps == last.distance / @unit - tracker.last.distance / @unit
-  if is_regular and @layout.is_compact() and last.distance < tracker.sheet.route.schedule.finish {
+  is_evenly_marked = last.distance <= spaced_up_to(tracker.sheet.route.schedule.finish)
+  if is_regular and @layout.is_compact() and is_evenly_marked {
     // This ends the lines of the last unit.
     @steps[steps] = u16(size)
     proof regular_steps_end_units(run, @layout, text, @steps, steps)
@@ -208,7 +209,7 @@ fn RunReader.count_off_marks(
 ) {
   proved require run.has_steps(@layout, text, @steps, steps), run.is_read_to(tracker, 0)
   proved require tracker.sheet.route.spacing % @unit == 0
-  proved require run.last().distance < tracker.sheet.route.schedule.finish
+  proved require run.last().distance <= spaced_up_to(tracker.sheet.route.schedule.finish)
   claim identical(@layout, old @layout)
     and tracker.is_for(old tracker.sheet.route, old tracker.sheet.delays)
   claim tracker.agrees_with(run.log())

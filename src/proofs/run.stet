@@ -339,7 +339,7 @@ spec fn Run.is_counted_to(self, unit: Int, count: Int, tracker: Tracker, step: I
   unit > 0
     and step >= 0
     and tracker.agrees_with(@log())
-    and tracker.last_mark <= @last().distance < tracker.sheet.route.schedule.finish
+    and tracker.last_mark <= @last().distance <= spaced_up_to(tracker.sheet.route.schedule.finish)
     and (@unit_start(unit, step + 1) == next_multiple
       or (step >= count and @last().distance < tracker.next_mark))
 }
@@ -350,7 +350,7 @@ proof fn first_step_is_found(run: Run, unit: Int, count: Int, tracker: Tracker, 
   require run.is_in_unit(unit, run.last_line(), count),
     route.spacing % unit == 0,
     tracker.agrees_with(run.log())
-  require tracker.last_mark <= run.last().distance < route.schedule.finish,
+  require tracker.last_mark <= run.last().distance <= spaced_up_to(route.schedule.finish),
     run.distance(0) < tracker.next_mark
   require step == (tracker.next_mark - 1) / unit - run.distance(0) / unit
 
