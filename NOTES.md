@@ -12,6 +12,7 @@ None.
 6. Nobody with more points is placed ahead of me, or level with me.
 7. If standings are printed, no line of the delays file was swallowed by another, so my approved delay is in them.
 8. No two marks are less than a meter apart, and the finish is always one of them.
+9. If bad logs stop a run, it names every one of them, and no good one.
 
 ## Other rules
 - Times are rounded to milliseconds, distances to millimeters and speeds to 0.001 km/h, half up.

@@ -24,6 +24,10 @@ That prints this, and a note for each of the other crews:
 It exits with 1 for a mistake in a file, 2 for a wrong command line or a file that can't be read, and 3
 if its output was lost. One bad file stops the whole run, so the standings are never partial.
 
+Each log that's refused or can't be read gets one line on standard error, with its first mistake, in the
+order of the command line. The exit code is then 2 if any of them couldn't be read. A problem with the
+route, the cars' names or the delays stops the run before the logs are read.
+
 ## The files
 **The route** has one instruction on each line, and `#` starts a comment.
 

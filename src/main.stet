@@ -30,6 +30,12 @@ Options is cli.Cli { route as "ROUTE", logs as "LOG", delays as "--delays FILE" 
 // A file that was read, but can't be used.
 data Refused { message: Text }
 
+// What became of one log.
+type Outcome = scored(Scorecard) | refused(Refused) | unreadable(io.Error)
+
+// At least one log wasn't scored. There's an outcome for each, in the order of the command line.
+data BadLogs { outcomes: List<Outcome> }
+
 fn load<T: Owned>(file: cli.File, parse: fn([u8]) -> T fails Invalid) -> T {
   bytes = io.read(file.path())
   parse(bytes) catch e { fail refusal(file, e) }
@@ -103,6 +109,19 @@ fn car_names(logs: [cli.File]) -> Set<Text> {
   cars
 }
 
+// This doesn't fail, so that one bad log can't keep the others from being read.
+fn try_log(file: cli.File, route: Route, delays: Map<Text, Delays>) -> Outcome {
+  car = car_name(file.text())
+  card = score_log(file, route, car, delays.get(car) else Delays.new()) catch e {
+    return match e {
+      Refused(refused) => :refused(refused)
+      io.Error(reason) => :unreadable(reason)
+    }
+  }
+
+  :scored(card)
+}
+
 // Each card is the score of its own log, with the delays of the car that the log is named after.
 fn score_logs(logs: [cli.File], route: Route, delays: Map<Text, Delays>) -> List<Scorecard> {
   claim if succeeds { result.size == logs.size }
@@ -117,10 +136,41 @@ fn score_logs(logs: [cli.File], route: Route, delays: Map<Text, Delays>) -> List
     }
   }
 
-  cores.map(logs, file => {
-    car = car_name(file.text())
-    score_log(file, route, car, delays.get(car) else Delays.new())
-  })
+  // If bad logs stop the run, none of them passes for scored, and no good one is refused.
+  claim if fails { fails BadLogs(bad) and are_judged(logs, bad.outcomes) }
+
+  outcomes = cores.map(logs, file => try_log(file, route, delays))
+  prove every i, file in logs {
+    every text: List<u8> {
+      car = car_name(file.text())
+      if io.holds(file.path().display(), text) and outcomes[i] is :scored(card) {
+        card.is_for(route, car, delays_of(delays, car), readings_in(text))
+      }
+    }
+  }
+
+  var cards = List<Scorecard>()
+  for at, outcome in outcomes {
+    invariant cards.size == at
+    invariant every i in 0..at { identical(outcomes[i], :scored(cards[i])) }
+
+    :scored(card) = outcome else fail BadLogs { outcomes }
+    cards.push(card)
+  }
+
+  cards
+}
+
+spec fn are_judged(logs: [cli.File], outcomes: [Outcome]) -> Bool {
+  outcomes.size == logs.size
+    and (any outcome in outcomes { outcome is not :scored(_) })
+    and every i, file in logs {
+      every text: List<u8> {
+        if io.holds(file.path().display(), text) {
+          outcomes[i] is :unreadable(_) or (outcomes[i] is :scored(_)) == is_log(text)
+        }
+      }
+    }
 }
 
 fn score_rally(options: Options) -> Text {
@@ -155,14 +205,35 @@ fn score_rally(options: Options) -> Text {
   report.text(route, score_logs(options.logs, route, delays))
 }
 
+// Each of these returns the exit code.
+fn report_refused(refused: Refused) -> u8 {
+  io.report(1, "rally: {system.unquoted_line(refused.message)}")
+}
+
+fn report_unreadable(reason: io.Error) -> u8 { io.report(2, "rally: {reason}") }
+
+fn report_bad_logs(bad: BadLogs) -> u8 {
+  var code: u8 = 1
+  for outcome in bad.outcomes {
+    match outcome {
+      :scored(_) => {}
+      :refused(refused) => code = max(code, report_refused(refused))
+      :unreadable(reason) => code = max(code, report_unreadable(reason))
+    }
+  }
+
+  code
+}
+
 fn main() -> u8 {
   claim after score_rally(_) returned text { io.write_stdout(text.bytes) called }
 
   options = cli.read<Options>("rally", reject_repeats: true) catch e { return cli.report(e) }
   results = score_rally(options) catch e {
     return match e {
-      Refused(refused) => io.report(1, "rally: {system.unquoted_line(refused.message)}")
-      io.Error(reason) => io.report(2, "rally: {reason}")
+      Refused(refused) => report_refused(refused)
+      io.Error(reason) => report_unreadable(reason)
+      BadLogs(bad) => report_bad_logs(bad)
     }
   }
 

@@ -172,15 +172,16 @@ test "each crew is told what its errors resemble" with scenarios {
   })
 }
 
+const cut_off = "the last line may be cut off: end it with a line break if it's whole, or delete it"
+
 // The car passes the finish at 380 to 400 s, so it may have been 20 s early.
 test "a log that's cut off in its last line is refused" with scenarios {
   with_rally(() => {
     write_file("ac.csv", "100,1\n300,3\n380,3.9\n400,4.05\n")
     expect without_advice(run_command("route.txt ac.csv").stdout)[3] == "1 ac 40 0 0 40"
     write_file("ac.csv", "100,1\n300,3\n380,3.9\n400,4.0")
-    problem = "the last line may be cut off: end it with a line break if it's whole, or delete it"
     expect run_command("route.txt ac.csv")
-      == CommandResult { exit_code: 1, stderr: "rally: ac.csv:4: {problem}\n" }
+      == CommandResult { exit_code: 1, stderr: "rally: ac.csv:4: {cut_off}\n" }
   })
 }
 
@@ -194,6 +195,55 @@ test "one bad file stops the standings" with scenarios {
     expect run_command("route.txt alvis.csv x.csv")
       == CommandResult { exit_code: 2, stderr: "rally: \"x.csv\": no such file or folder\n" }
     expect run_command("route.txt").exit_code == 2
+  })
+}
+
+type LogKind = good | unended | twice_wrong | missing
+
+// Writes a log of this kind, and returns what a run must say of it.
+fn write_log(name: Str, kind: LogKind) -> Text {
+  match kind {
+    :good => {
+      write_file(name, "100,1\n200,2\n300,3\n400,4\n")
+      ""
+    }
+    :unended => {
+      write_file(name, "100,1\n200,2\n300,3\n400,4")
+      "rally: {name}:4: {cut_off}\n"
+    }
+    :twice_wrong => {
+      write_file(name, "100,1\n150,1.5\n151,1.499\n200,2\noops\n400,4\n")
+      "rally: {name}:3: the distance goes backward\n"
+    }
+    :missing => "rally: \"{name}\": no such file or folder\n"
+  }
+}
+
+test "every bad log is named, in the order of the command line, and no good one" with scenarios {
+  names = ["c.csv", "a.csv", "b.csv"]
+  kinds = [each(LogKind.all), each(LogKind.all), each(LogKind.all)]
+  with_rally(() => {
+    stderr = List.filled_by(3, i => write_log(names[i], kinds[i])).join("")
+    result = run_command("route.txt {names.join(" ")}")
+    if kinds.all(kind => kind == :good) {
+      expect result.exit_code == 0 and result.stderr == ""
+    } else {
+      expect result == CommandResult { exit_code: if kinds.has(:missing) { 2 } else { 1 }, stderr }
+    }
+  })
+}
+
+test "a bad route, name or delay stops the run before the logs are read" with scenarios {
+  (arguments, problem) = each(
+    ("bad.csv", "bad.csv:1: expected speed, marks, neutral, early, late or grace"),
+    ("route.txt old/x.csv", "x.csv: car x already has a log"),
+    ("route.txt --delays bad.csv", "bad.csv: the header has no 'ticket' column"),
+  )
+
+  with_rally(() => {
+    write_file("bad.csv", "oops\n")
+    expect run_command("{arguments} bad.csv x.csv")
+      == CommandResult { exit_code: 1, stderr: "rally: {problem}\n" }
   })
 }
 

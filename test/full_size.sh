@@ -52,3 +52,18 @@ expect_line 'miscalibrated odometer, reading about 1.00% high'
 # A log that comes through a pipe gets the same score.
 "$PROGRAM" route.txt gappy.csv | sed 's/gappy/stdin/' > from_file
 cat gappy.csv | "$PROGRAM" route.txt /dev/stdin | cmp - from_file
+
+# Logs are read on several cores, and the short ones end first. Each bad one is still named in turn.
+mkdir bad
+{ cat late.csv; echo 60000,1; } > bad/0.csv
+echo 'rally: bad/0.csv:500001: the distance goes backward' > expected
+for car in $(seq 1000 2999); do
+  echo oops > "bad/$car.csv"
+  echo "rally: bad/$car.csv:1: expected 'seconds,km'"
+done >> expected
+
+status=0
+"$PROGRAM" route.txt late.csv bad/*.csv gappy.csv > out 2> errors || status=$?
+test "$status" = 1
+test ! -s out
+cmp expected errors
