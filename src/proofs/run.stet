@@ -269,7 +269,6 @@ proof fn stay_on_mark_ends(
   (unit, marks) = (layout.unit(), tracker.sheet.times.size)
   apart = tracker.sheet.route.spacing / unit
   prove run.distance(0) == marks * apart * unit
-  prove run.distance(0) / unit == marks * apart
   stay_ends(run, layout, text, 0, 0, steps[0] / layout.width)
 }
 
