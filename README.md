@@ -69,10 +69,12 @@ Gaps. Fewest points wins, and equal totals share a place.
 `src/log_spec.stet` says what a log's text means, and `src/score_spec.stet` and `src/tally_spec.stet` what
 its score must be. The fast code that the program runs and the plain version are both proved to give that.
 
-Proved, for every log, and for every route and list of delays once their lines have been read:
+Proved, for every log and list of delays, and for every route once its lines have been read:
 - A car's points in each column, its worst deviations and its credit are those that the rules give for the
   text of its log, and so exactly the plain version's. A log is refused if it has a mistake, and only then.
   Both assume that the file doesn't change while it's read.
+- If bad logs stop a run, each log that can be read is still judged in that way. Printing their names is
+  only tested.
 - The marks are at the finish, and at each multiple of the spacing that's a meter or more before it. No two
   are less than a meter apart. Each is due when the set speeds bring a car there, plus that car's approved
   delays so far.
@@ -81,6 +83,9 @@ Proved, for every log, and for every route and list of delays once their lines h
 - Removing any whole readings from a log never lowers its total. A log that's cut off at any point is
   either refused, or scores no better. A line whose digits were edited can't be told from a true one.
 - A car that's logged on every mark at the moment it's due pays nothing.
+- If the delays file is accepted, each of its lines but the header and the empty ones is on file as a delay.
+  Its car, its decision, its km to the millimeter and its seconds are those in that line's cells. Splitting
+  a line into cells and finding their columns are only tested.
 - A car is scored with the delays on the lines that name it, and no others. No ticket counts twice for it.
   A delay is known by its ticket, so one that's filed under two can count twice (see NOTES.md).
 - The standings have one row for each car, fewest points first, with its own name and points under the
@@ -88,9 +93,9 @@ Proved, for every log, and for every route and list of delays once their lines h
   the table's cells, which a library lays out.
 
 Only tested:
-- Reading the command line, the route file and the lines of the delays file, refusing bad ones, naming a
-  car after its log, and taking `T1` and `t1` for one ticket.
-- The line number and the reason that are given when a log is refused.
+- Reading the command line and the route file, which routes and lists of delays are refused, naming a car
+  after its log, and reading a ticket, so that `T1` and `t1` are one.
+- The name, the line number and the reason that are given for each bad log, and their order.
 - The report's first line, the order of cars that share a place, and the notes to the crews. The whole
   report but its advice is compared with a slow, separate model, on made-up rallies.
 - The advice, which is an estimate and never affects a score. It's tried on made-up crews with a known
