@@ -1,7 +1,9 @@
 # Notes
 
 ## Open questions
-None.
+- Should a scoring mark at a restart's km cost a car that waits short of the line? It belongs to the stage
+  that ends there, and the log only reaches it as the car leaves, so today the wait is charged as lateness
+  there, and at any other mark between the car and the line. A neutral zone over the queue prevents that.
 
 ## Rules that must always hold
 1. My penalty is a whole number, and exactly what the plain version of the scoring gives.
@@ -13,12 +15,17 @@ None.
 7. If standings are printed, no line of the delays file was swallowed by another, so my approved delay is in them.
 8. No two marks are less than a meter apart, and the finish is always one of them.
 9. If bad logs stop a run, it names every one of them, and no good one.
+10. My points in a stage depend only on my start, my driving and my delays in that stage. No lost time or
+    credit follows me past a restart.
+11. My stages' points add up to my total.
+12. Nobody gains by losing or deleting readings around a restart.
 
 ## Other rules
 - Times are rounded to milliseconds, distances to millimeters and speeds to 0.001 km/h, half up.
 - So that the scoring fits in 32-bit lanes, a time or a schedule with its delays is at most 1,000,000 s,
   a rate 1,000 points a second, a cap 1,000,000 points and the grace 3,600 s. A distance is at most
   100,000 km, a speed is from 0.001 to 1,000 km/h, and the marks' spacing is at least a meter.
+  The limits on time are for the whole day, however many stages it has.
 - A log whose time or distance goes backward is refused, even for a GPS wobble or a car that backed out of
   a wrong turning. Its time or its distance may stand still.
 - A log whose last reading has no line ending is refused, even if it's whole. A line that was cut off looks
@@ -36,9 +43,15 @@ None.
 - Two approved tickets at different places are two delays, however close. If they're for one hold-up, it's
   for the stewards to reject one.
 - A delay moves only the marks at or after its km, to the millimeter.
-- A delay's credit lasts to the finish, so a crew that also makes the time up is scored as early.
+- A delay's credit lasts to the end of its stage, so a crew that also makes the time up is scored as early.
+  "Approved delays" totals the day, even a delay that has no mark after it in its stage.
+- A restart's `every` may have a fraction, like any other time. Restarts are at one place only if they're at
+  the same millimeter, and then the later line is refused.
+- A restart that's at or after the finish is only named once the route's other lines are accepted.
+- Each stage's start is taken from the log alone, even if `every` rounds it to before the car arrived.
+- A side whose rate is 0 costs nothing, even in a stage that's not started.
 - The clock runs in a neutral zone. The set speed still applies there, and time that's lost inside a zone
-  counts at the marks after it.
+  counts at the marks after it, up to the next restart.
 - A multiple of the spacing that's less than a meter short of the finish isn't counted, scored or used for
   advice. One that's exactly a meter short is a mark. The finish is neutral only if it's itself in a zone.
 - A neutral zone may run past the finish, but one that starts after it is refused.
@@ -49,3 +62,6 @@ None.
   errors of up to about 20%, and says so if the pace was too uneven to resemble either cause.
 - Making up time after a mistake is part of that mistake. An odometer is only said to read high if the car
   was late somewhere, and low if it was early. So a bad one can go unnoticed behind a larger mistake.
+- Advice is one estimate for the day, and takes each stage to start midway between its two starts. A bad
+  odometer's drift begins again at each restart, so it's only named if it grows, within a stage, past what
+  advice overlooks. A stretch that's off schedule ends with its stage.
