@@ -135,6 +135,14 @@ test "the finish isn't made neutral by a zone that ends just short of it" with s
   })
 }
 
+test "a restart at the finish is refused by its line" with scenarios {
+  with_rally(() => {
+    write_file("route.txt", "restart at 2\nrestart at 4\n{short_route}")
+    stderr = "rally: route.txt:2: a restart must be before the finish, at km 4\n"
+    expect run_command("route.txt mg.csv") == CommandResult { exit_code: 1, stderr }
+  })
+}
+
 test "any rally's standings and notes match a slow model" (seed: u64) with scenarios {
   rally = Rally.of_seed(seed)
   with_rally(() => {
@@ -235,7 +243,7 @@ test "every bad log is named, in the order of the command line, and no good one"
 
 test "a bad route, name or delay stops the run before the logs are read" with scenarios {
   (arguments, problem) = each(
-    ("bad.csv", "bad.csv:1: expected speed, marks, neutral, early, late or grace"),
+    ("bad.csv", "bad.csv:1: expected speed, marks, neutral, restart, early, late or grace"),
     ("route.txt old/x.csv", "x.csv: car x already has a log"),
     ("route.txt --delays bad.csv", "bad.csv: the header has no 'ticket' column"),
   )

@@ -1,6 +1,7 @@
-// A route's marks, with the time that's due at each and whether it scores.
+// A route's stages and marks, with the time that's due at each mark and whether it scores.
 import ./penalty { Rules }
 import ./schedule { Schedule, is_scheduled_time }
+import ./stage { Restart, Stage, first_stage }
 import ./units { Distance, Time, mm_per_meter }
 
 // A neutral zone includes both of its ends.
@@ -14,6 +15,7 @@ pub type Route {
   pub readonly rules: Rules,
   pub readonly schedule: Schedule,
   pub readonly zones: List<Zone>,
+  pub readonly stages: List<Stage>,
   pub readonly spacing: Spacing,
   pub readonly due: List<Time>,
   pub readonly is_scoring: List<Bool>,
@@ -26,6 +28,19 @@ pub type Route {
 
   // A mark scores unless it's inside a neutral zone.
   claim every i in 0..@due.size { @is_scoring[i] == is_outside(@zones, @place_of(i)) }
+  claim @stages.size > 0 and are_stages(@schedule, @stages)
+
+// The first stage is from the start, and the others follow in order, short of the finish.
+spec fn are_stages(schedule: Schedule, stages: [Stage]) -> Bool {
+  stages.first() == first_stage
+    and (every j in 0..stages.size {
+      every i in 0..j { stages[i].from < stages[j].from }
+    })
+    and every i in 1..stages.size {
+      stages[i].from < schedule.finish
+        and is_scheduled_time(schedule.legs, stages[i].from, stages[i].scheduled)
+    }
+}
 
 // Where a mark has to be: at a multiple of the spacing, or for the last, at the finish.
 pub spec fn Route.place_of(self, mark: Int) -> Int {
@@ -81,13 +96,20 @@ pub fn Route.new(
   take schedule: Schedule,
   spacing: Spacing,
   take zones: List<Zone>,
+  restarts: [Restart],
 ) -> Route {
   require schedule.finish > 0
+  require restarts.all(restart => 0 < restart.at < schedule.finish)
+  require every i in 1..restarts.size { restarts[i - 1].at < restarts[i].at }
 
   // So the `where` on a Route's sizes never fails. It's kept because optimized tests go by it.
   claim never panics
   claim result.rules == rules and result.spacing == spacing and result.zones == old zones
   claim identical(result.schedule, old schedule)
+  claim result.stages.size == restarts.size + 1
+  claim every i, restart in restarts {
+    result.stages[i + 1].from == restart.at and result.stages[i + 1].interval == restart.interval
+  }
 
   finish = schedule.finish
   count = count_marks(spacing, finish)
@@ -99,7 +121,14 @@ pub fn Route.new(
     if from < to { is_scoring[from..to].fill(false) }
   }
 
-  Route { rules, schedule, zones, spacing, due, is_scoring }
+  stages = [first_stage] + restarts.map(restart => stage_from(schedule, restart))
+  Route { rules, schedule, zones, stages, spacing, due, is_scoring }
+}
+
+fn stage_from(schedule: Schedule, restart: Restart) -> Stage {
+  var section: Size = 0
+  scheduled = Time(schedule.time_near(restart.at, edit section))
+  Stage { from: restart.at, interval: restart.interval, scheduled }
 }
 
 fn scheduled_times(schedule: Schedule, spacing: Spacing, count: Size) -> List<Time> {

@@ -17,7 +17,7 @@ test "marks are placed, timed and made neutral one by one" (
 
   zones = ends.map(((from, a, to, b)) => Zone { from: 1000 * from + a, to: 1000 * to + b })
   tariff = penalty.Tariff { rate: 1, cap: 1 }
-  route = Route.new(Rules { early: tariff, late: tariff }, schedule, 1000 * every_meters, zones)
+  route = Route.new(Rules { early: tariff, late: tariff }, schedule, 1000 * every_meters, zones, [])
 
   var marks = List<Distance>()
   for at in 1000 * every_meters..schedule.finish by 1000 * every_meters { marks.push(at) }

@@ -3,22 +3,27 @@ import ./input { invalid, parse_fixed, read_km, read_seconds }
 import ./penalty { Cap, Grace, Rate, Rules, Tariff }
 import ./route { Route, Spacing, Zone }
 import ./schedule { Schedule, Speed }
-import ./units { km_text }
+import ./stage { Interval, Restart, any_time }
+import ./units { Distance, km_text }
 
 // What the lines so far have said.
 type Draft {
   schedule: Schedule,
   zones: List<Zone> = [],
+  restarts: Map<Distance, RestartLine> = Map(),
   spacing: Spacing? = none,
   early: Tariff? = none,
   late: Tariff? = none,
   grace: Grace? = none,
 }
 
+data RestartLine { interval: Interval, line: Int }
+
 table Instruction | form: Str {
   speed           | "speed KMH to KM"
   marks           | "marks every KM"
   neutral         | "neutral KM to KM"
+  restart         | "restart at KM [every SECONDS]"
   early           | "early POINTS cap POINTS"
   late            | "late POINTS cap POINTS"
   grace           | "grace SECONDS"
@@ -41,7 +46,18 @@ pub fn parse(bytes: [u8]) -> Route {
     fail invalid(none, "a neutral zone starts after the finish, which is at km {km_text(finish)}")
   }
 
-  Route.new(Rules { early, late, grace: draft.grace else 0 }, draft.schedule, spacing, draft.zones)
+  var restarts = List<Restart>()
+  for at, restart in draft.restarts {
+    if at >= finish {
+      fail invalid(restart.line, "a restart must be before the finish, at km {km_text(finish)}")
+    }
+
+    restarts.push(Restart { at, interval: restart.interval })
+  }
+
+  restarts.sort_by(restart => restart.at)
+  rules = Rules { early, late, grace: draft.grace else 0 }
+  Route.new(rules, draft.schedule, spacing, draft.zones, restarts)
 }
 
 fn missing(instruction: Instruction) -> input.Invalid {
@@ -56,6 +72,8 @@ fn Draft.add(edit self, words: [Str], line: Int) {
       if zone.to < zone.from { fail invalid(line, "the neutral zone ends before it starts") }
       @zones.push(zone)
     }
+    ["restart", "at", km] => @add_restart(km, any_time, line)
+    ["restart", "at", km, "every", seconds] => @add_restart(km, read_interval(seconds, line), line)
     ["marks", "every", km] => {
       spacing = Spacing.of(read_km(km, line))
         else fail invalid(line, "marks must be at least 0.001 km apart")
@@ -70,7 +88,7 @@ fn Draft.add(edit self, words: [Str], line: Int) {
     }
     else => {
       instruction = Instruction.from_name(words[0])
-        else fail invalid(line, "expected speed, marks, neutral, early, late or grace")
+        else fail invalid(line, "expected speed, marks, neutral, restart, early, late or grace")
       fail invalid(line, "expected '{instruction.form}'")
     }
   }
@@ -86,6 +104,24 @@ fn Draft.add_section(edit self, kmh: Str, km: Str, line: Int) {
   if not @schedule.extend(speed, to) {
     fail invalid(line, "the route can't take over 1000000 seconds")
   }
+}
+
+fn Draft.add_restart(edit self, km: Str, interval: Interval, line: Int) {
+  at = read_km(km, line)
+  if at == 0 { fail invalid(line, "a restart must be after km 0") }
+  if @restarts.has(at) {
+    fail invalid(line, "an earlier line has a restart at this place")
+  }
+
+  @restarts[at] = RestartLine { interval, line }
+}
+
+fn read_interval(seconds: Str, line: Int) -> Interval {
+  if parse_fixed(seconds, 3) is some(ms) and ms >= 1000 and Interval.of(ms) is some(interval) {
+    return interval
+  }
+
+  fail invalid(line, "cars must leave every 1 to 3600 seconds")
 }
 
 fn parse_speed(kmh: Str) -> Speed? { Speed.of(try parse_fixed(kmh, 3)) }

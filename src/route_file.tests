@@ -30,18 +30,37 @@ test "a neutral zone includes its ends, and zones may overlap in any order" {
     == [true, false, false, true, false]
 }
 
+test "restarts may come in any order, and add no mark" {
+  route = parse("restart at 4 every 1.5\n{sample}\nrestart at 0.5\nrestart at 2.5 every 60")
+  expect route.stages.map(stage => (stage.from, stage.interval, stage.scheduled))
+    == [(0, 1, 0), (500_000, 1, 50_000), (2_500_000, 60_000, 225_000), (4_000_000, 1500, 300_000)]
+  expect route.marks() == parse(sample).marks()
+}
+
+test "a second restart at one place is refused" {
+  expect problem("restart at 2\nrestart at 3\nrestart at 2.0000001 every 60\n{sample}")
+    == "3: an earlier line has a restart at this place"
+}
+
 test "a file from Windows is read" {
   expect parse("\u{feff}" + sample.replace("\n", "\r\n") + "\r\ngrace 1.5\r\n").rules.grace == 1500
 }
 
 test "a bad line is refused by its number" {
   (line, expected) = each(
-    ("sped 50 to 9", "expected speed, marks, neutral, early, late or grace"),
+    ("sped 50 to 9", "expected speed, marks, neutral, restart, early, late or grace"),
     ("speed 50 9", "expected 'speed KMH to KM'"),
     ("speed 0 to 9", "a speed must be from 0.001 to 1000 km/h"),
     ("speed 50 to 4.5", "this section must end after km 4.5"),
     ("speed 0.001 to 9", "the route can't take over 1000000 seconds"),
     ("neutral 3 to 2", "the neutral zone ends before it starts"),
+    ("restart 2", "expected 'restart at KM [every SECONDS]'"),
+    ("restart at 2 every", "expected 'restart at KM [every SECONDS]'"),
+    ("restart at 0", "a restart must be after km 0"),
+    ("restart at 4.5", "a restart must be before the finish, at km 4.5"),
+    ("restart at 9\nrestart at 5", "a restart must be before the finish, at km 4.5"),
+    ("restart at 2 every 0", "cars must leave every 1 to 3600 seconds"),
+    ("restart at 2 every minute", "cars must leave every 1 to 3600 seconds"),
     ("marks every 0", "marks must be at least 0.001 km apart"),
     ("late 1 cap 40", "an earlier line has already set this"),
     (
@@ -64,6 +83,10 @@ test "a route may go up to each limit, and not past it" {
     ("neutral 2 to 3", "grace N", "3600", "3600.001"),
     ("neutral 2 to 3", "neutral N to 9", "4.5", "4.500001"),
     ("neutral 2 to 3", "neutral 2 to N", "2", "1.999999"),
+    ("neutral 2 to 3", "restart at N", "0.000001", "0.0000004"),
+    ("neutral 2 to 3", "restart at N", "4.499999", "4.4999995"),
+    ("neutral 2 to 3", "restart at 2 every N", "1", "0.999"),
+    ("neutral 2 to 3", "restart at 2 every N", "3600", "3600.001"),
   )
 
   expect parse(sample.replace(line, form.replace("N", last))) succeeds

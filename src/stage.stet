@@ -1,0 +1,16 @@
+// A stage is a part of the day that has its own clock.
+import ./units { Distance, Time }
+
+// Cars leave on a multiple of this many milliseconds.
+pub type Interval = Int where 1 <= it <= 3_600_000
+
+// Times are whole milliseconds, so this interval rounds nothing.
+pub const any_time: Interval = 1
+
+// One `restart` line of a route.
+pub data Restart { at: Distance, interval: Interval }
+
+// `scheduled` is when the set speeds bring a car to `from`, on a day with no stops.
+pub data Stage { from: Distance, interval: Interval, scheduled: Time }
+
+pub const first_stage = Stage { from: 0, interval: any_time, scheduled: 0 }
