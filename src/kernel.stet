@@ -1,7 +1,8 @@
 // The vector version of the tally. It works in 32-bit lanes, a block of marks at a time.
 import ./penalty { Deviation, Grace, Passings, Rules, Tally, Tariff, gap_margin, plain_tally }
+import ./stage { Start, first_start }
 import ./tally_spec { Passing, Side, charge, column_sum, deviation, has_sums, is_tally, is_worst }
-import ./units { never_reached }
+import ./units { Arrival, Time, endless, never_reached }
 
 // A block's points fit in a u32, even if every mark costs the largest cap.
 const block_marks = 1024
@@ -71,8 +72,31 @@ spec fn is_worst_block(
     and (every i in 0..found.mark { deviation(rules, passings, side, i) < found.ms })
 }
 
+// A stage's start, in a form that needs no branches.
+data LaneStart { times: Start, is_started: Bool, is_in_gap: Bool }
+
+inline fn LaneStart.of(rules: Rules, start: Start?) -> LaneStart {
+  LaneStart {
+    times: start else first_start,
+    is_started: start is not none,
+    is_in_gap: rules.is_start_in_gap(start),
+  }
+}
+
+inline fn LaneStart.early(self, due: Time, left: Time) -> i32 {
+  if @is_started { @times.latest + due - left } else { endless }
+}
+
+inline fn LaneStart.late(self, due: Time, reached: Arrival) -> i32 {
+  if @is_started & (reached != never_reached) { reached - due - @times.earliest } else { endless }
+}
+
+inline fn LaneStart.is_wide(self, left: Time, reached: Arrival, grace: Grace) -> Bool {
+  @is_in_gap | (reached - left > grace + gap_margin)
+}
+
 inline fn lane_points(tariff: Tariff, off: i32, grace: Grace) -> u32 {
-  require off <= never_reached
+  require off <= endless
   claim result == charge(tariff, off - grace)
 
   seconds = u32(max(off, grace) - grace) / 1000
@@ -95,14 +119,15 @@ simd fn tally_block(rules: Rules, passings: Passings, from: Size, to: Size) -> B
   claim is_peak(rules, passings.rows(), :early, from, to, result.worst_early)
   claim is_peak(rules, passings.rows(), :late, from, to, result.worst_late)
 
+  start = LaneStart.of(rules, passings.start)
   var early_sum: u32 = 0, late_sum: u32 = 0, gap_sum: u32 = 0, gap_marks: u32 = 0
   var worst_early: i32 = 0, worst_late: i32 = 0
   for mark in from..to {
-    early = passings.due[mark] - passings.left[mark]
-    late = passings.reached[mark] - passings.due[mark]
+    early = start.early(passings.due[mark], passings.left[mark])
+    late = start.late(passings.due[mark], passings.reached[mark])
     early_points = lane_points(rules.early, early, rules.grace)
     late_points = lane_points(rules.late, late, rules.grace)
-    is_wide = passings.reached[mark] - passings.left[mark] > rules.grace + gap_margin
+    is_wide = start.is_wide(passings.left[mark], passings.reached[mark], rules.grace)
     is_gap = passings.is_scoring[mark] & is_wide
     is_timed = passings.is_scoring[mark] & (not is_wide)
 
@@ -129,6 +154,7 @@ simd fn locate(rules: Rules, passings: Passings, in_block: Deviation, side: Side
   proved require is_worst_block(rules, passings.rows(), side, passings.due.size, in_block)
   claim is_worst(rules, passings.rows(), side, passings.due.size, result)
 
+  start = LaneStart.of(rules, passings.start)
   var first: u32 = block_marks
   from = in_block.mark
   for mark in from..min(from + block_marks, passings.due.size) {
@@ -140,10 +166,10 @@ simd fn locate(rules: Rules, passings: Passings, in_block: Deviation, side: Side
       or (from + first < mark
         and deviation(rules, passings.rows(), side, from + first) == in_block.ms)
 
-    early = passings.due[mark] - passings.left[mark]
-    late = passings.reached[mark] - passings.due[mark]
+    early = start.early(passings.due[mark], passings.left[mark])
+    late = start.late(passings.due[mark], passings.reached[mark])
     off = if side == :early { early } else { late }
-    is_wide = passings.reached[mark] - passings.left[mark] > rules.grace + gap_margin
+    is_wide = start.is_wide(passings.left[mark], passings.reached[mark], rules.grace)
     is_match = passings.is_scoring[mark] & (not is_wide) & (off == in_block.ms)
     first = min(first, if is_match { u32(mark - from) } else { block_marks })
   }

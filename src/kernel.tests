@@ -1,14 +1,14 @@
 import random
-import ./units { Arrival, Time, max_time, never_reached }
+import ./units { max_time }
 
 data Row { is_scoring: Bool, due: Time, left: Time, reached: Arrival }
 
-fn checked_tally(rules: Rules, rows: [Row]) -> Tally {
+fn checked_tally(rules: Rules, rows: [Row], start: Start? = first_start) -> Tally {
   is_scoring = rows.map(row => row.is_scoring)
   due = rows.map(row => row.due)
   left = rows.map(row => row.left)
   reached = rows.map(row => row.reached)
-  passings = Passings { is_scoring, due, left, reached }
+  passings = Passings { start, is_scoring, due, left, reached }
   result = tally(rules, passings)
   expect result == plain_tally(rules, passings)
   result
@@ -16,8 +16,9 @@ fn checked_tally(rules: Rules, rows: [Row]) -> Tally {
 
 const club = Rules { early: Tariff { rate: 2, cap: 60 }, late: Tariff { rate: 1, cap: 40 } }
 
-test "matches the plain version on any numbers" (rules: Rules, rows: List<Row>) {
+test "matches the plain version on any numbers" (rules: Rules, rows: List<Row>, start: Start?) {
   _ = checked_tally(rules, rows)
+  _ = checked_tally(rules, rows, start)
 }
 
 // Times are within a millisecond of a whole second, so that ties and thresholds come up often.
@@ -30,7 +31,8 @@ test "matches the plain version around the ends of vectors and blocks" {
     Row { is_scoring: rng.below(8) > 0, due: 100_000, left, reached }
   })
 
-  _ = checked_tally(Rules { ..club, grace: each(0, 1000) }, rows)
+  start = Start { earliest: 0, latest: each(0, 2000, 2001) }
+  _ = checked_tally(Rules { ..club, grace: each(0, 1000) }, rows, start)
 }
 
 test "the first of two equal deviations is found in any block" {

@@ -1,6 +1,7 @@
 // What a car is charged at each mark, and the plain version of adding that up.
+import ./stage { Start, first_start }
 import ./tally_spec { Passing, is_tally }
-import ./units { Arrival, Time }
+import ./units { Arrival, Time, endless, never_reached }
 
 // These limits let a mark's points, and a block of them, fit in a 32-bit vector lane.
 pub type Rate = i32 where 0 <= it <= 1000
@@ -15,16 +16,18 @@ pub data Tariff { rate: Rate, cap: Cap }
 
 pub data Rules { early: Tariff, late: Tariff, grace: Grace = 0 }
 
-// One car at every mark, in columns so that vector code can load them.
+// One car at some marks of one stage, in columns so that vector code can load them.
 pub data Passings {
+  start: Start? = first_start,  // This is none if the car never started the stage.
   is_scoring: [Bool],
-  due: [Time],
+  due: [Time],         // How long after its start the car is due.
   left: [Time],        // The log shows that the car wasn't yet past the mark at this time.
   reached: [Arrival],  // The log shows that the car had got to the mark by this time.
 } where due.size == is_scoring.size and left.size == due.size and reached.size == due.size
 
 pub spec fn Passings.rows(self) -> [Passing] {
   range_list(0, @due.size).map(i => Passing {
+    start: @start,
     is_scoring: @is_scoring[i],
     due: @due[i],
     left: @left[i],
@@ -66,6 +69,20 @@ pub fn Rules.is_gap(self, left: Time, reached: Arrival) -> Bool {
   Int(reached) - left > @grace + gap_margin
 }
 
+// Whether a start is too uncertain for any mark of its stage to be timed.
+pub fn Rules.is_start_in_gap(self, start: Start?) -> Bool {
+  known = start else return true
+  known.latest - known.earliest > @grace + gap_margin
+}
+
+// The most milliseconds by which the car can have been early at a mark, and late.
+fn Passings.most_off(self, mark: Size) -> (Int, Int) {
+  start = @start else return (endless, endless)
+  early = Int(start.latest) + @due[mark] - @left[mark]
+  if @reached[mark] == never_reached { return (early, endless) }
+  (early, Int(@reached[mark]) - start.earliest - @due[mark])
+}
+
 // A mark is charged for the worst time that the log allows: as early as `left` or as late as
 // `reached`, whichever costs more. If those cost the same, it counts as late. A mark in a gap is
 // charged in the same way, but it's counted apart, since it says nothing of how the car was driven.
@@ -78,11 +95,11 @@ pub fn plain_tally(rules: Rules, passings: Passings) -> Tally {
 
     if not passings.is_scoring[mark] { continue }
 
-    early = Int(passings.due[mark]) - passings.left[mark]
-    late = Int(passings.reached[mark]) - passings.due[mark]
+    (early, late) = passings.most_off(mark)
     early_points = rules.early.points(early, rules.grace)
     late_points = rules.late.points(late, rules.grace)
-    if rules.is_gap(passings.left[mark], passings.reached[mark]) {
+    if rules.is_start_in_gap(passings.start)
+        or rules.is_gap(passings.left[mark], passings.reached[mark]) {
       tally.gap_points += max(early_points, late_points)
       tally.gap_marks += 1
       continue

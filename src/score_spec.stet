@@ -3,6 +3,7 @@ import ./car_log { Reading, is_left, is_reached }
 import ./delays { Delays }
 import ./penalty { Tally }
 import ./route { Route, is_outside }
+import ./stage { first_start }
 import ./tally_spec { Passing, is_tally }
 import ./units { never_reached }
 
@@ -24,6 +25,7 @@ pub spec fn passing_at(route: Route, delays: Delays, mark: Int, times: Times) ->
   require 0 <= mark < route.due.size
 
   Passing {
+    start: first_start,
     is_scoring: is_outside(route.zones, route.place_of(mark)),
     due: route.due[mark] + delays.approved_up_to(route.place_of(mark)),
     left: times.left,

@@ -1,18 +1,22 @@
 // What a tally must be. The plain version and the vector one are both proved to give this.
 import ./penalty { Deviation, Rules, Tally, Tariff }
+import ./stage { Start }
+import ./units { endless, never_reached }
 
 pub type Side = early | late
 pub type Column = early_points | late_points | gap_points | gap_marks
 
 // One car at one mark. See `Passings`, which has the same in columns.
-pub spec data Passing { is_scoring: Bool, due: Int, left: Int, reached: Int }
+pub spec data Passing { start: Start?, is_scoring: Bool, due: Int, left: Int, reached: Int }
 
 // The most milliseconds by which the car can have been early, or late, at a mark.
 spec fn off(passings: [Passing], side: Side, mark: Int) -> Int {
   if not (0 <= mark < passings.size) { return 0 }
+  Passing { due, left, reached, .. } = passings[mark]
+  start = passings[mark].start else return endless
   match side {
-    :early => passings[mark].due - passings[mark].left
-    :late => passings[mark].reached - passings[mark].due
+    :early => start.latest + due - left
+    :late => if reached == never_reached { endless } else { reached - (start.earliest + due) }
   }
 }
 
@@ -21,7 +25,10 @@ spec fn scores(passings: [Passing], mark: Int) -> Bool {
 }
 
 spec fn is_gap(rules: Rules, passings: [Passing], mark: Int) -> Bool {
-  off(passings, :early, mark) + off(passings, :late, mark) > rules.grace + 2000
+  if not (0 <= mark < passings.size) { return false }
+  start = passings[mark].start else return true
+  start.latest - start.earliest > rules.grace + 2000
+    or passings[mark].reached - passings[mark].left > rules.grace + 2000
 }
 
 pub spec fn charge(tariff: Tariff, beyond_grace: Int) -> Int {

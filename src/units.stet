@@ -3,10 +3,13 @@
 // About 11 days. This keeps the difference of two times within a 32-bit vector lane.
 pub const max_time = 1_000_000_000
 
-// The arrival time at a mark that a log never reaches. It's late enough to earn any cap.
+// The arrival time at a mark that a log never reaches.
 pub const never_reached = 2_100_000_000
 
-// Milliseconds since the car's own start.
+// Being this many milliseconds early or late costs as much as anything can.
+pub const endless = 2_100_000_000
+
+// Milliseconds since the car's own start to the day.
 pub type Time = i32 where 0 <= it <= max_time
 
 // A Time, or `never_reached`.
