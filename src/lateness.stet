@@ -1,5 +1,6 @@
 // How late a car was at each mark. It's all that is kept of a log, so it's packed in blocks.
 import ./penalty { Passings, Rules, gap_margin }
+import ./stage { first_start }
 
 pub const block_marks = 128
 
@@ -17,10 +18,19 @@ pub data Spread { timed: u32, least: i32, most: i32 }
 type Halves = [u16; block_marks]
 data Block { spread: Spread, high_index: u32? }
 
-pub type Lateness { blocks: List<Block>, low: List<Halves>, high: List<Halves> = [] }
+pub type Lateness {
+  blocks: List<Block>,
+  low: List<Halves>,
+  high: List<Halves> = [],
+  marks_to_come: Size,
+
+  // The start of a block that isn't yet full.
+  unpacked: Offs = [0; block_marks],
+  unpacked_marks: Size = 0,
+}
 
 pub fn Lateness.new(marks: Size) -> Lateness {
-  var lateness = Lateness { blocks: [], low: [] }
+  var lateness = Lateness { blocks: [], low: [], marks_to_come: marks }
   lateness.blocks.reserve(marks.ceil_div(block_marks))
   lateness.low.reserve(marks.ceil_div(block_marks))
   lateness
@@ -40,36 +50,52 @@ pub fn Lateness.whole_spread(self) -> Spread {
   whole
 }
 
-// Adds the next marks. They must make whole blocks, unless they're the last.
+// Adds the next marks. They can only be read once their block is full, or the last mark has come.
 pub simd fn Lateness.add(edit self, rules: Rules, passings: Passings) {
-  widest = rules.grace + gap_margin
-  var offs: Offs = [0; block_marks]
-  for from in 0..passings.due.size by block_marks {
-    size = min(passings.due.size - from, block_marks)
-    for k in 0..size {
-      mark = from + k
-      (left, reached, due) = (passings.left[mark], passings.reached[mark], passings.due[mark])
-      middle = i32((u32(left) + u32(reached)) / 2)
-      time = if left <= reached { middle } else { min(max(due, reached), left) }
-      is_timed = passings.is_scoring[mark] & (reached - left <= widest)
-      offs[k] = if is_timed { time - due } else { untimed }
+  var from: Size = 0
+  while from < passings.due.size {
+    size = min(passings.due.size - from, block_marks - @unpacked_marks)
+    write_offs(rules, passings, from, edit @unpacked[@unpacked_marks..@unpacked_marks + size])
+    from += size
+    @unpacked_marks += size
+    @marks_to_come -= size
+    if @unpacked_marks == block_marks or @marks_to_come == 0 {
+      @unpacked[@unpacked_marks..].fill(untimed)
+      @pack_block()
     }
-
-    for k in size..block_marks { offs[k] = untimed }
-    @add_block(offs)
   }
 }
 
-inline fn Lateness.add_block(edit self, offs: Offs) {
-  spread = spread_of(offs)
+// Writes the deviations at the marks from `from` on.
+inline fn write_offs(rules: Rules, passings: Passings, from: Size, edit offs: [i32]) {
+  require from + offs.size <= passings.due.size
+
+  widest = rules.grace + gap_margin
+  is_start_timed = not rules.is_start_in_gap(passings.start)
+  start = passings.start else first_start
+  likeliest_start = (start.earliest + start.latest) / 2
+  for k in 0..offs.size {
+    mark = from + k
+    (left, reached) = (passings.left[mark], passings.reached[mark])
+    due = likeliest_start + passings.due[mark]
+    middle = i32((u32(left) + u32(reached)) / 2)
+    time = if left <= reached { middle } else { min(max(due, reached), left) }
+    is_timed = is_start_timed & passings.is_scoring[mark] & (reached - left <= widest)
+    offs[k] = if is_timed { time - due } else { untimed }
+  }
+}
+
+inline fn Lateness.pack_block(edit self) {
+  spread = spread_of(@unpacked)
   var block = Block { spread, high_index: none }
-  @low.push(halves(offs, spread.least, 0))
+  @low.push(halves(@unpacked, spread.least, 0))
   if Int(spread.most) - spread.least >= 65_535 {
     block.high_index = u32(@high.size)
-    @high.push(halves(offs, spread.least, 16))
+    @high.push(halves(@unpacked, spread.least, 16))
   }
 
   @blocks.push(block)
+  @unpacked_marks = 0
 }
 
 // A code always fits in a u32, so it's exact when it's worked out in one.

@@ -1,4 +1,5 @@
 import ./penalty { Tariff }
+import ./stage { Start }
 import ./units { Arrival, Time, max_time }
 
 test "deviations are unpacked as they were, however far apart they are" {
@@ -16,5 +17,29 @@ test "deviations are unpacked as they were, however far apart they are" {
   for mark in 0..lateness.block_count() * block_marks {
     off = if mark < size and is_scoring[mark] { left[mark] - due[mark] } else { untimed }
     expect lateness.unpack(mark / block_marks)[mark % block_marks] == off
+  }
+}
+
+test "a stage may end anywhere in a block, and is timed from the middle of its start" {
+  size = each(1, 50, block_marks, block_marks + 1)
+  stages: List<(Start?, i32)> = [
+    (first_start, 8000),
+    (Start { earliest: 2000, latest: 4000 }, 5000),
+    (Start { earliest: 2000, latest: 4001 }, untimed),
+    (Start { earliest: 8500, latest: 8500 }, -500),
+    (none, untimed),
+  ]
+
+  tariff = Tariff { rate: 1, cap: 1 }
+  (is_scoring, due) = (List.filled(size, true), List.filled(size, Time(1000)))
+  (left, reached) = (List.filled(size, Time(9000)), List.filled(size, Arrival(9000)))
+  var lateness = Lateness.new(size * stages.size)
+  for (start, _) in stages {
+    passings = Passings { start, is_scoring, due, left, reached }
+    lateness.add(Rules { early: tariff, late: tariff }, passings)
+  }
+
+  for mark in 0..size * stages.size {
+    expect lateness.unpack(mark / block_marks)[mark % block_marks] == stages[mark / size].1
   }
 }

@@ -198,11 +198,11 @@ pub fn Tracker.finish(edit self, car: Str) -> Scorecard {
   }
 
   prove if is_sound { @sheet.times == times_of(@sheet.route, @readings) }
-  tally = @sheet.final_tally()
+  @sheet.tally_the_rest()
   Scorecard {
     car,
-    tally,
+    tally: @sheet.totals.tally,
     credited_ms: @sheet.delays.credit_at(@sheet.route.schedule.finish),
-    diagnosis: diagnose(@sheet.route, @sheet.lateness),
+    diagnosis: diagnose(@sheet.route, @sheet.totals.lateness),
   }
 }

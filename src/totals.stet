@@ -1,0 +1,79 @@
+// Adds up a car's day, some marks at a time.
+import ./kernel
+import ./lateness { Lateness }
+import ./penalty { Deviation, Passings, Rules, Tally }
+import ./route { Route }
+import ./tally_spec { Column, Passing, column_sum, is_tally }
+
+pub type Totals {
+  pub readonly route: read Route,
+  pub readonly marks: Size = 0,
+  pub readonly tally: Tally = Tally {},
+  pub readonly lateness: Lateness,
+  pub readonly done: ProofOnly<List<Passing>> = proof_only([]),
+}
+  claim @done.size == @marks and is_tally(@route.rules, @done, @marks, @tally)
+  claim every method { identical(@route, old @route) }
+
+pub fn Totals.new(route: Route) -> Totals {
+  Totals { route, lateness: Lateness.new(route.mark_count()) }
+}
+
+// Adds the next marks.
+pub fn Totals.add(edit self, passings: Passings) {
+  claim @done == old @done + passings.rows()
+
+  batch = kernel.tally(@route.rules, passings)
+  proof tallies_join(@route.rules, @done, @tally, passings.rows(), batch)
+  @tally = joined(@tally, batch, @marks)
+  @done = proof_only(@done + passings.rows())
+  @lateness.add(@route.rules, passings)
+  @marks += passings.due.size
+}
+
+// `later` is the tally of the marks from `from` on, which it counts from 0.
+fn joined(earlier: Tally, later: Tally, from: Size) -> Tally {
+  Tally {
+    early_points: earlier.early_points + later.early_points,
+    late_points: earlier.late_points + later.late_points,
+    gap_points: earlier.gap_points + later.gap_points,
+    gap_marks: earlier.gap_marks + later.gap_marks,
+    worst_early: worse(earlier.worst_early, later.worst_early, from),
+    worst_late: worse(earlier.worst_late, later.worst_late, from),
+  }
+}
+
+fn worse(earlier: Deviation?, later: Deviation?, from: Size) -> Deviation? {
+  if later is some(found) and found.ms > (earlier?.ms else 0) {
+    return Deviation { mark: from + found.mark, ms: found.ms }
+  }
+
+  earlier
+}
+
+proof fn tallies_join(
+  rules: Rules,
+  first: [Passing],
+  earlier: Tally,
+  rest: [Passing],
+  later: Tally,
+) {
+  require first.size <= 1 << 48
+  require is_tally(rules, first, first.size, earlier), is_tally(rules, rest, rest.size, later)
+  claim if joined(earlier, later, first.size) returns whole {
+    is_tally(rules, first + rest, first.size + rest.size, whole)
+  }
+
+  sums_join(rules, first, rest, first.size + rest.size)
+}
+
+proof fn sums_join(rules: Rules, first: [Passing], rest: [Passing], marks: Int) {
+  require 0 <= marks <= first.size + rest.size
+  claim every column: Column {
+    column_sum(rules, first + rest, column, marks)
+      == column_sum(rules, first, column, min(marks, first.size))
+        + column_sum(rules, rest, column, marks - first.size)
+  }
+
+  if marks > 0 { sums_join(rules, first, rest, marks - 1) }
+}
