@@ -1,5 +1,7 @@
 // A car's log of time and distance, and what it shows about when the car passed each mark.
 import ./input { invalid }
+import ./score_spec { start_of }
+import ./stage { Stage, Start, first_start }
 import ./units { Arrival, Distance, Time, never_reached }
 
 pub data Reading { time: Time, distance: Distance }
@@ -75,4 +77,14 @@ pub fn CarLog.align(self, marks: [Distance]) -> Alignment {
   }
 
   Alignment { left, reached }
+}
+
+// Returns none if the log never gets past the stage's restart.
+pub fn CarLog.start(self, stage: Stage) -> Start? {
+  claim result == start_of(@readings, stage)
+
+  if stage.from == 0 { return first_start }
+  not_past = @readings.partition_point(reading => reading.distance <= stage.from)
+  after = try @readings.get(not_past)
+  stage.start_between(if not_past == 0 { 0 } else { @readings[not_past - 1].time }, after.time)
 }

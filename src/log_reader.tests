@@ -1,5 +1,6 @@
 import random
 import ./delays { Delay }
+import ./input
 import ./penalty { Deviation }
 import ./route_file
 import ./units { Time }
@@ -22,9 +23,9 @@ fn expect_as_plain(route: Route, delays: Delays, bytes: [u8], piece_size: PieceS
 const slow_kmh = "2"
 const fast_kmh = "900"
 
-fn route_of(km: Str, spacing: Str, kmh: Str = "50") -> Route {
+fn route_of(km: Str, spacing: Str, kmh: Str = "50", restarts: Str = "") -> Route {
   tariffs = "early 3 cap 900000\nlate 2 cap 900000"
-  route_file.parse("speed {kmh} to {km}\nmarks every {spacing}\n{tariffs}")
+  route_file.parse("speed {kmh} to {km}\nmarks every {spacing}\n{tariffs}\n{restarts}")
 }
 
 test "a log can be cut anywhere" {
@@ -88,7 +89,21 @@ fn any_log(edit rng: random.Rng, lines: Int) -> List<u8> {
 fn any_route(edit rng: random.Rng) -> Route {
   km = pick(edit rng, ["0.5", "1.0005", "3", "11"])
   spacings = ["0.001", "0.01", "0.01", "0.01", "0.02", "0.025", "0.1", "0.0123", "1"]
-  route_of(km, pick(edit rng, spacings), pick(edit rng, [slow_kmh, slow_kmh, "10", fast_kmh]))
+  kmh = pick(edit rng, [slow_kmh, slow_kmh, "10", fast_kmh])
+  restarts = any_restarts(edit rng, input.read_km(km, 1))
+  route_of(km, pick(edit rng, spacings), kmh, restarts)
+}
+
+// Half of all routes have none. A restart is often on a mark, or a millimeter to either side.
+fn any_restarts(edit rng: random.Rng, finish: Int) -> Text {
+  places = List.filled_by(pick(edit rng, [0, 0, 0, 1, 4, 40]), _ => {
+    unit = pick(edit rng, [1, 1000, 10_000, 100_000])
+    rng.below(finish) / unit * unit + pick(edit rng, [0, 0, -1, 1])
+  })
+
+  Set.of(places.filter(at => 0 < at < finish))
+    .map(at => "restart at {at / 1_000_000}.{(at % 1_000_000).zero_pad(6)}\n")
+    .join("")
 }
 
 fn any_delays(edit rng: random.Rng, route: Route) -> Delays {
@@ -153,7 +168,9 @@ test "a long, steady log is counted off over several batches of marks" {
     if not is_waiting { microns += 800_000 }
   }
 
-  expect_as_plain(route_of("6", "0.001", each(slow_kmh, fast_kmh)), Delays.new(), text, 1 << 16)
+  restarts = each("", "restart at 0.512\nrestart at 2.048\nrestart at 4.095\nrestart at 4.097")
+  route = route_of("6", "0.001", each(slow_kmh, fast_kmh), restarts)
+  expect_as_plain(route, Delays.new(), text, 1 << 16)
 }
 
 test "a multiple of the spacing in the last meter isn't counted off as a mark" {

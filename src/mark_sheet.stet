@@ -4,6 +4,7 @@ import ./lateness { block_marks }
 import ./penalty { Passings }
 import ./route { Route }
 import ./score_spec { Times, passing_at, passings_of }
+import ./stage { Start, first_start }
 import ./totals { Totals }
 import ./units { Arrival, Time }
 
@@ -17,6 +18,9 @@ const room = batch_marks + several
 pub type MarkSheet {
   pub readonly route: read Route,
   pub readonly delays: read Delays,
+
+  // The starts of the stages so far. A stage's start is added before its marks.
+  pub readonly starts: List<Start?> = [first_start],
 
   // The times at the marks that aren't yet tallied. The last can still be left later.
   waiting: Size = 0,
@@ -44,6 +48,8 @@ pub fn MarkSheet.new(route: Route, delays: Delays) -> MarkSheet {
 }
 
 pub fn MarkSheet.size(self) -> Size { @totals.marks + @waiting }
+
+pub fn MarkSheet.add_start(edit self, start: Start?) { @starts.push(start) }
 
 pub inline fn MarkSheet.add(edit self, left: Time, reached: Arrival) {
   claim @times == old @times + [Times { left, reached }]

@@ -99,8 +99,10 @@ pub fn Route.new(
   restarts: [Restart],
 ) -> Route {
   require schedule.finish > 0
-  require restarts.all(restart => 0 < restart.at < schedule.finish)
-  require every i in 1..restarts.size { restarts[i - 1].at < restarts[i].at }
+  proved require every restart in restarts { 0 < restart.at < schedule.finish }
+  proved require every j in 0..restarts.size {
+    every i in 0..j { restarts[i].at < restarts[j].at }
+  }
 
   // So the `where` on a Route's sizes never fails. It's kept because optimized tests go by it.
   claim never panics

@@ -1,4 +1,5 @@
-// Scores a run of lines that share a layout. Only those on either side of a mark are read.
+// Scores a run of lines that share a layout. Only those on either side of a mark or a restart are
+// read.
 part proofs/run, proofs/run_times
 
 import ./car_log { Reading, is_left, is_reached }
@@ -89,10 +90,12 @@ pub fn RunReader.add(edit self, edit tracker: Tracker, text: [u8], width: Size) 
   }
 
   // If the car took one step for each unit, the steps can be counted off to find the marks. That
-  // stops near the finish, where the marks are no longer the multiples of the spacing.
+  // stops near the finish, where the marks are no longer the multiples of the spacing. Nor would
+  // it find a restart.
   is_regular = steps == last.distance / @unit - tracker.last.distance / @unit
   is_evenly_marked = last.distance <= spaced_up_to(tracker.sheet.route.schedule.finish)
-  if is_regular and @layout.is_compact() and is_evenly_marked {
+  is_in_one_stage = last.distance <= tracker.next_restart
+  if is_regular and @layout.is_compact() and is_evenly_marked and is_in_one_stage {
     // This ends the lines of the last unit.
     @steps[steps] = u16(size)
     proof regular_steps_end_units(run, @layout, text, @steps, steps)

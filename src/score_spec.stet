@@ -3,7 +3,7 @@ import ./car_log { Reading, is_left, is_reached }
 import ./delays { Delays }
 import ./penalty { Tally }
 import ./route { Route, is_outside }
-import ./stage { first_start }
+import ./stage { Stage, Start, StartTime, first_start, nearest_multiple }
 import ./tally_spec { Passing, is_tally }
 import ./units { never_reached }
 
@@ -38,6 +38,25 @@ pub spec fn times_of(route: Route, readings: [Reading]) -> [Times] {
     left: left_time(readings, route.place_of(mark)),
     reached: reached_time(readings, route.place_of(mark)),
   })
+}
+
+// This is none if the log never gets past the stage's restart.
+pub spec fn start_of(readings: [Reading], stage: Stage) -> Start? {
+  if stage.from == 0 { return first_start }
+  past = reached_time(readings, stage.from + 1)
+  if past == never_reached { return none }
+  Start {
+    earliest: StartTime(nearest_multiple(left_time(readings, stage.from), stage.interval)),
+    latest: StartTime(nearest_multiple(past, stage.interval)),
+  }
+}
+
+// `starts` are those of the route's first few stages.
+pub spec fn are_starts(route: Route, readings: [Reading], starts: [Start?]) -> Bool {
+  opaque
+
+  starts.size <= route.stages.size
+    and every i in 0..starts.size { starts[i] == start_of(readings, route.stages[i]) }
 }
 
 pub spec fn left_time(readings: [Reading], place: Int) -> Int {

@@ -6,9 +6,16 @@ import ./kernel
 import ./lateness { Lateness }
 import ./penalty { Passings, Tally }
 import ./route { Route }
-import ./score_spec { is_score, passings_of, times_of }
+import ./score_spec { are_starts, is_score, passings_of, times_of }
+import ./stage { Start }
 
-pub data Scorecard { car: Text, tally: Tally, credited_ms: Int, diagnosis: Diagnosis? }
+pub data Scorecard {
+  car: Text,
+  tally: Tally,
+  starts: List<Start?>,  // One for each stage, which is none if it wasn't started.
+  credited_ms: Int,
+  diagnosis: Diagnosis?,
+}
 
 // This covers all of a card but its advice.
 pub spec fn Scorecard.is_for(
@@ -20,6 +27,8 @@ pub spec fn Scorecard.is_for(
 ) -> Bool {
   @car == car
     and is_score(route, delays, readings, @tally)
+    and @starts.size == route.stages.size
+    and are_starts(route, readings, @starts)
     and @credited_ms == delays.approved_up_to(route.schedule.finish)
 }
 
@@ -42,6 +51,7 @@ pub fn score(route: Route, car: Str, log: CarLog, delays: Delays) -> Scorecard {
   Scorecard {
     car,
     tally: kernel.tally(route.rules, passings),
+    starts: route.stages.map(stage => log.start(stage)),
     credited_ms: delays.credit_at(route.schedule.finish),
     diagnosis: diagnose(route, lateness),
   }

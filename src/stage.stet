@@ -24,3 +24,38 @@ pub type StartTime = i32 where 0 <= it <= max_time + longest_interval / 2
 pub data Start { earliest: StartTime, latest: StartTime }
 
 pub const first_start = Start { earliest: 0, latest: 0 }
+
+// `before` is the time of the last reading that isn't past `@from`, and `after` that of the next.
+pub fn Stage.start_between(self, before: Time, after: Time) -> Start {
+  claim result.earliest == nearest_multiple(before, @interval)
+  claim result.latest == nearest_multiple(after, @interval)
+
+  Start { earliest: @rounded(before), latest: @rounded(after) }
+}
+
+fn Stage.rounded(self, time: Time) -> StartTime {
+  claim result == nearest_multiple(time, @interval)
+
+  StartTime((time + @interval / 2) / @interval * @interval)
+}
+
+// Of two that are equally near, it's the later.
+pub spec fn nearest_multiple(time: Int, interval: Interval) -> Int {
+  claim if time >= 0 { 0 <= result <= time + interval / 2 }
+
+  below = time - time % interval
+  if time - below < below + interval - time { below } else { below + interval }
+}
+
+test "a start is rounded to the nearest multiple, half up" {
+  (interval, before, after, earliest, latest) = each(
+    (any_time, 1_692_101, 1_693_102, 1_692_101, 1_693_102),
+    (60_000, 269_999, 270_000, 240_000, 300_000),
+    (1001, 500, 501, 0, 1001),
+    (longest_interval, 0, max_time, 0, 1_000_800_000),
+  )
+
+  stage = Stage { from: 1, interval: Interval(interval), scheduled: 0 }
+  start = stage.start_between(Time(before), Time(after))
+  expect start.earliest == earliest and start.latest == latest
+}

@@ -4,7 +4,7 @@ import ./delays { Delays }
 import ./diagnosis { diagnose }
 import ./mark_sheet { MarkSheet, several }
 import ./route { Route }
-import ./score_spec { Times, times_of }
+import ./score_spec { Times, are_starts, times_of }
 import ./scoring { Scorecard }
 import ./units { Arrival, Time, max_distance, never_reached }
 
@@ -18,6 +18,9 @@ pub type Tracker {
   // be at if there are none.
   pub readonly last_mark: Int = -1,
   pub readonly next_mark: Int,
+
+  // The place of the first restart that the car isn't past, or one that it can't get past.
+  pub readonly next_restart: Int,
   pub readonly sheet: MarkSheet,
   pub readonly readings: ProofOnly<List<Reading>> = proof_only([]),
 }
@@ -27,11 +30,13 @@ pub spec fn Tracker.is_for(self, route: Route, delays: Delays) -> Bool {
   identical(@sheet.route, route) and identical(@sheet.delays, delays)
 }
 
-// The sheet has just the marks that the car has reached, with the times that its readings give.
+// The sheet has just the marks that the car has reached and the stages that it has started, with
+// the times that its readings give.
 pub spec fn Tracker.is_up_to_date(self) -> Bool {
   @agrees_with(@readings)
     and ends_with(@readings, @last)
     and @last_mark <= @last.distance < @next_mark
+    and @last.distance <= @next_restart
 }
 
 pub spec fn ends_with(readings: [Reading], last: Reading) -> Bool {
@@ -39,7 +44,7 @@ pub spec fn ends_with(readings: [Reading], last: Reading) -> Bool {
 }
 
 pub spec fn Tracker.agrees_with(self, readings: [Reading]) -> Bool {
-  @knows_its_marks() and every i in 0..@sheet.times.size {
+  @knows_its_marks() and @knows_its_starts(readings) and every i in 0..@sheet.times.size {
     is_left(readings, @sheet.route.place_of(i), @sheet.times[i].left)
       and is_reached(readings, @sheet.route.place_of(i), @sheet.times[i].reached)
   }
@@ -53,10 +58,25 @@ spec fn Tracker.knows_its_marks(self) -> Bool {
       == if reached == route.due.size { max_distance + 1 } else { route.place_of(reached) }
 }
 
+spec fn Tracker.knows_its_starts(self, readings: [Reading]) -> Bool {
+  are_starts(@sheet.route, readings, @sheet.starts)
+    and not @sheet.starts.has(none)
+    and @sheet.starts.size > 0
+    and @next_restart == (@sheet.route.stages.get(@sheet.starts.size)?.from else max_distance)
+}
+
+fn restart_after(route: Route, stages: Size) -> Int {
+  route.stages.get(stages)?.from else max_distance
+}
+
 pub fn Tracker.new(route: Route, delays: Delays) -> Tracker {
   claim result.is_up_to_date() and result.readings == [] and result.is_for(route, delays)
 
-  Tracker { next_mark: route.mark(0), sheet: MarkSheet.new(route, delays) }
+  Tracker {
+    next_mark: route.mark(0),
+    next_restart: restart_after(route, 1),
+    sheet: MarkSheet.new(route, delays),
+  }
 }
 
 pub inline fn Tracker.add(edit self, reading: Reading, line: Int) {
@@ -73,6 +93,7 @@ pub inline fn Tracker.add_in_order(edit self, reading: Reading) {
   proved require @is_up_to_date(), reading.follows(@last)
   claim @is_up_to_date() and @readings == old @readings + [reading]
 
+  if reading.distance > @next_restart { @pass_restarts(reading) }
   if reading.distance >= @next_mark {
     @pass_marks(reading)
   } else if reading.distance == @last_mark {
@@ -87,6 +108,7 @@ pub inline fn Tracker.add_in_order(edit self, reading: Reading) {
 // score, or their times are already on the sheet.
 pub inline fn Tracker.skip_to(edit self, last: Reading, readings: ProofOnly<List<Reading>>) {
   proved require ends_with(readings, last), @last_mark <= last.distance < @next_mark
+  proved require last.distance <= @next_restart
   proved require @agrees_with(readings) or (@is_behind(readings) and last.distance < @next_change())
   claim @is_up_to_date() and @readings == readings
 
@@ -114,10 +136,18 @@ pub proof fn passed_marks_stand(tracker: Tracker, readings: [Reading]) {
 
 pub fn Tracker.is_on_mark(self) -> Bool { @last.distance == @last_mark }
 
-// Where the car leaves the mark that it's on, or reaches the next. Of the readings that are short
-// of this, only the last affects the score.
+// Where the car leaves the mark that it's on, reaches the next or gets past a restart. Of the
+// readings that are short of this, only the last affects the score.
 pub fn Tracker.next_change(self) -> Int {
-  if @is_on_mark() { @last_mark + 1 } else { @next_mark }
+  min(if @is_on_mark() { @last_mark + 1 } else { @next_mark }, @next_restart + 1)
+}
+
+fn Tracker.pass_restarts(edit self, reading: Reading) {
+  while @next_restart < reading.distance {
+    stage = @sheet.route.stages[@sheet.starts.size]
+    @sheet.add_start(stage.start_between(@last.time, reading.time))
+    @next_restart = restart_after(@sheet.route, @sheet.starts.size)
+  }
 }
 
 // The sheet is `before`, and then marks that the car passed on its way from `@last` to `distance`,
@@ -159,6 +189,8 @@ pub spec fn Tracker.has_more_marks(self, before: Tracker, count: Int) -> Bool {
   @is_for(before.sheet.route, before.sheet.delays)
     and @last == before.last
     and @readings == before.readings
+    and @next_restart == before.next_restart
+    and @sheet.starts == before.sheet.starts
     and @sheet.times.size == before.sheet.times.size + count
     and before.sheet.times.is_prefix_of(@sheet.times)
     and if @sheet.times.size <= @sheet.route.due.size { @knows_its_marks() }
@@ -182,13 +214,14 @@ inline fn Tracker.find_marks(edit self) {
   }
 }
 
-// The log has ended, so the marks that remain were never reached.
+// The log has ended, so the stages that remain were never started, and the marks never reached.
 pub fn Tracker.finish(edit self, car: Str) -> Scorecard {
   spec is_sound = (old self).is_up_to_date()
   claim if is_sound {
     result.is_for(@sheet.route, car, @sheet.delays, old @readings)
   }
 
+  while @sheet.starts.size < @sheet.route.stages.size { @sheet.add_start(none) }
   while @sheet.size() < @sheet.route.mark_count() {
     invariant if is_sound {
       @has_passed(old @sheet.times, max_distance + 1, never_reached)
@@ -202,6 +235,7 @@ pub fn Tracker.finish(edit self, car: Str) -> Scorecard {
   Scorecard {
     car,
     tally: @sheet.totals.tally,
+    starts: @sheet.starts,
     credited_ms: @sheet.delays.credit_at(@sheet.route.schedule.finish),
     diagnosis: diagnose(@sheet.route, @sheet.totals.lateness),
   }
