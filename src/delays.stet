@@ -1,6 +1,7 @@
 // One car's documented delays, and the schedule that they leave it with.
 import ./input { invalid }
 import ./route { Route }
+import ./stage { Stage }
 import ./units { Distance, Time }
 
 // The ticket is what identifies a delay, since both a marshal and the crew may have filed it.
@@ -39,28 +40,48 @@ pub spec fn Delays.approved_up_to(self, place: Int) -> Int {
   @filed.filter(delay => delay.is_approved and delay.at <= place).sum(delay => delay.ms)
 }
 
-// The milliseconds that the car is allowed by the time that it gets to `distance`.
+// The milliseconds that the car has been allowed in all stages, by the time it gets to `distance`.
 pub fn Delays.credit_at(self, distance: Distance) -> Int {
   claim result == @approved_up_to(distance)
 
   @filed.sum(delay => if delay.is_approved and delay.at <= distance { Int(delay.ms) } else { 0 })
 }
 
-// When the car is due at each mark. The last of these must fit in a Time.
+// A delay at a restart belongs to the stage that ends there, and one at km 0 to the first.
+pub spec fn Delays.approved_in(self, stage: Stage, place: Int) -> Int {
+  @approved_up_to(place) - if stage.from == 0 { 0 } else { @approved_up_to(stage.from) }
+}
+
+// The part of `credit_at` that's from this stage.
+fn Delays.credit_in(self, stage: Stage, distance: Distance) -> Int {
+  claim result == @approved_in(stage, distance)
+
+  @credit_at(distance) - if stage.from == 0 { 0 } else { @credit_at(stage.from) }
+}
+
+// How long after its start in a mark's stage the car is due at the mark.
+pub spec fn Delays.due_at(self, route: Route, mark: Int) -> Int {
+  require 0 <= mark < route.due.size
+
+  stage = route.stages[route.stage_of(mark)]
+  route.due[mark] - stage.scheduled + @approved_in(stage, route.place_of(mark))
+}
+
+// When the car is due at each mark, by its stage's clock. Each of these must fit in a Time.
 pub fn Delays.due_times(self, route: Route) -> List<Time> {
   claim result.size == route.mark_count()
-  claim every i in 0..route.mark_count() {
-    result[i] == route.due[i] + @approved_up_to(route.place_of(i))
-  }
+  claim every i in 0..route.mark_count() { result[i] == @due_at(route, i) }
 
-  List.filled_by(route.mark_count(), i => Time(route.due[i] + @credit_at(route.mark(i))))
+  List.filled_by(route.mark_count(), i => {
+    stage = route.stages[route.stage_index(i)]
+    Time(route.due[i] - stage.scheduled + @credit_in(stage, route.mark(i)))
+  })
 }
 
 // Writes the due times at the marks from `from` on. `due_times` is the plain version.
-pub simd fn Delays.write_due_times(self, route: Route, from: Size, edit due: [Time]) {
-  claim every i in 0..due.size {
-    due[i] == route.due[from + i] + @approved_up_to(route.place_of(from + i))
-  }
+pub simd fn Delays.write_due_times(self, route: Route, stage: Size, from: Size, edit due: [Time]) {
+  proved require every i in from..from + due.size { route.stage_of(i) == stage }
+  claim every i in 0..due.size { due[i] == @due_at(route, from + i) }
 
   to = from + due.size
   var start = from
@@ -78,8 +99,8 @@ pub simd fn Delays.write_due_times(self, route: Route, from: Size, edit due: [Ti
     }
 
     end = min(to, route.marks_before(change))
-    credit = Time(@credit_at(place))
-    for i, time in route.due[start..end] { due[start - from + i] = Time(time + credit) }
+    shift = Time(@credit_in(route.stages[stage], place)) - route.stages[stage].scheduled
+    for i, time in route.due[start..end] { due[start - from + i] = Time(time + shift) }
     start = end
   }
 }

@@ -4,8 +4,8 @@ import ./delays { Delays }
 import ./log_spec { a_cut_adds_no_reading, is_log, readings_in }
 import ./penalty { Rules, Tally }
 import ./route { Route }
-import ./score_spec { is_score, left_time, passings_of, reached_time, times_of }
-import ./tally_spec { Passing, column_sum }
+import ./score_spec { is_score, left_time, passings_of, reached_time, start_of }
+import ./tally_spec { Passing, total_to }
 
 // So two versions of the scoring that both give a score give the same one.
 pub proof fn a_log_has_one_score(
@@ -32,10 +32,7 @@ pub proof fn a_gap_never_helps(
   require every reading in gappy { full.has(reading) }
   claim gappy_tally.points() >= full_tally.points()
 
-  (narrow, wide) = (
-    passings_of(route, delays, times_of(route, full)),
-    passings_of(route, delays, times_of(route, gappy)),
-  )
+  (narrow, wide) = (passings_of(route, delays, full), passings_of(route, delays, gappy))
 
   // With fewer readings, the times around each mark can only be further apart.
   prove every i in 0..route.due.size {
@@ -82,15 +79,13 @@ pub proof fn neutral_marks_never_score(
 
   claim one_tally.points() == other_tally.points()
 
-  (first, second) = (
-    passings_of(route, delays, times_of(route, one)),
-    passings_of(route, delays, times_of(route, other)),
-  )
+  (first, second) = (passings_of(route, delays, one), passings_of(route, delays, other))
   wider_costs_more(route.rules, first, second, route.due.size)
   wider_costs_more(route.rules, second, first, route.due.size)
 }
 
-// A car isn't charged for an approved delay: if that's all that it lost, it pays nothing.
+// A car isn't charged for an approved delay: if that's all that it lost, it pays nothing. Its two
+// starts in each stage have to be equal.
 pub proof fn a_punctual_car_pays_nothing(
   route: Route,
   delays: Delays,
@@ -99,15 +94,17 @@ pub proof fn a_punctual_car_pays_nothing(
 ) {
   require is_score(route, delays, log, tally)
   require every i in 0..route.due.size {
-    any reading in log {
-      reading.distance == route.place_of(i)
-        and reading.time == route.due[i] + delays.approved_up_to(reading.distance)
-    }
+    start_of(log, route.stages[route.stage_of(i)]) is some(start)
+      and start.earliest == start.latest
+      and any reading in log {
+        reading.distance == route.place_of(i)
+          and reading.time == start.earliest + delays.due_at(route, i)
+      }
   }
 
   claim tally.points() == 0
 
-  on_time_is_free(route.rules, passings_of(route, delays, times_of(route, log)), route.due.size)
+  on_time_is_free(route.rules, passings_of(route, delays, log), route.due.size)
 }
 
 // Each mark adds from nothing up to the larger cap, and a neutral one adds nothing.
@@ -116,13 +113,6 @@ pub proof fn a_mark_is_capped(rules: Rules, passings: [Passing], mark: Size) {
   claim 0
     <= total_to(rules, passings, mark + 1) - total_to(rules, passings, mark)
     <= if passings[mark].is_scoring { max(rules.early.cap, rules.late.cap) } else { 0 }
-}
-
-// The points for the first `marks` marks.
-spec fn total_to(rules: Rules, passings: [Passing], marks: Int) -> Int {
-  column_sum(rules, passings, :early_points, marks)
-    + column_sum(rules, passings, :late_points, marks)
-    + column_sum(rules, passings, :gap_points, marks)
 }
 
 proof fn wider_costs_more(rules: Rules, narrow: [Passing], wide: [Passing], marks: Int) {

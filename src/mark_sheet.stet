@@ -3,7 +3,7 @@ import ./delays { Delays }
 import ./lateness { block_marks }
 import ./penalty { Passings }
 import ./route { Route }
-import ./score_spec { Times, passing_at, passings_of }
+import ./score_spec { Times, passing_at }
 import ./stage { Start, first_start }
 import ./totals { Totals }
 import ./units { Arrival, Time }
@@ -38,7 +38,10 @@ pub type MarkSheet {
     @times[i].left == @left[i - @totals.marks] and @times[i].reached == @reached[i - @totals.marks]
   }
 
-  claim every i in 0..@totals.marks { @totals.done[i] == passing_at(@route, @delays, i, @times[i]) }
+  claim every i in 0..@totals.marks {
+    @route.stage_of(i) < @starts.size
+      and @totals.done[i] == passing_at(@route, @delays, i, @starts[@route.stage_of(i)], @times[i])
+  }
   claim every method {
     identical(@route, old @route) and identical(@delays, old @delays)
   }
@@ -89,25 +92,33 @@ pub inline fn MarkSheet.leave_last_at(edit self, left: Time) {
 
 // Every mark must be on the sheet by now.
 pub fn MarkSheet.tally_the_rest(edit self) {
-  claim @times == old @times and @times.size <= @route.due.size
-  claim @totals.done == passings_of(@route, @delays, @times)
+  claim @times == old @times and @starts == old @starts and @totals.marks == @times.size
 
   @tally_waiting(@waiting)
 }
 
 fn MarkSheet.tally_waiting(edit self, count: Size) {
-  claim @times == old @times and @waiting == old @waiting - count
+  require count <= @waiting, @totals.marks + count <= @route.mark_count()
+  claim @times == old @times and @starts == old @starts and @waiting == old @waiting - count
 
-  (from, to) = (@totals.marks, @totals.marks + count)
-  @delays.write_due_times(@route, from, edit @due[..count])
-  passings = Passings {
-    is_scoring: @route.is_scoring[from..to],
-    due: @due[..count],
-    left: @left[..count],
-    reached: @reached[..count],
+  // Each stage's marks are tallied apart, from its own start.
+  first = @totals.marks
+  var from: Size = 0
+  while from < count {
+    stage = @route.stage_index(first + from)
+    to = min(count, @route.marks_before_stage(stage + 1) - first)
+    @delays.write_due_times(@route, stage, first + from, edit @due[from..to])
+    @totals.add(stage, Passings {
+      start: @starts[stage],
+      is_scoring: @route.is_scoring[first + from..first + to],
+      due: @due[from..to],
+      left: @left[from..to],
+      reached: @reached[from..to],
+    })
+
+    from = to
   }
 
-  @totals.add(passings)
   @waiting -= count
   @left.copy_items(count, 0, @waiting)
   @reached.copy_items(count, 0, @waiting)

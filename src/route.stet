@@ -174,3 +174,31 @@ pub fn Route.marks_before(self, distance: Int) -> Size {
 
   marks_short_of(distance, @spacing, @schedule.finish)
 }
+
+// A mark belongs to the last stage that begins short of it.
+pub spec fn Route.stage_of(self, mark: Int) -> Int {
+  opaque
+
+  claim 0 <= result < @stages.size
+  claim if mark >= 0 {
+    every i in 0..@stages.size { (i <= result) == (@stages[i].from < @place_of(mark)) }
+  }
+
+  @stages.find_last_where(stage => stage.from < @place_of(mark)) else 0
+}
+
+// The index of the stage that the mark with this index belongs to.
+pub fn Route.stage_index(self, mark: Size) -> Size {
+  claim result == @stage_of(mark)
+
+  at = @mark(mark)
+  @stages.partition_point(stage => stage.from < at) - 1
+}
+
+// How many marks belong to the stages before the one with this index.
+pub fn Route.marks_before_stage(self, stage: Size) -> Size {
+  claim result <= @due.size
+  claim every i in 0..@due.size { (i < result) == (@stage_of(i) < stage) }
+
+  if stage < @stages.size { @marks_before(@stages[stage].from + 1) } else { @due.size }
+}

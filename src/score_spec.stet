@@ -4,40 +4,68 @@ import ./delays { Delays }
 import ./penalty { Tally }
 import ./route { Route, is_outside }
 import ./stage { Stage, Start, StartTime, first_start, nearest_multiple }
-import ./tally_spec { Passing, is_tally }
+import ./tally_spec { Passing, is_tally, points_at }
 import ./units { never_reached }
 
 pub spec fn is_score(route: Route, delays: Delays, readings: [Reading], tally: Tally) -> Bool {
-  passings = passings_of(route, delays, times_of(route, readings))
-  is_tally(route.rules, passings, route.due.size, tally)
+  is_tally(route.rules, passings_of(route, delays, readings), route.due.size, tally)
+}
+
+pub spec fn are_stage_points(
+  route: Route,
+  delays: Delays,
+  readings: [Reading],
+  points: [Int],
+) -> Bool {
+  are_stage_sums(route, passings_of(route, delays, readings), route.due.size, points)
+}
+
+pub spec fn are_stage_sums(route: Route, passings: [Passing], marks: Int, points: [Int]) -> Bool {
+  points.size == route.stages.size
+    and every stage in 0..points.size { points[stage] == stage_sum(route, passings, stage, marks) }
+}
+
+// The points at those of the first `marks` marks that belong to this stage.
+pub spec fn stage_sum(route: Route, passings: [Passing], stage: Int, marks: Int) -> Int {
+  if marks <= 0 { return 0 }
+  stage_sum(route, passings, stage, marks - 1)
+    + if route.stage_of(marks - 1) == stage {
+      points_at(route.rules, passings, marks - 1)
+    } else {
+      0
+    }
 }
 
 // When a car left a mark, and when it reached it, as far as its log shows.
 pub spec data Times { left: Int, reached: Int }
 
-pub spec fn passings_of(route: Route, delays: Delays, times: [Times]) -> [Passing] {
-  require times.size <= route.due.size
-
-  range_list(0, times.size).map(mark => passing_at(route, delays, mark, times[mark]))
+pub spec fn passings_of(route: Route, delays: Delays, readings: [Reading]) -> [Passing] {
+  range_list(0, route.due.size).map(mark => {
+    start = start_of(readings, route.stages[route.stage_of(mark)])
+    passing_at(route, delays, mark, start, times_at(readings, route.place_of(mark)))
+  })
 }
 
-pub spec fn passing_at(route: Route, delays: Delays, mark: Int, times: Times) -> Passing {
+pub spec fn passing_at(
+  route: Route,
+  delays: Delays,
+  mark: Int,
+  start: Start?,
+  times: Times,
+) -> Passing {
   require 0 <= mark < route.due.size
 
   Passing {
-    start: first_start,
+    start,
     is_scoring: is_outside(route.zones, route.place_of(mark)),
-    due: route.due[mark] + delays.approved_up_to(route.place_of(mark)),
+    due: delays.due_at(route, mark),
     left: times.left,
     reached: times.reached,
   }
 }
 
-pub spec fn times_of(route: Route, readings: [Reading]) -> [Times] {
-  range_list(0, route.due.size).map(mark => Times {
-    left: left_time(readings, route.place_of(mark)),
-    reached: reached_time(readings, route.place_of(mark)),
-  })
+pub spec fn times_at(readings: [Reading], place: Int) -> Times {
+  Times { left: left_time(readings, place), reached: reached_time(readings, place) }
 }
 
 // This is none if the log never gets past the stage's restart.

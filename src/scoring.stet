@@ -2,17 +2,17 @@
 import ./car_log { CarLog, Reading }
 import ./delays { Delays }
 import ./diagnosis { Diagnosis, diagnose }
-import ./kernel
-import ./lateness { Lateness }
 import ./penalty { Passings, Tally }
 import ./route { Route }
-import ./score_spec { are_starts, is_score, passings_of, times_of }
+import ./score_spec { are_stage_points, are_starts, is_score, passings_of }
 import ./stage { Start }
+import ./totals { Totals }
 
 pub data Scorecard {
   car: Text,
   tally: Tally,
   starts: List<Start?>,  // One for each stage, which is none if it wasn't started.
+  stage_points: List<Int>,
   credited_ms: Int,
   diagnosis: Diagnosis?,
 }
@@ -29,6 +29,7 @@ pub spec fn Scorecard.is_for(
     and is_score(route, delays, readings, @tally)
     and @starts.size == route.stages.size
     and are_starts(route, readings, @starts)
+    and are_stage_points(route, delays, readings, @stage_points)
     and @credited_ms == delays.approved_up_to(route.schedule.finish)
 }
 
@@ -38,22 +39,27 @@ pub fn score(route: Route, car: Str, log: CarLog, delays: Delays) -> Scorecard {
 
   due = delays.due_times(route)
   times = log.align(route.marks())
-  passings = Passings {
-    is_scoring: route.is_scoring,
-    due,
-    left: times.left,
-    reached: times.reached,
+  starts = route.stages.map(stage => log.start(stage))
+  var totals = Totals.new(route)
+  for stage, start in starts {
+    (from, to) = (totals.marks, route.marks_before_stage(stage + 1))
+    totals.add(stage, Passings {
+      start,
+      is_scoring: route.is_scoring[from..to],
+      due: due[from..to],
+      left: times.left[from..to],
+      reached: times.reached[from..to],
+    })
   }
 
-  prove passings.rows() == passings_of(route, delays, times_of(route, log.readings))
-  var lateness = Lateness.new(route.mark_count())
-  lateness.add(route.rules, passings)
+  prove totals.done == passings_of(route, delays, log.readings)
   Scorecard {
     car,
-    tally: kernel.tally(route.rules, passings),
-    starts: route.stages.map(stage => log.start(stage)),
+    tally: totals.tally,
+    starts,
+    stage_points: totals.stage_points,
     credited_ms: delays.credit_at(route.schedule.finish),
-    diagnosis: diagnose(route, lateness),
+    diagnosis: diagnose(route, totals.lateness),
   }
 }
 

@@ -20,6 +20,7 @@ data Rally {
   late_cap: Meters,
   grace: Ticket,
   zones: List<(Meters, Few)>,
+  restarts: List<(Meters, Few)>,  // Each one's place, and its `every` in seconds, or 0 for none.
   delay_places: [Few; 3],
   delay_seconds: [Few; 3],
   filed: List<Ticket>,  // Tickets 0 and 1 are approved, and 2 is rejected.
@@ -32,6 +33,11 @@ const model_marks = [2, 4, 6, 8, 10, 12, 14, 16, 18, 20, 21]
 fn km(meters: Int) -> Text { "{meters / 1000}.{(meters % 1000).zero_pad(3)}" }
 
 fn Rally.delay_place(self, ticket: Ticket) -> Int { 7 * ticket + @delay_places[ticket] }
+
+// The restarts that a route can have: after the start, before the finish, and one at a place.
+fn Rally.intervals(self) -> Map<Int, Int> {
+  Map.of(@restarts.filter(((at, _)) => 0 < at < 21), ((at, seconds)) => (Int(at), 1000 * seconds))
+}
 
 // Each reading's milliseconds and meters.
 fn Rally.readings(self, with_lost: Bool) -> List<(Int, Int)> {
@@ -52,6 +58,10 @@ fn Rally.real_total(self, with_lost: Bool) -> Int {
     route_text.add("neutral {km(from)} to {km(from + length)}\n")
   }
 
+  for at, ms in @intervals() {
+    route_text.add("restart at {km(at)}{if ms > 0 { " every {ms / 1000}" } else { "" }}\n")
+  }
+
   var delays_text = "ticket,car,km,seconds,decision\nT0,rival,0,50,approved\n"
   for ticket in @filed {
     decision = if ticket == 2 { "rejected" } else { "approved" }
@@ -66,7 +76,20 @@ fn Rally.real_total(self, with_lost: Bool) -> Int {
   delays = by_car.get("mg") else Delays.new()
   card = log_reader.score_bytes(route, "mg", delays, log_text, 1024)
   expect card == score(route, "mg", log_file.parse(log_text), delays)
+  expect card.stage_points.sum() == card.tally.total()
   card.tally.total()
+}
+
+fn scheduled(meters: Int) -> Int {
+  if meters <= 10 { 500 * meters } else { 5000 + 1000 * (meters - 10) }
+}
+
+fn last_not_past(readings: [(Int, Int)], meters: Int) -> Int {
+  readings.filter(reading => reading.1 <= meters).map(reading => reading.0).max() else 0
+}
+
+fn first_not_short(readings: [(Int, Int)], meters: Int) -> Int {
+  readings.filter(reading => reading.1 >= meters).map(reading => reading.0).min() else (1 << 40)
 }
 
 // README.md's rules, worked out slowly and with none of the program's code.
@@ -76,18 +99,27 @@ fn Rally.model_total(self, with_lost: Bool) -> Int {
   for mark in model_marks {
     if @zones.any(((from, length)) => from <= mark <= from + length) { continue }
 
-    var due = if mark <= 10 { 500 * mark } else { 5000 + 1000 * (mark - 10) }
+    restart = @intervals().keys().filter(at => at < mark).max()
+    var due = scheduled(mark) - scheduled(restart else 0)
     for ticket in 0..2 {
-      if @filed.has(ticket) and @delay_place(ticket) <= mark {
+      if @filed.has(ticket) and (restart else -1) < @delay_place(ticket) <= mark {
         due += 1000 * @delay_seconds[ticket]
       }
     }
 
-    soonest = readings.filter(reading => reading.1 <= mark).map(reading => reading.0).max() else 0
-    latest =
-      readings.filter(reading => reading.1 >= mark).map(reading => reading.0).min() else (1 << 40)
-    early = min(((due - soonest) / 1000 - @grace) * @early_rate, @early_cap)
-    late = min(((latest - due) / 1000 - @grace) * @late_rate, @late_cap)
+    var starts = [0, 0]
+    if restart is some(at) {
+      starts = [last_not_past(readings, at), first_not_short(readings, at + 1)]
+      ms = @intervals()[at]
+      for edit start in starts {
+        if ms > 0 { start = (2 * start + ms) / (2 * ms) * ms }
+      }
+    }
+
+    ahead = starts[1] + due - last_not_past(readings, mark)
+    behind = first_not_short(readings, mark) - (starts[0] + due)
+    early = min((ahead / 1000 - @grace) * @early_rate, @early_cap)
+    late = min((behind / 1000 - @grace) * @late_rate, @late_cap)
     total += max(max(early, late), 0)
   }
 

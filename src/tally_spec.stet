@@ -49,10 +49,24 @@ pub spec fn entry(rules: Rules, passings: [Passing], column: Column, mark: Int) 
   }
 }
 
+// What one mark adds to the total.
+pub spec fn points_at(rules: Rules, passings: [Passing], mark: Int) -> Int {
+  entry(rules, passings, :early_points, mark)
+    + entry(rules, passings, :late_points, mark)
+    + entry(rules, passings, :gap_points, mark)
+}
+
 // A column's sum over the first `marks` marks.
 pub spec fn column_sum(rules: Rules, passings: [Passing], column: Column, marks: Int) -> Int {
   if marks <= 0 { return 0 }
   column_sum(rules, passings, column, marks - 1) + entry(rules, passings, column, marks - 1)
+}
+
+// The points for the first `marks` marks.
+pub spec fn total_to(rules: Rules, passings: [Passing], marks: Int) -> Int {
+  column_sum(rules, passings, :early_points, marks)
+    + column_sum(rules, passings, :late_points, marks)
+    + column_sum(rules, passings, :gap_points, marks)
 }
 
 // No mark takes points off.

@@ -3,29 +3,38 @@ import ./kernel
 import ./lateness { Lateness }
 import ./penalty { Deviation, Passings, Rules, Tally }
 import ./route { Route }
+import ./score_spec { are_stage_sums }
 import ./tally_spec { Column, Passing, column_sum, is_tally }
 
 pub type Totals {
   pub readonly route: read Route,
   pub readonly marks: Size = 0,
   pub readonly tally: Tally = Tally {},
+  pub readonly stage_points: List<Int>,
   pub readonly lateness: Lateness,
   pub readonly done: ProofOnly<List<Passing>> = proof_only([]),
 }
   claim @done.size == @marks and is_tally(@route.rules, @done, @marks, @tally)
+  claim are_stage_sums(@route, @done, @marks, @stage_points)
   claim every method { identical(@route, old @route) }
 
 pub fn Totals.new(route: Route) -> Totals {
-  Totals { route, lateness: Lateness.new(route.mark_count()) }
+  Totals {
+    route,
+    stage_points: List.filled(route.stages.size, 0),
+    lateness: Lateness.new(route.mark_count()),
+  }
 }
 
-// Adds the next marks.
-pub fn Totals.add(edit self, passings: Passings) {
+// Adds the next marks, which all belong to the stage with this index.
+pub fn Totals.add(edit self, stage: Size, passings: Passings) {
+  proved require every i in @marks..@marks + passings.due.size { @route.stage_of(i) == stage }
   claim @done == old @done + passings.rows()
 
   batch = kernel.tally(@route.rules, passings)
   proof tallies_join(@route.rules, @done, @tally, passings.rows(), batch)
   @tally = joined(@tally, batch, @marks)
+  @stage_points[stage] += batch.total()
   @done = proof_only(@done + passings.rows())
   @lateness.add(@route.rules, passings)
   @marks += passings.due.size

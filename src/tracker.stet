@@ -4,7 +4,7 @@ import ./delays { Delays }
 import ./diagnosis { diagnose }
 import ./mark_sheet { MarkSheet, several }
 import ./route { Route }
-import ./score_spec { Times, are_starts, times_of }
+import ./score_spec { Times, are_starts, passings_of }
 import ./scoring { Scorecard }
 import ./units { Arrival, Time, max_distance, never_reached }
 
@@ -230,12 +230,16 @@ pub fn Tracker.finish(edit self, car: Str) -> Scorecard {
     @pass_mark(@last.time, never_reached)
   }
 
-  prove if is_sound { @sheet.times == times_of(@sheet.route, @readings) }
   @sheet.tally_the_rest()
+  prove if is_sound {
+    @sheet.totals.done == passings_of(@sheet.route, @sheet.delays, @readings)
+  }
+
   Scorecard {
     car,
     tally: @sheet.totals.tally,
     starts: @sheet.starts,
+    stage_points: @sheet.totals.stage_points,
     credited_ms: @sheet.delays.credit_at(@sheet.route.schedule.finish),
     diagnosis: diagnose(@sheet.route, @sheet.totals.lateness),
   }
