@@ -6,6 +6,7 @@ import random
 data Leg { from: Int, to: Int, speed: Int }
 data Tariff { rate: Int, cap: Int }
 data Delay { at: Int, ms: Int, is_approved: Bool, times_filed: Int }
+data Restart { at: Int, every_ms: Int? }
 data Reading { ms: Int, at: Int }
 
 pub type Car { pub name: Text, delays: List<Delay>, readings: List<Reading> = [] }
@@ -18,6 +19,7 @@ pub type Rally {
   early: Tariff,
   late: Tariff,
   grace: Int,
+  restarts: List<Restart> = [],
   pub cars: List<Car> = [],
 }
 
@@ -53,6 +55,13 @@ pub fn Rally.of_seed(seed: u64) -> Rally {
     grace: 750 * rng.below(3),
   }
 
+  for _ in 0..[0, 1, 2, 6][rng.below(4)] {
+    at = if rng.below(2) == 0 { any_place(edit rng, finish) } else { rally.any_mark(edit rng) }
+    if at == 0 or at == finish or rally.restarts.any(restart => restart.at == at) { continue }
+    every_ms = if rng.below(2) == 0 { none } else { some([1000, 1501, 2000, 10_000][rng.below(4)]) }
+    rally.restarts.push(Restart { at, every_ms })
+  }
+
   for name in ["mg", "ac", "riley", "bristol"].first_items(1 + rng.below(4)) {
     rally.cars.push(rally.any_car(edit rng, name))
   }
@@ -60,9 +69,12 @@ pub fn Rally.of_seed(seed: u64) -> Rally {
   rally
 }
 
+fn Rally.any_mark(self, edit rng: random.Rng) -> Int { @marks()[rng.below(@marks().size)] }
+
 // The car wanders about its schedule, with stops and gaps. It may retire or drive past the finish.
 fn Rally.any_car(self, edit rng: random.Rng, name: Str) -> Car {
-  places = Set.of(List.filled_by(rng.below(4), _ => any_place(edit rng, @finish)))
+  var places = Set.of(List.filled_by(rng.below(4), _ => any_place(edit rng, @finish)))
+  if @restarts.get(rng.below(3)) is some(restart) { places.add(restart.at) }
   delays = places.keys().map(at => Delay {
     at,
     ms: rng.below(9000),
@@ -74,7 +86,7 @@ fn Rally.any_car(self, edit rng: random.Rng, name: Str) -> Car {
   end = if rng.below(4) == 0 { rng.below(@finish) } else { @finish + 5 * meter }
   while at < end {
     off += 500 * (rng.below(5) - 2)
-    ms = max(ms, @due(car, at) + off)
+    ms = max(ms, @scheduled(at) + car.credit(at) + off)
     car.readings.push(Reading { ms, at })
     at += meter * if rng.below(30) == 0 { rng.below(20) } else { rng.below(2) }
   }
@@ -82,10 +94,10 @@ fn Rally.any_car(self, edit rng: random.Rng, name: Str) -> Car {
   car
 }
 
-fn Rally.due(self, car: Car, at: Int) -> Int {
+fn Rally.scheduled(self, at: Int) -> Int {
   nanoseconds =
     @legs.sum(leg => (at.clamp(leg.from, leg.to) - leg.from) * 3_600_000_000 / leg.speed)
-  (nanoseconds + 500_000) / 1_000_000 + car.credit(at)
+  (nanoseconds + 500_000) / 1_000_000
 }
 
 fn Car.credit(self, at: Int) -> Int {
@@ -105,6 +117,11 @@ pub fn Rally.route_text(self) -> Text {
   text.add("early {@early.rate} cap {@early.cap}\nlate {@late.rate} cap {@late.cap}\n")
   for leg in @legs { text.add("speed {short(leg.speed)} to {exact_km(leg.to)}\n") }
   for (from, to) in @zones { text.add("neutral {exact_km(from)} to {exact_km(to)}\n") }
+  for restart in @restarts {
+    ending = if restart.every_ms is some(ms) { " every {short(ms)}" } else { "" }
+    text.add("restart at {exact_km(restart.at)}{ending}\n")
+  }
+
   text
 }
 
@@ -135,6 +152,7 @@ data Card {
   late: Int = 0,
   gaps: Int = 0,
   gap_marks: Int = 0,
+  by_stage: Map<Int, Int> = Map(),
   most_early: Worst = Worst {},
   most_late: Worst = Worst {},
 }
@@ -148,15 +166,42 @@ fn Rally.marks(self) -> List<Int> {
 
 fn Rally.is_neutral(self, at: Int) -> Bool { @zones.any(((from, to)) => from <= at <= to) }
 
+// Stages count from 0 here.
+fn Rally.stage_at(self, at: Int) -> Int { @restarts.count(restart => restart.at < at) }
+
+fn Rally.restart_of(self, stage: Int) -> Restart? {
+  @restarts.first_where(restart => @stage_at(restart.at) == stage - 1)
+}
+
+// The earliest start and the latest, or none if the stage isn't started.
+fn Rally.starts(self, car: Car, stage: Int) -> (Int, Int)? {
+  restart = @restart_of(stage) else return (0, 0)
+  before = car.readings.last_where(reading => reading.at <= restart.at)?.ms else 0
+  after = try car.readings.first_where(reading => reading.at > restart.at)?.ms
+  step = restart.every_ms else return (before, after)
+  ((2 * before + step) / (2 * step) * step, (2 * after + step) / (2 * step) * step)
+}
+
+// How long after its stage's start a car is due at a mark.
+fn Rally.due(self, car: Car, at: Int) -> Int {
+  stage = @stage_at(at)
+  credit = car.delays
+    .filter(delay => delay.is_approved and delay.at <= at and @stage_at(delay.at) == stage)
+    .sum(delay => delay.ms)
+  @scheduled(at) - @scheduled(@restart_of(stage)?.at else 0) + credit
+}
+
 fn Rally.card(self, car: Car) -> Card {
   var card = Card {}
   for at in @marks().filter(mark => not @is_neutral(mark)) {
     soonest = car.readings.last_where(reading => reading.at <= at)?.ms else 0
     latest = car.readings.first_where(reading => reading.at >= at)?.ms else (1 << 40)
-    (ahead, behind) = (@due(car, at) - soonest, latest - @due(car, at))
+    (first_start, last_start) = @starts(car, @stage_at(at)) else (-(1 << 40), 1 << 40)
+    (ahead, behind) = (last_start + @due(car, at) - soonest, latest - first_start - @due(car, at))
     early = ((ahead - @grace) / 1000 * @early.rate).clamp(0, @early.cap)
     late = ((behind - @grace) / 1000 * @late.rate).clamp(0, @late.cap)
-    if latest - soonest > 2000 + @grace {
+    card.by_stage.get_or_insert(@stage_at(at), 0) += max(early, late)
+    if max(latest - soonest, last_start - first_start) > 2000 + @grace {
       card.gaps += max(early, late)
       card.gap_marks += 1
       continue
@@ -186,6 +231,19 @@ fn Rally.note(self, car: Car) -> List<Text> {
     lines.push("Gaps in the log: {marks}, charged for the worst that could have happened there.")
   }
 
+  if @restarts.is_empty() { return lines }
+  for stage in 0..=@restarts.size {
+    start = match @starts(car, stage) {
+      none => ", not started"
+      some((first, last)) if first == last => " at {short(first)} s"
+      some((first, last)) => " at {short(first)} to {short(last)} s"
+    }
+
+    km = shown_km(@restart_of(stage)?.at else 0)
+    points = (card.by_stage.get(stage) else 0).with_noun("point", "points").replace(",", "")
+    lines.push("Stage {stage + 1} from km {km}{start}: {points}.")
+  }
+
   lines
 }
 
@@ -194,6 +252,7 @@ pub fn Rally.report(self) -> List<Text> {
   neutral = @marks().count(at => @is_neutral(at))
   var heading = "{shown_km(@finish)} km, {@marks().size.with_noun("mark", "marks")}"
   if neutral > 0 { heading.add(" ({neutral} neutral)") }
+  if not @restarts.is_empty() { heading.add(", {@restarts.size + 1} stages") }
   var lines: List<Text> = [heading, "", "Place Car Total Early Late Gaps"]
   totals = Map.of(@cars, car => (car.name, @card(car).total()))
   ranked = @cars.sorted_by(car => (totals[car.name], car.name[..]))

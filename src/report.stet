@@ -4,6 +4,7 @@ import ./diagnosis { Diagnosis, Stretch }
 import ./penalty { Deviation, Tally }
 import ./route { Route }
 import ./scoring { Scorecard }
+import ./stage { Start }
 import ./units { km_text, seconds_text }
 
 // A note lists this many of a crew's mistakes, and counts the rest.
@@ -28,8 +29,10 @@ pub fn text(route: Route, take cards: List<Scorecard>) -> Text {
 
 fn summary(route: Route) -> Text {
   neutral = route.is_scoring.count(is_scoring => not is_scoring)
-  size = "{km_text(route.schedule.finish)} km, {route.mark_count().with_noun("mark", "marks")}"
-  if neutral > 0 { "{size} ({neutral.with_commas()} neutral)\n\n" } else { "{size}\n\n" }
+  var line = "{km_text(route.schedule.finish)} km, {route.mark_count().with_noun("mark", "marks")}"
+  if neutral > 0 { line.add(" ({neutral.with_commas()} neutral)") }
+  if route.stages.size > 1 { line.add(", {route.stages.size.with_commas()} stages") }
+  "{line}\n\n"
 }
 
 spec fn is_ranked(cards: [Scorecard]) -> Bool {
@@ -107,7 +110,23 @@ fn crew_note(route: Route, card: Scorecard) -> List<Text> {
     lines.push("Gaps in the log: {marks}, charged for the worst that could have happened there.")
   }
 
+  if route.stages.size > 1 { lines.append(stage_lines(route, card)) }
   lines
+}
+
+fn stage_lines(route: Route, card: Scorecard) -> List<Text> {
+  List.filled_by(route.stages.size, i => {
+    stage = "Stage {i + 1} from km {km_text(route.stages[i].from)}"
+    points = card.stage_points[i]
+    noun = if points == 1 { "point" } else { "points" }
+    "{stage}{start_text(card.starts[i])}: {points} {noun}."
+  })
+}
+
+fn start_text(start: Start?) -> Text {
+  Start { earliest, latest } = start else return ", not started"
+  if earliest == latest { return " at {seconds_text(earliest)} s" }
+  " at {seconds_text(earliest)} to {seconds_text(latest)} s"
 }
 
 fn advice(found: Diagnosis?) -> List<Text> {
