@@ -1,11 +1,12 @@
 // Judges whether a car's errors look like a miscalibrated odometer or like isolated mistakes.
 import ./lateness { Lateness, Offs, Spread, block_marks, spread_of, untimed }
-import ./odometer { Bounds, Miscalibration, Observation }
+import ./odometer { Bounds, Miscalibration, Observation, Span }
 import ./route { Route }
 import ./schedule { Schedule }
+import ./stage { Stage, first_stage }
 import ./units { Distance }
 
-// The first and last of a run of marks at which the car was off its schedule.
+// The first and last of a run of marks in one stage, at which the car was off its schedule.
 pub data Stretch { from: Distance, to: Distance }
 
 pub type Driving = steady | mistakes(List<Stretch>) | uneven
@@ -40,7 +41,7 @@ pub fn diagnose(route: Route, lateness: Lateness) -> Diagnosis? {
   is_odometer = explains(best, route.schedule, sampled, tolerance)
   fit = if is_odometer { best } else { Miscalibration { habit: :by_landmark, ppm: 0 } }
   var judge = Judge { route, lateness, fit, tolerance }
-  for block in 0..lateness.block_count() { judge.add_block(block) }
+  for index in 0..route.stages.size { judge.add_stage(index) }
   Diagnosis {
     odometer_ppm: if is_odometer { fit.ppm } else { none },
     driving: judge.verdict(sampled, whole.timed),
@@ -65,7 +66,9 @@ fn sample(route: Route, lateness: Lateness, timed: Size) -> List<Observation> {
       nth_timed(offs, nth - passed)
     }
 
-    sampled.push(Observation { at: route.mark(block * block_marks + k), off: offs[k] })
+    mark = block * block_marks + k
+    stage = route.stages[route.stage_index(mark)]
+    sampled.push(Observation { stage, at: route.mark(mark), off: offs[k] })
   }
 
   sampled
@@ -88,43 +91,44 @@ fn explains(fit: Miscalibration, schedule: Schedule, seen: [Observation], tolera
 
   // An odometer that reads high has to have made the car late, and a low one early.
   is_large = seen.any(observation => {
-    drift = fit.drift_at(schedule, observation.at)
+    drift = fit.drift_at(schedule, observation.stage, observation.at)
     drift.abs() > tolerance and observation.off * drift.sign() > tolerance
   })
 
   // The fit must halve most changes, and also most of those in which no time was being made up.
-  (before, after) = (odometer.changes(offs), odometer.changes(residuals))
+  spans = odometer.trend_spans(seen)
+  (before, after) = (odometer.changes(offs, spans), odometer.changes(residuals, spans))
   var halved = List<Bool>(), halved_otherwise = List<Bool>()
   for i, change in before {
     is_halved = 2 * after[i] < change
     halved.push(is_halved)
-    if not is_making_up(offs, i, tolerance) { halved_otherwise.push(is_halved) }
+    if not is_making_up(offs, spans[i], tolerance) { halved_otherwise.push(is_halved) }
   }
 
   removes_trend = are_most(halved) and are_most(halved_otherwise)
   removes_errors = 10 * count_beyond(residuals, tolerance) < count_beyond(offs, tolerance)
 
   // Many lost minutes also add up to a trend, but the car holds its pace between them.
-  is_staircase = median(steps(residuals)) > median(steps(offs)) + tolerance / 2
+  is_staircase = median(steps(residuals, seen)) > median(steps(offs, seen)) + tolerance / 2
   is_large and (removes_trend or removes_errors) and not is_staircase
 }
 
 // A bare majority isn't enough, since a pace that swings both ways has one.
 fn are_most(votes: [Bool]) -> Bool { 5 * votes.count(vote => vote) > 3 * votes.size }
 
-// Whether the car was on its way back to its schedule over this one of its `odometer.changes`. That
-// looks like a drift, but it's what a crew does after a mistake.
-fn is_making_up(offs: [Int], change: Size, tolerance: Int) -> Bool {
-  (from, to) = (offs[change], offs[change + odometer.change_lag(offs.size)])
+// Whether the car was on its way back to its schedule over this span. That looks like a drift, but
+// it's what a crew does after a mistake.
+fn is_making_up(offs: [Int], span: Span, tolerance: Int) -> Bool {
+  (from, to) = span.ends(offs)
   from.abs() > tolerance and -tolerance <= to * from.sign() < from.abs()
 }
 
 // Whether a car keeps to the set speeds between its mistakes, or leaves them only to make up time.
-fn holds_pace(offs: [Int], tolerance: Int) -> Bool {
-  changes = odometer.changes(offs)
+fn holds_pace(offs: [Int], spans: [Span], tolerance: Int) -> Bool {
+  changes = odometer.changes(offs, spans)
   var slips = 0
   for i, change in changes {
-    slips += Int(change > tolerance / 2 and not is_making_up(offs, i, tolerance))
+    slips += Int(change > tolerance / 2 and not is_making_up(offs, spans[i], tolerance))
   }
 
   median(changes) <= tolerance / 2 or 4 * slips <= changes.size
@@ -136,6 +140,7 @@ type Judge {
   lateness: read Lateness,
   fit: Miscalibration,
   tolerance: Int,
+  stage: Stage = first_stage,
   stretches: List<Stretch> = [],
   is_off: Bool = false,
   off_marks: Int = 0,
@@ -148,14 +153,27 @@ fn Judge.limit(self, drift: Int) -> Int {
   if @is_off { limit / 2 } else { limit }
 }
 
-fn Judge.add_block(edit self, block: Size) {
-  from = block * block_marks
-  size = min(block_marks, @route.mark_count() - from)
+fn Judge.add_stage(edit self, index: Size) {
+  (@stage, @is_off) = (@route.stages[index], false)
+  var from = @route.marks_before_stage(index)
+  end = @route.marks_before_stage(index + 1)
+  while from < end {
+    size = min(end - from, block_marks - from % block_marks)
+    @add_from_block(from, size)
+    from += size
+  }
+}
+
+// These marks are all in one block.
+fn Judge.add_from_block(edit self, from: Size, size: Size) {
+  (block, skipped) = (from / block_marks, from % block_marks)
   spread = @lateness.spread(block)
 
   // Most blocks needn't be unpacked.
   if not @is_off and @stays_as_it_is(from, size, spread) { return }
-  @add_marks(from, @lateness.unpack(block)[..size], spread)
+  unpacked = @lateness.unpack(block)
+  offs = unpacked[skipped..skipped + size]
+  @add_marks(from, offs, if size == block_marks { spread } else { spread_of(offs) })
 }
 
 // `offs` are the deviations at the marks from `from` on.
@@ -177,7 +195,7 @@ fn Judge.add_marks(edit self, from: Size, offs: [i32], spread: Spread) {
 fn Judge.stays_as_it_is(self, from: Size, size: Size, spread: Spread) -> Bool {
   if spread.timed == 0 { return true }
   (first, last) = (@route.mark(from), @route.mark(from + size - 1))
-  drift = @fit.drift_range(@route.schedule, first, last) else return false
+  drift = @fit.drift_range(@route.schedule, @stage, first, last) else return false
   residuals = Bounds { least: spread.least - drift.most, most: spread.most - drift.least }
   if @is_off {
     residuals.smallest_size() > @limit(drift.largest_size())
@@ -188,7 +206,7 @@ fn Judge.stays_as_it_is(self, from: Size, size: Size, spread: Spread) -> Bool {
 
 fn Judge.add_mark(edit self, mark: Size, off: Int) {
   at = @route.mark(mark)
-  drift = if @fit.ppm == 0 { 0 } else { @fit.drift_at(@route.schedule, at) }
+  drift = if @fit.ppm == 0 { 0 } else { @fit.drift_at(@route.schedule, @stage, at) }
   was_off = @is_off
   @is_off = (off - drift).abs() > @limit(drift)
   if not @is_off { return }
@@ -207,12 +225,13 @@ fn Judge.verdict(take self, sampled: [Observation], timed: Int) -> Driving {
   // Mistakes are isolated if they're brief, or if the car holds its pace between them.
   are_brief = 3 * @off_marks <= timed
   residuals = @fit.residuals(@route.schedule, sampled)
-  if are_brief or holds_pace(residuals, @tolerance) { :mistakes(@stretches) } else { :uneven }
+  are_isolated = are_brief or holds_pace(residuals, odometer.trend_spans(sampled), @tolerance)
+  if are_isolated { :mistakes(@stretches) } else { :uneven }
 }
 
-// How much a deviation changes from each mark to the next.
-fn steps(offs: [Int]) -> List<Int> {
-  List.filled_by(offs.size - 1, i => (offs[i + 1] - offs[i]).abs())
+// How much a deviation changes from each mark to the next in its stage.
+fn steps(offs: [Int], seen: [Observation]) -> List<Int> {
+  odometer.changes(offs, odometer.spans_of(seen, 1))
 }
 
 fn median(numbers: [Int]) -> Int { numbers.sorted()[(numbers.size - 1) / 2] }

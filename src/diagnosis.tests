@@ -18,10 +18,23 @@ const hills = """
 // Diagnoses a crew that's `off(meters, due)` milliseconds late at each mark, give or take half a
 // second, and whose logger takes a reading each second.
 fn crew(off: fn(Int, Int) -> Int) -> Diagnosis {
-  route = route_file.parse(hills)
+  staged_crew(1, (meters, due, _) => off(meters, due))
+}
+
+// The same on a day of equal stages. `off` gets the time that's due by the stage's clock, and the
+// meters before the stage.
+fn staged_crew(stages: Int, off: fn(Int, Int, Int) -> Int) -> Diagnosis {
+  var text: Text = hills
+  for i in 1..stages {
+    text.add("\nrestart at {units.km_text(i * 80_000_000 / stages)}")
+  }
+
+  route = route_file.parse(text)
   var rng = random.new(1)
   left = List.filled_by(route.mark_count(), i => {
-    time = route.due[i] + off(route.mark(i) / 1000, route.due[i]) + rng.below(1001) - 500
+    stage = route.stages[route.stage_index(i)]
+    late = off(route.mark(i) / 1000, route.due[i] - stage.scheduled, stage.from / 1000)
+    time = route.due[i] + late + rng.below(1001) - 500
     Time(time / 1000 * 1000)
   })
 
@@ -151,6 +164,62 @@ test "a pace that swings all day is neither" {
     == Diagnosis { odometer_ppm: none, driving: :uneven }
 }
 
+test "a drift that begins again in each stage is the odometer, even beside lost time" (seed: u64) {
+  var rng = random.new(seed)
+  stages = 2 + rng.below(24)
+  ppm = (20_000 + rng.below(130_000)) * (2 * rng.below(2) - 1)
+  (lost_at, lost_ms) = (20_000 + rng.below(60_000), rng.below(2) * rng.below(300_000))
+  found = staged_crew(stages, (meters, due, from) => {
+    due * ppm / 1_000_000 + if from < lost_at <= meters { lost_ms } else { 0 }
+  })
+
+  expect found.odometer_ppm is some(estimate) and (estimate - ppm).abs() < 2000
+}
+
+// A stage of one mark takes 15 s, so the crew's wobble is a larger part of its drift.
+test "it's found even if the stages have only a mark or two" {
+  (stages, leeway) = each((50, 5000), (80, 5000), (200, 5000), (400, 10_000))
+  found = staged_crew(stages, (_, due, _) => due / 5)
+  expect found.odometer_ppm is some(estimate) and (estimate - 200_000).abs() <= leeway
+  expect found.driving == :steady
+}
+
+test "any one mistake is still called a mistake if a restart ends it" (seed: u64) {
+  var rng = random.new(seed)
+  stages = [2, 4, 5, 8, 10, 16][rng.below(6)]
+  mistake = any_mistake(edit rng)
+  found = staged_crew(stages, (meters, _, from) => {
+    if from <= mistake.meters { mistake.off_at(meters) } else { 0 }
+  })
+
+  // The mark at km 40 is neutral, so no timed mark comes between these places and a restart there.
+  is_unseen = stages % 2 == 0 and 39_800 < mistake.meters < 40_000
+  expect found.odometer_ppm is none
+  expect if is_unseen { found.driving is :steady } else { found.driving is :mistakes(_) }
+}
+
+test "leaving every restart late isn't the odometer, whether or not the time is made up" {
+  (stages, ms_per_meter) = (each(2, 4, 21), each(0, 1, 3))
+  found = staged_crew(stages, (meters, _, from) => max(20_000 - (meters - from) * ms_per_meter, 0))
+  expect found.odometer_ppm is none and found.driving is :mistakes(_)
+}
+
+test "nor is losing time once in every stage" {
+  (stages, percent_in, ms) = (each(2, 4, 8, 21), each(20, 50, 80), each(10_000, 40_000))
+  found = staged_crew(stages, (meters, _, from) => {
+    if meters - from > 800 * percent_in / stages { ms } else { 0 }
+  })
+
+  expect found.odometer_ppm is none and found.driving is :mistakes(_)
+}
+
+test "a stretch never runs across a restart" {
+  found = staged_crew(4, (meters, _, _) => if 15_000 <= meters <= 50_000 { 40_000 } else { 0 })
+  expect found.driving is :mistakes(stretches)
+    and stretches.map(stretch => (stretch.from / 1000, stretch.to / 1000))
+      == [(15_000, 20_000), (20_200, 39_800), (44_200, 50_000)]
+}
+
 // The crew's error wanders across the limits, and it has gaps, and stops on marks.
 test "any crew gets the plain version's diagnosis" (seed: u64) {
   var rng = random.new(seed), text = "marks every 0.05\nearly 1 cap 9\nlate 1 cap 9\n", km = 0
@@ -160,6 +229,10 @@ test "any crew gets the plain version's diagnosis" (seed: u64) {
   }
 
   text.add("neutral {rng.below(km)} to {km - rng.below(2)}\ngrace {rng.below(3)}")
+  for meters in Set.of(List.filled_by([0, 0, 2, 40][rng.below(4)], _ => 1 + rng.below(km * 999))) {
+    text.add("\nrestart at {units.km_text(meters * 1000)}")
+  }
+
   route = route_file.parse(text)
   ppm = [0, 1000, 50_000][rng.below(3)] * (rng.below(201) - 100) / 100
   actual = Miscalibration { habit: Habit.all[rng.below(2)], ppm }
@@ -169,7 +242,8 @@ test "any crew gets the plain version's diagnosis" (seed: u64) {
     error += rng.below(2 * stride + 1) - stride
     if rng.below(200) == 0 { error = [0, 1500, 3000, -3000, 40_000][rng.below(5)] }
     if rng.below(60) == 0 { width = [0, 101, 1000, 2001, 9000, -700][rng.below(6)] }
-    time = max(due + actual.drift_at(route.schedule, route.mark(i)) + error, 700)
+    stage = route.stages[route.stage_index(i)]
+    time = max(due + actual.drift_at(route.schedule, stage, route.mark(i)) + error, 700)
     left.push(Time(time))
     reached.push(Arrival(time + width))
   }
@@ -213,7 +287,7 @@ fn observe(route: Route, passings: Passings) -> List<Observation> {
 
     due = Int(passings.due[mark])
     time = if left <= reached { (Int(left) + reached) / 2 } else { due.clamp(reached, left) }
-    seen.push(Observation { at, off: time - due })
+    seen.push(Observation { stage: route.stages[route.stage_index(mark)], at, off: time - due })
   }
 
   seen
@@ -231,11 +305,11 @@ fn judge_driving(
   tolerance: Int,
 ) -> Driving {
   var stretches = List<Stretch>(), is_off = false, off_marks = 0
-  for observation in seen {
-    drift = if fit.ppm == 0 { 0 } else { fit.drift_at(schedule, observation.at) }
+  for i, observation in seen {
+    drift = if fit.ppm == 0 { 0 } else { fit.drift_at(schedule, observation.stage, observation.at) }
 
     limit = tolerance + drift.abs() / 10
-    was_off = is_off
+    was_off = is_off and seen[i - 1].stage == observation.stage
     is_off = (observation.off - drift).abs() > if was_off { limit / 2 } else { limit }
     if not is_off { continue }
 
@@ -251,5 +325,6 @@ fn judge_driving(
 
   are_brief = 3 * off_marks <= seen.size
   residuals = fit.residuals(schedule, plain_sample(seen))
-  if are_brief or holds_pace(residuals, tolerance) { :mistakes(stretches) } else { :uneven }
+  spans = odometer.trend_spans(plain_sample(seen))
+  if are_brief or holds_pace(residuals, spans, tolerance) { :mistakes(stretches) } else { :uneven }
 }

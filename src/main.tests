@@ -337,6 +337,74 @@ test "a stage may begin in a neutral zone, and have no marks" with scenarios {
   })
 }
 
+test "a bad odometer is named though its drift begins again at a restart" with scenarios {
+  route = """
+    speed 36 to 12
+    marks every 1
+    early 2 cap 60
+    late 1 cap 60
+    restart at 6 every 60
+    """
+
+  expected = """
+    12 km, 12 marks, 2 stages
+
+    Place  Car  Total  Early  Late  Gaps
+        1  odo     84      0    84     0
+
+    odo
+      Looks like a miscalibrated odometer, reading about 2.00% high.
+      Most late: 12 s at km 6.
+      Stage 1 from km 0 at 0 s: 42 points.
+      Stage 2 from km 6 at 720 s: 42 points.
+
+    """
+
+  with_rally(() => {
+    write_file("route.txt", route)
+    write_file(
+      "odo.csv",
+      "102,1\n204,2\n306,3\n408,4\n510,5\n612,6\n"
+        + "720,6\n721,6.01\n822,7\n924,8\n1026,9\n1128,10\n1230,11\n1332,12\n",
+    )
+    expect run_command("route.txt odo.csv") == CommandResult { stdout: expected }
+  })
+}
+
+test "a stretch that's off schedule ends at a restart" with scenarios {
+  route = """
+    speed 36 to 12
+    marks every 1
+    early 2 cap 60
+    late 1 cap 60
+    restart at 6 every 60
+    """
+
+  expected = """
+    12 km, 12 marks, 2 stages
+
+    Place  Car  Total  Early  Late  Gaps
+        1  mg     100      0   100     0
+
+    mg
+      Looks like isolated mistakes: off schedule at km 5 to 6, km 7.
+      Most late: 40 s at km 5.
+      Stage 1 from km 0 at 0 s: 80 points.
+      Stage 2 from km 6 at 720 s: 20 points.
+
+    """
+
+  with_rally(() => {
+    write_file("route.txt", route)
+    write_file(
+      "mg.csv",
+      "100,1\n200,2\n300,3\n400,4\n540,5\n640,6\n"
+        + "720,6\n721,6.01\n840,7\n920,8\n1020,9\n1120,10\n1220,11\n1320,12\n",
+    )
+    expect run_command("route.txt mg.csv") == CommandResult { stdout: expected }
+  })
+}
+
 test "a mark that's never reached costs the late cap, however late its stage starts"
     with scenarios {
   with_rally(() => {

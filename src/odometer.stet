@@ -1,10 +1,11 @@
 // Finds the odometer error that best explains a car's deviations. This only feeds the advice to a
 // crew, and never a score, so it's free to use floats.
 import ./schedule { Schedule }
+import ./stage { Stage }
 import ./units { Distance, max_distance }
 
 // A car was `off` milliseconds late at a mark, or early if that's negative.
-pub data Observation { at: Distance, off: Int }
+pub data Observation { stage: Stage, at: Distance, off: Int }
 
 // How a crew knows where a new set speed begins. If it goes by landmarks, a bad odometer stretches
 // every section's time alike. If it goes by the odometer, it also changes speed in the wrong
@@ -18,16 +19,17 @@ const million = 1_000_000
 const percent = 10_000
 const widest_percent = 20
 
-// How many milliseconds late this error makes a crew that follows its odometer perfectly.
-pub fn Miscalibration.drift_at(self, schedule: Schedule, at: Distance) -> Int {
+// How many milliseconds late this error makes a crew that follows its odometer perfectly. The crew
+// zeroes it at the start of each stage.
+pub fn Miscalibration.drift_at(self, schedule: Schedule, stage: Stage, at: Distance) -> Int {
   match @habit {
-    :by_landmark => schedule.time_at(at) * @ppm / million
-    :by_odometer => schedule.time_at(@shown(at)) - schedule.time_at(at)
+    :by_landmark => (schedule.time_at(at) - stage.scheduled) * @ppm / million
+    :by_odometer => schedule.time_at(@shown(stage, at)) - schedule.time_at(at)
   }
 }
 
-fn Miscalibration.shown(self, at: Distance) -> Distance {
-  min(at + at * @ppm / million, max_distance)
+fn Miscalibration.shown(self, stage: Stage, at: Distance) -> Distance {
+  min(at + (at - stage.from) * @ppm / million, max_distance)
 }
 
 // The least and the most that some numbers can be.
@@ -42,6 +44,7 @@ pub fn Bounds.largest_size(self) -> Int { max(-@least, @most) }
 pub fn Miscalibration.drift_range(
   self,
   schedule: Schedule,
+  stage: Stage,
   from: Distance,
   to: Distance,
 ) -> Bounds? {
@@ -49,33 +52,62 @@ pub fn Miscalibration.drift_range(
 
   var rounding = 0
   if @habit == :by_odometer {
-    if @shown(to) == max_distance or schedule.steady_pace(from, to) is none { return none }
+    if @shown(stage, to) == max_distance or schedule.steady_pace(from, to) is none { return none }
 
     // The drift is a straight line, but for the rounding of two times and of the distance shown.
-    rounding = 2 + try schedule.steady_pace(@shown(from), @shown(to))
+    rounding = 2 + try schedule.steady_pace(@shown(stage, from), @shown(stage, to))
   }
 
-  (first, last) = (@drift_at(schedule, from), @drift_at(schedule, to))
+  (first, last) = (@drift_at(schedule, stage, from), @drift_at(schedule, stage, to))
   Bounds { least: min(first, last) - rounding, most: max(first, last) + rounding }
 }
 
 // The deviations that are left once this error's drift is taken out.
 pub fn Miscalibration.residuals(self, schedule: Schedule, seen: [Observation]) -> List<Int> {
-  seen.map(observation => observation.off - @drift_at(schedule, observation.at))
+  seen.map(observation => observation.off - @drift_at(schedule, observation.stage, observation.at))
 }
 
-// How much a deviation changes over each sixteenth of the route. A mistake spoils only the few
-// changes that span it, even if its time is never made up, while a bad odometer is in all of them.
-pub fn changes(offs: [Int]) -> List<Int> {
-  lag = change_lag(offs.size)
-  List.filled_by(offs.size - lag, i => (offs[i + lag] - offs[i]).abs())
+// The indexes of two observations in one stage. If `from` is none, it's from the stage's start.
+pub data Span { from: Size?, to: Size }
+
+// The deviations at the two ends. There's none at a stage's start.
+pub fn Span.ends(self, offs: [Int]) -> (Int, Int) {
+  (if @from is some(from) { offs[from] } else { 0 }, offs[@to])
 }
 
-pub fn change_lag(observations: Size) -> Size { observations.ceil_div(16) }
+// Pairs observations that are `lag` apart, or a quarter of a stage if that's less, so that one
+// mistake is in few of its spans. A stage's start is only used if it has a single observation,
+// since leaving late would look like a drift.
+pub fn spans_of(seen: [Observation], lag: Size) -> List<Span> {
+  var spans = List<Span>(), first: Size = 0
+  for in_stage in seen.chunks_by(observation => observation.stage.from) {
+    apart = if in_stage.size == 1 { 0 } else { min(lag, max(in_stage.size / 4, 1)) }
+    for to in first + apart..first + in_stage.size {
+      spans.push(Span { from: if apart > 0 { to - apart } else { none }, to })
+    }
+
+    first += in_stage.size
+  }
+
+  spans
+}
+
+// A trend is judged over each sixteenth of the route. A mistake spoils only the few spans that it's
+// in, even if its time is never made up, while a bad odometer is in all of them.
+pub fn trend_spans(seen: [Observation]) -> List<Span> { spans_of(seen, seen.size.ceil_div(16)) }
+
+// How much a deviation changes over each span.
+pub fn changes(offs: [Int], spans: [Span]) -> List<Int> {
+  spans.map(span => {
+    (from, to) = span.ends(offs)
+    (to - from).abs()
+  })
+}
 
 pub fn best_fit(schedule: Schedule, seen: [Observation]) -> Miscalibration {
   var fitter = Fitter {
     schedule,
+    spans: trend_spans(seen),
     points: seen.map(observation => Point { observation, due: schedule.time_at(observation.at) }),
   }
 
@@ -88,7 +120,7 @@ data Fit { error: Miscalibration, misfit: F64 }
 // An observation and its scheduled time. The rest is from the last error that was tried on it.
 data Point { observation: Observation, due: Int, shown_section: Size = 0, residual: Int = 0 }
 
-type Fitter { schedule: read Schedule, points: List<Point> }
+type Fitter { schedule: read Schedule, spans: List<Span>, points: List<Point> }
 
 // Tries each whole percent, and then closes in on the best by halves. Of percents that fit equally
 // well, it takes the lowest. Small ones are tried first, as they're the likeliest to cut others
@@ -119,24 +151,28 @@ fn Fitter.best_fit_for(edit self, habit: Habit) -> Fit {
 // second count by their squares, which averages out the logger's noise. Larger ones count only by
 // their size, so that a mistake doesn't drag the fit.
 fn Fitter.fit(edit self, error: Miscalibration, limit: F64) -> Fit {
-  lag = change_lag(@points.size)
-  var misfit = 0.0
-  for i in 0..@points.size {
-    edit point = @points[i]
-    drift = match error.habit {
-      :by_landmark => point.due * error.ppm / million
-      :by_odometer => {
-        @schedule.time_near(error.shown(point.observation.at), edit point.shown_section) - point.due
-      }
+  var misfit = 0.0, tried: Size = 0
+  for span in @spans {
+    while tried <= span.to {
+      @points[tried].try_error(error, @schedule)
+      tried += 1
     }
 
-    residual = point.observation.off - drift
-    point.residual = residual
-    if i < lag { continue }
-    change = F64(residual - @points[i - lag].residual)
+    before = if span.from is some(from) { @points[from].residual } else { 0 }
+    change = F64(@points[span.to].residual - before)
     misfit += (change * change + 1000.0 * 1000.0).sqrt()
     if misfit > limit { break }
   }
 
   Fit { error, misfit }
+}
+
+inline fn Point.try_error(edit self, error: Miscalibration, schedule: Schedule) {
+  Observation { stage, at, off } = @observation
+  drift = match error.habit {
+    :by_landmark => (@due - stage.scheduled) * error.ppm / million
+    :by_odometer => schedule.time_near(error.shown(stage, at), edit @shown_section) - @due
+  }
+
+  @residual = off - drift
 }
