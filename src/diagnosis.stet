@@ -23,6 +23,9 @@ const wobble = 3000
 // Trends are judged on about this many marks, spread evenly over the route.
 const sample_size = 128
 
+// A day of many stages needs more, since a drift has only one stage to grow in.
+const samples_per_stage = 10
+
 // A block's marks are halved in the search for mistakes, until there are fewer than this.
 const fewest_halved = 8
 
@@ -50,7 +53,7 @@ pub fn diagnose(route: Route, lateness: Lateness) -> Diagnosis? {
 
 // Takes marks evenly from the `timed` ones, with the first and the last.
 fn sample(route: Route, lateness: Lateness, timed: Size) -> List<Observation> {
-  size = min(timed, sample_size)
+  size = min(timed, max(sample_size, samples_per_stage * route.stages.size))
   var sampled = List<Observation>(), block: Size = 0, passed = 0
   for i in 0..size {
     nth = i * (timed - 1) / (size - 1)

@@ -165,6 +165,14 @@ test "a pace that swings all day is neither" {
 }
 
 test "a drift that begins again in each stage is the odometer, even beside lost time" (seed: u64) {
+  expect_staged_drift_is_found(seed)
+}
+
+test "a day of many stages has enough marks sampled in each" {
+  expect_staged_drift_is_found(1_572_896)
+}
+
+fn expect_staged_drift_is_found(seed: u64) {
   var rng = random.new(seed)
   stages = 2 + rng.below(24)
   ppm = (20_000 + rng.below(130_000)) * (2 * rng.below(2) - 1)
@@ -262,19 +270,13 @@ fn plain_diagnose(route: Route, passings: Passings) -> Diagnosis? {
     return Diagnosis { odometer_ppm: none, driving: :steady }
   }
 
-  sampled = plain_sample(seen)
+  sampled = plain_sample(route, seen)
   fit = odometer.best_fit(route.schedule, sampled)
   if explains(fit, route.schedule, sampled, tolerance) {
-    Diagnosis {
-      odometer_ppm: fit.ppm,
-      driving: judge_driving(fit, route.schedule, seen, tolerance),
-    }
+    Diagnosis { odometer_ppm: fit.ppm, driving: judge_driving(fit, route, seen, tolerance) }
   } else {
     accurate = Miscalibration { habit: :by_landmark, ppm: 0 }
-    Diagnosis {
-      odometer_ppm: none,
-      driving: judge_driving(accurate, route.schedule, seen, tolerance),
-    }
+    Diagnosis { odometer_ppm: none, driving: judge_driving(accurate, route, seen, tolerance) }
   }
 }
 
@@ -293,17 +295,18 @@ fn observe(route: Route, passings: Passings) -> List<Observation> {
   seen
 }
 
-fn plain_sample(seen: [Observation]) -> List<Observation> {
-  size = min(seen.size, sample_size)
+fn plain_sample(route: Route, seen: [Observation]) -> List<Observation> {
+  size = min(seen.size, max(sample_size, samples_per_stage * route.stages.size))
   List.filled_by(size, i => seen[i * (seen.size - 1) / (size - 1)])
 }
 
 fn judge_driving(
   fit: Miscalibration,
-  schedule: Schedule,
+  route: Route,
   seen: [Observation],
   tolerance: Int,
 ) -> Driving {
+  schedule = route.schedule
   var stretches = List<Stretch>(), is_off = false, off_marks = 0
   for i, observation in seen {
     drift = if fit.ppm == 0 { 0 } else { fit.drift_at(schedule, observation.stage, observation.at) }
@@ -324,7 +327,7 @@ fn judge_driving(
   if stretches.is_empty() { return :steady }
 
   are_brief = 3 * off_marks <= seen.size
-  residuals = fit.residuals(schedule, plain_sample(seen))
-  spans = odometer.trend_spans(plain_sample(seen))
+  residuals = fit.residuals(schedule, plain_sample(route, seen))
+  spans = odometer.trend_spans(plain_sample(route, seen))
   if are_brief or holds_pace(residuals, spans, tolerance) { :mistakes(stretches) } else { :uneven }
 }
