@@ -80,12 +80,16 @@ pub fn Delays.due_times(self, route: Route) -> List<Time> {
 
 // Writes the due times at the marks from `from` on. `due_times` is the plain version.
 pub simd fn Delays.write_due_times(self, route: Route, stage: Size, from: Size, edit due: [Time]) {
+  require from + due.size <= route.mark_count()
   proved require every i in from..from + due.size { route.stage_of(i) == stage }
   claim every i in 0..due.size { due[i] == @due_at(route, from + i) }
 
   to = from + due.size
   var start = from
   while start < to {
+    invariant from <= start
+      and every i in 0..min(start, to) - from { due[i] == @due_at(route, from + i) }
+
     // The credit is the same up to the next approved delay.
     place = route.mark(start)
     var change = route.schedule.finish + 1
@@ -100,6 +104,8 @@ pub simd fn Delays.write_due_times(self, route: Route, stage: Size, from: Size, 
 
     end = min(to, route.marks_before(change))
     shift = Time(@credit_in(route.stages[stage], place)) - route.stages[stage].scheduled
+    prove every i in start..end { @approved_up_to(route.place_of(i)) == @approved_up_to(place) }
+    prove every i in start..end { @due_at(route, i) == route.due[i] + shift }
     for i, time in route.due[start..end] { due[start - from + i] = Time(time + shift) }
     start = end
   }

@@ -5,7 +5,9 @@ import ./log_spec { a_cut_adds_no_reading, is_log, readings_in }
 import ./penalty { Rules, Tally }
 import ./route { Route }
 import ./score_spec { is_score, left_time, passings_of, reached_time, start_of }
-import ./tally_spec { Passing, total_to }
+import ./stage { Stage, Start }
+import ./tally_spec { Passing, points_at, total_to }
+import ./units { never_reached }
 
 // So two versions of the scoring that both give a score give the same one.
 pub proof fn a_log_has_one_score(
@@ -34,9 +36,10 @@ pub proof fn a_gap_never_helps(
 
   (narrow, wide) = (passings_of(route, delays, full), passings_of(route, delays, gappy))
 
-  // With fewer readings, the times around each mark can only be further apart.
-  prove every i in 0..route.due.size {
-    wide[i].left <= narrow[i].left and wide[i].reached >= narrow[i].reached
+  // With fewer readings, the times around each mark and restart can only be further apart.
+  prove every i in 0..route.due.size { is_as_wide(wide[i], narrow[i]) } by {
+    times_widen(full, gappy, route.place_of(i))
+    start_widens(full, gappy, route.stages[route.stage_of(i)])
   }
 
   wider_costs_more(route.rules, narrow, wide, route.due.size)
@@ -60,7 +63,8 @@ pub proof fn a_cut_never_helps(
   a_gap_never_helps(route, delays, readings_in(full), full_tally, readings_in(cut), cut_tally)
 }
 
-// Two cars that differ only at marks inside neutral zones get the same points.
+// Two cars that differ only at marks inside neutral zones get the same points. A start counts
+// even if its restart is in a zone.
 pub proof fn neutral_marks_never_score(
   route: Route,
   delays: Delays,
@@ -77,6 +81,7 @@ pub proof fn neutral_marks_never_score(
         and reached_time(one, mark) == reached_time(other, mark))
   }
 
+  require every stage in route.stages { start_of(one, stage) == start_of(other, stage) }
   claim one_tally.points() == other_tally.points()
 
   (first, second) = (passings_of(route, delays, one), passings_of(route, delays, other))
@@ -115,6 +120,32 @@ pub proof fn a_mark_is_capped(rules: Rules, passings: [Passing], mark: Size) {
     <= if passings[mark].is_scoring { max(rules.early.cap, rules.late.cap) } else { 0 }
 }
 
+// `wide` allows every time that `narrow` does.
+spec fn is_as_wide(wide: Passing, narrow: Passing) -> Bool {
+  wide.left <= narrow.left
+    and narrow.reached <= wide.reached <= never_reached
+    and is_start_as_wide(wide.start, narrow.start)
+}
+
+spec fn is_start_as_wide(wide: Start?, narrow: Start?) -> Bool {
+  outer = wide else return true
+  narrow is some(inner) and outer.earliest <= inner.earliest and inner.latest <= outer.latest
+}
+
+proof fn times_widen(full: [Reading], gappy: [Reading], place: Int) {
+  require every reading in gappy { full.has(reading) }
+  claim left_time(gappy, place) <= left_time(full, place)
+  claim reached_time(full, place) <= reached_time(gappy, place) <= never_reached
+}
+
+proof fn start_widens(full: [Reading], gappy: [Reading], stage: Stage) {
+  require every reading in gappy { full.has(reading) }
+  claim is_start_as_wide(start_of(gappy, stage), start_of(full, stage))
+
+  times_widen(full, gappy, stage.from)
+  times_widen(full, gappy, stage.from + 1)
+}
+
 proof fn wider_costs_more(rules: Rules, narrow: [Passing], wide: [Passing], marks: Int) {
   require 0 <= marks <= narrow.size == wide.size
   require every i in 0..marks {
@@ -122,18 +153,25 @@ proof fn wider_costs_more(rules: Rules, narrow: [Passing], wide: [Passing], mark
   }
 
   require every i in 0..marks {
-    if narrow[i].is_scoring {
-      wide[i].left <= narrow[i].left and wide[i].reached >= narrow[i].reached
-    }
+    if narrow[i].is_scoring { is_as_wide(wide[i], narrow[i]) }
   }
 
   claim total_to(rules, wide, marks) >= total_to(rules, narrow, marks)
 
-  if marks > 0 { wider_costs_more(rules, narrow, wide, marks - 1) }
+  if marks > 0 {
+    wider_costs_more(rules, narrow, wide, marks - 1)
+    prove points_at(rules, wide, marks - 1) >= points_at(rules, narrow, marks - 1)
+  }
 }
 
 proof fn on_time_is_free(rules: Rules, passings: [Passing], marks: Int) {
-  require every passing in passings { passing.reached <= passing.due <= passing.left }
+  require every passing in passings {
+    passing.start is some(start)
+      and passing.reached < never_reached
+      and passing.reached <= start.earliest + passing.due
+      and start.latest + passing.due <= passing.left
+  }
+
   claim total_to(rules, passings, marks) == 0
 
   if marks > 0 { on_time_is_free(rules, passings, marks - 1) }

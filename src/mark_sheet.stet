@@ -7,6 +7,7 @@ import ./score_spec { Times, passing_at }
 import ./stage { Start, first_start }
 import ./totals { Totals }
 import ./units { Arrival, Time }
+import ./tally_spec
 
 // Marks are tallied this many at a time, while their times are still in the cache.
 const batch_marks = 16 * block_marks
@@ -38,13 +39,24 @@ pub type MarkSheet {
     @times[i].left == @left[i - @totals.marks] and @times[i].reached == @reached[i - @totals.marks]
   }
 
-  claim every i in 0..@totals.marks {
-    @route.stage_of(i) < @starts.size
-      and @totals.done[i] == passing_at(@route, @delays, i, @starts[@route.stage_of(i)], @times[i])
-  }
+  claim are_passings(@route, @delays, @starts, @times, @totals.done)
   claim every method {
     identical(@route, old @route) and identical(@delays, old @delays)
   }
+
+// `done` has the first few marks, with these starts and times.
+spec fn are_passings(
+  route: Route,
+  delays: Delays,
+  starts: [Start?],
+  times: [Times],
+  done: [tally_spec.Passing],
+) -> Bool {
+  done.size <= min(times.size, route.due.size) and every i in 0..done.size {
+    route.stage_of(i) < starts.size
+      and done[i] == passing_at(route, delays, i, starts[route.stage_of(i)], times[i])
+  }
+}
 
 pub fn MarkSheet.new(route: Route, delays: Delays) -> MarkSheet {
   MarkSheet { route, delays, totals: Totals.new(route) }
@@ -105,6 +117,9 @@ fn MarkSheet.tally_waiting(edit self, count: Size) {
   first = @totals.marks
   var from: Size = 0
   while from < count {
+    invariant from <= count and @totals.marks == first + from and identical(@totals.route, @route)
+    invariant are_passings(@route, @delays, @starts, @times, @totals.done)
+
     stage = @route.stage_index(first + from)
     to = min(count, @route.marks_before_stage(stage + 1) - first)
     @delays.write_due_times(@route, stage, first + from, edit @due[from..to])

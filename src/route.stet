@@ -1,7 +1,7 @@
 // A route's stages and marks, with the time that's due at each mark and whether it scores.
 import ./penalty { Rules }
 import ./schedule { Schedule, is_scheduled_time }
-import ./stage { Restart, Stage, first_stage }
+import ./stage { Restart, Stage, are_restarts, first_stage }
 import ./units { Distance, Time, mm_per_meter }
 
 // A neutral zone includes both of its ends.
@@ -32,6 +32,8 @@ pub type Route {
 
 // The first stage is from the start, and the others follow in order, short of the finish.
 spec fn are_stages(schedule: Schedule, stages: [Stage]) -> Bool {
+  opaque
+
   stages.first() == first_stage
     and (every j in 0..stages.size {
       every i in 0..j { stages[i].from < stages[j].from }
@@ -99,10 +101,7 @@ pub fn Route.new(
   restarts: [Restart],
 ) -> Route {
   require schedule.finish > 0
-  proved require every restart in restarts { 0 < restart.at < schedule.finish }
-  proved require every j in 0..restarts.size {
-    every i in 0..j { restarts[i].at < restarts[j].at }
-  }
+  proved require are_restarts(restarts, schedule.finish)
 
   // So the `where` on a Route's sizes never fails. It's kept because optimized tests go by it.
   claim never panics

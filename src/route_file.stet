@@ -3,14 +3,14 @@ import ./input { invalid, parse_fixed, read_km, read_seconds }
 import ./penalty { Cap, Grace, Rate, Rules, Tariff }
 import ./route { Route, Spacing, Zone }
 import ./schedule { Schedule, Speed }
-import ./stage { Interval, Restart, any_time }
+import ./stage { Interval, Restart, RestartPlace, any_time, are_restarts }
 import ./units { Distance, km_text }
 
 // What the lines so far have said.
 type Draft {
   schedule: Schedule,
   zones: List<Zone> = [],
-  restarts: Map<Distance, RestartLine> = Map(),
+  restarts: Map<RestartPlace, RestartLine> = Map(),
   spacing: Spacing? = none,
   early: Tariff? = none,
   late: Tariff? = none,
@@ -46,18 +46,20 @@ pub fn parse(bytes: [u8]) -> Route {
     fail invalid(none, "a neutral zone starts after the finish, which is at km {km_text(finish)}")
   }
 
-  var restarts = List<Restart>()
-  for at, restart in draft.restarts {
-    if at >= finish {
-      fail invalid(restart.line, "a restart must be before the finish, at km {km_text(finish)}")
-    }
-
-    restarts.push(Restart { at, interval: restart.interval })
-  }
-
-  restarts.sort_by(restart => restart.at)
+  restarts = in_order(draft.restarts, finish)
   rules = Rules { early, late, grace: draft.grace else 0 }
   Route.new(rules, draft.schedule, spacing, draft.zones, restarts)
+}
+
+fn in_order(lines: Map<RestartPlace, RestartLine>, finish: Distance) -> List<Restart> {
+  claim if succeeds { are_restarts(result, finish) and result.size == lines.size }
+
+  places = lines.keys()
+  if places.first_where(at => at >= finish) is some(at) {
+    fail invalid(lines[at].line, "a restart must be before the finish, at km {km_text(finish)}")
+  }
+
+  places.sorted().map(at => Restart { at, interval: lines[at].interval })
 }
 
 fn missing(instruction: Instruction) -> input.Invalid {
@@ -107,8 +109,7 @@ fn Draft.add_section(edit self, kmh: Str, km: Str, line: Int) {
 }
 
 fn Draft.add_restart(edit self, km: Str, interval: Interval, line: Int) {
-  at = read_km(km, line)
-  if at == 0 { fail invalid(line, "a restart must be after km 0") }
+  at = RestartPlace.of(read_km(km, line)) else fail invalid(line, "a restart must be after km 0")
   if @restarts.has(at) {
     fail invalid(line, "an earlier line has a restart at this place")
   }

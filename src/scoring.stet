@@ -40,8 +40,13 @@ pub fn score(route: Route, car: Str, log: CarLog, delays: Delays) -> Scorecard {
   due = delays.due_times(route)
   times = log.align(route.marks())
   starts = route.stages.map(stage => log.start(stage))
+  spec passings = passings_of(route, delays, log.readings)
   var totals = Totals.new(route)
   for stage, start in starts {
+    invariant identical(totals.route, route)
+    invariant every i in 0..route.due.size { (i < totals.marks) == (route.stage_of(i) < stage) }
+    invariant every i in 0..totals.marks { totals.done[i] == passings[i] }
+
     (from, to) = (totals.marks, route.marks_before_stage(stage + 1))
     totals.add(stage, Passings {
       start,
@@ -52,7 +57,7 @@ pub fn score(route: Route, car: Str, log: CarLog, delays: Delays) -> Scorecard {
     })
   }
 
-  prove totals.done == passings_of(route, delays, log.readings)
+  prove totals.done == passings
   Scorecard {
     car,
     tally: totals.tally,

@@ -9,8 +9,17 @@ pub type Interval = Int where 1 <= it <= longest_interval
 // Times are whole milliseconds, so this interval rounds nothing.
 pub const any_time: Interval = 1
 
+pub type RestartPlace = Distance where it > 0
+
 // One `restart` line of a route.
-pub data Restart { at: Distance, interval: Interval }
+pub data Restart { at: RestartPlace, interval: Interval }
+
+// They're in order, and short of the finish.
+pub spec fn are_restarts(restarts: [Restart], finish: Int) -> Bool {
+  every j in 0..restarts.size {
+    restarts[j].at < finish and every i in 0..j { restarts[i].at < restarts[j].at }
+  }
+}
 
 // `scheduled` is when the set speeds bring a car to `from`, on a day with no stops.
 pub data Stage { from: Distance, interval: Interval, scheduled: Time }

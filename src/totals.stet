@@ -3,8 +3,8 @@ import ./kernel
 import ./lateness { Lateness }
 import ./penalty { Deviation, Passings, Rules, Tally }
 import ./route { Route }
-import ./score_spec { are_stage_sums }
-import ./tally_spec { Column, Passing, column_sum, is_tally }
+import ./score_spec { are_stage_sums, stage_sum }
+import ./tally_spec { Column, Passing, column_sum, is_tally, total_to }
 
 pub type Totals {
   pub readonly route: read Route,
@@ -14,7 +14,7 @@ pub type Totals {
   pub readonly lateness: Lateness,
   pub readonly done: ProofOnly<List<Passing>> = proof_only([]),
 }
-  claim @done.size == @marks and is_tally(@route.rules, @done, @marks, @tally)
+  claim @done.size == @marks <= @route.due.size and is_tally(@route.rules, @done, @marks, @tally)
   claim are_stage_sums(@route, @done, @marks, @stage_points)
   claim every method { identical(@route, old @route) }
 
@@ -28,11 +28,13 @@ pub fn Totals.new(route: Route) -> Totals {
 
 // Adds the next marks, which all belong to the stage with this index.
 pub fn Totals.add(edit self, stage: Size, passings: Passings) {
+  require @marks + passings.due.size <= @route.mark_count()
   proved require every i in @marks..@marks + passings.due.size { @route.stage_of(i) == stage }
   claim @done == old @done + passings.rows()
 
   batch = kernel.tally(@route.rules, passings)
   proof tallies_join(@route.rules, @done, @tally, passings.rows(), batch)
+  proof stage_sums_join(@route, @done, passings.rows(), stage, @marks + passings.due.size)
   @tally = joined(@tally, batch, @marks)
   @stage_points[stage] += batch.total()
   @done = proof_only(@done + passings.rows())
@@ -85,4 +87,16 @@ proof fn sums_join(rules: Rules, first: [Passing], rest: [Passing], marks: Int) 
   }
 
   if marks > 0 { sums_join(rules, first, rest, marks - 1) }
+}
+
+proof fn stage_sums_join(route: Route, first: [Passing], rest: [Passing], stage: Int, marks: Int) {
+  require 0 <= marks <= first.size + rest.size
+  require every i in first.size..marks { route.stage_of(i) == stage }
+  claim every other: Int {
+    stage_sum(route, first + rest, other, marks)
+      == stage_sum(route, first, other, min(marks, first.size))
+        + if other == stage { total_to(route.rules, rest, marks - first.size) } else { 0 }
+  }
+
+  if marks > 0 { stage_sums_join(route, first, rest, stage, marks - 1) }
 }

@@ -4,9 +4,10 @@ import ./delays { Delays }
 import ./diagnosis { diagnose }
 import ./mark_sheet { MarkSheet, several }
 import ./route { Route }
-import ./score_spec { Times, are_starts, passings_of }
+import ./score_spec { Times, are_starts, passings_of, start_of, times_at }
 import ./scoring { Scorecard }
 import ./units { Arrival, Time, max_distance, never_reached }
+import ./stage
 
 // Before the first reading, the car is at the start.
 const at_start = Reading { time: 0, distance: 0 }
@@ -93,6 +94,7 @@ pub inline fn Tracker.add_in_order(edit self, reading: Reading) {
   proved require @is_up_to_date(), reading.follows(@last)
   claim @is_up_to_date() and @readings == old @readings + [reading]
 
+  proof starts_stand(@sheet.route, @readings, reading, @sheet.starts)
   if reading.distance > @next_restart { @pass_restarts(reading) }
   if reading.distance >= @next_mark {
     @pass_marks(reading)
@@ -142,10 +144,28 @@ pub fn Tracker.next_change(self) -> Int {
   min(if @is_on_mark() { @last_mark + 1 } else { @next_mark }, @next_restart + 1)
 }
 
+// A later reading doesn't change the start of a stage that has been started.
+proof fn starts_stand(route: Route, readings: [Reading], next: Reading, starts: [stage.Start?]) {
+  require are_starts(route, readings, starts), not starts.has(none)
+  require every reading in readings { next.follows(reading) }
+  claim are_starts(route, readings + [next], starts)
+}
+
 fn Tracker.pass_restarts(edit self, reading: Reading) {
+  proved require ends_with(@readings, @last), reading.follows(@last)
+  proved require @knows_its_starts(@readings + [reading]), @last.distance <= @next_restart
+  claim @knows_its_starts(@readings + [reading]) and reading.distance <= @next_restart
+  claim @last == old @last and @readings == old @readings and @sheet.times == old @sheet.times
+  claim @last_mark == old @last_mark and @next_mark == old @next_mark
+
   while @next_restart < reading.distance {
+    invariant @knows_its_starts(@readings + [reading]) and @last.distance <= @next_restart
+
     stage = @sheet.route.stages[@sheet.starts.size]
-    @sheet.add_start(stage.start_between(@last.time, reading.time))
+    start = stage.start_between(@last.time, reading.time)
+    prove stage.from > 0
+    prove start_of(@readings + [reading], stage) == start
+    @sheet.add_start(start)
     @next_restart = restart_after(@sheet.route, @sheet.starts.size)
   }
 }
@@ -221,13 +241,28 @@ pub fn Tracker.finish(edit self, car: Str) -> Scorecard {
     result.is_for(@sheet.route, car, @sheet.delays, old @readings)
   }
 
-  while @sheet.starts.size < @sheet.route.stages.size { @sheet.add_start(none) }
+  while @sheet.starts.size < @sheet.route.stages.size {
+    invariant @sheet.starts.size >= old @sheet.starts.size
+    invariant if is_sound { are_starts(@sheet.route, @readings, @sheet.starts) }
+
+    spec stage = @sheet.route.stages[@sheet.starts.size]
+    prove if is_sound { stage.from > 0 and stage.from >= @next_restart }
+    prove if is_sound { start_of(@readings, stage) is none }
+    @sheet.add_start(none)
+  }
+
   while @sheet.size() < @sheet.route.mark_count() {
     invariant if is_sound {
       @has_passed(old @sheet.times, max_distance + 1, never_reached)
     }
 
     @pass_mark(@last.time, never_reached)
+  }
+
+  prove if is_sound {
+    every i in 0..@sheet.route.due.size {
+      @sheet.times[i] == times_at(@readings, @sheet.route.place_of(i))
+    }
   }
 
   @sheet.tally_the_rest()
