@@ -1,13 +1,18 @@
 // The promises to a crew. They hold of any tally that `is_score`. Nothing here is built.
+part proofs/guarantees
+
 import ./car_log { Reading }
-import ./delays { Delays }
+import ./delays { Delay, Delays }
 import ./log_spec { a_cut_adds_no_reading, is_log, readings_in }
 import ./penalty { Rules, Tally }
 import ./route { Route }
-import ./score_spec { is_score, left_time, passings_of, reached_time, start_of }
-import ./stage { Stage, Start }
+import ./score_spec {
+  are_stage_points, are_stage_sums, is_score, left_time, passings_of, reached_time, stage_sum,
+  start_of,
+}
+import ./stage { Interval, Stage, Start, nearest_multiple }
 import ./tally_spec { Passing, points_at, total_to }
-import ./units { never_reached }
+import ./units { max_time, never_reached }
 
 // So two versions of the scoring that both give a score give the same one.
 pub proof fn a_log_has_one_score(
@@ -43,6 +48,107 @@ pub proof fn a_gap_never_helps(
   }
 
   wider_costs_more(route.rules, narrow, wide, route.due.size)
+}
+
+// Nor does it help in any one stage, even if the readings were those around its restart.
+pub proof fn a_gap_never_helps_a_stage(
+  route: Route,
+  delays: Delays,
+  full: [Reading],
+  full_points: [Int],
+  gappy: [Reading],
+  gappy_points: [Int],
+  stage: Size,
+) {
+  require stage < route.stages.size, are_stage_points(route, delays, full, full_points)
+  require are_stage_points(route, delays, gappy, gappy_points)
+  require every reading in gappy { full.has(reading) }
+  claim gappy_points[stage] >= full_points[stage]
+
+  (narrow, wide) = (passings_of(route, delays, full), passings_of(route, delays, gappy))
+  prove every i in 0..route.due.size {
+    points_at(route.rules, wide, i) >= points_at(route.rules, narrow, i)
+  } by {
+    times_widen(full, gappy, route.place_of(i))
+    start_widens(full, gappy, route.stages[route.stage_of(i)])
+    a_wider_mark_costs_more(route.rules, narrow, wide, i)
+  }
+
+  dearer_marks_make_a_dearer_stage(route, narrow, wide, stage, route.due.size)
+}
+
+pub proof fn stages_add_up_to_the_total(
+  route: Route,
+  delays: Delays,
+  log: [Reading],
+  tally: Tally,
+  points: [Int],
+) {
+  require is_score(route, delays, log, tally), are_stage_points(route, delays, log, points)
+  claim points.sum() == tally.points()
+
+  stage_sums_add_up(route, passings_of(route, delays, log), route.due.size, points)
+}
+
+// A car's whole day, and its points in each stage.
+pub spec data Day { delays: Delays, log: List<Reading>, points: List<Int> }
+
+// Two cars leave a restart and pass that stage's marks alike, with the same delays in it, but one
+// does so any number of intervals later. They get the same points there, whatever else happened.
+pub proof fn nothing_follows_a_car_past_a_restart(
+  route: Route,
+  index: Size,
+  one: Day,
+  other: Day,
+  intervals: Size,
+) {
+  require index < route.stages.size, index > 0 or intervals == 0
+  require are_stage_points(route, one.delays, one.log, one.points)
+  require are_stage_points(route, other.delays, other.log, other.points)
+
+  spec stage = route.stages[index]
+  spec end = route.stages.get(index + 1)?.from else route.schedule.finish
+  spec later = intervals * stage.interval
+
+  require delays_in(one.delays, stage, end) == delays_in(other.delays, stage, end)
+  require left_time(other.log, stage.from) == left_time(one.log, stage.from) + later
+  require reached_time(other.log, stage.from + 1)
+    == put_back(reached_time(one.log, stage.from + 1), later)
+  require every i in 0..route.due.size {
+    mark = route.place_of(i)
+    if stage.from < mark <= end {
+      left_time(other.log, mark) == left_time(one.log, mark) + later
+        and reached_time(other.log, mark) == put_back(reached_time(one.log, mark), later)
+    }
+  }
+
+  claim one.points[index] == other.points[index]
+
+  first = passings_of(route, one.delays, one.log)
+  second = passings_of(route, other.delays, other.log)
+  prove stage.from < end and (stage.from == 0) == (index == 0)
+  a_start_moves_with_its_readings(one.log, other.log, stage, intervals)
+  prove every i in 0..route.due.size {
+    if route.stage_of(i) == index {
+      points_at(route.rules, first, i) == points_at(route.rules, second, i)
+    }
+  } by {
+    prove stage.from < route.place_of(i) <= end
+    credit_is_the_stages_own(one.delays, stage, end, route.place_of(i))
+    credit_is_the_stages_own(other.delays, stage, end, route.place_of(i))
+    a_later_mark_costs_the_same(route.rules, first, second, i, later)
+  }
+
+  dearer_marks_make_a_dearer_stage(route, first, second, index, route.due.size)
+  dearer_marks_make_a_dearer_stage(route, second, first, index, route.due.size)
+}
+
+spec fn delays_in(delays: Delays, stage: Stage, end: Int) -> [Delay] {
+  delays.filed.filter(delay => (stage.from == 0 or stage.from < delay.at) and delay.at <= end)
+}
+
+spec fn put_back(arrival: Int, ms: Int) -> Int {
+  if arrival == never_reached { arrival } else { arrival + ms }
 }
 
 // A log that's cut off after any byte is either refused, or scores no better than the whole.
@@ -118,61 +224,4 @@ pub proof fn a_mark_is_capped(rules: Rules, passings: [Passing], mark: Size) {
   claim 0
     <= total_to(rules, passings, mark + 1) - total_to(rules, passings, mark)
     <= if passings[mark].is_scoring { max(rules.early.cap, rules.late.cap) } else { 0 }
-}
-
-// `wide` allows every time that `narrow` does.
-spec fn is_as_wide(wide: Passing, narrow: Passing) -> Bool {
-  wide.left <= narrow.left
-    and narrow.reached <= wide.reached <= never_reached
-    and is_start_as_wide(wide.start, narrow.start)
-}
-
-spec fn is_start_as_wide(wide: Start?, narrow: Start?) -> Bool {
-  outer = wide else return true
-  narrow is some(inner) and outer.earliest <= inner.earliest and inner.latest <= outer.latest
-}
-
-proof fn times_widen(full: [Reading], gappy: [Reading], place: Int) {
-  require every reading in gappy { full.has(reading) }
-  claim left_time(gappy, place) <= left_time(full, place)
-  claim reached_time(full, place) <= reached_time(gappy, place) <= never_reached
-}
-
-proof fn start_widens(full: [Reading], gappy: [Reading], stage: Stage) {
-  require every reading in gappy { full.has(reading) }
-  claim is_start_as_wide(start_of(gappy, stage), start_of(full, stage))
-
-  times_widen(full, gappy, stage.from)
-  times_widen(full, gappy, stage.from + 1)
-}
-
-proof fn wider_costs_more(rules: Rules, narrow: [Passing], wide: [Passing], marks: Int) {
-  require 0 <= marks <= narrow.size == wide.size
-  require every i in 0..marks {
-    wide[i].due == narrow[i].due and wide[i].is_scoring == narrow[i].is_scoring
-  }
-
-  require every i in 0..marks {
-    if narrow[i].is_scoring { is_as_wide(wide[i], narrow[i]) }
-  }
-
-  claim total_to(rules, wide, marks) >= total_to(rules, narrow, marks)
-
-  if marks > 0 {
-    wider_costs_more(rules, narrow, wide, marks - 1)
-    prove points_at(rules, wide, marks - 1) >= points_at(rules, narrow, marks - 1)
-  }
-}
-
-proof fn on_time_is_free(rules: Rules, passings: [Passing], marks: Int) {
-  require every passing in passings {
-    passing.start is some(start)
-      and passing.reached < never_reached
-      and passing.reached <= start.earliest + passing.due
-      and start.latest + passing.due <= passing.left
-  }
-
-  claim total_to(rules, passings, marks) == 0
-
-  if marks > 0 { on_time_is_free(rules, passings, marks - 1) }
 }

@@ -51,7 +51,9 @@ fn Rally.readings(self, with_lost: Bool) -> List<(Int, Int)> {
   readings
 }
 
-fn Rally.real_total(self, with_lost: Bool) -> Int {
+fn Rally.real_total(self, with_lost: Bool) -> Int { @real_card(with_lost).tally.total() }
+
+fn Rally.real_card(self, with_lost: Bool) -> Scorecard {
   var route_text = "speed 7.2 to 0.01\nspeed 3.6 to 0.021\nmarks every 0.002\ngrace {@grace}\n"
   route_text.add("early {@early_rate} cap {@early_cap}\nlate {@late_rate} cap {@late_cap}\n")
   for (from, length) in @zones {
@@ -77,7 +79,7 @@ fn Rally.real_total(self, with_lost: Bool) -> Int {
   card = log_reader.score_bytes(route, "mg", delays, log_text, 1024)
   expect card == score(route, "mg", log_file.parse(log_text), delays)
   expect card.stage_points.sum() == card.tally.total()
-  card.tally.total()
+  card
 }
 
 fn scheduled(meters: Int) -> Int {
@@ -133,6 +135,27 @@ test "a score matches a slow model, with or without gaps" (rally: Rally) {
 
 test "losing lines of a log never lowers its score" (rally: Rally) {
   expect rally.real_total(with_lost: false) >= rally.real_total(with_lost: true)
+}
+
+// Ticket 0 is in the first 6 meters. The car that's held up stands at the start for a minute, which
+// is a multiple of every interval.
+test "no lost time or credit follows a car past a restart" (drawn: Rally, interval: Few) {
+  standing = Move { half_seconds: 6, meters: 0, is_lost: false }
+  clear = Rally {
+    ..drawn,
+    restarts: drawn.restarts + [(6, interval)],
+    filed: drawn.filed.filter(ticket => ticket != 0),
+  }
+
+  held_up = Rally {
+    ..clear,
+    filed: clear.filed + [0],
+    moves: List.filled(20, standing) + clear.moves,
+  }
+
+  earlier_stages = clear.intervals().keys().count(at => at <= 6)
+  expect held_up.real_card(with_lost: false).stage_points[earlier_stages..]
+    == clear.real_card(with_lost: false).stage_points[earlier_stages..]
 }
 
 test "a punctual car that logs once a second scores nothing" {
