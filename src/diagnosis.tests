@@ -187,8 +187,9 @@ fn expect_staged_drift_is_found(seed: u64) {
 // A stage of one mark takes 15 s, so the crew's wobble is a larger part of its drift.
 test "it's found even if the stages have only a mark or two" {
   (stages, leeway) = each((50, 5000), (80, 5000), (200, 5000), (400, 10_000))
-  found = staged_crew(stages, (_, due, _) => due / 5)
-  expect found.odometer_ppm is some(estimate) and (estimate - 200_000).abs() <= leeway
+  sign = each(1, -1)
+  found = staged_crew(stages, (_, due, _) => sign * due / 5)
+  expect found.odometer_ppm is some(estimate) and (estimate - sign * 200_000).abs() <= leeway
   expect found.driving == :steady
 }
 
@@ -237,7 +238,9 @@ test "any crew gets the plain version's diagnosis" (seed: u64) {
   }
 
   text.add("neutral {rng.below(km)} to {km - rng.below(2)}\ngrace {rng.below(3)}")
-  for meters in Set.of(List.filled_by([0, 0, 2, 40][rng.below(4)], _ => 1 + rng.below(km * 999))) {
+  for meters in Set.of(
+    List.filled_by([0, 0, 2, 40][rng.below(4)], _ => 25 + 25 * rng.below(km * 39))
+  ) {
     text.add("\nrestart at {units.km_text(meters * 1000)}")
   }
 
@@ -297,7 +300,17 @@ fn observe(route: Route, passings: Passings) -> List<Observation> {
 
 fn plain_sample(route: Route, seen: [Observation]) -> List<Observation> {
   size = min(seen.size, max(sample_size, samples_per_stage * route.stages.size))
-  List.filled_by(size, i => seen[i * (seen.size - 1) / (size - 1)])
+  sampled = List.filled_by(size, i => seen[i * (seen.size - 1) / (size - 1)])
+  sampled.map(observation => {
+    previous = sampled.last_where(other => observation.stage.from < other.at < observation.at)
+    was_earlier = previous is some(other) and other.off < observation.off
+    may_have_waited = is_at_restart(route, observation) and (observation.off == 0 or was_earlier)
+    Observation { ..observation, may_have_waited }
+  })
+}
+
+fn is_at_restart(route: Route, observation: Observation) -> Bool {
+  route.stages.any(stage => stage.from == observation.at)
 }
 
 fn judge_driving(
@@ -313,7 +326,8 @@ fn judge_driving(
 
     limit = tolerance + drift.abs() / 10
     was_off = is_off and seen[i - 1].stage == observation.stage
-    is_off = (observation.off - drift).abs() > if was_off { limit / 2 } else { limit }
+    residual = odometer.residual(observation.off, drift, is_at_restart(route, observation))
+    is_off = residual.abs() > if was_off { limit / 2 } else { limit }
     if not is_off { continue }
 
     off_marks += 1

@@ -371,6 +371,25 @@ test "a bad odometer is named though its drift begins again at a restart" with s
   })
 }
 
+// The car gets to the restart 12 s early, and waits on its mark for some of that or for longer.
+test "a low odometer's wait at a restart isn't a mistake, and doesn't skew its percentage"
+    with scenarios {
+  start = each(588, 595, 720)
+  first = List.filled_by(6, i => "{98 * (i + 1)},{i + 1}\n").join("")
+  second = List.filled_by(6, i => "{start + 98 * (i + 1)},{i + 7}\n").join("")
+  with_rally(() => {
+    write_file(
+      "route.txt",
+      "speed 36 to 12\nmarks every 1\nearly 2 cap 60\nlate 1 cap 60\nrestart at 6",
+    )
+    write_file("odo.csv", "{first}{start},6\n{start},6.001\n{second}")
+    expect run_command("route.txt odo.csv").stdout.lines()[6..8] == [
+      "  Looks like a miscalibrated odometer, reading about 2.00% low.",
+      "  Most early: 12 s at km {if start == 588 { 6 } else { 12 }}.",
+    ]
+  })
+}
+
 test "a stretch that's off schedule ends at a restart" with scenarios {
   route = """
     speed 36 to 12

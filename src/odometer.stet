@@ -5,7 +5,13 @@ import ./stage { Stage }
 import ./units { Distance, max_distance }
 
 // A car was `off` milliseconds late at a mark, or early if that's negative.
-pub data Observation { stage: Stage, at: Distance, off: Int }
+pub data Observation { stage: Stage, at: Distance, off: Int, may_have_waited: Bool = false }
+
+// What's left of a deviation once a drift is taken out. A car that's early at a restart may wait on
+// its mark, which hides some or all of that.
+pub inline fn residual(off: Int, drift: Int, may_have_waited: Bool) -> Int {
+  if may_have_waited and drift <= off <= 0 { 0 } else { off - drift }
+}
 
 // How a crew knows where a new set speed begins. If it goes by landmarks, a bad odometer stretches
 // every section's time alike. If it goes by the odometer, it also changes speed in the wrong
@@ -64,7 +70,10 @@ pub fn Miscalibration.drift_range(
 
 // The deviations that are left once this error's drift is taken out.
 pub fn Miscalibration.residuals(self, schedule: Schedule, seen: [Observation]) -> List<Int> {
-  seen.map(observation => observation.off - @drift_at(schedule, observation.stage, observation.at))
+  seen.map(observation => {
+    Observation { stage, at, off, may_have_waited } = observation
+    residual(off, @drift_at(schedule, stage, at), may_have_waited)
+  })
 }
 
 // The indexes of two observations in one stage. If `from` is none, it's from the stage's start.
@@ -168,11 +177,11 @@ fn Fitter.fit(edit self, error: Miscalibration, limit: F64) -> Fit {
 }
 
 inline fn Point.try_error(edit self, error: Miscalibration, schedule: Schedule) {
-  Observation { stage, at, off } = @observation
+  Observation { stage, at, off, may_have_waited } = @observation
   drift = match error.habit {
     :by_landmark => (@due - stage.scheduled) * error.ppm / million
     :by_odometer => schedule.time_near(error.shown(stage, at), edit @shown_section) - @due
   }
 
-  @residual = off - drift
+  @residual = residual(off, drift, may_have_waited)
 }

@@ -201,3 +201,6 @@ pub fn Route.marks_before_stage(self, stage: Size) -> Size {
 
   if stage < @stages.size { @marks_before(@stages[stage].from + 1) } else { @due.size }
 }
+
+// Where the restart is that comes after this many stages.
+pub fn Route.restart_after(self, stages: Size) -> Distance? { @stages.get(stages)?.from }

@@ -66,16 +66,12 @@ spec fn Tracker.knows_its_starts(self, readings: [Reading]) -> Bool {
     and @next_restart == (@sheet.route.stages.get(@sheet.starts.size)?.from else max_distance)
 }
 
-fn restart_after(route: Route, stages: Size) -> Int {
-  route.stages.get(stages)?.from else max_distance
-}
-
 pub fn Tracker.new(route: Route, delays: Delays) -> Tracker {
   claim result.is_up_to_date() and result.readings == [] and result.is_for(route, delays)
 
   Tracker {
     next_mark: route.mark(0),
-    next_restart: restart_after(route, 1),
+    next_restart: route.restart_after(1) else max_distance,
     sheet: MarkSheet.new(route, delays),
   }
 }
@@ -166,7 +162,7 @@ fn Tracker.pass_restarts(edit self, reading: Reading) {
     prove stage.from > 0
     prove start_of(@readings + [reading], stage) == start
     @sheet.add_start(start)
-    @next_restart = restart_after(@sheet.route, @sheet.starts.size)
+    @next_restart = @sheet.route.restart_after(@sheet.starts.size) else max_distance
   }
 }
 
