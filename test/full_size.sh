@@ -49,6 +49,24 @@ expect_line ' retired +5994920 +0 +0 +5994920$'
 expect_line ' absent +23994920 +0 +0 +23994920$'
 expect_line 'miscalibrated odometer, reading about 1.00% high'
 
+# With twenty restarts, lost time only costs in the first stage, and a drift begins again in each.
+{ cat route.txt; seq 480 -24 24 | sed 's/^/restart at /'; } > staged.txt
+"$PROGRAM" staged.txt --delays delays ./*.csv > out
+expect_line '^500 km, 500,000 marks \(100,000 neutral\), 21 stages$'
+expect_line '^ +1 +delayed +0 +0 +0 +0$'
+expect_line ' late +168000 +0 +168000 +0$'
+expect_line '^  Stage 1 from km 0 at 0 s: 168000 points.$'
+expect_line '^  Stage 21 from km 480 at 48007 to 48007.1 s: 0 points.$'
+expect_line '^  Stage 18 from km 408, not started: 1440000 points.$'
+expect_line 'miscalibrated odometer, reading about 1.00% high'
+
+# Every mark can be a stage of its own.
+awk 'BEGIN { for (m = 499999; m > 0; m--) printf "restart at %.3f\n", m / 1000 }' |
+  cat route.txt - > staged.txt
+"$PROGRAM" staged.txt late.csv > out
+expect_line ' late +7 +0 +7 +0$'
+test "$(grep -c '^  Stage ' out)" = 500000
+
 # A log that comes through a pipe gets the same score.
 "$PROGRAM" route.txt gappy.csv | sed 's/gappy/stdin/' > from_file
 cat gappy.csv | "$PROGRAM" route.txt /dev/stdin | cmp - from_file
