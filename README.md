@@ -38,6 +38,8 @@ route, the cars' names or the delays stops the run before the logs are read.
 | `early 2 cap 60` | 2 points for each whole second early, and at most 60 at one mark. |
 | `late 1 cap 60` | The same for being late. |
 | `neutral 6 to 7` | Optional, any number. Marks from km 6 to km 7, inclusive, don't score. |
+| `restart at 8` | Optional, any number, in any order. A new stage begins at km 8, with a fresh clock. |
+| `restart at 8 every 60` | The same, where cars leave on a multiple of 60 seconds. That's from 1 to 3,600. |
 | `grace 1.5` | Optional. The first 1.5 seconds early or late are free. |
 
 A multiple of the spacing that's less than a meter short of the finish isn't a mark. The spacing is rounded
@@ -50,10 +52,10 @@ the club's logger and not the crew's odometer. `logs/7-riley.csv` is the log of 
 The last reading needs a line ending like the others, or the log is refused as one that may be cut off.
 
 **The delays** are one CSV file, with the columns `ticket`, `car`, `km`, `seconds` and `decision`, which is
-`approved` or `rejected`. An approved delay moves that car's schedule back from that km on. A line that
-repeats a ticket for the same car is counted once. `T1` and `t1` are the same ticket.
-Each row is one line. A quoted cell may have commas and doubled quotes, but one that runs over a line break
-is refused, and so is a bare `"` as a ditto mark.
+`approved` or `rejected`. An approved delay moves that car's schedule back from that km to the end
+of its stage. A line that repeats a ticket for the same car is counted once. `T1` and `t1` are the same
+ticket. Each row is one line. A quoted cell may have commas and doubled quotes, but one that runs over a
+line break is refused, and so is a bare `"` as a ditto mark.
 
 ## Scoring
 A mark is charged for the worst time that the log allows: as early as the last reading that isn't past
@@ -65,24 +67,60 @@ in 1,000, where rounding to milliseconds makes it a whole second. `grace 1` prev
 Where those two readings are more than 2 seconds plus the grace apart, the mark's points are shown under
 Gaps. Fewest points wins, and equal totals share a place.
 
+## Restarts
+A restart splits the day into stages, so that one mistake doesn't decide it. On this route, a car that loses
+40 seconds in the first km only pays for that at two marks:
+
+    speed 36 to 4
+    marks every 1
+    early 2 cap 60
+    late 1 cap 60
+    restart at 2 every 60
+
+Its note ends with a line for each stage:
+
+      Stage 1 from km 0 at 0 s: 80 points.
+      Stage 2 from km 2 at 300 s: 0 points.
+
+A restart is after km 0 and before the finish, and may be in a neutral zone. It adds no mark. A mark or a
+delay at its km belongs to the stage that ends there.
+
+The log's clock runs on all day. A car's earliest start is the time of its last reading that isn't past the
+restart, and its latest is that of the next. With `every`, both are rounded to the nearest multiple, half up.
+Earliness is measured from the latest start, and lateness from the earliest. If the two are more than
+2 seconds plus the grace apart, the whole stage is shown under Gaps. If the log never gets past the restart,
+the stage is not started, and each of its scoring marks costs the most that a mark can. So there are limits:
+- **A car must wait at or short of the line.** One reading past it starts the stage. A mark isn't reached
+  while the car waits short of it, so put a neutral zone over any marks where cars queue.
+- **It needs a reading just after leaving,** and one just before. A logger that sleeps while the car stands
+  leaves the whole wait in doubt.
+- **Without `every`, the logger's interval counts twice:** once at the start, and once at the mark.
+
 ## What's proved, and what's tested
 `src/log_spec.stet` says what a log's text means, and `src/score_spec.stet` and `src/tally_spec.stet` what
 its score must be. The fast code that the program runs and the plain version are both proved to give that.
 
 Proved, for every log and list of delays, and for every route once its lines have been read:
-- A car's points in each column, its worst deviations and its credit are those that the rules give for the
-  text of its log, and so exactly the plain version's. A log is refused if it has a mistake, and only then.
-  Both assume that the file doesn't change while it's read.
+- A car's points in each column and each stage, its starts, its worst deviations and its credit are those
+  that the rules give for the text of its log, and so exactly the plain version's. A log is refused if it
+  has a mistake, and only then. Both assume that the file doesn't change while it's read.
 - If bad logs stop a run, each log that can be read is still judged in that way. Printing their names is
   only tested.
 - The marks are at the finish, and at each multiple of the spacing that's a meter or more before it. No two
-  are less than a meter apart. Each is due when the set speeds bring a car there, plus that car's approved
-  delays so far.
+  are less than a meter apart. Each is due when the set speeds bring a car there from its start in that
+  stage, plus that car's approved delays so far in the stage.
+- A car's stages' points add up to its total.
+- Two cars with the same delays in a stage, whose logs give the same times at its restart and its marks, get
+  the same points there, whatever happened in other stages. That still holds if one does it all later, by
+  any time, or with `every`, by any multiple.
 - A mark adds from 0 points up to the larger cap.
-- A car's times at marks inside a neutral zone have no effect on its total.
-- Removing any whole readings from a log never lowers its total. A log that's cut off at any point is
-  either refused, or scores no better. A line whose digits were edited can't be told from a true one.
-- A car that's logged on every mark at the moment it's due pays nothing.
+- A car's times at marks inside a neutral zone have no effect on its total. Its start at a restart there
+  does count.
+- Removing any whole readings from a log never lowers its total, or its points in any stage. A log that's
+  cut off at any point is either refused, or scores no better. A line whose digits were edited can't be told
+  from a true one.
+- A car that's logged on every mark at the moment it's due pays nothing, if its two starts in each stage
+  are equal.
 - If the delays file is accepted, each of its lines but the header and the empty ones is on file as a delay.
   Its car, its decision, its km to the millimeter and its seconds are those in that line's cells. Splitting
   a line into cells and finding their columns are only tested.
@@ -110,6 +148,7 @@ Only tested:
 `bench/club_day.sh DIR` writes a large club's long day: 200 cars that each log ten times a second for ten
 hours (1.2 GB), with 50,000 marks. On four cores with AVX-512, and the files in the system's cache, that's
 scored in 0.07 s and 4.6 MB. Just reading the files takes 0.05 s. With AVX2 it takes 0.08 s.
+Twenty restarts add less than a tenth to that.
 
 It's quickest when a logger writes a fixed number of places and no spaces. Such lines are checked as text,
 64 bytes at a time, and only the times beside each mark are read as numbers. That takes about twice as
