@@ -7,8 +7,7 @@ import ./log_spec { a_cut_adds_no_reading, is_log, readings_in }
 import ./penalty { Rules, Tally }
 import ./route { Route }
 import ./score_spec {
-  are_stage_points, are_stage_sums, is_score, left_time, passings_of, reached_time, stage_sum,
-  start_of,
+  are_stage_points, are_stage_sums, is_score, left_time, passings_of, reached_time, start_of,
 }
 import ./stage { Interval, Stage, Start, nearest_multiple }
 import ./tally_spec { Passing, points_at, total_to }
@@ -73,8 +72,6 @@ pub proof fn a_gap_never_helps_a_stage(
     start_widens(full, gappy, route.stages[route.stage_of(i)])
     a_wider_mark_costs_more(route.rules, narrow, wide, i)
   }
-
-  dearer_marks_make_a_dearer_stage(route, narrow, wide, stage, route.due.size)
 }
 
 pub proof fn stages_add_up_to_the_total(
@@ -126,21 +123,16 @@ pub proof fn nothing_follows_a_car_past_a_restart(
 
   first = passings_of(route, one.delays, one.log)
   second = passings_of(route, other.delays, other.log)
-  prove stage.from < end and (stage.from == 0) == (index == 0)
   a_start_moves_with_its_readings(one.log, other.log, stage, intervals)
   prove every i in 0..route.due.size {
     if route.stage_of(i) == index {
       points_at(route.rules, first, i) == points_at(route.rules, second, i)
     }
   } by {
-    prove stage.from < route.place_of(i) <= end
     credit_is_the_stages_own(one.delays, stage, end, route.place_of(i))
     credit_is_the_stages_own(other.delays, stage, end, route.place_of(i))
     a_later_mark_costs_the_same(route.rules, first, second, i, later)
   }
-
-  dearer_marks_make_a_dearer_stage(route, first, second, index, route.due.size)
-  dearer_marks_make_a_dearer_stage(route, second, first, index, route.due.size)
 }
 
 spec fn delays_in(delays: Delays, stage: Stage, end: Int) -> [Delay] {

@@ -118,7 +118,6 @@ fn MarkSheet.tally_waiting(edit self, count: Size) {
   var from: Size = 0
   while from < count {
     invariant from <= count and @totals.marks == first + from and identical(@totals.route, @route)
-    invariant are_passings(@route, @delays, @starts, @times, @totals.done)
 
     stage = @route.stage_index(first + from)
     to = min(count, @route.marks_before_stage(stage + 1) - first)

@@ -159,7 +159,6 @@ fn Tracker.pass_restarts(edit self, reading: Reading) {
 
     stage = @sheet.route.stages[@sheet.starts.size]
     start = stage.start_between(@last.time, reading.time)
-    prove stage.from > 0
     prove start_of(@readings + [reading], stage) == start
     @sheet.add_start(start)
     @next_restart = @sheet.route.restart_after(@sheet.starts.size) else max_distance
@@ -238,12 +237,8 @@ pub fn Tracker.finish(edit self, car: Str) -> Scorecard {
   }
 
   while @sheet.starts.size < @sheet.route.stages.size {
-    invariant @sheet.starts.size >= old @sheet.starts.size
     invariant if is_sound { are_starts(@sheet.route, @readings, @sheet.starts) }
 
-    spec stage = @sheet.route.stages[@sheet.starts.size]
-    prove if is_sound { stage.from > 0 and stage.from >= @next_restart }
-    prove if is_sound { start_of(@readings, stage) is none }
     @sheet.add_start(none)
   }
 

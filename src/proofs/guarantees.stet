@@ -22,9 +22,6 @@ proof fn times_widen(full: [Reading], gappy: [Reading], place: Int) {
 proof fn start_widens(full: [Reading], gappy: [Reading], stage: Stage) {
   require every reading in gappy { full.has(reading) }
   claim is_start_as_wide(start_of(gappy, stage), start_of(full, stage))
-
-  times_widen(full, gappy, stage.from)
-  times_widen(full, gappy, stage.from + 1)
 }
 
 proof fn a_wider_mark_costs_more(rules: Rules, narrow: [Passing], wide: [Passing], mark: Int) {
@@ -63,26 +60,6 @@ proof fn on_time_is_free(rules: Rules, passings: [Passing], marks: Int) {
   claim total_to(rules, passings, marks) == 0
 
   if marks > 0 { on_time_is_free(rules, passings, marks - 1) }
-}
-
-proof fn dearer_marks_make_a_dearer_stage(
-  route: Route,
-  cheap: [Passing],
-  dear: [Passing],
-  stage: Int,
-  marks: Int,
-) {
-  require every i in 0..marks {
-    if route.stage_of(i) == stage {
-      points_at(route.rules, dear, i) >= points_at(route.rules, cheap, i)
-    }
-  }
-
-  claim stage_sum(route, dear, stage, marks) >= stage_sum(route, cheap, stage, marks)
-
-  if marks > 0 {
-    dearer_marks_make_a_dearer_stage(route, cheap, dear, stage, marks - 1)
-  }
 }
 
 proof fn stage_sums_add_up(route: Route, passings: [Passing], marks: Int, points: [Int]) {
