@@ -148,7 +148,7 @@ Only tested:
 `bench/club_day.sh DIR` writes a large club's long day: 200 cars that each log ten times a second for ten
 hours (1.2 GB), with 50,000 marks. On four cores with AVX-512, and the files in the system's cache, that's
 scored in 0.07 s and 4.6 MB. Just reading the files takes 0.05 s. With AVX2 it takes 0.08 s.
-Twenty restarts add less than a tenth to that.
+Twenty restarts add up to a tenth to that.
 
 It's quickest when a logger writes a fixed number of places and no spaces. Such lines are checked as text,
 64 bytes at a time, and only the times beside each mark are read as numbers. That takes about twice as
