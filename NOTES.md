@@ -1,9 +1,15 @@
 # Notes
 
 ## Open questions
-- Should a scoring mark at a restart's km cost a car that waits short of the line? It belongs to the stage
-  that ends there, and the log only reaches it as the car leaves, so today the wait is charged as lateness
-  there, and at any other mark between the car and the line. A neutral zone over the queue prevents that.
+- Is it right that a log which could hide a wait in the overshoot leaves the start in doubt? The ticket for
+  `overshoot` starts such a car from the line, or from its last logged wait. But then a crew that waited and
+  drove too fast could delete its wait and score better, against rules 5 and 12. So those rules are kept:
+  - If the readings on either side of a place in the overshoot are 5 s or more apart, the car may have waited
+    there. Its latest start is the first reading past the last such place. Its earliest is the ticket's.
+  - A log that ends anywhere in the overshoot may have ended in a wait, so the stage is not started.
+
+  This can cost an honest crew whose logger takes 2.5 s or more between readings, or that logs each second
+  and stands there for 3 or 4 s.
 
 ## Rules that must always hold
 1. My penalty is a whole number, and exactly what the plain version of the scoring gives.
@@ -19,6 +25,9 @@
     credit follows me past a restart.
 11. My stages' points add up to my total.
 12. Nobody gains by losing or deleting readings around a restart.
+13. If I wait within the overshoot, I get the same start as a car that waits on the line and leaves with me,
+    unless one of our logs could hide a later wait there (see the open question).
+14. A route with no overshoot, or one of 0, starts every car from the line, and is scored no slower for it.
 
 ## Other rules
 - Times are rounded to milliseconds, distances to millimeters and speeds to 0.001 km/h, half up.
@@ -48,6 +57,11 @@
 - A restart's `every` may have a fraction, like any other time. Restarts are at one place only if they're at
   the same millimeter, and then the later line is refused.
 - A restart that's at or after the finish is only named once the route's other lines are accepted.
+- Waiting short of a scoring mark is lateness there, even if the mark is on a restart's line.
+- A wait is two readings at the same millimeter, 5 s or more apart. A car that creeps isn't waiting.
+- An overshoot is rounded to the millimeter before it's checked. On a route with no restart it does nothing.
+  One that reaches the next restart or the finish is only named once the route's other lines are accepted.
+- A mark between a restart's line and a car's wait is passed early, and advice may call that a mistake.
 - Each stage's start is taken from the log alone, even if `every` rounds it to before the car arrived.
 - A side whose rate is 0 costs nothing, even in a stage that's not started.
 - The clock runs in a neutral zone. The set speed still applies there, and time that's lost inside a zone
