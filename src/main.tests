@@ -446,6 +446,26 @@ test "a restart at the finish is refused by its line" with scenarios {
   })
 }
 
+// Four lines of a route, whose marks are 100 seconds apart.
+const four_km = "speed 36 to 4\nmarks every 1\nearly 2 cap 60\nlate 1 cap 60\n"
+
+test "an overshoot that's too long is refused by its line" with scenarios {
+  (lines, problem) = each(
+    ("restart at 2\novershoot 0.101\n", "6: the overshoot must be from 0 to 0.1 km"),
+    (
+      "overshoot 0.05\nrestart at 2.05\nrestart at 2\n",
+      "5: the overshoot reaches from the restart at km 2 to the next one",
+    ),
+  )
+
+  with_rally(() => {
+    write_file("route.txt", four_km + lines)
+    write_file("mg.csv", "100,1\n")
+    expect run_command("route.txt mg.csv")
+      == CommandResult { exit_code: 1, stderr: "rally: route.txt:{problem}\n" }
+  })
+}
+
 test "any rally's standings and notes match a slow model" (seed: u64) with scenarios {
   rally = Rally.of_seed(seed)
   with_rally(() => {
@@ -546,7 +566,10 @@ test "every bad log is named, in the order of the command line, and no good one"
 
 test "a bad route, name or delay stops the run before the logs are read" with scenarios {
   (arguments, problem) = each(
-    ("bad.csv", "bad.csv:1: expected speed, marks, neutral, restart, early, late or grace"),
+    (
+      "bad.csv",
+      "bad.csv:1: expected speed, marks, neutral, restart, overshoot, early, late or grace",
+    ),
     ("route.txt old/x.csv", "x.csv: car x already has a log"),
     ("route.txt --delays bad.csv", "bad.csv: the header has no 'ticket' column"),
   )

@@ -1,7 +1,7 @@
 // A route's stages and marks, with the time that's due at each mark and whether it scores.
 import ./penalty { Rules }
 import ./schedule { Schedule, is_scheduled_time }
-import ./stage { Restart, Stage, are_restarts, first_stage }
+import ./stage { Overshoot, Restart, Stage, are_restarts, first_stage }
 import ./units { Distance, Time, mm_per_meter }
 
 // A neutral zone includes both of its ends.
@@ -30,16 +30,17 @@ pub type Route {
   claim every i in 0..@due.size { @is_scoring[i] == is_outside(@zones, @place_of(i)) }
   claim @stages.size > 0 and are_stages(@schedule, @stages)
 
-// The first stage is from the start, and the others follow in order, short of the finish.
+// The first stage is from the start, and the others follow in order. Each one's overshoot ends
+// short of the next and of the finish.
 spec fn are_stages(schedule: Schedule, stages: [Stage]) -> Bool {
   opaque
 
   stages.first() == first_stage
     and (every j in 0..stages.size {
-      every i in 0..j { stages[i].from < stages[j].from }
+      every i in 0..j { stages[i].overshoot_end() < stages[j].from }
     })
     and every i in 1..stages.size {
-      stages[i].from < schedule.finish
+      stages[i].overshoot_end() < schedule.finish
         and is_scheduled_time(schedule.legs, stages[i].from, stages[i].scheduled)
     }
 }
@@ -99,9 +100,10 @@ pub fn Route.new(
   spacing: Spacing,
   take zones: List<Zone>,
   restarts: [Restart],
+  overshoot: Overshoot = 0,
 ) -> Route {
   require schedule.finish > 0
-  proved require are_restarts(restarts, schedule.finish)
+  proved require are_restarts(restarts, overshoot, schedule.finish)
 
   // So the `where` on a Route's sizes never fails. It's kept because optimized tests go by it.
   claim never panics
@@ -109,7 +111,8 @@ pub fn Route.new(
   claim identical(result.schedule, old schedule)
   claim result.stages.size == restarts.size + 1
   claim every i, restart in restarts {
-    result.stages[i + 1].from == restart.at and result.stages[i + 1].interval == restart.interval
+    stage = result.stages[i + 1]
+    stage.from == restart.at and stage.interval == restart.interval and stage.overshoot == overshoot
   }
 
   finish = schedule.finish
@@ -122,14 +125,14 @@ pub fn Route.new(
     if from < to { is_scoring[from..to].fill(false) }
   }
 
-  stages = [first_stage] + restarts.map(restart => stage_from(schedule, restart))
+  stages = [first_stage] + restarts.map(restart => stage_from(schedule, restart, overshoot))
   Route { rules, schedule, zones, stages, spacing, due, is_scoring }
 }
 
-fn stage_from(schedule: Schedule, restart: Restart) -> Stage {
+fn stage_from(schedule: Schedule, restart: Restart, overshoot: Overshoot) -> Stage {
   var section: Size = 0
   scheduled = Time(schedule.time_near(restart.at, edit section))
-  Stage { from: restart.at, interval: restart.interval, scheduled }
+  Stage { from: restart.at, interval: restart.interval, scheduled, overshoot }
 }
 
 fn scheduled_times(schedule: Schedule, spacing: Spacing, count: Size) -> List<Time> {

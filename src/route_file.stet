@@ -3,7 +3,7 @@ import ./input { invalid, parse_fixed, read_km, read_seconds }
 import ./penalty { Cap, Grace, Rate, Rules, Tariff }
 import ./route { Route, Spacing, Zone }
 import ./schedule { Schedule, Speed }
-import ./stage { Interval, Restart, RestartPlace, any_time, are_restarts }
+import ./stage { Interval, Overshoot, Restart, RestartPlace, any_time, are_restarts }
 import ./units { Distance, km_text }
 
 // What the lines so far have said.
@@ -11,6 +11,7 @@ type Draft {
   schedule: Schedule,
   zones: List<Zone> = [],
   restarts: Map<RestartPlace, RestartLine> = Map(),
+  overshoot: OvershootLine? = none,
   spacing: Spacing? = none,
   early: Tariff? = none,
   late: Tariff? = none,
@@ -18,12 +19,14 @@ type Draft {
 }
 
 data RestartLine { interval: Interval, line: Int }
+data OvershootLine { length: Overshoot, line: Int }
 
 table Instruction | form: Str {
   speed           | "speed KMH to KM"
   marks           | "marks every KM"
   neutral         | "neutral KM to KM"
   restart         | "restart at KM [every SECONDS]"
+  overshoot       | "overshoot KM"
   early           | "early POINTS cap POINTS"
   late            | "late POINTS cap POINTS"
   grace           | "grace SECONDS"
@@ -47,12 +50,15 @@ pub fn parse(bytes: [u8]) -> Route {
   }
 
   restarts = in_order(draft.restarts, finish)
+  if draft.overshoot is some(overshoot) { overshoot.check_fits(restarts, finish) }
   rules = Rules { early, late, grace: draft.grace else 0 }
-  Route.new(rules, draft.schedule, spacing, draft.zones, restarts)
+  Route.new(rules, draft.schedule, spacing, draft.zones, restarts, draft.overshoot?.length else 0)
 }
 
 fn in_order(lines: Map<RestartPlace, RestartLine>, finish: Distance) -> List<Restart> {
-  claim if succeeds { are_restarts(result, finish) and result.size == lines.size }
+  claim if succeeds {
+    are_restarts(result, 0, finish) and result.size == lines.size
+  }
 
   places = lines.keys()
   if places.first_where(at => at >= finish) is some(at) {
@@ -60,6 +66,21 @@ fn in_order(lines: Map<RestartPlace, RestartLine>, finish: Distance) -> List<Res
   }
 
   places.sorted().map(at => Restart { at, interval: lines[at].interval })
+}
+
+fn OvershootLine.check_fits(self, restarts: [Restart], finish: Distance) {
+  proved require are_restarts(restarts, 0, finish)
+  claim succeeds == are_restarts(restarts, @length, finish)
+
+  for i, restart in restarts {
+    next = restarts.get(i + 1)?.at
+    if restart.at + @length < (next else finish) { continue }
+    reached = if next is none { "the finish" } else { "the next one" }
+    fail invalid(
+      @line,
+      "the overshoot reaches from the restart at km {km_text(restart.at)} to {reached}",
+    )
+  }
 }
 
 fn missing(instruction: Instruction) -> input.Invalid {
@@ -76,6 +97,10 @@ fn Draft.add(edit self, words: [Str], line: Int) {
     }
     ["restart", "at", km] => @add_restart(km, any_time, line)
     ["restart", "at", km, "every", seconds] => @add_restart(km, read_interval(seconds, line), line)
+    ["overshoot", km] => {
+      length = parse_overshoot(km) else fail invalid(line, "the overshoot must be from 0 to 0.1 km")
+      set_once(edit @overshoot, OvershootLine { length, line }, line)
+    }
     ["marks", "every", km] => {
       spacing = Spacing.of(read_km(km, line))
         else fail invalid(line, "marks must be at least 0.001 km apart")
@@ -89,8 +114,10 @@ fn Draft.add(edit self, words: [Str], line: Int) {
       set_once(edit @grace, grace, line)
     }
     else => {
-      instruction = Instruction.from_name(words[0])
-        else fail invalid(line, "expected speed, marks, neutral, restart, early, late or grace")
+      instruction = Instruction.from_name(words[0]) else fail invalid(
+        line,
+        "expected speed, marks, neutral, restart, overshoot, early, late or grace",
+      )
       fail invalid(line, "expected '{instruction.form}'")
     }
   }
@@ -124,6 +151,8 @@ fn read_interval(seconds: Str, line: Int) -> Interval {
 
   fail invalid(line, "cars must leave every 1 to 3600 seconds")
 }
+
+fn parse_overshoot(km: Str) -> Overshoot? { Overshoot.of(try parse_fixed(km, 6)) }
 
 fn parse_speed(kmh: Str) -> Speed? { Speed.of(try parse_fixed(kmh, 3)) }
 

@@ -42,13 +42,23 @@ test "a second restart at one place is refused" {
     == "3: an earlier line has a restart at this place"
 }
 
+test "an overshoot is for every restart, and not for the day's start" {
+  route = parse("restart at 0.005\novershoot 0.01\n{sample}\nrestart at 3")
+  expect route.stages.map(stage => stage.overshoot_end()) == [0, 15_000, 3_010_000]
+  expect parse("{sample}\novershoot 0.1").stages == parse(sample).stages
+}
+
+test "a second overshoot is refused, even if it's the same" {
+  expect problem("overshoot 0\novershoot 0\n{sample}") == "2: an earlier line has already set this"
+}
+
 test "a file from Windows is read" {
   expect parse("\u{feff}" + sample.replace("\n", "\r\n") + "\r\ngrace 1.5\r\n").rules.grace == 1500
 }
 
 test "a bad line is refused by its number" {
   (line, expected) = each(
-    ("sped 50 to 9", "expected speed, marks, neutral, restart, early, late or grace"),
+    ("sped 50 to 9", "expected speed, marks, neutral, restart, overshoot, early, late or grace"),
     ("speed 50 9", "expected 'speed KMH to KM'"),
     ("speed 0 to 9", "a speed must be from 0.001 to 1000 km/h"),
     ("speed 50 to 4.5", "this section must end after km 4.5"),
@@ -61,6 +71,14 @@ test "a bad line is refused by its number" {
     ("restart at 9\nrestart at 5", "a restart must be before the finish, at km 4.5"),
     ("restart at 2 every 0", "cars must leave every 1 to 3600 seconds"),
     ("restart at 2 every minute", "cars must leave every 1 to 3600 seconds"),
+    ("overshoot", "expected 'overshoot KM'"),
+    ("overshoot 0.101", "the overshoot must be from 0 to 0.1 km"),
+    ("overshoot -0.01", "the overshoot must be from 0 to 0.1 km"),
+    ("overshoot 10m", "the overshoot must be from 0 to 0.1 km"),
+    (
+      "overshoot 0.1\nrestart at 4.4",
+      "the overshoot reaches from the restart at km 4.4 to the finish",
+    ),
     ("marks every 0", "marks must be at least 0.001 km apart"),
     ("late 1 cap 40", "an earlier line has already set this"),
     (
@@ -87,6 +105,9 @@ test "a route may go up to each limit, and not past it" {
     ("neutral 2 to 3", "restart at N", "4.499999", "4.4999995"),
     ("neutral 2 to 3", "restart at 2 every N", "1", "0.999"),
     ("neutral 2 to 3", "restart at 2 every N", "3600", "3600.001"),
+    ("neutral 2 to 3", "overshoot N", "0.1", "0.100001"),
+    ("neutral 2 to 3", "overshoot N\nrestart at 2.05\nrestart at 2", "0.049999", "0.05"),
+    ("neutral 2 to 3", "restart at 1\nrestart at 4.45\novershoot N", "0.049999", "0.05"),
   )
 
   expect parse(sample.replace(line, form.replace("N", last))) succeeds

@@ -1,5 +1,5 @@
 // A stage is a part of the day that has its own clock.
-import ./units { Distance, Time, max_time }
+import ./units { Distance, Time, max_time, mm_per_meter }
 
 const longest_interval = 3_600_000
 
@@ -14,15 +14,22 @@ pub type RestartPlace = Distance where it > 0
 // One `restart` line of a route.
 pub data Restart { at: RestartPlace, interval: Interval }
 
-// They're in order, and short of the finish.
-pub spec fn are_restarts(restarts: [Restart], finish: Int) -> Bool {
+// A car may wait up to this many millimeters past a restart's line.
+pub type Overshoot = i32 where 0 <= it <= 100 * mm_per_meter
+
+// They're in order, and each one's overshoot ends short of the next and of the finish.
+pub spec fn are_restarts(restarts: [Restart], overshoot: Overshoot, finish: Int) -> Bool {
   every j in 0..restarts.size {
-    restarts[j].at < finish and every i in 0..j { restarts[i].at < restarts[j].at }
+    restarts[j].at + overshoot < finish
+      and every i in 0..j { restarts[i].at + overshoot < restarts[j].at }
   }
 }
 
 // `scheduled` is when the set speeds bring a car to `from`, on a day with no stops.
-pub data Stage { from: Distance, interval: Interval, scheduled: Time }
+pub data Stage { from: Distance, interval: Interval, scheduled: Time, overshoot: Overshoot = 0 }
+
+// The last place at which a car may wait for its start.
+pub fn Stage.overshoot_end(self) -> Int { @from + @overshoot }
 
 pub const first_stage = Stage { from: 0, interval: any_time, scheduled: 0 }
 
