@@ -1,7 +1,7 @@
 // A car's log of time and distance, and what it shows about when the car passed each mark.
 import ./input { invalid }
-import ./score_spec { start_of }
-import ./stage { Stage, Start, first_start }
+import ./score_spec { left_time, reached_time, start_of }
+import ./stage { Stage, Start, first_start, shortest_wait }
 import ./units { Arrival, Distance, Time, never_reached }
 
 pub data Reading { time: Time, distance: Distance }
@@ -79,12 +79,32 @@ pub fn CarLog.align(self, marks: [Distance]) -> Alignment {
   Alignment { left, reached }
 }
 
-// Returns none if the log never gets past the stage's restart.
+// Returns none if the log never gets past the stage's restart and its overshoot.
 pub fn CarLog.start(self, stage: Stage) -> Start? {
   claim result == start_of(@readings, stage)
 
   if stage.from == 0 { return first_start }
-  not_past = @readings.partition_point(reading => reading.distance <= stage.from)
-  after = try @readings.get(not_past)
-  stage.start_between(if not_past == 0 { 0 } else { @readings[not_past - 1].time }, after.time)
+  var earliest = @left(stage.from), latest = @reached(stage.from + 1)
+  for reading in @readings {
+    at = reading.distance
+    if not (stage.from < at <= stage.overshoot_end()) { continue }
+    if @left(at) - @reached(at) >= shortest_wait { earliest = @left(at) }
+    if @reached(at + 1) - @left(at - 1) >= shortest_wait { latest = @reached(at + 1) }
+  }
+
+  stage.start_between(earliest, try Time.of(latest))
+}
+
+fn CarLog.left(self, place: Int) -> Time {
+  claim result == left_time(@readings, place)
+
+  not_past = @readings.partition_point(reading => reading.distance <= place)
+  if not_past == 0 { 0 } else { @readings[not_past - 1].time }
+}
+
+fn CarLog.reached(self, place: Int) -> Arrival {
+  claim result == reached_time(@readings, place)
+
+  short = @readings.partition_point(reading => reading.distance < place)
+  if short == @readings.size { never_reached } else { @readings[short].time }
 }

@@ -5,7 +5,7 @@ import ./penalty { Tally }
 import ./route { Route, is_outside }
 import ./stage { Stage, Start, StartTime, first_start, nearest_multiple }
 import ./tally_spec { Passing, is_tally, points_at }
-import ./units { never_reached }
+import ./units { max_time, never_reached }
 
 pub spec fn is_score(route: Route, delays: Delays, readings: [Reading], tally: Tally) -> Bool {
   is_tally(route.rules, passings_of(route, delays, readings), route.due.size, tally)
@@ -68,15 +68,44 @@ pub spec fn times_at(readings: [Reading], place: Int) -> Times {
   Times { left: left_time(readings, place), reached: reached_time(readings, place) }
 }
 
-// This is none if the log never gets past the stage's restart.
+// This is none if the log never gets past the stage's restart and its overshoot.
 pub spec fn start_of(readings: [Reading], stage: Stage) -> Start? {
   if stage.from == 0 { return first_start }
-  past = reached_time(readings, stage.from + 1)
-  if past == never_reached { return none }
+  earliest = earliest_start(readings, stage.from, stage.from + stage.overshoot)
+  latest = latest_start(readings, stage.from, stage.from + stage.overshoot)
+  if latest == never_reached { return none }
   Start {
-    earliest: StartTime(nearest_multiple(left_time(readings, stage.from), stage.interval)),
-    latest: StartTime(nearest_multiple(past, stage.interval)),
+    earliest: StartTime(nearest_multiple(earliest, stage.interval)),
+    latest: StartTime(nearest_multiple(latest, stage.interval)),
   }
+}
+
+// The log shows that the car stood at this place for 5 seconds or more.
+pub spec fn waits_at(readings: [Reading], place: Int) -> Bool {
+  left_time(readings, place) - reached_time(readings, place) >= 5000
+}
+
+// The log leaves time for a wait at this place, whose readings may have been lost.
+pub spec fn may_wait_at(readings: [Reading], place: Int) -> Bool {
+  reached_time(readings, place + 1) - left_time(readings, place - 1) >= 5000
+}
+
+// The last reading of the car's last wait after `line` and up to `end`. If there's no such wait,
+// it's the last that isn't past the line.
+pub spec fn earliest_start(readings: [Reading], line: Int, end: Int) -> Int {
+  claim 0 <= result <= max_time
+
+  if end <= line or waits_at(readings, end) { return left_time(readings, end) }
+  earliest_start(readings, line, end - 1)
+}
+
+// The first reading past that wait, or past a later one that the log could hide. If only logged
+// waits counted, a crew could choose an earlier start by deleting one.
+pub spec fn latest_start(readings: [Reading], line: Int, end: Int) -> Int {
+  claim 0 <= result <= max_time or result == never_reached
+
+  if end <= line or may_wait_at(readings, end) { return reached_time(readings, end + 1) }
+  latest_start(readings, line, end - 1)
 }
 
 // `starts` are those of the route's first few stages.

@@ -17,6 +17,9 @@ pub data Restart { at: RestartPlace, interval: Interval }
 // A car may wait up to this many millimeters past a restart's line.
 pub type Overshoot = i32 where 0 <= it <= 100 * mm_per_meter
 
+// A car waits if it stands at one distance for this many milliseconds.
+pub const shortest_wait = 5000
+
 // They're in order, and each one's overshoot ends short of the next and of the finish.
 pub spec fn are_restarts(restarts: [Restart], overshoot: Overshoot, finish: Int) -> Bool {
   every j in 0..restarts.size {
@@ -41,7 +44,7 @@ pub data Start { earliest: StartTime, latest: StartTime }
 
 pub const first_start = Start { earliest: 0, latest: 0 }
 
-// `before` is the time of the last reading that isn't past `@from`, and `after` that of the next.
+// The car set off between readings at these two times.
 pub fn Stage.start_between(self, before: Time, after: Time) -> Start {
   claim result.earliest == nearest_multiple(before, @interval)
   claim result.latest == nearest_multiple(after, @interval)
