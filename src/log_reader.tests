@@ -101,10 +101,16 @@ fn any_restarts(edit rng: random.Rng, finish: Int) -> Text {
     rng.below(finish) / unit * unit + pick(edit rng, [0, 0, -1, 1])
   })
 
-  Set.of(places.filter(at => 0 < at < finish))
-    .map(at => "restart at {at / 1_000_000}.{(at % 1_000_000).zero_pad(6)}\n")
-    .join("")
+  lines = Set.of(places.filter(at => 0 < at < finish)).keys()
+
+  // An overshoot may end a millimeter short of the next restart or the finish.
+  ends = lines.sorted() + [finish]
+  var overshoot = pick(edit rng, [0, 0, 1, 3000, 10_000, 100_000])
+  for i in 1..ends.size { overshoot = min(overshoot, ends[i] - ends[i - 1] - 1) }
+  lines.map(at => "restart at {exact_km(at)}\n").join("") + "overshoot {exact_km(overshoot)}"
 }
+
+fn exact_km(mm: Int) -> Text { "{mm / 1_000_000}.{(mm % 1_000_000).zero_pad(6)}" }
 
 fn any_delays(edit rng: random.Rng, route: Route) -> Delays {
   var delays = Delays.new()
@@ -171,6 +177,23 @@ test "a long, steady log is counted off over several batches of marks" {
   restarts = each("", "restart at 0.512\nrestart at 2.048\nrestart at 4.095\nrestart at 4.097")
   route = route_of("6", "0.001", each(slow_kmh, fast_kmh), restarts)
   expect_as_plain(route, Delays.new(), text, 1 << 16)
+}
+
+// The first batch of marks ends at 2,048 m. The car covers a meter in 0.1 s, and stands for 30 s.
+test "a batch of marks may fill before a car has left an overshoot" {
+  line = each(1948, 1949, 2000, 2047, 2048)
+  stop = line + each(1, 100)
+  lines = List.filled_by(2600, tick => {
+    meters = if tick < stop { tick } else { max(stop, tick - 300) }
+    "{tick / 10}.{tick % 10},{exact_km(1000 * meters)}\n"
+  })
+
+  route = route_of("2.2", "0.001", "36", "restart at {exact_km(1000 * line)}\novershoot 0.1")
+  text = lines.join("")
+  card = score_bytes(route, "mg", Delays.new(), text, 1 << 16)
+  expect card.starts[1]?.earliest == Time(100 * stop + 30_000)
+  expect_as_plain(route, Delays.new(), text, 1000)
+  expect_as_plain(route, Delays.new(), lines[..stop + 200].join(""), 1 << 16)
 }
 
 test "a multiple of the spacing in the last meter isn't counted off as a mark" {

@@ -20,7 +20,7 @@ pub type MarkSheet {
   pub readonly route: read Route,
   pub readonly delays: read Delays,
 
-  // The starts of the stages so far. A stage's start is added before its marks.
+  // The starts of the stages so far. Each is added before the marks that are past its overshoot.
   pub readonly starts: List<Start?> = [first_start],
 
   // The times at the marks that aren't yet tallied. The last can still be left later.
@@ -69,7 +69,7 @@ pub fn MarkSheet.add_start(edit self, start: Start?) { @starts.push(start) }
 pub inline fn MarkSheet.add(edit self, left: Time, reached: Arrival) {
   claim @times == old @times + [Times { left, reached }]
 
-  if @waiting >= batch_marks { @tally_waiting(batch_marks) }
+  if @waiting >= batch_marks { @tally_waiting(@batch_size()) }
   (@left[@waiting], @reached[@waiting]) = (left, reached)
   @waiting += 1
   @times = proof_only(@times + [Times { left, reached }])
@@ -83,7 +83,7 @@ pub inline fn MarkSheet.add_several(
 ) {
   require count <= several
 
-  if @waiting >= batch_marks { @tally_waiting(batch_marks) }
+  if @waiting >= batch_marks { @tally_waiting(@batch_size()) }
   at = @waiting
   write(edit @left[at..at + several], edit @reached[at..at + several])
   @waiting += count
@@ -107,6 +107,11 @@ pub fn MarkSheet.tally_the_rest(edit self) {
   claim @times == old @times and @starts == old @starts and @totals.marks == @times.size
 
   @tally_waiting(@waiting)
+}
+
+// An overshoot has at most 100 marks, which are held back until their stage's start is known.
+fn MarkSheet.batch_size(self) -> Size {
+  min(batch_marks, @route.marks_before_stage(@starts.size) - @totals.marks)
 }
 
 fn MarkSheet.tally_waiting(edit self, count: Size) {

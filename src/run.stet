@@ -1,5 +1,5 @@
-// Scores a run of lines that share a layout. Only those on either side of a mark or a restart are
-// read.
+// Scores a run of lines that share a layout. Only those on either side of a mark, a restart or a
+// move in an overshoot are read.
 part proofs/run, proofs/run_times
 
 import ./car_log { Reading, is_left, is_reached }
@@ -94,7 +94,7 @@ pub fn RunReader.add(edit self, edit tracker: Tracker, text: [u8], width: Size) 
   // it find a restart.
   is_regular = steps == last.distance / @unit - tracker.last.distance / @unit
   is_evenly_marked = last.distance <= spaced_up_to(tracker.sheet.route.schedule.finish)
-  is_in_one_stage = last.distance <= tracker.next_restart
+  is_in_one_stage = last.distance <= tracker.start_place
   if is_regular and @layout.is_compact() and is_evenly_marked and is_in_one_stage {
     // This ends the lines of the last unit.
     @steps[steps] = u16(size)

@@ -1,6 +1,7 @@
 // Scores a car as its readings come, without keeping them. `scoring.score` is the plain version.
 import ./car_log { Reading, is_left, is_reached }
 import ./delays { Delays }
+import ./departure { Departure }
 import ./diagnosis { diagnose }
 import ./mark_sheet { MarkSheet, several }
 import ./route { Route }
@@ -20,8 +21,10 @@ pub type Tracker {
   pub readonly last_mark: Int = -1,
   pub readonly next_mark: Int,
 
-  // The place of the first restart that the car isn't past, or one that it can't get past.
-  pub readonly next_restart: Int,
+  // The next place from which the car may start a stage. That's where it is if it's in an
+  // overshoot, or else the next restart's line, or a place that it can't get past if there's none.
+  pub readonly start_place: Int,
+  departure: Departure = Departure.new(0, 0),  // This is only read in an overshoot.
   pub readonly sheet: MarkSheet,
   pub readonly readings: ProofOnly<List<Reading>> = proof_only([]),
 }
@@ -37,7 +40,7 @@ pub spec fn Tracker.is_up_to_date(self) -> Bool {
   @agrees_with(@readings)
     and ends_with(@readings, @last)
     and @last_mark <= @last.distance < @next_mark
-    and @last.distance <= @next_restart
+    and @last.distance <= @start_place
 }
 
 pub spec fn ends_with(readings: [Reading], last: Reading) -> Bool {
@@ -63,7 +66,7 @@ spec fn Tracker.knows_its_starts(self, readings: [Reading]) -> Bool {
   are_starts(@sheet.route, readings, @sheet.starts)
     and not @sheet.starts.has(none)
     and @sheet.starts.size > 0
-    and @next_restart == (@sheet.route.stages.get(@sheet.starts.size)?.from else max_distance)
+    and @start_place == (@sheet.route.stages.get(@sheet.starts.size)?.from else max_distance)
 }
 
 pub fn Tracker.new(route: Route, delays: Delays) -> Tracker {
@@ -71,7 +74,7 @@ pub fn Tracker.new(route: Route, delays: Delays) -> Tracker {
 
   Tracker {
     next_mark: route.mark(0),
-    next_restart: route.restart_after(1) else max_distance,
+    start_place: route.restart_after(1) else max_distance,
     sheet: MarkSheet.new(route, delays),
   }
 }
@@ -91,7 +94,7 @@ pub inline fn Tracker.add_in_order(edit self, reading: Reading) {
   claim @is_up_to_date() and @readings == old @readings + [reading]
 
   proof starts_stand(@sheet.route, @readings, reading, @sheet.starts)
-  if reading.distance > @next_restart { @pass_restarts(reading) }
+  if reading.distance > @start_place { @pass_restarts(reading) }
   if reading.distance >= @next_mark {
     @pass_marks(reading)
   } else if reading.distance == @last_mark {
@@ -106,7 +109,7 @@ pub inline fn Tracker.add_in_order(edit self, reading: Reading) {
 // score, or their times are already on the sheet.
 pub inline fn Tracker.skip_to(edit self, last: Reading, readings: ProofOnly<List<Reading>>) {
   proved require ends_with(readings, last), @last_mark <= last.distance < @next_mark
-  proved require last.distance <= @next_restart
+  proved require last.distance <= @start_place
   proved require @agrees_with(readings) or (@is_behind(readings) and last.distance < @next_change())
   claim @is_up_to_date() and @readings == readings
 
@@ -134,10 +137,10 @@ pub proof fn passed_marks_stand(tracker: Tracker, readings: [Reading]) {
 
 pub fn Tracker.is_on_mark(self) -> Bool { @last.distance == @last_mark }
 
-// Where the car leaves the mark that it's on, reaches the next or gets past a restart. Of the
+// Where the car leaves the mark that it's on, reaches the next or gets past `start_place`. Of the
 // readings that are short of this, only the last affects the score.
 pub fn Tracker.next_change(self) -> Int {
-  min(if @is_on_mark() { @last_mark + 1 } else { @next_mark }, @next_restart + 1)
+  min(if @is_on_mark() { @last_mark + 1 } else { @next_mark }, @start_place + 1)
 }
 
 // A later reading doesn't change the start of a stage that has been started.
@@ -149,19 +152,30 @@ proof fn starts_stand(route: Route, readings: [Reading], next: Reading, starts: 
 
 fn Tracker.pass_restarts(edit self, reading: Reading) {
   proved require ends_with(@readings, @last), reading.follows(@last)
-  proved require @knows_its_starts(@readings + [reading]), @last.distance <= @next_restart
-  claim @knows_its_starts(@readings + [reading]) and reading.distance <= @next_restart
+  proved require @knows_its_starts(@readings + [reading]), @last.distance <= @start_place
+  claim @knows_its_starts(@readings + [reading]) and reading.distance <= @start_place
   claim @last == old @last and @readings == old @readings and @sheet.times == old @sheet.times
   claim @last_mark == old @last_mark and @next_mark == old @next_mark
 
-  while @next_restart < reading.distance {
-    invariant @knows_its_starts(@readings + [reading]) and @last.distance <= @next_restart
+  while @start_place < reading.distance {
+    invariant @knows_its_starts(@readings + [reading]) and @last.distance <= @start_place
 
     stage = @sheet.route.stages[@sheet.starts.size]
-    start = stage.start_between(@last.time, reading.time)
+    if @start_place == stage.from {
+      @departure = Departure.new(@last.time, reading.time)
+    } else {
+      @departure.move_on(@last.time, reading.time)
+    }
+
+    if reading.distance <= stage.overshoot_end() {
+      @start_place = reading.distance
+      return
+    }
+
+    start = stage.start_between(@departure.earliest, @departure.latest)
     prove start_of(@readings + [reading], stage) == start
     @sheet.add_start(start)
-    @next_restart = @sheet.route.restart_after(@sheet.starts.size) else max_distance
+    @start_place = @sheet.route.restart_after(@sheet.starts.size) else max_distance
   }
 }
 
@@ -204,7 +218,7 @@ pub spec fn Tracker.has_more_marks(self, before: Tracker, count: Int) -> Bool {
   @is_for(before.sheet.route, before.sheet.delays)
     and @last == before.last
     and @readings == before.readings
-    and @next_restart == before.next_restart
+    and @start_place == before.start_place
     and @sheet.starts == before.sheet.starts
     and @sheet.times.size == before.sheet.times.size + count
     and before.sheet.times.is_prefix_of(@sheet.times)
