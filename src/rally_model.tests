@@ -20,6 +20,7 @@ pub type Rally {
   late: Tariff,
   grace: Int,
   restarts: List<Restart> = [],
+  overshoot: Int? = none,
   pub cars: List<Car> = [],
 }
 
@@ -62,6 +63,11 @@ pub fn Rally.of_seed(seed: u64) -> Rally {
     rally.restarts.push(Restart { at, every_ms })
   }
 
+  overshoot = any_distance(edit rng, 8)
+  ends = rally.restarts.map(restart => restart.at) + [finish]
+  fits = rally.restarts.all(restart => not ends.any(end => 0 < end - restart.at <= overshoot))
+  if fits and rng.below(4) > 0 { rally.overshoot = overshoot }
+
   for name in ["mg", "ac", "riley", "bristol"].first_items(1 + rng.below(4)) {
     rally.cars.push(rally.any_car(edit rng, name))
   }
@@ -71,7 +77,8 @@ pub fn Rally.of_seed(seed: u64) -> Rally {
 
 fn Rally.any_mark(self, edit rng: random.Rng) -> Int { @marks()[rng.below(@marks().size)] }
 
-// The car wanders about its schedule, with stops and gaps. It may retire or drive past the finish.
+// The car wanders about its schedule, with stops and gaps, and often stands just past a restart.
+// It may retire or drive past the finish.
 fn Rally.any_car(self, edit rng: random.Rng, name: Str) -> Car {
   var places = Set.of(List.filled_by(rng.below(4), _ => any_place(edit rng, @finish)))
   if @restarts.get(rng.below(3)) is some(restart) { places.add(restart.at) }
@@ -88,6 +95,12 @@ fn Rally.any_car(self, edit rng: random.Rng, name: Str) -> Car {
     off += 500 * (rng.below(5) - 2)
     ms = max(ms, @scheduled(at) + car.credit(at) + off)
     car.readings.push(Reading { ms, at })
+    if @restarts.any(restart => 0 <= at - restart.at <= 8 * meter) and rng.below(5) == 0 {
+      stood = [3000, 4999, 5000, 20_000][rng.below(4)]
+      (ms, off) = (ms + stood, off + stood)
+      car.readings.push(Reading { ms, at })
+    }
+
     at += meter * if rng.below(30) == 0 { rng.below(20) } else { rng.below(2) }
   }
 
@@ -122,6 +135,7 @@ pub fn Rally.route_text(self) -> Text {
     text.add("restart at {exact_km(restart.at)}{ending}\n")
   }
 
+  if @overshoot is some(mm) { text.add("overshoot {exact_km(mm)}\n") }
   text
 }
 
@@ -173,11 +187,29 @@ fn Rally.restart_of(self, stage: Int) -> Restart? {
   @restarts.first_where(restart => @stage_at(restart.at) == stage - 1)
 }
 
+fn Car.last_up_to(self, at: Int) -> Int {
+  @readings.last_where(reading => reading.at <= at)?.ms else 0
+}
+
+fn Car.first_past(self, at: Int) -> Int? { @readings.first_where(reading => reading.at > at)?.ms }
+
+fn Car.waits_at(self, at: Int) -> Bool {
+  there = @readings.filter(reading => reading.at == at)
+  there.any(reading => reading.ms - there[0].ms >= 5000)
+}
+
+fn Car.could_hide_wait_at(self, at: Int) -> Bool {
+  after = @first_past(at) else return true
+  after - @last_up_to(at - 1) >= 5000
+}
+
 // The earliest start and the latest, or none if the stage isn't started.
 fn Rally.starts(self, car: Car, stage: Int) -> (Int, Int)? {
   restart = @restart_of(stage) else return (0, 0)
-  before = car.readings.last_where(reading => reading.at <= restart.at)?.ms else 0
-  after = try car.readings.first_where(reading => reading.at > restart.at)?.ms
+  places =
+    car.readings.map(reading => reading.at).filter(at => 0 < at - restart.at <= (@overshoot else 0))
+  before = car.last_up_to(places.last_where(at => car.waits_at(at)) else restart.at)
+  after = try car.first_past(places.last_where(at => car.could_hide_wait_at(at)) else restart.at)
   step = restart.every_ms else return (before, after)
   ((2 * before + step) / (2 * step) * step, (2 * after + step) / (2 * step) * step)
 }

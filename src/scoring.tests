@@ -3,6 +3,7 @@ import ./delays_file
 import ./log_file
 import ./log_reader
 import ./route_file
+import ./units
 
 // Everything is in whole meters and half seconds, so that readings, zones and delays often fall
 // exactly on a mark.
@@ -21,6 +22,7 @@ data Rally {
   grace: Ticket,
   zones: List<(Meters, Few)>,
   restarts: List<(Meters, Few)>,  // Each one's place, and its `every` in seconds, or 0 for none.
+  overshoot: Few,
   delay_places: [Few; 3],
   delay_seconds: [Few; 3],
   filed: List<Ticket>,  // Tickets 0 and 1 are approved, and 2 is rejected.
@@ -37,6 +39,14 @@ fn Rally.delay_place(self, ticket: Ticket) -> Int { 7 * ticket + @delay_places[t
 // The restarts that a route can have: after the start, before the finish, and one at a place.
 fn Rally.intervals(self) -> Map<Int, Int> {
   Map.of(@restarts.filter(((at, _)) => 0 < at < 21), ((at, seconds)) => (Int(at), 1000 * seconds))
+}
+
+// The overshoot is shortened if it would reach from a restart to the next or to the finish.
+fn Rally.overshoot_meters(self) -> Int {
+  ends = @intervals().keys().sorted() + [21]
+  var meters: Int = @overshoot
+  for i in 1..ends.size { meters = min(meters, ends[i] - ends[i - 1] - 1) }
+  meters
 }
 
 // Each reading's milliseconds and meters.
@@ -56,6 +66,7 @@ fn Rally.real_total(self, with_lost: Bool) -> Int { @real_card(with_lost).tally.
 fn Rally.real_card(self, with_lost: Bool) -> Scorecard {
   var route_text = "speed 7.2 to 0.01\nspeed 3.6 to 0.021\nmarks every 0.002\ngrace {@grace}\n"
   route_text.add("early {@early_rate} cap {@early_cap}\nlate {@late_rate} cap {@late_cap}\n")
+  route_text.add("overshoot {km(@overshoot_meters())}\n")
   for (from, length) in @zones {
     route_text.add("neutral {km(from)} to {km(from + length)}\n")
   }
@@ -112,6 +123,14 @@ fn Rally.model_total(self, with_lost: Bool) -> Int {
     var starts = [0, 0]
     if restart is some(at) {
       starts = [last_not_past(readings, at), first_not_short(readings, at + 1)]
+      for place in at + 1..=at + @overshoot_meters() {
+        (left, past) = (last_not_past(readings, place), first_not_short(readings, place + 1))
+        if left - first_not_short(readings, place) >= 5000 { starts[0] = left }
+        if past - last_not_past(readings, place - 1) >= 5000 { starts[1] = past }
+      }
+
+      // A stage that's not started costs the most on both sides, even at a mark in its overshoot.
+      if starts[1] == 1 << 40 { starts[0] = -(1 << 40) }
       ms = @intervals()[at]
       for edit start in starts {
         if ms > 0 { start = (2 * start + ms) / (2 * ms) * ms }
@@ -162,4 +181,43 @@ test "a punctual car that logs once a second scores nothing" {
   route = route_file.parse("speed 47 to 3\nmarks every 0.07\nearly 2 cap 60\nlate 1 cap 60")
   text = List.filled_by(232, second => "{second},{F64(second) * 47.0 / 3600.0}\n").join("")
   expect score(route, "mg", log_file.parse(text), Delays.new()).tally.total() == 0
+}
+
+// The restart is at km 2, and its overshoot ends at km 2.01.
+fn card_with_overshoot(lines: [Text]) -> Scorecard {
+  tariffs = "early 2 cap 900\nlate 1 cap 300"
+  route = route_file.parse("speed 36 to 4\nmarks every 1\n{tariffs}\nrestart at 2\novershoot 0.01")
+  log_reader.score_bytes(route, "mg", Delays.new(), lines.join("\n") + "\n", 1024)
+}
+
+// The car waits twice, and then passes km 3 when it would be due from the line or from either wait.
+test "a crew can't choose its start by deleting any of the readings in an overshoot" {
+  set_off = each(200, 210, 230)
+  drive = "200,2 201,2.003 210,2.003 211,2.006 212,2.008 230,2.008 231,2.02 {set_off + 100},3"
+  lines = drive.words().map(word => "{word}")
+  full = lines.first_items(each(6, 8))
+  points = card_with_overshoot(full).stage_points[1]
+  for kept in 0..1 << full.size {
+    var gappy = List<Text>()
+    for i, line in full {
+      if (kept >> i) & 1 == 1 { gappy.push(line) }
+    }
+
+    expect card_with_overshoot(gappy).stage_points[1] >= points
+  }
+}
+
+// Each car stands until 300 s, and then pulls away at a meter a second.
+test "a car starts alike on the line or anywhere in the overshoot, if it logs often enough" {
+  (meters_past, interval) = (each(0..=10), each(100, 1000, 2400))
+  lines = List.filled_by(320_000 / interval, i => {
+    mm = 2_000_000 + 1000 * meters_past + max(i * interval - 300_000, 0)
+    "{units.seconds_text(i * interval)},{units.km_text(mm)}"
+  })
+
+  // The log is in whole meters, so the first half meter looks like standing.
+  earliest = 300_499 / interval * interval
+  expect card_with_overshoot(lines).starts[1] is some(start)
+    and start.earliest == earliest
+    and start.latest == earliest + interval
 }
