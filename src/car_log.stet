@@ -1,6 +1,8 @@
 // A car's log of time and distance, and what it shows about when the car passed each mark.
 import ./input { invalid }
-import ./score_spec { left_time, reached_time, start_of }
+import ./score_spec {
+  earliest_start, latest_start, left_time, reached_time, start_of, unlogged_places_add_nothing,
+}
 import ./stage { Stage, Start, first_start, shortest_wait }
 import ./units { Arrival, Distance, Time, never_reached }
 
@@ -85,13 +87,21 @@ pub fn CarLog.start(self, stage: Stage) -> Start? {
 
   if stage.from == 0 { return first_start }
   var earliest = @left(stage.from), latest = @reached(stage.from + 1)
-  for reading in @readings {
+  var at = stage.from
+  for i, reading in @readings {
+    invariant stage.from <= at <= stage.overshoot_end()
+    invariant every done in 0..i { not (at < @readings[done].distance <= stage.overshoot_end()) }
+    invariant earliest == earliest_start(@readings, stage.from, at)
+    invariant latest == latest_start(@readings, stage.from, at)
+
+    if not (at < reading.distance <= stage.overshoot_end()) { continue }
+    proof unlogged_places_add_nothing(@readings, stage.from, at, reading.distance - 1)
     at = reading.distance
-    if not (stage.from < at <= stage.overshoot_end()) { continue }
     if @left(at) - @reached(at) >= shortest_wait { earliest = @left(at) }
     if @reached(at + 1) - @left(at - 1) >= shortest_wait { latest = @reached(at + 1) }
   }
 
+  proof unlogged_places_add_nothing(@readings, stage.from, at, stage.overshoot_end())
   stage.start_between(earliest, try Time.of(latest))
 }
 

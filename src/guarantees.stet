@@ -7,7 +7,8 @@ import ./log_spec { a_cut_adds_no_reading, is_log, readings_in }
 import ./penalty { Rules, Tally }
 import ./route { Route }
 import ./score_spec {
-  are_stage_points, are_stage_sums, is_score, left_time, passings_of, reached_time, start_of,
+  are_stage_points, are_stage_sums, earliest_start, is_score, latest_start, left_time, passings_of,
+  reached_time, start_of,
 }
 import ./stage { Interval, Stage, Start, nearest_multiple }
 import ./tally_spec { Passing, points_at, total_to }
@@ -90,8 +91,9 @@ pub proof fn stages_add_up_to_the_total(
 // A car's whole day, and its points in each stage.
 pub spec data Day { delays: Delays, log: List<Reading>, points: List<Int> }
 
-// Two cars leave a restart and pass that stage's marks alike, with the same delays in it, but one
-// does so any number of intervals later. They get the same points there, whatever else happened.
+// Two cars leave a restart and its overshoot and pass that stage's marks alike, with the same
+// delays in it, but one does so any number of intervals later. They get the same points there,
+// whatever else happened.
 pub proof fn nothing_follows_a_car_past_a_restart(
   route: Route,
   index: Size,
@@ -108,9 +110,10 @@ pub proof fn nothing_follows_a_car_past_a_restart(
   spec later = intervals * stage.interval
 
   require delays_in(one.delays, stage, end) == delays_in(other.delays, stage, end)
-  require left_time(other.log, stage.from) == left_time(one.log, stage.from) + later
-  require reached_time(other.log, stage.from + 1)
-    == put_back(reached_time(one.log, stage.from + 1), later)
+  require every place in stage.from..=stage.from + stage.overshoot {
+    leaves_later(one.log, other.log, place, later)
+  }
+
   require every i in 0..route.due.size {
     mark = route.place_of(i)
     if stage.from < mark <= end {
@@ -137,6 +140,12 @@ pub proof fn nothing_follows_a_car_past_a_restart(
 
 spec fn delays_in(delays: Delays, stage: Stage, end: Int) -> [Delay] {
   delays.filed.filter(delay => (stage.from == 0 or stage.from < delay.at) and delay.at <= end)
+}
+
+// The readings on either side of where the cars leave this place are `ms` later for the other.
+spec fn leaves_later(one: [Reading], other: [Reading], place: Int, ms: Int) -> Bool {
+  left_time(other, place) == left_time(one, place) + ms
+    and reached_time(other, place + 1) == put_back(reached_time(one, place + 1), ms)
 }
 
 spec fn put_back(arrival: Int, ms: Int) -> Int {

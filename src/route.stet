@@ -130,6 +130,9 @@ pub fn Route.new(
 }
 
 fn stage_from(schedule: Schedule, restart: Restart, overshoot: Overshoot) -> Stage {
+  proved require restart.at <= schedule.finish
+  claim never panics
+
   var section: Size = 0
   scheduled = Time(schedule.time_near(restart.at, edit section))
   Stage { from: restart.at, interval: restart.interval, scheduled, overshoot }

@@ -1,4 +1,6 @@
 // What a car's score must be, given its route, its delays and its log. Nothing here is built.
+part proofs/score_spec
+
 import ./car_log { Reading, is_left, is_reached }
 import ./delays { Delays }
 import ./penalty { Tally }
@@ -93,6 +95,7 @@ pub spec fn may_wait_at(readings: [Reading], place: Int) -> Bool {
 // The last reading of the car's last wait after `line` and up to `end`. If there's no such wait,
 // it's the last that isn't past the line.
 pub spec fn earliest_start(readings: [Reading], line: Int, end: Int) -> Int {
+  decreases end - line
   claim 0 <= result <= max_time
 
   if end <= line or waits_at(readings, end) { return left_time(readings, end) }
@@ -102,6 +105,7 @@ pub spec fn earliest_start(readings: [Reading], line: Int, end: Int) -> Int {
 // The first reading past that wait, or past a later one that the log could hide. If only logged
 // waits counted, a crew could choose an earlier start by deleting one.
 pub spec fn latest_start(readings: [Reading], line: Int, end: Int) -> Int {
+  decreases end - line
   claim 0 <= result <= max_time or result == never_reached
 
   if end <= line or may_wait_at(readings, end) { return reached_time(readings, end + 1) }

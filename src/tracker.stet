@@ -1,14 +1,17 @@
 // Scores a car as its readings come, without keeping them. `scoring.score` is the plain version.
 import ./car_log { Reading, is_left, is_reached }
 import ./delays { Delays }
-import ./departure { Departure }
+import ./departure { Departure, departure_carries_on }
 import ./diagnosis { diagnose }
 import ./mark_sheet { MarkSheet, several }
 import ./route { Route }
-import ./score_spec { Times, are_starts, passings_of, start_of, times_at }
+import ./score_spec {
+  Times, are_starts, passed_waits_stand, passings_of, reached_places_stand, start_of, starts_stand,
+  times_at,
+}
 import ./scoring { Scorecard }
+import ./stage { Stage }
 import ./units { Arrival, Time, max_distance, never_reached }
-import ./stage
 
 // Before the first reading, the car is at the start.
 const at_start = Reading { time: 0, distance: 0 }
@@ -66,8 +69,17 @@ spec fn Tracker.knows_its_starts(self, readings: [Reading]) -> Bool {
   are_starts(@sheet.route, readings, @sheet.starts)
     and not @sheet.starts.has(none)
     and @sheet.starts.size > 0
-    and @start_place == (@sheet.route.stages.get(@sheet.starts.size)?.from else max_distance)
+    and @knows_its_departure(readings)
 }
+
+spec fn Tracker.knows_its_departure(self, readings: [Reading]) -> Bool {
+  stage = @next_stage() else return @start_place == max_distance
+  @start_place == stage.from
+    or (stage.from < @start_place <= stage.overshoot_end()
+      and @departure.is_for(readings, stage.from, @start_place))
+}
+
+spec fn Tracker.next_stage(self) -> Stage? { @sheet.route.stages.get(@sheet.starts.size) }
 
 pub fn Tracker.new(route: Route, delays: Delays) -> Tracker {
   claim result.is_up_to_date() and result.readings == [] and result.is_for(route, delays)
@@ -93,7 +105,7 @@ pub inline fn Tracker.add_in_order(edit self, reading: Reading) {
   proved require @is_up_to_date(), reading.follows(@last)
   claim @is_up_to_date() and @readings == old @readings + [reading]
 
-  proof starts_stand(@sheet.route, @readings, reading, @sheet.starts)
+  proof known_starts_stand(self, @readings + [reading])
   if reading.distance > @start_place { @pass_restarts(reading) }
   if reading.distance >= @next_mark {
     @pass_marks(reading)
@@ -112,6 +124,10 @@ pub inline fn Tracker.skip_to(edit self, last: Reading, readings: ProofOnly<List
   proved require last.distance <= @start_place
   proved require @agrees_with(readings) or (@is_behind(readings) and last.distance < @next_change())
   claim @is_up_to_date() and @readings == readings
+
+  proof {
+    if @is_behind(readings) { known_starts_stand(self, readings) }
+  }
 
   if last.distance == @last_mark { @sheet.leave_last_at(last.time) }
   @last = last
@@ -133,6 +149,8 @@ pub proof fn passed_marks_stand(tracker: Tracker, readings: [Reading]) {
   }
 
   claim tracker.agrees_with(readings)
+
+  known_starts_stand(tracker, readings)
 }
 
 pub fn Tracker.is_on_mark(self) -> Bool { @last.distance == @last_mark }
@@ -143,11 +161,16 @@ pub fn Tracker.next_change(self) -> Int {
   min(if @is_on_mark() { @last_mark + 1 } else { @next_mark }, @start_place + 1)
 }
 
-// A later reading doesn't change the start of a stage that has been started.
-proof fn starts_stand(route: Route, readings: [Reading], next: Reading, starts: [stage.Start?]) {
-  require are_starts(route, readings, starts), not starts.has(none)
-  require every reading in readings { next.follows(reading) }
-  claim are_starts(route, readings + [next], starts)
+// Later readings change nothing that's known about the car's starts.
+proof fn known_starts_stand(tracker: Tracker, readings: [Reading]) {
+  require tracker.is_behind(readings)
+  claim tracker.knows_its_starts(readings)
+
+  starts_stand(tracker.sheet.route, tracker.readings, readings, tracker.sheet.starts)
+  if tracker.next_stage() is some(stage) and stage.from < tracker.start_place {
+    reached_places_stand(tracker.readings, readings, tracker.start_place)
+    passed_waits_stand(tracker.readings, readings, stage.from, tracker.start_place - 1)
+  }
 }
 
 fn Tracker.pass_restarts(edit self, reading: Reading) {
@@ -161,19 +184,24 @@ fn Tracker.pass_restarts(edit self, reading: Reading) {
     invariant @knows_its_starts(@readings + [reading]) and @last.distance <= @start_place
 
     stage = @sheet.route.stages[@sheet.starts.size]
+    spec log = @readings + [reading]
+    prove score_spec.left_time(log, @start_place) == @last.time
+    prove score_spec.reached_time(log, @start_place + 1) == reading.time
     if @start_place == stage.from {
       @departure = Departure.new(@last.time, reading.time)
     } else {
       @departure.move_on(@last.time, reading.time)
     }
 
+    spec furthest = min(reading.distance, stage.overshoot_end() + 1)
+    proof departure_carries_on(@departure, log, stage.from, @start_place + 1, furthest)
     if reading.distance <= stage.overshoot_end() {
       @start_place = reading.distance
       return
     }
 
     start = stage.start_between(@departure.earliest, @departure.latest)
-    prove start_of(@readings + [reading], stage) == start
+    prove start_of(log, stage) == start
     @sheet.add_start(start)
     @start_place = @sheet.route.restart_after(@sheet.starts.size) else max_distance
   }
@@ -219,6 +247,7 @@ pub spec fn Tracker.has_more_marks(self, before: Tracker, count: Int) -> Bool {
     and @last == before.last
     and @readings == before.readings
     and @start_place == before.start_place
+    and @departure == before.departure
     and @sheet.starts == before.sheet.starts
     and @sheet.times.size == before.sheet.times.size + count
     and before.sheet.times.is_prefix_of(@sheet.times)

@@ -22,6 +22,24 @@ proof fn times_widen(full: [Reading], gappy: [Reading], place: Int) {
 proof fn start_widens(full: [Reading], gappy: [Reading], stage: Stage) {
   require every reading in gappy { full.has(reading) }
   claim is_start_as_wide(start_of(gappy, stage), start_of(full, stage))
+
+  waits_widen(full, gappy, stage.from, stage.from + stage.overshoot)
+}
+
+// With fewer readings, fewer waits are shown and more could be hidden.
+proof fn waits_widen(full: [Reading], gappy: [Reading], line: Int, end: Int) {
+  require every reading in gappy { full.has(reading) }
+  decreases end - line
+
+  claim earliest_start(gappy, line, end) <= earliest_start(full, line, end) <= left_time(full, end)
+  claim latest_start(full, line, end)
+    <= latest_start(gappy, line, end)
+    <= reached_time(gappy, end + 1)
+
+  times_widen(full, gappy, end - 1)
+  times_widen(full, gappy, end)
+  times_widen(full, gappy, end + 1)
+  if line < end { waits_widen(full, gappy, line, end - 1) }
 }
 
 proof fn a_wider_mark_costs_more(rules: Rules, narrow: [Passing], wide: [Passing], mark: Int) {
@@ -101,16 +119,38 @@ proof fn a_start_moves_with_its_readings(
   intervals: Size,
 ) {
   spec later = intervals * stage.interval
+  spec end = stage.from + stage.overshoot
 
   require stage.from > 0 or intervals == 0
-  require left_time(other, stage.from) == left_time(one, stage.from) + later
-  require reached_time(other, stage.from + 1) == put_back(reached_time(one, stage.from + 1), later)
+  require every place in stage.from..=end { leaves_later(one, other, place, later) }
 
   claim is_start_later(start_of(one, stage), start_of(other, stage), later)
   claim 0 <= later <= max_time
 
-  rounding_keeps_whole_intervals(left_time(one, stage.from), stage.interval, intervals)
-  rounding_keeps_whole_intervals(reached_time(one, stage.from + 1), stage.interval, intervals)
+  waits_move_with_their_readings(one, other, stage.from, end, later)
+  rounding_keeps_whole_intervals(earliest_start(one, stage.from, end), stage.interval, intervals)
+  rounding_keeps_whole_intervals(latest_start(one, stage.from, end), stage.interval, intervals)
+}
+
+proof fn waits_move_with_their_readings(
+  one: [Reading],
+  other: [Reading],
+  line: Int,
+  end: Int,
+  ms: Int,
+) {
+  require line <= end, every place in line..=end { leaves_later(one, other, place, ms) }
+  decreases end - line
+
+  claim earliest_start(other, line, end) == earliest_start(one, line, end) + ms
+  claim latest_start(other, line, end) == put_back(latest_start(one, line, end), ms)
+
+  prove leaves_later(one, other, end, ms)
+
+  if line < end {
+    prove leaves_later(one, other, end - 1, ms)
+    waits_move_with_their_readings(one, other, line, end - 1, ms)
+  }
 }
 
 proof fn a_later_mark_costs_the_same(
