@@ -1,14 +1,14 @@
 // The promises to a crew. They hold of any tally that `is_score`. Nothing here is built.
 part proofs/guarantees
 
-import ./car_log { Reading }
+import ./car_log { CarLog, Reading }
 import ./delays { Delay, Delays }
 import ./log_spec { a_cut_adds_no_reading, is_log, readings_in }
 import ./penalty { Rules, Tally }
 import ./route { Route }
 import ./score_spec {
-  are_stage_points, are_stage_sums, earliest_start, is_score, latest_start, left_time, passings_of,
-  reached_time, start_of,
+  are_stage_points, are_stage_sums, earliest_start, is_score, latest_start, left_time, may_wait_at,
+  passings_of, reached_time, start_of, waits_at,
 }
 import ./stage { Interval, Stage, Start, nearest_multiple }
 import ./tally_spec { Passing, points_at, total_to }
@@ -150,6 +150,97 @@ spec fn leaves_later(one: [Reading], other: [Reading], place: Int, ms: Int) -> B
 
 spec fn put_back(arrival: Int, ms: Int) -> Int {
   if arrival == never_reached { arrival } else { arrival + ms }
+}
+
+// The start is from the last reading that isn't past this place and from the next, if there's one.
+spec fn starts_from(log: [Reading], stage: Stage, place: Int) -> Bool {
+  next = reached_time(log, place + 1)
+  start = start_of(log, stage) else return next == never_reached
+  next != never_reached
+    and start.earliest == nearest_multiple(left_time(log, place), stage.interval)
+    and start.latest == nearest_multiple(next, stage.interval)
+}
+
+// These two readings show a wait in the stage's overshoot.
+spec fn is_wait(log: [Reading], stage: Stage, first: Reading, last: Reading) -> Bool {
+  log.has(first)
+    and log.has(last)
+    and first.distance == last.distance
+    and 0 < stage.from < last.distance <= stage.from + stage.overshoot
+    and last.time - first.time >= 5000
+}
+
+// The log leaves no time for a wait in the rest of the overshoot.
+spec fn drives_on_from(log: [Reading], stage: Stage, place: Int) -> Bool {
+  every further in place + 1..=stage.from + stage.overshoot { not may_wait_at(log, further) }
+}
+
+// With no overshoot, that's every car.
+pub proof fn a_car_that_drives_through_starts_from_the_line(log: CarLog, stage: Stage) {
+  require stage.from > 0, stage.overshoot == 0 or drives_on_from(log.readings, stage, stage.from)
+  claim starts_from(log.readings, stage, stage.from)
+
+  driving_on_adds_nothing(log, stage.from, stage.from, stage.from + stage.overshoot)
+}
+
+pub proof fn a_car_starts_from_its_last_wait(
+  log: CarLog,
+  stage: Stage,
+  first: Reading,
+  last: Reading,
+) {
+  require is_wait(log.readings, stage, first, last),
+    drives_on_from(log.readings, stage, last.distance)
+  claim starts_from(log.readings, stage, last.distance)
+
+  driving_on_adds_nothing(log, stage.from, last.distance, stage.from + stage.overshoot)
+  prove waits_at(log.readings, last.distance)
+  prove may_wait_at(log.readings, last.distance)
+}
+
+// One car waits past the line and the other on it, and they leave together.
+pub proof fn a_wait_past_the_line_is_as_good_as_one_on_it(
+  past: CarLog,
+  on_line: CarLog,
+  stage: Stage,
+  first: Reading,
+  last: Reading,
+) {
+  spec place = last.distance
+
+  require is_wait(past.readings, stage, first, last)
+  require drives_on_from(past.readings, stage, place),
+    drives_on_from(on_line.readings, stage, stage.from)
+  require left_time(past.readings, place) == left_time(on_line.readings, stage.from)
+  require reached_time(past.readings, place + 1) == reached_time(on_line.readings, stage.from + 1)
+
+  claim start_of(past.readings, stage) == start_of(on_line.readings, stage)
+
+  a_car_starts_from_its_last_wait(past, stage, first, last)
+  a_car_that_drives_through_starts_from_the_line(on_line, stage)
+}
+
+// Whatever gaps a log has, its stage's clock doesn't run during a wait that it shows.
+pub proof fn a_wait_is_never_on_the_clock(
+  log: [Reading],
+  stage: Stage,
+  first: Reading,
+  last: Reading,
+) {
+  require is_wait(log, stage, first, last)
+  claim if start_of(log, stage) is some(start) {
+    start.earliest >= nearest_multiple(last.time, stage.interval)
+  }
+
+  no_start_is_before_a_wait(log, stage.from, last.distance, stage.from + stage.overshoot)
+}
+
+pub proof fn a_stage_is_started_once_past_its_overshoot(log: [Reading], stage: Stage) {
+  require stage.from > 0
+  claim (start_of(log, stage) is not none)
+    == any reading in log { reading.distance > stage.from + stage.overshoot }
+
+  waits_widen(log, log, stage.from, stage.from + stage.overshoot)
 }
 
 // A log that's cut off after any byte is either refused, or scores no better than the whole.

@@ -172,3 +172,26 @@ proof fn a_later_mark_costs_the_same(
 
   claim points_at(rules, first, mark) == points_at(rules, second, mark)
 }
+
+proof fn driving_on_adds_nothing(log: CarLog, line: Int, place: Int, end: Int) {
+  require line <= place <= end
+  require every further in place + 1..=end { not may_wait_at(log.readings, further) }
+  decreases end - place
+
+  claim earliest_start(log.readings, line, end) == earliest_start(log.readings, line, place)
+  claim latest_start(log.readings, line, end) == latest_start(log.readings, line, place)
+
+  if place < end {
+    prove not may_wait_at(log.readings, end)
+    prove not waits_at(log.readings, end)
+    driving_on_adds_nothing(log, line, place, end - 1)
+  }
+}
+
+proof fn no_start_is_before_a_wait(log: [Reading], line: Int, place: Int, end: Int) {
+  require line < place <= end, waits_at(log, place)
+  decreases end - place
+  claim earliest_start(log, line, end) >= left_time(log, place)
+
+  if place < end { no_start_is_before_a_wait(log, line, place, end - 1) }
+}
