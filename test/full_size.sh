@@ -60,6 +60,28 @@ expect_line '^  Stage 21 from km 480 at 48007 to 48007.1 s: 0 points.$'
 expect_line '^  Stage 18 from km 408, not started: 1440000 points.$'
 expect_line 'miscalibrated odometer, reading about 1.00% high'
 
+# A car waits for a minute 3 m past each restart. It passes two marks early at each of the 16 that
+# aren't neutral. With too short an overshoot, it's late at every mark after each wait.
+awk 'BEGIN {
+  for (m = 1; m <= 500000; m++) {
+    printf "%.3f,%.3f\n", m / 10 + waited, m / 1000
+    if (m > 3 && m % 24000 == 3) printf "%.3f,%.3f\n", m / 10 + (waited += 60), m / 1000
+  }
+}' > waiting.log
+{ cat staged.txt; echo overshoot 0.1; } > overshot.txt
+"$PROGRAM" overshot.txt waiting.log > out
+expect_line ' waiting +1920 +1920 +0 +0$'
+expect_line '^  Stage 21 from km 480 at 49200.3 to 49200.4 s: 120 points.$'
+{ cat staged.txt; echo overshoot 0.002; } > overshot.txt
+"$PROGRAM" overshot.txt waiting.log > out
+expect_line ' waiting +15038080 +0 +15038080 +0$'
+
+# Nearly all of the route can be overshoots.
+awk 'BEGIN { print "overshoot 0.1"; for (m = 1; m < 499900; m += 101) print "restart at", m / 1000 }' |
+  cat route.txt - > overshot.txt
+"$PROGRAM" overshot.txt late.csv > out
+expect_line ' late +7 +0 +7 +0$'
+
 # Every mark can be a stage of its own.
 awk 'BEGIN { for (m = 499999; m > 0; m--) printf "restart at %.3f\n", m / 1000 }' |
   cat route.txt - > staged.txt
