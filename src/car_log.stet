@@ -89,7 +89,6 @@ pub fn CarLog.start(self, stage: Stage) -> Start? {
   var earliest = @left(stage.from), latest = @reached(stage.from + 1)
   var at = stage.from
   for i, reading in @readings {
-    invariant stage.from <= at <= stage.overshoot_end()
     invariant every done in 0..i { not (at < @readings[done].distance <= stage.overshoot_end()) }
     invariant earliest == earliest_start(@readings, stage.from, at)
     invariant latest == latest_start(@readings, stage.from, at)

@@ -194,8 +194,6 @@ pub proof fn a_car_starts_from_its_last_wait(
   claim starts_from(log.readings, stage, last.distance)
 
   driving_on_adds_nothing(log, stage.from, last.distance, stage.from + stage.overshoot)
-  prove waits_at(log.readings, last.distance)
-  prove may_wait_at(log.readings, last.distance)
 }
 
 // One car waits past the line and the other on it, and they leave together.

@@ -269,6 +269,7 @@ inline fn RunReader.pass_steps(
     gather_stops(@layout, text, steps, apart, count, edit @left)
   }
 
+  // Each mark now has the digits of the lines at which it was left and reached.
   prove every mark in 0..count {
     has_time(@layout, @left, mark, text, leaving_line(@layout, text, @steps, first + mark * apart))
       and has_time(

@@ -6,8 +6,8 @@ import ./diagnosis { diagnose }
 import ./mark_sheet { MarkSheet, several }
 import ./route { Route }
 import ./score_spec {
-  Times, are_starts, passed_waits_stand, passings_of, reached_places_stand, start_of, starts_stand,
-  times_at,
+  Times, are_starts, left_time, passed_waits_stand, passings_of, reached_places_stand, reached_time,
+  start_of, starts_stand, times_at,
 }
 import ./scoring { Scorecard }
 import ./stage { Stage }
@@ -185,8 +185,8 @@ fn Tracker.pass_restarts(edit self, reading: Reading) {
 
     stage = @sheet.route.stages[@sheet.starts.size]
     spec log = @readings + [reading]
-    prove score_spec.left_time(log, @start_place) == @last.time
-    prove score_spec.reached_time(log, @start_place + 1) == reading.time
+    prove left_time(log, @start_place) == @last.time
+    prove reached_time(log, @start_place + 1) == reading.time
     if @start_place == stage.from {
       @departure = Departure.new(@last.time, reading.time)
     } else {

@@ -145,10 +145,7 @@ proof fn waits_move_with_their_readings(
   claim earliest_start(other, line, end) == earliest_start(one, line, end) + ms
   claim latest_start(other, line, end) == put_back(latest_start(one, line, end), ms)
 
-  prove leaves_later(one, other, end, ms)
-
   if line < end {
-    prove leaves_later(one, other, end - 1, ms)
     waits_move_with_their_readings(one, other, line, end - 1, ms)
   }
 }
@@ -181,11 +178,7 @@ proof fn driving_on_adds_nothing(log: CarLog, line: Int, place: Int, end: Int) {
   claim earliest_start(log.readings, line, end) == earliest_start(log.readings, line, place)
   claim latest_start(log.readings, line, end) == latest_start(log.readings, line, place)
 
-  if place < end {
-    prove not may_wait_at(log.readings, end)
-    prove not waits_at(log.readings, end)
-    driving_on_adds_nothing(log, line, place, end - 1)
-  }
+  if place < end { driving_on_adds_nothing(log, line, place, end - 1) }
 }
 
 proof fn no_start_is_before_a_wait(log: [Reading], line: Int, place: Int, end: Int) {

@@ -10,13 +10,7 @@ pub proof fn unlogged_places_add_nothing(readings: [Reading], line: Int, at: Int
   claim earliest_start(readings, line, end) == earliest_start(readings, line, at)
   claim latest_start(readings, line, end) == latest_start(readings, line, at)
 
-  if at < end {
-    unlogged_places_add_nothing(readings, line, at, end - 1)
-    prove left_time(readings, end) == left_time(readings, at)
-    prove left_time(readings, end - 1) == left_time(readings, at) >= left_time(readings, at - 1)
-    prove reached_time(readings, end) == reached_time(readings, at + 1)
-    prove reached_time(readings, end + 1) == reached_time(readings, at + 1)
-  }
+  if at < end { unlogged_places_add_nothing(readings, line, at, end - 1) }
 }
 
 // `longer` is `readings`, and then some that come after them all.
