@@ -27,7 +27,7 @@
 12. Nobody gains by losing or deleting readings around a restart.
 13. If I wait within the overshoot, I get the same start as a car that waits on the line and leaves with me,
     unless one of our logs could hide a later wait there (see the open question).
-14. A route with no overshoot, or one of 0, starts every car from the line, and is scored no slower for it.
+14. A route with no overshoot, or one of 0, gives the output that it did before overshoots, and as fast.
 
 ## Other rules
 - Times are rounded to milliseconds, distances to millimeters and speeds to 0.001 km/h, half up.
@@ -62,6 +62,7 @@
 - An overshoot is rounded to the millimeter before it's checked. On a route with no restart it does nothing.
   One that reaches the next restart or the finish is only named once the route's other lines are accepted.
 - A mark between a restart's line and a car's wait is passed early, and advice may call that a mistake.
+  With only a few marks in a stage, it can also shift an odometer's percentage a little.
 - Each stage's start is taken from the log alone, even if `every` rounds it to before the car arrived.
 - A side whose rate is 0 costs nothing, even in a stage that's not started.
 - The clock runs in a neutral zone. The set speed still applies there, and time that's lost inside a zone

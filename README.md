@@ -40,6 +40,7 @@ route, the cars' names or the delays stops the run before the logs are read.
 | `neutral 6 to 7` | Optional, any number. Marks from km 6 to km 7, inclusive, don't score. |
 | `restart at 8` | Optional, any number, in any order. A new stage begins at km 8, with a fresh clock. |
 | `restart at 8 every 60` | The same, where cars leave on a multiple of 60 seconds. That's from 1 to 3,600. |
+| `overshoot 0.01` | Optional. A car may wait up to 0.01 km past any restart's line. That's from 0 to 0.1. |
 | `grace 1.5` | Optional. The first 1.5 seconds early or late are free. |
 
 A multiple of the spacing that's less than a meter short of the finish isn't a mark. The spacing is rounded
@@ -90,11 +91,35 @@ restart, and its latest is that of the next. With `every`, both are rounded to t
 Earliness is measured from the latest start, and lateness from the earliest. If the two are more than
 2 seconds plus the grace apart, the whole stage is shown under Gaps. If the log never gets past the restart,
 the stage is not started, and each of its scoring marks costs the most that a mark can. So there are limits:
-- **A car must wait at or short of the line.** One reading past it starts the stage. A mark isn't reached
-  while the car waits short of it, so put a neutral zone over any marks where cars queue.
+- **A car must wait at or short of the line,** unless the route has an `overshoot`. Without one, a single
+  reading past the line starts the stage.
+- **Waiting short of a scoring mark is lateness there,** even if the mark is on the line. So put a neutral
+  zone over any marks where cars queue.
 - **It needs a reading just after leaving,** and one just before. A logger that sleeps while the car stands
   leaves the whole wait in doubt.
 - **Without `every`, the logger's interval counts twice:** once at the start, and once at the mark.
+
+### Waiting just past the line
+Add `overshoot 0.01` to that route, and a car may wait up to 10 meters past the line. This one stops 3 meters
+past it, and still starts at 300 s:
+
+    200,2
+    201,2.003
+    300,2.003
+    301,2.013
+
+A car waits if it stands at one distance for 5 seconds or more. Its earliest start is then its last reading
+there, and its latest is the next. `every` rounds both. If it waits more than once in the overshoot, the last
+wait counts. A car that drives through, stands for less time or waits further on starts from the line.
+Stage 1 always starts at 0. An overshoot mustn't reach from a restart to the next one, or to the finish.
+- **A log that could hide a wait leaves the start in doubt,** or a crew could gain by deleting its wait. If
+  the readings on either side of a place in the overshoot are 5 seconds or more apart, the latest start is
+  the first reading past the last such place. So log at least every 2 seconds. Even with a reading each
+  second, a stop that's logged as 3 or 4 seconds could have been a wait.
+- **A log that ends in the overshoot doesn't start the stage,** whether or not it shows a wait.
+- **Due times still count from the restart's km,** and marks and delays keep their stages. So a mark between
+  the line and the wait is passed early, unless a neutral zone covers it.
+- **The logged distance has to stand still,** to the millimeter. A car that creeps isn't waiting.
 
 ## What's proved, and what's tested
 `src/log_spec.stet` says what a log's text means, and `src/score_spec.stet` and `src/tally_spec.stet` what
@@ -110,9 +135,14 @@ Proved, for every log and list of delays, and for every route once its lines hav
   are less than a meter apart. Each is due when the set speeds bring a car there from its start in that
   stage, plus that car's approved delays so far in the stage.
 - A car's stages' points add up to its total.
-- Two cars with the same delays in a stage, whose logs give the same times at its restart and its marks, get
-  the same points there, whatever happened in other stages. That still holds if one does it all later, by
-  any time, or with `every`, by any multiple.
+- Two cars with the same delays in a stage, whose logs give the same times at its restart, all through its
+  overshoot and at its marks, get the same points there, whatever happened in other stages. That still holds
+  if one does it all later, by any time, or with `every`, by any multiple.
+- A car that waits in the overshoot starts when it leaves, just like one that waits on the line and leaves
+  with it, unless one of their logs could hide a later wait there. Even then, before `every` rounds it, no
+  start is earlier than the end of a wait that's logged in the overshoot.
+- With no overshoot, or with a log that leaves no time for a wait in it, a car starts from the line.
+- A stage after the first is started if the log gets past its restart and any overshoot, and only then.
 - A mark adds from 0 points up to the larger cap.
 - A car's times at marks inside a neutral zone have no effect on its total. Its start at a restart there
   does count.
@@ -148,7 +178,7 @@ Only tested:
 `bench/club_day.sh DIR` writes a large club's long day: 200 cars that each log ten times a second for ten
 hours (1.2 GB), with 50,000 marks. On four cores with AVX-512, and the files in the system's cache, that's
 scored in 0.07 s and 4.6 MB. Just reading the files takes 0.05 s. With AVX2 it takes 0.08 s.
-Twenty restarts add up to a tenth to that.
+Twenty restarts add up to a tenth to that, and the longest overshoot about 2% more.
 
 It's quickest when a logger writes a fixed number of places and no spaces. Such lines are checked as text,
 64 bytes at a time, and only the times beside each mark are read as numbers. That takes about twice as
