@@ -284,6 +284,13 @@ inline fn RunReader.pass_steps(
   tracker.pass_several(count, (edit left, edit reached) => {
     convert_times(@layout, @left, @reached, count, edit left, edit reached)
   })
+
+  // The sheet has the times that those digits spell.
+  prove every mark in 0..count {
+    times = tracker.sheet.times[old tracker.sheet.times.size + mark]
+    times.left == time_of(@layout, @left, mark)
+      and times.reached == time_of(@layout, @reached, mark)
+  }
 }
 
 // A mark is reached at the line after its step. It's left at the line before, unless the car was
