@@ -129,23 +129,24 @@ Proved, for every log and list of delays, and for every route once its lines hav
 - A car's points in each column and each stage, its starts, its worst deviations and its credit are those
   that the rules give for the text of its log, and so exactly the plain version's. A log is refused if it
   has a mistake, and only then. Both assume that the file doesn't change while it's read.
-- If bad logs stop a run, each log that can be read is still judged in that way. Printing their names is
-  only tested.
+- If bad logs stop a run, no good log is refused, and no bad one is passed. Printing their names is only
+  tested.
 - The marks are at the finish, and at each multiple of the spacing that's a meter or more before it. No two
   are less than a meter apart. Each is due when the set speeds bring a car there from its start in that
   stage, plus that car's approved delays so far in the stage.
 - A car's stages' points add up to its total.
-- Two cars with the same delays in a stage, whose logs give the same times at its restart, all through its
-  overshoot and at its marks, get the same points there, whatever happened in other stages. That still holds
-  if one does it all later, by any time, or with `every`, by any multiple.
-- A car that waits in the overshoot starts when it leaves, just like one that waits on the line and leaves
-  with it, unless one of their logs could hide a later wait there. Even then, before `every` rounds it, no
-  start is earlier than the end of a wait that's logged in the overshoot.
+- Nothing follows a car past a restart. Two cars get the same points in a stage if they have the same delays in
+  it, and their logs give the same times at its restart, all through its overshoot and at its marks. One may
+  drive the whole stage later than the other, though with `every`, only by a multiple of that interval.
+- A car that waits in the overshoot starts when it leaves its last wait there, just like one that waits on the
+  line and leaves with it. That needs logs which couldn't hide a later wait in the overshoot.
+- Whatever its gaps, a log that shows a wait in the overshoot never starts the stage before that wait ends,
+  apart from the rounding by `every`.
 - With no overshoot, or with a log that leaves no time for a wait in it, a car starts from the line.
 - A stage after the first is started if the log gets past its restart and any overshoot, and only then.
 - A mark adds from 0 points up to the larger cap.
-- A car's times at marks inside a neutral zone have no effect on its total. Its start at a restart there
-  does count.
+- A mark inside a neutral zone never scores. Time that's lost in the zone still counts at the marks after it,
+  and so does a car's start at a restart there.
 - Removing any whole readings from a log never lowers its total, or its points in any stage. A log that's
   cut off at any point is either refused, or scores no better. A line whose digits were edited can't be told
   from a true one.
@@ -155,7 +156,9 @@ Proved, for every log and list of delays, and for every route once its lines hav
   Its car, its decision, its km to the millimeter and its seconds are those in that line's cells. Splitting
   a line into cells and finding their columns are only tested.
 - A car is scored with the delays on the lines that name it, and no others. No ticket counts twice for it.
-  A delay is known by its ticket, so one that's filed under two can count twice (see NOTES.md).
+  That's the part of "a delay is credited once" that's proved. One hold-up can still count twice: if it's filed
+  under two tickets at different places, or if it's in an overshoot, where it's also taken for the car's wait
+  and moves its start (see REVIEWS.md).
 - The standings have one row for each car, fewest points first, with its own name and points under the
   right headings. Its place is one more than the number of cars with fewer points. This proof stops at
   the table's cells, which a library lays out.
@@ -167,7 +170,8 @@ Only tested:
 - The report's first line, the order of cars that share a place, and the notes to the crews. The whole
   report but its advice is compared with a slow, separate model, on made-up rallies.
 - The advice, which is an estimate and never affects a score. It's tried on made-up crews with a known
-  mistake or odometer error. With only a few marks, or a drift as small as the crew's wobble, it can be wrong.
+  mistake or odometer error. It can be wrong with only a few marks, and can miss even a large drift if the crew
+  wobbles by a second or two (see REVIEWS.md).
 - A log that changes while it's read is scored as it was or as it is, and not as a mix. A change is noticed
   by the file's size and time, so one that keeps both is missed.
 - The exit codes, with reads and writes that fail.
