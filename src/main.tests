@@ -614,6 +614,69 @@ test "marks and delays keep their stages, so a mark before the wait is passed ea
   })
 }
 
+const delays_header = "ticket,car,km,seconds,decision\n"
+
+// The car leaves the restart at km 2 on time, and is held for a minute five meters on.
+const held_past_line = "100,1\n200,2\n300,2\n301,2.005\n361,2.005\n362,2.015\n460,3\n560,4\n"
+
+test "an approved delay in an overshoot is refused by its line, whatever the log shows"
+    with scenarios {
+  (log, delays, line) = each(
+    (held_past_line, "T1,mg,2.005,60,approved\n", 2),
+    (
+      "100,1\n",
+      "T1,mg,2,5,approved\nT2,mg,2.005,5,rejected\nT3,mg,2.01,5,approved\nT4,mg,2.000001,5,approved\n",
+      4,
+    ),
+  )
+
+  problem = "an approved delay can't be in the overshoot of the restart at km 2: reject it if "
+    + "the car's start already allows for it, or else file it beyond the overshoot"
+  with_rally(() => {
+    write_file("route.txt", "{four_km}restart at 2 every 60\novershoot 0.01\n")
+    write_file("mg.csv", log)
+    write_file("delays.csv", delays_header + delays)
+    expect run_command("route.txt mg.csv --delays delays.csv")
+      == CommandResult { exit_code: 1, stderr: "rally: delays.csv:{line}: {problem}\n" }
+  })
+}
+
+test "a delay may be rejected in an overshoot, or approved on either side of it" with scenarios {
+  expected = """
+    4 km, 4 marks, 2 stages
+
+    Place  Car    Total  Early  Late  Gaps
+        1  mg         0      0     0     0
+        2  riley      3      0     3     0
+
+    mg
+      Too few marks were timed to tell an odometer error from mistakes.
+      Stage 1 from km 0 at 0 s: 0 points.
+      Stage 2 from km 2 at 360 s: 0 points.
+
+    riley
+      Too few marks were timed to tell an odometer error from mistakes.
+      Most late: 3 s at km 4.
+      Approved delays: 80 s credited.
+      Stage 1 from km 0 at 0 s: 0 points.
+      Stage 2 from km 2 at 300 s: 3 points.
+
+    """
+
+  delays = "T1,mg,2.005,60,rejected\nT2,riley,2,20,approved\nT3,riley,2.010001,60,approved\n"
+  with_rally(() => {
+    write_file("route.txt", "{four_km}restart at 2 every 60\novershoot 0.01\n")
+    write_file("mg.csv", held_past_line)
+    write_file(
+      "riley.csv",
+      "100,1\n220,2\n300,2\n301,2.010001\n361,2.010001\n362,2.02\n460,3\n563,4\n",
+    )
+    write_file("delays.csv", delays_header + delays)
+    expect run_command("route.txt mg.csv riley.csv --delays delays.csv")
+      == CommandResult { stdout: expected }
+  })
+}
+
 test "with an overshoot of 0, a car starts from the line" with scenarios {
   expected = """
     4 km, 4 marks, 2 stages
