@@ -36,6 +36,16 @@ pub fn Delays.file(edit self, take delay: Delay, line: Int) {
   @filed.push(delay)
 }
 
+// A hold-up in an overshoot looks like a wait and moves the car's start, so it mustn't be credited.
+pub spec fn Delays.avoid_overshoots(self, route: Route) -> Bool {
+  every delay in @filed { delay.avoids_overshoots(route) }
+}
+
+pub spec fn Delay.avoids_overshoots(self, route: Route) -> Bool {
+  not @is_approved
+    or every stage in route.stages { @at <= stage.from or @at > stage.from + stage.overshoot }
+}
+
 pub spec fn Delays.approved_up_to(self, place: Int) -> Int {
   @filed.filter(delay => delay.is_approved and delay.at <= place).sum(delay => delay.ms)
 }

@@ -194,6 +194,11 @@ fn score_rally(options: Options) -> Text {
 
   claim if succeeds { last report.text returned text and text == result }
 
+  // No car is scored with an approved delay in an overshoot.
+  claim before score_logs(_, route, delays) {
+    every car: Text { delays_of(delays, car).avoid_overshoots(route) }
+  }
+
   route = load(options.route, bytes => route_file.parse(bytes))
   cars = car_names(options.logs)
   delays = if options.delays is some(file) {

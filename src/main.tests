@@ -717,12 +717,20 @@ test "an overshoot that's too long is refused by its line" with scenarios {
 }
 
 test "any rally's standings and notes match a slow model" (seed: u64) with scenarios {
-  rally = Rally.of_seed(seed)
+  filed = Rally.of_seed(seed)
+  rally = filed.with_refused_delays_rejected()
   with_rally(() => {
     write_file("route.txt", rally.route_text())
-    write_file("delays", rally.delays_text())
     for car in rally.cars { write_file("{car.name}.log", car.log_text()) }
     logs = rally.cars.map(car => "{car.name}.log").join(" ")
+    if filed.refused_line() is some(line) {
+      write_file("delays", filed.delays_text())
+      refused = run_command("route.txt {logs} --delays delays")
+      expect refused.exit_code == 1 and refused.stdout == ""
+      expect refused.stderr.starts_with("rally: delays:{line}: an approved delay can't be in")
+    }
+
+    write_file("delays", rally.delays_text())
     result = run_command("route.txt {logs} --delays delays")
     expect result.exit_code == 0 and result.stderr == ""
     expect without_advice(result.stdout) == rally.report()

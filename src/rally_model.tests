@@ -82,6 +82,10 @@ fn Rally.any_mark(self, edit rng: random.Rng) -> Int { @marks()[rng.below(@marks
 fn Rally.any_car(self, edit rng: random.Rng, name: Str) -> Car {
   var places = Set.of(List.filled_by(rng.below(4), _ => any_place(edit rng, @finish)))
   if @restarts.get(rng.below(3)) is some(restart) { places.add(restart.at) }
+  if @restarts.get(rng.below(3)) is some(restart) and @overshoot is some(length) {
+    places.add(restart.at + [1, length, length + 1][rng.below(3)])
+  }
+
   delays = places.keys().map(at => Delay {
     at,
     ms: rng.below(9000),
@@ -140,19 +144,44 @@ pub fn Rally.route_text(self) -> Text {
 }
 
 // The cars' tickets have the same names, and those that are filed again come at the end.
-pub fn Rally.delays_text(self) -> Text {
-  var text = "ticket,car,km,seconds,decision\n"
+fn Rally.delay_rows(self) -> List<(Delay, Text)> {
+  var rows = List<(Delay, Text)>()
   for round in 0..2 {
     for car in @cars {
       for ticket, delay in car.delays {
         if round >= delay.times_filed { continue }
         decision = if delay.is_approved { "approved" } else { "rejected" }
-        text.add("T{ticket},{car.name},{exact_km(delay.at)},{short(delay.ms)},{decision}\n")
+        line = "T{ticket},{car.name},{exact_km(delay.at)},{short(delay.ms)},{decision}\n"
+        rows.push((delay, line))
       }
     }
   }
 
-  text
+  rows
+}
+
+pub fn Rally.delays_text(self) -> Text {
+  "ticket,car,km,seconds,decision\n" + @delay_rows().map(((_, line)) => line).join("")
+}
+
+fn Rally.is_refused(self, delay: Delay) -> Bool {
+  delay.is_approved and @restarts.any(restart => 0 < delay.at - restart.at <= (@overshoot else 0))
+}
+
+// The first line of the delays that has an approved one in an overshoot.
+pub fn Rally.refused_line(self) -> Int? {
+  @delay_rows().find_where(((delay, _)) => @is_refused(delay)).map(row => row + 2)
+}
+
+pub fn Rally.with_refused_delays_rejected(self) -> Rally {
+  var rally = self
+  for edit car in rally.cars {
+    for edit delay in car.delays {
+      if @is_refused(delay) { delay.is_approved = false }
+    }
+  }
+
+  rally
 }
 
 pub fn Car.log_text(self) -> Text {
