@@ -28,6 +28,7 @@
 13. If I wait within the overshoot, I get the same start as a car that waits on the line and leaves with me,
     unless one of our logs could hide a later wait there (see the open question).
 14. A route with no overshoot, or one of 0, gives the output that it did before overshoots, and as fast.
+15. If standings are printed, no approved delay is in an overshoot.
 
 ## Other rules
 - Times are rounded to milliseconds, distances to millimeters and speeds to 0.001 km/h, half up.

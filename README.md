@@ -119,6 +119,8 @@ Stage 1 always starts at 0. An overshoot mustn't reach from a restart to the nex
 - **A log that ends in the overshoot doesn't start the stage,** whether or not it shows a wait.
 - **Due times still count from the restart's km,** and marks and delays keep their stages. So a mark between
   the line and the wait is passed early, unless a neutral zone covers it.
+- **An approved delay in the overshoot is refused,** whatever the logs show, as they can't tell a hold-up from
+  a wait. Reject it if the car's start already allows for it, or else file it beyond the overshoot.
 - **The logged distance has to stand still,** to the millimeter. A car that creeps isn't waiting.
 
 ## What's proved, and what's tested
@@ -156,9 +158,9 @@ Proved, for every log and list of delays, and for every route once its lines hav
   Its car, its decision, its km to the millimeter and its seconds are those in that line's cells. Splitting
   a line into cells and finding their columns are only tested.
 - A car is scored with the delays on the lines that name it, and no others. No ticket counts twice for it.
-  That's the part of "a delay is credited once" that's proved. One hold-up can still count twice: if it's filed
-  under two tickets at different places, or if it's in an overshoot, where it's also taken for the car's wait
-  and moves its start (see REVIEWS.md).
+  If standings are printed, no approved delay is in an overshoot. That's the part of "a delay is credited once"
+  that's proved. One hold-up can still count twice: if it's filed under two tickets at different places, or if it
+  moved the car's start and is filed beyond the overshoot.
 - The standings have one row for each car, fewest points first, with its own name and points under the
   right headings. Its place is one more than the number of cars with fewer points. This proof stops at
   the table's cells, which a library lays out.

@@ -4,7 +4,7 @@ import unicode
 import ./delays { Delay, Delays }
 import ./input { invalid, number_in, read_km, read_seconds }
 import ./route { Route }
-import ./units { max_time, mm_per_km }
+import ./units { km_text, max_time, mm_per_km }
 
 const columns: List<Text> = ["ticket", "car", "km", "seconds", "decision"]
 
@@ -26,12 +26,17 @@ pub fn parse(bytes: [u8], route: Route, cars: Set<Text>) -> Map<Text, Delays> {
   // and a car's delays are those on the lines that name it, and no others.
   claim if succeeds { has_the_rows(result) }
 
+  claim if succeeds {
+    every car: Text { delays_of(result, car).avoid_overshoots(route) }
+  }
+
   lines = input.read_text(bytes).lines()
   var by_car = Map<Text, Delays>()
   header = lines.find_where(text => not text.is_empty()) else return by_car
   names = read_header(lines[header], header + 1)
   for index, text in lines {
     invariant are_read(lines, index) and has_the_rows(by_car)
+    invariant every read_row returned row { row.delay.avoids_overshoots(route) }
 
     if index <= header or text.is_empty() { continue }
     line = index + 1
@@ -97,6 +102,8 @@ fn read_row(text: Str, line: Int, names: [Text], route: Route, cars: Set<Text>) 
       and result.delay.is_approved == (cell(names, cells, "decision").lower_ascii() == "approved")
   }
 
+  claim if succeeds { result.delay.avoids_overshoots(route) }
+
   cells = read_cells(text, line)
   if cells.size != names.size { fail malformed(line, :wrong_cell_count) }
   car = cell(names, cells, "car")
@@ -110,6 +117,14 @@ fn read_row(text: Str, line: Int, names: [Text], route: Route, cars: Set<Text>) 
     "approved" => true
     "rejected" => false
     else => fail invalid(line, "the decision must be approved or rejected")
+  }
+
+  if is_approved and route.overshot_restart(at) is some(restart) {
+    fail invalid(
+      line,
+      "an approved delay can't be in the overshoot of the restart at km {km_text(restart)}: reject "
+        + "it if the car's start already allows for it, or else file it beyond the overshoot",
+    )
   }
 
   Row { car, delay: Delay { ticket, at, ms, is_approved } }

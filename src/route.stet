@@ -210,3 +210,12 @@ pub fn Route.marks_before_stage(self, stage: Size) -> Size {
 
 // Where the restart is that comes after this many stages.
 pub fn Route.restart_after(self, stages: Size) -> Distance? { @stages.get(stages)?.from }
+
+// Where the restart is whose overshoot has this place, if there's one.
+pub fn Route.overshot_restart(self, at: Distance) -> Distance? {
+  claim (result is none)
+    == every stage in @stages { not (stage.from < at <= stage.overshoot_end()) }
+
+  stage = try @stages.get(@stages.partition_point(other => other.from < at) - 1)
+  if at <= stage.overshoot_end() { stage.from } else { none }
+}

@@ -25,7 +25,7 @@ data Rally {
   overshoot: Few,
   delay_places: [Few; 3],
   delay_seconds: [Few; 3],
-  filed: List<Ticket>,  // Tickets 0 and 1 are approved, and 2 is rejected.
+  filed: List<Ticket>,
   moves: List<Move>,
 }
 
@@ -47,6 +47,12 @@ fn Rally.overshoot_meters(self) -> Int {
   var meters: Int = @overshoot
   for i in 1..ends.size { meters = min(meters, ends[i] - ends[i - 1] - 1) }
   meters
+}
+
+// The stewards reject ticket 2, and any that's in an overshoot, where they can't approve it.
+fn Rally.is_approved(self, ticket: Ticket) -> Bool {
+  ticket != 2
+    and not @intervals().keys().any(at => 0 < @delay_place(ticket) - at <= @overshoot_meters())
 }
 
 // Each reading's milliseconds and meters.
@@ -77,7 +83,7 @@ fn Rally.real_card(self, with_lost: Bool) -> Scorecard {
 
   var delays_text = "ticket,car,km,seconds,decision\nT0,rival,0,50,approved\n"
   for ticket in @filed {
-    decision = if ticket == 2 { "rejected" } else { "approved" }
+    decision = if @is_approved(ticket) { "approved" } else { "rejected" }
     delays_text.add("T{ticket},mg,{km(@delay_place(ticket))},{@delay_seconds[ticket]},{decision}\n")
   }
 
@@ -114,8 +120,8 @@ fn Rally.model_total(self, with_lost: Bool) -> Int {
 
     restart = @intervals().keys().filter(at => at < mark).max()
     var due = scheduled(mark) - scheduled(restart else 0)
-    for ticket in 0..2 {
-      if @filed.has(ticket) and (restart else -1) < @delay_place(ticket) <= mark {
+    for ticket in Set.of(@filed) {
+      if @is_approved(ticket) and (restart else -1) < @delay_place(ticket) <= mark {
         due += 1000 * @delay_seconds[ticket]
       }
     }
