@@ -90,6 +90,17 @@ test "ditto marks are refused, so that the delay between them isn't lost" with s
   })
 }
 
+test "a delays file of 0 bytes is refused, so that a failed export loses no credit" with scenarios {
+  with_rally(() => {
+    write_file("route.txt", four_km)
+    write_file("mg.csv", "100,1\n200,2\n360,3\n460,4\n")
+    write_file("delays.csv", "")
+    problem = "the file is empty: it needs its header, even if there are no delays"
+    expect run_command("route.txt mg.csv --delays delays.csv")
+      == CommandResult { exit_code: 1, stderr: "rally: delays.csv: {problem}\n" }
+  })
+}
+
 test "a second list of delays is refused, so that the first isn't lost" with scenarios {
   with_rally(() => {
     write_file("marshals.csv", "ticket,car,km,seconds,decision\nT1,riley,3.5,88,approved\n")
