@@ -18,6 +18,9 @@ pub spec fn delays_of(by_car: Map<Text, Delays>, car: Str) -> Delays {
 // Returns the delays of each car that has any. A car that's not in `cars` is refused, so that a
 // misspelled name can't lose a crew its credit.
 pub fn parse(bytes: [u8], route: Route, cars: Set<Text>) -> Map<Text, Delays> {
+  // Only a file that has a header can say that a car has no delays.
+  claim if succeeds { read_header returned _ }
+
   // No line is lost,
   claim if succeeds {
     last input.read_text(bytes) returned text and are_read(text.lines(), text.lines().size)

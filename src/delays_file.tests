@@ -121,6 +121,18 @@ test "a doubtful line is refused" {
   expect problem("{header}T1,mg,2,30,approved\n{line}\n") == "3: {expected}"
 }
 
+test "a file with no rows means no delays if it has its header, and only then" (
+  are_crlf: List<Bool>,
+) {
+  start = each("", "\u{feff}")
+  empty_lines = are_crlf.map(is_crlf => if is_crlf { "\r\n" } else { "\n" }).join("")
+  expect due_seconds("{start}{empty_lines}{header.trim()}{empty_lines}", "mg") == [100, 200, 300]
+  expect problem("{start}{empty_lines}").starts_with("0: the file is empty")
+  for rest in ["\r", " ", ",,,,", "\u{feff}\u{feff}", "ticket,car,km,seconds,dec"] {
+    expect problem("{start}{empty_lines}{rest}") != "accepted"
+  }
+}
+
 test "a file of the wrong shape is refused" {
   expect problem("car,km\nmg,1\n") == "0: the header has no 'ticket' column"
   expect problem(header + "T1,mg\n").starts_with("2: ")
