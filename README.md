@@ -56,7 +56,8 @@ The last reading needs a line ending like the others, or the log is refused as o
 `approved` or `rejected`. An approved delay moves that car's schedule back from that km to the end
 of its stage. A line that repeats a ticket for the same car is counted once. `T1` and `t1` are the same
 ticket. Each row is one line. A quoted cell may have commas and doubled quotes, but one that runs over a
-line break is refused, and so is a bare `"` as a ditto mark.
+line break is refused, and so is a bare `"` as a ditto mark. A header alone means no delays, but an empty file
+is refused, as it may be a failed export.
 
 ## Scoring
 A mark is charged for the worst time that the log allows: as early as the last reading that isn't past

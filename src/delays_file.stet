@@ -35,7 +35,8 @@ pub fn parse(bytes: [u8], route: Route, cars: Set<Text>) -> Map<Text, Delays> {
 
   lines = input.read_text(bytes).lines()
   var by_car = Map<Text, Delays>()
-  header = lines.find_where(text => not text.is_empty()) else return by_car
+  header = lines.find_where(text => not text.is_empty())
+    else fail invalid(none, "the file is empty: it needs its header, even if there are no delays")
   names = read_header(lines[header], header + 1)
   for index, text in lines {
     invariant are_read(lines, index) and has_the_rows(by_car)

@@ -49,7 +49,6 @@ test "a rejected delay isn't credited, and doesn't block an appeal" {
 test "columns are found by name, and others are ignored" {
   text = "Car,Why,Ticket,Decision,Seconds,km\r\nmg,\"sheep, many\",T1,approved,30,0\r\n"
   expect due_seconds(text, "mg") == [130, 230, 330]
-  expect due_seconds("", "mg") == [100, 200, 300]
 }
 
 test "a cell may have commas and doubled quotes" {

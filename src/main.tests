@@ -857,8 +857,8 @@ test "no file on the command line goes unread" (arguments: [Argument; 4], bad: u
   with_rally(() => {
     var command = "route.txt mg.csv"
     for i, argument in arguments {
-      // An empty file is a good log, and a good list of delays.
-      write_file("{i}.csv", if i == bad % arguments.size { "nonsense\n" } else { "" })
+      good = if argument == :log { "" } else { delays_header }
+      write_file("{i}.csv", if i == bad % arguments.size { "nonsense\n" } else { good })
       command.add(match argument {
         :log => " {i}.csv"
         :delays => " --delays {i}.csv"
