@@ -25,6 +25,35 @@ test "a delay's place counts to the millimeter" {
   expect due_seconds("{header}T1,mg,{km},30,approved\n", "mg") == [100, second_due, 330]
 }
 
+type Microns = Int where 1_000_000 <= it <= 10_000_000_000
+type Multiple = Int where 1 <= it <= 5000
+
+fn exact_km(microns: Int) -> Text {
+  "{microns / 1_000_000_000}.{(microns % 1_000_000_000).zero_pad(9)}"
+}
+
+test "a zone, a delay or a restart that's written at any multiple of the spacing is on that mark" (
+  spacing: Microns,
+  multiple: Multiple,
+) {
+  km = exact_km(multiple * spacing)
+  route = route_file.parse("""
+    speed 1000 to {exact_km((multiple + 1) * spacing)}
+    marks every {exact_km(spacing)}
+    neutral {km} to {km}
+    restart at {km}
+    early 1 cap 9
+    late 1 cap 9
+    """)
+
+  mark = multiple - 1
+  expect route.mark_count() == multiple + 1
+  expect route.is_scoring == List.filled_by(multiple + 1, i => i != mark)
+  expect route.restart_after(1) == route.mark(mark)
+  by_car = parse("{header}T1,mg,{km},30,approved\n", route, Set.of<Text>(["mg"]))
+  expect by_car["mg"].filed[0].at == route.mark(mark)
+}
+
 test "a delay that's filed twice is credited once" {
   text = header + "T1,mg,2,30,approved\nT1,ac,2,20,approved\n T1 ,mg,2.0,30.0,Approved\n"
   expect due_seconds(text, "mg") == [100, 230, 330]

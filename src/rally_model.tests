@@ -14,7 +14,7 @@ pub type Car { pub name: Text, delays: List<Delay>, readings: List<Reading> = []
 pub type Rally {
   legs: List<Leg>,
   finish: Int,
-  spacing: Int,
+  spacing_microns: Int,
   zones: List<(Int, Int)>,
   early: Tariff,
   late: Tariff,
@@ -46,7 +46,8 @@ pub fn Rally.of_seed(seed: u64) -> Rally {
   var rally = Rally {
     legs,
     finish,
-    spacing: meter + any_distance(edit rng, 12),
+    spacing_microns: 1000 * (meter + any_distance(edit rng, 12))
+      + [0, 0, 0, 1, 400, 500][rng.below(6)],
     zones: List.filled_by(rng.below(3), _ => {
       from = any_place(edit rng, finish)
       (from, from + any_distance(edit rng, 15))
@@ -130,7 +131,8 @@ fn exact_km(mm: Int) -> Text { "{mm / 1_000_000}.{(mm % 1_000_000).zero_pad(6)}"
 fn shown_km(mm: Int) -> Text { short((mm + meter / 2) / meter) }
 
 pub fn Rally.route_text(self) -> Text {
-  var text = "marks every {exact_km(@spacing)}\ngrace {short(@grace)}\n"
+  spacing = exact_km(@spacing_microns / 1000) + (@spacing_microns % 1000).zero_pad(3)
+  var text = "marks every {spacing}\ngrace {short(@grace)}\n"
   text.add("early {@early.rate} cap {@early.cap}\nlate {@late.rate} cap {@late.cap}\n")
   for leg in @legs { text.add("speed {short(leg.speed)} to {exact_km(leg.to)}\n") }
   for (from, to) in @zones { text.add("neutral {exact_km(from)} to {exact_km(to)}\n") }
@@ -203,7 +205,7 @@ data Card {
 fn Card.total(self) -> Int { @early + @late + @gaps }
 
 fn Rally.marks(self) -> List<Int> {
-  multiples = List.filled_by(@finish / @spacing, i => (i + 1) * @spacing)
+  multiples = List.filled_by(@finish / meter, i => ((i + 1) * @spacing_microns + 500) / 1000)
   multiples.filter(at => @finish - at >= meter) + [@finish]
 }
 
