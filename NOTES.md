@@ -29,9 +29,12 @@
     unless one of our logs could hide a later wait there (see the open question).
 14. A route with no overshoot, or one of 0, gives the output that it did before overshoots, and as fast.
 15. If standings are printed, no approved delay is in an overshoot.
+16. A zone's end, delay or restart that's written at a multiple of a spacing of up to nine places is on that
+    mark, however far along the route.
 
 ## Other rules
 - Times are rounded to milliseconds, distances to millimeters and speeds to 0.001 km/h, half up.
+  The marks' spacing is rounded to nine places of a km, half up, before it's checked against a meter.
 - So that the scoring fits in 32-bit lanes, a time or a schedule with its delays is at most 1,000,000 s,
   a rate 1,000 points a second, a cap 1,000,000 points and the grace 3,600 s. A distance is at most
   100,000 km, a speed is from 0.001 to 1,000 km/h, and the marks' spacing is at least a meter.

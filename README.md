@@ -43,9 +43,8 @@ route, the cars' names or the delays stops the run before the logs are read.
 | `overshoot 0.01` | Optional. A car may wait up to 0.01 km past any restart's line. That's from 0 to 0.1. |
 | `grace 1.5` | Optional. The first 1.5 seconds early or late are free. |
 
-A multiple of the spacing that's less than a meter short of the finish isn't a mark. The spacing is rounded
-to the millimeter, so thousands of marks can drift by more than a meter. With a tenth of a mile, 0.1609344,
-that takes 2,500 marks, and from then on the one that was meant for the finish is a mark of its own.
+The spacing is read to nine places, so a tenth of a mile is `marks every 0.1609344`. Each multiple is rounded to
+the millimeter, like any other distance. One that's then less than a meter short of the finish isn't a mark.
 
 **A log** has a line such as `37.5,0.5` for each reading: seconds since the car's own start, and km
 along the route. It may begin with the header `seconds,km`. The distance should be the true one, from
@@ -134,9 +133,9 @@ Proved, for every log and list of delays, and for every route once its lines hav
   has a mistake, and only then. Both assume that the file doesn't change while it's read.
 - If bad logs stop a run, no good log is refused, and no bad one is passed. Printing their names is only
   tested.
-- The marks are at the finish, and at each multiple of the spacing that's a meter or more before it. No two
-  are less than a meter apart. Each is due when the set speeds bring a car there from its start in that
-  stage, plus that car's approved delays so far in the stage.
+- The marks are at the finish, and at each multiple of the spacing, to the nearest millimeter, that's a meter or
+  more before it. No two are less than a meter apart. Each is due when the set speeds bring a car there from its
+  start in that stage, plus that car's approved delays so far in the stage.
 - A car's stages' points add up to its total.
 - Nothing follows a car past a restart. Two cars get the same points in a stage if they have the same delays in
   it, and their logs give the same times at its restart, all through its overshoot and at its marks. One may
@@ -169,6 +168,7 @@ Proved, for every log and list of delays, and for every route once its lines hav
 Only tested:
 - Reading the command line and the route file, which routes and lists of delays are refused, naming a car
   after its log, and reading a ticket, so that `T1` and `t1` are one.
+- That a zone's end, a delay or a restart that's written at a multiple of the spacing is on that mark.
 - The name, the line number and the reason that are given for each bad log, and their order.
 - The report's first line, the order of cars that share a place, and the notes to the crews. The whole
   report but its advice is compared with a slow, separate model, on made-up rallies.

@@ -52,7 +52,7 @@ pub spec fn digit_at(text: [u8], at: Int, from: Int, to: Int) -> Int {
 // Reads a number such as "12" or "12.5" in units of 10^-places. Further places round it, half up,
 // since a logger may well print 0.3 as 0.29999999999999999.
 pub fn parse_fixed(text: [u8], places: Int) -> Int? {
-  require 0 <= places <= 6
+  require 0 <= places <= 9
   claim if places is 3 | 6 {
     exact = number_in(text, if places == 3 { 1000 } else { 1_000_000 })
     if exact is some(number) and number <= Int.max_value() {

@@ -131,7 +131,7 @@ type Reader {
   // The lines so far, each with its ending.
   done: ProofOnly<List<u8>> = proof_only([]),
 }
-  claim @tracker.is_up_to_date() and @tracker.sheet.route.spacing % @runs.unit == 0
+  claim @tracker.is_up_to_date() and @tracker.sheet.route.spacing.whole_mm() % @runs.unit == 0
   claim are_lines_of(@done, @tracker.readings)
   claim @lines_read >= 0 and (@lines_read == 0) == (@done.size == 0)
   claim every method {

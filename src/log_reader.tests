@@ -88,7 +88,10 @@ fn any_log(edit rng: random.Rng, lines: Int) -> List<u8> {
 
 fn any_route(edit rng: random.Rng) -> Route {
   km = pick(edit rng, ["0.5", "1.0005", "3", "11"])
-  spacings = ["0.001", "0.01", "0.01", "0.01", "0.02", "0.025", "0.1", "0.0123", "1"]
+  spacings = [
+    "0.001", "0.01", "0.01", "0.01", "0.02", "0.025", "0.1", "0.0123", "1", "0.0100004",
+    "0.01609344",
+  ]
   kmh = pick(edit rng, [slow_kmh, slow_kmh, "10", fast_kmh])
   restarts = any_restarts(edit rng, input.read_km(km, 1))
   route_of(km, pick(edit rng, spacings), kmh, restarts)

@@ -2,13 +2,30 @@
 import ./penalty { Rules }
 import ./schedule { Schedule, is_scheduled_time }
 import ./stage { Overshoot, Restart, Stage, are_restarts, first_stage }
-import ./units { Distance, Time, mm_per_meter }
+import ./units { Distance, Time, max_distance, microns_per_mm, mm_per_meter }
 
 // A neutral zone includes both of its ends.
 pub data Zone { from: Distance, to: Distance }
 
+// It's kept more finely than a Distance, or its rounding would add up along the route.
+pub data Spacing { microns: SpacingMicrons }
+
 // At least a meter, which is as finely as a mark's place is printed.
-pub type Spacing = Distance where it >= mm_per_meter
+pub type SpacingMicrons = Int
+  where mm_per_meter * microns_per_mm <= it < (max_distance + 1) * microns_per_mm
+
+// In millimeters, rounded half up like any other distance.
+pub spec fn Spacing.times(self, count: Int) -> Int { (count * @microns + 500) / 1000 }
+
+// How many of its rounded multiples are at or short of `distance`.
+fn Spacing.multiples_up_to(self, distance: Distance) -> Size {
+  (distance * microns_per_mm + microns_per_mm / 2 - 1) / @microns
+}
+
+pub fn Spacing.is_whole_mm(self) -> Bool { @microns % microns_per_mm == 0 }
+
+// This is only how far apart the marks are if `is_whole_mm`.
+pub fn Spacing.whole_mm(self) -> Distance { @microns / microns_per_mm }
 
 // There's a mark at the finish, and at each multiple of `spacing` that's a meter or more before it.
 pub type Route {
@@ -50,7 +67,7 @@ pub spec fn Route.place_of(self, mark: Int) -> Int {
   claim if mark >= 0 { 0 < result <= @schedule.finish }
   claim (result == @schedule.finish) == (mark >= @due.size - 1)
 
-  if mark < @due.size - 1 { (mark + 1) * @spacing } else { @schedule.finish }
+  if mark < @due.size - 1 { @spacing.times(mark + 1) } else { @schedule.finish }
 }
 
 pub proof fn marks_are_in_order(route: Route, earlier: Int, later: Int) {
@@ -70,7 +87,8 @@ pub proof fn marks_are_a_meter_apart(route: Route) {
 // Each multiple of the spacing that's a meter or more before the finish is a mark, and no other is.
 pub proof fn no_mark_is_missing_or_extra(route: Route, multiple: Int) {
   require multiple >= 1
-  claim (multiple * route.spacing <= route.schedule.finish - 1000) == (multiple < route.due.size)
+  claim (route.spacing.times(multiple) <= route.schedule.finish - 1000)
+    == (multiple < route.due.size)
 }
 
 pub spec fn is_outside(zones: [Zone], mark: Int) -> Bool {
@@ -81,17 +99,17 @@ pub spec fn is_outside(zones: [Zone], mark: Int) -> Bool {
 pub fn spaced_up_to(finish: Distance) -> Int { finish - mm_per_meter }
 
 fn place(mark: Size, spacing: Spacing, finish: Distance) -> Distance {
-  multiple = (mark + 1) * spacing
+  multiple = ((mark + 1) * spacing.microns + microns_per_mm / 2) / microns_per_mm
   if multiple <= spaced_up_to(finish) { multiple } else { finish }
 }
 
 fn count_marks(spacing: Spacing, finish: Distance) -> Size {
-  max(spaced_up_to(finish), 0) / spacing + 1
+  spacing.multiples_up_to(max(spaced_up_to(finish), 0)) + 1
 }
 
 fn marks_short_of(distance: Int, spacing: Spacing, finish: Distance) -> Size {
   if distance > finish { return count_marks(spacing, finish) }
-  max(min(distance - 1, spaced_up_to(finish)), 0) / spacing
+  spacing.multiples_up_to(max(min(distance - 1, spaced_up_to(finish)), 0))
 }
 
 pub fn Route.new(

@@ -1,4 +1,5 @@
 type Meters = Int where 1 <= it <= 40
+type OddMicrons = Int where 0 <= it < 1000
 
 // A zone's end is on a whole meter and the finish on a half, or a millimeter to either side.
 type Nudge = Int where -1 <= it <= 1
@@ -7,6 +8,7 @@ test "marks are placed, timed and made neutral one by one" (
   lengths: [Meters; 3],
   finish_nudge: Nudge,
   every_meters: Meters,
+  every_microns: OddMicrons,
   ends: List<(Meters, Nudge, Meters, Nudge)>,
 ) {
   var schedule = Schedule.new()
@@ -17,10 +19,11 @@ test "marks are placed, timed and made neutral one by one" (
 
   zones = ends.map(((from, a, to, b)) => Zone { from: 1000 * from + a, to: 1000 * to + b })
   tariff = penalty.Tariff { rate: 1, cap: 1 }
-  route = Route.new(Rules { early: tariff, late: tariff }, schedule, 1000 * every_meters, zones, [])
+  microns = 1_000_000 * every_meters + every_microns
+  route = Route.new(Rules { early: tariff, late: tariff }, schedule, Spacing { microns }, zones, [])
 
   var marks = List<Distance>()
-  for at in 1000 * every_meters..schedule.finish by 1000 * every_meters { marks.push(at) }
+  for at in microns..1000 * schedule.finish by microns { marks.push((at + 500) / 1000) }
   marks.retain(at => schedule.finish - at >= 1000)
   marks.push(schedule.finish)
   expect route.marks() == marks

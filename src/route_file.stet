@@ -1,7 +1,7 @@
 // Reads a route file, which has one instruction on each line.
 import ./input { invalid, parse_fixed, read_km, read_seconds }
 import ./penalty { Cap, Grace, Rate, Rules, Tariff }
-import ./route { Route, Spacing, Zone }
+import ./route { Route, Spacing, SpacingMicrons, Zone }
 import ./schedule { Schedule, Speed }
 import ./stage { Interval, Overshoot, Restart, RestartPlace, any_time, are_restarts }
 import ./units { Distance, km_text }
@@ -101,11 +101,7 @@ fn Draft.add(edit self, words: [Str], line: Int) {
       length = parse_overshoot(km) else fail invalid(line, "the overshoot must be from 0 to 0.1 km")
       set_once(edit @overshoot, OvershootLine { length, line }, line)
     }
-    ["marks", "every", km] => {
-      spacing = Spacing.of(read_km(km, line))
-        else fail invalid(line, "marks must be at least 0.001 km apart")
-      set_once(edit @spacing, spacing, line)
-    }
+    ["marks", "every", km] => set_once(edit @spacing, read_spacing(km, line), line)
     ["early", rate, "cap", cap] => set_once(edit @early, read_tariff(rate, cap, line), line)
     ["late", rate, "cap", cap] => set_once(edit @late, read_tariff(rate, cap, line), line)
     ["grace", seconds] => {
@@ -142,6 +138,15 @@ fn Draft.add_restart(edit self, km: Str, interval: Interval, line: Int) {
   }
 
   @restarts[at] = RestartLine { interval, line }
+}
+
+fn read_spacing(km: Str, line: Int) -> Spacing {
+  _ = read_km(km, line)  // It has to be a distance like any other.
+  parse_spacing(km) else fail invalid(line, "marks must be at least 0.001 km apart")
+}
+
+fn parse_spacing(km: Str) -> Spacing? {
+  Spacing { microns: try SpacingMicrons.of(try parse_fixed(km, 9)) }
 }
 
 fn read_interval(seconds: Str, line: Int) -> Interval {

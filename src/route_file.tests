@@ -24,6 +24,17 @@ test "a route has evenly spaced marks, and one at the finish" {
   expect parse(sample.replace("every 1", "every 9")).marks() == [4_500_000]
 }
 
+test "the spacing is rounded to nine places, and each multiple to the millimeter, half up" {
+  (spacing, marks) = each(
+    ("1.0000002495", [1_000_000, 2_000_001, 3_000_001, 4_000_001]),
+    ("1.0000002494", [1_000_000, 2_000_000, 3_000_001, 4_000_001]),
+    ("1.124750124", [1_124_750, 2_249_500, 3_374_250, 4_499_000]),
+    ("1.124750125", [1_124_750, 2_249_500, 3_374_250, 4_500_000]),
+  )
+
+  expect parse(sample.replace("every 1", "every {spacing}")).marks()[..4] == marks
+}
+
 test "a neutral zone includes its ends, and zones may overlap in any order" {
   expect parse(sample).is_scoring == [true, false, false, true, true]
   expect parse(sample + "\nneutral 4.2 to 9\nneutral 1.000001 to 2.5").is_scoring
@@ -96,6 +107,8 @@ test "a route may go up to each limit, and not past it" {
     ("speed 36", "speed N", "1000", "1000.001"),
     ("speed 36 to 2", "speed N to 0.1", "0.001", "0.0004"),
     ("every 1", "every N", "0.001", "0.000999"),
+    ("every 1", "every N", "0.0009999995", "0.00099999949"),
+    ("every 1", "every N", "100000.00000049999", "100000.0000005"),
     ("early 2", "early N", "1000", "1001"),
     ("cap 40", "cap N", "1000000", "1000001"),
     ("neutral 2 to 3", "grace N", "3600", "3600.001"),

@@ -27,7 +27,7 @@ type TimeDigits = [u8; 8 * several]
 type Apart = Distance where it >= 1
 
 pub type RunReader {
-  // The largest power of ten up to a km that the marks are multiples of.
+  // The largest power of ten up to a km that divides the spacing's whole millimeters.
   pub readonly unit: Int,
   layout: Layout,
   steps: Steps = [0; longest_run / 4],
@@ -37,10 +37,10 @@ pub type RunReader {
   claim @unit == @layout.unit()
 
 pub fn RunReader.new(spacing: Spacing) -> RunReader {
-  claim spacing % result.unit == 0
+  claim spacing.whole_mm() % result.unit == 0
 
   var unit = mm_per_km, unit_places = 0
-  while spacing % unit != 0 {
+  while spacing.whole_mm() % unit != 0 {
     invariant 0 <= unit_places <= 6 and unit == unit_of(unit_places)
 
     (unit, unit_places) = (unit / 10, unit_places + 1)
@@ -65,7 +65,7 @@ pub spec fn is_line_for(text: [u8], at: Int, width: Int, reading: Reading) -> Bo
 // The first `width` bytes of `text` are the line of the tracker's last reading. Adds the lines
 // after it, for as long as they're like it and plainly valid, and returns their size.
 pub fn RunReader.add(edit self, edit tracker: Tracker, text: [u8], width: Size) -> Size {
-  proved require tracker.is_up_to_date(), tracker.sheet.route.spacing % @unit == 0
+  proved require tracker.is_up_to_date(), tracker.sheet.route.spacing.whole_mm() % @unit == 0
   proved require tracker.readings.size > 0, is_line_for(text, 0, width, tracker.last)
   claim @unit == old @unit and tracker.is_for(old tracker.sheet.route, old tracker.sheet.delays)
   claim tracker.is_up_to_date() and (old tracker.readings).is_prefix_of(tracker.readings)
@@ -91,9 +91,10 @@ pub fn RunReader.add(edit self, edit tracker: Tracker, text: [u8], width: Size) 
 
   // If the car took one step for each unit, the steps can be counted off to find the marks. That
   // stops near the finish, where the marks are no longer the multiples of the spacing. Nor would
-  // it find a restart.
+  // it find a restart, or marks that are unevenly apart because each was rounded.
   is_regular = steps == last.distance / @unit - tracker.last.distance / @unit
-  is_evenly_marked = last.distance <= spaced_up_to(tracker.sheet.route.schedule.finish)
+  is_evenly_marked = tracker.sheet.route.spacing.is_whole_mm()
+    and last.distance <= spaced_up_to(tracker.sheet.route.schedule.finish)
   is_in_one_stage = last.distance <= tracker.start_place
   if is_regular and @layout.is_compact() and is_evenly_marked and is_in_one_stage {
     // This ends the lines of the last unit.
@@ -211,7 +212,8 @@ fn RunReader.count_off_marks(
   run: ProofOnly<Run>,
 ) {
   proved require run.has_steps(@layout, text, @steps, steps), run.is_read_to(tracker, 0)
-  proved require tracker.sheet.route.spacing % @unit == 0
+  proved require tracker.sheet.route.spacing.is_whole_mm()
+  proved require tracker.sheet.route.spacing.whole_mm() % @unit == 0
   proved require run.last().distance <= spaced_up_to(tracker.sheet.route.schedule.finish)
   claim identical(@layout, old @layout)
     and tracker.is_for(old tracker.sheet.route, old tracker.sheet.delays)
@@ -228,7 +230,7 @@ fn RunReader.count_off_marks(
   }
 
   proof passed_marks_stand(tracker, run.log())
-  apart = tracker.sheet.route.spacing / @unit
+  apart = tracker.sheet.route.spacing.whole_mm() / @unit
   var first = (tracker.next_mark - 1) / @unit - tracker.last.distance / @unit
   proof first_step_is_found(run, @unit, steps, tracker, first)
   while first < steps {

@@ -15,6 +15,7 @@ pub type Time = i32 where 0 <= it <= max_time
 // A Time, or `never_reached`.
 pub type Arrival = i32 where 0 <= it <= never_reached
 
+pub const microns_per_mm = 1000
 pub const mm_per_meter = 1000
 pub const mm_per_km = 1_000_000
 pub const max_distance = 100_000 * mm_per_km

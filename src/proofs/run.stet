@@ -259,7 +259,8 @@ proof fn stay_on_mark_ends(
   tracker: Tracker,
 ) {
   require run.has_steps(layout, text, steps, count), tracker.is_up_to_date()
-  require tracker.sheet.route.spacing % layout.unit() == 0
+  require tracker.sheet.route.spacing.is_whole_mm()
+  require tracker.sheet.route.spacing.whole_mm() % layout.unit() == 0
   require tracker.last_mark == run.distance(0) < tracker.sheet.route.schedule.finish
 
   spec found = last_at_unit(layout, text, 0, steps[0])
@@ -267,7 +268,7 @@ proof fn stay_on_mark_ends(
     and run.distance(found / layout.width) == run.distance(0)
 
   (unit, marks) = (layout.unit(), tracker.sheet.times.size)
-  apart = tracker.sheet.route.spacing / unit
+  apart = tracker.sheet.route.spacing.whole_mm() / unit
   prove run.distance(0) == marks * apart * unit
   stay_ends(run, layout, text, 0, 0, steps[0] / layout.width)
 }
@@ -334,8 +335,9 @@ proof fn leaving_line_gives_time(
 
 // The tracker's marks are right so far, and its next is at this step, or after the run.
 spec fn Run.is_counted_to(self, unit: Int, count: Int, tracker: Tracker, step: Int) -> Bool {
-  next_multiple = (tracker.sheet.times.size + 1) * tracker.sheet.route.spacing
-  unit > 0
+  next_multiple = (tracker.sheet.times.size + 1) * tracker.sheet.route.spacing.whole_mm()
+  tracker.sheet.route.spacing.is_whole_mm()
+    and unit > 0
     and step >= 0
     and tracker.agrees_with(@log())
     and tracker.last_mark <= @last().distance <= spaced_up_to(tracker.sheet.route.schedule.finish)
@@ -347,7 +349,8 @@ proof fn first_step_is_found(run: Run, unit: Int, count: Int, tracker: Tracker, 
   spec route = tracker.sheet.route
 
   require run.is_in_unit(unit, run.last_line(), count),
-    route.spacing % unit == 0,
+    route.spacing.is_whole_mm(),
+    route.spacing.whole_mm() % unit == 0,
     tracker.agrees_with(run.log())
   require tracker.last_mark <= run.last().distance <= spaced_up_to(route.schedule.finish),
     run.distance(0) < tracker.next_mark
@@ -356,7 +359,7 @@ proof fn first_step_is_found(run: Run, unit: Int, count: Int, tracker: Tracker, 
   claim run.is_counted_to(unit, count, tracker, step)
 
   if tracker.next_mark == route.schedule.finish {} else {
-    units = (tracker.sheet.times.size + 1) * (route.spacing / unit)
+    units = (tracker.sheet.times.size + 1) * (route.spacing.whole_mm() / unit)
     prove tracker.next_mark == units * unit
   }
 }
@@ -377,7 +380,7 @@ proof fn marks_are_counted(
 
   require run.has_steps(layout, text, steps, count),
     run.is_counted_to(layout.unit(), count, before, first)
-  require apart > 0, apart * layout.unit() == before.sheet.route.spacing
+  require apart > 0, apart * layout.unit() == before.sheet.route.spacing.whole_mm()
   require marks > 0, first + (marks - 1) * apart < count, after.has_more_marks(before, marks)
   require every mark in 0..marks {
     are_step_times(layout, text, steps, first + mark * apart, after.sheet.times[passed + mark])
@@ -386,7 +389,8 @@ proof fn marks_are_counted(
   claim run.is_counted_to(layout.unit(), count, after, first + marks * apart)
 
   (route, unit) = (before.sheet.route, layout.unit())
-  prove run.unit_start(unit, first + (marks - 1) * apart + 1) == (passed + marks) * route.spacing
+  prove run.unit_start(unit, first + (marks - 1) * apart + 1)
+    == (passed + marks) * route.spacing.whole_mm()
   step_gives_times(
     run,
     layout,
