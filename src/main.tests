@@ -845,6 +845,34 @@ test "each crew is told what its errors resemble" with scenarios {
   })
 }
 
+test "stopping on the finish isn't a mistake, though getting there late is" with scenarios {
+  expected = """
+    12 km, 12 marks
+
+    Place  Car  Total  Early  Late  Gaps
+        1  mg      40      0    40     0
+        2  odo    264    264     0     0
+
+    mg
+      Looks like isolated mistakes: off schedule at km 12.
+      Most late: 40 s at km 12.
+
+    odo
+      Looks like a miscalibrated odometer, reading about 2.00% low.
+      Most early: 22 s at km 11.
+
+    """
+
+  with_rally(() => {
+    write_file("route.txt", "speed 36 to 12\nmarks every 1\nearly 2 cap 60\nlate 1 cap 60\n")
+    write_file("odo.csv", log_text(km => -2 * km) + "1300,12\n")
+    write_file("mg.csv", log_text(km => if km == 12 { 40 } else { 0 }) + "1300,12\n")
+    write_file("delays.csv", delays_header)
+    expect run_command("route.txt odo.csv mg.csv --delays delays.csv")
+      == CommandResult { stdout: expected }
+  })
+}
+
 const cut_off = "the last line may be cut off: end it with a line break if it's whole, or delete it"
 
 // The car passes the finish at 380 to 400 s, so it may have been 20 s early.
