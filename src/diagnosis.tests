@@ -229,6 +229,35 @@ test "a stretch never runs across a restart" {
       == [(15_000, 20_000), (20_200, 39_800), (44_200, 50_000)]
 }
 
+// Diagnoses a crew whose odometer reads low. At the end of each stage, it loses `lost_ms` just
+// short of the mark, and then stands on it for `stood_ms`.
+fn stopping_crew(restarts: Str, ppm: Int, lost_ms: Int, stood_ms: Int) -> Diagnosis? {
+  route = route_file.parse("{hills}\n{restarts}")
+  var left = List<Time>(), reached = List<Arrival>()
+  for i, due in route.due {
+    index = route.stage_index(i)
+    time = due + (due - route.stages[index].scheduled) * ppm / 1_000_000
+    is_last = i + 1 == route.marks_before_stage(index + 1)
+    reached.push(Arrival(if is_last { time + lost_ms } else { time }))
+    left.push(Time(if is_last { time + lost_ms + stood_ms } else { time }))
+  }
+
+  checked_diagnosis(route, Passings { is_scoring: route.is_scoring, due: route.due, left, reached })
+}
+
+test "no wait on the mark that ends a stage is a mistake, however long it is" (seed: u64) {
+  var rng = random.new(seed)
+  restarts = ["", "restart at 30", "restart at 20\nrestart at 75"][rng.below(3)]
+  ppm = -5000 - rng.below(150_000)
+  found = stopping_crew(restarts, ppm, lost_ms: 0, stood_ms: rng.below(900_000))
+  expect found is some(Diagnosis { odometer_ppm: some(estimate), driving: :steady })
+    and (estimate - ppm).abs() < 50
+}
+
+test "time that's lost just short of the finish is a mistake if the car didn't stand on it" {
+  expect stopping_crew("", -20_000, lost_ms: 60_000, stood_ms: 0)?.driving == mistakes([(80, 80)])
+}
+
 // The crew's error wanders across the limits, and it has gaps, and stops on marks.
 test "any crew gets the plain version's diagnosis" (seed: u64) {
   var rng = random.new(seed), text = "marks every 0.05\nearly 1 cap 9\nlate 1 cap 9\n", km = 0
