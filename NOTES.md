@@ -84,4 +84,5 @@
 - Advice is one estimate for the day, and takes each stage to start midway between its two starts. A bad
   odometer's drift begins again at each restart, so it's only named if it grows, within a stage, past what
   advice overlooks. A stretch that's off schedule ends with its stage.
-- If a low odometer brings a car to a restart early, advice doesn't call its wait on that mark a mistake.
+- If a low odometer brings a car to a restart or the finish early, advice doesn't call its wait on that mark a
+  mistake. At the finish, the log has to show it standing there.

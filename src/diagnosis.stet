@@ -70,19 +70,25 @@ fn sample(route: Route, lateness: Lateness, timed: Size) -> List<Observation> {
     }
 
     mark = block * block_marks + k
-    sampled.push(observation_at(route, mark, offs[k], sampled))
+    sampled.push(observation_at(route, lateness, mark, offs[k], sampled))
   }
 
   sampled
 }
 
-fn observation_at(route: Route, mark: Size, off: Int, earlier: [Observation]) -> Observation {
+fn observation_at(
+  route: Route,
+  lateness: Lateness,
+  mark: Size,
+  off: Int,
+  earlier: [Observation],
+) -> Observation {
   (index, at) = (route.stage_index(mark), route.mark(mark))
   stage = route.stages[index]
 
   // A car that's only getting earlier shows no sign of a wait.
   was_earlier = earlier.last() is some(previous) and previous.stage == stage and previous.off < off
-  may_have_waited = route.restart_after(index + 1) == at and (off == 0 or was_earlier)
+  may_have_waited = lateness.waiting_place(route, index) == at and (off == 0 or was_earlier)
   Observation { stage, at, off, may_have_waited }
 }
 
@@ -153,7 +159,7 @@ type Judge {
   fit: Miscalibration,
   tolerance: Int,
   stage: Stage = first_stage,
-  next_restart: Distance? = none,
+  waiting_place: Distance? = none,
   stretches: List<Stretch> = [],
   is_off: Bool = false,
   off_marks: Int = 0,
@@ -168,7 +174,7 @@ fn Judge.limit(self, drift: Int) -> Int {
 
 fn Judge.add_stage(edit self, index: Size) {
   (@stage, @is_off) = (@route.stages[index], false)
-  @next_restart = @route.restart_after(index + 1)
+  @waiting_place = @lateness.waiting_place(@route, index)
   var from = @route.marks_before_stage(index)
   end = @route.marks_before_stage(index + 1)
   while from < end {
@@ -209,7 +215,7 @@ fn Judge.add_marks(edit self, from: Size, offs: [i32], spread: Spread) {
 fn Judge.stays_as_it_is(self, from: Size, size: Size, spread: Spread) -> Bool {
   if spread.timed == 0 { return true }
   (first, last) = (@route.mark(from), @route.mark(from + size - 1))
-  if @is_off and @next_restart == last { return false }
+  if @is_off and @waiting_place == last { return false }
   drift = @fit.drift_range(@route.schedule, @stage, first, last) else return false
   residuals = Bounds { least: spread.least - drift.most, most: spread.most - drift.least }
   if @is_off {
@@ -223,7 +229,7 @@ fn Judge.add_mark(edit self, mark: Size, off: Int) {
   at = @route.mark(mark)
   drift = if @fit.ppm == 0 { 0 } else { @fit.drift_at(@route.schedule, @stage, at) }
   was_off = @is_off
-  @is_off = odometer.residual(off, drift, @next_restart == at).abs() > @limit(drift)
+  @is_off = odometer.residual(off, drift, @waiting_place == at).abs() > @limit(drift)
   if not @is_off { return }
   if not was_off { @stretches.push(Stretch { from: at, to: at }) }
   @lengthen_stretch(mark, 1)

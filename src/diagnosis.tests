@@ -321,7 +321,10 @@ fn observe(route: Route, passings: Passings) -> List<Observation> {
 
     due = Int(passings.due[mark])
     time = if left <= reached { (Int(left) + reached) / 2 } else { due.clamp(reached, left) }
-    seen.push(Observation { stage: route.stages[route.stage_index(mark)], at, off: time - due })
+    stage = route.stages[route.stage_index(mark)]
+    may_have_waited = route.stages.any(other => other.from == at)
+      or (at == route.schedule.finish and left > reached)
+    seen.push(Observation { stage, at, off: time - due, may_have_waited })
   }
 
   seen
@@ -333,13 +336,9 @@ fn plain_sample(route: Route, seen: [Observation]) -> List<Observation> {
   sampled.map(observation => {
     previous = sampled.last_where(other => observation.stage.from < other.at < observation.at)
     was_earlier = previous is some(other) and other.off < observation.off
-    may_have_waited = is_at_restart(route, observation) and (observation.off == 0 or was_earlier)
+    may_have_waited = observation.may_have_waited and (observation.off == 0 or was_earlier)
     Observation { ..observation, may_have_waited }
   })
-}
-
-fn is_at_restart(route: Route, observation: Observation) -> Bool {
-  route.stages.any(stage => stage.from == observation.at)
 }
 
 fn judge_driving(
@@ -355,7 +354,7 @@ fn judge_driving(
 
     limit = tolerance + drift.abs() / 10
     was_off = is_off and seen[i - 1].stage == observation.stage
-    residual = odometer.residual(observation.off, drift, is_at_restart(route, observation))
+    residual = odometer.residual(observation.off, drift, observation.may_have_waited)
     is_off = residual.abs() > if was_off { limit / 2 } else { limit }
     if not is_off { continue }
 

@@ -1,6 +1,8 @@
 // How late a car was at each mark. It's all that is kept of a log, so it's packed in blocks.
 import ./penalty { Passings, Rules, gap_margin }
+import ./route { Route }
 import ./stage { first_start }
+import ./units { Distance }
 
 pub const block_marks = 128
 
@@ -23,6 +25,7 @@ pub type Lateness {
   low: List<Halves>,
   high: List<Halves> = [],
   marks_to_come: Size,
+  pub readonly stood_on_last_mark: Bool = false,
 
   // The start of a block that isn't yet full.
   unpacked: Offs = [0; block_marks],
@@ -50,6 +53,11 @@ pub fn Lateness.whole_spread(self) -> Spread {
   whole
 }
 
+// Where a car that ended this stage early may have waited: on the next restart, or on the finish.
+pub fn Lateness.waiting_place(self, route: Route, stage: Size) -> Distance? {
+  route.restart_after(stage + 1) else if @stood_on_last_mark { route.schedule.finish } else { none }
+}
+
 // Adds the next marks. They can only be read once their block is full, or the last mark has come.
 pub simd fn Lateness.add(edit self, rules: Rules, passings: Passings) {
   var from: Size = 0
@@ -57,6 +65,7 @@ pub simd fn Lateness.add(edit self, rules: Rules, passings: Passings) {
     size = min(passings.due.size - from, block_marks - @unpacked_marks)
     write_offs(rules, passings, from, edit @unpacked[@unpacked_marks..@unpacked_marks + size])
     from += size
+    @stood_on_last_mark = passings.left[from - 1] > passings.reached[from - 1]
     @unpacked_marks += size
     @marks_to_come -= size
     if @unpacked_marks == block_marks or @marks_to_come == 0 {

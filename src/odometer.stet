@@ -7,8 +7,8 @@ import ./units { Distance, max_distance }
 // A car was `off` milliseconds late at a mark, or early if that's negative.
 pub data Observation { stage: Stage, at: Distance, off: Int, may_have_waited: Bool = false }
 
-// What's left of a deviation once a drift is taken out. A car that's early at a restart may wait on
-// its mark, which hides some or all of that.
+// What's left of a deviation once a drift is taken out. A car that's early at a restart or the
+// finish may wait on its mark, which hides some or all of that.
 pub inline fn residual(off: Int, drift: Int, may_have_waited: Bool) -> Int {
   if may_have_waited and drift <= off <= 0 { 0 } else { off - drift }
 }
