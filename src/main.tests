@@ -873,6 +873,24 @@ test "stopping on the finish isn't a mistake, though getting there late is" with
   })
 }
 
+test "a plain odometer error is named, though the crew wobbles by 2 s" with scenarios {
+  lines = List.filled_by(2501, t => {
+    km = (F64(t) + 2.0 * (F64(t) / 48.0).sin()) / 60.0 / 0.97
+    "{t},{km.to_fixed(4)}\n"
+  })
+
+  with_rally(() => {
+    write_file("route.txt", "speed 60 to 40\nmarks every 0.1\nearly 2 cap 60\nlate 1 cap 60\n")
+    write_file("mg.csv", lines.join(""))
+    stdout = run_command("route.txt mg.csv").stdout
+    note = stdout.lines()
+    percent = note[6].trim_prefix("  Looks like a miscalibrated odometer, reading about ")
+      .trim_suffix("% low.")
+    expect percent.to_float() is some(low) and 2.8 <= low <= 3.2
+    expect note[7].starts_with("  Most early")
+  })
+}
+
 const cut_off = "the last line may be cut off: end it with a line break if it's whole, or delete it"
 
 // The car passes the finish at 380 to 400 s, so it may have been 20 s early.
