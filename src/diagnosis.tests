@@ -1,3 +1,4 @@
+import math
 import random
 import ./odometer { Habit }
 import ./penalty { Passings }
@@ -258,9 +259,8 @@ test "time that's lost just short of the finish is a mistake if the car didn't s
   expect stopping_crew("", -20_000, lost_ms: 60_000, stood_ms: 0)?.driving == mistakes([(80, 80)])
 }
 
-// The crew's error wanders across the limits, and it has gaps, and stops on marks.
-test "any crew gets the plain version's diagnosis" (seed: u64) {
-  var rng = random.new(seed), text = "marks every 0.05\nearly 1 cap 9\nlate 1 cap 9\n", km = 0
+fn any_route(edit rng: random.Rng) -> Route {
+  var text = "marks every 0.05\nearly 1 cap 9\nlate 1 cap 9\n", km = 0
   for _ in 0..1 + rng.below(6) {
     km += 1 + rng.below(15)
     text.add("speed {5 + rng.below(90)}.{rng.below(1000)} to {km}\n")
@@ -273,7 +273,96 @@ test "any crew gets the plain version's diagnosis" (seed: u64) {
     text.add("\nrestart at {units.km_text(meters * 1000)}")
   }
 
-  route = route_file.parse(text)
+  route_file.parse(text)
+}
+
+// Ways to use all of the tolerance: by swinging, jumping or sliding between its ends, or at random.
+type Wobble = wave | jump | slide | noise
+
+// `turns` is how many of the wobble's periods have passed. The result is from -1 to 1.
+fn Wobble.share(self, turns: F64, edit rng: random.Rng) -> F64 {
+  part = turns - turns.floor()
+  match self {
+    :wave => (turns * math.tau).sin()
+    :jump => if part < 0.5 { -1.0 } else { 1.0 }
+    :slide => 2.0 * part - 1.0
+    :noise => 2.0 * rng.float() - 1.0
+  }
+}
+
+// The most that an error drifts between two of these marks in one stage.
+fn widest_drift(error: Miscalibration, route: Route, seen: [Observation]) -> Int {
+  var widest = 0
+  for in_stage in seen.chunks_by(observation => observation.stage.from) {
+    drifts = in_stage.map(mark => error.drift_at(route.schedule, mark.stage, mark.at)).sorted()
+    widest = max(widest, drifts[drifts.size - 1] - drifts[0])
+  }
+
+  widest
+}
+
+// How long the log is silent around each mark.
+fn any_gaps(edit rng: random.Rng, route: Route) -> List<Int> {
+  var gap = 0
+  List.filled_by(route.mark_count(), _ => {
+    if rng.below(if gap == 0 { 200 } else { 50 }) == 0 { gap = 9000 - gap }
+    gap
+  })
+}
+
+fn after_gaps(left: [Time], gaps: [Int]) -> List<Arrival> {
+  List.filled_by(left.size, i => Arrival(left[i] + gaps[i]))
+}
+
+fn passings_with(route: Route, left: [Time], reached: [Arrival]) -> Passings {
+  Passings { is_scoring: route.is_scoring, due: route.due, left, reached }
+}
+
+test "any steady error that drifts far enough is named alone, however the crew wobbles" (
+  seed: u64,
+  habit: Habit,
+  shape: Wobble,
+) {
+  var rng = random.new(seed)
+  route = any_route(edit rng)
+  tolerance = 3000 + Int(route.rules.grace)
+  gaps = any_gaps(edit rng, route)
+  timed = observe(route, passings_with(route, route.due, after_gaps(route.due, gaps)))
+
+  // The error is often the smallest that drifts far enough.
+  sign = 2 * rng.below(2) - 1
+  smallest = 200_000.partition_point(size => {
+    widest_drift(Miscalibration { habit, ppm: sign * size }, route, timed) < 4 * tolerance
+  })
+
+  size = [smallest, smallest, smallest + rng.below(200_001 - smallest), 200_000][rng.below(4)]
+  actual = Miscalibration { habit, ppm: sign * size }
+  if timed.size < 6 or widest_drift(actual, route, timed) < 4 * tolerance { return }
+
+  (period, phase) = (F64(2 + rng.below(route.mark_count())), rng.float())
+  left = List.filled_by(route.mark_count(), i => {
+    drift = actual.drift_at(route.schedule, route.stages[route.stage_index(i)], route.mark(i))
+    strayed = F64(tolerance) * shape.share(phase + F64(i) / period, edit rng)
+    Time(max(route.due[i] + drift + (strayed.to_int() else panic("it's a few seconds")), 0))
+  })
+
+  reached = after_gaps(left, gaps)
+  passings = passings_with(route, left, reached)
+  sampled = plain_sample(route, observe(route, passings))
+  found = checked_diagnosis(route, passings) else panic("enough marks were timed")
+  expect found.odometer_ppm is not none and found.driving == :steady
+
+  // The percentage that's given accounts for marks all along the route.
+  expect found.odometer_ppm is some(ppm) and Habit.all.any(named => {
+    residuals = Miscalibration { habit: named, ppm }.residuals(route.schedule, sampled)
+    residuals.all(residual => residual.abs() <= tolerance)
+  })
+}
+
+// The crew's error wanders across the limits, and it has gaps, and stops on marks.
+test "any crew gets the plain version's diagnosis" (seed: u64) {
+  var rng = random.new(seed)
+  route = any_route(edit rng)
   ppm = [0, 1000, 50_000][rng.below(3)] * (rng.below(201) - 100) / 100
   actual = Miscalibration { habit: Habit.all[rng.below(2)], ppm }
   stride = [1, 30, 300][rng.below(3)]
