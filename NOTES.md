@@ -79,6 +79,10 @@
   first is shown. Each is the worst that the log allows, so a punctual car shows up to its logger's interval.
 - Advice needs six timed marks, and overlooks errors of up to 3 s plus the grace. It looks for odometer
   errors of up to about 20%, and says so if the pace was too uneven to resemble either cause.
+- Advice names the odometer, and nothing else, whenever one steady error of up to 20% accounts for every timed
+  mark to within 3 s plus the grace, and drifts by four times that between two timed marks of one stage. Errors
+  are tried in millionths, for a crew that changes speed by landmarks and for one that goes by its odometer.
+  A mark that only a wait accounts for doesn't count toward the drift, since a wait could hide any.
 - Making up time after a mistake is part of that mistake. An odometer is only said to read high if the car
   was late somewhere, and low if it was early. So a bad one can go unnoticed behind a larger mistake.
 - Advice is one estimate for the day, and takes each stage to start midway between its two starts. A bad

@@ -123,6 +123,12 @@ Stage 1 always starts at 0. An overshoot mustn't reach from a restart to the nex
   a wait. Reject it if the car's start already allows for it, or else file it beyond the overshoot.
 - **The logged distance has to stand still,** to the millimeter. A car that creeps isn't waiting.
 
+## Advice
+Advice needs six timed marks, which are those that score and aren't in a gap. It names the odometer, and nothing
+else, whenever one steady error of up to 20% accounts for all of them to within 3 seconds plus the grace, and
+drifts by four times that between two in one stage. Waiting on a restart's mark or on the finish isn't a mistake.
+- It can be wrong with only a few marks, or with a smaller drift.
+
 ## What's proved, and what's tested
 `src/log_spec.stet` says what a log's text means, and `src/score_spec.stet` and `src/tally_spec.stet` what
 its score must be. The fast code that the program runs and the plain version are both proved to give that.
@@ -173,8 +179,7 @@ Only tested:
 - The report's first line, the order of cars that share a place, and the notes to the crews. The whole
   report but its advice is compared with a slow, separate model, on made-up rallies.
 - The advice, which is an estimate and never affects a score. It's tried on made-up crews with a known
-  mistake or odometer error. It can be wrong with only a few marks, and can miss even a large drift if the crew
-  wobbles by a second or two (see REVIEWS.md).
+  mistake, odometer error, wobble or wait.
 - A log that changes while it's read is scored as it was or as it is, and not as a mix. A change is noticed
   by the file's size and time, so one that keeps both is missed.
 - The exit codes, with reads and writes that fail.

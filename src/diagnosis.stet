@@ -4,6 +4,7 @@ import ./odometer { Bounds, Miscalibration, Observation, Span }
 import ./route { Route }
 import ./schedule { Schedule }
 import ./stage { Stage, first_stage }
+import ./steady_error
 import ./units { Distance }
 
 // The first and last of a run of marks in one stage, at which the car was off its schedule.
@@ -45,10 +46,18 @@ pub fn diagnose(route: Route, lateness: Lateness) -> Diagnosis? {
   fit = if is_odometer { best } else { Miscalibration { habit: :by_landmark, ppm: 0 } }
   var judge = Judge { route, lateness, fit, tolerance }
   for index in 0..route.stages.size { judge.add_stage(index) }
-  Diagnosis {
-    odometer_ppm: if is_odometer { fit.ppm } else { none },
-    driving: judge.verdict(sampled, whole.timed),
+  driving = judge.verdict(sampled, whole.timed)
+
+  // A slow wobble can hide the trend or skew it. The search for that is slow, so it's skipped if
+  // the odometer is already all that's named, and fits well.
+  is_settled = is_odometer
+    and driving == :steady
+    and count_beyond(fit.residuals(route.schedule, sampled), tolerance) == 0
+  if not is_settled and steady_error.find(route, lateness, sampled, tolerance, best) is some(ppm) {
+    return Diagnosis { odometer_ppm: ppm, driving: :steady }
   }
+
+  Diagnosis { odometer_ppm: if is_odometer { fit.ppm } else { none }, driving }
 }
 
 // Takes marks evenly from the `timed` ones, with the first and the last.

@@ -48,7 +48,7 @@ fn checked_diagnosis(route: Route, passings: Passings) -> Diagnosis? {
   var lateness = Lateness.new(route.mark_count())
   lateness.add(route.rules, passings)
   found = diagnose(route, lateness)
-  expect found == plain_diagnose(route, passings)
+  expect found == plain_diagnose(route, passings, lateness)
   found
 }
 
@@ -348,11 +348,15 @@ test "any steady error that drifts far enough is named alone, however the crew w
 
   reached = after_gaps(left, gaps)
   passings = passings_with(route, left, reached)
-  sampled = plain_sample(route, observe(route, passings))
   found = checked_diagnosis(route, passings) else panic("enough marks were timed")
   expect found.odometer_ppm is not none and found.driving == :steady
 
-  // The percentage that's given accounts for marks all along the route.
+  // The percentage that's given accounts for marks all along the route. Advice takes it that any
+  // car may have waited at a restart.
+  sampled = plain_sample(route, observe(route, passings)).map(mark => {
+    Observation { ..mark, may_have_waited: route.stages.any(stage => stage.from == mark.at) }
+  })
+
   expect found.odometer_ppm is some(ppm) and Habit.all.any(named => {
     residuals = Miscalibration { habit: named, ppm }.residuals(route.schedule, sampled)
     residuals.all(residual => residual.abs() <= tolerance)
@@ -381,8 +385,9 @@ test "any crew gets the plain version's diagnosis" (seed: u64) {
   _ = checked_diagnosis(route, passings)
 }
 
-// The plain version, which lists the timed marks and looks at every one.
-fn plain_diagnose(route: Route, passings: Passings) -> Diagnosis? {
+// The plain version, which lists the timed marks and looks at every one. `lateness` is only for
+// steady_error, which has a plain version of its own.
+fn plain_diagnose(route: Route, passings: Passings, lateness: Lateness) -> Diagnosis? {
   seen = observe(route, passings)
   if seen.size < fewest_marks { return none }
 
@@ -393,12 +398,17 @@ fn plain_diagnose(route: Route, passings: Passings) -> Diagnosis? {
 
   sampled = plain_sample(route, seen)
   fit = odometer.best_fit(route.schedule, sampled)
-  if explains(fit, route.schedule, sampled, tolerance) {
+  found = if explains(fit, route.schedule, sampled, tolerance) {
     Diagnosis { odometer_ppm: fit.ppm, driving: judge_driving(fit, route, seen, tolerance) }
   } else {
     accurate = Miscalibration { habit: :by_landmark, ppm: 0 }
     Diagnosis { odometer_ppm: none, driving: judge_driving(accurate, route, seen, tolerance) }
   }
+
+  fits_well = fit.residuals(route.schedule, sampled).all(ms => ms.abs() <= tolerance)
+  if found == Diagnosis { odometer_ppm: fit.ppm, driving: :steady } and fits_well { return found }
+  ppm = steady_error.find(route, lateness, [], tolerance, fit) else return found
+  Diagnosis { odometer_ppm: ppm, driving: :steady }
 }
 
 // The likeliest deviation at each mark that scores and isn't in a gap.

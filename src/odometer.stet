@@ -24,6 +24,7 @@ pub data Miscalibration { habit: Habit, ppm: Int }
 const million = 1_000_000
 const percent = 10_000
 const widest_percent = 20
+pub const widest_ppm = widest_percent * percent
 
 // How many milliseconds late this error makes a crew that follows its odometer perfectly. The crew
 // zeroes it at the start of each stage.
@@ -31,6 +32,22 @@ pub fn Miscalibration.drift_at(self, schedule: Schedule, stage: Stage, at: Dista
   match @habit {
     :by_landmark => (schedule.time_at(at) - stage.scheduled) * @ppm / million
     :by_odometer => schedule.time_at(@shown(stage, at)) - schedule.time_at(at)
+  }
+}
+
+// The same as `drift_at`, but quicker, for a place whose scheduled time is `due`. `section` is as
+// for `Schedule.time_near`.
+pub inline fn Miscalibration.drift_near(
+  self,
+  schedule: Schedule,
+  stage: Stage,
+  at: Distance,
+  due: Int,
+  edit section: Size,
+) -> Int {
+  match @habit {
+    :by_landmark => (due - stage.scheduled) * @ppm / million
+    :by_odometer => schedule.time_near(@shown(stage, at), edit section) - due
   }
 }
 
@@ -178,10 +195,6 @@ fn Fitter.fit(edit self, error: Miscalibration, limit: F64) -> Fit {
 
 inline fn Point.try_error(edit self, error: Miscalibration, schedule: Schedule) {
   Observation { stage, at, off, may_have_waited } = @observation
-  drift = match error.habit {
-    :by_landmark => (@due - stage.scheduled) * error.ppm / million
-    :by_odometer => schedule.time_near(error.shown(stage, at), edit @shown_section) - @due
-  }
-
+  drift = error.drift_near(schedule, stage, at, @due, edit @shown_section)
   @residual = residual(off, drift, may_have_waited)
 }

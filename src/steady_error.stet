@@ -1,0 +1,141 @@
+// Looks for one odometer error that accounts for all of a car's timed marks. A trend in a sample of
+// them can be lost in a crew's wobble, so this looks at every one.
+import ./lateness { Lateness, Spread, block_marks, untimed }
+import ./odometer { Bounds, Habit, Miscalibration, Observation, residual, widest_ppm }
+import ./route { Route }
+import ./stage { Stage }
+import ./units { Distance }
+
+// Such an error is only named if it drifts by this many tolerances within a stage.
+const telling_drift = 4
+
+// If there's such an error, returns the ppm nearest to `estimate` that accounts for every mark.
+pub fn find(
+  route: Route,
+  lateness: Lateness,
+  sampled: [Observation],
+  tolerance: Int,
+  estimate: Miscalibration,
+) -> Int? {
+  Spread { least, most, .. } = lateness.whole_spread()
+  if max(-least, most) + tolerance < telling_drift * tolerance { return none }
+
+  // An estimate can be a little beyond the widest error, and isn't pulled back for that.
+  tried = Bounds { least: min(-widest_ppm, estimate.ppm), most: max(widest_ppm, estimate.ppm) }
+  for habit in Habit.all.sorted_by(other => other != estimate.habit) {
+    search = Search { route, lateness, tolerance, habit }
+    if search.fitting(tried, sampled) is some(errors) and search.any_drifts_far(errors) {
+      return estimate.ppm.clamp(errors.least, errors.most)
+    }
+  }
+
+  none
+}
+
+// A higher error never makes a car earlier at a mark. So the errors that account for a mark are a
+// range, and the drifts of a range's two ends bound those of the rest.
+type Search { route: read Route, lateness: read Lateness, tolerance: Int, habit: Habit }
+
+// Those of these errors that account for every timed mark. It's quickest to begin with the sample,
+// which shows most mistakes, and to go backward, as later marks rule out more.
+fn Search.fitting(self, tried: Bounds, sampled: [Observation]) -> Bounds? {
+  var errors = tried, section: Size = 0
+  for Observation { stage, at, off, .. } in reverse sampled {
+    mark = @route.marks_before(at)
+    waiting_place = @lateness.waiting_place(@route, @route.stage_index(mark))
+    if not @narrow(edit errors, stage, waiting_place, mark, off, edit section) { return none }
+  }
+
+  for index, stage in reverse @route.stages {
+    waiting_place = @lateness.waiting_place(@route, index)
+    are_ruled_out = @any_timed_mark(index, (mark, off) => {
+      not @narrow(edit errors, stage, waiting_place, mark, off, edit section)
+    })
+
+    if are_ruled_out { return none }
+  }
+
+  errors
+}
+
+// Leaves the errors that account for this mark, and returns false if there are none.
+inline fn Search.narrow(
+  self,
+  edit errors: Bounds,
+  stage: Stage,
+  waiting_place: Distance?,
+  mark: Size,
+  off: Int,
+  edit section: Size,
+) -> Bool {
+  may_have_waited = waiting_place == @route.mark(mark)
+  errors = those_within(errors, @tolerance, ppm => {
+    residual(off, @drift(ppm, stage, mark, edit section), may_have_waited)
+  })
+
+  errors.least <= errors.most
+}
+
+// Most marks move neither end, so that's tested before searching.
+inline fn those_within(errors: Bounds, tolerance: Int, residual_of: fn(Int) -> Int) -> Bounds {
+  var kept = errors
+  count = errors.most - errors.least + 1
+  if residual_of(errors.least) > tolerance {
+    kept.least += count.partition_point(step => residual_of(errors.least + step) > tolerance)
+  }
+
+  if residual_of(errors.most) < -tolerance {
+    kept.most -= count.partition_point(step => residual_of(errors.most - step) < -tolerance)
+  }
+
+  kept
+}
+
+// The largest error needn't drift furthest between two marks, if the set speed changes near them.
+fn Search.any_drifts_far(self, errors: Bounds) -> Bool {
+  middle = (errors.least + errors.most).floor_div(2)
+  if @may_drift_far(Bounds { least: middle, most: middle }) { return true }
+  if errors.least == errors.most or not @may_drift_far(errors) { return false }
+  @any_drifts_far(Bounds { ..errors, most: middle })
+    or @any_drifts_far(Bounds { ..errors, least: middle + 1 })
+}
+
+// This is exact for a single error.
+fn Search.may_drift_far(self, errors: Bounds) -> Bool {
+  var section: Size = 0
+  for index, stage in @route.stages {
+    var least = Int.max_value(), most = Int.min_value()
+    is_far = @any_timed_mark(index, (mark, off) => {
+      latest = @drift(errors.most, stage, mark, edit section)
+
+      // Only a wait accounts for this mark, and that could hide any drift.
+      if off - latest > @tolerance { return false }
+      least = min(least, @drift(errors.least, stage, mark, edit section))
+      most = max(most, latest)
+      most - least >= telling_drift * @tolerance
+    })
+
+    if is_far { return true }
+  }
+
+  false
+}
+
+inline fn Search.drift(self, ppm: Int, stage: Stage, mark: Size, edit section: Size) -> Int {
+  error = Miscalibration { habit: @habit, ppm }
+  error.drift_near(@route.schedule, stage, @route.mark(mark), @route.due[mark], edit section)
+}
+
+// Gives `is_found` each timed mark of a stage and its deviation, from the last to the first.
+inline fn Search.any_timed_mark(self, stage: Size, is_found: fn(Size, Int) -> Bool) -> Bool {
+  (from, to) = (@route.marks_before_stage(stage), @route.marks_before_stage(stage + 1))
+  for block in reverse from / block_marks..to.ceil_div(block_marks) {
+    if @lateness.spread(block).timed == 0 { continue }
+    (first, offs) = (block * block_marks, @lateness.unpack(block))
+    for k in reverse max(from - first, 0)..min(to - first, block_marks) {
+      if offs[k] != untimed and is_found(first + k, offs[k]) { return true }
+    }
+  }
+
+  false
+}
