@@ -89,6 +89,32 @@ awk 'BEGIN { for (m = 499999; m > 0; m--) printf "restart at %.3f\n", m / 1000 }
 expect_line ' late +7 +0 +7 +0$'
 test "$(grep -c '^  Stage ' out)" = 500000
 
+# A crew swings by 2.9 s around an odometer that reads 0.1% high, which hides the trend.
+awk 'BEGIN {
+  for (m = 1; m <= 500000; m++) printf "%.3f,%.3f\n", m * 0.1001 + 2.9 * sin(m / 9000), m / 1000
+}' > swinging.log
+"$PROGRAM" route.txt swinging.log > out
+expect_line 'miscalibrated odometer, reading about 0.10% high'
+test "$(grep -cE 'mistakes|uneven' out)" = 0
+
+# A punctual car is logged at each thousandth of a mile, for 300 miles.
+cat > miles.txt <<END
+speed 36 to 482.8032
+marks every 0.001609344
+neutral 160.9344 to 321.8688
+early 2 cap 60
+late 1 cap 40
+END
+awk 'BEGIN {
+  for (n = 1; n <= 300000; n++) printf "%.7f,%.9f\n", n * 0.1609344, n * 0.001609344
+}' > miles.log
+"$PROGRAM" miles.txt miles.log > out
+expect_line '^482.803 km, 300,000 marks \(100,001 neutral\)$'
+expect_line ' miles +0 +0 +0 +0$'
+
+# Only the rounding of times is left. A mark that was a millimeter out would show as 0.16 s.
+test "$(grep Most out)" = '  Most early: 0.001 s at km 0.013.'
+
 # A log that comes through a pipe gets the same score.
 "$PROGRAM" route.txt gappy.csv | sed 's/gappy/stdin/' > from_file
 cat gappy.csv | "$PROGRAM" route.txt /dev/stdin | cmp - from_file
