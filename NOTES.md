@@ -1,15 +1,8 @@
 # Notes
 
 ## Open questions
-- Is it right that a log which could hide a wait in the overshoot leaves the start in doubt? The ticket for
-  `overshoot` starts such a car from the line, or from its last logged wait. But then a crew that waited and
-  drove too fast could delete its wait and score better, against rules 5 and 12. So those rules are kept:
-  - If the readings on either side of a place in the overshoot are 5 s or more apart, the car may have waited
-    there. Its latest start is the first reading past the last such place. Its earliest is the ticket's.
-  - A log that ends anywhere in the overshoot may have ended in a wait, so the stage is not started.
-
-  This can cost an honest crew whose logger takes 2.5 s or more between readings, or that logs each second
-  and stands there for 3 or 4 s.
+- Should a steady odometer error be named with fewer than six timed marks? The ticket for it says "whenever",
+  but doesn't mention that minimum. It's kept, so such a crew is still told that too few marks were timed.
 
 ## Rules that must always hold
 1. My penalty is a whole number, and exactly what the plain version of the scoring gives.
@@ -26,11 +19,14 @@
 11. My stages' points add up to my total.
 12. Nobody gains by losing or deleting readings around a restart.
 13. If I wait within the overshoot, I get the same start as a car that waits on the line and leaves with me,
-    unless one of our logs could hide a later wait there (see the open question).
-14. A route with no overshoot, or one of 0, gives the output that it did before overshoots, and as fast.
+    unless one of our logs could hide a later wait there (rule 17).
+14. On a route with no overshoot, or one of 0, the rules for overshoots change no output and cost no time.
 15. If standings are printed, no approved delay is in an overshoot.
 16. A zone's end, delay or restart that's written at a multiple of a spacing of up to nine places is on that
     mark, however far along the route.
+17. A log that could hide a wait in the overshoot leaves my start in doubt, so I can't gain by deleting one.
+    If the readings on either side of a place there are 5 s or more apart, my latest start is the first reading
+    past the last such place. If my log ends in the overshoot, the stage is not started.
 
 ## Other rules
 - Times are rounded to milliseconds, distances to millimeters and speeds to 0.001 km/h, half up.
@@ -79,10 +75,8 @@
   first is shown. Each is the worst that the log allows, so a punctual car shows up to its logger's interval.
 - Advice needs six timed marks, and overlooks errors of up to 3 s plus the grace. It looks for odometer
   errors of up to about 20%, and says so if the pace was too uneven to resemble either cause.
-- Advice names the odometer, and nothing else, whenever one steady error of up to 20% accounts for every timed
-  mark to within 3 s plus the grace, and drifts by four times that between two timed marks of one stage. Errors
-  are tried in millionths, for a crew that changes speed by landmarks and for one that goes by its odometer.
-  A mark that only a wait accounts for doesn't count toward the drift, since a wait could hide any.
+- A steady error is looked for in millionths, for a crew that changes speed by landmarks and for one that goes by
+  its odometer. A mark that only a wait accounts for doesn't count toward the drift, since a wait could hide any.
 - Making up time after a mistake is part of that mistake. An odometer is only said to read high if the car
   was late somewhere, and low if it was early. So a bad one can go unnoticed behind a larger mistake.
 - Advice is one estimate for the day, and takes each stage to start midway between its two starts. A bad

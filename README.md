@@ -58,12 +58,17 @@ ticket. Each row is one line. A quoted cell may have commas and doubled quotes, 
 line break is refused, and so is a bare `"` as a ditto mark. A header alone means no delays, but an empty file
 is refused, as it may be a failed export.
 
+Unlike a log, a route or a delays file that's cut short may be accepted. A lone CR doesn't end a route's comment.
+
 ## Scoring
 A mark is charged for the worst time that the log allows: as early as the last reading that isn't past
 it, or as late as the first that isn't short of it, whichever costs more. That's why a gap can't help.
 So log at least once a second, or exactly at the marks, or set a `grace` as long as the logger's interval.
 Times aren't interpolated, so even a punctual car that logs once a second can pay at a rare mark, about one
 in 1,000, where rounding to milliseconds makes it a whole second. `grace 1` prevents that.
+
+A coarse logger seems to stand on each mark, and scores better. So all cars need the same precision, a meter or
+finer.
 
 Where those two readings are more than 2 seconds plus the grace apart, the mark's points are shown under
 Gaps. Fewest points wins, and equal totals share a place.
@@ -84,7 +89,7 @@ Its note ends with a line for each stage:
       Stage 2 from km 2 at 300 s: 0 points.
 
 A restart is after km 0 and before the finish, and may be in a neutral zone. It adds no mark. A mark or a
-delay at its km belongs to the stage that ends there.
+delay at its km belongs to the stage that ends there, so that delay earns nothing in the new stage.
 
 The log's clock runs on all day. A car's earliest start is the time of its last reading that isn't past the
 restart, and its latest is that of the next. With `every`, both are rounded to the nearest multiple, half up.
@@ -114,20 +119,24 @@ wait counts. A car that drives through, stands for less time or waits further on
 Stage 1 always starts at 0. An overshoot mustn't reach from a restart to the next one, or to the finish.
 - **A log that could hide a wait leaves the start in doubt,** or a crew could gain by deleting its wait. If
   the readings on either side of a place in the overshoot are 5 seconds or more apart, the latest start is
-  the first reading past the last such place. So log at least every 2 seconds. Even with a reading each
-  second, a stop that's logged as 3 or 4 seconds could have been a wait.
+  the first reading past the last such place. So logging only at the marks isn't enough: log at least every
+  2 seconds. Even with a reading each second, a stop that's logged as 3 or 4 seconds could have been a wait.
 - **A log that ends in the overshoot doesn't start the stage,** whether or not it shows a wait.
 - **Due times still count from the restart's km,** and marks and delays keep their stages. So a mark between
   the line and the wait is passed early, unless a neutral zone covers it.
 - **An approved delay in the overshoot is refused,** whatever the logs show, as they can't tell a hold-up from
-  a wait. Reject it if the car's start already allows for it, or else file it beyond the overshoot.
+  a wait. Reject it if the car's start already allows for it, or else file it beyond the overshoot. One that's
+  filed beyond it is credited, even if that hold-up moved the start.
 - **The logged distance has to stand still,** to the millimeter. A car that creeps isn't waiting.
 
 ## Advice
 Advice needs six timed marks, which are those that score and aren't in a gap. It names the odometer, and nothing
 else, whenever one steady error of up to 20% accounts for all of them to within 3 seconds plus the grace, and
-drifts by four times that between two in one stage. Waiting on a restart's mark or on the finish isn't a mistake.
-- It can be wrong with only a few marks, or with a smaller drift.
+drifts by four times that between two in one stage. If a low odometer brings a car to a restart's mark or the
+finish early, its wait there isn't called a mistake.
+
+It can be wrong with only a few marks, or with a smaller drift. It may blame the odometer if an approved delay is
+made up, and it understates errors over 20%.
 
 ## What's proved, and what's tested
 `src/log_spec.stet` says what a log's text means, and `src/score_spec.stet` and `src/tally_spec.stet` what
@@ -160,7 +169,7 @@ Proved, for every log and list of delays, and for every route once its lines hav
   from a true one.
 - A car that's logged on every mark at the moment it's due pays nothing, if its two starts in each stage
   are equal.
-- If the delays file is accepted, each of its lines but the header and the empty ones is on file as a delay.
+- If the delays file is accepted, it has a header, and each other line that isn't empty is on file as a delay.
   Its car, its decision, its km to the millimeter and its seconds are those in that line's cells. Splitting
   a line into cells and finding their columns are only tested.
 - A car is scored with the delays on the lines that name it, and no others. No ticket counts twice for it.
