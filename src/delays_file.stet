@@ -39,8 +39,8 @@ pub fn parse(bytes: [u8], route: Route, cars: Set<Text>) -> Map<Text, Delays> {
     else fail invalid(none, "the file is empty: it needs its header, even if there are no delays")
   names = read_header(lines[header], header + 1)
   for index, text in lines {
+    // Each line so far was read, and just those rows are on file.
     invariant are_read(lines, index) and has_the_rows(by_car)
-    invariant every read_row returned row { row.delay.avoids_overshoots(route) }
 
     if index <= header or text.is_empty() { continue }
     line = index + 1

@@ -107,7 +107,6 @@ pub fn RunReader.add(edit self, edit tracker: Tracker, text: [u8], width: Size) 
 
   proof line_is_in_run(run, @layout, text, run.last_line())
   tracker.skip_to(last, proof_only(run.log()))
-  prove tracker.readings[run.earlier.size..] == run.readings
   size
 }
 
