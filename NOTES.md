@@ -1,32 +1,24 @@
 # Notes
 
-## Open questions
-- Should a steady odometer error be named with fewer than six timed marks? The ticket for it says "whenever",
-  but doesn't mention that minimum. It's kept, so such a crew is still told that too few marks were timed.
-
 ## Rules that must always hold
 1. My penalty is a whole number, and exactly what the plain version of the scoring gives.
 2. No mark costs me more than the cap, and none takes points off.
 3. A mark inside a neutral zone never costs me points.
-4. My approved delay is credited once, however often it was filed, and to nobody else.
-5. Nobody gets a better score by losing or deleting part of a log.
-6. Nobody with more points is placed ahead of me, or level with me.
-7. If standings are printed, no line of the delays file was swallowed by another, so my approved delay is in them.
+4. My approved delay is credited once, however often it was filed, and to nobody else. So if standings are
+   printed, no line of the delays file was swallowed by another, and no approved delay is in an overshoot.
+5. Nobody gets a better score by losing or deleting part of a log, even around a restart. So a log that could
+   hide a wait in the overshoot leaves my start in doubt. If the readings on either side of a place there are
+   5 s or more apart, my latest start is the first reading past the last such place. If my log ends in the
+   overshoot, the stage is not started.
+6. If I wait within the overshoot, I get the same start as a car that waits on the line and leaves with me,
+   unless one of our logs could hide a later wait there (rule 5).
+7. My stages' points add up to my total, and my points in a stage depend only on my start, my driving and my
+   delays in that stage. No lost time or credit follows me past a restart.
 8. No two marks are less than a meter apart, and the finish is always one of them.
-9. If bad logs stop a run, it names every one of them, and no good one.
-10. My points in a stage depend only on my start, my driving and my delays in that stage. No lost time or
-    credit follows me past a restart.
-11. My stages' points add up to my total.
-12. Nobody gains by losing or deleting readings around a restart.
-13. If I wait within the overshoot, I get the same start as a car that waits on the line and leaves with me,
-    unless one of our logs could hide a later wait there (rule 17).
-14. On a route with no overshoot, or one of 0, the rules for overshoots change no output and cost no time.
-15. If standings are printed, no approved delay is in an overshoot.
-16. A zone's end, delay or restart that's written at a multiple of a spacing of up to nine places is on that
-    mark, however far along the route.
-17. A log that could hide a wait in the overshoot leaves my start in doubt, so I can't gain by deleting one.
-    If the readings on either side of a place there are 5 s or more apart, my latest start is the first reading
-    past the last such place. If my log ends in the overshoot, the stage is not started.
+9. A zone's end, delay or restart that's written at a multiple of a spacing of up to nine places is on that
+   mark, however far along the route.
+10. Nobody with more points is placed ahead of me, or level with me.
+11. If bad logs stop a run, it names every one of them, and no good one.
 
 ## Other rules
 - Times are rounded to milliseconds, distances to millimeters and speeds to 0.001 km/h, half up.
