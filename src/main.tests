@@ -3,8 +3,16 @@ import sim
 import server/scenarios { CommandResult, run_command, write_file }
 import ./rally_model { Rally, without_advice }
 
+const delays_header = "ticket,car,km,seconds,decision\n"
+const usual_tariffs = "early 2 cap 60\nlate 1 cap 60\n"
+
+// On all of these routes, a mark is due every 100 seconds. The first two have four lines.
+const four_km = "speed 36 to 4\nmarks every 1\n{usual_tariffs}"
+const twelve_km = "speed 36 to 12\nmarks every 1\n{usual_tariffs}"
+const two_stages = "{four_km}restart at 2 every 60\n"
+
 // The marks are due at 100, 200, 300 and 400 seconds, and the second is neutral.
-const short_route = """
+const zoned_route = """
   speed 36 to 4
   marks every 1
   neutral 1.5 to 2.5
@@ -12,16 +20,13 @@ const short_route = """
   late 1 cap 40
   """
 
-fn with_rally(scene: fn()) {
-  files: List<(Str, [u8])> = [
-    ("route.txt", short_route),
-    ("alvis.csv", "seconds,km\n100,1\n250,2\n300,3\n400,4\n"),
-    ("riley.csv", "97,1\n200,2\n305.5,3\n490,4\n"),
-    ("mg.csv", "100,1\n289,2.9\n"),
-  ]
+// These logs score 0, 51 and 100 points on `zoned_route`.
+const punctual_log = "seconds,km\n100,1\n250,2\n300,3\n400,4\n"
+const erratic_log = "97,1\n200,2\n305.5,3\n490,4\n"
+const retired_log = "100,1\n289,2.9\n"
 
-  scenarios.run(main, autostart: false, files: files, scene)
-}
+// The scene writes each file that it needs.
+fn with_empty_disk(scene: fn()) { scenarios.run(main, autostart: false, scene) }
 
 test "prints the standings and a note to each crew" with scenarios {
   expected = """
@@ -46,13 +51,20 @@ test "prints the standings and a note to each crew" with scenarios {
 
     """
 
-  with_rally(() => {
+  with_empty_disk(() => {
+    write_file("route.txt", zoned_route)
+    write_file("alvis.csv", punctual_log)
+    write_file("riley.csv", erratic_log)
+    write_file("mg.csv", retired_log)
     expect run_command("route.txt mg.csv riley.csv alvis.csv") == CommandResult { stdout: expected }
   })
 }
 
 test "cars with equal totals share a place, in order of name" with scenarios {
-  with_rally(() => {
+  with_empty_disk(() => {
+    write_file("route.txt", zoned_route)
+    write_file("alvis.csv", punctual_log)
+    write_file("riley.csv", erratic_log)
     write_file("ac.csv", "100,1\n300,3\n400,4\n")
     expect run_command("route.txt riley.csv alvis.csv ac.csv").stdout.lines()[3..6] == [
       "    1  ac         0      0     0     0",
@@ -63,9 +75,12 @@ test "cars with equal totals share a place, in order of name" with scenarios {
 }
 
 test "an approved delay is credited once" with scenarios {
-  with_rally(() => {
+  with_empty_disk(() => {
+    write_file("route.txt", zoned_route)
+    write_file("alvis.csv", punctual_log)
+    write_file("riley.csv", erratic_log)
     line = "T1,riley,3.5,88,approved\n"
-    write_file("delays.csv", "ticket,car,km,seconds,decision\n{line}{line}")
+    write_file("delays.csv", "{delays_header}{line}{line}")
     stdout = run_command("route.txt riley.csv alvis.csv --delays delays.csv").stdout
     expect stdout.lines()[3..5]
       == ["    1  alvis      0      0     0     0", "    2  riley     13      6     7     0"]
@@ -82,7 +97,11 @@ test "ditto marks are refused, so that the delay between them isn't lost" with s
 
     """
 
-  with_rally(() => {
+  with_empty_disk(() => {
+    write_file("route.txt", zoned_route)
+    write_file("alvis.csv", punctual_log)
+    write_file("riley.csv", erratic_log)
+    write_file("mg.csv", retired_log)
     write_file("delays.csv", delays)
     problem = "a quote isn't closed on this line, and a cell can't run over a line break"
     expect run_command("route.txt alvis.csv mg.csv riley.csv --delays delays.csv")
@@ -91,7 +110,7 @@ test "ditto marks are refused, so that the delay between them isn't lost" with s
 }
 
 test "a delays file of 0 bytes is refused, so that a failed export loses no credit" with scenarios {
-  with_rally(() => {
+  with_empty_disk(() => {
     write_file("route.txt", four_km)
     write_file("mg.csv", "100,1\n200,2\n360,3\n460,4\n")
     write_file("delays.csv", "")
@@ -102,9 +121,11 @@ test "a delays file of 0 bytes is refused, so that a failed export loses no cred
 }
 
 test "a second list of delays is refused, so that the first isn't lost" with scenarios {
-  with_rally(() => {
-    write_file("marshals.csv", "ticket,car,km,seconds,decision\nT1,riley,3.5,88,approved\n")
-    write_file("crews.csv", "ticket,car,km,seconds,decision\n")
+  with_empty_disk(() => {
+    write_file("route.txt", zoned_route)
+    write_file("riley.csv", erratic_log)
+    write_file("marshals.csv", "{delays_header}T1,riley,3.5,88,approved\n")
+    write_file("crews.csv", delays_header)
     result = run_command("route.txt riley.csv --delays marshals.csv --delays crews.csv")
     expect result.exit_code == 2 and result.stdout == ""
     expect result.stderr.contains("--delays was given twice")
@@ -113,7 +134,7 @@ test "a second list of delays is refused, so that the first isn't lost" with sce
 
 // The report on a car with this log, on a route with these lines.
 fn run_one_car(route: Str, log: Str) -> List<Text> {
-  write_file("route.txt", "{route}\nearly 2 cap 60\nlate 1 cap 60\n")
+  write_file("route.txt", "{route}\n{usual_tariffs}")
   write_file("mg.csv", log)
   without_advice(run_command("route.txt mg.csv").stdout)
 }
@@ -124,7 +145,7 @@ const rounded_tenths =
 
 // The fifth multiple is 2 mm short of the finish.
 test "the finish is charged once" with scenarios {
-  with_rally(() => {
+  with_empty_disk(() => {
     lines = run_one_car("speed 36 to 0.804672\nmarks every 0.160934", rounded_tenths)
     expect lines[0] == "0.805 km, 5 marks" and lines[3] == "1 mg 10 0 10 0"
     expect lines[6..] == ["Most late: 10 s at km 0.805."]
@@ -132,7 +153,7 @@ test "the finish is charged once" with scenarios {
 }
 
 test "a log at multiples of a rounded spacing falls short of the marks" with scenarios {
-  with_rally(() => {
+  with_empty_disk(() => {
     lines = run_one_car("speed 36 to 0.804672\nmarks every 0.1609344", rounded_tenths)
     expect lines[0] == "0.805 km, 5 marks" and lines[3] == "1 mg 67 0 10 57"
     expect lines[6..] == [
@@ -143,14 +164,7 @@ test "a log at multiples of a rounded spacing falls short of the marks" with sce
 }
 
 test "in miles, a zone and a delay are on the marks that they're written at" with scenarios {
-  route = """
-    speed 36 to 0.804672
-    marks every 0.1609344
-    neutral 0.3218688 to 0.4
-    early 2 cap 60
-    late 1 cap 60
-    """
-
+  route = "speed 36 to 0.804672\nmarks every 0.1609344\nneutral 0.3218688 to 0.4\n{usual_tariffs}"
   expected = """
     0.805 km, 5 marks (1 neutral)
 
@@ -168,7 +182,7 @@ test "in miles, a zone and a delay are on the marks that they're written at" wit
 
     """
 
-  with_rally(() => {
+  with_empty_disk(() => {
     write_file("route.txt", route)
     write_file(
       "mg.csv",
@@ -190,7 +204,7 @@ test "in miles, a restart is on the mark that it's written at" with scenarios {
   route = "speed 36 to 1.609344\nmarks every 0.3218688\nrestart at 0.9656064"
   log = "32.187,0.3218688\n64.374,0.6437376\n136.561,0.9656064\n"
     + "137,0.97\n168.748,1.2874752\n200.934,1.609344\n"
-  with_rally(() => {
+  with_empty_disk(() => {
     lines = run_one_car(route, log)
     expect lines[0] == "1.609 km, 5 marks, 2 stages" and lines[3] == "1 mg 40 0 40 0"
     expect lines[6..] == [
@@ -203,7 +217,7 @@ test "in miles, a restart is on the mark that it's written at" with scenarios {
 }
 
 test "a mark that's exactly a meter short of the finish stays" with scenarios {
-  with_rally(() => {
+  with_empty_disk(() => {
     lines = run_one_car("speed 36 to 3.001\nmarks every 1", "100,1\n200,2\n307,3\n307.1,3.001\n")
     expect lines[0] == "3.001 km, 4 marks" and lines[3] == "1 mg 14 0 14 0"
     expect lines[6..] == ["Most late: 7 s at km 3."]
@@ -212,7 +226,7 @@ test "a mark that's exactly a meter short of the finish stays" with scenarios {
 
 test "the finish isn't made neutral by a zone that ends just short of it" with scenarios {
   route = "speed 36 to 3.000999\nmarks every 1\nneutral 2 to 3"
-  with_rally(() => {
+  with_empty_disk(() => {
     lines = run_one_car(route, "100,1\n200,2\n307,3\n307.1,3.000999\n")
     expect lines[0] == "3.001 km, 3 marks (1 neutral)" and lines[3] == "1 mg 7 0 7 0"
     expect lines[6..] == ["Most late: 7 s at km 3.001."]
@@ -220,14 +234,6 @@ test "the finish isn't made neutral by a zone that ends just short of it" with s
 }
 
 test "lost time ends at a restart, and `every` rounds each start" with scenarios {
-  route = """
-    speed 36 to 4
-    marks every 1
-    early 2 cap 60
-    late 1 cap 60
-    restart at 2 every 60
-    """
-
   expected = """
     4 km, 4 marks, 2 stages
 
@@ -256,8 +262,8 @@ test "lost time ends at a restart, and `every` rounds each start" with scenarios
 
     """
 
-  with_rally(() => {
-    write_file("route.txt", route)
+  with_empty_disk(() => {
+    write_file("route.txt", two_stages)
     write_file("mg.csv", "140,1\n240,2\n300,2\n301,2.01\n400,3\n503,4\n")
     write_file("riley.csv", "100,1\n200,2\n270,2\n271,2.01\n390,3\n500,4\n")
     write_file("alvis.csv", "100,1\n200,2\n269,2\n270,2.01\n369,3\n469,4\n")
@@ -266,15 +272,7 @@ test "lost time ends at a restart, and `every` rounds each start" with scenarios
 }
 
 test "a mark is charged from the worse of the two starts" with scenarios {
-  route = """
-    speed 36 to 2
-    speed 72 to 4
-    marks every 1
-    early 2 cap 60
-    late 1 cap 60
-    restart at 1.5
-    """
-
+  route = "speed 36 to 2\nspeed 72 to 4\nmarks every 1\n{usual_tariffs}restart at 1.5"
   expected = """
     4 km, 4 marks, 2 stages
 
@@ -290,7 +288,7 @@ test "a mark is charged from the worse of the two starts" with scenarios {
 
     """
 
-  with_rally(() => {
+  with_empty_disk(() => {
     write_file("route.txt", route)
     write_file("mg.csv", "101,1\n180.5,1.495\n181.5,1.505\n231,2\n278,3\n335,4\n")
     expect run_command("route.txt mg.csv") == CommandResult { stdout: expected }
@@ -334,7 +332,7 @@ test "losing readings around a restart costs more" with scenarios {
 
     """
 
-  with_rally(() => {
+  with_empty_disk(() => {
     write_file("route.txt", route)
     write_file("whole.csv", "100,1\n200,2\n230,2\n232,2.02\n325,3\n425,4\n")
     write_file("cut.csv", "100,1\n200,2\n232,2.02\n325,3\n425,4\n")
@@ -345,16 +343,7 @@ test "losing readings around a restart costs more" with scenarios {
 }
 
 test "a delay's credit ends with its stage" with scenarios {
-  route = """
-    speed 36 to 4
-    marks every 1
-    early 2 cap 60
-    late 1 cap 60
-    restart at 2 every 60
-    """
-
   delays = """
-    ticket,car,km,seconds,decision
     A,mg,0.5,30,approved
     B,mg,2,20,approved
     C,mg,2.5,10,approved
@@ -375,10 +364,10 @@ test "a delay's credit ends with its stage" with scenarios {
 
     """
 
-  with_rally(() => {
-    write_file("route.txt", route)
+  with_empty_disk(() => {
+    write_file("route.txt", two_stages)
     write_file("mg.csv", "130,1\n250,2\n300,2\n301,2.01\n410,3\n510,4\n")
-    write_file("delays.csv", delays)
+    write_file("delays.csv", delays_header + delays)
     expect run_command("route.txt mg.csv --delays delays.csv") == CommandResult { stdout: expected }
   })
 }
@@ -411,7 +400,7 @@ test "a stage may begin in a neutral zone, and have no marks" with scenarios {
 
     """
 
-  with_rally(() => {
+  with_empty_disk(() => {
     write_file("route.txt", route)
     write_file(
       "mg.csv",
@@ -422,14 +411,6 @@ test "a stage may begin in a neutral zone, and have no marks" with scenarios {
 }
 
 test "a bad odometer is named though its drift begins again at a restart" with scenarios {
-  route = """
-    speed 36 to 12
-    marks every 1
-    early 2 cap 60
-    late 1 cap 60
-    restart at 6 every 60
-    """
-
   expected = """
     12 km, 12 marks, 2 stages
 
@@ -444,8 +425,8 @@ test "a bad odometer is named though its drift begins again at a restart" with s
 
     """
 
-  with_rally(() => {
-    write_file("route.txt", route)
+  with_empty_disk(() => {
+    write_file("route.txt", "{twelve_km}restart at 6 every 60")
     write_file(
       "odo.csv",
       "102,1\n204,2\n306,3\n408,4\n510,5\n612,6\n"
@@ -461,11 +442,8 @@ test "a low odometer's wait at a restart isn't a mistake, and doesn't skew its p
   start = each(588, 595, 720)
   first = List.filled_by(6, i => "{98 * (i + 1)},{i + 1}\n").join("")
   second = List.filled_by(6, i => "{start + 98 * (i + 1)},{i + 7}\n").join("")
-  with_rally(() => {
-    write_file(
-      "route.txt",
-      "speed 36 to 12\nmarks every 1\nearly 2 cap 60\nlate 1 cap 60\nrestart at 6",
-    )
+  with_empty_disk(() => {
+    write_file("route.txt", "{twelve_km}restart at 6")
     write_file("odo.csv", "{first}{start},6\n{start},6.001\n{second}")
     expect run_command("route.txt odo.csv").stdout.lines()[6..8] == [
       "  Looks like a miscalibrated odometer, reading about 2.00% low.",
@@ -475,14 +453,6 @@ test "a low odometer's wait at a restart isn't a mistake, and doesn't skew its p
 }
 
 test "a stretch that's off schedule ends at a restart" with scenarios {
-  route = """
-    speed 36 to 12
-    marks every 1
-    early 2 cap 60
-    late 1 cap 60
-    restart at 6 every 60
-    """
-
   expected = """
     12 km, 12 marks, 2 stages
 
@@ -497,8 +467,8 @@ test "a stretch that's off schedule ends at a restart" with scenarios {
 
     """
 
-  with_rally(() => {
-    write_file("route.txt", route)
+  with_empty_disk(() => {
+    write_file("route.txt", "{twelve_km}restart at 6 every 60")
     write_file(
       "mg.csv",
       "100,1\n200,2\n300,3\n400,4\n540,5\n640,6\n"
@@ -510,7 +480,7 @@ test "a stretch that's off schedule ends at a restart" with scenarios {
 
 test "a mark that's never reached costs the late cap, however late its stage starts"
     with scenarios {
-  with_rally(() => {
+  with_empty_disk(() => {
     tariffs = "early 0 cap 0\nlate 1 cap 1000000\ngrace 3600"
     write_file(
       "far.txt",
@@ -523,15 +493,13 @@ test "a mark that's never reached costs the late cap, however late its stage sta
 }
 
 test "a restart at the finish is refused by its line" with scenarios {
-  with_rally(() => {
-    write_file("route.txt", "restart at 2\nrestart at 4\n{short_route}")
+  with_empty_disk(() => {
+    write_file("mg.csv", retired_log)
+    write_file("route.txt", "restart at 2\nrestart at 4\n{zoned_route}")
     stderr = "rally: route.txt:2: a restart must be before the finish, at km 4\n"
     expect run_command("route.txt mg.csv") == CommandResult { exit_code: 1, stderr }
   })
 }
-
-// Four lines of a route, whose marks are 100 seconds apart.
-const four_km = "speed 36 to 4\nmarks every 1\nearly 2 cap 60\nlate 1 cap 60\n"
 
 test "a car that waits just past the line starts like one that waits on it" with scenarios {
   expected = """
@@ -562,8 +530,8 @@ test "a car that waits just past the line starts like one that waits on it" with
 
     """
 
-  with_rally(() => {
-    write_file("route.txt", "{four_km}restart at 2 every 60\novershoot 0.01\n")
+  with_empty_disk(() => {
+    write_file("route.txt", "{two_stages}overshoot 0.01\n")
     write_file("mg.csv", "100,1\n200,2\n201,2.003\n300,2.003\n301,2.013\n400,3\n503,4\n")
     write_file("riley.csv", "100,1\n200,2\n300,2\n301,2.011\n400,3\n503,4\n")
     write_file("alvis.csv", "140,1\n240,2\n241,2.01\n242,2.02\n340,3\n440,4\n")
@@ -592,8 +560,8 @@ test "an overshoot includes its last millimeter, and no more" with scenarios {
 
     """
 
-  with_rally(() => {
-    write_file("route.txt", "overshoot 0.01\n{four_km}restart at 2 every 60\n")
+  with_empty_disk(() => {
+    write_file("route.txt", "overshoot 0.01\n{two_stages}")
     write_file("mg.csv", "100,1\n200,2\n201,2.01\n300,2.01\n301,2.02\n400,3\n500,4\n")
     write_file("riley.csv", "100,1\n200,2\n201,2.010001\n300,2.010001\n301,2.02\n400,3\n500,4\n")
     expect run_command("route.txt mg.csv riley.csv") == CommandResult { stdout: expected }
@@ -622,7 +590,7 @@ test "a wait takes 5 seconds" with scenarios {
 
     """
 
-  with_rally(() => {
+  with_empty_disk(() => {
     write_file("route.txt", "{four_km}restart at 2\novershoot 0.01\n")
     write_file("mg.csv", "100,1\n200,2\n201,2.005\n206,2.005\n206.5,2.011\n306,3\n406,4\n")
     write_file(
@@ -655,8 +623,8 @@ test "the last wait counts, and a log that ends in one doesn't start the stage" 
 
     """
 
-  with_rally(() => {
-    write_file("route.txt", "{four_km}restart at 2 every 60\novershoot 0.025\n")
+  with_empty_disk(() => {
+    write_file("route.txt", "{two_stages}overshoot 0.025\n")
     write_file(
       "mg.csv",
       "100,1\n200,2\n230,2\n231,2.004\n260,2.004\n290,2.004\n"
@@ -686,19 +654,17 @@ test "marks and delays keep their stages, so a mark before the wait is passed ea
 
     """
 
-  with_rally(() => {
+  with_empty_disk(() => {
     write_file("route.txt", "{four_km}restart at 1.995\nrestart at 3 every 60\novershoot 0.01\n")
     write_file(
       "mg.csv",
       "100,1\n199.5,1.995\n200,2\n201,2.003\n260,2.003\n"
         + "260.5,2.008\n390.5,3\n391,3.002\n420,3.002\n421,3.012\n527,4\n",
     )
-    write_file("delays.csv", "ticket,car,km,seconds,decision\nT1,mg,2.5,30,approved\n")
+    write_file("delays.csv", "{delays_header}T1,mg,2.5,30,approved\n")
     expect run_command("route.txt mg.csv --delays delays.csv") == CommandResult { stdout: expected }
   })
 }
-
-const delays_header = "ticket,car,km,seconds,decision\n"
 
 // The car leaves the restart at km 2 on time, and is held for a minute five meters on.
 const held_past_line = "100,1\n200,2\n300,2\n301,2.005\n361,2.005\n362,2.015\n460,3\n560,4\n"
@@ -716,8 +682,8 @@ test "an approved delay in an overshoot is refused by its line, whatever the log
 
   problem = "an approved delay can't be in the overshoot of the restart at km 2: reject it if "
     + "the car's start already allows for it, or else file it beyond the overshoot"
-  with_rally(() => {
-    write_file("route.txt", "{four_km}restart at 2 every 60\novershoot 0.01\n")
+  with_empty_disk(() => {
+    write_file("route.txt", "{two_stages}overshoot 0.01\n")
     write_file("mg.csv", log)
     write_file("delays.csv", delays_header + delays)
     expect run_command("route.txt mg.csv --delays delays.csv")
@@ -748,8 +714,8 @@ test "a delay may be rejected in an overshoot, or approved on either side of it"
     """
 
   delays = "T1,mg,2.005,60,rejected\nT2,riley,2,20,approved\nT3,riley,2.010001,60,approved\n"
-  with_rally(() => {
-    write_file("route.txt", "{four_km}restart at 2 every 60\novershoot 0.01\n")
+  with_empty_disk(() => {
+    write_file("route.txt", "{two_stages}overshoot 0.01\n")
     write_file("mg.csv", held_past_line)
     write_file(
       "riley.csv",
@@ -776,8 +742,8 @@ test "with an overshoot of 0, a car starts from the line" with scenarios {
 
     """
 
-  with_rally(() => {
-    write_file("route.txt", "{four_km}restart at 2 every 60\novershoot 0\n")
+  with_empty_disk(() => {
+    write_file("route.txt", "{two_stages}overshoot 0\n")
     write_file("mg.csv", "100,1\n200,2\n201,2.003\n300,2.003\n301,2.013\n400,3\n503,4\n")
     expect run_command("route.txt mg.csv") == CommandResult { stdout: expected }
   })
@@ -792,7 +758,7 @@ test "an overshoot that's too long is refused by its line" with scenarios {
     ),
   )
 
-  with_rally(() => {
+  with_empty_disk(() => {
     write_file("route.txt", four_km + lines)
     write_file("mg.csv", "100,1\n")
     expect run_command("route.txt mg.csv")
@@ -803,7 +769,7 @@ test "an overshoot that's too long is refused by its line" with scenarios {
 test "any rally's standings and notes match a slow model" (seed: u64) with scenarios {
   filed = Rally.of_seed(seed)
   rally = filed.with_refused_delays_rejected()
-  with_rally(() => {
+  with_empty_disk(() => {
     write_file("route.txt", rally.route_text())
     for car in rally.cars { write_file("{car.name}.log", car.log_text()) }
     logs = rally.cars.map(car => "{car.name}.log").join(" ")
@@ -827,7 +793,7 @@ fn log_text(late: fn(Int) -> Int) -> Text {
 }
 
 test "each crew is told what its errors resemble" with scenarios {
-  with_rally(() => {
+  with_empty_disk(() => {
     write_file("long.txt", "speed 36 to 12\nmarks every 1\nearly 1 cap 99\nlate 1 cap 99")
     write_file("a.csv", log_text(_ => 0))
     write_file("b.csv", log_text(km => -2 * km))
@@ -863,8 +829,8 @@ test "stopping on the finish isn't a mistake, though getting there late is" with
 
     """
 
-  with_rally(() => {
-    write_file("route.txt", "speed 36 to 12\nmarks every 1\nearly 2 cap 60\nlate 1 cap 60\n")
+  with_empty_disk(() => {
+    write_file("route.txt", twelve_km)
     write_file("odo.csv", log_text(km => -2 * km) + "1300,12\n")
     write_file("mg.csv", log_text(km => if km == 12 { 40 } else { 0 }) + "1300,12\n")
     write_file("delays.csv", delays_header)
@@ -879,8 +845,8 @@ test "a plain odometer error is named, though the crew wobbles by 2 s" with scen
     "{t},{km.to_fixed(4)}\n"
   })
 
-  with_rally(() => {
-    write_file("route.txt", "speed 60 to 40\nmarks every 0.1\nearly 2 cap 60\nlate 1 cap 60\n")
+  with_empty_disk(() => {
+    write_file("route.txt", "speed 60 to 40\nmarks every 0.1\n{usual_tariffs}")
     write_file("mg.csv", lines.join(""))
     stdout = run_command("route.txt mg.csv").stdout
     note = stdout.lines()
@@ -895,7 +861,8 @@ const cut_off = "the last line may be cut off: end it with a line break if it's 
 
 // The car passes the finish at 380 to 400 s, so it may have been 20 s early.
 test "a log that's cut off in its last line is refused" with scenarios {
-  with_rally(() => {
+  with_empty_disk(() => {
+    write_file("route.txt", zoned_route)
     write_file("ac.csv", "100,1\n300,3\n380,3.9\n400,4.05\n")
     expect without_advice(run_command("route.txt ac.csv").stdout)[3] == "1 ac 40 0 0 40"
     write_file("ac.csv", "100,1\n300,3\n380,3.9\n400,4.0")
@@ -905,7 +872,10 @@ test "a log that's cut off in its last line is refused" with scenarios {
 }
 
 test "one bad file stops the standings" with scenarios {
-  with_rally(() => {
+  with_empty_disk(() => {
+    write_file("route.txt", zoned_route)
+    write_file("alvis.csv", punctual_log)
+    write_file("mg.csv", retired_log)
     write_file("bad.csv", "1,2\n2,1\n")
     expect run_command("route.txt alvis.csv bad.csv")
       == CommandResult { exit_code: 1, stderr: "rally: bad.csv:2: the distance goes backward\n" }
@@ -941,7 +911,8 @@ fn write_log(name: Str, kind: LogKind) -> Text {
 test "every bad log is named, in the order of the command line, and no good one" with scenarios {
   names = ["c.csv", "a.csv", "b.csv"]
   kinds = [each(LogKind.all), each(LogKind.all), each(LogKind.all)]
-  with_rally(() => {
+  with_empty_disk(() => {
+    write_file("route.txt", zoned_route)
     stderr = List.filled_by(3, i => write_log(names[i], kinds[i])).join("")
     result = run_command("route.txt {names.join(" ")}")
     if kinds.all(kind => kind == :good) {
@@ -962,7 +933,8 @@ test "a bad route, name or delay stops the run before the logs are read" with sc
     ("route.txt --delays bad.csv", "bad.csv: the header has no 'ticket' column"),
   )
 
-  with_rally(() => {
+  with_empty_disk(() => {
+    write_file("route.txt", zoned_route)
     write_file("bad.csv", "oops\n")
     expect run_command("{arguments} bad.csv x.csv")
       == CommandResult { exit_code: 1, stderr: "rally: {problem}\n" }
@@ -973,7 +945,9 @@ test "a bad route, name or delay stops the run before the logs are read" with sc
 type Argument = log | delays | joined_delays
 
 test "no file on the command line goes unread" (arguments: [Argument; 4], bad: u8) with scenarios {
-  with_rally(() => {
+  with_empty_disk(() => {
+    write_file("route.txt", zoned_route)
+    write_file("mg.csv", retired_log)
     var command = "route.txt mg.csv"
     for i, argument in arguments {
       good = if argument == :log { "" } else { delays_header }
@@ -992,11 +966,13 @@ test "no file on the command line goes unread" (arguments: [Argument; 4], bad: u
 }
 
 test "a bad route or list of delays is refused by its name" with scenarios {
-  with_rally(() => {
+  with_empty_disk(() => {
+    write_file("route.txt", zoned_route)
+    write_file("mg.csv", retired_log)
     write_file("latin.txt", [u8(0xe9)])
     expect run_command("latin.txt mg.csv")
       == CommandResult { exit_code: 1, stderr: "rally: latin.txt: the file isn't UTF-8 text\n" }
-    write_file("delays.csv", "ticket,car,km,seconds,decision\nT1,riley,3.5,88,approved\n")
+    write_file("delays.csv", "{delays_header}T1,riley,3.5,88,approved\n")
     expect run_command("route.txt mg.csv --delays delays.csv") == CommandResult {
       exit_code: 1,
       stderr: "rally: delays.csv:2: there's no log for the car 'riley'\n",
@@ -1006,10 +982,10 @@ test "a bad route or list of delays is refused by its name" with scenarios {
 
 // The delay is at the finish, and makes the car due there at the latest time that there is.
 test "the longest route is scored under the harshest rules" with scenarios {
-  with_rally(() => {
+  with_empty_disk(() => {
     tariffs = "early 1000 cap 1000000\nlate 1000 cap 1000000\ngrace 3600"
     write_file("far.txt", "speed 1000 to 100000\nmarks every 10000\n{tariffs}")
-    write_file("delays.csv", "ticket,car,km,seconds,decision\nT1,ac,100000,640000,approved\n")
+    write_file("delays.csv", "{delays_header}T1,ac,100000,640000,approved\n")
     write_file("ac.csv", List.filled_by(101, i => "1000000,{(1000 * i).zero_pad(6)}\n").join(""))
     result = run_command("far.txt ac.csv --delays delays.csv")
     expect result.exit_code == 0
@@ -1031,7 +1007,8 @@ test "a log that changes as it's read is scored as it was or as it is, and never
     "100,1\n",
     long_log("100,1\n", "140,3\n"),
   )
-  with_rally(() => {
+  with_empty_disk(() => {
+    write_file("route.txt", zoned_route)
     results = [was, now].map(log => {
       write_file("ac.csv", log)
       run_command("route.txt ac.csv")
@@ -1057,8 +1034,12 @@ test "a log that changes as it's read is scored as it was or as it is, and never
 }
 
 test "a read or a write that fails is reported, and never gives wrong standings" with scenarios {
-  with_rally(() => {
-    write_file("delays.csv", "ticket,car,km,seconds,decision\nT1,riley,3.5,88,approved\n")
+  with_empty_disk(() => {
+    write_file("route.txt", zoned_route)
+    write_file("alvis.csv", punctual_log)
+    write_file("riley.csv", erratic_log)
+    write_file("mg.csv", retired_log)
+    write_file("delays.csv", "{delays_header}T1,riley,3.5,88,approved\n")
     command = "route.txt mg.csv riley.csv alvis.csv --delays delays.csv"
     sound = run_command(command)
     result = simulate(() => run_command(command))
