@@ -1,0 +1,142 @@
+// What each crew is told that its errors resemble.
+import server/scenarios { CommandResult, run_command, write_file }
+import ../main { with_empty_disk }
+import ./sample_files { delays_header, twelve_km, usual_tariffs }
+
+// A log with a reading at each of 12 km, which is `late(km)` seconds behind 36 km/h.
+fn log_text(late: fn(Int) -> Int) -> Text {
+  List.filled_by(12, i => "{(i + 1) * 100 + late(i + 1)},{i + 1}\n").join("")
+}
+
+test "each crew is told what its errors resemble" with scenarios {
+  with_empty_disk(() => {
+    write_file("long.txt", "speed 36 to 12\nmarks every 1\nearly 1 cap 99\nlate 1 cap 99")
+    write_file("a.csv", log_text(_ => 0))
+    write_file("b.csv", log_text(km => -2 * km))
+    write_file("c.csv", log_text(km => if km is 3 | 8 | 9 { 20 } else { 0 }))
+    write_file("d.csv", log_text(km => 3 * km + if km == 5 { 40 } else { 0 }))
+    write_file("e.csv", log_text(km => if km % 2 == 0 { 9 } else { -9 }))
+    stdout = run_command("long.txt a.csv b.csv c.csv d.csv e.csv").stdout
+    expect stdout.contains("\na\n  Close to the schedule at every timed mark.\n")
+    expect stdout.contains("\nb\n  Looks like a miscalibrated odometer, reading about 2.00% low.\n")
+    expect stdout.contains(
+      "\nc\n  Looks like isolated mistakes: off schedule at km 3, km 8 to 9.\n"
+    )
+    expect stdout.contains("3.00% high.\n  Also isolated mistakes: off schedule at km 5.\n")
+    expect stdout.contains("\ne\n  Looks like an uneven pace")
+  })
+}
+
+test "a plain odometer error is named, though the crew wobbles by 2 s" with scenarios {
+  lines = List.filled_by(2501, t => {
+    km = (F64(t) + 2.0 * (F64(t) / 48.0).sin()) / 60.0 / 0.97
+    "{t},{km.to_fixed(4)}\n"
+  })
+
+  with_empty_disk(() => {
+    write_file("route.txt", "speed 60 to 40\nmarks every 0.1\n{usual_tariffs}")
+    write_file("mg.csv", lines.join(""))
+    stdout = run_command("route.txt mg.csv").stdout
+    note = stdout.lines()
+    percent = note[6].trim_prefix("  Looks like a miscalibrated odometer, reading about ")
+      .trim_suffix("% low.")
+    expect percent.to_float() is some(low) and 2.8 <= low <= 3.2
+    expect note[7].starts_with("  Most early")
+  })
+}
+
+test "a bad odometer is named though its drift begins again at a restart" with scenarios {
+  expected = """
+    12 km, 12 marks, 2 stages
+
+    Place  Car  Total  Early  Late  Gaps
+        1  odo     84      0    84     0
+
+    odo
+      Looks like a miscalibrated odometer, reading about 2.00% high.
+      Most late: 12 s at km 6.
+      Stage 1 from km 0 at 0 s: 42 points.
+      Stage 2 from km 6 at 720 s: 42 points.
+
+    """
+
+  with_empty_disk(() => {
+    write_file("route.txt", "{twelve_km}restart at 6 every 60")
+    write_file(
+      "odo.csv",
+      "102,1\n204,2\n306,3\n408,4\n510,5\n612,6\n"
+        + "720,6\n721,6.01\n822,7\n924,8\n1026,9\n1128,10\n1230,11\n1332,12\n",
+    )
+    expect run_command("route.txt odo.csv") == CommandResult { stdout: expected }
+  })
+}
+
+test "a stretch that's off schedule ends at a restart" with scenarios {
+  expected = """
+    12 km, 12 marks, 2 stages
+
+    Place  Car  Total  Early  Late  Gaps
+        1  mg     100      0   100     0
+
+    mg
+      Looks like isolated mistakes: off schedule at km 5 to 6, km 7.
+      Most late: 40 s at km 5.
+      Stage 1 from km 0 at 0 s: 80 points.
+      Stage 2 from km 6 at 720 s: 20 points.
+
+    """
+
+  with_empty_disk(() => {
+    write_file("route.txt", "{twelve_km}restart at 6 every 60")
+    write_file(
+      "mg.csv",
+      "100,1\n200,2\n300,3\n400,4\n540,5\n640,6\n"
+        + "720,6\n721,6.01\n840,7\n920,8\n1020,9\n1120,10\n1220,11\n1320,12\n",
+    )
+    expect run_command("route.txt mg.csv") == CommandResult { stdout: expected }
+  })
+}
+
+// The car gets to the restart 12 s early, and waits on its mark for some of that or for longer.
+test "a low odometer's wait at a restart isn't a mistake, and doesn't skew its percentage"
+    with scenarios {
+  start = each(588, 595, 720)
+  first = List.filled_by(6, i => "{98 * (i + 1)},{i + 1}\n").join("")
+  second = List.filled_by(6, i => "{start + 98 * (i + 1)},{i + 7}\n").join("")
+  with_empty_disk(() => {
+    write_file("route.txt", "{twelve_km}restart at 6")
+    write_file("odo.csv", "{first}{start},6\n{start},6.001\n{second}")
+    expect run_command("route.txt odo.csv").stdout.lines()[6..8] == [
+      "  Looks like a miscalibrated odometer, reading about 2.00% low.",
+      "  Most early: 12 s at km {if start == 588 { 6 } else { 12 }}.",
+    ]
+  })
+}
+
+test "stopping on the finish isn't a mistake, though getting there late is" with scenarios {
+  expected = """
+    12 km, 12 marks
+
+    Place  Car  Total  Early  Late  Gaps
+        1  mg      40      0    40     0
+        2  odo    264    264     0     0
+
+    mg
+      Looks like isolated mistakes: off schedule at km 12.
+      Most late: 40 s at km 12.
+
+    odo
+      Looks like a miscalibrated odometer, reading about 2.00% low.
+      Most early: 22 s at km 11.
+
+    """
+
+  with_empty_disk(() => {
+    write_file("route.txt", twelve_km)
+    write_file("odo.csv", log_text(km => -2 * km) + "1300,12\n")
+    write_file("mg.csv", log_text(km => if km == 12 { 40 } else { 0 }) + "1300,12\n")
+    write_file("delays.csv", delays_header)
+    expect run_command("route.txt odo.csv mg.csv --delays delays.csv")
+      == CommandResult { stdout: expected }
+  })
+}
