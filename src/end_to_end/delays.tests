@@ -49,6 +49,17 @@ test "a delay's credit ends with its stage" with scenarios {
   })
 }
 
+test "a second approved ticket at one place is refused by its line" with scenarios {
+  with_empty_disk(() => {
+    write_file("route.txt", four_km)
+    write_file("mg.csv", "100,1\n200,2\n300,3\n400,4\n")
+    write_file("delays.csv", "{delays_header}T1,mg,1.5,30,approved\nT2,mg,1.5,30,approved\n")
+    problem = "this car already has an approved delay at this place, on another ticket"
+    expect run_command("route.txt mg.csv --delays delays.csv")
+      == CommandResult { exit_code: 1, stderr: "rally: delays.csv:3: {problem}\n" }
+  })
+}
+
 test "ditto marks are refused, so that the delay between them isn't lost" with scenarios {
   delays = """
     ticket,car,km,seconds,decision,reason

@@ -63,6 +63,16 @@ test "a bad route, name or delay stops the run before the logs are read" with sc
   })
 }
 
+test "a car's second log is refused, though both are good" with scenarios {
+  with_empty_disk(() => {
+    write_file("route.txt", four_km)
+    write_file("mg.csv", "100,1\n200,2\n300,3\n400,4\n")
+    write_file("old/mg.log", "101,1\n201,2\n301,3\n401,4\n")
+    expect run_command("route.txt mg.csv old/mg.log")
+      == CommandResult { exit_code: 1, stderr: "rally: old/mg.log: car mg already has a log\n" }
+  })
+}
+
 test "one bad file stops the standings" with scenarios {
   with_empty_disk(() => {
     write_file("route.txt", zoned_route)

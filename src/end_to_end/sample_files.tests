@@ -2,8 +2,9 @@
 pub const delays_header = "ticket,car,km,seconds,decision\n"
 pub const usual_tariffs = "early 2 cap 60\nlate 1 cap 60\n"
 
-// On all of these routes, a mark is due every 100 seconds. The first two have four lines.
+// On all of these routes, a mark is due every 100 seconds. The first three have four lines.
 pub const four_km = "speed 36 to 4\nmarks every 1\n{usual_tariffs}"
+pub const six_km = "speed 36 to 6\nmarks every 1\n{usual_tariffs}"
 pub const twelve_km = "speed 36 to 12\nmarks every 1\n{usual_tariffs}"
 pub const two_stages = "{four_km}restart at 2 every 60\n"
 

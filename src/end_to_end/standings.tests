@@ -2,7 +2,9 @@
 import server/scenarios { CommandResult, run_command, write_file }
 import ../main { with_empty_disk }
 import ../rally_model { Rally, without_advice }
-import ./sample_files { delays_header, erratic_log, punctual_log, retired_log, zoned_route }
+import ./sample_files {
+  delays_header, erratic_log, four_km, punctual_log, retired_log, zoned_route,
+}
 
 test "prints the standings and a note to each crew" with scenarios {
   expected = """
@@ -47,6 +49,38 @@ test "cars with equal totals share a place, in order of name" with scenarios {
       "    1  alvis      0      0     0     0",
       "    3  riley     51      6    45     0",
     ]
+  })
+}
+
+test "files from Windows are read, and a car with an empty log is placed" with scenarios {
+  expected = """
+    4 km, 4 marks
+
+    Place  Car     Total  Early  Late  Gaps
+        1  mg          2      0     2     0
+        2  absent    240      0     0   240
+
+    mg
+      Too few marks were timed to tell an odometer error from mistakes.
+      Most late: 2 s at km 4.
+      Approved delays: 30 s credited.
+
+    absent
+      Too few marks were timed to tell an odometer error from mistakes.
+      Gaps in the log: 4 marks, charged for the worst that could have happened there.
+
+    """
+
+  with_empty_disk(() => {
+    write_file("route.txt", "\u{feff}# Out to the mill\n{four_km}".replace("\n", "\r\n"))
+    write_file("mg.csv", "\u{feff}Seconds, km\r\n100,1\r\n\r\n 230 , 2\r\n330,3\r\n432,4\r\n")
+    write_file("absent.csv", "")
+    write_file(
+      "delays.csv",
+      "\u{feff}Car,Decision,Ticket,Seconds,KM\r\nmg,Approved,T1,30,1.5\r\nmg,approved,t1,30.0,1.50\r\n",
+    )
+    expect run_command("route.txt mg.csv absent.csv --delays delays.csv")
+      == CommandResult { stdout: expected }
   })
 }
 
