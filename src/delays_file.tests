@@ -1,3 +1,4 @@
+import ./exact_km
 import ./route_file
 
 const header = "ticket,car,km,seconds,decision\n"
@@ -28,18 +29,14 @@ test "a delay's place counts to the millimeter" {
 type Microns = Int where 1_000_000 <= it <= 10_000_000_000
 type Multiple = Int where 1 <= it <= 5000
 
-fn exact_km(microns: Int) -> Text {
-  "{microns / 1_000_000_000}.{(microns % 1_000_000_000).zero_pad(9)}"
-}
-
 test "a zone, a delay or a restart that's written at any multiple of the spacing is on that mark" (
   spacing: Microns,
   multiple: Multiple,
 ) {
-  km = exact_km(multiple * spacing)
+  km = exact_km.of_microns(multiple * spacing)
   route = route_file.parse("""
-    speed 1000 to {exact_km((multiple + 1) * spacing)}
-    marks every {exact_km(spacing)}
+    speed 1000 to {exact_km.of_microns((multiple + 1) * spacing)}
+    marks every {exact_km.of_microns(spacing)}
     neutral {km} to {km}
     restart at {km}
     early 1 cap 9

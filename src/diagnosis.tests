@@ -1,5 +1,6 @@
 import math
 import random
+import ./made_up_car { lateness_with, passings_with }
 import ./odometer { Habit }
 import ./penalty { Passings }
 import ./route_file
@@ -40,15 +41,14 @@ fn staged_crew(stages: Int, off: fn(Int, Int, Int) -> Int) -> Diagnosis {
   })
 
   reached = left.map(time => Arrival(time + 1000))
-  checked_diagnosis(route, Passings { is_scoring: route.is_scoring, due: route.due, left, reached })
-    else panic("every mark was timed")
+  checked_diagnosis(route, left, reached) else panic("every mark was timed")
 }
 
-fn checked_diagnosis(route: Route, passings: Passings) -> Diagnosis? {
-  var lateness = Lateness.new(route.mark_count())
-  lateness.add(route.rules, passings)
+// The diagnosis must be the plain version's.
+fn checked_diagnosis(route: Route, left: [Time], reached: [Arrival]) -> Diagnosis? {
+  lateness = lateness_with(route, left, reached)
   found = diagnose(route, lateness)
-  expect found == plain_diagnose(route, passings, lateness)
+  expect found == plain_diagnose(route, passings_with(route, left, reached), lateness)
   found
 }
 
@@ -67,7 +67,7 @@ fn exactly(offs: [Int]) -> Diagnosis? {
     route_file.parse("speed 36 to {offs.size}\nmarks every 1\nearly 1 cap 9\nlate 1 cap 9\ngrace 2")
   left = List.filled_by(offs.size, i => Time(route.due[i] + offs[i]))
   reached = left.map(time => Arrival(time))
-  checked_diagnosis(route, Passings { is_scoring: route.is_scoring, due: route.due, left, reached })
+  checked_diagnosis(route, left, reached)
 }
 
 test "advice needs six marks, and overlooks 3 s beyond the grace" {
@@ -243,7 +243,7 @@ fn stopping_crew(restarts: Str, ppm: Int, lost_ms: Int, stood_ms: Int) -> Diagno
     left.push(Time(if is_last { time + lost_ms + stood_ms } else { time }))
   }
 
-  checked_diagnosis(route, Passings { is_scoring: route.is_scoring, due: route.due, left, reached })
+  checked_diagnosis(route, left, reached)
 }
 
 test "no wait on the mark that ends a stage is a mistake, however long it is" (seed: u64) {
@@ -314,10 +314,6 @@ fn after_gaps(left: [Time], gaps: [Int]) -> List<Arrival> {
   List.filled_by(left.size, i => Arrival(left[i] + gaps[i]))
 }
 
-fn passings_with(route: Route, left: [Time], reached: [Arrival]) -> Passings {
-  Passings { is_scoring: route.is_scoring, due: route.due, left, reached }
-}
-
 test "any steady error that drifts far enough is named alone, however the crew wobbles" (
   seed: u64,
   habit: Habit,
@@ -347,13 +343,12 @@ test "any steady error that drifts far enough is named alone, however the crew w
   })
 
   reached = after_gaps(left, gaps)
-  passings = passings_with(route, left, reached)
-  found = checked_diagnosis(route, passings) else panic("enough marks were timed")
+  found = checked_diagnosis(route, left, reached) else panic("enough marks were timed")
   expect found.odometer_ppm is not none and found.driving == :steady
 
   // The percentage that's given accounts for marks all along the route. Advice takes it that any
   // car may have waited at a restart.
-  sampled = plain_sample(route, observe(route, passings)).map(mark => {
+  sampled = plain_sample(route, observe(route, passings_with(route, left, reached))).map(mark => {
     Observation { ..mark, may_have_waited: route.stages.any(stage => stage.from == mark.at) }
   })
 
@@ -381,8 +376,7 @@ test "any crew gets the plain version's diagnosis" (seed: u64) {
     reached.push(Arrival(time + width))
   }
 
-  passings = Passings { is_scoring: route.is_scoring, due: route.due, left, reached }
-  _ = checked_diagnosis(route, passings)
+  _ = checked_diagnosis(route, left, reached)
 }
 
 // The plain version, which lists the timed marks and looks at every one. `lateness` is only for

@@ -1,5 +1,6 @@
 import random
 import ./delays { Delay }
+import ./exact_km
 import ./input
 import ./penalty { Deviation }
 import ./route_file
@@ -110,10 +111,9 @@ fn any_restarts(edit rng: random.Rng, finish: Int) -> Text {
   ends = lines.sorted() + [finish]
   var overshoot = pick(edit rng, [0, 0, 1, 3000, 10_000, 100_000])
   for i in 1..ends.size { overshoot = min(overshoot, ends[i] - ends[i - 1] - 1) }
-  lines.map(at => "restart at {exact_km(at)}\n").join("") + "overshoot {exact_km(overshoot)}"
+  lines.map(at => "restart at {exact_km.of_mm(at)}\n").join("")
+    + "overshoot {exact_km.of_mm(overshoot)}"
 }
-
-fn exact_km(mm: Int) -> Text { "{mm / 1_000_000}.{(mm % 1_000_000).zero_pad(6)}" }
 
 fn any_delays(edit rng: random.Rng, route: Route) -> Delays {
   var delays = Delays.new()
@@ -188,10 +188,10 @@ test "a batch of marks may fill before a car has left an overshoot" {
   stop = line + each(1, 100)
   lines = List.filled_by(2600, tick => {
     meters = if tick < stop { tick } else { max(stop, tick - 300) }
-    "{tick / 10}.{tick % 10},{exact_km(1000 * meters)}\n"
+    "{tick / 10}.{tick % 10},{exact_km.of_mm(1000 * meters)}\n"
   })
 
-  route = route_of("2.2", "0.001", "36", "restart at {exact_km(1000 * line)}\novershoot 0.1")
+  route = route_of("2.2", "0.001", "36", "restart at {exact_km.of_mm(1000 * line)}\novershoot 0.1")
   text = lines.join("")
   card = score_bytes(route, "mg", Delays.new(), text, 1 << 16)
   expect card.starts[1]?.earliest == Time(100 * stop + 30_000)

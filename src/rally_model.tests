@@ -1,6 +1,7 @@
 // Makes up a whole rally, and works out its report from README.md and NOTES.md. It uses none of the
 // program's code, so it also covers reading the route and the delays, and the crews' notes.
 import random
+import ./exact_km
 
 // Distances are in millimeters, speeds in meters an hour and times in milliseconds.
 data Leg { from: Int, to: Int, speed: Int }
@@ -126,22 +127,26 @@ fn fixed(thousandths: Int) -> Text { "{thousandths / 1000}.{(thousandths % 1000)
 
 fn short(thousandths: Int) -> Text { fixed(thousandths).trim_end_chars("0").trim_suffix(".") }
 
-fn exact_km(mm: Int) -> Text { "{mm / 1_000_000}.{(mm % 1_000_000).zero_pad(6)}" }
-
 fn shown_km(mm: Int) -> Text { short((mm + meter / 2) / meter) }
 
 pub fn Rally.route_text(self) -> Text {
-  spacing = exact_km(@spacing_microns / 1000) + (@spacing_microns % 1000).zero_pad(3)
+  spacing = exact_km.of_microns(@spacing_microns)
   var text = "marks every {spacing}\ngrace {short(@grace)}\n"
   text.add("early {@early.rate} cap {@early.cap}\nlate {@late.rate} cap {@late.cap}\n")
-  for leg in @legs { text.add("speed {short(leg.speed)} to {exact_km(leg.to)}\n") }
-  for (from, to) in @zones { text.add("neutral {exact_km(from)} to {exact_km(to)}\n") }
-  for restart in @restarts {
-    ending = if restart.every_ms is some(ms) { " every {short(ms)}" } else { "" }
-    text.add("restart at {exact_km(restart.at)}{ending}\n")
+  for leg in @legs {
+    text.add("speed {short(leg.speed)} to {exact_km.of_mm(leg.to)}\n")
   }
 
-  if @overshoot is some(mm) { text.add("overshoot {exact_km(mm)}\n") }
+  for (from, to) in @zones {
+    text.add("neutral {exact_km.of_mm(from)} to {exact_km.of_mm(to)}\n")
+  }
+
+  for restart in @restarts {
+    ending = if restart.every_ms is some(ms) { " every {short(ms)}" } else { "" }
+    text.add("restart at {exact_km.of_mm(restart.at)}{ending}\n")
+  }
+
+  if @overshoot is some(mm) { text.add("overshoot {exact_km.of_mm(mm)}\n") }
   text
 }
 
@@ -153,7 +158,7 @@ fn Rally.delay_rows(self) -> List<(Delay, Text)> {
       for ticket, delay in car.delays {
         if round >= delay.times_filed { continue }
         decision = if delay.is_approved { "approved" } else { "rejected" }
-        line = "T{ticket},{car.name},{exact_km(delay.at)},{short(delay.ms)},{decision}\n"
+        line = "T{ticket},{car.name},{exact_km.of_mm(delay.at)},{short(delay.ms)},{decision}\n"
         rows.push((delay, line))
       }
     }

@@ -1,6 +1,6 @@
 import random
+import ./made_up_car { lateness_with }
 import ./odometer { Observation }
-import ./penalty { Passings }
 import ./route_file
 import ./units { Arrival, Time }
 
@@ -18,18 +18,6 @@ fn slow_route(edit rng: random.Rng) -> Route {
   }
 
   route_file.parse(text + ["", "restart at 40", "restart at 55"][rng.below(3)])
-}
-
-fn lateness_of(route: Route, left: [Time], reached: [Arrival]) -> Lateness {
-  var lateness = Lateness.new(route.mark_count())
-  lateness.add(route.rules, Passings {
-    is_scoring: route.is_scoring,
-    due: route.due,
-    left,
-    reached,
-  })
-
-  lateness
 }
 
 // The plain version, which tries every error on every mark.
@@ -65,7 +53,7 @@ test "an error must come within the tolerance, and drift by four times that" {
 
   route = route_file.parse("speed 36 to 6\nmarks every 1\nearly 1 cap 9\nlate 1 cap 9")
   left = List.filled_by(6, i => Time(route.due[i] + offs[i]))
-  lateness = lateness_of(route, left, left.map(ms => Arrival(ms)))
+  lateness = lateness_with(route, left, left.map(ms => Arrival(ms)))
   found = find(route, lateness, [], tolerance, Miscalibration { habit: :by_landmark, ppm: 0 })
   expect found == if expected { some(24_000) } else { none }
 }
@@ -83,7 +71,7 @@ test "the error that drifts furthest may be neither the largest that fits nor th
     """)
 
   left = [route.due[0] + 13_000, route.due[1] + 24_000, route.due[2]].map(ms => Time(ms))
-  lateness = lateness_of(route, left, left.map(ms => Arrival(ms)))
+  lateness = lateness_with(route, left, left.map(ms => Arrival(ms)))
   expect find(route, lateness, [], tolerance, Miscalibration { habit: :by_odometer, ppm: 390 })
     == 390
 }
@@ -108,7 +96,7 @@ test "an error is found just when trying every one finds it" (seed: u64, habit: 
     seen.push(Observation { stage, at, off, may_have_waited: is_restart or stands })
   }
 
-  lateness = lateness_of(route, left, reached)
+  lateness = lateness_with(route, left, reached)
   estimate = Miscalibration { habit: Habit.all[rng.below(2)], ppm: actual.ppm + rng.below(41) - 20 }
   sampled = seen.filter(_ => rng.below(3) == 0)
   expect find(route, lateness, sampled, tolerance, estimate) == plain_find(route, seen, estimate)
