@@ -100,12 +100,12 @@ test "time that's lost once and never made up isn't the odometer" {
     == Diagnosis { odometer_ppm: none, driving: mistakes([(km, 80)]) }
 }
 
-test "nor is time that's lost again and again" {
+test "time that's lost again and again isn't the odometer" {
   km_apart = each(20, 10, 6)
   expect crew((meters, _) => meters / (km_apart * 1000) * 60_000).odometer_ppm is none
 }
 
-test "nor is time that's lost once and then made up" {
+test "time that's lost once and then made up isn't the odometer" {
   // The crew loses three minutes at km 10, and wins back 3 s in each km.
   found =
     crew((meters, _) => if meters < 10_000 { 0 } else { max(180_000 - 3 * (meters - 10_000), 0) })
@@ -136,7 +136,7 @@ test "any one mistake is called a mistake, however slowly it's made up" (seed: u
   expect found.odometer_ppm is none and found.driving is :mistakes(_)
 }
 
-test "nor is it the odometer if the crew makes up a little too much" {
+test "making up a little too much of a lost time isn't the odometer" {
   found = crew((meters, _) => if meters < 10_000 {
     0
   } else {
@@ -160,7 +160,7 @@ test "an odometer error and a mistake are both reported" {
   expect found.driving == mistakes([(50, 53)])
 }
 
-test "a pace that swings all day is neither" {
+test "a pace that swings all day is uneven, and neither the odometer nor mistakes" {
   expect crew((meters, _) => (meters % 7000 - 3500).abs() * 8 - 14_000)
     == Diagnosis { odometer_ppm: none, driving: :uneven }
 }
@@ -186,7 +186,7 @@ fn expect_staged_drift_is_found(seed: u64) {
 }
 
 // A stage of one mark takes 15 s, so the crew's wobble is a larger part of its drift.
-test "it's found even if the stages have only a mark or two" {
+test "a bad odometer is found even if the stages have only a mark or two" {
   (stages, leeway) = each((50, 5000), (80, 5000), (200, 5000), (400, 10_000))
   sign = each(1, -1)
   found = staged_crew(stages, (_, due, _) => sign * due / 5)
@@ -214,7 +214,7 @@ test "leaving every restart late isn't the odometer, whether or not the time is 
   expect found.odometer_ppm is none and found.driving is :mistakes(_)
 }
 
-test "nor is losing time once in every stage" {
+test "losing time once in every stage isn't the odometer" {
   (stages, percent_in, ms) = (each(2, 4, 8, 21), each(20, 50, 80), each(10_000, 40_000))
   found = staged_crew(stages, (meters, _, from) => {
     if meters - from > 800 * percent_in / stages { ms } else { 0 }
