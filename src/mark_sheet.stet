@@ -1,6 +1,6 @@
 // Takes a car's times at each mark in turn, and tallies them a batch at a time.
 import ./delays { Delays }
-import ./lateness { block_marks }
+import ./advice/lateness { block_marks }
 import ./penalty { Passings }
 import ./route { Route }
 import ./score_spec { Times, passing_at }

@@ -1,6 +1,6 @@
 // Writes the standings, and a note to each crew.
 import unicode
-import ./diagnosis { Diagnosis, Stretch }
+import ./advice/diagnosis { Diagnosis, Stretch }
 import ./penalty { Deviation, Tally }
 import ./route { Route }
 import ./scoring { Scorecard }

@@ -2,7 +2,7 @@
 import ./car_log { Reading, is_left, is_reached }
 import ./delays { Delays }
 import ./departure { Departure, departure_carries_on }
-import ./diagnosis { diagnose }
+import ./advice/diagnosis { diagnose }
 import ./mark_sheet { MarkSheet, several }
 import ./route { Route }
 import ./score_spec {

@@ -1,8 +1,8 @@
 // Finds the odometer error that best explains a car's deviations. This only feeds the advice to a
 // crew, and never a score, so it's free to use floats.
-import ./schedule { Schedule }
-import ./stage { Stage }
-import ./units { Distance, max_distance }
+import ../schedule { Schedule }
+import ../stage { Stage }
+import ../units { Distance, max_distance }
 
 // A car was `off` milliseconds late at a mark, or early if that's negative.
 pub data Observation { stage: Stage, at: Distance, off: Int, may_have_waited: Bool = false }

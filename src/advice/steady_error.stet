@@ -2,9 +2,9 @@
 // them can be lost in a crew's wobble, so this looks at every one.
 import ./lateness { Lateness, Spread, block_marks, untimed }
 import ./odometer { Bounds, Habit, Miscalibration, Observation, residual, widest_ppm }
-import ./route { Route }
-import ./stage { Stage }
-import ./units { Distance }
+import ../route { Route }
+import ../stage { Stage }
+import ../units { Distance }
 
 // Such an error is only named if it drifts by this many tolerances within a stage.
 const telling_drift = 4

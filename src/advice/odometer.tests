@@ -1,7 +1,7 @@
 import random
-import ./schedule { Speed }
-import ./stage { any_time, first_stage }
-import ./units { Time }
+import ../schedule { Speed }
+import ../stage { any_time, first_stage }
+import ../units { Time }
 
 // The set speed is 36 km/h to km 30, and then 72 km/h to km 60.
 fn two_speeds() -> Schedule {

@@ -1,11 +1,11 @@
 // Judges whether a car's errors look like a miscalibrated odometer or like isolated mistakes.
 import ./lateness { Lateness, Offs, Spread, block_marks, spread_of, untimed }
 import ./odometer { Bounds, Miscalibration, Observation, Span }
-import ./route { Route }
-import ./schedule { Schedule }
-import ./stage { Stage, first_stage }
+import ../route { Route }
+import ../schedule { Schedule }
+import ../stage { Stage, first_stage }
 import ./steady_error
-import ./units { Distance }
+import ../units { Distance }
 
 // The first and last of a run of marks in one stage, at which the car was off its schedule.
 pub data Stretch { from: Distance, to: Distance }

@@ -1,8 +1,8 @@
 // How late a car was at each mark. It's all that is kept of a log, so it's packed in blocks.
-import ./penalty { Passings, Rules, gap_margin }
-import ./route { Route }
-import ./stage { first_start }
-import ./units { Distance }
+import ../penalty { Passings, Rules, gap_margin }
+import ../route { Route }
+import ../stage { first_start }
+import ../units { Distance }
 
 pub const block_marks = 128
 

@@ -1,6 +1,6 @@
-import ./penalty { Tariff }
-import ./stage { Start }
-import ./units { Arrival, Time, max_time }
+import ../penalty { Tariff }
+import ../stage { Start }
+import ../units { Arrival, Time, max_time }
 
 test "deviations are unpacked as they were, however far apart they are" {
   apart = each(0, 65_534, 65_535, 65_536, max_time)

@@ -2,9 +2,9 @@ import math
 import random
 import ./made_up_car { lateness_with, passings_with }
 import ./odometer { Habit }
-import ./penalty { Passings }
-import ./route_file
-import ./units { Arrival, Time }
+import ../penalty { Passings }
+import ../route_file
+import ../units { Arrival, Time }
 
 const hills = """
   speed 48 to 17
