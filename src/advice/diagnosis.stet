@@ -1,6 +1,6 @@
 // Judges whether a car's errors look like a miscalibrated odometer or like isolated mistakes.
 import ./lateness { Lateness, Offs, Spread, block_marks, spread_of, untimed }
-import ./odometer { Bounds, Miscalibration, Observation, Span }
+import ./odometer { Miscalibration, MsRange, Observation, Span }
 import ../route { Route }
 import ../schedule { Schedule }
 import ../stage { Stage, first_stage }
@@ -226,7 +226,7 @@ fn Judge.stays_as_it_is(self, from: Size, size: Size, spread: Spread) -> Bool {
   (first, last) = (@route.mark(from), @route.mark(from + size - 1))
   if @is_off and @waiting_place == last { return false }
   drift = @fit.drift_range(@route.schedule, @stage, first, last) else return false
-  residuals = Bounds { least: spread.least - drift.most, most: spread.most - drift.least }
+  residuals = MsRange { least: spread.least - drift.most, most: spread.most - drift.least }
   if @is_off {
     residuals.smallest_size() > @limit(drift.largest_size())
   } else {

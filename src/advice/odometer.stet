@@ -55,23 +55,23 @@ fn Miscalibration.shown(self, stage: Stage, at: Distance) -> Distance {
   min(at + (at - stage.from) * @ppm / million, max_distance)
 }
 
-// The least and the most that some numbers can be.
-pub data Bounds { least: Int, most: Int }
+// The least and the most that a drift or a residual can be, in milliseconds.
+pub data MsRange { least: Int, most: Int }
 
-pub fn Bounds.smallest_size(self) -> Int { max(max(@least, -@most), 0) }
+pub fn MsRange.smallest_size(self) -> Int { max(max(@least, -@most), 0) }
 
-pub fn Bounds.largest_size(self) -> Int { max(-@least, @most) }
+pub fn MsRange.largest_size(self) -> Int { max(-@least, @most) }
 
-// Bounds the drift at every place from `from` to `to`, by that at the two ends. Returns none if the
-// drift may turn between them.
+// MsRange the drift at every place from `from` to `to`, by that at the two ends. Returns none if
+// the drift may turn between them.
 pub fn Miscalibration.drift_range(
   self,
   schedule: Schedule,
   stage: Stage,
   from: Distance,
   to: Distance,
-) -> Bounds? {
-  if @ppm == 0 { return Bounds { least: 0, most: 0 } }
+) -> MsRange? {
+  if @ppm == 0 { return MsRange { least: 0, most: 0 } }
 
   var rounding = 0
   if @habit == :by_odometer {
@@ -82,7 +82,7 @@ pub fn Miscalibration.drift_range(
   }
 
   (first, last) = (@drift_at(schedule, stage, from), @drift_at(schedule, stage, to))
-  Bounds { least: min(first, last) - rounding, most: max(first, last) + rounding }
+  MsRange { least: min(first, last) - rounding, most: max(first, last) + rounding }
 }
 
 // The deviations that are left once this error's drift is taken out.

@@ -1,13 +1,16 @@
 // Looks for one odometer error that accounts for all of a car's timed marks. A trend in a sample of
 // them can be lost in a crew's wobble, so this looks at every one.
 import ./lateness { Lateness, Spread, block_marks, untimed }
-import ./odometer { Bounds, Habit, Miscalibration, Observation, residual, widest_ppm }
+import ./odometer { Habit, Miscalibration, Observation, residual, widest_ppm }
 import ../route { Route }
 import ../stage { Stage }
 import ../units { Distance }
 
 // Such an error is only named if it drifts by this many tolerances within a stage.
 const telling_drift = 4
+
+// The odometer errors from `least` to `most` parts in a million, with both ends.
+data PpmRange { least: Int, most: Int }
 
 // If there's such an error, returns the ppm nearest to `estimate` that accounts for every mark.
 pub fn find(
@@ -21,7 +24,7 @@ pub fn find(
   if max(-least, most) + tolerance < telling_drift * tolerance { return none }
 
   // An estimate can be a little beyond the widest error, and isn't pulled back for that.
-  tried = Bounds { least: min(-widest_ppm, estimate.ppm), most: max(widest_ppm, estimate.ppm) }
+  tried = PpmRange { least: min(-widest_ppm, estimate.ppm), most: max(widest_ppm, estimate.ppm) }
   for habit in Habit.all.sorted_by(other => other != estimate.habit) {
     search = Search { route, lateness, tolerance, habit }
     if search.fitting(tried, sampled) is some(errors) and search.any_drifts_far(errors) {
@@ -38,7 +41,7 @@ type Search { route: read Route, lateness: read Lateness, tolerance: Int, habit:
 
 // Those of these errors that account for every timed mark. It's quickest to begin with the sample,
 // which shows most mistakes, and to go backward, as later marks rule out more.
-fn Search.fitting(self, tried: Bounds, sampled: [Observation]) -> Bounds? {
+fn Search.fitting(self, tried: PpmRange, sampled: [Observation]) -> PpmRange? {
   var errors = tried, section: Size = 0
   for Observation { stage, at, off, .. } in reverse sampled {
     mark = @route.marks_before(at)
@@ -61,7 +64,7 @@ fn Search.fitting(self, tried: Bounds, sampled: [Observation]) -> Bounds? {
 // Leaves the errors that account for this mark, and returns false if there are none.
 inline fn Search.narrow(
   self,
-  edit errors: Bounds,
+  edit errors: PpmRange,
   stage: Stage,
   waiting_place: Distance?,
   mark: Size,
@@ -77,7 +80,7 @@ inline fn Search.narrow(
 }
 
 // Most marks move neither end, so that's tested before searching.
-inline fn those_within(errors: Bounds, tolerance: Int, residual_of: fn(Int) -> Int) -> Bounds {
+inline fn those_within(errors: PpmRange, tolerance: Int, residual_of: fn(Int) -> Int) -> PpmRange {
   var kept = errors
   count = errors.most - errors.least + 1
   if residual_of(errors.least) > tolerance {
@@ -92,16 +95,16 @@ inline fn those_within(errors: Bounds, tolerance: Int, residual_of: fn(Int) -> I
 }
 
 // The largest error needn't drift furthest between two marks, if the set speed changes near them.
-fn Search.any_drifts_far(self, errors: Bounds) -> Bool {
+fn Search.any_drifts_far(self, errors: PpmRange) -> Bool {
   middle = (errors.least + errors.most).floor_div(2)
-  if @may_drift_far(Bounds { least: middle, most: middle }) { return true }
+  if @may_drift_far(PpmRange { least: middle, most: middle }) { return true }
   if errors.least == errors.most or not @may_drift_far(errors) { return false }
-  @any_drifts_far(Bounds { ..errors, most: middle })
-    or @any_drifts_far(Bounds { ..errors, least: middle + 1 })
+  @any_drifts_far(PpmRange { ..errors, most: middle })
+    or @any_drifts_far(PpmRange { ..errors, least: middle + 1 })
 }
 
 // This is exact for a single error.
-fn Search.may_drift_far(self, errors: Bounds) -> Bool {
+fn Search.may_drift_far(self, errors: PpmRange) -> Bool {
   var section: Size = 0
   for index, stage in @route.stages {
     var least = Int.max_value(), most = Int.min_value()
