@@ -1,13 +1,13 @@
 // Takes a car's times at each mark in turn, and tallies them a batch at a time.
-import ./delays { Delays }
 import ./advice/lateness { block_marks }
+import ./delays { Delays }
 import ./penalty { Passings }
 import ./route { Route }
 import ./score_spec { Times, passing_at }
 import ./stage { Start, first_start }
+import ./tally_spec
 import ./totals { Totals }
 import ./units { Arrival, Time }
-import ./tally_spec
 
 // Marks are tallied this many at a time, while their times are still in the cache.
 const batch_marks = 16 * block_marks

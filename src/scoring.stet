@@ -1,7 +1,7 @@
 // Scores one car, and places the cars against each other.
+import ./advice/diagnosis { Diagnosis, diagnose }
 import ./car_log { CarLog, Reading }
 import ./delays { Delays }
-import ./advice/diagnosis { Diagnosis, diagnose }
 import ./penalty { Passings, Tally }
 import ./route { Route }
 import ./score_spec { are_stage_points, are_starts, is_score, passings_of }

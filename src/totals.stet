@@ -1,6 +1,6 @@
 // Adds up a car's day, some marks at a time.
-import ./kernel
 import ./advice/lateness { Lateness }
+import ./kernel
 import ./penalty { Deviation, Passings, Rules, Tally }
 import ./route { Route }
 import ./score_spec { are_stage_sums, stage_sum }

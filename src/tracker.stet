@@ -1,8 +1,8 @@
 // Scores a car as its readings come, without keeping them. `scoring.score` is the plain version.
+import ./advice/diagnosis { diagnose }
 import ./car_log { Reading, is_left, is_reached }
 import ./delays { Delays }
 import ./departure { Departure, departure_carries_on }
-import ./advice/diagnosis { diagnose }
 import ./mark_sheet { MarkSheet, several }
 import ./route { Route }
 import ./score_spec {

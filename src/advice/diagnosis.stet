@@ -1,11 +1,13 @@
 // Judges whether a car's errors look like a miscalibrated odometer or like isolated mistakes.
-import ./lateness { Lateness, Offs, Spread, block_marks, spread_of, untimed }
-import ./odometer { Miscalibration, MsRange, Observation, Span }
 import ../route { Route }
 import ../schedule { Schedule }
 import ../stage { Stage, first_stage }
-import ./steady_error
 import ../units { Distance }
+import ./fitter
+import ./lateness { Lateness, Offs, Spread, block_marks, spread_of, untimed }
+import ./odometer { Miscalibration, MsRange, Observation }
+import ./span { Span, changes, spans_of, trend_spans }
+import ./steady_error
 
 // The first and last of a run of marks in one stage, at which the car was off its schedule.
 pub data Stretch { from: Distance, to: Distance }
@@ -41,7 +43,7 @@ pub fn diagnose(route: Route, lateness: Lateness) -> Diagnosis? {
   }
 
   sampled = sample(route, lateness, whole.timed)
-  best = odometer.best_fit(route.schedule, sampled)
+  best = fitter.best_fit(route.schedule, sampled)
   is_odometer = explains(best, route.schedule, sampled, tolerance)
   fit = if is_odometer { best } else { Miscalibration { habit: :by_landmark, ppm: 0 } }
   var judge = Judge { route, lateness, fit, tolerance }
@@ -123,8 +125,8 @@ fn explains(fit: Miscalibration, schedule: Schedule, seen: [Observation], tolera
   })
 
   // The fit must halve most changes, and also most of those in which no time was being made up.
-  spans = odometer.trend_spans(seen)
-  (before, after) = (odometer.changes(offs, spans), odometer.changes(residuals, spans))
+  spans = trend_spans(seen)
+  (before, after) = (changes(offs, spans), changes(residuals, spans))
   var halved = List<Bool>(), halved_otherwise = List<Bool>()
   for i, change in before {
     is_halved = 2 * after[i] < change
@@ -152,13 +154,13 @@ fn is_making_up(offs: [Int], span: Span, tolerance: Int) -> Bool {
 
 // Whether a car keeps to the set speeds between its mistakes, or leaves them only to make up time.
 fn holds_pace(offs: [Int], spans: [Span], tolerance: Int) -> Bool {
-  changes = odometer.changes(offs, spans)
+  moved = changes(offs, spans)
   var slips = 0
-  for i, change in changes {
+  for i, change in moved {
     slips += Int(change > tolerance / 2 and not is_making_up(offs, spans[i], tolerance))
   }
 
-  median(changes) <= tolerance / 2 or 4 * slips <= changes.size
+  median(moved) <= tolerance / 2 or 4 * slips <= moved.size
 }
 
 // Goes along the route, and finds where a car was off its schedule by more than `fit` explains.
@@ -255,14 +257,12 @@ fn Judge.verdict(take self, sampled: [Observation], timed: Int) -> Driving {
   // Mistakes are isolated if they're brief, or if the car holds its pace between them.
   are_brief = 3 * @off_marks <= timed
   residuals = @fit.residuals(@route.schedule, sampled)
-  are_isolated = are_brief or holds_pace(residuals, odometer.trend_spans(sampled), @tolerance)
+  are_isolated = are_brief or holds_pace(residuals, trend_spans(sampled), @tolerance)
   if are_isolated { :mistakes(@stretches) } else { :uneven }
 }
 
 // How much a deviation changes from each mark to the next in its stage.
-fn steps(offs: [Int], seen: [Observation]) -> List<Int> {
-  odometer.changes(offs, odometer.spans_of(seen, 1))
-}
+fn steps(offs: [Int], seen: [Observation]) -> List<Int> { changes(offs, spans_of(seen, 1)) }
 
 fn median(numbers: [Int]) -> Int { numbers.sorted()[(numbers.size - 1) / 2] }
 

@@ -1,10 +1,10 @@
 import math
 import random
-import ./made_up_car { lateness_with, passings_with }
-import ./odometer { Habit }
 import ../penalty { Passings }
 import ../route_file
 import ../units { Arrival, Time }
+import ./made_up_car { lateness_with, passings_with }
+import ./odometer { Habit }
 
 const hills = """
   speed 48 to 17
@@ -391,7 +391,7 @@ fn plain_diagnose(route: Route, passings: Passings, lateness: Lateness) -> Diagn
   }
 
   sampled = plain_sample(route, seen)
-  fit = odometer.best_fit(route.schedule, sampled)
+  fit = fitter.best_fit(route.schedule, sampled)
   found = if explains(fit, route.schedule, sampled, tolerance) {
     Diagnosis { odometer_ppm: fit.ppm, driving: judge_driving(fit, route, seen, tolerance) }
   } else {
@@ -463,6 +463,6 @@ fn judge_driving(
 
   are_brief = 3 * off_marks <= seen.size
   residuals = fit.residuals(schedule, plain_sample(route, seen))
-  spans = odometer.trend_spans(plain_sample(route, seen))
+  spans = trend_spans(plain_sample(route, seen))
   if are_brief or holds_pace(residuals, spans, tolerance) { :mistakes(stretches) } else { :uneven }
 }

@@ -1,9 +1,9 @@
 // Turns a made-up car's times at the marks into what advice is given. The car has no delays, and
 // its clock runs on through every restart.
-import ./lateness { Lateness }
 import ../penalty { Passings }
 import ../route { Route }
 import ../units { Arrival, Time }
+import ./lateness { Lateness }
 
 pub fn passings_with(route: Route, left: [Time], reached: [Arrival]) -> Passings {
   Passings { is_scoring: route.is_scoring, due: route.due, left, reached }

@@ -1,10 +1,10 @@
 // Looks for one odometer error that accounts for all of a car's timed marks. A trend in a sample of
 // them can be lost in a crew's wobble, so this looks at every one.
-import ./lateness { Lateness, Spread, block_marks, untimed }
-import ./odometer { Habit, Miscalibration, Observation, residual, widest_ppm }
 import ../route { Route }
 import ../stage { Stage }
 import ../units { Distance }
+import ./lateness { Lateness, Spread, block_marks, untimed }
+import ./odometer { Habit, Miscalibration, Observation, residual, widest_ppm }
 
 // Such an error is only named if it drifts by this many tolerances within a stage.
 const telling_drift = 4

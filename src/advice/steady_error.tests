@@ -1,8 +1,8 @@
 import random
-import ./made_up_car { lateness_with }
-import ./odometer { Observation }
 import ../route_file
 import ../units { Arrival, Time }
+import ./made_up_car { lateness_with }
+import ./odometer { Observation }
 
 const tolerance = 3000
 
