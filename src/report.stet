@@ -1,6 +1,7 @@
 // Writes the standings, and a note to each crew.
 import unicode
-import ./advice/diagnosis { Diagnosis, Stretch }
+import ./advice/diagnosis { Diagnosis }
+import ./advice/driving { Stretch }
 import ./penalty { Deviation, Tally }
 import ./route { Route }
 import ./scoring { Scorecard }

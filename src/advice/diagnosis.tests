@@ -3,8 +3,11 @@ import random
 import ../penalty { Passings }
 import ../route_file
 import ../units { Arrival, Time }
+import ./driving { Stretch }
 import ./made_up_car { lateness_with, passings_with }
-import ./odometer { Habit }
+import ./odometer { Habit, Observation }
+import ./sample { plain_sample }
+import ./span { trend_spans }
 
 const hills = """
   speed 48 to 17
@@ -392,11 +395,11 @@ fn plain_diagnose(route: Route, passings: Passings, lateness: Lateness) -> Diagn
 
   sampled = plain_sample(route, seen)
   fit = fitter.best_fit(route.schedule, sampled)
-  found = if explains(fit, route.schedule, sampled, tolerance) {
-    Diagnosis { odometer_ppm: fit.ppm, driving: judge_driving(fit, route, seen, tolerance) }
+  found = if trend.explains(fit, route.schedule, sampled, tolerance) {
+    Diagnosis { odometer_ppm: fit.ppm, driving: plain_driving(fit, route, seen, tolerance) }
   } else {
     accurate = Miscalibration { habit: :by_landmark, ppm: 0 }
-    Diagnosis { odometer_ppm: none, driving: judge_driving(accurate, route, seen, tolerance) }
+    Diagnosis { odometer_ppm: none, driving: plain_driving(accurate, route, seen, tolerance) }
   }
 
   fits_well = fit.residuals(route.schedule, sampled).all(ms => ms.abs() <= tolerance)
@@ -423,18 +426,7 @@ fn observe(route: Route, passings: Passings) -> List<Observation> {
   seen
 }
 
-fn plain_sample(route: Route, seen: [Observation]) -> List<Observation> {
-  size = min(seen.size, max(sample_size, samples_per_stage * route.stages.size))
-  sampled = List.filled_by(size, i => seen[i * (seen.size - 1) / (size - 1)])
-  sampled.map(observation => {
-    previous = sampled.last_where(other => observation.stage.from < other.at < observation.at)
-    was_earlier = previous is some(other) and other.off < observation.off
-    may_have_waited = observation.may_have_waited and (observation.off == 0 or was_earlier)
-    Observation { ..observation, may_have_waited }
-  })
-}
-
-fn judge_driving(
+fn plain_driving(
   fit: Miscalibration,
   route: Route,
   seen: [Observation],
@@ -464,5 +456,9 @@ fn judge_driving(
   are_brief = 3 * off_marks <= seen.size
   residuals = fit.residuals(schedule, plain_sample(route, seen))
   spans = trend_spans(plain_sample(route, seen))
-  if are_brief or holds_pace(residuals, spans, tolerance) { :mistakes(stretches) } else { :uneven }
+  if are_brief or trend.holds_pace(residuals, spans, tolerance) {
+    :mistakes(stretches)
+  } else {
+    :uneven
+  }
 }

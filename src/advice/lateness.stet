@@ -15,6 +15,11 @@ pub type Offs = [i32; block_marks]
 // How many of some marks were timed, and if any were, the range of their deviations.
 pub data Spread { timed: u32, least: i32, most: i32 }
 
+inline fn Spread.add(edit self, other: Spread) {
+  @timed += other.timed
+  (@least, @most) = (min(@least, other.least), max(@most, other.most))
+}
+
 // Each deviation is kept as a code that's 1 for its block's least, or 0 if it's untimed. A block
 // only has the codes' high halves if they span over a minute.
 type Halves = [u16; block_marks]
@@ -25,6 +30,7 @@ pub type Lateness {
   low: List<Halves>,
   high: List<Halves> = [],
   marks_to_come: Size,
+  pub readonly whole_spread: Spread = Spread { timed: 0, least: i32.max_value(), most: untimed },
   pub readonly stood_on_last_mark: Bool = false,
 
   // The start of a block that isn't yet full.
@@ -42,16 +48,6 @@ pub fn Lateness.new(marks: Size) -> Lateness {
 pub fn Lateness.block_count(self) -> Size { @blocks.size }
 
 pub fn Lateness.spread(self, block: Size) -> Spread { @blocks[block].spread }
-
-pub fn Lateness.whole_spread(self) -> Spread {
-  var whole = Spread { timed: 0, least: i32.max_value(), most: untimed }
-  for Block { spread, .. } in @blocks {
-    whole.timed += spread.timed
-    (whole.least, whole.most) = (min(whole.least, spread.least), max(whole.most, spread.most))
-  }
-
-  whole
-}
 
 // Where a car that ended this stage early may have waited: on the next restart, or on the finish.
 pub fn Lateness.waiting_place(self, route: Route, stage: Size) -> Distance? {
@@ -104,6 +100,7 @@ inline fn Lateness.pack_block(edit self) {
   }
 
   @blocks.push(block)
+  @whole_spread.add(spread)
   @unpacked_marks = 0
 }
 

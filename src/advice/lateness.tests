@@ -13,7 +13,7 @@ test "deviations are unpacked as they were, however far apart they are" {
   reached = left.map(time => Arrival(time))
   lateness.add(Rules { early: tariff, late: tariff }, Passings { is_scoring, due, left, reached })
 
-  expect lateness.whole_spread().timed == is_scoring.count(scores => scores)
+  expect lateness.whole_spread.timed == is_scoring.count(scores => scores)
   for mark in 0..lateness.block_count() * block_marks {
     off = if mark < size and is_scoring[mark] { left[mark] - due[mark] } else { untimed }
     expect lateness.unpack(mark / block_marks)[mark % block_marks] == off

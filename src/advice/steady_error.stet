@@ -20,7 +20,7 @@ pub fn find(
   tolerance: Int,
   estimate: Miscalibration,
 ) -> Int? {
-  Spread { least, most, .. } = lateness.whole_spread()
+  Spread { least, most, .. } = lateness.whole_spread
   if max(-least, most) + tolerance < telling_drift * tolerance { return none }
 
   // An estimate can be a little beyond the widest error, and isn't pulled back for that.
