@@ -2,7 +2,7 @@
 import ../route { Route }
 import ../stage { Stage, first_stage }
 import ../units { Distance }
-import ./lateness { Lateness, Spread, block_marks, spread_of, untimed }
+import ./lateness { Lateness, Part, Spread, each_part, spread_of, untimed }
 import ./odometer { Miscalibration, MsRange, Observation }
 import ./span { trend_spans }
 import ./trend { holds_pace }
@@ -51,25 +51,14 @@ fn Judge.limit(self, drift: Int) -> Int {
 fn Judge.add_stage(edit self, index: Size) {
   (@stage, @is_off) = (@route.stages[index], false)
   @waiting_place = @lateness.waiting_place(@route, index)
-  var from = @route.marks_before_stage(index)
-  end = @route.marks_before_stage(index + 1)
-  while from < end {
-    size = min(end - from, block_marks - from % block_marks)
-    @add_from_block(from, size)
-    from += size
-  }
+  (from, to) = (@route.marks_before_stage(index), @route.marks_before_stage(index + 1))
+  each_part(from, to, part => @add_part(part))
 }
 
-// These marks are all in one block.
-fn Judge.add_from_block(edit self, from: Size, size: Size) {
-  (block, skipped) = (from / block_marks, from % block_marks)
-  spread = @lateness.spread(block)
-
-  // Most blocks needn't be unpacked.
-  if not @is_off and @stays_as_it_is(from, size, spread) { return }
-  unpacked = @lateness.unpack(block)
-  offs = unpacked[skipped..skipped + size]
-  @add_marks(from, offs, if size == block_marks { spread } else { spread_of(offs) })
+fn Judge.add_part(edit self, part: Part) {
+  // Most parts needn't be unpacked.
+  if not @is_off and @stays_as_it_is(part.from, part.size, @lateness.spread_around(part)) { return }
+  @lateness.unpack_part(part, (offs, spread) => @add_marks(part.from, offs, spread))
 }
 
 // `offs` are the deviations at the marks from `from` on.

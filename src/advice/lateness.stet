@@ -10,7 +10,7 @@ pub const block_marks = 128
 pub const untimed: i32 = -2_147_483_648
 
 // The likeliest deviation in milliseconds at each mark of a block, which is negative if it's early.
-pub type Offs = [i32; block_marks]
+type Offs = [i32; block_marks]
 
 // How many of some marks were timed, and if any were, the range of their deviations.
 pub data Spread { timed: u32, least: i32, most: i32 }
@@ -44,10 +44,6 @@ pub fn Lateness.new(marks: Size) -> Lateness {
   lateness.low.reserve(marks.ceil_div(block_marks))
   lateness
 }
-
-pub fn Lateness.block_count(self) -> Size { @blocks.size }
-
-pub fn Lateness.spread(self, block: Size) -> Spread { @blocks[block].spread }
 
 // Where a car that ended this stage early may have waited: on the next restart, or on the finish.
 pub fn Lateness.waiting_place(self, route: Route, stage: Size) -> Distance? {
@@ -117,7 +113,7 @@ inline fn halves(offs: Offs, least: i32, shift: Int) -> Halves {
   packed
 }
 
-pub simd fn Lateness.unpack(self, block: Size) -> Offs {
+simd fn Lateness.unpack(self, block: Size) -> Offs {
   Block { spread, high_index } = @blocks[block]
   low = @low[block]
   high: Halves = if high_index is some(index) { @high[index] } else { [0; block_marks] }
@@ -141,4 +137,78 @@ pub inline fn spread_of(offs: [i32]) -> Spread {
   }
 
   Spread { timed, least, most }
+}
+
+// Consecutive marks that are all in one block.
+pub type Part { pub readonly from: Size, pub readonly size: Size }
+
+inline fn Part.block(self) -> Size { @from / block_marks }
+
+// Splits the marks in `from..to` where their blocks end.
+pub inline fn each_part(from: Size, to: Size, visit: fn(Part)) {
+  var next = from
+  while next < to {
+    size = min(to - next, block_marks - next % block_marks)
+    visit(Part { from: next, size })
+    next += size
+  }
+}
+
+// The spread of the part's whole block, which takes in its own and needs no unpacking.
+pub fn Lateness.spread_around(self, part: Part) -> Spread { @blocks[part.block()].spread }
+
+// Gives `visit` the part's deviations, and their own spread.
+pub inline fn Lateness.unpack_part(self, part: Part, visit: fn([i32], Spread)) {
+  (unpacked, skipped) = (@unpack(part.block()), part.from % block_marks)
+  offs = unpacked[skipped..skipped + part.size]
+  visit(offs, if part.size == block_marks { @spread_around(part) } else { spread_of(offs) })
+}
+
+// Gives `is_found` each timed mark in `from..to` and its deviation, from the last to the first.
+pub inline fn Lateness.any_timed(
+  self,
+  from: Size,
+  to: Size,
+  is_found: fn(Size, Int) -> Bool,
+) -> Bool {
+  for block in reverse from / block_marks..to.ceil_div(block_marks) {
+    if @blocks[block].spread.timed == 0 { continue }
+    (first, offs) = (block * block_marks, @unpack(block))
+    for k in reverse max(from - first, 0)..min(to - first, block_marks) {
+      if offs[k] != untimed and is_found(first + k, offs[k]) { return true }
+    }
+  }
+
+  false
+}
+
+// Picks `count` of the timed marks evenly, with the first and the last, and gives `visit` each one
+// and its deviation in turn.
+pub inline fn Lateness.pick_evenly(self, count: Size, visit: fn(Size, Int)) {
+  require 2 <= count <= @whole_spread.timed
+
+  var block: Size = 0, passed = 0
+  for i in 0..count {
+    nth = i * (@whole_spread.timed - 1) / (count - 1)
+    while passed + @blocks[block].spread.timed <= nth {
+      passed += @blocks[block].spread.timed
+      block += 1
+    }
+
+    offs = @unpack(block)
+    is_all_timed = @blocks[block].spread.timed == block_marks
+    k = if is_all_timed { nth - passed } else { nth_timed(offs, nth - passed) }
+    visit(block * block_marks + k, offs[k])
+  }
+}
+
+fn nth_timed(offs: Offs, nth: Int) -> Size {
+  var passed = 0
+  for k, off in offs {
+    if off == untimed { continue }
+    if passed == nth { return k }
+    passed += 1
+  }
+
+  panic("the block has that many timed marks")
 }

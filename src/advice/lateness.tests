@@ -14,7 +14,7 @@ test "deviations are unpacked as they were, however far apart they are" {
   lateness.add(Rules { early: tariff, late: tariff }, Passings { is_scoring, due, left, reached })
 
   expect lateness.whole_spread.timed == is_scoring.count(scores => scores)
-  for mark in 0..lateness.block_count() * block_marks {
+  for mark in 0..lateness.blocks.size * block_marks {
     off = if mark < size and is_scoring[mark] { left[mark] - due[mark] } else { untimed }
     expect lateness.unpack(mark / block_marks)[mark % block_marks] == off
   }

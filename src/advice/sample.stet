@@ -1,6 +1,6 @@
 // Picks the marks that a trend is judged on.
 import ../route { Route }
-import ./lateness { Lateness, Offs, block_marks, untimed }
+import ./lateness { Lateness }
 import ./odometer { Observation }
 
 // Trends are judged on about this many marks, spread evenly over the route.
@@ -13,24 +13,10 @@ const samples_per_stage = 10
 pub fn take_sample(route: Route, lateness: Lateness) -> List<Observation> {
   timed: Size = lateness.whole_spread.timed
   size = min(timed, max(sample_size, samples_per_stage * route.stages.size))
-  var sampled = List<Observation>(), block: Size = 0, passed = 0
-  for i in 0..size {
-    nth = i * (timed - 1) / (size - 1)
-    while passed + lateness.spread(block).timed <= nth {
-      passed += lateness.spread(block).timed
-      block += 1
-    }
-
-    offs = lateness.unpack(block)
-    k = if lateness.spread(block).timed == block_marks {
-      nth - passed
-    } else {
-      nth_timed(offs, nth - passed)
-    }
-
-    mark = block * block_marks + k
-    sampled.push(observation_at(route, lateness, mark, offs[k], sampled))
-  }
+  var sampled = List<Observation>()
+  lateness.pick_evenly(size, (mark, off) => {
+    sampled.push(observation_at(route, lateness, mark, off, sampled))
+  })
 
   sampled
 }
@@ -49,15 +35,4 @@ fn observation_at(
   was_earlier = earlier.last() is some(previous) and previous.stage == stage and previous.off < off
   may_have_waited = lateness.waiting_place(route, index) == at and (off == 0 or was_earlier)
   Observation { stage, at, off, may_have_waited }
-}
-
-fn nth_timed(offs: Offs, nth: Int) -> Size {
-  var passed = 0
-  for k, off in offs {
-    if off == untimed { continue }
-    if passed == nth { return k }
-    passed += 1
-  }
-
-  panic("the block has that many timed marks")
 }

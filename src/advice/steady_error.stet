@@ -3,7 +3,7 @@
 import ../route { Route }
 import ../stage { Stage }
 import ../units { Distance }
-import ./lateness { Lateness, Spread, block_marks, untimed }
+import ./lateness { Lateness, Spread }
 import ./odometer { Habit, Miscalibration, Observation, residual, widest_ppm }
 
 // Such an error is only named if it drifts by this many tolerances within a stage.
@@ -132,13 +132,5 @@ inline fn Search.drift(self, ppm: Int, stage: Stage, mark: Size, edit section: S
 // Gives `is_found` each timed mark of a stage and its deviation, from the last to the first.
 inline fn Search.any_timed_mark(self, stage: Size, is_found: fn(Size, Int) -> Bool) -> Bool {
   (from, to) = (@route.marks_before_stage(stage), @route.marks_before_stage(stage + 1))
-  for block in reverse from / block_marks..to.ceil_div(block_marks) {
-    if @lateness.spread(block).timed == 0 { continue }
-    (first, offs) = (block * block_marks, @lateness.unpack(block))
-    for k in reverse max(from - first, 0)..min(to - first, block_marks) {
-      if offs[k] != untimed and is_found(first + k, offs[k]) { return true }
-    }
-  }
-
-  false
+  @lateness.any_timed(from, to, is_found)
 }
