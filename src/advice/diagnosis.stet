@@ -4,7 +4,7 @@ import ./driving { Driving, judge_driving }
 import ./fitter
 import ./lateness { Lateness }
 import ./odometer { Miscalibration }
-import ./sample { take_sample }
+import ./sample { residuals_of, take_sample }
 import ./steady_error
 import ./trend
 
@@ -37,7 +37,7 @@ pub fn diagnose(route: Route, lateness: Lateness) -> Diagnosis? {
   // the odometer is already all that's named, and fits well.
   is_settled = is_odometer
     and driving == :steady
-    and fit.residuals(route.schedule, sampled).all(ms => ms.abs() <= tolerance)
+    and residuals_of(sampled, fit, route.schedule).all(ms => ms.abs() <= tolerance)
   if not is_settled and steady_error.find(route, lateness, sampled, tolerance, best) is some(ppm) {
     return Diagnosis { odometer_ppm: ppm, driving: :steady }
   }

@@ -5,9 +5,10 @@ import ../route_file
 import ../units { Arrival, Time }
 import ./driving { Stretch }
 import ./made_up_car { lateness_with, passings_with }
-import ./odometer { Habit, Observation }
+import ./odometer { Habit }
 import ./sample { plain_sample }
 import ./span { trend_spans }
+import ./timed_mark { TimedMark, residual }
 
 const hills = """
   speed 48 to 17
@@ -294,9 +295,9 @@ fn Wobble.share(self, turns: F64, edit rng: random.Rng) -> F64 {
 }
 
 // The most that an error drifts between two of these marks in one stage.
-fn widest_drift(error: Miscalibration, route: Route, seen: [Observation]) -> Int {
+fn widest_drift(error: Miscalibration, route: Route, seen: [TimedMark]) -> Int {
   var widest = 0
-  for in_stage in seen.chunks_by(observation => observation.stage.from) {
+  for in_stage in seen.chunks_by(mark => mark.stage.from) {
     drifts = in_stage.map(mark => error.drift_at(route.schedule, mark.stage, mark.at)).sorted()
     widest = max(widest, drifts[drifts.size - 1] - drifts[0])
   }
@@ -326,7 +327,7 @@ test "any steady error that drifts far enough is named alone, however the crew w
   route = any_route(edit rng)
   tolerance = 3000 + Int(route.rules.grace)
   gaps = any_gaps(edit rng, route)
-  timed = observe(route, passings_with(route, route.due, after_gaps(route.due, gaps)))
+  timed = plain_timed_marks(route, passings_with(route, route.due, after_gaps(route.due, gaps)))
 
   // The error is often the smallest that drifts far enough.
   sign = 2 * rng.below(2) - 1
@@ -351,14 +352,13 @@ test "any steady error that drifts far enough is named alone, however the crew w
 
   // The percentage that's given accounts for marks all along the route. Advice takes it that any
   // car may have waited at a restart.
-  sampled = plain_sample(route, observe(route, passings_with(route, left, reached))).map(mark => {
-    Observation { ..mark, may_have_waited: route.stages.any(stage => stage.from == mark.at) }
-  })
-
-  expect found.odometer_ppm is some(ppm) and Habit.all.any(named => {
-    residuals = Miscalibration { habit: named, ppm }.residuals(route.schedule, sampled)
-    residuals.all(residual => residual.abs() <= tolerance)
-  })
+  sampled = plain_sample(route, plain_timed_marks(route, passings_with(route, left, reached)))
+  expect found.odometer_ppm is some(ppm) and Habit.all.any(named => sampled.all(observation => {
+    TimedMark { stage, at, off, .. } = observation.mark
+    drift = Miscalibration { habit: named, ppm }.drift_at(route.schedule, stage, at)
+    is_restart = route.stages.any(other => other.from == at)
+    residual(off, drift, excuses_wait: is_restart).abs() <= tolerance
+  }))
 }
 
 // The crew's error wanders across the limits, and it has gaps, and stops on marks.
@@ -385,11 +385,11 @@ test "any crew gets the plain version's diagnosis" (seed: u64) {
 // The plain version, which lists the timed marks and looks at every one. `lateness` is only for
 // steady_error, which has a plain version of its own.
 fn plain_diagnose(route: Route, passings: Passings, lateness: Lateness) -> Diagnosis? {
-  seen = observe(route, passings)
+  seen = plain_timed_marks(route, passings)
   if seen.size < fewest_marks { return none }
 
   tolerance = Int(route.rules.grace) + wobble
-  if seen.all(observation => observation.off.abs() <= tolerance) {
+  if seen.all(mark => mark.off.abs() <= tolerance) {
     return Diagnosis { odometer_ppm: none, driving: :steady }
   }
 
@@ -402,15 +402,15 @@ fn plain_diagnose(route: Route, passings: Passings, lateness: Lateness) -> Diagn
     Diagnosis { odometer_ppm: none, driving: plain_driving(accurate, route, seen, tolerance) }
   }
 
-  fits_well = fit.residuals(route.schedule, sampled).all(ms => ms.abs() <= tolerance)
+  fits_well = residuals_of(sampled, fit, route.schedule).all(ms => ms.abs() <= tolerance)
   if found == Diagnosis { odometer_ppm: fit.ppm, driving: :steady } and fits_well { return found }
   ppm = steady_error.find(route, lateness, [], tolerance, fit) else return found
   Diagnosis { odometer_ppm: ppm, driving: :steady }
 }
 
 // The likeliest deviation at each mark that scores and isn't in a gap.
-fn observe(route: Route, passings: Passings) -> List<Observation> {
-  var seen = List<Observation>()
+fn plain_timed_marks(route: Route, passings: Passings) -> List<TimedMark> {
+  var seen = List<TimedMark>()
   for mark, at in route.marks() {
     (left, reached) = (passings.left[mark], passings.reached[mark])
     if not passings.is_scoring[mark] or route.rules.is_gap(left, reached) { continue }
@@ -418,43 +418,36 @@ fn observe(route: Route, passings: Passings) -> List<Observation> {
     due = Int(passings.due[mark])
     time = if left <= reached { (Int(left) + reached) / 2 } else { due.clamp(reached, left) }
     stage = route.stages[route.stage_index(mark)]
-    may_have_waited = route.stages.any(other => other.from == at)
+    is_waiting_place = route.stages.any(other => other.from == at)
       or (at == route.schedule.finish and left > reached)
-    seen.push(Observation { stage, at, off: time - due, may_have_waited })
+    seen.push(TimedMark { stage, at, due: route.due[mark], off: time - due, is_waiting_place })
   }
 
   seen
 }
 
-fn plain_driving(
-  fit: Miscalibration,
-  route: Route,
-  seen: [Observation],
-  tolerance: Int,
-) -> Driving {
+fn plain_driving(fit: Miscalibration, route: Route, seen: [TimedMark], tolerance: Int) -> Driving {
   schedule = route.schedule
   var stretches = List<Stretch>(), is_off = false, off_marks = 0
-  for i, observation in seen {
-    drift = if fit.ppm == 0 { 0 } else { fit.drift_at(schedule, observation.stage, observation.at) }
+  for i, mark in seen {
+    drift = if fit.ppm == 0 { 0 } else { fit.drift_at(schedule, mark.stage, mark.at) }
 
     limit = tolerance + drift.abs() / 10
-    was_off = is_off and seen[i - 1].stage == observation.stage
-    residual = odometer.residual(observation.off, drift, observation.may_have_waited)
-    is_off = residual.abs() > if was_off { limit / 2 } else { limit }
+    was_off = is_off and seen[i - 1].stage == mark.stage
+    rest = residual(mark.off, drift, excuses_wait: mark.is_waiting_place)
+    is_off = rest.abs() > if was_off { limit / 2 } else { limit }
     if not is_off { continue }
 
     off_marks += 1
-    if not was_off {
-      stretches.push(Stretch { from: observation.at, to: observation.at })
-    }
+    if not was_off { stretches.push(Stretch { from: mark.at, to: mark.at }) }
 
-    stretches[stretches.size - 1].to = observation.at
+    stretches[stretches.size - 1].to = mark.at
   }
 
   if stretches.is_empty() { return :steady }
 
   are_brief = 3 * off_marks <= seen.size
-  residuals = fit.residuals(schedule, plain_sample(route, seen))
+  residuals = residuals_of(plain_sample(route, seen), fit, schedule)
   spans = trend_spans(plain_sample(route, seen))
   if are_brief or trend.holds_pace(residuals, spans, tolerance) {
     :mistakes(stretches)

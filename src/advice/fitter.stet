@@ -1,14 +1,15 @@
 // Finds the odometer error that best explains a car's deviations. This only feeds the advice to a
 // crew, and never a score, so it's free to use floats.
 import ../schedule { Schedule }
-import ./odometer { Habit, Miscalibration, Observation, percent, residual, widest_percent }
+import ./odometer { Habit, Miscalibration, percent, widest_percent }
+import ./sample { Observation }
 import ./span { Span, trend_spans }
 
 pub fn best_fit(schedule: Schedule, seen: [Observation]) -> Miscalibration {
   var fitter = Fitter {
     schedule,
     spans: trend_spans(seen),
-    points: seen.map(observation => Point { observation, due: schedule.time_at(observation.at) }),
+    points: seen.map(observation => Point { observation }),
   }
 
   (landmark, odometer) = (fitter.best_fit_for(:by_landmark), fitter.best_fit_for(:by_odometer))
@@ -17,8 +18,8 @@ pub fn best_fit(schedule: Schedule, seen: [Observation]) -> Miscalibration {
 
 data Fit { error: Miscalibration, misfit: F64 }
 
-// An observation and its scheduled time. The rest is from the last error that was tried on it.
-data Point { observation: Observation, due: Int, shown_section: Size = 0, residual: Int = 0 }
+// An observation, and what came of the last error that was tried on it.
+data Point { observation: Observation, shown_section: Size = 0, residual: Int = 0 }
 
 type Fitter { schedule: read Schedule, spans: List<Span>, points: List<Point> }
 
@@ -68,7 +69,6 @@ fn Fitter.fit(edit self, error: Miscalibration, limit: F64) -> Fit {
 }
 
 inline fn Point.try_error(edit self, error: Miscalibration, schedule: Schedule) {
-  Observation { stage, at, off, may_have_waited } = @observation
-  drift = error.drift_near(schedule, stage, at, @due, edit @shown_section)
-  @residual = residual(off, drift, may_have_waited)
+  drift = error.drift_near(schedule, @observation.mark, edit @shown_section)
+  @residual = @observation.residual(drift)
 }

@@ -1,7 +1,14 @@
 import random
-import ../stage { first_stage }
+import ../stage { Stage, first_stage }
+import ../units { Distance, Time }
 import ./odometer { Ppm, stage_from, two_speeds }
+import ./sample { residuals_of }
 import ./span { changes }
+import ./timed_mark { TimedMark }
+
+fn observation_at(schedule: Schedule, stage: Stage, at: Distance, off: Int) -> Observation {
+  Observation { mark: TimedMark { stage, at, due: Time(schedule.time_at(at)), off } }
+}
 
 test "the error is found, even beside a mistake that's never made up" {
   schedule = two_speeds()
@@ -9,11 +16,8 @@ test "the error is found, even beside a mistake that's never made up" {
   lost_ms = each(0, 90_000)
   seen = List.filled_by(60, i => {
     at = (i + 1) * 1_000_000
-    Observation {
-      stage: first_stage,
-      at,
-      off: actual.drift_at(schedule, first_stage, at) + if i >= 20 { lost_ms } else { 0 },
-    }
+    drift = actual.drift_at(schedule, first_stage, at)
+    observation_at(schedule, first_stage, at, drift + if i >= 20 { lost_ms } else { 0 })
   })
 
   found = best_fit(schedule, seen)
@@ -31,7 +35,7 @@ test "the fit is the plain version's" (seed: u64, habit: Habit, ppm: Ppm) {
     at = 20_000_000 + i * apart
     stage = stage_from(schedule, if i < stage_size { 0 } else { at - (i % stage_size + 1) * apart })
     drift = Miscalibration { habit, ppm }.drift_at(schedule, stage, at)
-    Observation { stage, at, off: drift + rng.below(noise) }
+    observation_at(schedule, stage, at, drift + rng.below(noise))
   })
 
   expect best_fit(schedule, seen) == plain_best_fit(schedule, seen)
@@ -40,7 +44,7 @@ test "the fit is the plain version's" (seed: u64, habit: Habit, ppm: Ppm) {
 // The plain version, which works out every candidate's misfit in full.
 fn Miscalibration.misfit(self, schedule: Schedule, seen: [Observation]) -> F64 {
   var sum = 0.0
-  for ms in changes(@residuals(schedule, seen), trend_spans(seen)) {
+  for ms in changes(residuals_of(seen, self, schedule), trend_spans(seen)) {
     sum += (F64(ms) * F64(ms) + 1000.0 * 1000.0).sqrt()
   }
 

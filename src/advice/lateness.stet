@@ -1,8 +1,6 @@
 // How late a car was at each mark. It's all that is kept of a log, so it's packed in blocks.
 import ../penalty { Passings, Rules, gap_margin }
-import ../route { Route }
 import ../stage { first_start }
-import ../units { Distance }
 
 pub const block_marks = 128
 
@@ -43,11 +41,6 @@ pub fn Lateness.new(marks: Size) -> Lateness {
   lateness.blocks.reserve(marks.ceil_div(block_marks))
   lateness.low.reserve(marks.ceil_div(block_marks))
   lateness
-}
-
-// Where a car that ended this stage early may have waited: on the next restart, or on the finish.
-pub fn Lateness.waiting_place(self, route: Route, stage: Size) -> Distance? {
-  route.restart_after(stage + 1) else if @stood_on_last_mark { route.schedule.finish } else { none }
 }
 
 // Adds the next marks. They can only be read once their block is full, or the last mark has come.

@@ -2,15 +2,7 @@
 import ../schedule { Schedule }
 import ../stage { Stage }
 import ../units { Distance, max_distance }
-
-// A car was `off` milliseconds late at a mark, or early if that's negative.
-pub data Observation { stage: Stage, at: Distance, off: Int, may_have_waited: Bool = false }
-
-// What's left of a deviation once a drift is taken out. A car that's early at a restart or the
-// finish may wait on its mark, which hides some or all of that.
-pub inline fn residual(off: Int, drift: Int, may_have_waited: Bool) -> Int {
-  if may_have_waited and drift <= off <= 0 { 0 } else { off - drift }
-}
+import ./timed_mark { TimedMark }
 
 // How a crew knows where a new set speed begins. If it goes by landmarks, a bad odometer stretches
 // every section's time alike. If it goes by the odometer, it also changes speed in the wrong
@@ -36,18 +28,16 @@ pub fn Miscalibration.drift_at(self, schedule: Schedule, stage: Stage, at: Dista
   }
 }
 
-// The same as `drift_at`, but quicker, for a place whose scheduled time is `due`. `section` is as
-// for `Schedule.time_near`.
+// The same as `drift_at`, but quicker, for a timed mark. `section` is as for `Schedule.time_near`.
 pub inline fn Miscalibration.drift_near(
   self,
   schedule: Schedule,
-  stage: Stage,
-  at: Distance,
-  due: Int,
+  mark: TimedMark,
   edit section: Size,
 ) -> Int {
+  TimedMark { stage, at, due, .. } = mark
   match @habit {
-    :by_landmark => (due - stage.scheduled) * @ppm / million
+    :by_landmark => (Int(due) - stage.scheduled) * @ppm / million
     :by_odometer => schedule.time_near(@shown(stage, at), edit section) - due
   }
 }
@@ -84,12 +74,4 @@ pub fn Miscalibration.drift_range(
 
   (first, last) = (@drift_at(schedule, stage, from), @drift_at(schedule, stage, to))
   MsRange { least: min(first, last) - rounding, most: max(first, last) + rounding }
-}
-
-// The deviations that are left once this error's drift is taken out.
-pub fn Miscalibration.residuals(self, schedule: Schedule, seen: [Observation]) -> List<Int> {
-  seen.map(observation => {
-    Observation { stage, at, off, may_have_waited } = observation
-    residual(off, @drift_at(schedule, stage, at), may_have_waited)
-  })
 }

@@ -1,5 +1,5 @@
 // Pairs a car's observations, so that advice can go by how its deviation changes between them.
-import ./odometer { Observation }
+import ./sample { Observation }
 
 // The indexes of two observations in one stage. If `from` is none, it's from the stage's start.
 pub data Span { from: Size?, to: Size }
@@ -14,7 +14,7 @@ pub fn Span.ends(self, offs: [Int]) -> (Int, Int) {
 // since leaving late would look like a drift.
 pub fn spans_of(seen: [Observation], lag: Size) -> List<Span> {
   var spans = List<Span>(), first: Size = 0
-  for in_stage in seen.chunks_by(observation => observation.stage.from) {
+  for in_stage in seen.chunks_by(observation => observation.mark.stage.from) {
     apart = if in_stage.size == 1 { 0 } else { min(lag, max(in_stage.size / 4, 1)) }
     for to in first + apart..first + in_stage.size {
       spans.push(Span { from: if apart > 0 { to - apart } else { none }, to })

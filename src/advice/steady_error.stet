@@ -1,10 +1,10 @@
 // Looks for one odometer error that accounts for all of a car's timed marks. A trend in a sample of
 // them can be lost in a crew's wobble, so this looks at every one.
 import ../route { Route }
-import ../stage { Stage }
-import ../units { Distance }
 import ./lateness { Lateness, Spread }
-import ./odometer { Habit, Miscalibration, Observation, residual, widest_ppm }
+import ./odometer { Habit, Miscalibration, widest_ppm }
+import ./sample { Observation }
+import ./timed_mark { StageMarks, TimedMark }
 
 // Such an error is only named if it drifts by this many tolerances within a stage.
 const telling_drift = 4
@@ -43,39 +43,21 @@ type Search { route: read Route, lateness: read Lateness, tolerance: Int, habit:
 // which shows most mistakes, and to go backward, as later marks rule out more.
 fn Search.fitting(self, tried: PpmRange, sampled: [Observation]) -> PpmRange? {
   var errors = tried, section: Size = 0
-  for Observation { stage, at, off, .. } in reverse sampled {
-    mark = @route.marks_before(at)
-    waiting_place = @lateness.waiting_place(@route, @route.stage_index(mark))
-    if not @narrow(edit errors, stage, waiting_place, mark, off, edit section) { return none }
+  for observation in reverse sampled {
+    if not @narrow(edit errors, observation.mark, edit section) { return none }
   }
 
-  for index, stage in reverse @route.stages {
-    waiting_place = @lateness.waiting_place(@route, index)
-    are_ruled_out = @any_timed_mark(index, (mark, off) => {
-      not @narrow(edit errors, stage, waiting_place, mark, off, edit section)
-    })
-
-    if are_ruled_out { return none }
+  for index in reverse 0..@route.stages.size {
+    marks = StageMarks.new(@route, @lateness, index)
+    if marks.any_timed(mark => not @narrow(edit errors, mark, edit section)) { return none }
   }
 
   errors
 }
 
 // Leaves the errors that account for this mark, and returns false if there are none.
-inline fn Search.narrow(
-  self,
-  edit errors: PpmRange,
-  stage: Stage,
-  waiting_place: Distance?,
-  mark: Size,
-  off: Int,
-  edit section: Size,
-) -> Bool {
-  may_have_waited = waiting_place == @route.mark(mark)
-  errors = those_within(errors, @tolerance, ppm => {
-    residual(off, @drift(ppm, stage, mark, edit section), may_have_waited)
-  })
-
+inline fn Search.narrow(self, edit errors: PpmRange, mark: TimedMark, edit section: Size) -> Bool {
+  errors = those_within(errors, @tolerance, ppm => mark.residual(@drift(ppm, mark, edit section)))
   errors.least <= errors.most
 }
 
@@ -106,14 +88,14 @@ fn Search.any_drifts_far(self, errors: PpmRange) -> Bool {
 // This is exact for a single error.
 fn Search.may_drift_far(self, errors: PpmRange) -> Bool {
   var section: Size = 0
-  for index, stage in @route.stages {
+  for index in 0..@route.stages.size {
     var least = Int.max_value(), most = Int.min_value()
-    is_far = @any_timed_mark(index, (mark, off) => {
-      latest = @drift(errors.most, stage, mark, edit section)
+    is_far = StageMarks.new(@route, @lateness, index).any_timed(mark => {
+      latest = @drift(errors.most, mark, edit section)
 
       // Only a wait accounts for this mark, and that could hide any drift.
-      if off - latest > @tolerance { return false }
-      least = min(least, @drift(errors.least, stage, mark, edit section))
+      if mark.off - latest > @tolerance { return false }
+      least = min(least, @drift(errors.least, mark, edit section))
       most = max(most, latest)
       most - least >= telling_drift * @tolerance
     })
@@ -124,13 +106,6 @@ fn Search.may_drift_far(self, errors: PpmRange) -> Bool {
   false
 }
 
-inline fn Search.drift(self, ppm: Int, stage: Stage, mark: Size, edit section: Size) -> Int {
-  error = Miscalibration { habit: @habit, ppm }
-  error.drift_near(@route.schedule, stage, @route.mark(mark), @route.due[mark], edit section)
-}
-
-// Gives `is_found` each timed mark of a stage and its deviation, from the last to the first.
-inline fn Search.any_timed_mark(self, stage: Size, is_found: fn(Size, Int) -> Bool) -> Bool {
-  (from, to) = (@route.marks_before_stage(stage), @route.marks_before_stage(stage + 1))
-  @lateness.any_timed(from, to, is_found)
+inline fn Search.drift(self, ppm: Int, mark: TimedMark, edit section: Size) -> Int {
+  Miscalibration { habit: @habit, ppm }.drift_near(@route.schedule, mark, edit section)
 }

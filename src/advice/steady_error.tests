@@ -2,7 +2,7 @@ import random
 import ../route_file
 import ../units { Arrival, Time }
 import ./made_up_car { lateness_with }
-import ./odometer { Observation }
+import ./timed_mark { residual }
 
 const tolerance = 3000
 
@@ -21,11 +21,11 @@ fn slow_route(edit rng: random.Rng) -> Route {
 }
 
 // The plain version, which tries every error on every mark.
-fn plain_find(route: Route, seen: [Observation], estimate: Miscalibration) -> Int? {
+fn plain_find(route: Route, seen: [TimedMark], estimate: Miscalibration) -> Int? {
   for habit in [estimate.habit, Habit.by_landmark, Habit.by_odometer] {
     fitting = List
       .filled_by(2 * largest_ppm + 1, i => Miscalibration { habit, ppm: i - largest_ppm })
-      .filter(error => error.residuals(route.schedule, seen).all(ms => ms.abs() <= tolerance))
+      .filter(error => seen.all(mark => accounts_for(error, route, mark)))
     if fitting.any(error => drifts_far(error, route, seen)) {
       return fitting.min_by(error => (error.ppm - estimate.ppm).abs())?.ppm
     }
@@ -34,7 +34,12 @@ fn plain_find(route: Route, seen: [Observation], estimate: Miscalibration) -> In
   none
 }
 
-fn drifts_far(error: Miscalibration, route: Route, seen: [Observation]) -> Bool {
+fn accounts_for(error: Miscalibration, route: Route, mark: TimedMark) -> Bool {
+  drift = error.drift_at(route.schedule, mark.stage, mark.at)
+  residual(mark.off, drift, excuses_wait: mark.is_waiting_place).abs() <= tolerance
+}
+
+fn drifts_far(error: Miscalibration, route: Route, seen: [TimedMark]) -> Bool {
   drifts = seen.filter_map(mark => {
     drift = error.drift_at(route.schedule, mark.stage, mark.at)
     if (mark.off - drift).abs() <= tolerance { some((mark.stage, drift)) } else { none }
@@ -82,7 +87,7 @@ test "an error is found just when trying every one finds it" (seed: u64, habit: 
   route = slow_route(edit rng)
   actual = Miscalibration { habit, ppm: (30 + rng.below(90)) * (2 * rng.below(2) - 1) }
   wobble = [0, 2000, 3500][rng.below(3)]
-  var left = List<Time>(), reached = List<Arrival>(), seen = List<Observation>()
+  var left = List<Time>(), reached = List<Arrival>(), seen = List<TimedMark>()
   for i, at in route.marks() {
     stage = route.stages[route.stage_index(i)]
     arrival = actual.drift_at(route.schedule, stage, at) + rng.below(2 * wobble + 1) - wobble
@@ -93,11 +98,17 @@ test "an error is found just when trying every one finds it" (seed: u64, habit: 
     reached.push(Arrival(route.due[i] + arrival + if is_gap { 9000 } else { 0 }))
     if is_gap { continue }
     off = if stands { max(arrival, 0) } else { arrival }
-    seen.push(Observation { stage, at, off, may_have_waited: is_restart or stands })
+    seen.push(TimedMark {
+      stage,
+      at,
+      due: route.due[i],
+      off,
+      is_waiting_place: is_restart or stands,
+    })
   }
 
   lateness = lateness_with(route, left, reached)
   estimate = Miscalibration { habit: Habit.all[rng.below(2)], ppm: actual.ppm + rng.below(41) - 20 }
-  sampled = seen.filter(_ => rng.below(3) == 0)
+  sampled = seen.filter(_ => rng.below(3) == 0).map(mark => Observation { mark })
   expect find(route, lateness, sampled, tolerance, estimate) == plain_find(route, seen, estimate)
 }

@@ -1,6 +1,7 @@
 // Judges the trend in a sample of a car's deviations.
 import ../schedule { Schedule }
-import ./odometer { Miscalibration, Observation }
+import ./odometer { Miscalibration }
+import ./sample { Observation, residuals_of }
 import ./span { Span, changes, spans_of, trend_spans }
 
 // Whether the trend is this error's drift. There may be mistakes beside it.
@@ -10,13 +11,14 @@ pub fn explains(
   seen: [Observation],
   tolerance: Int,
 ) -> Bool {
-  offs = seen.map(observation => observation.off)
-  residuals = fit.residuals(schedule, seen)
+  offs = seen.map(observation => observation.mark.off)
+  residuals = residuals_of(seen, fit, schedule)
 
   // An odometer that reads high has to have made the car late, and a low one early.
   is_large = seen.any(observation => {
-    drift = fit.drift_at(schedule, observation.stage, observation.at)
-    drift.abs() > tolerance and observation.off * drift.sign() > tolerance
+    mark = observation.mark
+    drift = fit.drift_at(schedule, mark.stage, mark.at)
+    drift.abs() > tolerance and mark.off * drift.sign() > tolerance
   })
 
   // The fit must halve most changes, and also most of those in which no time was being made up.
