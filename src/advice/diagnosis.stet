@@ -1,10 +1,15 @@
 // Judges whether a car's errors look like a miscalibrated odometer or like isolated mistakes.
+//
+// There are two ways to name an odometer. The *trend* in a sample of the marks shows one even
+// beside mistakes, but a slow wobble can hide or skew it. The search for a *steady error* isn't
+// misled by a wobble, but needs one error to account for every timed mark. `diagnose` says which
+// wins.
 import ../route { Route }
 import ./driving { Driving, judge_driving }
 import ./fitter
 import ./lateness { Lateness }
-import ./odometer { Miscalibration }
-import ./sample { residuals_of, take_sample }
+import ./odometer { Miscalibration, accurate }
+import ./sample { Observation, residuals_of, take_sample }
 import ./steady_error
 import ./trend
 
@@ -28,19 +33,42 @@ pub fn diagnose(route: Route, lateness: Lateness) -> Diagnosis? {
   }
 
   sampled = take_sample(route, lateness)
-  best = fitter.best_fit(route.schedule, sampled)
-  is_odometer = trend.explains(best, route.schedule, sampled, tolerance)
-  fit = if is_odometer { best } else { Miscalibration { habit: :by_landmark, ppm: 0 } }
-  driving = judge_driving(route, lateness, sampled, tolerance, fit)
+  estimate = fitter.best_fit(route.schedule, sampled)
+  evidence = Evidence { route, lateness, sampled, tolerance, estimate }
 
-  // A slow wobble can hide the trend or skew it. The search for that is slow, so it's skipped if
-  // the odometer is already all that's named, and fits well.
-  is_settled = is_odometer
-    and driving == :steady
-    and residuals_of(sampled, fit, route.schedule).all(ms => ms.abs() <= tolerance)
-  if not is_settled and steady_error.find(route, lateness, sampled, tolerance, best) is some(ppm) {
-    return Diagnosis { odometer_ppm: ppm, driving: :steady }
-  }
-
-  Diagnosis { odometer_ppm: if is_odometer { fit.ppm } else { none }, driving }
+  // A conclusive trend wins, then a steady error, and then whatever the trend shows.
+  by_trend = evidence.by_trend()
+  if evidence.is_conclusive(by_trend) { return by_trend }
+  evidence.by_steady_error() else by_trend
 }
+
+// What both ways go by.
+type Evidence {
+  route: read Route,
+  lateness: read Lateness,
+  sampled: [Observation],
+  tolerance: Int,            // How many milliseconds are overlooked at a mark.
+  estimate: Miscalibration,  // The error that best fits the sample, however badly.
+}
+
+fn Evidence.by_trend(self) -> Diagnosis {
+  is_odometer = trend.explains(@estimate, @route.schedule, @sampled, @tolerance)
+  fit = if is_odometer { @estimate } else { accurate }
+  Diagnosis {
+    odometer_ppm: if is_odometer { fit.ppm } else { none },
+    driving: judge_driving(@route, @lateness, @sampled, @tolerance, fit),
+  }
+}
+
+// Whether the trend names the odometer alone, with an error that accounts for the whole sample.
+// That saves the search for a steady error, which is slow.
+fn Evidence.is_conclusive(self, by_trend: Diagnosis) -> Bool {
+  by_trend == odometer_alone(@estimate.ppm)
+    and residuals_of(@sampled, @estimate, @route.schedule).all(ms => ms.abs() <= @tolerance)
+}
+
+fn Evidence.by_steady_error(self) -> Diagnosis? {
+  odometer_alone(try steady_error.find(@route, @lateness, @sampled, @tolerance, @estimate))
+}
+
+fn odometer_alone(ppm: Int) -> Diagnosis { Diagnosis { odometer_ppm: ppm, driving: :steady } }

@@ -398,8 +398,8 @@ fn plain_diagnose(route: Route, passings: Passings, lateness: Lateness) -> Diagn
   found = if trend.explains(fit, route.schedule, sampled, tolerance) {
     Diagnosis { odometer_ppm: fit.ppm, driving: plain_driving(fit, route, seen, tolerance) }
   } else {
-    accurate = Miscalibration { habit: :by_landmark, ppm: 0 }
-    Diagnosis { odometer_ppm: none, driving: plain_driving(accurate, route, seen, tolerance) }
+    no_error = Miscalibration { habit: :by_landmark, ppm: 0 }
+    Diagnosis { odometer_ppm: none, driving: plain_driving(no_error, route, seen, tolerance) }
   }
 
   fits_well = residuals_of(sampled, fit, route.schedule).all(ms => ms.abs() <= tolerance)

@@ -12,6 +12,8 @@ pub type Habit = by_landmark | by_odometer
 // The odometer reads `ppm` parts in a million high, or low if that's negative.
 pub data Miscalibration { habit: Habit, ppm: Int }
 
+pub const accurate = Miscalibration { habit: :by_landmark, ppm: 0 }
+
 const million = 1_000_000
 pub const percent = 10_000
 
