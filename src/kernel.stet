@@ -5,7 +5,7 @@ import ./tally_spec { Passing, Side, charge, column_sum, deviation, has_sums, is
 import ./units { Arrival, Time, endless, never_reached }
 
 // A block's points fit in a u32, even if every mark costs the largest cap.
-const block_marks = 1024
+const tally_block_marks = 1024
 
 // A Tally of one block. It has the sizes of the worst deviations, but not their places.
 data Block {
@@ -65,7 +65,7 @@ spec fn is_worst_block(
 ) -> Bool {
   found = worst else return every i in 0..marks { deviation(rules, passings, side, i) <= 0 }
   found.ms > 0
-    and (any i in found.mark..min(found.mark + block_marks, marks) {
+    and (any i in found.mark..min(found.mark + tally_block_marks, marks) {
       deviation(rules, passings, side, i) == found.ms
     })
     and (every i in 0..marks { deviation(rules, passings, side, i) <= found.ms })
@@ -105,7 +105,7 @@ inline fn lane_points(tariff: Tariff, off: i32, grace: Grace) -> u32 {
 
 // Every `if` in this loop only chooses between values, which keeps it vectorized.
 simd fn tally_block(rules: Rules, passings: Passings, from: Size, to: Size) -> Block {
-  require from <= to <= passings.due.size, to - from <= block_marks
+  require from <= to <= passings.due.size, to - from <= tally_block_marks
   claim adds_up(
     rules,
     passings.rows(),
@@ -155,14 +155,14 @@ simd fn locate(rules: Rules, passings: Passings, in_block: Deviation, side: Side
   claim is_worst(rules, passings.rows(), side, passings.due.size, result)
 
   start = LaneStart.of(rules, passings.start)
-  var first: u32 = block_marks
+  var first: u32 = tally_block_marks
   from = in_block.mark
-  for mark in from..min(from + block_marks, passings.due.size) {
+  for mark in from..min(from + tally_block_marks, passings.due.size) {
     invariant every i in from..min(from + first, mark) {
       deviation(rules, passings.rows(), side, i) != in_block.ms
     }
 
-    invariant first == block_marks
+    invariant first == tally_block_marks
       or (from + first < mark
         and deviation(rules, passings.rows(), side, from + first) == in_block.ms)
 
@@ -171,7 +171,7 @@ simd fn locate(rules: Rules, passings: Passings, in_block: Deviation, side: Side
     off = if side == :early { early } else { late }
     is_wide = start.is_wide(passings.left[mark], passings.reached[mark], rules.grace)
     is_match = passings.is_scoring[mark] & (not is_wide) & (off == in_block.ms)
-    first = min(first, if is_match { u32(mark - from) } else { block_marks })
+    first = min(first, if is_match { u32(mark - from) } else { tally_block_marks })
   }
 
   Deviation { mark: from + first, ms: in_block.ms }
@@ -188,7 +188,7 @@ pub fn tally(rules: Rules, passings: Passings) -> Tally {
     invariant is_worst_block(rules, passings.rows(), :early, from, sum.worst_early)
     invariant is_worst_block(rules, passings.rows(), :late, from, sum.worst_late)
 
-    to = min(from + block_marks, passings.due.size)
+    to = min(from + tally_block_marks, passings.due.size)
     block = tally_block(rules, passings, from, to)
 
     // These sums can't overflow unless the plain version's do.

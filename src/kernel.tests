@@ -23,7 +23,18 @@ test "matches the plain version on any numbers" (rules: Rules, rows: List<Row>, 
 
 // Times are within a millisecond of a whole second, so that ties and thresholds come up often.
 test "matches the plain version around the ends of vectors and blocks" {
-  size = each(0, 1, 15, 16, 17, 33, block_marks - 1, block_marks, block_marks + 1, 3000)
+  size = each(
+    0,
+    1,
+    15,
+    16,
+    17,
+    33,
+    tally_block_marks - 1,
+    tally_block_marks,
+    tally_block_marks + 1,
+    3000,
+  )
   var rng = random.new(size)
   rows = List.filled_by(size, _ => {
     left = Time(50_000 + 1000 * rng.below(100) + rng.below(3) - 1)
@@ -36,7 +47,7 @@ test "matches the plain version around the ends of vectors and blocks" {
 }
 
 test "the first of two equal deviations is found in any block" {
-  first = each(0, block_marks - 1, block_marks, 2 * block_marks + 5)
+  first = each(0, tally_block_marks - 1, tally_block_marks, 2 * tally_block_marks + 5)
   time: Time = each(4000, 16_000)
   var rows = List.filled(2100, Row { is_scoring: true, due: 10_000, left: 10_000, reached: 10_000 })
   for mark in [first, 2099] { rows[mark] = Row { ..rows[mark], left: time, reached: time } }

@@ -7,7 +7,7 @@ import ./line_shape { quick_in_part }
 import ./log_file { byte_order_mark, check_unended, read_line }
 import ./log_spec {
   faults_last, has_valid_lines, is_cut_off, is_log, lines_join, lines_of, may_follow, reading_on,
-  readings_in, unmarked, with_line,
+  readings_in, after_byte_order_mark, with_line,
 }
 import ./quick_line { quick_line }
 import ./route { Route }
@@ -180,7 +180,7 @@ fn Reader.add(edit self, text: [u8], is_last: Bool) -> Size {
 
   if is_last {
     proof the_log_ends(@done, @tracker.readings, text[at..])
-    check_unended(@without_mark(text[at..]), @lines_read + 1)
+    check_unended(@without_byte_order_mark(text[at..]), @lines_read + 1)
   }
 
   at
@@ -194,13 +194,16 @@ inline fn Reader.add_any_line(edit self, line: [u8]) {
 
   proof one_more_line(@done, @tracker.readings, line)
   number = @lines_read + 1
-  if read_line(@without_mark(line), number) is some(reading) { @tracker.add(reading, number) }
+  if read_line(@without_byte_order_mark(line), number) is some(reading) {
+    @tracker.add(reading, number)
+  }
+
   @lines_read = number
   @done = proof_only(@done + line + ['\n'])
 }
 
 // Only the first line may begin with a byte-order mark.
-inline fn Reader.without_mark(self, line: [u8]) -> [u8] {
+inline fn Reader.without_byte_order_mark(self, line: [u8]) -> [u8] {
   if @lines_read == 0 { line.strip_prefix(byte_order_mark) else line } else { line }
 }
 

@@ -14,12 +14,12 @@ pub spec fn is_cut_off(text: [u8]) -> Bool {
 
 pub spec fn readings_in(text: [u8]) -> [Reading] { readings_on(lines_of(text)) }
 
-pub spec fn lines_of(text: [u8]) -> [[u8]] { unmarked(text).parts('\n') }
+pub spec fn lines_of(text: [u8]) -> [[u8]] { after_byte_order_mark(text).parts('\n') }
 
-// Leaves out a byte-order mark.
-pub spec fn unmarked(text: [u8]) -> [u8] {
-  is_marked = text.size >= 3 and text[0] == 0xef and text[1] == 0xbb and text[2] == 0xbf
-  if is_marked { text[3..] } else { text }
+// That's the whole text if it doesn't begin with one.
+pub spec fn after_byte_order_mark(text: [u8]) -> [u8] {
+  has_one = text.size >= 3 and text[0] == 0xef and text[1] == 0xbb and text[2] == 0xbf
+  if has_one { text[3..] } else { text }
 }
 
 pub spec fn readings_on(lines: [[u8]]) -> [Reading] {
@@ -75,7 +75,7 @@ pub proof fn faults_last(lines: [[u8]], count: Int) {
 pub proof fn lines_join(first: [u8], rest: [u8]) {
   claim lines_of(first + ['\n'] + rest) == lines_of(first) + rest.parts('\n')
 
-  prove unmarked(first + ['\n'] + rest) == unmarked(first) + ['\n'] + rest
+  prove after_byte_order_mark(first + ['\n'] + rest) == after_byte_order_mark(first) + ['\n'] + rest
 }
 
 // Unless it ends in the middle of a reading, the start of a log has only that log's readings.

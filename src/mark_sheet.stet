@@ -1,5 +1,5 @@
 // Takes a car's times at each mark in turn, and tallies them a batch at a time.
-import ./advice/lateness { block_marks }
+import ./advice/lateness { packed_block_marks }
 import ./delays { Delays }
 import ./penalty { Passings }
 import ./route { Route }
@@ -10,7 +10,7 @@ import ./totals { Totals }
 import ./units { Arrival, Time }
 
 // Marks are tallied this many at a time, while their times are still in the cache.
-const batch_marks = 16 * block_marks
+const batch_marks = 16 * packed_block_marks
 
 // The most marks that `add_several` takes.
 pub const several = 256

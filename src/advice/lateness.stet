@@ -2,13 +2,13 @@
 import ../penalty { Passings, Rules, gap_margin }
 import ../stage { first_start }
 
-pub const block_marks = 128
+pub const packed_block_marks = 128
 
 // Stands for a mark that's neutral, in a gap or past the finish. It's less than any real deviation.
 pub const untimed: i32 = -2_147_483_648
 
 // The likeliest deviation in milliseconds at each mark of a block, which is negative if it's early.
-type Offs = [i32; block_marks]
+type Offs = [i32; packed_block_marks]
 
 // How many of some marks were timed, and if any were, the range of their deviations.
 pub data Spread { timed: u32, least: i32, most: i32 }
@@ -20,7 +20,7 @@ inline fn Spread.add(edit self, other: Spread) {
 
 // Each deviation is kept as a code that's 1 for its block's least, or 0 if it's untimed. A block
 // only has the codes' high halves if they span over a minute.
-type Halves = [u16; block_marks]
+type Halves = [u16; packed_block_marks]
 data Block { spread: Spread, high_index: u32? }
 
 pub type Lateness {
@@ -32,14 +32,14 @@ pub type Lateness {
   pub readonly stood_on_last_mark: Bool = false,
 
   // The start of a block that isn't yet full.
-  unpacked: Offs = [0; block_marks],
+  unpacked: Offs = [0; packed_block_marks],
   unpacked_marks: Size = 0,
 }
 
 pub fn Lateness.new(marks: Size) -> Lateness {
   var lateness = Lateness { blocks: [], low: [], marks_to_come: marks }
-  lateness.blocks.reserve(marks.ceil_div(block_marks))
-  lateness.low.reserve(marks.ceil_div(block_marks))
+  lateness.blocks.reserve(marks.ceil_div(packed_block_marks))
+  lateness.low.reserve(marks.ceil_div(packed_block_marks))
   lateness
 }
 
@@ -47,13 +47,13 @@ pub fn Lateness.new(marks: Size) -> Lateness {
 pub simd fn Lateness.add(edit self, rules: Rules, passings: Passings) {
   var from: Size = 0
   while from < passings.due.size {
-    size = min(passings.due.size - from, block_marks - @unpacked_marks)
+    size = min(passings.due.size - from, packed_block_marks - @unpacked_marks)
     write_offs(rules, passings, from, edit @unpacked[@unpacked_marks..@unpacked_marks + size])
     from += size
     @stood_on_last_mark = passings.left[from - 1] > passings.reached[from - 1]
     @unpacked_marks += size
     @marks_to_come -= size
-    if @unpacked_marks == block_marks or @marks_to_come == 0 {
+    if @unpacked_marks == packed_block_marks or @marks_to_come == 0 {
       @unpacked[@unpacked_marks..].fill(untimed)
       @pack_block()
     }
@@ -97,7 +97,7 @@ inline fn Lateness.pack_block(edit self) {
 inline fn halves(offs: Offs, least: i32, shift: Int) -> Halves {
   require 0 <= shift <= 16
 
-  var packed: Halves = [0; block_marks]
+  var packed: Halves = [0; packed_block_marks]
   for k, off in offs {
     code = if off == untimed { 0 } else { u32.wrap(off) -% u32.wrap(least) +% 1 }
     packed[k] = u16.wrap(code >> shift)
@@ -109,9 +109,9 @@ inline fn halves(offs: Offs, least: i32, shift: Int) -> Halves {
 simd fn Lateness.unpack(self, block: Size) -> Offs {
   Block { spread, high_index } = @blocks[block]
   low = @low[block]
-  high: Halves = if high_index is some(index) { @high[index] } else { [0; block_marks] }
-  var offs: Offs = [0; block_marks]
-  for k in 0..block_marks {
+  high: Halves = if high_index is some(index) { @high[index] } else { [0; packed_block_marks] }
+  var offs: Offs = [0; packed_block_marks]
+  for k in 0..packed_block_marks {
     code = u32(low[k]) | (u32(high[k]) << 16)
     offs[k] = if code == 0 { untimed } else { i32.wrap(code +% u32.wrap(spread.least) -% 1) }
   }
@@ -120,7 +120,7 @@ simd fn Lateness.unpack(self, block: Size) -> Offs {
 }
 
 pub inline fn spread_of(offs: [i32]) -> Spread {
-  require offs.size <= block_marks
+  require offs.size <= packed_block_marks
 
   var timed: u32 = 0, least = i32.max_value(), most = untimed
   for off in offs {
@@ -135,13 +135,13 @@ pub inline fn spread_of(offs: [i32]) -> Spread {
 // Consecutive marks that are all in one block.
 pub type Part { pub readonly from: Size, pub readonly size: Size }
 
-inline fn Part.block(self) -> Size { @from / block_marks }
+inline fn Part.block(self) -> Size { @from / packed_block_marks }
 
 // Splits the marks in `from..to` where their blocks end.
 pub inline fn each_part(from: Size, to: Size, visit: fn(Part)) {
   var next = from
   while next < to {
-    size = min(to - next, block_marks - next % block_marks)
+    size = min(to - next, packed_block_marks - next % packed_block_marks)
     visit(Part { from: next, size })
     next += size
   }
@@ -152,9 +152,9 @@ pub fn Lateness.spread_around(self, part: Part) -> Spread { @blocks[part.block()
 
 // Gives `visit` the part's deviations, and their own spread.
 pub inline fn Lateness.unpack_part(self, part: Part, visit: fn([i32], Spread)) {
-  (unpacked, skipped) = (@unpack(part.block()), part.from % block_marks)
+  (unpacked, skipped) = (@unpack(part.block()), part.from % packed_block_marks)
   offs = unpacked[skipped..skipped + part.size]
-  visit(offs, if part.size == block_marks { @spread_around(part) } else { spread_of(offs) })
+  visit(offs, if part.size == packed_block_marks { @spread_around(part) } else { spread_of(offs) })
 }
 
 // Gives `is_found` each timed mark in `from..to` and its deviation, from the last to the first.
@@ -164,10 +164,10 @@ pub inline fn Lateness.any_timed(
   to: Size,
   is_found: fn(Size, Int) -> Bool,
 ) -> Bool {
-  for block in reverse from / block_marks..to.ceil_div(block_marks) {
+  for block in reverse from / packed_block_marks..to.ceil_div(packed_block_marks) {
     if @blocks[block].spread.timed == 0 { continue }
-    (first, offs) = (block * block_marks, @unpack(block))
-    for k in reverse max(from - first, 0)..min(to - first, block_marks) {
+    (first, offs) = (block * packed_block_marks, @unpack(block))
+    for k in reverse max(from - first, 0)..min(to - first, packed_block_marks) {
       if offs[k] != untimed and is_found(first + k, offs[k]) { return true }
     }
   }
@@ -189,9 +189,9 @@ pub inline fn Lateness.pick_evenly(self, count: Size, visit: fn(Size, Int)) {
     }
 
     offs = @unpack(block)
-    is_all_timed = @blocks[block].spread.timed == block_marks
+    is_all_timed = @blocks[block].spread.timed == packed_block_marks
     k = if is_all_timed { nth - passed } else { nth_timed(offs, nth - passed) }
-    visit(block * block_marks + k, offs[k])
+    visit(block * packed_block_marks + k, offs[k])
   }
 }
 

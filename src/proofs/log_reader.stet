@@ -16,7 +16,7 @@ spec fn may_be(log: [u8], so_far: [u8], is_all: Bool) -> Bool {
 }
 
 spec fn content(before: [u8], line: [u8]) -> [u8] {
-  if before.size == 0 { unmarked(line) } else { line }
+  if before.size == 0 { after_byte_order_mark(line) } else { line }
 }
 
 spec fn may_come_next(before: [u8], readings: [Reading], line: [u8]) -> Bool {
@@ -54,7 +54,7 @@ proof fn one_more_line(before: [u8], readings: [Reading], line: [u8]) {
   ending_changes_nothing(before + line)
   if before.size == 0 {
     no_lines_are_a_log()
-    parts_one(unmarked(line), '\n')
+    parts_one(after_byte_order_mark(line), '\n')
   } else {
     first = before[..before.size - 1]
     line_joins(first, line)
