@@ -46,7 +46,7 @@ test "a zone, a delay or a restart that's written at any multiple of the spacing
   mark = multiple - 1
   expect route.mark_count() == multiple + 1
   expect route.is_scoring == List.filled_by(multiple + 1, i => i != mark)
-  expect route.restart_after(1) == route.mark(mark)
+  expect route.restart_after(0) == route.mark(mark)
   by_car = parse("{header}T1,mg,{km},30,approved\n", route, Set.of<Text>(["mg"]))
   expect by_car["mg"].filed[0].at == route.mark(mark)
 }

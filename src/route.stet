@@ -226,8 +226,8 @@ pub fn Route.marks_before_stage(self, stage: Size) -> Size {
   if stage < @stages.size { @marks_before(@stages[stage].from + 1) } else { @due.size }
 }
 
-// Where the restart is that comes after this many stages.
-pub fn Route.restart_after(self, stages: Size) -> Distance? { @stages.get(stages)?.from }
+// Where the restart is that ends the stage with this index. The last stage has none.
+pub fn Route.restart_after(self, stage: Size) -> Distance? { @stages.get(stage + 1)?.from }
 
 // Where the restart is whose overshoot has this place, if there's one.
 pub fn Route.overshot_restart(self, at: Distance) -> Distance? {

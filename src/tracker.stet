@@ -86,7 +86,7 @@ pub fn Tracker.new(route: Route, delays: Delays) -> Tracker {
 
   Tracker {
     next_mark: route.mark(0),
-    start_place: route.restart_after(1) else max_distance,
+    start_place: route.restart_after(0) else max_distance,
     sheet: MarkSheet.new(route, delays),
   }
 }
@@ -203,7 +203,7 @@ fn Tracker.pass_restarts(edit self, reading: Reading) {
     start = stage.start_between(@departure.earliest, @departure.latest)
     prove start_of(log, stage) == start
     @sheet.add_start(start)
-    @start_place = @sheet.route.restart_after(@sheet.starts.size) else max_distance
+    @start_place = @sheet.route.restart_after(@sheet.starts.size - 1) else max_distance
   }
 }
 

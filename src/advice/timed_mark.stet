@@ -37,7 +37,7 @@ pub type StageMarks {
 
 pub inline fn StageMarks.new(route: Route, lateness: Lateness, index: Size) -> StageMarks {
   finish: Distance? = if lateness.stood_on_last_mark { route.schedule.finish } else { none }
-  waiting_place = route.restart_after(index + 1) else finish
+  waiting_place = route.restart_after(index) else finish
   StageMarks { route, lateness, index, stage: route.stages[index], waiting_place }
 }
 
