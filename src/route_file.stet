@@ -87,6 +87,12 @@ fn missing(instruction: Instruction) -> input.Invalid {
   invalid(none, "the route needs a line like '{instruction.form}'")
 }
 
+fn unknown_instruction(line: Int) -> input.Invalid {
+  names = Instruction.all.map(instruction => instruction.name)
+  last = names.size - 1
+  invalid(line, "expected {names[..last].join(", ")} or {names[last]}")
+}
+
 fn Draft.add(edit self, words: [Str], line: Int) {
   match words {
     ["speed", kmh, "to", km] => @add_section(kmh, km, line)
@@ -110,10 +116,7 @@ fn Draft.add(edit self, words: [Str], line: Int) {
       set_once(edit @grace, grace, line)
     }
     else => {
-      instruction = Instruction.from_name(words[0]) else fail invalid(
-        line,
-        "expected speed, marks, neutral, restart, overshoot, early, late or grace",
-      )
+      instruction = Instruction.from_name(words[0]) else fail unknown_instruction(line)
       fail invalid(line, "expected '{instruction.form}'")
     }
   }
