@@ -36,6 +36,9 @@ pub type RunReader {
 }
   claim @unit == @layout.unit()
 
+// If the spacing isn't a whole number of millimeters, the marks needn't be at multiples of the
+// unit. That's safe, since `add` then never counts them off by units, and searches for each one
+// instead.
 pub fn RunReader.new(spacing: Spacing) -> RunReader {
   claim spacing.whole_mm() % result.unit == 0
 
