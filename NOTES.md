@@ -21,52 +21,72 @@
 11. If bad logs stop a run, it names every one of them, and no good one.
 
 ## Other rules
-- Times are rounded to milliseconds, distances to millimeters and speeds to 0.001 km/h, half up.
-  The marks' spacing is rounded to nine places of a km, half up, before it's checked against a meter.
-- So that the scoring fits in 32-bit lanes, a time or a schedule with its delays is at most 1,000,000 s,
-  a rate 1,000 points a second, a cap 1,000,000 points and the grace 3,600 s. A distance is at most
-  100,000 km, a speed is from 0.001 to 1,000 km/h, and the marks' spacing is at least a meter.
-  The limits on time are for the whole day, however many stages it has.
-- A log whose time or distance goes backward is refused, even for a GPS wobble or a car that backed out of
-  a wrong turning. Its time or its distance may stand still.
-- A log whose last reading has no line ending is refused, even if it's whole. A line that was cut off looks
-  the same, and accepting `100,1.0` for `100,1.05` would break rule 5.
+**Numbers and marks**
+- Times are rounded to milliseconds, distances to millimeters and speeds to 0.001 km/h, half up, before they're
+  checked. The marks' spacing is rounded to nine places of a km instead, and each multiple to the millimeter.
+- A multiple that's then less than a meter short of the finish isn't counted, scored or used for advice. One that's
+  exactly a meter short is a mark. The finish is neutral only if it's itself in a zone.
+- The clock runs in a neutral zone. The set speed still applies there, and time that's lost inside a zone
+  counts at the marks after it, up to the next restart.
+- A neutral zone may run past the finish, but one that starts after it is refused.
+
+**Logs**
+- The header `seconds,km` is optional. A log's time or its distance may stand still.
 - Times between two readings aren't interpolated, or a crew could delete a bad minute and be scored as if
   it had driven smoothly.
 - A car that stands on a mark at the time that it's due is on time there.
 - Every car is taken to be at the start at time 0. A mark that its log never reaches costs the late cap,
   or more if the car could have been early enough. A car with an empty log is placed like any other.
 - Two logs with the same car name are refused.
-- Each row of the delays file, the header too, is one line. A cell that runs over a line break, even a lone
-  CR, is refused in any column, by the line where its row begins. Only the file's first mistake is named.
+- A change to a log while it's read is noticed by the file's size and time, so one that keeps both is missed.
+- A log isn't kept in memory, unless it comes through a pipe, changes while it's read, or has a mistake.
+
+**Delays**
+- The file needs the columns `ticket`, `car`, `km`, `seconds` and `decision`, which is `approved` or `rejected`.
+  A header alone means no delays, but an empty file is refused, as it may be a failed export.
+- Each row, the header too, is one line. A quoted cell may have commas and doubled quotes. One that runs over a line
+  break, even a lone CR, is refused in any column, by the line where its row begins. So is a bare `"` as a ditto mark.
+- A row that repeats a ticket for the same car is counted once. `T1` and `t1` are the same ticket.
 - A delay is refused if its car has no log, if it's after the finish, if its ticket is on file for that
   car with other details, or if it and another ticket are both approved for that car at the same place.
-- Two approved tickets at different places are two delays, however close. If they're for one hold-up, it's
-  for the stewards to reject one.
-- A delay moves only the marks at or after its km, to the millimeter.
-- A delay's credit lasts to the end of its stage, so a crew that also makes the time up is scored as early.
-  "Approved delays" totals the day, even a delay that has no mark after it in its stage.
+- A delay moves the marks at or after its km, to the millimeter, up to the end of its stage. So a crew that also
+  makes the time up is scored as early.
+
+**Restarts**
+- A restart is after km 0 and before the finish, and adds no mark. A mark at its km belongs to the stage that ends
+  there. It may be in a neutral zone, and a car's start there still counts.
 - A restart's `every` may have a fraction, like any other time. Restarts are at one place only if they're at
   the same millimeter, and then the later line is refused.
-- A restart that's at or after the finish is only named once the route's other lines are accepted.
-- Waiting short of a scoring mark is lateness there, even if the mark is on a restart's line.
-- A wait is two readings at the same millimeter, 5 s or more apart. A car that creeps isn't waiting.
-- An overshoot is rounded to the millimeter before it's checked. On a route with no restart it does nothing.
-  One that reaches the next restart or the finish is only named once the route's other lines are accepted.
-- A mark between a restart's line and a car's wait is passed early, and advice may call that a mistake.
-  With only a few marks in a stage, it can also shift an odometer's percentage a little.
-- Each stage's start is taken from the log alone, even if `every` rounds it to before the car arrived.
+- Stage 1 always starts at 0. In the others, a car's earliest start is the time of its last reading that isn't past
+  the restart, and its latest is that of the next. With `every`, both are rounded to the nearest multiple, half up,
+  even if that's before the car arrived.
+- Earliness is measured from the latest start, and lateness from the earliest. If the two are more than 2 s plus
+  the grace apart, the whole stage is shown under Gaps.
 - A side whose rate is 0 costs nothing, even in a stage that's not started.
-- The clock runs in a neutral zone. The set speed still applies there, and time that's lost inside a zone
-  counts at the marks after it, up to the next restart.
-- A multiple of the spacing that's less than a meter short of the finish isn't counted, scored or used for
-  advice. One that's exactly a meter short is a mark. The finish is neutral only if it's itself in a zone.
-- A neutral zone may run past the finish, but one that starts after it is refused.
+
+**Overshoots**
+- An overshoot mustn't reach from a restart to the next one, or to the finish. With no restart, it does nothing.
+- A wait is two readings at the same millimeter, 5 s or more apart. After the last wait in an overshoot, a car's
+  earliest start is its last reading there, and its latest is the next. `every` rounds both. Unless rule 5 applies,
+  a car that drives through, stands for less time or waits further on starts from the line.
+- Wherever a car waits, its due times count from the restart's km, and marks and delays keep their stages.
+
+**The report**
 - Cars that share a place are listed by name, and the next place is skipped.
-- Worst deviations and advice leave out neutral marks and marks in gaps. Of two equal deviations, the
-  first is shown. Each is the worst that the log allows, so a punctual car shows up to its logger's interval.
-- Advice needs six timed marks, and overlooks errors of up to 3 s plus the grace. It looks for odometer
-  errors of up to about 20%, and says so if the pace was too uneven to resemble either cause.
+- Worst deviations leave out neutral marks and marks in gaps. Of two equal deviations, the first is shown. Each is
+  the worst that the log allows, so a punctual car shows up to its logger's interval.
+- "Approved delays" totals the day, even a delay that has no mark after it in its stage.
+
+**Refusals**
+- A problem with the route, the cars' names or the delays stops the run before the logs are read.
+- Only the first mistake in a log or a list of delays is named. A restart that's at or after the finish, or an
+  overshoot that reaches the next restart or the finish, is only named once the route's other lines are accepted.
+- Each log that's refused or can't be read gets one line on standard error, in the order of the command line. The
+  exit code is then 2 if any of them couldn't be read.
+
+**Advice**
+- It names the odometer, and nothing else, whenever one steady error of up to 20% accounts for all of six or more
+  timed marks to within 3 s plus the grace, and drifts by four times that between two in one stage.
 - A steady error is looked for in millionths, for a crew that changes speed by landmarks and for one that goes by
   its odometer. A mark that only a wait accounts for doesn't count toward the drift, since a wait could hide any.
 - Making up time after a mistake is part of that mistake. An odometer is only said to read high if the car
@@ -76,3 +96,5 @@
   advice overlooks. A stretch that's off schedule ends with its stage.
 - If a low odometer brings a car to a restart or the finish early, advice doesn't call its wait on that mark a
   mistake. At the finish, the log has to show it standing there.
+- Advice may call it a mistake that a car passed a mark early on its way to a wait in the overshoot. With only a few
+  marks in a stage, that can also shift an odometer's percentage a little.
